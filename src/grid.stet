@@ -1,0 +1,28 @@
+// The grid of time and pitch that the rest of the package works on.
+//
+// Time is cut into frames. Frame f covers the samples from (f - 1) * hop up to (f + 1) * hop, so
+// each sample is in two frames. A frame has `hop` coefficients, from the lowest pitch up to half
+// the sample rate, and those are grouped into bands. A cell is one band of one frame.
+
+pub const hop = 512
+
+// There are 64 so that a set of bands is one u64, whose lowest bit is the lowest band.
+pub const bands = 64
+pub const cell_size = hop / bands
+
+// Frames are transformed in batches, with one frame in each lane of a vector.
+pub const lanes = 16
+pub const batch_samples = lanes * hop
+
+pub type Band = Int where 0 <= it < bands
+pub type Lane = Int where 0 <= it < lanes
+pub type Lanes = [F32; lanes]
+pub type Cell = [F32; cell_size]
+
+// The coefficients of consecutive frames, indexed by pitch and then by frame.
+pub type Batch = [Lanes; hop]
+
+// The mean square of each band's coefficients. White noise has its samples' variance in each band.
+pub type Powers = [F32; bands]
+
+pub const silent_batch: Batch = [[0.0; lanes]; hop]

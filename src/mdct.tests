@@ -1,0 +1,51 @@
+import random
+
+fn loud_noise(seed: u64, size: Size) -> List<i16> {
+  var rng = random.new(seed)
+  List.filled_by(size, _ => i16(rng.between(-32768, 32767)))
+}
+
+fn batch_at(sound: [i16], at: Size) -> Batch {
+  var samples = [i16(0); batch_samples + hop], batch = grid.silent_batch
+  samples.copy_from(sound[at..at + batch_samples + hop])
+  forward(samples, edit batch)
+  batch
+}
+
+// One coefficient of one frame, by the textbook's formula.
+fn plain_coefficient(frame: [i16], pitch: Int) -> F64 {
+  var sum = 0.0
+  for n, sample in frame {
+    middle = F64(n) + 0.5
+    weight = (pi / 2.0 * (pi * middle / 1024.0).sin().powi(2)).sin()
+    sum += weight * F64(sample) * (pi / 512.0 * (middle + 256.0) * (F64(pitch) + 0.5)).cos()
+  }
+
+  sum / 16.0
+}
+
+test "every coefficient of a batch matches the textbook's formula" {
+  sound = loud_noise(1, batch_samples + hop)
+  batch = batch_at(sound, 0)
+  for lane in 0..lanes {
+    for pitch in 0..hop {
+      expected = plain_coefficient(sound[lane * hop..(lane + 2) * hop], pitch)
+      expect (F64(batch[pitch][lane]) - expected).abs() < 0.05
+    }
+  }
+}
+
+test "the inverse gives back every sample, across batches" {
+  sound = List.filled(hop, i16(0)) + loud_noise(u64(each(0..4)), 3 * batch_samples)
+  var inverse = Inverse.new(), samples = [i16(0); batch_samples]
+  for at in 0..3 * batch_samples by batch_samples {
+    var batch = batch_at(sound, at)
+    inverse.run(edit batch, edit samples)
+    expect samples[..] == sound[at..at + batch_samples]
+  }
+}
+
+test "a sample is rounded, and clipped at full scale" {
+  expect to_sample(1.6) == 2 and to_sample(-1.6) == -2 and to_sample(-0.4) == 0
+  expect to_sample(1.0e12) == 32767 and to_sample(-40000.0) == -32768
+}
