@@ -1,0 +1,77 @@
+// Tracks the background noise in each band, and says which cells are loud against it.
+//
+// A band's background is a running mean that leaves out raised cells, so calls don't lift it. If a
+// band stays raised, as it does when rain sets in, its cells start to count again.
+
+import masks
+import ./grid { Powers, bands }
+
+// The background is never taken to be quieter than one step of a 16-bit sample.
+pub const floor: F32 = 1.0
+
+// Steady noise has about one cell in 500 above the first of these ratios, and as many below the
+// second.
+const raised_ratio: F32 = 3.0
+const hushed_ratio: F32 = 0.125
+
+// A hushed cell pulls the background down this many times as fast. Without that, a night that began
+// in the middle of a chorus would take the chorus for its background, and stay there.
+const hushed_speed = 8.0
+
+// A pause makes up for this many raised frames, so calls that fill under four fifths of the time
+// never count as steady.
+const pause_worth: F32 = 4.0
+
+pub data Tuning {
+  loud_ratio: F32,     // A cell is loud if it has more than this many times the background's power.
+  mean_frames: F64,    // The time constant of the running mean.
+  steady_frames: F32,  // How long a band has to stay raised to become the background.
+}
+
+pub type Background {
+  pub readonly powers: Powers,
+  raised_frames: [F32; bands],
+  tuning: Tuning,
+  usual_gain: F32,
+  hushed_gain: F32,
+}
+
+pub fn Background.new(tuning: Tuning) -> Background {
+  Background {
+    powers: [floor; bands],
+    raised_frames: [0.0; bands],
+    tuning,
+    usual_gain: F32(1.0 - (-1.0 / tuning.mean_frames).exp()),
+    hushed_gain: F32(1.0 - (-hushed_speed / tuning.mean_frames).exp()),
+  }
+}
+
+// Starts each band at its median over the night's first frames.
+pub fn Background.start_from(edit self, frames: [Powers]) {
+  require not frames.is_empty()
+
+  for band in 0..bands {
+    powers = frames.map(frame => frame[band]).sorted_by(power => power)
+    @powers[band] = max(powers[powers.size / 2], floor)
+  }
+}
+
+// Returns the bands in which a frame is loud, and then learns from that frame.
+pub simd fn Background.hear(edit self, frame: Powers) -> u64 {
+  // A frame of zeros is a gap in the recording, and says nothing about the marsh.
+  if masks.bitmask_x64(band => frame[band] > 0.0) == 0 { return 0 }
+
+  loud = masks.bitmask_x64(band => frame[band] > @tuning.loud_ratio * @powers[band])
+  for band in 0..bands {
+    (power, mean) = (frame[band], @powers[band])
+    is_raised = power > raised_ratio * mean
+    raised_frames = @raised_frames[band] + (if is_raised { 1.0 } else { -pause_worth })
+    @raised_frames[band] = min(max(raised_frames, 0.0), @tuning.steady_frames)
+
+    is_call = is_raised & (raised_frames < @tuning.steady_frames)
+    gain = if power < hushed_ratio * mean { @hushed_gain } else { @usual_gain }
+    @powers[band] = if is_call { mean } else { max(mean + gain * (power - mean), floor) }
+  }
+
+  loud
+}

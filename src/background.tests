@@ -1,0 +1,101 @@
+import random { Rng }
+
+// These tests have 30 frames to the second, and the recorder's usual tuning.
+const second = 30
+
+type Marsh { rng: Rng, background: Background }
+
+fn Marsh.new(power: F64) -> Marsh {
+  tuning = Tuning { loud_ratio: 8.0, mean_frames: 60.0, steady_frames: 900.0 }
+  var marsh = Marsh { rng: random.new(1), background: Background.new(tuning) }
+  first = List.filled_by(16, _ => marsh.noise(power))
+  marsh.background.start_from(first)
+  marsh
+}
+
+fn Marsh.noise(edit self, power: F64) -> Powers {
+  var frame = [F32(0); bands]
+  for edit cell in frame {
+    // This is distributed as the mean square of eight normal numbers is.
+    product = @rng.float() * @rng.float() * @rng.float() * @rng.float()
+    cell = F32(-power * product.ln() / 4.0)
+  }
+
+  frame
+}
+
+// Hears some frames of noise, and returns the share of their cells that were loud.
+fn Marsh.listen(edit self, frames: Int, power: F64) -> F64 {
+  var loud = 0
+  for _ in 0..frames {
+    frame = @noise(power)
+    loud += @background.hear(frame).count_ones()
+  }
+
+  F64(loud) / F64(frames * bands)
+}
+
+fn Marsh.is_near(self, power: F32) -> Bool {
+  @background.powers.all(found => 0.75 * power < found < 1.25 * power)
+}
+
+test "steady noise is measured, and is never loud" {
+  power = each(10.0, 1.0e8)
+  var marsh = Marsh.new(power)
+  expect marsh.listen(120 * second, power) == 0.0
+  expect marsh.is_near(F32(power))
+}
+
+test "each band has a background of its own" {
+  var marsh = Marsh.new(1.0), frame = [F32(100); bands]
+  frame[3] = 1.0e6
+  marsh.background.start_from([frame])
+  frame[40] = 801.0
+  frame[41] = 800.0
+  expect marsh.background.hear(frame) == u64(1) << 40
+}
+
+test "a slow swell of 20 dB is followed" {
+  var marsh = Marsh.new(100.0)
+  for step in 0..=40 {
+    expect marsh.listen(second, 100.0 * 10.0.pow(F64(step) / 20.0)) == 0.0
+  }
+}
+
+test "a long chorus doesn't become the background" {
+  var marsh = Marsh.new(100.0)
+  for _ in 0..40 {
+    expect marsh.listen(3 * second, 1.0e5) == 1.0
+    expect marsh.listen(second, 100.0) == 0.0
+  }
+
+  expect marsh.is_near(100.0)
+}
+
+test "rain becomes the background, and is forgotten when it stops" {
+  rain = each(2.0e3, 1.0e4, 1.0e7)
+  var marsh = Marsh.new(100.0)
+  expect marsh.listen(29 * second, rain) > 0.85
+  _ = marsh.listen(16 * second, rain)
+  expect marsh.listen(15 * second, rain) == 0.0
+  _ = marsh.listen(15 * second, 100.0)
+  expect marsh.is_near(100.0)
+}
+
+test "a night that starts in a call soon hears the calls that follow" {
+  var marsh = Marsh.new(1.0e5)
+  _ = marsh.listen(second, 100.0)
+  expect marsh.listen(second, 1.0e5) > 0.99
+}
+
+test "a gap in the recording leaves the background alone" {
+  var marsh = Marsh.new(1.0e4)
+  before = marsh.background.powers
+  expect marsh.listen(10 * second, 0.0) == 0.0
+  expect marsh.background.powers == before
+}
+
+test "rounding noise isn't loud against silence" {
+  var marsh = Marsh.new(0.0)
+  expect marsh.listen(10 * second, 0.001) == 0.0 and marsh.listen(second, 0.3) == 0.0
+}
