@@ -26,3 +26,28 @@ pub type Batch = [Lanes; hop]
 pub type Powers = [F32; bands]
 
 pub const silent_batch: Batch = [[0.0; lanes]; hop]
+
+// Returns the set of the bands from `low` to `high`, including both.
+pub fn band_range(low: Band, high: Band) -> u64 {
+  (u64.max_value() <<% low) & (u64.max_value() >> (bands - 1 - high))
+}
+
+// Returns a set's lowest run of neighboring bands.
+pub fn lowest_run(set: u64) -> u64 {
+  // Adding the lowest bit carries through the run, and clears it.
+  set & ~(set +% (set & (0 -% set)))
+}
+
+// The bands in a set, from the lowest up.
+pub type Bands { left: u64 }
+
+pub fn bands_in(set: u64) -> Bands { Bands { left: set } }
+
+pub Bands is Iterator {
+  fn next(edit self) -> Band? {
+    if @left == 0 { return none }
+    band = @left.trailing_zeros()
+    @left &= @left - 1
+    band
+  }
+}

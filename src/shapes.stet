@@ -1,0 +1,97 @@
+// Pads the loud cells, and joins those that then share a side into shapes.
+//
+// A shape follows its cells and isn't a box around them, so a rising whistle costs no more than a
+// level one, and no cell is ever in two shapes.
+
+import ./grid { Band }
+
+// Each row is the set of bands that the shape has in one frame.
+pub data Shape { first_frame: u32, rows: List<u64> }
+
+// Returns the bands that the shape has in any frame.
+pub fn Shape.bands(self) -> u64 { union(@rows) }
+
+fn union(rows: [u64]) -> u64 {
+  var all = u64(0)
+  for row in rows { all |= row }
+  all
+}
+
+// A shape is cut when it has `max_frames` rows, and its sound goes on in a new one.
+pub data Sizes { pad_frames: Size, pad_bands: Band, max_frames: Size } where max_frames >= 1
+
+// A shape that may still grow. Its edge is the row that the next one has to touch.
+data Growing { shape: Shape, edge: u64 }
+
+// A row can't be padded until the frames after it have been heard, so shapes lag by `pad_frames`.
+pub type Joiner { sizes: Sizes, frames: Size, recent: List<u64>, growing: List<Growing> }
+
+pub fn Joiner.new(sizes: Sizes) -> Joiner {
+  Joiner { sizes, frames: 0, recent: List.filled(2 * sizes.pad_frames + 1, u64(0)), growing: [] }
+}
+
+// Takes the next frame's loud bands, and adds any shapes that are now complete to `done`.
+pub fn Joiner.push(edit self, loud: u64, edit done: List<Shape>) {
+  @recent[@frames % @recent.size] = loud
+  @frames += 1
+  if @frames <= @sizes.pad_frames { return }
+
+  var row = union(@recent)
+  for _ in 0..@sizes.pad_bands { row |= (row <<% 1) | (row >> 1) }
+  @close_before(row, edit done)
+  @add_row(u32(@frames - 1 - @sizes.pad_frames), row)
+}
+
+// Adds the shapes that are left to `done`. Their padding stops at the last frame that was pushed.
+pub fn Joiner.finish(edit self, edit done: List<Shape>) {
+  for _ in 0..@sizes.pad_frames { @push(0, edit done) }
+  @close_before(0, edit done)
+}
+
+// Completes the shapes that are full, or that the next row doesn't touch.
+fn Joiner.close_before(edit self, row: u64, edit done: List<Shape>) {
+  for i in reverse 0..@growing.size {
+    if @growing[i].edge & row == 0 or @growing[i].shape.rows.size == @sizes.max_frames {
+      done.push(@growing.swap_remove(i).shape)
+    }
+  }
+}
+
+fn Joiner.add_row(edit self, frame: u32, row: u64) {
+  for edit each in @growing { each.shape.rows.push(0) }
+
+  var left = row
+  while left != 0 {
+    run = grid.lowest_run(left)
+    left ^= run
+    @add_run(frame, run)
+  }
+
+  for edit each in @growing { each.edge = each.shape.rows[each.shape.rows.size - 1] }
+}
+
+// Makes one shape of a run of cells and all the shapes that it touches.
+fn Joiner.add_run(edit self, frame: u32, run: u64) {
+  first = @growing.find_where(each => each.edge & run != 0) else {
+    @growing.push(Growing { shape: Shape { first_frame: frame, rows: [run] }, edge: 0 })
+    return
+  }
+
+  for i in reverse first + 1..@growing.size {
+    if @growing[i].edge & run != 0 {
+      other = @growing.swap_remove(i)
+      @growing[first].absorb(other)
+    }
+  }
+
+  edit rows = @growing[first].shape.rows
+  rows[rows.size - 1] |= run
+}
+
+// Merges in a shape that ends in the same frame.
+fn Growing.absorb(edit self, take other: Growing) {
+  if other.shape.rows.size > @shape.rows.size { swap(edit @shape, edit other.shape) }
+  offset = @shape.rows.size - other.shape.rows.size
+  for i, row in other.shape.rows { @shape.rows[offset + i] |= row }
+  @edge |= other.edge
+}
