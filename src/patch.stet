@@ -1,0 +1,182 @@
+// A patch is a shape and the rounded coefficients of its cells. It needs nothing from any other
+// patch, so each can be dropped by itself. FORMAT.md describes the bits.
+
+import leb128 { from_zigzag, zigzag }
+import cursor/low_bits
+import ./grid { Band, Cell, bands, bands_in, cell_size }
+import ./shapes { Shape }
+
+pub data Patch {
+  first_frame: u32,
+  frames: u32,
+  score: u32,
+  low_band: Band,
+  high_band: Band,
+  body: List<u8>,
+}
+
+pub fn Patch.end_frame(self) -> Size { Int(@first_frame) + Int(@frames) }
+
+const band_bits = 6
+const step_bits = 6
+
+// The steps that coefficients can be rounded to, which are 3 dB apart.
+const steps: List<F32> = List.filled_by(1 << step_bits, code => F32(2.0.pow(F64(code) / 2.0)))
+
+// No coefficient of 16-bit sound reaches 2^20, so with its sign it never takes more bits than this.
+const max_width = 21
+
+// `width_for` keeps the part of each code that's above its width to at most this.
+const max_quotient = 15
+
+type Width = Int where 0 <= it <= max_width
+
+// Rounds and packs a shape's cells. Each band's step is about the amplitude of its background, so
+// that the rounding is some 11 dB quieter than the noise that was there anyway.
+pub fn encode(
+  shape: Shape,
+  score: u32,
+  cell_at: fn(Size, Band) -> Cell,
+  background_at: fn(Size, Band) -> F32,
+) -> Patch {
+  require not shape.rows.is_empty(), not shape.rows.has(0)
+
+  var bits = low_bits.Writer.new(), previous = u64(0), seen = u64(0)
+  var scales = [F32(0); bands], widths: [Width; bands] = [0; bands]
+  for i, row in shape.rows {
+    frame = Int(shape.first_frame) + i
+    bits.put(Int(row != previous), 1)
+    if row != previous { write_runs(edit bits, row) }
+
+    for band in bands_in(row & ~seen) {
+      code = step_code(background_at(frame, band))
+      bits.put(code, step_bits)
+      scales[band] = 1.0 / steps[code]
+    }
+
+    for band in bands_in(row) {
+      write_cell(edit bits, cell_at(frame, band), scales[band], edit widths[band])
+    }
+
+    previous = row
+    seen |= row
+  }
+
+  // A patch is held all night, so it gives back the memory that it didn't fill.
+  var body = bits.finish()
+  body.shrink_to_fit()
+
+  Patch {
+    first_frame: shape.first_frame,
+    frames: u32(shape.rows.size),
+    score,
+    low_band: seen.trailing_zeros(),
+    high_band: seen.bit_width() - 1,
+    body,
+  }
+}
+
+fn step_code(background: F32) -> Int {
+  background.log2().round().to_int(0, steps.size - 1)
+    else panic("a background is between the floor and full scale")
+}
+
+fn write_runs(edit bits: low_bits.Writer, row: u64) {
+  var left = row
+  while left != 0 {
+    run = grid.lowest_run(left)
+    left ^= run
+    bits.put(run.trailing_zeros(), band_bits)
+    bits.put(run.bit_width() - 1, band_bits)
+    bits.put(Int(left != 0), 1)
+  }
+}
+
+// Writes a cell in a Rice code, whose width is given as a change from the band's last cell.
+inline fn write_cell(edit bits: low_bits.Writer, cell: Cell, scale: F32, edit last_width: Width) {
+  var codes = [0; cell_size]
+  for i in 0..cell_size {
+    rounded = (cell[i] * scale).round_half_even().to_int(1 - (1 << 20), (1 << 20) - 1)
+      else panic("a coefficient of 16-bit sound is under 2^20")
+    codes[i] = Int(zigzag(rounded))
+  }
+
+  width = width_for(codes.sum())
+  bits.unary(u32(zigzag(width - last_width)))
+  last_width = width
+  for code in codes {
+    quotient = code >> width
+    bits.put(1 << quotient, quotient + 1)
+    bits.put(code, width)
+  }
+}
+
+fn width_for(sum_of_codes: Size) -> Width { u64(sum_of_codes / (max_quotient + 1)).bit_width() }
+
+// The failure for a body that `encode` can't have written.
+pub data Garbled {}
+
+// Reads a patch's body a row at a time.
+pub type Reader {
+  bits: low_bits.Reader,
+  row: u64 = 0,
+  seen: u64 = 0,
+  steps: [F32; bands] = [0.0; bands],
+  widths: [Width; bands] = [0; bands],
+}
+
+pub fn Reader.new(body: [u8]) -> Reader { Reader { bits: low_bits.reader(body) } }
+
+// Calls `visit` with each cell of the next row.
+pub fn Reader.next_row(edit self, visit: fn(Band, Cell)) fails Garbled {
+  {
+    if @bits.unsigned(1) == 1 { @row = read_runs(edit @bits) }
+    for band in bands_in(@row & ~@seen) { @steps[band] = steps[@bits.unsigned(step_bits)] }
+    @seen |= @row
+    for band in bands_in(@row) {
+      visit(band, read_cell(edit @bits, @steps[band], edit @widths[band]))
+    }
+  } catch _ {
+    fail Garbled {}
+  }
+}
+
+fn read_runs(edit bits: low_bits.Reader) -> u64 {
+  var row = u64(0)
+  for _ in 0..bands / 2 {
+    low = bits.unsigned(band_bits)
+    high = bits.unsigned(band_bits)
+    if low > high { break }
+    row |= grid.band_range(low, high)
+    if bits.unsigned(1) == 0 { return row }
+  }
+
+  fail Garbled {}
+}
+
+inline fn read_cell(edit bits: low_bits.Reader, step: F32, edit width: Width) -> Cell {
+  width = Width.of(width + from_zigzag(u64(bits.unary()))) else fail Garbled {}
+  var cell = [F32(0); cell_size]
+  for i in 0..cell_size {
+    word = bits.peek()
+    quotient = word.trailing_zeros()
+    if quotient > max_quotient { fail Garbled {} }
+    bits.skip(quotient + 1 + width)
+    remainder = (word >> (quotient + 1)) & ((u64(1) << width) - 1)
+    cell[i] = F32(from_zigzag((u64(quotient) << width) | remainder)) * step
+  }
+
+  cell
+}
+
+// Returns whether the body has just the rows and the bands that the patch says it has.
+pub fn Patch.is_whole(self) -> Bool {
+  var reader = Reader.new(@body)
+  for _ in 0..@frames {
+    reader.next_row((_, _) => {}) catch _ { return false }
+  }
+
+  @frames > 0
+    and reader.seen == grid.band_range(@low_band, @high_band)
+    and reader.bits.remaining() < 8
+}
