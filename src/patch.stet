@@ -17,6 +17,11 @@ pub data Patch {
 
 pub fn Patch.end_frame(self) -> Size { Int(@first_frame) + Int(@frames) }
 
+// The bytes that a patch takes in a saved night, apart from its body.
+pub const label_size = 18
+
+pub fn Patch.saved_size(self) -> Size { label_size + @body.size }
+
 const band_bits = 6
 const step_bits = 6
 

@@ -1,0 +1,185 @@
+// Keeps the most valuable patches that fit in a fixed number of bytes, and counts the rest.
+
+import ./patch { Patch }
+import ./timeline { Timeline, first_sample }
+
+pub type Store {
+  pub readonly timeline: Timeline,
+  pub readonly room: Size,
+  pub readonly used: Size,
+  pub readonly kept: Heap<Patch>,
+  pub readonly dropped: List<Size>,  // This has a count for each hour.
+}
+  claim @used == size_of(@kept.items()) and @used <= @room
+  claim is_heap(@kept.items(), goes_before)
+
+// The order of eviction. Among equal scores, the patch that starts latest goes first.
+fn goes_before(a: Patch, b: Patch) -> Bool {
+  a.score < b.score or (a.score == b.score and a.first_frame > b.first_frame)
+}
+
+pub fn Store.new(timeline: Timeline, room: Size) -> Store {
+  claim result.room == room and result.kept.size == 0
+  claim every count in result.dropped { count == 0 }
+
+  Store { timeline, room, used: 0, kept: Heap(), dropped: List.filled(timeline.hours(), 0) }
+}
+
+// Keeps a patch if there's room, or if evicting patches with lower scores would make room.
+// Otherwise it drops that patch and no other.
+pub fn Store.offer(edit self, take offered: Patch) {
+  spec before = old @kept.items()
+  spec new = old offered
+  spec all = before + [new]
+
+  claim @room == old @room and @timeline == old @timeline
+
+  // What's kept is just as it was offered. Nothing is trimmed to fit.
+  claim every patch: Patch { copies(@kept.items(), patch) <= copies(all, patch) }
+
+  // Only a patch with a lower score is ever displaced.
+  claim every patch: Patch {
+    if patch.score >= new.score { copies(@kept.items(), patch) >= copies(before, patch) }
+  }
+
+  // Those with the lowest scores go first.
+  claim every lost: Patch {
+    if copies(@kept.items(), lost) < copies(before, lost) {
+      every patch in @kept.items() { lost.score <= patch.score }
+    }
+  }
+
+  // Every patch is either kept or counted, in its own hour.
+  claim @dropped.size == old @dropped.size
+  claim every hour in 0..@dropped.size {
+    @dropped[hour] + in_hour(@kept.items(), @timeline, hour)
+      == (old @dropped)[hour] + in_hour(all, @timeline, hour)
+  }
+
+  // Nothing is dropped while there's room.
+  claim if size_of(all) <= @room { is_permutation(@kept.items(), all) }
+
+  // Nothing is evicted for a patch that isn't then kept.
+  claim copies(@kept.items(), new) == copies(all, new) or is_permutation(@kept.items(), before)
+
+  // It's kept exactly when it fits beside the patches that it may not displace.
+  claim (copies(@kept.items(), new) == copies(all, new)) == (size_from(all, new.score) <= @room)
+
+  var excess = @used + offered.saved_size() - @room
+  weaker = take_weaker(edit @kept, offered.score, edit excess)
+  spec taken = weaker
+  spec rest = @kept.items()
+  proof parts_add_up(before, rest, weaker, @timeline, offered.score)
+  prove copies(all, offered) == copies(rest, offered) + 1
+  prove size_from(all, new.score) == size_from(rest, new.score) + new.saved_size()
+  prove size_from(rest, new.score) <= size_of(rest)
+  prove excess == size_of(rest) + new.saved_size() - @room
+
+  if excess > 0 {
+    prove size_from(rest, offered.score) == size_of(rest)
+    put_back(edit @kept, weaker)
+    count_dropped(edit @dropped, @timeline, [offered])
+    proof parts_add_up(@kept.items(), rest, taken, @timeline, 0)
+    prove copies(@kept.items(), new) == copies(rest, new)
+  } else {
+    count_dropped(edit @dropped, @timeline, weaker)
+    @kept.push(offered, goes_before)
+    @used = @room + excess
+    proof parts_add_up(@kept.items(), rest, [new], @timeline, 0)
+    prove copies(@kept.items(), new) == copies(rest, new) + 1
+  }
+}
+
+// Takes out the patches that score below `score`, from the lowest up, until their bytes have made
+// up for the excess or there are no more of them.
+fn take_weaker(edit kept: Heap<Patch>, score: u32, edit excess: Int) -> List<Patch> {
+  proved require is_heap(kept.items(), goes_before)
+  claim is_heap(kept.items(), goes_before)
+  claim is_permutation(kept.items() + result, old kept.items())
+  claim excess == old excess - size_of(result)
+  claim every patch in result { patch.score < score }
+  claim every lost in result {
+    every patch in kept.items() { lost.score <= patch.score }
+  }
+
+  claim if old excess <= 0 { result.is_empty() }
+  claim if excess > 0 {
+    every patch in kept.items() { patch.score >= score }
+  }
+
+  var taken = List<Patch>()
+  while excess > 0 and kept.peek() is some(least) and least.score < score {
+    invariant is_heap(kept.items(), goes_before)
+    invariant is_permutation(kept.items() + taken, old kept.items())
+    invariant excess == old excess - size_of(taken)
+    invariant every patch in taken { patch.score < score }
+    invariant every lost in taken {
+      every patch in kept.items() { lost.score <= patch.score }
+    }
+
+    invariant if old excess <= 0 { taken.is_empty() }
+    decreases kept.size
+
+    patch = kept.pop(goes_before) else panic("the heap has the patch that peek saw")
+    excess -= patch.saved_size()
+    taken.push(patch)
+  }
+
+  taken
+}
+
+fn put_back(edit kept: Heap<Patch>, take patches: List<Patch>) {
+  proved require is_heap(kept.items(), goes_before)
+  claim is_heap(kept.items(), goes_before)
+  claim is_permutation(kept.items(), old kept.items() + old patches)
+
+  for at, patch in take patches {
+    invariant is_heap(kept.items(), goes_before)
+    invariant is_permutation(kept.items(), old kept.items() + (old patches)[..at])
+
+    kept.push(patch, goes_before)
+  }
+}
+
+fn count_dropped(edit dropped: [Size], timeline: Timeline, patches: [Patch]) {
+  claim every hour in 0..dropped.size {
+    dropped[hour] == (old dropped)[hour] + in_hour(patches, timeline, hour)
+  }
+
+  for at, patch in patches {
+    invariant every hour in 0..dropped.size {
+      dropped[hour] == (old dropped)[hour] + in_hour(patches[..at], timeline, hour)
+    }
+
+    dropped[timeline.hour_of(first_sample(patch.first_frame))] += 1
+  }
+}
+
+// The size of the patches that have at least this score.
+spec fn size_from(patches: [Patch], score: u32) -> Int {
+  patches.sum(patch => if patch.score >= score { 18 + patch.body.size } else { 0 })
+}
+
+pub spec fn size_of(patches: [Patch]) -> Int { patches.sum(patch => 18 + patch.body.size) }
+
+spec fn copies(patches: [Patch], patch: Patch) -> Int { patches.count(each => each == patch) }
+
+spec fn in_hour(patches: [Patch], timeline: Timeline, hour: Int) -> Int {
+  patches.count(patch => clock_hour(patch, timeline) == hour)
+}
+
+// How many times the clock has struck the hour between the night's start and the patch's.
+spec fn clock_hour(patch: Patch, timeline: Timeline) -> Int {
+  start = timeline.start.micros()
+  elapsed = max(512 * Int(patch.first_frame) - 512, 0) * 1_000_000 / timeline.sample_rate
+  (start + elapsed).floor_div(3_600_000_000) - start.floor_div(3_600_000_000)
+}
+
+proof fn parts_add_up(whole: [Patch], a: [Patch], b: [Patch], timeline: Timeline, score: u32) {
+  require is_permutation(a + b, whole)
+  claim size_from(whole, score) == size_from(a, score) + size_from(b, score)
+  claim every patch: Patch { copies(whole, patch) == copies(a, patch) + copies(b, patch) }
+  claim every hour: Int {
+    in_hour(whole, timeline, hour) == in_hour(a, timeline, hour) + in_hour(b, timeline, hour)
+  }
+}
