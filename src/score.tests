@@ -1,0 +1,32 @@
+// At this rate, each band is 100 Hz wide.
+const rate = 12_800
+const frog = Pitches { low_hz: 200, high_hz: 400 }
+
+// Scores one frame, whose loud cells are given as (band, rise).
+fn score_of(cells: [(Int, F32)], favored: [Pitches] = [frog]) -> u32 {
+  shape = Shape { first_frame: 0, rows: [u64.max_value()] }
+  rises = Map.of(cells, cell => cell)
+  of_shape(shape, weights_for(favored, rate), (_, band) => rises.get(band))
+}
+
+test "a range weighs just the bands that it overlaps, and the highest weight wins" {
+  expect weights_for([frog], rate)[..5] == [1, 1, 10, 10, 1]
+  wind = Pitches { low_hz: 0, high_hz: 250, weight: 0 }
+  toad = Pitches { low_hz: 399, high_hz: 401, weight: 30 }
+  expect weights_for([toad, frog, wind], rate)[..6] == [0, 0, 10, 30, 30, 1]
+}
+
+test "a score is tenths of a decibel, times the weight" {
+  expect score_of([(9, 100.0)]) == 200 and score_of([(2, 100.0)]) == 2000 and score_of([]) == 0
+  expect score_of([(3, 100.0), (4, 25.0)]) == 1640
+}
+
+test "a faint frog beats a loud cricket, and a loud splash across its pitch" {
+  faint_frog = score_of([(2, 10.0)])
+  expect faint_frog > score_of([(45, 1.0e6)])
+  expect faint_frog > score_of(List.filled_by(bands, band => (Int(band), F32(1.0e6))))
+}
+
+test "full scale over silence, at the highest weight, still has a score" {
+  expect score_of([(2, 1.0e11)], [Pitches { ..frog, weight: 65_535 }]) == 1100 * 65_535
+}
