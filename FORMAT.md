@@ -1,4 +1,19 @@
 # The format of a saved night
+Numbers are little-endian. A night of n samples has `ceil(n / 512) + 1` frames, or none if n is 0. Frame f is the orthonormal MDCT, under Vorbis's window, of the 1,024 samples from `512 * (f - 1)` on. Its 512 coefficients make 64 bands of 8.
+
+| Bytes | What they hold |
+|-|-|
+| 4 | `NCS1` |
+| 8 | The time of the first sample, in microseconds from 1970 (UTC, signed) |
+| 4 | Samples in a second |
+| 8 | Samples in the night |
+| 4 | Frames in a period |
+| 8 for each UTC hour that has a sample | The patches that were dropped |
+| 64 for each period | A level c for each band. 0 is silence, and otherwise the mean square of a coefficient is 10^((c - 30) / 10) |
+| The rest | Patches, in the order of their first frames |
+| 4 | The CRC-32 of all that comes before |
+
+A patch is its first frame (4 bytes), its count of frames (4), its score (4), its lowest band (1), its highest band (1), the size of its body (4), and then the body.
 
 ## A patch's body
 Bits fill each byte from its lowest, and the last byte is padded with zeros. *Unary* n is n zeros and then a one. *Zigzag* numbers 0, -1, 1, -2… as 0, 1, 2, 3… Each frame of the patch has:

@@ -1,0 +1,175 @@
+// A finished night, and the bytes that it's saved as. FORMAT.md describes those.
+
+import crc
+import cursor { Cursor }
+import ./grid { Band, hop }
+import ./levels { Levels, Period }
+import ./patch { Patch }
+import ./store { size_of }
+import ./timeline { SampleRate, Timeline, band_edge_hz, first_sample }
+
+// What a recorder kept of one night.
+pub type Night {
+  internal timeline: Timeline,
+  internal dropped: List<Size>,  // This has a count for each hour.
+  internal levels: Levels,
+  internal kept: List<Patch>,  // These are in the order that they start.
+}
+
+pub Night is Equal
+
+// Where a kept patch is, padding included, and what it's worth. It ends just before `end_sample`.
+pub data PatchInfo {
+  start: Moment,
+  end: Moment,
+  first_sample: Size,
+  end_sample: Size,
+  low_hz: F64,
+  high_hz: F64,
+  score: u32,
+  saved_size: Size,
+}
+
+// How many of the patches that started in one hour of the UTC clock were kept and dropped.
+pub data Hour { start: Moment, kept: Size, dropped: Size }
+
+pub fn Night.start(self) -> Moment { @timeline.start }
+pub fn Night.sample_rate(self) -> Int { @timeline.sample_rate }
+
+// Returns how many samples the recorder was fed.
+pub fn Night.samples(self) -> Size { @timeline.samples }
+
+// Returns the first sample whose time isn't before `time`, or `samples()` if there's none.
+pub fn Night.sample_at(self, time: Moment) -> Size { @timeline.sample_at(time) }
+
+// Lists the kept patches, in the order that they start.
+pub fn Night.patches(self) -> List<PatchInfo> { @kept.map(each => describe(each, @timeline)) }
+
+fn describe(kept: Patch, times: Timeline) -> PatchInfo {
+  first = first_sample(kept.first_frame)
+  end = min(kept.end_frame() * hop, times.samples)
+  PatchInfo {
+    start: times.time_of(first),
+    end: times.time_of(end),
+    first_sample: first,
+    end_sample: end,
+    low_hz: band_edge_hz(kept.low_band, times.sample_rate),
+    high_hz: band_edge_hz(kept.high_band + 1, times.sample_rate),
+    score: kept.score,
+    saved_size: kept.saved_size(),
+  }
+}
+
+// Lists each hour that has some of the night in it.
+pub fn Night.hours(self) -> List<Hour> {
+  var hours = List.filled_by(@dropped.size, i => {
+    Hour { start: @timeline.hour_start(i), kept: 0, dropped: @dropped[i] }
+  })
+
+  for each in @kept {
+    hours[@timeline.hour_of(first_sample(each.first_frame))].kept += 1
+  }
+
+  hours
+}
+
+const magic = "NCS1"
+const header_size = 28
+const count_size = 8
+const checksum_size = 4
+
+// Returns the bytes that a night takes apart from its patches.
+internal fn overhead(hours: Size, level_bytes: Size) -> Int {
+  header_size + count_size * hours + level_bytes + checksum_size
+}
+
+// The size of what `to_bytes` returns.
+pub spec fn Night.saved_size(self) -> Int {
+  32 + 8 * @dropped.size + @levels.codes.size + size_of(@kept)
+}
+
+pub fn Night.to_bytes(self) -> List<u8> {
+  claim result.size == @saved_size()
+
+  var out = copy magic.bytes
+  out.put_le64(u64.wrap(@timeline.start.micros()))
+  out.put_le32(u32(@timeline.sample_rate))
+  out.put_le64(u64(@timeline.samples))
+  out.put_le32(@levels.period)
+  for count in @dropped { out.put_le64(u64(count)) }
+  out.extend(@levels.codes)
+  for each in @kept { write_patch(edit out, each) }
+  out.put_le32(crc.crc32(0, out))
+  out
+}
+
+fn write_patch(edit out: List<u8>, kept: Patch) {
+  out.put_le32(kept.first_frame)
+  out.put_le32(kept.frames)
+  out.put_le32(kept.score)
+  out.push(u8(kept.low_band))
+  out.push(u8(kept.high_band))
+  out.put_le32(u32(kept.body.size))
+  out.extend(kept.body)
+}
+
+// `malformed` means that the checksum is right, but that no recorder could have written the rest.
+pub type Damaged = not_a_night | bad_checksum | malformed
+
+Damaged is Shown {
+  fn text(self) -> Text {
+    match self {
+      :not_a_night => "this isn't a saved night"
+      :bad_checksum => "the saved night has been changed or cut short"
+      :malformed => "the saved night's parts don't fit together"
+    }
+  }
+}
+
+// Reads what `to_bytes` wrote. It checks every patch, so a night that loads will also play.
+pub fn Night.from_bytes(saved: [u8]) -> Night fails Damaged {
+  if not saved.starts_with(magic) { fail :not_a_night }
+  contents = saved[..saved.size - checksum_size]
+  if saved.le32(contents.size) != crc.crc32(0, contents) { fail :bad_checksum }
+  read_night(contents) catch _ { fail :malformed }
+}
+
+fn read_night(contents: [u8]) -> Night {
+  var input = cursor.new(contents)
+  _ = input.bytes(magic.size)
+  times = read_timeline(edit input) else fail Damaged.malformed
+  period = Period.of(input.le32()) else fail Damaged.malformed
+
+  var dropped = List<Size>(), kept = List<Patch>()
+  for _ in 0..times.hours() {
+    dropped.push(Size.of(input.le64()) else fail Damaged.malformed)
+  }
+
+  codes = input.bytes(levels.size_for(times.frames(), period))
+  while not input.is_at_end() {
+    decreases input.remaining()
+
+    next = read_patch(edit input) else fail Damaged.malformed
+    if next.end_frame() > times.frames() or not next.is_whole() { fail Damaged.malformed }
+    if kept.last() is some(last) and last.first_frame > next.first_frame { fail Damaged.malformed }
+    kept.push(next)
+  }
+
+  Night { timeline: times, dropped, levels: Levels { period, codes }, kept }
+}
+
+fn read_timeline(edit input: Cursor) -> Timeline? {
+  start = try Moment.checked_from_micros(Int.wrap(input.le64()))
+  sample_rate = try SampleRate.of(input.le32())
+  Timeline.checked(start, sample_rate, try Int.of(input.le64()))
+}
+
+fn read_patch(edit input: Cursor) -> Patch? {
+  first_frame = input.le32()
+  frames = input.le32()
+  score = input.le32()
+  low_band = try Band.of(input.u8())
+  high_band = try Band.of(input.u8())
+  size = input.le32()
+  Patch { first_frame, frames, score, low_band, high_band, body: input.bytes(size) }
+}

@@ -1,0 +1,79 @@
+import ./shapes { Shape }
+
+fn patch_at(first_frame: u32, rows: [u64]) -> Patch {
+  patch.encode(Shape { first_frame, rows }, 5, (_, _) => [40.0; 8], (_, _) => 100.0)
+}
+
+// Two seconds that span the turn of an hour, in 51 frames. Each band is 100 Hz wide.
+fn sample_night() -> Night {
+  Night {
+    timeline: Timeline { start: Moment.from_seconds(-1), sample_rate: 12_800, samples: 25_500 },
+    dropped: [3, 4],
+    levels: Levels { period: 50, codes: List.filled_by(128, code => u8(code)) },
+    kept: [patch_at(0, [1]), patch_at(25, [0b110, 0b1100]), patch_at(26, [1]), patch_at(50, [1])],
+  }
+}
+
+fn with_checksum(contents: [u8]) -> List<u8> {
+  concat([contents, crc.crc32(0, contents).le_bytes()])
+}
+
+test "patches and hours are listed by the clock" {
+  night = sample_night()
+  expect night.patches().map(each => (each.first_sample, each.end_sample))
+    == [(0, 512), (12_288, 13_824), (12_800, 13_824), (25_088, 25_500)]
+
+  second = night.patches()[1]
+  expect second.start == Moment.from_ms(-40) and second.end == Moment.from_ms(80)
+  expect second.low_hz == 100.0 and second.high_hz == 400.0
+  expect night.hours() == [
+    Hour { start: Moment.epoch() - 1h, kept: 2, dropped: 3 },
+    Hour { start: Moment.epoch(), kept: 2, dropped: 4 },
+  ]
+}
+
+test "the layout is as FORMAT.md says" {
+  saved = sample_night().to_bytes()
+  expect saved[..4] == "NCS1".bytes and saved.le64(4) == u64.wrap(-1_000_000)
+  expect saved.le32(12) == 12_800 and saved.le64(16) == 25_500 and saved.le32(24) == 50
+  expect saved.le64(28) == 3 and saved.le64(36) == 4 and saved[44] == 0 and saved[171] == 127
+  expect saved[172..190] == [0, 0, 0, 0, 1, 0, 0, 0, 5, 0, 0, 0, 0, 0, 9, 0, 0, 0]
+}
+
+test "a night reads back as it was" {
+  expect Night.from_bytes(sample_night().to_bytes()) == sample_night()
+}
+
+test "a night that's cut short, or has any bit flipped, is refused" {
+  saved = sample_night().to_bytes()
+  for at in 0..saved.size {
+    expect Night.from_bytes(saved[..at]) fails :not_a_night | :bad_checksum
+    for bit in 0..8 {
+      var changed = copy saved
+      changed[at] ^= u8(1) << bit
+      expect Night.from_bytes(changed) fails :not_a_night | :bad_checksum
+    }
+  }
+}
+
+test "a patch that's past the end, out of order or incomplete is refused" {
+  kept: List<Patch> = match each(0..3) {
+    0 => [patch_at(50, [1, 1])]
+    1 => [patch_at(9, [1]), patch_at(8, [1])]
+    else => [Patch { ..patch_at(9, [1]), frames: 2 }]
+  }
+
+  expect Night.from_bytes(Night { ..sample_night(), kept }.to_bytes()) fails :malformed
+}
+
+test "a forged night with a right checksum is either refused or usable" {
+  saved = sample_night().to_bytes()
+  flip = u8(each(1, 2, 4, 8, 16, 32, 64, 128, 255))
+  for at in 4..saved.size - 4 {
+    var contents = copy saved[..saved.size - 4]
+    contents[at] ^= flip
+    night = Night.from_bytes(with_checksum(contents)) catch :malformed { continue }
+    expect night.to_bytes() == with_checksum(contents)
+    expect night.hours().sum(hour => hour.kept) == night.patches().size
+  }
+}
