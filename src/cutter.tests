@@ -1,0 +1,44 @@
+import ./settings { Settings }
+import ./sounds { add_call, hiss, rate }
+
+// If the ring were too short, or a frame were looked up in the wrong place, a patch would hold the
+// sound of some other time.
+test "every patch holds the coefficients of its own frames" {
+  (max_frames, pad_frames) = each((1, 0), (14, 2), (15, 2), (16, 0), (17, 0), (25, 7), (26, 7))
+  plan = Settings {
+    start: Moment.epoch(),
+    sample_rate: rate,
+    store_bytes: 0,
+    longest_patch: max_frames * 40ms,
+    pad_time: pad_frames * 40ms,
+  }.plan()
+
+  // The calls start in each lane in turn, and outlast the longest patch.
+  var sound = hiss(6 * batch_samples + hop, 20.0)
+  for lane in 0..lanes {
+    add_call(edit sound[(24 + lane) * hop..(70 + lane) * hop], F64(150 + 400 * lane), 1000.0)
+  }
+
+  var cutter = Cutter.new(plan), meter = Meter.new(6 * lanes, 1)
+  var all_batches = List<Batch>(), patches = List<Patch>()
+  var samples = [i16(0); batch_samples + hop], batch = grid.silent_batch
+  for at in 0..6 * batch_samples by batch_samples {
+    samples.copy_from(sound[at..at + samples.size])
+    patches.append(cutter.hear(samples, lanes, edit meter))
+    mdct.forward(samples, edit batch)
+    all_batches.push(batch)
+  }
+
+  patches.append(cutter.finish())
+  expect patches.count(each => each.frames == max_frames) >= lanes
+  for each in patches {
+    var reader = patch.Reader.new(each.body)
+    for frame in Int(each.first_frame)..each.end_frame() {
+      reader.next_row((band, cell) => {
+        for i, x in cell {
+          expect (x - all_batches[frame / lanes][band * cell_size + i][frame % lanes]).abs() <= 16.0
+        }
+      })
+    }
+  }
+}
