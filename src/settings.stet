@@ -49,6 +49,7 @@ pub type BadSettings =
   | steady_after
   | level_every
   | store_too_small(Int)
+  | store_too_large
 
 BadSettings is Shown {
   fn text(self) -> Text {
@@ -63,6 +64,7 @@ BadSettings is Shown {
       :steady_after => "steady_after has to be above 0, and at most 12 days"
       :level_every => "level_every has to be above 0, and at most 12 days"
       :store_too_small(least) => "store_bytes has to be at least {least} for a night of this length"
+      :store_too_large => "store_bytes has to be at most 2^56"
     }
   }
 }

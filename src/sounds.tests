@@ -1,7 +1,10 @@
-// Sounds for the other tests to record.
+// Sounds for the other tests, and a way to record them.
 
 import math { pi, tau }
 import random
+import ./night { Night }
+import ./recorder { Recorder }
+import ./settings { Settings }
 
 // At this rate a frame is 40 ms, and a band is 100 Hz wide.
 pub const rate = 12_800
@@ -21,4 +24,18 @@ pub fn add_call(edit sound: [i16], hz: F64, amplitude: F64) {
 
 fn to_sample(x: F64) -> i16 {
   i16(x.round().to_int() else panic("a test's sound is finite"))
+}
+
+// The hour turns two seconds into this night.
+pub const roomy = Settings {
+  start: Moment.from_seconds(3598),
+  sample_rate: rate,
+  store_bytes: 1_000_000,
+  length: 50s,
+}
+
+pub fn record(sound: [i16], settings: Settings = roomy) -> Night {
+  var recorder = Recorder.new(settings)
+  recorder.feed(sound)
+  recorder.finish()
 }

@@ -90,6 +90,16 @@ pub fn Store.offer(edit self, take offered: Patch) {
   }
 }
 
+// Returns the kept patches in the order that they start, and then from the lowest pitch up.
+pub fn Store.into_patches(take self) -> List<Patch> {
+  claim is_permutation(result, old @kept.items())
+  claim size_of(result) <= old @room
+
+  var patches = @kept.into_list()
+  patches.sort_by(patch => (patch.first_frame, patch.low_band))
+  patches
+}
+
 // Takes out the patches that score below `score`, from the lowest up, until their bytes have made
 // up for the excess or there are no more of them.
 fn take_weaker(edit kept: Heap<Patch>, score: u32, edit excess: Int) -> List<Patch> {

@@ -1,0 +1,106 @@
+import ./score { Pitches }
+import ./sounds { add_call, hiss, rate, record, roomy }
+
+// The tests' night needs the header, two counts, one period's levels and the checksum.
+const reserved = 28 + 16 + 64 + 4
+
+// Four loud crickets at 4,550 Hz, with a faint frog at 650 Hz between the last two.
+fn crickets_and_frog() -> List<i16> {
+  var sound = hiss(5 * rate, 50.0)
+  for i in 1..=4 {
+    add_call(edit sound[i * rate - 4000..i * rate], 4550.0, F64(1000 * i))
+  }
+
+  add_call(edit sound[40_000..44_000], 650.0, 80.0)
+  sound
+}
+
+test "steady noise takes only its levels" {
+  night = record(hiss(20 * rate, each(0.0, 0.4, 50.0, 5000.0)))
+  expect night.patches() == [] and night.to_bytes().size == reserved
+}
+
+test "a call becomes one patch, close around its time and its pitch" {
+  var sound = hiss(3 * rate, 50.0)
+  add_call(edit sound[20_000..24_000], 1250.0, 500.0)
+  [found] = record(sound).patches() else panic("there should be just one patch")
+  expect 20_000 - 2048 <= found.first_sample <= 20_000 - 640
+  expect 24_000 + 640 <= found.end_sample <= 24_000 + 2048
+  expect found.low_hz == 1100.0 and found.high_hz == 1400.0
+
+  // A tone has half its amplitude squared as power, and here that's all in 1 band of 64: 35 dB.
+  expect 330 <= found.score <= 370
+}
+
+test "a full store keeps the favored pitch, or else the loudest call" {
+  // There's just room for the last cricket, which is the loudest.
+  room = record(crickets_and_frog()).patches()[4].saved_size
+  tight = Settings { ..roomy, store_bytes: reserved + room }
+  loudest = record(crickets_and_frog(), tight).patches()
+  expect loudest.map(each => (each.low_hz, each.first_sample / rate)) == [(4400.0, 3)]
+
+  favored: List<Pitches> = [Pitches { low_hz: 600, high_hz: 700 }]
+  night = record(crickets_and_frog(), Settings { ..tight, favored })
+  expect night.patches().map(each => each.low_hz) == [500.0]
+  expect night.hours().map(hour => (hour.kept, hour.dropped)) == [(0, 2), (1, 2)]
+}
+
+test "a store of any size keeps whole patches at their times, and counts the rest" {
+  sound = crickets_and_frog()
+  full = record(sound)
+  full_size = full.to_bytes().size
+  expect record(sound, Settings { ..roomy, store_bytes: full_size }) == full
+
+  for store_bytes in [reserved, 300, 500, 700, 900, full_size - 1] {
+    night = record(sound, Settings { ..roomy, store_bytes })
+    expect night.to_bytes().size <= store_bytes and night.kept.size < 5
+    expect night.kept.all(each => full.kept.has(each))
+    expect night.hours().map(hour => hour.kept + hour.dropped) == [2, 3]
+    expect Night.from_bytes(night.to_bytes()) == night
+  }
+}
+
+test "the size of the pieces makes no difference" {
+  sound = crickets_and_frog()
+  var recorder = Recorder.new(roomy)
+  recorder.feed([])
+  for piece in sound.chunks(each(1, 511, 8192, 8193)) { recorder.feed(piece) }
+  expect recorder.finish() == record(sound)
+}
+
+test "a copy can be finished while the night goes on" {
+  sound = crickets_and_frog()
+  var recorder = Recorder.new(roomy)
+  recorder.feed(sound[..24_000])
+  expect (copy recorder).finish() == record(sound[..24_000])
+  recorder.feed(sound[24_000..])
+  expect recorder.finish() == record(sound)
+}
+
+test "a click in the very last sample is kept, wherever in a batch that falls" {
+  size = 2 * batch_samples + each(-513, -512, -511, -1, 0, 1, 512)
+  var sound = List.filled(size, i16(0))
+  sound[size - 1] = 30_000
+  night = record(sound)
+  expect night.patches().map(each => each.end_sample) == [size]
+  expect Night.from_bytes(night.to_bytes()) == night
+}
+
+test "a night may be empty, or shorter than a frame" {
+  size = each(0, 1, 511)
+  night = record(hiss(size, 50.0))
+  expect night.samples() == size and Night.from_bytes(night.to_bytes()) == night
+}
+
+test "sound past the night's length is refused" {
+  var recorder = Recorder.new(Settings { ..roomy, length: 1s })
+  recorder.feed(hiss(rate - 5, 50.0))
+  expect recorder.feed(hiss(6, 50.0)) fails NightOver { samples_left: 5 }
+  recorder.feed(hiss(5, 50.0))
+  expect recorder.finish().samples() == rate
+}
+
+test "a store that can't hold the levels and counts is refused" {
+  expect Recorder.new(Settings { ..roomy, store_bytes: each(-1, 111) }) fails :store_too_small(112)
+  expect Recorder.new(Settings { ..roomy, store_bytes: Int.max_value() }) fails :store_too_large
+}
