@@ -7,6 +7,7 @@
 pub module
 
 import ./src/night
+import ./src/playback
 import ./src/recorder
 import ./src/score
 import ./src/settings
@@ -22,3 +23,5 @@ pub type Night = night.Night
 pub type PatchInfo = night.PatchInfo
 pub type Hour = night.Hour
 pub type Damaged = night.Damaged
+pub type Fill = playback.Fill
+pub type BadStretch = night.BadStretch

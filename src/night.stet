@@ -5,6 +5,7 @@ import cursor { Cursor }
 import ./grid { Band, hop }
 import ./levels { Levels, Period }
 import ./patch { Patch }
+import ./playback { Fill }
 import ./store { size_of }
 import ./timeline { SampleRate, Timeline, band_edge_hz, first_sample }
 
@@ -14,9 +15,20 @@ pub type Night {
   internal dropped: List<Size>,  // This has a count for each hour.
   internal levels: Levels,
   internal kept: List<Patch>,  // These are in the order that they start.
+  longest_patch: u32,          // This is in frames, and says how far back playback has to look.
 }
 
 pub Night is Equal
+
+internal fn Night.of(
+  times: Timeline,
+  take dropped: List<Size>,
+  take rough: Levels,
+  take kept: List<Patch>,
+) -> Night {
+  longest_patch = kept.max_by(each => each.frames)?.frames else 0
+  Night { timeline: times, dropped, levels: rough, kept, longest_patch }
+}
 
 // Where a kept patch is, padding included, and what it's worth. It ends just before `end_sample`.
 pub data PatchInfo {
@@ -71,6 +83,23 @@ pub fn Night.hours(self) -> List<Hour> {
   }
 
   hours
+}
+
+// The failure for a stretch that runs backward, or isn't all inside a night of this many samples.
+pub data BadStretch { samples: Size }
+
+BadStretch is Shown {
+  fn text(self) -> Text {
+    "a stretch has to run forward, between samples 0 and {@samples}"
+  }
+}
+
+// Rebuilds the samples from `first` up to `end`. A sample is the same whichever stretch it's played
+// in. Each call reads its patches from their starts, so ask for a second or more at a time.
+pub fn Night.play(self, first: Int, end: Int, fill: Fill = :noise) -> List<i16> fails BadStretch {
+  if not (0 <= first <= end <= @samples()) { fail BadStretch { samples: @samples() } }
+  past = @kept.partition_point(each => Int(each.first_frame) + @longest_patch <= first / hop)
+  playback.render(@kept[past..], @levels, first, end, fill)
 }
 
 const magic = "NCS1"
@@ -155,7 +184,7 @@ fn read_night(contents: [u8]) -> Night {
     kept.push(next)
   }
 
-  Night { timeline: times, dropped, levels: Levels { period, codes }, kept }
+  Night.of(times, dropped, Levels { period, codes }, kept)
 }
 
 fn read_timeline(edit input: Cursor) -> Timeline? {

@@ -6,12 +6,12 @@ fn patch_at(first_frame: u32, rows: [u64]) -> Patch {
 
 // Two seconds that span the turn of an hour, in 51 frames. Each band is 100 Hz wide.
 fn sample_night() -> Night {
-  Night {
-    timeline: Timeline { start: Moment.from_seconds(-1), sample_rate: 12_800, samples: 25_500 },
-    dropped: [3, 4],
-    levels: Levels { period: 50, codes: List.filled_by(128, code => u8(code)) },
-    kept: [patch_at(0, [1]), patch_at(25, [0b110, 0b1100]), patch_at(26, [1]), patch_at(50, [1])],
-  }
+  Night.of(
+    Timeline { start: Moment.from_seconds(-1), sample_rate: 12_800, samples: 25_500 },
+    [3, 4],
+    Levels { period: 50, codes: List.filled_by(128, code => u8(code)) },
+    [patch_at(0, [1]), patch_at(25, [0b110, 0b1100]), patch_at(26, [1]), patch_at(50, [1])],
+  )
 }
 
 fn with_checksum(contents: [u8]) -> List<u8> {
@@ -75,5 +75,6 @@ test "a forged night with a right checksum is either refused or usable" {
     night = Night.from_bytes(with_checksum(contents)) catch :malformed { continue }
     expect night.to_bytes() == with_checksum(contents)
     expect night.hours().sum(hour => hour.kept) == night.patches().size
+    expect night.play(night.samples() - 600, night.samples()).size == 600
   }
 }

@@ -85,7 +85,7 @@ pub fn Recorder.finish(take self) -> Night {
 
   offer_all(edit @store, @cutter.finish())
   dropped = copy @store.dropped[..times.hours()]
-  Night { timeline: times, dropped, levels: @meter.finish(), kept: @store.into_patches() }
+  Night.of(times, dropped, @meter.finish(), @store.into_patches())
 }
 
 fn Recorder.hear_buffer(edit self, frames: Size) {
