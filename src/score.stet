@@ -21,26 +21,30 @@ pub fn weights_for(favored: [Pitches], sample_rate: SampleRate) -> Weights {
   weights
 }
 
-// Returns a shape's greatest rise over the background, in tenths of a decibel, times the weight of
-// its pitches. `rise_at` gives a loud cell's power as a multiple of its background's, and none for
+// Returns the score of a shape's best frame, so that a call loses nothing when a splash joins onto
+// its end. `rise_at` gives a loud cell's power as a multiple of its background's, and none for
 // padding.
+pub fn of_shape(shape: Shape, weights: Weights, rise_at: fn(Size, Band) -> F32?) -> u32 {
+  var best = 0.0
+  for i, row in shape.rows {
+    best = max(best, of_row(row, weights, band => rise_at(Int(shape.first_frame) + i, band)))
+  }
+
+  u32(best.round().to_int() else panic("a rise is finite, since a background is never 0"))
+}
+
+// Returns a frame's greatest rise, in tenths of a decibel, times the weight of its pitches.
 //
 // The weight is a mean in which each cell counts by its rise. So a call isn't marked down for what
 // leaks into the next band, and a splash isn't favored just because it crosses a favored band.
-pub fn of_shape(shape: Shape, weights: Weights, rise_at: fn(Size, Band) -> F32?) -> u32 {
-  var peak = 1.0, total = 0.0, weighted = 0.0
-  for i, row in shape.rows {
-    for band in bands_in(row) {
-      rise = rise_at(Int(shape.first_frame) + i, band) else continue
-      peak = max(peak, F64(rise))
-      total += F64(rise)
-      weighted += F64(rise) * F64(weights[band])
-    }
+fn of_row(row: u64, weights: Weights, rise_at: fn(Band) -> F32?) -> F64 {
+  var peak = 0.0, total = 0.0, weighted = 0.0
+  for band in bands_in(row) {
+    rise = F64(rise_at(band) else continue)
+    peak = max(peak, rise)
+    total += rise
+    weighted += rise * F64(weights[band])
   }
 
-  // Cutting a long sound can leave a last shape that's all padding.
-  if total == 0.0 { return 0 }
-
-  score = (100.0 * peak.log10() * weighted / total).round().to_int()
-  u32(score else panic("a rise is finite, since a background is never 0"))
+  if total == 0.0 { 0.0 } else { 100.0 * peak.log10() * weighted / total }
 }

@@ -30,3 +30,9 @@ test "a faint frog beats a loud cricket, and a loud splash across its pitch" {
 test "full scale over silence, at the highest weight, still has a score" {
   expect score_of([(2, 1.0e11)], [Pitches { ..frog, weight: 65_535 }]) == 1100 * 65_535
 }
+
+test "a call keeps its score when a louder splash joins it" {
+  shape = Shape { first_frame: 7, rows: [0b100, u64.max_value()] }
+  weights = weights_for([frog], rate)
+  expect of_shape(shape, weights, (frame, _) => if frame == 7 { 100.0 } else { 1.0e6 }) == 2000
+}
