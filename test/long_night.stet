@@ -1,0 +1,39 @@
+// Records 13 hours at 48 kHz, which is over 2^31 samples, with a click in each minute. The store is
+// too small for them all, so the last hour's louder clicks have to evict earlier ones.
+
+import nightcalls { Night, Recorder, Settings }
+
+const sample_rate = 48_000
+const minute = 60 * sample_rate
+const click_at = 1_234_567
+const store_bytes = 400_000
+
+fn record() -> List<u8> {
+  var recorder =
+    Recorder.new(Settings { start: Moment.epoch(), sample_rate, store_bytes, length: 13h })
+  var sound = List.filled(minute, i16(0))
+  for hour in 0..13 {
+    sound[click_at] = if hour == 12 { 20_000 } else { 2000 }
+    for _ in 0..60 { recorder.feed(sound) }
+  }
+
+  recorder.finish().to_bytes()
+}
+
+fn main() {
+  saved = record()
+  if saved.size > store_bytes { panic("the night is larger than its store") }
+
+  night = Night.from_bytes(saved)
+  hours = night.hours()
+  if hours.map(hour => hour.kept + hour.dropped) != List.filled(13, 60) {
+    panic("an hour doesn't account for its 60 clicks")
+  }
+
+  if hours[11].kept != 0 or hours[12].kept != 60 { panic("the wrong clicks were kept") }
+  for at in 12 * 60 * minute + click_at..night.samples() by minute {
+    if night.play(at - 1000, at + 1000).find_where(x => x.abs() > 10) != 1000 {
+      panic("a click has moved")
+    }
+  }
+}
