@@ -9,7 +9,7 @@ import ./grid { Powers, bands }
 // The background is never taken to be quieter than one step of a 16-bit sample.
 pub const floor: F32 = 1.0
 
-// Steady noise has about one cell in 500 above the first of these ratios, and as many below the
+// A cell of steady noise is seldom above the first of these ratios to its mean, or below the
 // second.
 const raised_ratio: F32 = 3.0
 const hushed_ratio: F32 = 0.125

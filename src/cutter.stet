@@ -52,8 +52,7 @@ pub fn Cutter.hear(
 
   slot = @slot_of(@frames)
   edit heard = @history[slot]
-  mdct.forward(samples, edit heard.coefficients)
-  measure(heard.coefficients, edit heard.powers)
+  mdct.forward(samples, edit heard.coefficients, edit heard.powers)
   if @frames == 0 { @background.start_from(heard.powers[..frames]) }
 
   var complete = List<Shape>()
@@ -73,18 +72,6 @@ pub fn Cutter.finish(edit self) -> List<Patch> {
   var complete = List<Shape>()
   @joiner.finish(edit complete)
   complete.map(shape => @pack(shape))
-}
-
-simd fn measure(coefficients: Batch, edit powers: [Powers; lanes]) {
-  for band in 0..bands {
-    var sums = [F32(0); lanes]
-    for i in 0..cell_size {
-      row = coefficients[band * cell_size + i]
-      for k in 0..lanes { sums[k] += row[k] * row[k] }
-    }
-
-    for k in 0..lanes { powers[k][band] = sums[k] / F32(cell_size) }
-  }
 }
 
 fn Cutter.pack(self, shape: Shape) -> Patch {

@@ -22,7 +22,7 @@ pub type Cell = [F32; cell_size]
 // The coefficients of consecutive frames, indexed by pitch and then by frame.
 pub type Batch = [Lanes; hop]
 
-// The mean square of each band's coefficients. White noise has its samples' variance in each band.
+// The power of each band, for one coefficient. White noise has its samples' variance in each band.
 pub type Powers = [F32; bands]
 
 pub const silent_batch: Batch = [[0.0; lanes]; hop]

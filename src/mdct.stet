@@ -4,7 +4,7 @@
 // in the sound. Every step works on a whole batch, with a frame in each lane.
 
 import math { pi, tau }
-import ./grid { Batch, Lanes, batch_samples, hop, lanes }
+import ./grid { Batch, Lanes, Powers, bands, batch_samples, cell_size, hop, lanes }
 
 const half = hop / 2
 
@@ -35,16 +35,42 @@ const roots: List<Turn> = List.filled_by(half, n => clockwise(tau * F64(n) / F64
 
 // Where the FFT leaves each of its results: at the index with its four base-4 digits reversed.
 const reversed: List<u8> =
-  List.filled_by(half, n => { u8(n % 4 * 64 + n / 4 % 4 * 16 + n / 16 % 4 * 4 + n / 64) })
+  List.filled_by(half, n => u8(n % 4 * 64 + n / 4 % 4 * 16 + n / 16 % 4 * 4 + n / 64))
 
-// Transforms a batch. The samples start with the first frame's earlier half.
-pub simd fn forward(samples: [i16; batch_samples + hop], edit batch: Batch) {
+// Transforms a batch, and measures its cells. The samples start with the first frame's earlier
+// half.
+//
+// A cell's power is a mean over the sine transform too. By the cosines alone it would flicker with
+// the phase of a steady tone, and a pump's hum would pass for a chorus.
+pub simd fn forward(
+  samples: [i16; batch_samples + hop],
+  edit batch: Batch,
+  edit powers: [Powers; lanes],
+) {
   // Each row has the same sample of every hop, so that a frame's halves are in neighboring lanes.
   var rows = [[i16(0); lanes + 1]; hop]
   for n in 0..hop {
     for k in 0..lanes + 1 { rows[n][k] = samples[k * hop + n] }
   }
 
+  var sums = [[F32(0); lanes]; bands]
+  fold_for_sines(rows, edit batch)
+  cosine_transform(edit batch)
+  add_squares(batch, edit sums)
+
+  fold_for_cosines(rows, edit batch)
+  cosine_transform(edit batch)
+  add_squares(batch, edit sums)
+
+  for band in 0..bands {
+    for k in 0..lanes { powers[k][band] = sums[band][k] / F32(2 * cell_size) }
+  }
+}
+
+type Rows = [[i16; lanes + 1]; hop]
+
+// Applies the window, and folds each half of a frame onto itself.
+inline fn fold_for_cosines(rows: Rows, edit batch: Batch) {
   for n in 0..half {
     mirror = hop - 1 - n
     (low, high) = (window[n], window[mirror])
@@ -56,8 +82,30 @@ pub simd fn forward(samples: [i16; batch_samples + hop], edit batch: Batch) {
       batch[half - 1 - n][k] = -F32(rows[n][k + 1]) * high - F32(rows[mirror][k + 1]) * low
     }
   }
+}
 
-  cosine_transform(edit batch)
+// This folds with the other signs, and backward. The cosine transform of that is the frame's sine
+// transform, with every other sign flipped.
+inline fn fold_for_sines(rows: Rows, edit batch: Batch) {
+  for n in 0..half {
+    mirror = hop - 1 - n
+    (low, high) = (window[n], window[mirror])
+    for k in 0..lanes {
+      batch[half - 1 - n][k] = F32(rows[n][k]) * low + F32(rows[mirror][k]) * high
+    }
+
+    for k in 0..lanes {
+      batch[half + n][k] = F32(rows[n][k + 1]) * high - F32(rows[mirror][k + 1]) * low
+    }
+  }
+}
+
+inline fn add_squares(batch: Batch, edit sums: [Lanes; bands]) {
+  for band in 0..bands {
+    for pitch in band * cell_size..(band + 1) * cell_size {
+      for k in 0..lanes { sums[band][k] += batch[pitch][k] * batch[pitch][k] }
+    }
+  }
 }
 
 // Turns consecutive batches back into sound. It holds the later half of the last frame that it saw.

@@ -1,5 +1,5 @@
 import ./score { Pitches }
-import ./sounds { add_call, hiss, rate, record, roomy }
+import ./sounds { add_call, add_hum, hiss, rate, record, roomy }
 
 // The tests' night needs the header, two counts, one period's levels and the checksum.
 const reserved = 28 + 16 + 64 + 4
@@ -18,6 +18,15 @@ fn crickets_and_frog() -> List<i16> {
 test "steady noise takes only its levels" {
   night = record(hiss(20 * rate, each(0.0, 0.4, 50.0, 5000.0)))
   expect night.patches() == [] and night.to_bytes().size == reserved
+}
+
+// These pitches are near the edges of bands, where the cosine transform's power flickers most.
+test "a steady hum is background, apart from the clicks where the night cuts it off" {
+  var sound = hiss(20 * rate, 30.0)
+  add_hum(edit sound, each(50.0, 80.0, 96.0, 496.8, 800.24, 1079.7, 4604.6), 2000.0)
+  expect record(sound)
+    .patches()
+    .all(each => each.end_sample <= 3 * hop or each.first_sample >= sound.size - 3 * hop)
 }
 
 test "a call becomes one patch, close around its time and its pitch" {

@@ -22,6 +22,12 @@ pub fn add_call(edit sound: [i16], hz: F64, amplitude: F64) {
   }
 }
 
+pub fn add_hum(edit sound: [i16], hz: F64, amplitude: F64) {
+  for i in 0..sound.size {
+    sound[i] += to_sample(amplitude * (tau * hz * F64(i) / F64(rate)).sin())
+  }
+}
+
 fn to_sample(x: F64) -> i16 {
   i16(x.round().to_int() else panic("a test's sound is finite"))
 }
