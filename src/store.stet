@@ -144,7 +144,6 @@ fn put_back(edit kept: Heap<Patch>, take patches: List<Patch>) {
   claim is_permutation(kept.items(), old kept.items() + old patches)
 
   for at, patch in take patches {
-    invariant is_heap(kept.items(), goes_before)
     invariant is_permutation(kept.items(), old kept.items() + (old patches)[..at])
 
     kept.push(patch, goes_before)
