@@ -3,7 +3,8 @@
 ## Open questions
 - **Which hour is a patch's hour?** We take the hour of the UTC clock in which its first sample falls, padding included. Where local time is half an hour off UTC, the hours run from half past to half past.
 - **What does the store's size cover?** We take it to be every byte of the saved night: patches, levels, counts, header and checksum. The recorder's working memory is extra.
-- **What makes a patch valuable?** We take how far it rises above the background, times the weight of its pitches. Length earns nothing, or a downpour would beat a frog.
+- **What makes a patch valuable?** We take how far it rises above the background, times the weight of its pitches, in its best frame. Length earns nothing, or a downpour would beat a frog.
+- **Is an unbroken chorus a call, or the background?** It can't be told from a pump or from rain, so after `steady_after` it's the background, and only shows in the levels.
 
 ## Rules that must always hold
 1. A night never takes more bytes than I gave it.
@@ -13,3 +14,17 @@
 5. Every dropped patch is counted once, in its hour.
 6. A call that rises above the background is kept if there's room for it, and steady noise isn't.
 7. A saved night reads back as it was, and a damaged one is refused.
+
+## Other rules
+- A new patch doesn't displace one with the same score. Among equal scores, the one that starts latest is evicted first.
+- An evicted patch is gone for good, even if room opens up later.
+- Sounds whose padding touches are one patch, so the counts are of patches and not of animals.
+- The pieces of a sound that's longer than `longest_patch` are scored, kept and counted separately. A piece that's all padding scores 0.
+- A band is 1/128 of the sample rate wide, and takes the highest weight of the favored ranges that overlap it. A weight of 0 marks pitches to lose first.
+- The background starts from the night's first 8,192 samples, so a call that fills most of those is missed. If they're zeros, the noise that follows counts as a call until `steady_after`.
+- Later runs of zeros leave the background as it was.
+- A steady hum, or a microphone's DC offset, hides fainter calls in its bands, and may leave a short patch at each end of the night.
+- The levels leave out all loud cells, so a dropped call plays back as plain background.
+- The store sets aside levels and counts for the whole `length`, even if the night is finished early.
+- Playback clips at full scale.
+- A night can last about 12 days, at up to 1,000,000 samples a second.
