@@ -1,5 +1,7 @@
+import random
+import ./plain_cutter
 import ./score { Pitches }
-import ./sounds { add_call, add_hum, hiss, rate, record, roomy }
+import ./sounds { add_call, add_hum, bursts, hiss, odd_settings, rate, record, roomy }
 
 // The tests' night needs the header, two counts, one period's levels and the checksum.
 const reserved = 28 + 16 + 64 + 4
@@ -67,6 +69,38 @@ test "a store of any size keeps whole patches at their times, and counts the res
     expect night.hours().map(hour => hour.kept + hour.dropped) == [2, 3]
     expect Night.from_bytes(night.to_bytes()) == night
   }
+}
+
+test "a huge patch is kept if it fits, and counted if it doesn't" {
+  sound = hiss(rate, 1.0) + hiss(9 * rate, 5000.0) + hiss(rate, 1.0)
+  full = record(sound)
+  [downpour] = full.patches() else panic("there should be just one patch")
+  expect downpour.saved_size > 200_000
+  expect Night.from_bytes(full.to_bytes()) == full
+
+  store_bytes = reserved + downpour.saved_size
+  expect record(sound, Settings { ..roomy, store_bytes }) == full
+  tight = record(sound, Settings { ..roomy, store_bytes: store_bytes - 1 })
+  expect tight.hours().map(hour => (hour.kept, hour.dropped)) == [(0, 1), (0, 0)]
+}
+
+test "a patch that scores 0 is kept if it fits, and counted if it doesn't" {
+  unwanted = Settings { ..roomy, favored: [Pitches { low_hz: 0, high_hz: 6400, weight: 0 }] }
+  expect record(crickets_and_frog(), unwanted).patches().map(each => each.score) == [0, 0, 0, 0, 0]
+  tight = record(crickets_and_frog(), Settings { ..unwanted, store_bytes: reserved })
+  expect tight.hours().map(hour => (hour.kept, hour.dropped)) == [(0, 2), (0, 3)]
+}
+
+test "a roomy night has just the patches that a plain cutter finds" (seed: u64) {
+  var rng = random.new(seed)
+  sound = bursts(edit rng)
+  chosen = odd_settings(edit rng, sound.size)
+  var recorder = Recorder.new(chosen)
+  for piece in sound.chunks(rng.between(1, 20_000)) { recorder.feed(piece) }
+
+  kept = recorder.finish().kept
+  expected = plain_cutter.patches_in(sound, chosen.plan())
+  expect kept.size == expected.size and expected.all(each => kept.has(each))
 }
 
 test "the size of the pieces makes no difference" {

@@ -1,0 +1,58 @@
+// A slow model of all that a recorder does before its store. It holds the whole night, so it has
+// no buffer or ring. It shares the stages themselves, which have their own tests.
+
+import ./background { Background }
+import ./grid { Cell, Powers, bands, batch_samples, cell_size, hop, lanes }
+import ./mdct
+import ./patch { Patch }
+import ./score
+import ./settings { Plan }
+import ./shapes { Joiner, Shape }
+
+data Frame {
+  cells: [Cell; bands],
+  powers: Powers,
+  background: Powers = [0.0; bands],
+  loud: u64 = 0,
+}
+
+pub fn patches_in(sound: [i16], plan: Plan) -> List<Patch> {
+  var frames = List.filled_by(sound.size.ceil_div(hop) + 1, index => frame_at(sound, index))
+  var tracker = Background.new(plan.tuning), joiner = Joiner.new(plan.sizes), found = List<Shape>()
+  tracker.start_from(frames.first_items(16).map(frame => frame.powers))
+  for edit frame in frames {
+    frame.background = tracker.powers
+    frame.loud = tracker.hear(frame.powers)
+    joiner.push(frame.loud, edit found)
+  }
+
+  joiner.finish(edit found)
+  found.map(
+    shape => patch.encode(
+      shape,
+      score.of_shape(shape, plan.weights, (frame, band) => frames[frame].rise(band)),
+      (frame, band) => frames[frame].cells[band],
+      (frame, band) => frames[frame].background[band],
+    )
+  )
+}
+
+// Transforms one frame by itself, in the first lane of a batch.
+fn frame_at(sound: [i16], index: Size) -> Frame {
+  var samples = [i16(0); batch_samples + hop]
+  for i in 0..2 * hop { samples[i] = sound.get((index - 1) * hop + i) else 0 }
+
+  var batch = grid.silent_batch, powers = [[F32(0); bands]; lanes]
+  mdct.forward(samples, edit batch, edit powers)
+
+  var cells = [[F32(0); cell_size]; bands]
+  for pitch in 0..hop {
+    cells[pitch / cell_size][pitch % cell_size] = batch[pitch][0]
+  }
+
+  Frame { cells, powers: powers[0] }
+}
+
+fn Frame.rise(self, band: Int) -> F32? {
+  if (@loud >> band) & 1 == 0 { none } else { @powers[band] / @background[band] }
+}
