@@ -9,9 +9,40 @@ pub type Store {
   pub readonly used: Size,
   pub readonly kept: Heap<Patch>,
   pub readonly dropped: List<Size>,  // This has a count for each hour.
+  pub readonly offers: ProofOnly<List<Patch>>,
 }
   claim @used == size_of(@kept.items()) and @used <= @room
   claim is_heap(@kept.items(), goes_before)
+  claim @dropped.size == @timeline.hours()
+  claim every score: u32 { size_from(@kept.items(), score) <= size_from(@offers, score) }
+  claim keeps_whole(@kept.items(), @offers)
+  claim keeps_best(@kept.items(), @offers, @room)
+  claim counts_rest(@kept.items(), @offers, @dropped, @timeline)
+
+// Each patch is kept just as it was offered, and no more often.
+pub spec fn keeps_whole(kept: [Patch], offers: [Patch]) -> Bool {
+  every patch: Patch { copies(kept, patch) <= copies(offers, patch) }
+}
+
+// Weaker patches never cost a patch its place, whichever came first. It's kept if there's room for
+// all those that score as much as it does.
+pub spec fn keeps_best(kept: [Patch], offers: [Patch], room: Int) -> Bool {
+  every patch: Patch {
+    if size_from(offers, patch.score) <= room { copies(kept, patch) == copies(offers, patch) }
+  }
+}
+
+// Each hour counts the patches that start in it and aren't kept.
+pub spec fn counts_rest(
+  kept: [Patch],
+  offers: [Patch],
+  dropped: [Size],
+  timeline: Timeline,
+) -> Bool {
+  every hour in 0..dropped.size {
+    dropped[hour] + in_hour(kept, timeline, hour) == in_hour(offers, timeline, hour)
+  }
+}
 
 // The order of eviction. Among equal scores, the patch that starts latest goes first.
 fn goes_before(a: Patch, b: Patch) -> Bool {
@@ -20,9 +51,17 @@ fn goes_before(a: Patch, b: Patch) -> Bool {
 
 pub fn Store.new(timeline: Timeline, room: Size) -> Store {
   claim result.room == room and result.kept.size == 0
+  claim result.timeline == timeline and result.offers.is_empty()
   claim every count in result.dropped { count == 0 }
 
-  Store { timeline, room, used: 0, kept: Heap(), dropped: List.filled(timeline.hours(), 0) }
+  Store {
+    timeline,
+    room,
+    used: 0,
+    kept: Heap(),
+    dropped: List.filled(timeline.hours(), 0),
+    offers: proof_only([]),
+  }
 }
 
 // Keeps a patch if there's room, or if evicting patches with lower scores would make room.
@@ -33,6 +72,7 @@ pub fn Store.offer(edit self, take offered: Patch) {
   spec all = before + [new]
 
   claim @room == old @room and @timeline == old @timeline
+  claim @offers == old @offers + [new]
 
   // What's kept is just as it was offered. Nothing is trimmed to fit.
   claim every patch: Patch { copies(@kept.items(), patch) <= copies(all, patch) }
@@ -48,6 +88,9 @@ pub fn Store.offer(edit self, take offered: Patch) {
       every patch in @kept.items() { lost.score <= patch.score }
     }
   }
+
+  // A patch only goes if evicting all the weaker ones wouldn't make room.
+  claim keeps_best(@kept.items(), all, @room)
 
   // Every patch is either kept or counted, in its own hour.
   claim @dropped.size == old @dropped.size
@@ -69,7 +112,7 @@ pub fn Store.offer(edit self, take offered: Patch) {
   weaker = take_weaker(edit @kept, offered.score, edit excess)
   spec taken = weaker
   spec rest = @kept.items()
-  proof parts_add_up(before, rest, weaker, @timeline, offered.score)
+  proof parts_add_up(before, rest, weaker, @timeline)
   prove copies(all, offered) == copies(rest, offered) + 1
   prove size_from(all, new.score) == size_from(rest, new.score) + new.saved_size()
   prove size_from(rest, new.score) <= size_of(rest)
@@ -79,15 +122,19 @@ pub fn Store.offer(edit self, take offered: Patch) {
     prove size_from(rest, offered.score) == size_of(rest)
     put_back(edit @kept, weaker)
     count_dropped(edit @dropped, @timeline, [offered])
-    proof parts_add_up(@kept.items(), rest, taken, @timeline, 0)
+    proof parts_add_up(@kept.items(), rest, taken, @timeline)
     prove copies(@kept.items(), new) == copies(rest, new)
   } else {
     count_dropped(edit @dropped, @timeline, weaker)
     @kept.push(offered, goes_before)
     @used = @room + excess
-    proof parts_add_up(@kept.items(), rest, [new], @timeline, 0)
+    proof parts_add_up(@kept.items(), rest, [new], @timeline)
     prove copies(@kept.items(), new) == copies(rest, new) + 1
   }
+
+  prove keeps_best(@kept.items(), all, @room)
+  proof best_stay_kept(before, @kept.items(), @offers, new, @room)
+  @offers = proof_only(@offers + [new])
 }
 
 // Returns the kept patches in the order that they start, and then from the lowest pitch up.
@@ -112,6 +159,10 @@ fn take_weaker(edit kept: Heap<Patch>, score: u32, edit excess: Int) -> List<Pat
     every patch in kept.items() { lost.score <= patch.score }
   }
 
+  claim every lost in result {
+    size_of(old kept.items()) - size_from(old kept.items(), lost.score) < old excess
+  }
+
   claim if old excess <= 0 { result.is_empty() }
   claim if excess > 0 {
     every patch in kept.items() { patch.score >= score }
@@ -127,9 +178,17 @@ fn take_weaker(edit kept: Heap<Patch>, score: u32, edit excess: Int) -> List<Pat
       every patch in kept.items() { lost.score <= patch.score }
     }
 
+    invariant every lost in taken {
+      size_of(old kept.items()) - size_from(old kept.items(), lost.score) < old excess
+    }
+
     invariant if old excess <= 0 { taken.is_empty() }
     decreases kept.size
 
+    proof sizes_add_up(old kept.items(), kept.items(), taken)
+    prove every patch in kept.items() { least.score <= patch.score }
+    prove size_from(kept.items(), least.score) == size_of(kept.items())
+    prove size_of(old kept.items()) - size_from(old kept.items(), least.score) < old excess
     patch = kept.pop(goes_before) else panic("the heap has the patch that peek saw")
     excess -= patch.saved_size()
     taken.push(patch)
@@ -165,30 +224,45 @@ fn count_dropped(edit dropped: [Size], timeline: Timeline, patches: [Patch]) {
 }
 
 // The size of the patches that have at least this score.
-spec fn size_from(patches: [Patch], score: u32) -> Int {
+pub spec fn size_from(patches: [Patch], score: u32) -> Int {
   patches.sum(patch => if patch.score >= score { 18 + patch.body.size } else { 0 })
 }
 
 pub spec fn size_of(patches: [Patch]) -> Int { patches.sum(patch => 18 + patch.body.size) }
 
-spec fn copies(patches: [Patch], patch: Patch) -> Int { patches.count(each => each == patch) }
+pub spec fn copies(patches: [Patch], patch: Patch) -> Int { patches.count(each => each == patch) }
 
-spec fn in_hour(patches: [Patch], timeline: Timeline, hour: Int) -> Int {
+pub spec fn in_hour(patches: [Patch], timeline: Timeline, hour: Int) -> Int {
   patches.count(patch => clock_hour(patch, timeline) == hour)
 }
 
 // How many times the clock has struck the hour between the night's start and the patch's.
-spec fn clock_hour(patch: Patch, timeline: Timeline) -> Int {
+pub spec fn clock_hour(patch: Patch, timeline: Timeline) -> Int {
   start = timeline.start.micros()
   elapsed = max(512 * Int(patch.first_frame) - 512, 0) * 1_000_000 / timeline.sample_rate
   (start + elapsed).floor_div(3_600_000_000) - start.floor_div(3_600_000_000)
 }
 
-proof fn parts_add_up(whole: [Patch], a: [Patch], b: [Patch], timeline: Timeline, score: u32) {
+proof fn sizes_add_up(whole: [Patch], a: [Patch], b: [Patch]) {
   require is_permutation(a + b, whole)
-  claim size_from(whole, score) == size_from(a, score) + size_from(b, score)
+  claim size_of(whole) == size_of(a) + size_of(b)
+  claim every score: u32 { size_from(whole, score) >= size_from(a, score) }
+}
+
+proof fn parts_add_up(whole: [Patch], a: [Patch], b: [Patch], timeline: Timeline) {
+  require is_permutation(a + b, whole)
+  claim every score: u32 {
+    size_from(whole, score) == size_from(a, score) + size_from(b, score)
+  }
+
   claim every patch: Patch { copies(whole, patch) == copies(a, patch) + copies(b, patch) }
   claim every hour: Int {
     in_hour(whole, timeline, hour) == in_hour(a, timeline, hour) + in_hour(b, timeline, hour)
   }
+}
+
+proof fn best_stay_kept(before: [Patch], after: [Patch], offers: [Patch], new: Patch, room: Int) {
+  require keeps_best(before, offers, room), keeps_best(after, before + [new], room)
+  require every score: u32 { size_from(before, score) <= size_from(offers, score) }
+  claim keeps_best(after, offers + [new], room)
 }
