@@ -8,6 +8,8 @@ import ./grid { Band }
 // Each row is the set of bands that the shape has in one frame.
 pub data Shape { first_frame: u32, rows: List<u64> }
 
+pub spec fn Shape.end_frame(self) -> Int { @first_frame + @rows.size }
+
 // Returns the bands that the shape has in any frame.
 pub fn Shape.bands(self) -> u64 { union(@rows) }
 
@@ -24,67 +26,111 @@ pub data Sizes { pad_frames: Size, pad_bands: Band, max_frames: Size } where max
 data Growing { shape: Shape, edge: u64 }
 
 // A row can't be padded until the frames after it have been heard, so shapes lag by `pad_frames`.
-pub type Joiner { sizes: Sizes, frames: Size, recent: List<u64>, growing: List<Growing> }
+pub type Joiner {
+  sizes: Sizes,
+  pub readonly frames: Size,
+  recent: List<u64>,
+  growing: List<Growing>,
+  pub readonly completed: ProofOnly<List<Shape>> = proof_only([]),
+}
+  claim all_end_at(@growing, max(@frames - @sizes.pad_frames, 0))
+  claim all_end_by(@completed, max(@frames - @sizes.pad_frames, 0))
+
+spec fn all_end_at(growing: [Growing], frame: Int) -> Bool {
+  every each in growing {
+    each.shape.first_frame < each.shape.end_frame() and each.shape.end_frame() == frame
+  }
+}
+
+pub spec fn all_end_by(shapes: [Shape], frame: Int) -> Bool {
+  every shape in shapes { shape.first_frame < shape.end_frame() <= frame }
+}
 
 pub fn Joiner.new(sizes: Sizes) -> Joiner {
+  claim result.frames == 0 and result.completed.is_empty()
+
   Joiner { sizes, frames: 0, recent: List.filled(2 * sizes.pad_frames + 1, u64(0)), growing: [] }
 }
 
 // Takes the next frame's loud bands, and adds any shapes that are now complete to `done`.
 pub fn Joiner.push(edit self, loud: u64, edit done: List<Shape>) {
+  claim @frames == old @frames + 1
+  claim (old done).is_prefix_of(done) and @completed == old @completed + done[old done.size..]
+
   @recent[@frames % @recent.size] = loud
   @frames += 1
   if @frames <= @sizes.pad_frames { return }
 
   var row = union(@recent)
   for _ in 0..@sizes.pad_bands { row |= (row <<% 1) | (row >> 1) }
-  @close_before(row, edit done)
-  @add_row(u32(@frames - 1 - @sizes.pad_frames), row)
+  close_before(edit @growing, row, @sizes.max_frames, edit done)
+  @completed = proof_only(@completed + done[old done.size..])
+  add_row(edit @growing, u32(@frames - 1 - @sizes.pad_frames), row)
 }
 
 // Adds the shapes that are left to `done`. Their padding stops at the last frame that was pushed.
 pub fn Joiner.finish(edit self, edit done: List<Shape>) {
-  for _ in 0..@sizes.pad_frames { @push(0, edit done) }
-  @close_before(0, edit done)
+  claim (old done).is_prefix_of(done) and @completed == old @completed + done[old done.size..]
+  claim all_end_by(@completed, old @frames)
+
+  for i in 0..@sizes.pad_frames {
+    invariant @frames == old @frames + i and @sizes == old @sizes
+    invariant (old done).is_prefix_of(done) and @completed == old @completed + done[old done.size..]
+
+    @push(0, edit done)
+  }
+
+  spec count = done.size
+  close_before(edit @growing, 0, @sizes.max_frames, edit done)
+  @completed = proof_only(@completed + done[count..])
 }
 
 // Completes the shapes that are full, or that the next row doesn't touch.
-fn Joiner.close_before(edit self, row: u64, edit done: List<Shape>) {
-  for i in reverse 0..@growing.size {
-    if @growing[i].edge & row == 0 or @growing[i].shape.rows.size == @sizes.max_frames {
-      done.push(@growing.swap_remove(i).shape)
+fn close_before(edit growing: List<Growing>, row: u64, max_frames: Size, edit done: List<Shape>) {
+  claim (old done).is_prefix_of(done)
+  claim is_permutation(done[old done.size..] + shapes_of(growing), shapes_of(old growing))
+
+  for i in reverse 0..growing.size {
+    if growing[i].edge & row == 0 or growing[i].shape.rows.size == max_frames {
+      done.push(growing.swap_remove(i).shape)
     }
   }
 }
 
-fn Joiner.add_row(edit self, frame: u32, row: u64) {
-  for edit each in @growing { each.shape.rows.push(0) }
+fn add_row(edit growing: List<Growing>, frame: u32, row: u64) {
+  proved require all_end_at(growing, frame)
+  claim all_end_at(growing, frame + 1)
+
+  for edit each in growing { each.shape.rows.push(0) }
 
   var left = row
   while left != 0 {
     run = grid.lowest_run(left)
     left ^= run
-    @add_run(frame, run)
+    add_run(edit growing, frame, run)
   }
 
-  for edit each in @growing { each.edge = each.shape.rows[each.shape.rows.size - 1] }
+  for edit each in growing { each.edge = each.shape.rows[each.shape.rows.size - 1] }
 }
 
 // Makes one shape of a run of cells and all the shapes that it touches.
-fn Joiner.add_run(edit self, frame: u32, run: u64) {
-  first = @growing.find_where(each => each.edge & run != 0) else {
-    @growing.push(Growing { shape: Shape { first_frame: frame, rows: [run] }, edge: 0 })
+fn add_run(edit growing: List<Growing>, frame: u32, run: u64) {
+  proved require all_end_at(growing, frame + 1)
+  claim all_end_at(growing, frame + 1)
+
+  first = growing.find_where(each => each.edge & run != 0) else {
+    growing.push(Growing { shape: Shape { first_frame: frame, rows: [run] }, edge: 0 })
     return
   }
 
-  for i in reverse first + 1..@growing.size {
-    if @growing[i].edge & run != 0 {
-      other = @growing.swap_remove(i)
-      @growing[first].absorb(other)
+  for i in reverse first + 1..growing.size {
+    if growing[i].edge & run != 0 {
+      other = growing.swap_remove(i)
+      growing[first].absorb(other)
     }
   }
 
-  edit rows = @growing[first].shape.rows
+  edit rows = growing[first].shape.rows
   rows[rows.size - 1] |= run
 }
 
@@ -95,3 +141,5 @@ fn Growing.absorb(edit self, take other: Growing) {
   for i, row in other.shape.rows { @shape.rows[offset + i] |= row }
   @edge |= other.edge
 }
+
+spec fn shapes_of(growing: [Growing]) -> [Shape] { growing.map(each => each.shape) }
