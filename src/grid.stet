@@ -27,6 +27,8 @@ pub type Powers = [F32; bands]
 
 pub const silent_batch: Batch = [[0.0; lanes]; hop]
 
+pub spec fn has_band(set: u64, band: Band) -> Bool { (set >> band) & 1 == 1 }
+
 // Returns the set of the bands from `low` to `high`, including both.
 pub fn band_range(low: Band, high: Band) -> u64 {
   (u64.max_value() <<% low) & (u64.max_value() >> (bands - 1 - high))

@@ -3,19 +3,36 @@
 // A shape follows its cells and isn't a box around them, so a rising whistle costs no more than a
 // level one, and no cell is ever in two shapes.
 
-import ./grid { Band }
+import ./grid { Band, has_band }
 
 // Each row is the set of bands that the shape has in one frame.
 pub data Shape { first_frame: u32, rows: List<u64> }
 
 pub spec fn Shape.end_frame(self) -> Int { @first_frame + @rows.size }
 
+// Where a cell is in the grid.
+pub spec data Place { frame: Int, band: Band }
+
+// Whether a cell is in some rows that start at `first_frame`.
+pub spec fn has_cell(rows: [u64], first_frame: Int, cell: Place) -> Bool {
+  0 <= cell.frame - first_frame < rows.size and has_band(rows[cell.frame - first_frame], cell.band)
+}
+
+pub spec fn Shape.has(self, cell: Place) -> Bool { has_cell(@rows, @first_frame, cell) }
+
 // Returns the bands that the shape has in any frame.
 pub fn Shape.bands(self) -> u64 { union(@rows) }
 
 fn union(rows: [u64]) -> u64 {
+  claim every row in rows { row & result == row }
+
   var all = u64(0)
-  for row in rows { all |= row }
+  for at, row in rows {
+    invariant every i in 0..at { rows[i] & all == rows[i] }
+
+    all |= row
+  }
+
   all
 }
 
@@ -31,10 +48,33 @@ pub type Joiner {
   pub readonly frames: Size,
   recent: List<u64>,
   growing: List<Growing>,
+  pub readonly loud: ProofOnly<List<u64>> = proof_only([]),
   pub readonly completed: ProofOnly<List<Shape>> = proof_only([]),
 }
   claim all_end_at(@growing, max(@frames - @sizes.pad_frames, 0))
   claim all_end_by(@completed, max(@frames - @sizes.pad_frames, 0))
+  claim @loud.size == @frames and @recent.size > @sizes.pad_frames
+  claim is_ring_of(@recent, @loud)
+
+  // No loud cell is lost.
+  claim every cell: Place {
+    if has_cell(@loud, 0, cell) and cell.frame < @frames - @sizes.pad_frames {
+      is_in(@completed, cell) or is_growing(@growing, cell)
+    }
+  }
+
+spec fn is_ring_of(recent: [u64], all: [u64]) -> Bool {
+  recent.size > 0
+    and every i in max(all.size - recent.size, 0)..all.size { recent[i % recent.size] == all[i] }
+}
+
+pub spec fn is_in(shapes: [Shape], cell: Place) -> Bool {
+  shapes.count(shape => shape.has(cell)) > 0
+}
+
+spec fn is_growing(growing: [Growing], cell: Place) -> Bool {
+  growing.count(each => each.shape.has(cell)) > 0
+}
 
 spec fn all_end_at(growing: [Growing], frame: Int) -> Bool {
   every each in growing {
@@ -54,15 +94,28 @@ pub fn Joiner.new(sizes: Sizes) -> Joiner {
 
 // Takes the next frame's loud bands, and adds any shapes that are now complete to `done`.
 pub fn Joiner.push(edit self, loud: u64, edit done: List<Shape>) {
-  claim @frames == old @frames + 1
+  claim @frames == old @frames + 1 and @loud == old @loud + [loud]
   claim (old done).is_prefix_of(done) and @completed == old @completed + done[old done.size..]
 
+  proof ring_takes_row(@recent, @loud, loud)
   @recent[@frames % @recent.size] = loud
+  @loud = proof_only(@loud + [loud])
   @frames += 1
   if @frames <= @sizes.pad_frames { return }
 
   var row = union(@recent)
-  for _ in 0..@sizes.pad_bands { row |= (row <<% 1) | (row >> 1) }
+  spec due = @loud[@frames - 1 - @sizes.pad_frames]
+  prove due == @recent[(@frames - 1 - @sizes.pad_frames) % @recent.size]
+  for _ in 0..@sizes.pad_bands {
+    invariant due & row == due
+
+    row |= (row <<% 1) | (row >> 1)
+  }
+
+  prove every band: Band {
+    if has_band(due, band) { has_band(row, band) }
+  }
+
   close_before(edit @growing, row, @sizes.max_frames, edit done)
   @completed = proof_only(@completed + done[old done.size..])
   add_row(edit @growing, u32(@frames - 1 - @sizes.pad_frames), row)
@@ -72,9 +125,14 @@ pub fn Joiner.push(edit self, loud: u64, edit done: List<Shape>) {
 pub fn Joiner.finish(edit self, edit done: List<Shape>) {
   claim (old done).is_prefix_of(done) and @completed == old @completed + done[old done.size..]
   claim all_end_by(@completed, old @frames)
+  claim every cell: Place { has_cell(@loud, 0, cell) == has_cell(old @loud, 0, cell) }
+  claim every cell: Place {
+    if has_cell(@loud, 0, cell) { is_in(@completed, cell) }
+  }
 
   for i in 0..@sizes.pad_frames {
     invariant @frames == old @frames + i and @sizes == old @sizes
+    invariant every cell: Place { has_cell(@loud, 0, cell) == has_cell(old @loud, 0, cell) }
     invariant (old done).is_prefix_of(done) and @completed == old @completed + done[old done.size..]
 
     @push(0, edit done)
@@ -89,6 +147,12 @@ pub fn Joiner.finish(edit self, edit done: List<Shape>) {
 fn close_before(edit growing: List<Growing>, row: u64, max_frames: Size, edit done: List<Shape>) {
   claim (old done).is_prefix_of(done)
   claim is_permutation(done[old done.size..] + shapes_of(growing), shapes_of(old growing))
+  claim if row == 0 { growing.is_empty() }
+  claim every cell: Place {
+    if is_growing(old growing, cell) {
+      is_in(done[old done.size..], cell) or is_growing(growing, cell)
+    }
+  }
 
   for i in reverse 0..growing.size {
     if growing[i].edge & row == 0 or growing[i].shape.rows.size == max_frames {
@@ -100,11 +164,23 @@ fn close_before(edit growing: List<Growing>, row: u64, max_frames: Size, edit do
 fn add_row(edit growing: List<Growing>, frame: u32, row: u64) {
   proved require all_end_at(growing, frame)
   claim all_end_at(growing, frame + 1)
+  claim every cell: Place {
+    if is_growing(old growing, cell) or (cell.frame == frame and has_band(row, cell.band)) {
+      is_growing(growing, cell)
+    }
+  }
 
   for edit each in growing { each.shape.rows.push(0) }
 
   var left = row
   while left != 0 {
+    invariant every cell: Place {
+      if is_growing(old growing, cell)
+          or (cell.frame == frame and has_band(row & ~left, cell.band)) {
+        is_growing(growing, cell)
+      }
+    }
+
     run = grid.lowest_run(left)
     left ^= run
     add_run(edit growing, frame, run)
@@ -117,6 +193,11 @@ fn add_row(edit growing: List<Growing>, frame: u32, row: u64) {
 fn add_run(edit growing: List<Growing>, frame: u32, run: u64) {
   proved require all_end_at(growing, frame + 1)
   claim all_end_at(growing, frame + 1)
+  claim every cell: Place {
+    if is_growing(old growing, cell) or (cell.frame == frame and has_band(run, cell.band)) {
+      is_growing(growing, cell)
+    }
+  }
 
   first = growing.find_where(each => each.edge & run != 0) else {
     growing.push(Growing { shape: Shape { first_frame: frame, rows: [run] }, edge: 0 })
@@ -124,18 +205,38 @@ fn add_run(edit growing: List<Growing>, frame: u32, run: u64) {
   }
 
   for i in reverse first + 1..growing.size {
+    invariant all_end_at(growing, frame + 1)
+    invariant every cell: Place {
+      if is_growing(old growing, cell) { is_growing(growing, cell) }
+    }
+
     if growing[i].edge & run != 0 {
       other = growing.swap_remove(i)
       growing[first].absorb(other)
     }
   }
 
-  edit rows = growing[first].shape.rows
-  rows[rows.size - 1] |= run
+  growing[first].shape.add_to_last_row(run)
+}
+
+fn Shape.add_to_last_row(edit self, run: u64) {
+  claim every cell: Place {
+    @has(cell)
+      == ((old self).has(cell) or (cell.frame == @end_frame() - 1 and has_band(run, cell.band)))
+  }
+
+  @rows[@rows.size - 1] |= run
 }
 
 // Merges in a shape that ends in the same frame.
 fn Growing.absorb(edit self, take other: Growing) {
+  proved require other.shape.end_frame() == @shape.end_frame()
+  claim @shape.end_frame() == (old @shape).end_frame()
+    and @shape.first_frame <= old @shape.first_frame
+  claim every cell: Place {
+    @shape.has(cell) == ((old @shape).has(cell) or (old other).shape.has(cell))
+  }
+
   if other.shape.rows.size > @shape.rows.size { swap(edit @shape, edit other.shape) }
   offset = @shape.rows.size - other.shape.rows.size
   for i, row in other.shape.rows { @shape.rows[offset + i] |= row }
@@ -143,3 +244,12 @@ fn Growing.absorb(edit self, take other: Growing) {
 }
 
 spec fn shapes_of(growing: [Growing]) -> [Shape] { growing.map(each => each.shape) }
+
+proof fn ring_takes_row(recent: [u64], all: [u64], row: u64) {
+  require is_ring_of(recent, all)
+  claim is_ring_of(recent.with_item_at(all.size % recent.size, row), all + [row])
+
+  prove every i in max(all.size + 1 - recent.size, 0)..all.size {
+    i % recent.size != all.size % recent.size
+  }
+}
