@@ -8,7 +8,7 @@ import ./mdct
 import ./patch { Patch }
 import ./score { Weights }
 import ./settings { Plan }
-import ./shapes { Joiner, Shape }
+import ./shapes { Joiner, Place, Shape, has_cell }
 
 // What's remembered of a batch. The last three have an item for each frame.
 type Heard {
@@ -18,26 +18,51 @@ type Heard {
   loud: [u64; lanes] = [0; lanes],
 }
 
+// A ring of the latest batches.
+type History { batches: List<Heard> }
+
 pub type Cutter {
-  pub readonly frames: Size,
-  history: List<Heard>,  // This is a ring.
+  history: History,
   background: Background,
   joiner: Joiner,
   weights: Weights,
+  pub readonly cut: ProofOnly<List<Patch>> = proof_only([]),
+}
+  // Each shape has become one patch.
+  claim are_cut_from(@cut, @joiner.completed)
+
+spec fn are_cut_from(patches: [Patch], complete: [Shape]) -> Bool {
+  patches.size == complete.size and every i, shape in complete { patches[i].is_cut_from(shape) }
+}
+
+// Whether a cell was found to rise above its background.
+pub spec fn Cutter.is_loud(self, cell: Place) -> Bool { has_cell(@joiner.loud, 0, cell) }
+
+// Whether the patches have every loud cell, and are all inside a night of this many frames.
+pub spec fn Cutter.is_done(self, frames: Int) -> Bool {
+  patch.are_inside(@cut, frames) and every cell: Place {
+    if @is_loud(cell) {
+      any each in @cut { each.spans(cell) }
+    }
+  }
 }
 
 pub fn Cutter.new(plan: Plan) -> Cutter {
+  claim result.frames() == 0 and result.cut.is_empty()
+
   // A shape is complete at most this many frames after its first. The ring has one more batch than
   // those need, since a new batch overwrites an old one all at once.
   reach = min(plan.sizes.max_frames + plan.sizes.pad_frames, plan.timeline.frames())
   Cutter {
-    frames: 0,
-    history: List.filled(reach.ceil_div(lanes) + 1, Heard {}),
+    history: History { batches: List.filled(reach.ceil_div(lanes) + 1, Heard {}) },
     background: Background.new(plan.tuning),
     joiner: Joiner.new(plan.sizes),
     weights: plan.weights,
   }
 }
+
+// Returns how many frames have been heard.
+pub fn Cutter.frames(self) -> Size { @joiner.frames }
 
 // Hears a batch's first `frames` frames, and returns the patches that they complete. Only a night's
 // last batch may be short.
@@ -47,53 +72,66 @@ pub fn Cutter.hear(
   frames: Size,
   edit meter: Meter,
 ) -> List<Patch> {
-  require 1 <= frames <= lanes, @frames % lanes == 0
+  require 1 <= frames <= lanes, @frames() % lanes == 0
+  claim @frames() == (old self).frames() + frames and @cut == old @cut + result
   claim meter.levels.codes.size == (old meter).levels.codes.size
+  claim meter.frames == old meter.frames + frames
 
-  slot = @slot_of(@frames)
-  edit heard = @history[slot]
+  slot = @history.slot_of(@frames())
+  edit heard = @history.batches[slot]
   mdct.forward(samples, edit heard.coefficients, edit heard.powers)
-  if @frames == 0 { @background.start_from(heard.powers[..frames]) }
+  if @joiner.frames == 0 { @background.start_from(heard.powers[..frames]) }
 
   var complete = List<Shape>()
   for lane in 0..frames {
+    invariant @joiner.frames == old @joiner.frames + lane
+      and meter.frames == old meter.frames + lane
+    invariant @joiner.completed == old @joiner.completed + complete
+
     heard.backgrounds[lane] = @background.powers
     heard.loud[lane] = @background.hear(heard.powers[lane])
     meter.add(heard.powers[lane], heard.backgrounds[lane], heard.loud[lane])
     @joiner.push(heard.loud[lane], edit complete)
   }
 
-  @frames += frames
-  complete.map(shape => @pack(shape))
+  patches = complete.map(shape => @history.pack(shape, @weights))
+  @cut = proof_only(@cut + patches)
+  patches
 }
 
 // Returns the patches that were still growing when the night ended.
 pub fn Cutter.finish(edit self) -> List<Patch> {
+  claim @cut == old @cut + result and @is_done((old self).frames())
+
   var complete = List<Shape>()
   @joiner.finish(edit complete)
-  complete.map(shape => @pack(shape))
+  patches = complete.map(shape => @history.pack(shape, @weights))
+  @cut = proof_only(@cut + patches)
+  patches
 }
 
-fn Cutter.pack(self, shape: Shape) -> Patch {
+fn History.pack(self, shape: Shape, weights: Weights) -> Patch {
+  claim result.is_cut_from(shape)
+
   patch.encode(
     shape,
-    score.of_shape(shape, @weights, (frame, band) => @rise_at(frame, band)),
+    score.of_shape(shape, weights, (frame, band) => @rise_at(frame, band)),
     (frame, band) => @cell_at(frame, band),
-    (frame, band) => @history[@slot_of(frame)].backgrounds[frame % lanes][band],
+    (frame, band) => @batches[@slot_of(frame)].backgrounds[frame % lanes][band],
   )
 }
 
-fn Cutter.slot_of(self, frame: Size) -> Size { frame / lanes % @history.size }
+fn History.slot_of(self, frame: Size) -> Size { frame / lanes % @batches.size }
 
-fn Cutter.rise_at(self, frame: Size, band: Band) -> F32? {
-  heard = @history[@slot_of(frame)]
+fn History.rise_at(self, frame: Size, band: Band) -> F32? {
+  heard = @batches[@slot_of(frame)]
   lane = frame % lanes
   if (heard.loud[lane] >> band) & 1 == 0 { return none }
   heard.powers[lane][band] / heard.backgrounds[lane][band]
 }
 
-fn Cutter.cell_at(self, frame: Size, band: Band) -> Cell {
-  heard = @history[@slot_of(frame)]
+fn History.cell_at(self, frame: Size, band: Band) -> Cell {
+  heard = @batches[@slot_of(frame)]
   var cell = [F32(0); cell_size]
   for i in 0..cell_size {
     cell[i] = heard.coefficients[band * cell_size + i][frame % lanes]

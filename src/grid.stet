@@ -29,6 +29,13 @@ pub const silent_batch: Batch = [[0.0; lanes]; hop]
 
 pub spec fn has_band(set: u64, band: Band) -> Bool { (set >> band) & 1 == 1 }
 
+pub proof fn ends_bound_bands(part: u64, set: u64) {
+  require part & set == part
+  claim every band: Band {
+    if has_band(part, band) { set.trailing_zeros() <= band < set.bit_width() }
+  }
+}
+
 // Returns the set of the bands from `low` to `high`, including both.
 pub fn band_range(low: Band, high: Band) -> u64 {
   (u64.max_value() <<% low) & (u64.max_value() >> (bands - 1 - high))

@@ -27,7 +27,7 @@ pub fn Levels.amplitude(self, frame: Size, band: Band) -> F32 {
 }
 
 // Measures levels, into space that's set aside for a whole night.
-pub type Meter { pub readonly levels: Levels, frames: Size, sums: [F64; bands] }
+pub type Meter { pub readonly levels: Levels, pub readonly frames: Size, sums: [F64; bands] }
 
 pub fn Meter.new(max_frames: Size, period: Period) -> Meter {
   codes = List.filled(size_for(max_frames, period), u8(0))
@@ -36,7 +36,7 @@ pub fn Meter.new(max_frames: Size, period: Period) -> Meter {
 
 // Adds a frame. A loud cell counts as its background, or a call would be smeared over its period.
 pub simd fn Meter.add(edit self, powers: Powers, background: Powers, loud: u64) {
-  claim @levels.codes.size == old @levels.codes.size
+  claim @levels.codes.size == old @levels.codes.size and @frames == old @frames + 1
 
   var quiet = powers
   for band in grid.bands_in(loud) { quiet[band] = background[band] }

@@ -3,8 +3,8 @@
 
 import leb128 { from_zigzag, zigzag }
 import cursor/low_bits
-import ./grid { Band, Cell, bands, bands_in, cell_size }
-import ./shapes { Shape }
+import ./grid { Band, Cell, bands, bands_in, cell_size, has_band }
+import ./shapes { Place, Shape }
 
 pub data Patch {
   first_frame: u32,
@@ -16,6 +16,23 @@ pub data Patch {
 }
 
 pub fn Patch.end_frame(self) -> Size { Int(@first_frame) + Int(@frames) }
+
+// Whether a cell is within the patch's times and pitches.
+pub spec fn Patch.spans(self, cell: Place) -> Bool {
+  @first_frame <= cell.frame < @first_frame + @frames and @low_band <= cell.band <= @high_band
+}
+
+pub spec fn Patch.is_cut_from(self, shape: Shape) -> Bool {
+  @first_frame == shape.first_frame and @frames == shape.rows.size and every cell: Place {
+    if shape.has(cell) { @spans(cell) }
+  }
+}
+
+pub spec fn are_inside(patches: [Patch], frames: Int) -> Bool {
+  every patch in patches {
+    patch.frames > 0 and patch.first_frame + patch.frames <= frames
+  }
+}
 
 // The bytes that a patch takes in a saved night, apart from its body.
 pub const label_size = 18
@@ -45,10 +62,13 @@ pub fn encode(
   background_at: fn(Size, Band) -> F32,
 ) -> Patch {
   require not shape.rows.is_empty(), not shape.rows.has(0)
+  claim result.is_cut_from(shape) and result.score == score
 
   var bits = low_bits.Writer.new(), previous = u64(0), seen = u64(0)
   var scales = [F32(0); bands], widths: [Width; bands] = [0; bands]
   for i, row in shape.rows {
+    invariant every j in 0..i { shape.rows[j] & seen == shape.rows[j] }
+
     frame = Int(shape.first_frame) + i
     bits.put(Int(row != previous), 1)
     if row != previous { write_runs(edit bits, row) }
@@ -65,6 +85,14 @@ pub fn encode(
 
     previous = row
     seen |= row
+  }
+
+  prove every row in shape.rows {
+    every band: Band {
+      if has_band(row, band) { seen.trailing_zeros() <= band < seen.bit_width() }
+    }
+  } by {
+    grid.ends_bound_bands(row, seen)
   }
 
   // A patch is held all night, so it gives back the memory that it didn't fill.

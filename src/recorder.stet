@@ -78,7 +78,7 @@ pub fn Recorder.finish(take self) -> Night {
 
   times = Timeline { ..@store.timeline, samples: @samples_heard }
   @buffer[hop + @samples_heard % batch_samples..].fill(0)
-  for frame in @cutter.frames..times.frames() by lanes {
+  for frame in @cutter.frames()..times.frames() by lanes {
     @hear_buffer(min(times.frames() - frame, lanes))
     @buffer[hop..].fill(0)
   }
