@@ -75,7 +75,7 @@ pub fn Cutter.hear(
   require 1 <= frames <= lanes, @frames() % lanes == 0
   claim @frames() == (old self).frames() + frames and @cut == old @cut + result
   claim meter.levels.codes.size == (old meter).levels.codes.size
-  claim meter.frames == old meter.frames + frames
+  claim meter.frames == old meter.frames + frames and meter.levels.period == old meter.levels.period
 
   slot = @history.slot_of(@frames())
   edit heard = @history.batches[slot]

@@ -37,6 +37,7 @@ pub fn Meter.new(max_frames: Size, period: Period) -> Meter {
 // Adds a frame. A loud cell counts as its background, or a call would be smeared over its period.
 pub simd fn Meter.add(edit self, powers: Powers, background: Powers, loud: u64) {
   claim @levels.codes.size == old @levels.codes.size and @frames == old @frames + 1
+  claim @levels.period == old @levels.period
 
   var quiet = powers
   for band in grid.bands_in(loud) { quiet[band] = background[band] }
@@ -55,7 +56,8 @@ fn Meter.end_period(edit self, frames: Size) {
 }
 
 pub fn Meter.finish(take self) -> Levels {
-  claim result.codes.size <= old @levels.codes.size
+  claim result.period == old @levels.period
+  claim result.codes.size == min(old @levels.codes.size, size_for(old @frames, result.period))
 
   if @frames % @levels.period > 0 { @end_period(@frames % @levels.period) }
   @levels.codes.truncate(size_for(@frames, @levels.period))

@@ -34,6 +34,10 @@ pub spec fn are_inside(patches: [Patch], frames: Int) -> Bool {
   }
 }
 
+pub spec fn are_in_order(patches: [Patch]) -> Bool {
+  every i in 1..patches.size { patches[i - 1].first_frame <= patches[i].first_frame }
+}
+
 // The bytes that a patch takes in a saved night, apart from its body.
 pub const label_size = 18
 

@@ -6,22 +6,25 @@ import ./levels { Meter }
 import ./night { Night, overhead }
 import ./patch { Patch }
 import ./settings { BadSettings, Settings }
-import ./store { Store }
+import ./store { Store, counts_rest, keeps_best, keeps_whole }
 import ./timeline { Timeline }
+
+// This has the last hop of the batch before, and then what has arrived of the next.
+type Buffer = [i16; batch_samples + hop]
 
 // Listens to one night of mono, 16-bit sound.
 pub type Recorder {
   pub readonly store_bytes: Int,
   pub readonly samples_heard: Size,
-
-  // This has the last hop of the batch before, and then what has arrived of the next.
-  buffer: [i16; batch_samples + hop],
-  cutter: Cutter,
-  meter: Meter,
-  store: Store,
+  buffer: Buffer,
+  stages: Stages,
 }
-  // The patches only get what the counts and levels of a full night would leave.
-  claim overhead(@store.dropped.size, @meter.levels.codes.size) + @store.room <= @store_bytes
+  // The patches get just what the counts and levels of a full night would leave.
+  claim overhead(@stages.store.dropped.size, @stages.meter.levels.codes.size) + @stages.store.room
+    == @store_bytes
+  claim @samples_heard <= @stages.store.timeline.samples
+  claim @stages.cutter.frames() == @samples_heard / batch_samples * lanes
+  claim @stages.meter.frames == @stages.cutter.frames()
 
 // The failure for sound that would run past the night's length.
 pub data NightOver { samples_left: Size }
@@ -42,13 +45,15 @@ pub fn Recorder.new(settings: Settings) -> Recorder fails BadSettings {
     store_bytes: settings.store_bytes,
     samples_heard: 0,
     buffer: [0; batch_samples + hop],
-    cutter: Cutter.new(plan),
-    meter: Meter.new(frames, plan.period),
-    store: Store.new(plan.timeline, room),
+    stages: Stages {
+      cutter: Cutter.new(plan),
+      meter: Meter.new(frames, plan.period),
+      store: Store.new(plan.timeline, room),
+    },
   }
 }
 
-pub fn Recorder.samples_left(self) -> Size { @store.timeline.samples - @samples_heard }
+pub fn Recorder.samples_left(self) -> Size { @stages.store.timeline.samples - @samples_heard }
 
 // Takes the next samples, in pieces of any size. If they'd run past the night's length, it takes
 // none of them. Times are counted in samples, so feed zeros in place of any that were lost.
@@ -56,11 +61,20 @@ pub fn Recorder.feed(edit self, samples: [i16]) fails NightOver {
   claim @store_bytes == old @store_bytes
   claim fails == (samples.size > (old self).samples_left())
   claim if fails { identical(self, old self) }
+  claim (old self).cut().is_prefix_of(@cut())
+
+  // A patch is only displaced by a new one with a higher score.
+  claim every patch in (old self).held() {
+    @held().has(patch)
+      or any i in (old self).cut().size..@cut().size { @cut()[i].score > patch.score }
+  }
 
   if samples.size > @samples_left() { fail NightOver { samples_left: @samples_left() } }
 
   var rest = samples
   while not rest.is_empty() {
+    invariant @stages.follows(old @stages)
+    invariant @samples_heard + rest.size == old @samples_heard + samples.size
     decreases rest.size
 
     at = hop + @samples_heard % batch_samples
@@ -68,33 +82,86 @@ pub fn Recorder.feed(edit self, samples: [i16]) fails NightOver {
     @buffer[at..at + size].copy_from(rest[..size])
     rest = rest[size..]
     @samples_heard += size
-    if at + size == @buffer.size { @hear_buffer(lanes) }
+    if at + size == @buffer.size { @stages.hear(edit @buffer, lanes) }
   }
 }
 
 // Ends the night, which may be early. A call that's still going is kept as far as it was heard.
 pub fn Recorder.finish(take self) -> Night {
+  spec recorder = old self
+  spec all = recorder.all_patches()
   claim result.saved_size() <= old @store_bytes
-
-  times = Timeline { ..@store.timeline, samples: @samples_heard }
-  @buffer[hop + @samples_heard % batch_samples..].fill(0)
-  for frame in @cutter.frames()..times.frames() by lanes {
-    @hear_buffer(min(times.frames() - frame, lanes))
-    @buffer[hop..].fill(0)
+  claim result.timeline == recorder.heard()
+  claim keeps_whole(result.kept, all) and keeps_best(result.kept, all, recorder.room())
+  claim counts_rest(result.kept, all, result.dropped, result.timeline)
+  claim every patch in recorder.held() {
+    result.kept.has(patch) or any i in recorder.cut().size..all.size { all[i].score > patch.score }
   }
 
-  offer_all(edit @store, @cutter.finish())
-  dropped = copy @store.dropped[..times.hours()]
-  Night.of(times, dropped, @meter.finish(), @store.into_patches())
+  times = @heard()
+  Stages { meter, store, .. } = @drained()
+  dropped = copy store.dropped[..times.hours()]
+  Night.of(times, dropped, meter.finish(), store.into_patches())
 }
 
-fn Recorder.hear_buffer(edit self, frames: Size) {
-  offer_all(edit @store, @cutter.hear(@buffer, frames, edit @meter))
-  @buffer.copy_items(batch_samples, 0, hop)
+// Returns the part of the night that has been heard.
+fn Recorder.heard(self) -> Timeline {
+  Timeline { ..@stages.store.timeline, samples: @samples_heard }
 }
 
-fn offer_all(edit store: Store, take patches: List<Patch>) {
-  claim store.room == old store.room and store.dropped.size == old store.dropped.size
+// Hears what's left in the buffer, and offers the store the last patches.
+fn Recorder.drained(take self) -> Stages {
+  spec frames = (old self).heard().frames()
+  claim result.follows(old @stages)
+    and result.meter.frames == frames
+    and result.cutter.is_done(frames)
 
-  for patch in take patches { store.offer(patch) }
+  end = @heard().frames()
+  filled = hop + @samples_heard % batch_samples
+  var buffer = copy @buffer, stages = take @stages
+  buffer[filled..].fill(0)
+  while stages.cutter.frames() < end {
+    invariant stages.follows(old @stages)
+      and stages.meter.frames == stages.cutter.frames()
+      and stages.cutter.frames() <= end
+    decreases end - stages.cutter.frames()
+
+    stages.hear(edit buffer, min(end - stages.cutter.frames(), lanes))
+    buffer[hop..].fill(0)
+  }
+
+  stages.store.offer_all(stages.cutter.finish())
+  stages
 }
+
+// What a batch goes through.
+type Stages { cutter: Cutter, meter: Meter, store: Store }
+  // Every patch that's cut reaches the store, just as it was cut.
+  claim @store.offers == @cutter.cut
+  claim @meter.levels.codes.size == levels.size_for(@store.timeline.frames(), @meter.levels.period)
+
+spec fn Stages.follows(self, earlier: Stages) -> Bool {
+  @store.follows(earlier.store) and @meter.levels.period == earlier.meter.levels.period
+}
+
+// Hears the buffer's first `frames` frames, and moves its last hop to the front.
+fn Stages.hear(edit self, edit buffer: Buffer, frames: Size) {
+  claim @follows(old self)
+  claim @cutter.frames() == (old @cutter).frames() + frames
+    and @meter.frames == old @meter.frames + frames
+
+  @store.offer_all(@cutter.hear(buffer, frames, edit @meter))
+  buffer.copy_items(batch_samples, 0, hop)
+}
+
+// The patches that have been cut so far, in that order.
+internal spec fn Recorder.cut(self) -> [Patch] { @stages.cutter.cut }
+
+// Those of them that are in the store.
+internal spec fn Recorder.held(self) -> [Patch] { @stages.store.kept.items() }
+
+// All that will have been cut, if the night ends now.
+internal spec fn Recorder.all_patches(self) -> [Patch] { @drained().cutter.cut }
+
+// The bytes that the patches may take.
+internal spec fn Recorder.room(self) -> Int { @stages.store.room }

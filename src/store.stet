@@ -44,6 +44,17 @@ pub spec fn counts_rest(
   }
 }
 
+// A patch that was kept still is, unless one with a higher score has been offered since.
+pub spec fn Store.follows(self, earlier: Store) -> Bool {
+  @room == earlier.room
+    and @timeline == earlier.timeline
+    and earlier.offers.is_prefix_of(@offers)
+    and every patch: Patch {
+      copies(@kept.items(), patch) >= copies(earlier.kept.items(), patch)
+        or any i in earlier.offers.size..@offers.size { @offers[i].score > patch.score }
+    }
+}
+
 // The order of eviction. Among equal scores, the patch that starts latest goes first.
 fn goes_before(a: Patch, b: Patch) -> Bool {
   a.score < b.score or (a.score == b.score and a.first_frame > b.first_frame)
@@ -72,7 +83,7 @@ pub fn Store.offer(edit self, take offered: Patch) {
   spec all = before + [new]
 
   claim @room == old @room and @timeline == old @timeline
-  claim @offers == old @offers + [new]
+  claim @offers == old @offers + [new] and @follows(old self)
 
   // What's kept is just as it was offered. Nothing is trimmed to fit.
   claim every patch: Patch { copies(@kept.items(), patch) <= copies(all, patch) }
@@ -133,14 +144,34 @@ pub fn Store.offer(edit self, take offered: Patch) {
   }
 
   prove keeps_best(@kept.items(), all, @room)
+
+  // Without this step, the search for that claim is slow.
+  prove if size_of(all) <= @room { is_permutation(@kept.items(), all) } by {
+    prove taken.is_empty() and excess <= 0
+    prove is_permutation(rest + [new], all)
+    permutation_transitive(@kept.items(), rest + [new], all)
+  }
+
   proof best_stay_kept(before, @kept.items(), @offers, new, @room)
   @offers = proof_only(@offers + [new])
+}
+
+pub fn Store.offer_all(edit self, take patches: List<Patch>) {
+  claim @offers == old @offers + old patches and @follows(old self)
+
+  for at, patch in take patches {
+    invariant @offers == old @offers + (old patches)[..at] and @follows(old self)
+
+    @offer(patch)
+  }
 }
 
 // Returns the kept patches in the order that they start, and then from the lowest pitch up.
 pub fn Store.into_patches(take self) -> List<Patch> {
   claim is_permutation(result, old @kept.items())
-  claim size_of(result) <= old @room
+  claim size_of(result) <= old @room and patch.are_in_order(result)
+  claim keeps_whole(result, old @offers) and keeps_best(result, old @offers, old @room)
+  claim counts_rest(result, old @offers, old @dropped, old @timeline)
 
   var patches = @kept.into_list()
   patches.sort_by(patch => (patch.first_frame, patch.low_band))
