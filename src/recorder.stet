@@ -18,6 +18,7 @@ pub type Recorder {
   pub readonly samples_heard: Size,
   buffer: Buffer,
   stages: Stages,
+  pub readonly sound: ProofOnly<List<i16>> = proof_only([]),  // This is all that has been fed.
 }
   // The patches get just what the counts and levels of a full night would leave.
   claim overhead(@stages.store.dropped.size, @stages.meter.levels.codes.size) + @stages.store.room
@@ -25,6 +26,13 @@ pub type Recorder {
   claim @samples_heard <= @stages.store.timeline.samples
   claim @stages.cutter.frames() == @samples_heard / batch_samples * lanes
   claim @stages.meter.frames == @stages.cutter.frames()
+  claim @sound.size == @samples_heard
+  claim lines_up(@buffer[..hop + @samples_heard % batch_samples], @sound, @stages.cutter.frames())
+
+// Whether these are the samples from the start of a frame on, with zeros outside the night.
+spec fn lines_up(samples: [i16], sound: [i16], frame: Int) -> Bool {
+  every i, sample in samples { sample == (sound.get(512 * (frame - 1) + i) else 0) }
+}
 
 // The failure for sound that would run past the night's length.
 pub data NightOver { samples_left: Size }
@@ -34,7 +42,14 @@ NightOver is Shown {
 }
 
 pub fn Recorder.new(settings: Settings) -> Recorder fails BadSettings {
-  claim if succeeds { result.store_bytes == settings.store_bytes }
+  claim if succeeds {
+    result.store_bytes == settings.store_bytes and result.sound.is_empty()
+  }
+
+  claim if succeeds { result.has_clock(settings.start, settings.sample_rate) }
+  claim if succeeds {
+    result.samples_left() == settings.length.micros() * settings.sample_rate / 1_000_000
+  }
 
   plan = settings.plan()
   frames = plan.timeline.frames()
@@ -61,6 +76,8 @@ pub fn Recorder.feed(edit self, samples: [i16]) fails NightOver {
   claim @store_bytes == old @store_bytes
   claim fails == (samples.size > (old self).samples_left())
   claim if fails { identical(self, old self) }
+  claim if succeeds { @sound == old @sound + samples }
+  claim @stages.store.timeline == old @stages.store.timeline
   claim (old self).cut().is_prefix_of(@cut())
 
   // A patch is only displaced by a new one with a higher score.
@@ -74,15 +91,21 @@ pub fn Recorder.feed(edit self, samples: [i16]) fails NightOver {
   var rest = samples
   while not rest.is_empty() {
     invariant @stages.follows(old @stages)
-    invariant @samples_heard + rest.size == old @samples_heard + samples.size
+    invariant @sound + rest == old @sound + samples and @sound.size == @samples_heard
+    invariant lines_up(
+      @buffer[..hop + @samples_heard % batch_samples],
+      @sound,
+      @stages.cutter.frames(),
+    )
     decreases rest.size
 
     at = hop + @samples_heard % batch_samples
     size = min(rest.size, @buffer.size - at)
     @buffer[at..at + size].copy_from(rest[..size])
+    @sound = proof_only(@sound + rest[..size])
     rest = rest[size..]
     @samples_heard += size
-    if at + size == @buffer.size { @stages.hear(edit @buffer, lanes) }
+    if at + size == @buffer.size { @stages.hear(edit @buffer, lanes, @sound) }
   }
 }
 
@@ -124,9 +147,14 @@ fn Recorder.drained(take self) -> Stages {
     invariant stages.follows(old @stages)
       and stages.meter.frames == stages.cutter.frames()
       and stages.cutter.frames() <= end
+    invariant stages.cutter.frames() >= (old @stages).cutter.frames()
+    invariant if stages.cutter.frames() < end {
+      lines_up(buffer, old @sound, stages.cutter.frames())
+    }
+
     decreases end - stages.cutter.frames()
 
-    stages.hear(edit buffer, min(end - stages.cutter.frames(), lanes))
+    stages.hear(edit buffer, min(end - stages.cutter.frames(), lanes), @sound)
     buffer[hop..].fill(0)
   }
 
@@ -145,7 +173,10 @@ spec fn Stages.follows(self, earlier: Stages) -> Bool {
 }
 
 // Hears the buffer's first `frames` frames, and moves its last hop to the front.
-fn Stages.hear(edit self, edit buffer: Buffer, frames: Size) {
+fn Stages.hear(edit self, edit buffer: Buffer, frames: Size, sound: ProofOnly<List<i16>>) {
+  // However the sound arrived, each frame is made from its own samples.
+  proved require lines_up(buffer, sound, @cutter.frames())
+  claim buffer[..hop] == (old buffer)[batch_samples..]
   claim @follows(old self)
   claim @cutter.frames() == (old @cutter).frames() + frames
     and @meter.frames == old @meter.frames + frames
@@ -162,6 +193,10 @@ internal spec fn Recorder.held(self) -> [Patch] { @stages.store.kept.items() }
 
 // All that will have been cut, if the night ends now.
 internal spec fn Recorder.all_patches(self) -> [Patch] { @drained().cutter.cut }
+
+pub spec fn Recorder.has_clock(self, start: Moment, sample_rate: Int) -> Bool {
+  @stages.store.timeline.start == start and @stages.store.timeline.sample_rate == sample_rate
+}
 
 // The bytes that the patches may take.
 internal spec fn Recorder.room(self) -> Int { @stages.store.room }
