@@ -55,7 +55,7 @@ BadSettings is Shown {
   fn text(self) -> Text {
     match self {
       :sample_rate => "sample_rate has to be from 1 to 1,000,000"
-      :length => "length has to be from one sample to 12 days, and end within the clock's range"
+      :length => "length has to be from one sample to 12 days, all within the clock's range"
       :favored(range) => "{range.low_hz} to {range.high_hz} Hz isn't a range that can be heard"
       :threshold_db => "threshold_db has to be a finite number above 0"
       :pad_time => "pad_time has to be at least 0, and under half of longest_patch"

@@ -14,13 +14,18 @@ pub const max_length = 1 << 40
 
 pub type Sample = Int where 0 <= it <= max_length
 
-pub data Timeline { start: Moment, sample_rate: SampleRate, samples: Sample }
-  where samples * second <= max_length * sample_rate, start.micros() + max_length <= 1 << 59
+// Every sample's time has to be a Moment, and so does the start of its hour.
+const earliest_start = -((1 << 59) / hour * hour)
+const latest_start = (1 << 59) - max_length
 
-// Returns none if the night would be too long, or would end after the last Moment that there is.
+pub data Timeline { start: Moment, sample_rate: SampleRate, samples: Sample }
+  where samples * second <= max_length * sample_rate,
+    earliest_start <= start.micros() <= latest_start
+
+// Returns none if the night would be too long, or too near either end of the clock's range.
 pub fn Timeline.checked(start: Moment, sample_rate: SampleRate, samples: Int) -> Timeline? {
   if samples < 0 or samples > max_length * sample_rate / second { return none }
-  if start.micros() + max_length > 1 << 59 { return none }
+  if not (earliest_start <= start.micros() <= latest_start) { return none }
   Timeline { start, sample_rate, samples }
 }
 

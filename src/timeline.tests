@@ -41,3 +41,9 @@ test "a night that can't be timed is refused" {
   expect Timeline.checked(Moment.from_seconds(576_460_752_303), 8000, 8000) is none
   expect samples_in(-1us, 8000) is none and samples_in(13 * 24h, 8000) is none
 }
+
+test "a night is refused if its first hour begins before the earliest Moment" {
+  first_hour = Moment.from_seconds(-160_127_986 * 3600)
+  expect Timeline.checked(first_hour - 1us, 8000, 1) is none
+  expect Timeline.checked(first_hour, 8000, 1)?.hour_start(0) == first_hour
+}
