@@ -19,7 +19,11 @@ const amplitudes: List<F32> = List.filled_by(256, code => {
 pub data Levels { period: Period, codes: List<u8> }
 
 // Returns the bytes that the levels of this many frames take.
-pub fn size_for(frames: Size, period: Period) -> Size { frames.ceil_div(period) * bands }
+pub fn size_for(frames: Size, period: Period) -> Size {
+  claim result == 64 * ((frames + period - 1) / period)
+
+  frames.ceil_div(period) * bands
+}
 
 // Returns the root mean square of a band's coefficients around a frame.
 pub fn Levels.amplitude(self, frame: Size, band: Band) -> F32 {

@@ -6,16 +6,26 @@ import ./grid { Band, hop }
 import ./levels { Levels, Period }
 import ./patch { Patch }
 import ./playback { Fill }
-import ./store { size_of }
+import ./store { in_hour, size_of }
 import ./timeline { SampleRate, Timeline, band_edge_hz, first_sample }
 
 // What a recorder kept of one night.
 pub type Night {
-  internal timeline: Timeline,
-  internal dropped: List<Size>,  // This has a count for each hour.
-  internal levels: Levels,
-  internal kept: List<Patch>,  // These are in the order that they start.
-  longest_patch: u32,          // This is in frames, and says how far back playback has to look.
+  internal readonly timeline: Timeline,
+  internal readonly dropped: List<Size>,  // This has a count for each hour.
+  internal readonly levels: Levels,
+  internal readonly kept: List<Patch>,  // These are in the order that they start.
+  longest_patch: u32,  // This is in frames, and says how far back playback has to look.
+}
+  claim fit_together(@timeline, @dropped, @levels, @kept)
+  claim every each in @kept { each.frames <= @longest_patch }
+  claim @longest_patch == 0 or any each in @kept { each.frames == @longest_patch }
+
+spec fn fit_together(times: Timeline, dropped: [Size], rough: Levels, kept: [Patch]) -> Bool {
+  dropped.size == times.hours()
+    and rough.codes.size == levels.size_for(times.frames(), rough.period)
+    and patch.are_inside(kept, times.frames())
+    and patch.are_in_order(kept)
 }
 
 pub Night is Equal
@@ -26,6 +36,8 @@ internal fn Night.of(
   take rough: Levels,
   take kept: List<Patch>,
 ) -> Night {
+  proved require fit_together(times, dropped, rough, kept)
+
   longest_patch = kept.max_by(each => each.frames)?.frames else 0
   Night { timeline: times, dropped, levels: rough, kept, longest_patch }
 }
@@ -45,6 +57,11 @@ pub data PatchInfo {
 // How many of the patches that started in one hour of the UTC clock were kept and dropped.
 pub data Hour { start: Moment, kept: Size, dropped: Size }
 
+// The hour in which the night starts is number 0.
+internal spec fn Hour.is_number(self, index: Int, times: Timeline) -> Bool {
+  @start.micros() == (times.start.micros().floor_div(3_600_000_000) + index) * 3_600_000_000
+}
+
 pub fn Night.start(self) -> Moment { @timeline.start }
 pub fn Night.sample_rate(self) -> Int { @timeline.sample_rate }
 
@@ -55,9 +72,27 @@ pub fn Night.samples(self) -> Size { @timeline.samples }
 pub fn Night.sample_at(self, time: Moment) -> Size { @timeline.sample_at(time) }
 
 // Lists the kept patches, in the order that they start.
-pub fn Night.patches(self) -> List<PatchInfo> { @kept.map(each => describe(each, @timeline)) }
+pub fn Night.patches(self) -> List<PatchInfo> {
+  claim never panics
+  claim result.size == @kept.size
+  claim every i, info in result { info.describes(@kept[i], @timeline) }
+
+  @kept.map(each => describe(each, @timeline))
+}
+
+// Whether this has a patch's score and size, and the exact times of its frames' samples.
+internal spec fn PatchInfo.describes(self, kept: Patch, times: Timeline) -> Bool {
+  @first_sample == max(512 * kept.first_frame - 512, 0)
+    and @end_sample == min(512 * (kept.first_frame + kept.frames), times.samples)
+    and @start.micros() == times.start.micros() + @first_sample * 1_000_000 / times.sample_rate
+    and @end.micros() == times.start.micros() + @end_sample * 1_000_000 / times.sample_rate
+    and @score == kept.score
+    and @saved_size == 18 + kept.body.size
+}
 
 fn describe(kept: Patch, times: Timeline) -> PatchInfo {
+  claim result.describes(kept, times)
+
   first = first_sample(kept.first_frame)
   end = min(kept.end_frame() * hop, times.samples)
   PatchInfo {
@@ -74,11 +109,23 @@ fn describe(kept: Patch, times: Timeline) -> PatchInfo {
 
 // Lists each hour that has some of the night in it.
 pub fn Night.hours(self) -> List<Hour> {
+  claim never panics
+  claim result.size == @dropped.size
+  claim every i, hour in result { hour.is_number(i, @timeline) and hour.dropped == @dropped[i] }
+  claim every i, hour in result { hour.kept == in_hour(@kept, @timeline, i) }
+
   var hours = List.filled_by(@dropped.size, i => {
     Hour { start: @timeline.hour_start(i), kept: 0, dropped: @dropped[i] }
   })
 
-  for each in @kept {
+  for at, each in @kept {
+    invariant every i, hour in hours {
+      hour.is_number(i, @timeline) and hour.dropped == @dropped[i]
+    }
+
+    invariant every i, hour in hours { hour.kept == in_hour(@kept[..at], @timeline, i) }
+
+    proof store.has_an_hour(each, @timeline)
     hours[@timeline.hour_of(first_sample(each.first_frame))].kept += 1
   }
 
@@ -176,6 +223,7 @@ fn read_night(contents: [u8]) -> Night {
 
   codes = input.bytes(levels.size_for(times.frames(), period))
   while not input.is_at_end() {
+    invariant patch.are_inside(kept, times.frames()) and patch.are_in_order(kept)
     decreases input.remaining()
 
     next = read_patch(edit input) else fail Damaged.malformed

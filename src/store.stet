@@ -274,6 +274,13 @@ pub spec fn clock_hour(patch: Patch, timeline: Timeline) -> Int {
   (start + elapsed).floor_div(3_600_000_000) - start.floor_div(3_600_000_000)
 }
 
+// A patch that's inside the night starts in one of its hours.
+pub proof fn has_an_hour(patch: Patch, timeline: Timeline) {
+  require patch.first_frame < timeline.frames()
+  claim first_sample(patch.first_frame) < timeline.samples
+  claim 0 <= clock_hour(patch, timeline) < timeline.hours()
+}
+
 proof fn sizes_add_up(whole: [Patch], a: [Patch], b: [Patch]) {
   require is_permutation(a + b, whole)
   claim size_of(whole) == size_of(a) + size_of(b)
