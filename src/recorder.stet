@@ -6,6 +6,7 @@ import ./levels { Meter }
 import ./night { Night, overhead }
 import ./patch { Patch }
 import ./settings { BadSettings, Settings }
+import ./shapes { Place }
 import ./store { Store, counts_rest, keeps_best, keeps_whole }
 import ./timeline { Timeline }
 
@@ -115,6 +116,13 @@ pub fn Recorder.finish(take self) -> Night {
   spec all = recorder.all_patches()
   claim result.saved_size() <= old @store_bytes
   claim result.timeline == recorder.heard()
+  claim patch.are_inside(all, result.timeline.frames())
+  claim every cell: Place {
+    if recorder.finds_loud(cell) {
+      any each in all { each.spans(cell) }
+    }
+  }
+
   claim keeps_whole(result.kept, all) and keeps_best(result.kept, all, recorder.room())
   claim counts_rest(result.kept, all, result.dropped, result.timeline)
   claim every patch in recorder.held() {
@@ -197,6 +205,9 @@ internal spec fn Recorder.all_patches(self) -> [Patch] { @drained().cutter.cut }
 pub spec fn Recorder.has_clock(self, start: Moment, sample_rate: Int) -> Bool {
   @stages.store.timeline.start == start and @stages.store.timeline.sample_rate == sample_rate
 }
+
+// Whether a cell will have been found to rise above its background, if the night ends now.
+internal spec fn Recorder.finds_loud(self, cell: Place) -> Bool { @drained().cutter.is_loud(cell) }
 
 // The bytes that the patches may take.
 internal spec fn Recorder.room(self) -> Int { @stages.store.room }

@@ -1,0 +1,119 @@
+// The brief's rules, in terms of a user's settings and of what `patches()` and `hours()` report.
+// Each holds for any recorder, whatever it has been fed. This file is only here for its proofs.
+
+import ./night { Hour, PatchInfo }
+import ./patch { Patch }
+import ./recorder { Recorder }
+import ./settings { Settings }
+import ./store { clock_hour, in_hour, size_from }
+import ./timeline { Timeline }
+
+pub fn final_patches(listener: Recorder, chosen: ProofOnly<Settings>) -> List<PatchInfo> {
+  spec all = listener.all_patches()
+  spec samples = listener.sound.size
+  proved require listener.has_clock(chosen.start, chosen.sample_rate)
+
+  // Each is one that was cut, with its whole size and its exact times.
+  claim every listed in result {
+    any cut in all { is_listing_of(listed, cut, chosen, samples) }
+  }
+
+  // Weaker patches never cost a patch its place.
+  claim every cut in all {
+    if size_from(all, cut.score) <= listener.room() {
+      any listed in result { is_listing_of(listed, cut, chosen, samples) }
+    }
+  }
+
+  finished = (copy listener).finish()
+  patches = finished.patches()
+  prove every i, cut in finished.kept {
+    all.has(cut) and is_listing_of(patches[i], cut, chosen, samples)
+  }
+
+  prove every cut in all {
+    if size_from(all, cut.score) <= listener.room() { finished.kept.has(cut) }
+  }
+
+  patches
+}
+
+pub fn final_hours(listener: Recorder, chosen: ProofOnly<Settings>) -> List<Hour> {
+  spec all = listener.all_patches()
+  proved require listener.has_clock(chosen.start, chosen.sample_rate)
+
+  // The hours are the clock's, each once, and every patch starts in one of them.
+  claim every i, hour in result {
+    hour.start.micros() == (chosen.start.micros().floor_div(3_600_000_000) + i) * 3_600_000_000
+  }
+
+  claim every cut in all {
+    any hour in result { is_during(start_of(cut, chosen), hour) }
+  }
+
+  // An hour's kept patches are those that are listed, and all its others are counted as dropped.
+  claim every hour in result {
+    hour.kept == listener.finish().patches().count(listed => is_during(listed.start.micros(), hour))
+      and hour.kept + hour.dropped == all.count(cut => is_during(start_of(cut, chosen), hour))
+  }
+
+  finished = (copy listener).finish()
+  hours = finished.hours()
+  _listed = finished.patches()
+  spec times = finished.timeline
+  prove every cut in all {
+    hours.get(clock_hour(cut, times)) is some(hour) and is_during(start_of(cut, chosen), hour)
+  } by {
+    store.has_an_hour(cut, times)
+  }
+
+  prove every i, hour in hours {
+    hour.kept == _listed.count(listed => is_during(listed.start.micros(), hour))
+      and hour.kept + hour.dropped == all.count(cut => is_during(start_of(cut, chosen), hour))
+  } by {
+    count_same(
+      all,
+      cut => clock_hour(cut, times) == i,
+      cut => is_during(start_of(cut, chosen), hour),
+    )
+    listing_keeps_hours(_listed, finished.kept, times, hour, i)
+  }
+
+  hours
+}
+
+spec fn is_listing_of(listed: PatchInfo, cut: Patch, chosen: Settings, samples: Int) -> Bool {
+  listed.start.micros() == start_of(cut, chosen)
+    and listed.end.micros() == micros_at(min(512 * (cut.first_frame + cut.frames), samples), chosen)
+    and listed.score == cut.score
+    and listed.saved_size == 18 + cut.body.size
+}
+
+spec fn start_of(cut: Patch, chosen: Settings) -> Int {
+  micros_at(max(512 * cut.first_frame - 512, 0), chosen)
+}
+
+spec fn micros_at(sample: Int, chosen: Settings) -> Int {
+  chosen.start.micros() + sample * 1_000_000 / max(chosen.sample_rate, 1)
+}
+
+spec fn is_during(micros: Int, hour: Hour) -> Bool {
+  0 <= micros - hour.start.micros() < 3_600_000_000
+}
+
+proof fn listing_keeps_hours(
+  listing: [PatchInfo],
+  kept: [Patch],
+  times: Timeline,
+  hour: Hour,
+  index: Int,
+) {
+  require hour.is_number(index, times), listing.size == kept.size
+  require every i, listed in listing { listed.describes(kept[i], times) }
+  claim listing.count(listed => is_during(listed.start.micros(), hour))
+    == in_hour(kept, times, index)
+
+  if kept.size > 0 {
+    listing_keeps_hours(listing[..kept.size - 1], kept[..kept.size - 1], times, hour, index)
+  }
+}
