@@ -208,6 +208,9 @@ inline fn read_cell(edit bits: low_bits.Reader, step: F32, edit width: Width) ->
 
 // Returns whether the body has just the rows and the bands that the patch says it has.
 pub fn Patch.is_whole(self) -> Bool {
+  claim never panics
+  claim terminates
+
   var reader = Reader.new(@body)
   for _ in 0..@frames {
     reader.next_row((_, _) => {}) catch _ { return false }

@@ -17,22 +17,98 @@ pub spec fn Night.saved_size(self) -> Int {
   32 + 8 * @dropped.size + @levels.codes.size + size_of(@kept)
 }
 
+// What `to_bytes` returns, as FORMAT.md lays it out.
+pub spec fn Night.saved_form(self) -> [u8] { @contents() + crc.crc32_of(0, @contents()).le_bytes() }
+
+spec fn Night.contents(self) -> [u8] {
+  "NCS1".bytes
+    + timeline_bytes(@timeline)
+    + @levels.period.le_bytes()
+    + @dropped.flat_map(count_bytes)
+    + @levels.codes
+    + @kept.flat_map(patch_bytes)
+}
+
+spec fn timeline_bytes(times: Timeline) -> List<u8> {
+  opaque
+
+  claim result.size == 20
+
+  u64.wrap(times.start.micros()).le_bytes()
+    + u32(times.sample_rate).le_bytes()
+    + u64(times.samples).le_bytes()
+}
+
+spec fn count_bytes(count: Size) -> List<u8> {
+  opaque
+
+  claim result.size == 8
+
+  u64(count).le_bytes()
+}
+
+spec fn patch_bytes(kept: Patch) -> List<u8> {
+  opaque
+
+  claim result.size == 18 + kept.body.size
+
+  kept.first_frame.le_bytes()
+    + kept.frames.le_bytes()
+    + kept.score.le_bytes()
+    + [u8(kept.low_band), u8(kept.high_band)]
+    + u32.wrap(kept.body.size).le_bytes()
+    + kept.body
+}
+
 pub fn Night.to_bytes(self) -> List<u8> {
   claim result.size == @saved_size()
+  claim result == @saved_form()
+  claim every each in @kept { each.body.size < 1 << 32 }
 
   var out = copy magic.bytes
-  out.put_le64(u64.wrap(@timeline.start.micros()))
-  out.put_le32(u32(@timeline.sample_rate))
-  out.put_le64(u64(@timeline.samples))
+  write_timeline(edit out, @timeline)
   out.put_le32(@levels.period)
-  for count in @dropped { out.put_le64(u64(count)) }
+  write_counts(edit out, @dropped)
   out.extend(@levels.codes)
-  for each in @kept { write_patch(edit out, each) }
+  write_patches(edit out, @kept)
+  prove out == @contents()
   out.put_le32(crc.crc32(0, out))
   out
 }
 
+fn write_timeline(edit out: List<u8>, times: Timeline) {
+  claim out == old out + timeline_bytes(times)
+
+  out.put_le64(u64.wrap(times.start.micros()))
+  out.put_le32(u32(times.sample_rate))
+  out.put_le64(u64(times.samples))
+}
+
+fn write_counts(edit out: List<u8>, counts: [Size]) {
+  claim out == old out + counts.flat_map(count_bytes) and out.size == old out.size + 8 * counts.size
+
+  for at, count in counts {
+    invariant out == old out + counts[..at].flat_map(count_bytes)
+
+    out.put_le64(u64(count))
+  }
+}
+
+fn write_patches(edit out: List<u8>, kept: [Patch]) {
+  claim out == old out + kept.flat_map(patch_bytes) and out.size == old out.size + size_of(kept)
+  claim every each in kept { each.body.size < 1 << 32 }
+
+  for at, each in kept {
+    invariant out == old out + kept[..at].flat_map(patch_bytes)
+    invariant out.size == old out.size + size_of(kept[..at])
+
+    write_patch(edit out, each)
+  }
+}
+
 fn write_patch(edit out: List<u8>, kept: Patch) {
+  claim out == old out + patch_bytes(kept) and kept.body.size < 1 << 32
+
   out.put_le32(kept.first_frame)
   out.put_le32(kept.frames)
   out.put_le32(kept.score)
@@ -57,44 +133,143 @@ Damaged is Shown {
 
 // Reads what `to_bytes` wrote. It checks every patch, so a night that loads will also play.
 pub fn Night.from_bytes(saved: [u8]) -> Night fails Damaged {
+  claim never panics
+  claim terminates
+
+  // It accepts only what a night of whole patches is saved as, and it accepts all of those.
+  claim if succeeds { result.saved_form() == saved and are_loadable(result.kept) }
+  claim every night: Night {
+    if saved == night.saved_form() and are_loadable(night.kept) { succeeds and result == night }
+  }
+
   if not saved.starts_with(magic) { fail :not_a_night }
   contents = saved[..saved.size - checksum_size]
   if saved.le32(contents.size) != crc.crc32(0, contents) { fail :bad_checksum }
   read_night(contents) catch _ { fail :malformed }
 }
 
+spec fn are_loadable(kept: [Patch]) -> Bool {
+  every each in kept { each.body.size < 1 << 32 and each.is_whole() }
+}
+
+pub proof fn reads_back(night: Night) {
+  require every each in night.kept { each.is_whole() }
+  claim if night.to_bytes() returns saved { Night.from_bytes(saved) == night }
+}
+
 fn read_night(contents: [u8]) -> Night {
+  claim if succeeds and contents.starts_with(magic) {
+    result.contents() == contents and are_loadable(result.kept)
+  }
+
+  claim every night: Night {
+    if contents == night.contents() and are_loadable(night.kept) { succeeds and result == night }
+  }
+
   var input = cursor.new(contents)
   _ = input.bytes(magic.size)
   times = read_timeline(edit input) else fail Damaged.malformed
   period = Period.of(input.le32()) else fail Damaged.malformed
-
-  var dropped = List<Size>(), kept = List<Patch>()
-  for _ in 0..times.hours() {
-    dropped.push(Size.of(input.le64()) else fail Damaged.malformed)
-  }
-
+  dropped = read_counts(edit input, times.hours())
   codes = input.bytes(levels.size_for(times.frames(), period))
-  while not input.is_at_end() {
-    invariant patch.are_inside(kept, times.frames()) and patch.are_in_order(kept)
-    decreases input.remaining()
-
-    next = read_patch(edit input) else fail Damaged.malformed
-    if next.end_frame() > times.frames() or not next.is_whole() { fail Damaged.malformed }
-    if kept.last() is some(last) and last.first_frame > next.first_frame { fail Damaged.malformed }
-    kept.push(next)
-  }
-
-  Night.of(times, dropped, Levels { period, codes }, kept)
+  Night.of(times, dropped, Levels { period, codes }, read_patches(edit input, times.frames()))
 }
 
 fn read_timeline(edit input: Cursor) -> Timeline? {
+  claim if succeeds and result is some(times) {
+    old input.rest == timeline_bytes(times) + input.rest
+  }
+
+  claim every times: Timeline {
+    if (old input.rest).starts_with(timeline_bytes(times)) { succeeds and result == times }
+  }
+
   start = try Moment.checked_from_micros(Int.wrap(input.le64()))
   sample_rate = try SampleRate.of(input.le32())
   Timeline.checked(start, sample_rate, try Int.of(input.le64()))
 }
 
+fn read_counts(edit input: Cursor, hours: Size) -> List<Size> {
+  claim if succeeds {
+    result.size == hours and old input.rest == result.flat_map(count_bytes) + input.rest
+  }
+
+  claim every counts: List<Size> {
+    if counts.size == hours and (old input.rest).starts_with(counts.flat_map(count_bytes)) {
+      succeeds and result == counts
+    }
+  }
+
+  var found = List<Size>()
+  for at in 0..hours {
+    invariant old input.rest == found.flat_map(count_bytes) + input.rest
+    invariant every counts: List<Size> {
+      if counts.size == hours and (old input.rest).starts_with(counts.flat_map(count_bytes)) {
+        found == counts[..at]
+      }
+    }
+
+    found.push(read_count(edit input))
+  }
+
+  found
+}
+
+fn read_count(edit input: Cursor) -> Size {
+  claim if succeeds { old input.rest == count_bytes(result) + input.rest }
+  claim every count: Size {
+    if (old input.rest).starts_with(count_bytes(count)) { succeeds and result == count }
+  }
+
+  Size.of(input.le64()) else fail Damaged.malformed
+}
+
+// Reads patches up to the end of the input.
+fn read_patches(edit input: Cursor, frames: Size) -> List<Patch> {
+  claim if succeeds { are_saved_as(result, old input.rest, frames) }
+  claim every kept: List<Patch> {
+    if are_saved_as(kept, old input.rest, frames) { succeeds and result == kept }
+  }
+
+  var found = List<Patch>()
+  while not input.is_at_end() {
+    invariant patch.are_inside(found, frames) and patch.are_in_order(found) and are_loadable(found)
+    invariant old input.rest == found.flat_map(patch_bytes) + input.rest
+    invariant every kept: List<Patch> {
+      if are_saved_as(kept, old input.rest, frames) {
+        found.is_prefix_of(kept) and input.rest == kept[found.size..].flat_map(patch_bytes)
+      }
+    }
+
+    decreases input.remaining()
+
+    next = read_patch(edit input) else fail Damaged.malformed
+    if next.end_frame() > frames or not next.is_whole() { fail Damaged.malformed }
+    if found.last() is some(last) and last.first_frame > next.first_frame { fail Damaged.malformed }
+    found.push(next)
+  }
+
+  found
+}
+
+spec fn are_saved_as(kept: [Patch], bytes: [u8], frames: Int) -> Bool {
+  bytes == kept.flat_map(patch_bytes)
+    and patch.are_inside(kept, frames)
+    and patch.are_in_order(kept)
+    and are_loadable(kept)
+}
+
 fn read_patch(edit input: Cursor) -> Patch? {
+  claim if succeeds and result is some(kept) {
+    old input.rest == patch_bytes(kept) + input.rest and kept.body.size < 1 << 32
+  }
+
+  claim every kept: Patch {
+    if kept.body.size < 1 << 32 and (old input.rest).starts_with(patch_bytes(kept)) {
+      succeeds and result == kept
+    }
+  }
+
   first_frame = input.le32()
   frames = input.le32()
   score = input.le32()
