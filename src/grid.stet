@@ -48,7 +48,7 @@ pub fn lowest_run(set: u64) -> u64 {
 }
 
 // The bands in a set, from the lowest up.
-pub type Bands { left: u64 }
+pub type Bands { pub readonly left: u64 }
 
 pub fn bands_in(set: u64) -> Bands { Bands { left: set } }
 

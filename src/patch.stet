@@ -3,7 +3,11 @@
 
 import leb128 { from_zigzag, zigzag }
 import cursor/low_bits
+import ./fields { is_reading, unary_at }
 import ./grid { Band, Cell, bands, bands_in, cell_size, has_band }
+import ./layout {
+  Progress, after_cell, after_cells, after_codes, after_row, after_rows, after_runs, band_count,
+}
 import ./shapes { Place, Shape }
 
 pub data Patch {
@@ -55,7 +59,7 @@ const max_width = 21
 // `width_for` keeps the part of each code that's above its width to at most this.
 const max_quotient = 15
 
-type Width = Int where 0 <= it <= max_width
+pub type Width = Int where 0 <= it <= max_width
 
 // Rounds and packs a shape's cells. Each band's step is about the amplitude of its background, so
 // that the rounding is some 11 dB quieter than the noise that was there anyway.
@@ -155,32 +159,75 @@ pub data Garbled {}
 
 // Reads a patch's body a row at a time.
 pub type Reader {
+  pub readonly body: ProofOnly<List<u8>>,
   bits: low_bits.Reader,
   row: u64 = 0,
   seen: u64 = 0,
   steps: [F32; bands] = [0.0; bands],
   widths: [Width; bands] = [0; bands],
 }
+  claim is_reading(@bits, @body)
 
-pub fn Reader.new(body: [u8]) -> Reader { Reader { bits: low_bits.reader(body) } }
+pub spec fn Reader.progress(self) -> Progress {
+  Progress { position: @bits.position, row: @row, seen: @seen, widths: @widths }
+}
+
+pub fn Reader.new(body: [u8]) -> Reader {
+  claim result.body == body and result.progress() == layout.start()
+
+  Reader { body: proof_only(body), bits: low_bits.reader(body) }
+}
 
 // Calls `visit` with each cell of the next row.
 pub fn Reader.next_row(edit self, visit: fn(Band, Cell)) fails Garbled {
+  spec expected = after_row(old @body, (old self).progress())
+  claim @body == old @body
+  claim if succeeds { expected == @progress() } else { expected is none }
+
   {
-    if @bits.unsigned(1) == 1 { @row = read_runs(edit @bits) }
-    for band in bands_in(@row & ~@seen) { @steps[band] = steps[@bits.unsigned(step_bits)] }
+    if @bits.unsigned(1) == 1 { @row = read_runs(edit @bits, @body) }
+    read_steps(edit @bits, @row & ~@seen, edit @steps, @body)
     @seen |= @row
+    spec end = after_cells(@body, @bits.position, @widths, @row)
     for band in bands_in(@row) {
-      visit(band, read_cell(edit @bits, @steps[band], edit @widths[band]))
+      invariant is_reading(@bits, @body)
+        and end == after_cells(@body, @bits.position, @widths, _rest.left)
+
+      visit(band, read_cell(edit @bits, @steps[band], edit @widths[band], @body))
     }
   } catch _ {
     fail Garbled {}
   }
 }
 
-fn read_runs(edit bits: low_bits.Reader) -> u64 {
+inline fn read_steps(
+  edit bits: low_bits.Reader,
+  new: u64,
+  edit found: [F32; bands],
+  body: ProofOnly<List<u8>>,
+) {
+  spec end = old bits.position + 6 * band_count(new)
+  proved require is_reading(bits, body)
+  claim is_reading(bits, body)
+  claim if succeeds { bits.position == end } else { end > 8 * body.size }
+
+  for band in bands_in(new) {
+    invariant is_reading(bits, body) and end == bits.position + 6 * band_count(_rest.left)
+
+    found[band] = steps[bits.unsigned(step_bits)]
+  }
+}
+
+fn read_runs(edit bits: low_bits.Reader, body: ProofOnly<List<u8>>) -> u64 {
+  spec expected = after_runs(body, old bits.position, 0, 32)
+  proved require is_reading(bits, body)
+  claim is_reading(bits, body)
+  claim if succeeds { expected == (bits.position, result) } else { expected is none }
+
   var row = u64(0)
-  for _ in 0..bands / 2 {
+  for run in 0..bands / 2 {
+    invariant is_reading(bits, body) and expected == after_runs(body, bits.position, row, 32 - run)
+
     low = bits.unsigned(band_bits)
     high = bits.unsigned(band_bits)
     if low > high { break }
@@ -191,13 +238,36 @@ fn read_runs(edit bits: low_bits.Reader) -> u64 {
   fail Garbled {}
 }
 
-inline fn read_cell(edit bits: low_bits.Reader, step: F32, edit width: Width) -> Cell {
-  width = Width.of(width + from_zigzag(u64(bits.unary()))) else fail Garbled {}
+inline fn read_cell(
+  edit bits: low_bits.Reader,
+  step: F32,
+  edit width: Width,
+  body: ProofOnly<List<u8>>,
+) -> Cell {
+  spec expected = after_cell(body, old bits.position, old width)
+  proved require is_reading(bits, body)
+  claim is_reading(bits, body)
+  claim if succeeds { expected == (bits.position, width) } else { expected is none }
+
+  proof fields.peek_has_unary(bits.peek(), body, bits.position)
+  change = bits.peek().trailing_zeros()
+  prove from_zigzag(u64(change)) == layout.signed(change)
+  proof unfold after_cell(body, old bits.position, old width)
+  width = Width.of(width + from_zigzag(u64(change))) else fail Garbled {}
+  prove change == unary_at(body, old bits.position)
+  prove expected == after_codes(body, bits.position + change + 1, width, 8)
+  bits.skip(change + 1)
+
   var cell = [F32(0); cell_size]
   for i in 0..cell_size {
+    invariant is_reading(bits, body)
+    invariant expected == after_codes(body, bits.position, width, 8 - i)
+
     word = bits.peek()
+    proof fields.peek_has_unary(word, body, bits.position)
     quotient = word.trailing_zeros()
     if quotient > max_quotient { fail Garbled {} }
+    prove expected == after_codes(body, bits.position + quotient + 1 + width, width, 7 - i)
     bits.skip(quotient + 1 + width)
     remainder = (word >> (quotient + 1)) & ((u64(1) << width) - 1)
     cell[i] = F32(from_zigzag((u64(quotient) << width) | remainder)) * step
@@ -206,13 +276,27 @@ inline fn read_cell(edit bits: low_bits.Reader, step: F32, edit width: Width) ->
   cell
 }
 
+pub spec fn Patch.is_well_formed(self) -> Bool {
+  opaque
+
+  @frames > 0
+    and after_rows(@body, layout.start(), @frames) is some(end)
+    and end.seen == grid.band_range(@low_band, @high_band)
+    and 8 * @body.size < end.position + 8
+}
+
 // Returns whether the body has just the rows and the bands that the patch says it has.
 pub fn Patch.is_whole(self) -> Bool {
   claim never panics
   claim terminates
+  claim result == @is_well_formed()
 
   var reader = Reader.new(@body)
-  for _ in 0..@frames {
+  for row in 0..@frames {
+    invariant reader.body == @body
+    invariant after_rows(@body, layout.start(), @frames)
+      == after_rows(@body, reader.progress(), @frames - row)
+
     reader.next_row((_, _) => {}) catch _ { return false }
   }
 
