@@ -47,6 +47,14 @@ pub fn lowest_run(set: u64) -> u64 {
   set & ~(set +% (set & (0 -% set)))
 }
 
+// Whether a set is one run of neighboring bands.
+pub spec fn is_run(set: u64) -> Bool { set != 0 and lowest_run(set) == set }
+
+pub proof fn runs_join(a: u64, b: u64, run: u64) {
+  require is_run(a | run), is_run(b), b & run != 0
+  claim is_run(a | b | run) by bits
+}
+
 // The bands in a set, from the lowest up.
 pub type Bands { pub readonly left: u64 }
 

@@ -3,7 +3,7 @@
 // A shape follows its cells and isn't a box around them, so a rising whistle costs no more than a
 // level one, and no cell is ever in two shapes.
 
-import ./grid { Band, has_band }
+import ./grid { Band, has_band, is_run }
 
 // Each row is the set of bands that the shape has in one frame.
 pub data Shape { first_frame: u32, rows: List<u64> }
@@ -20,8 +20,15 @@ pub spec fn has_cell(rows: [u64], first_frame: Int, cell: Place) -> Bool {
 
 pub spec fn Shape.has(self, cell: Place) -> Bool { has_cell(@rows, @first_frame, cell) }
 
-// Returns the bands that the shape has in any frame.
-pub fn Shape.bands(self) -> u64 { union(@rows) }
+// The bands that are in any of the rows.
+pub spec fn bands_of(rows: [u64]) -> u64 {
+  last = rows.last() else return 0
+  bands_of(rows[..rows.size - 1]) | last
+}
+
+pub spec fn are_gapless(shapes: [Shape]) -> Bool {
+  every shape in shapes { is_run(bands_of(shape.rows)) }
+}
 
 fn union(rows: [u64]) -> u64 {
   claim every row in rows { row & result == row }
@@ -42,6 +49,18 @@ pub data Sizes { pad_frames: Size, pad_bands: Band, max_frames: Size } where max
 // A shape that may still grow. Its edge is the row that the next one has to touch.
 data Growing { shape: Shape, edge: u64 }
 
+spec fn Growing.is_gapless(self) -> Bool {
+  is_run(bands_of(@shape.rows)) and @edge & bands_of(@shape.rows) == @edge
+}
+
+spec fn Growing.is_gapless_with(self, run: u64) -> Bool {
+  is_run(bands_of(@shape.rows) | run) and @edge & bands_of(@shape.rows) == @edge
+}
+
+spec fn all_gapless(growing: [Growing]) -> Bool {
+  every each in growing { each.is_gapless() }
+}
+
 // A row can't be padded until the frames after it have been heard, so shapes lag by `pad_frames`.
 pub type Joiner {
   sizes: Sizes,
@@ -55,6 +74,7 @@ pub type Joiner {
   claim all_end_by(@completed, max(@frames - @sizes.pad_frames, 0))
   claim @loud.size == @frames and @recent.size > @sizes.pad_frames
   claim is_ring_of(@recent, @loud)
+  claim all_gapless(@growing) and are_gapless(@completed)
 
   // No loud cell is lost.
   claim every cell: Place {
@@ -147,6 +167,7 @@ pub fn Joiner.finish(edit self, edit done: List<Shape>) {
 fn close_before(edit growing: List<Growing>, row: u64, max_frames: Size, edit done: List<Shape>) {
   claim (old done).is_prefix_of(done)
   claim is_permutation(done[old done.size..] + shapes_of(growing), shapes_of(old growing))
+  claim if all_gapless(old growing) { all_gapless(growing) and are_gapless(done[old done.size..]) }
   claim if row == 0 { growing.is_empty() }
   claim every cell: Place {
     if is_growing(old growing, cell) {
@@ -155,6 +176,15 @@ fn close_before(edit growing: List<Growing>, row: u64, max_frames: Size, edit do
   }
 
   for i in reverse 0..growing.size {
+    // The prover can find these by itself, but slowly.
+    invariant (old done).is_prefix_of(done)
+    invariant is_permutation(done[old done.size..] + shapes_of(growing), shapes_of(old growing))
+    invariant if all_gapless(old growing) {
+      all_gapless(growing) and are_gapless(done[old done.size..])
+    }
+
+    invariant if row == 0 { growing.size == i }
+
     if growing[i].edge & row == 0 or growing[i].shape.rows.size == max_frames {
       done.push(growing.swap_remove(i).shape)
     }
@@ -162,8 +192,8 @@ fn close_before(edit growing: List<Growing>, row: u64, max_frames: Size, edit do
 }
 
 fn add_row(edit growing: List<Growing>, frame: u32, row: u64) {
-  proved require all_end_at(growing, frame)
-  claim all_end_at(growing, frame + 1)
+  proved require all_end_at(growing, frame), all_gapless(growing)
+  claim all_end_at(growing, frame + 1) and all_gapless(growing)
   claim every cell: Place {
     if is_growing(old growing, cell) or (cell.frame == frame and has_band(row, cell.band)) {
       is_growing(growing, cell)
@@ -174,6 +204,7 @@ fn add_row(edit growing: List<Growing>, frame: u32, row: u64) {
 
   var left = row
   while left != 0 {
+    invariant all_gapless(growing)
     invariant every cell: Place {
       if is_growing(old growing, cell)
           or (cell.frame == frame and has_band(row & ~left, cell.band)) {
@@ -191,8 +222,8 @@ fn add_row(edit growing: List<Growing>, frame: u32, row: u64) {
 
 // Makes one shape of a run of cells and all the shapes that it touches.
 fn add_run(edit growing: List<Growing>, frame: u32, run: u64) {
-  proved require all_end_at(growing, frame + 1)
-  claim all_end_at(growing, frame + 1)
+  proved require all_end_at(growing, frame + 1), all_gapless(growing), is_run(run)
+  claim all_end_at(growing, frame + 1) and all_gapless(growing)
   claim every cell: Place {
     if is_growing(old growing, cell) or (cell.frame == frame and has_band(run, cell.band)) {
       is_growing(growing, cell)
@@ -204,14 +235,20 @@ fn add_run(edit growing: List<Growing>, frame: u32, run: u64) {
     return
   }
 
+  proof grid.runs_join(0, bands_of(growing[first].shape.rows), run)
   for i in reverse first + 1..growing.size {
     invariant all_end_at(growing, frame + 1)
+    invariant every at, each in growing {
+      if at == first { each.is_gapless_with(run) } else { each.is_gapless() }
+    }
+
     invariant every cell: Place {
       if is_growing(old growing, cell) { is_growing(growing, cell) }
     }
 
     if growing[i].edge & run != 0 {
       other = growing.swap_remove(i)
+      proof grid.runs_join(bands_of(growing[first].shape.rows), bands_of(other.shape.rows), run)
       growing[first].absorb(other)
     }
   }
@@ -220,17 +257,21 @@ fn add_run(edit growing: List<Growing>, frame: u32, run: u64) {
 }
 
 fn Shape.add_to_last_row(edit self, run: u64) {
+  claim bands_of(@rows) == bands_of(old @rows) | run
   claim every cell: Place {
     @has(cell)
       == ((old self).has(cell) or (cell.frame == @end_frame() - 1 and has_band(run, cell.band)))
   }
 
+  proof adding_to_a_row(@rows, @rows.size - 1, run)
   @rows[@rows.size - 1] |= run
 }
 
 // Merges in a shape that ends in the same frame.
 fn Growing.absorb(edit self, take other: Growing) {
   proved require other.shape.end_frame() == @shape.end_frame()
+  claim bands_of(@shape.rows) == bands_of(old @shape.rows) | bands_of(old other.shape.rows)
+  claim @edge == old @edge | old other.edge
   claim @shape.end_frame() == (old @shape).end_frame()
     and @shape.first_frame <= old @shape.first_frame
   claim every cell: Place {
@@ -238,8 +279,15 @@ fn Growing.absorb(edit self, take other: Growing) {
   }
 
   if other.shape.rows.size > @shape.rows.size { swap(edit @shape, edit other.shape) }
+  spec longer = bands_of(@shape.rows)
   offset = @shape.rows.size - other.shape.rows.size
-  for i, row in other.shape.rows { @shape.rows[offset + i] |= row }
+  for i, row in other.shape.rows {
+    invariant bands_of(@shape.rows) == longer | bands_of(other.shape.rows[..i])
+
+    proof adding_to_a_row(@shape.rows, offset + i, row)
+    @shape.rows[offset + i] |= row
+  }
+
   @edge |= other.edge
 }
 
@@ -251,5 +299,18 @@ proof fn ring_takes_row(recent: [u64], all: [u64], row: u64) {
 
   prove every i in max(all.size + 1 - recent.size, 0)..all.size {
     i % recent.size != all.size % recent.size
+  }
+}
+
+proof fn adding_to_a_row(rows: [u64], at: Int, more: u64) {
+  claim if 0 <= at < rows.size {
+    bands_of(rows.with_item_at(at, rows[at] | more)) == bands_of(rows) | more
+  }
+
+  if 0 <= at < rows.size - 1 {
+    earlier = rows[..rows.size - 1]
+    adding_to_a_row(earlier, at, more)
+    prove rows.with_item_at(at, rows[at] | more)[..earlier.size]
+      == earlier.with_item_at(at, earlier[at] | more)
   }
 }
