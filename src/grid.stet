@@ -50,6 +50,17 @@ pub fn lowest_run(set: u64) -> u64 {
 // Whether a set is one run of neighboring bands.
 pub spec fn is_run(set: u64) -> Bool { set != 0 and lowest_run(set) == set }
 
+pub proof fn lowest_run_comes_off(left: u64, whole: u64) {
+  spec run = lowest_run(left)
+  spec rest = left ^ run
+
+  require left != 0, left & whole == left
+
+  claim run != 0 and run == band_range(run.trailing_zeros(), run.bit_width() - 1) by bits
+  claim rest & whole == rest and whole ^ rest == (whole ^ left) | run by bits
+  claim rest == 0 or rest.trailing_zeros() >= left.trailing_zeros() + 2 by bits
+}
+
 pub proof fn runs_join(a: u64, b: u64, run: u64) {
   require is_run(a | run), is_run(b), b & run != 0
   claim is_run(a | b | run) by bits

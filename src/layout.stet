@@ -23,13 +23,7 @@ pub spec fn after_rows(body: [u8], done: Progress, count: Int) -> Progress? {
 pub spec fn after_row(body: [u8], done: Progress) -> Progress? {
   opaque
 
-  if done.position + 1 > 8 * body.size { return none }
-  (steps_at, row) = if number_at(body, done.position, 1) == 1 {
-    try after_runs(body, done.position + 1, 0, 32)
-  } else {
-    (done.position + 1, done.row)
-  }
-
+  (steps_at, row) = try after_bands(body, done.position, done.row)
   position = steps_at + 6 * band_count(row & ~done.seen)
   if position > 8 * body.size { return none }
   (end, widths) = try after_cells(body, position, done.widths, row)
@@ -41,6 +35,12 @@ pub spec fn band_count(set: u64) -> Int {
   claim result >= 0
 
   if set == 0 { 0 } else { 1 + band_count(set & u64(set - 1)) }
+}
+
+pub spec fn after_bands(body: [u8], at: Int, previous: u64) -> (Int, u64)? {
+  if at + 1 > 8 * body.size { return none }
+  if number_at(body, at, 1) == 0 { return (at + 1, previous) }
+  after_runs(body, at + 1, 0, 32)
 }
 
 pub spec fn after_runs(body: [u8], at: Int, row: u64, most: Int) -> (Int, u64)? {

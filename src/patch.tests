@@ -77,3 +77,10 @@ test "a patch that's cut short, too long or mislabeled isn't whole" {
 test "no body can make the reader panic" (body: List<u8>, frames: u32) {
   _ = Patch { first_frame: 0, frames, score: 0, low_band: 0, high_band: 0, body }.is_whole()
 }
+
+test "a band can go from silence to the largest coefficients, and back" {
+  cells: List<Cell> = [[0.0; 8], [F32(each(16_384, 32_768, 741_456)); 8], [0.0; 8]]
+  shape = Shape { first_frame: 0, rows: [1, 1, 1] }
+  patch = encode(shape, 0, (frame, _) => cells[frame], (_, _) => 1.0)
+  expect patch.is_whole() and decoded(patch).map(each => each.2) == cells
+}
