@@ -40,7 +40,7 @@ pub spec fn Cutter.is_loud(self, cell: Place) -> Bool { has_cell(@joiner.loud, 0
 
 // Whether the patches have every loud cell, and are all inside a night of this many frames.
 pub spec fn Cutter.is_done(self, frames: Int) -> Bool {
-  patch.are_inside(@cut, frames) and every cell: Place {
+  patch.are_valid(@cut, frames) and every cell: Place {
     if @is_loud(cell) {
       any each in @cut { each.spans(cell) }
     }

@@ -25,6 +25,11 @@ pub fn size_for(frames: Size, period: Period) -> Size {
   frames.ceil_div(period) * bands
 }
 
+// Whether there's a level for each band of this many frames.
+pub spec fn Levels.cover(self, frames: Int) -> Bool {
+  every frame in 0..frames { (frame / @period + 1) * bands <= @codes.size }
+}
+
 // Returns the root mean square of a band's coefficients around a frame.
 pub fn Levels.amplitude(self, frame: Size, band: Band) -> F32 {
   amplitudes[@codes[frame / @period * bands + band]]

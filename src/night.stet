@@ -26,7 +26,7 @@ pub type Night {
 spec fn fit_together(times: Timeline, dropped: [Size], rough: Levels, kept: [Patch]) -> Bool {
   dropped.size == times.hours()
     and rough.codes.size == levels.size_for(times.frames(), rough.period)
-    and patch.are_inside(kept, times.frames())
+    and patch.are_valid(kept, times.frames())
     and patch.are_in_order(kept)
 }
 
@@ -146,7 +146,13 @@ BadStretch is Shown {
 // Rebuilds the samples from `first` up to `end`. A sample is the same whichever stretch it's played
 // in. Each call reads its patches from their starts, so ask for a second or more at a time.
 pub fn Night.play(self, first: Int, end: Int, fill: Fill = :noise) -> List<i16> fails BadStretch {
+  claim never panics
+  claim terminates
+  claim succeeds == (0 <= first <= end <= @samples())
+  claim if succeeds { result.size == end - first }
+
   if not (0 <= first <= end <= @samples()) { fail BadStretch { samples: @samples() } }
   past = @kept.partition_point(each => Int(each.first_frame) + @longest_patch <= first / hop)
+  prove @levels.cover(@timeline.frames())
   playback.render(@kept[past..], @levels, first, end, fill)
 }

@@ -63,7 +63,9 @@ test "a patch that's past the end, out of order or incomplete is refused" {
     else => [Patch { ..patch_at(9, [1]), frames: 2 }]
   }
 
-  expect Night.from_bytes(Night { ..sample_night(), kept }.to_bytes()) fails :malformed
+  var contents = copy sample_night().to_bytes()[..172]
+  write_patches(edit contents, kept)
+  expect Night.from_bytes(with_checksum(contents)) fails :malformed
 }
 
 test "a forged night with a right checksum is either refused or usable" {

@@ -28,14 +28,18 @@ pub spec fn Patch.spans(self, cell: Place) -> Bool {
 }
 
 pub spec fn Patch.is_cut_from(self, shape: Shape) -> Bool {
-  @first_frame == shape.first_frame and @frames == shape.rows.size and every cell: Place {
-    if shape.has(cell) { @spans(cell) }
-  }
+  @first_frame == shape.first_frame
+    and @frames == shape.rows.size
+    and (@is_well_formed() or not grid.is_run(bands_of(shape.rows)))
+    and every cell: Place {
+      if shape.has(cell) { @spans(cell) }
+    }
 }
 
-pub spec fn are_inside(patches: [Patch], frames: Int) -> Bool {
+// Whether each is well formed, and inside a night of this many frames.
+pub spec fn are_valid(patches: [Patch], frames: Int) -> Bool {
   every patch in patches {
-    patch.frames > 0 and patch.first_frame + patch.frames <= frames
+    patch.is_well_formed() and patch.first_frame + patch.frames <= frames
   }
 }
 
@@ -72,7 +76,6 @@ pub fn encode(
 ) -> Patch {
   require not shape.rows.is_empty(), not shape.rows.has(0)
   claim result.is_cut_from(shape) and result.score == score
-  claim if grid.is_run(bands_of(shape.rows)) { result.is_well_formed() }
 
   var bits = low_bits.Writer.new(), previous = u64(0), seen = u64(0)
   var scales = [F32(0); bands], widths: [Width; bands] = [0; bands]
@@ -315,6 +318,11 @@ pub spec fn Reader.progress(self) -> Progress {
   Progress { position: @bits.position, row: @row, seen: @seen, widths: @widths }
 }
 
+// Whether this many more rows can be read.
+pub spec fn Reader.has_rows(self, count: Int) -> Bool {
+  after_rows(@body, @progress(), count) is not none
+}
+
 pub fn Reader.new(body: [u8]) -> Reader {
   claim result.body == body and result.progress() == layout.start()
 
@@ -421,6 +429,10 @@ inline fn read_cell(
 
 pub spec fn Patch.is_well_formed(self) -> Bool {
   opaque
+
+  claim if result {
+    @frames > 0 and after_rows(@body, layout.start(), @frames) is not none
+  }
 
   @frames > 0
     and after_rows(@body, layout.start(), @frames) is some(end)

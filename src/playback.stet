@@ -1,18 +1,27 @@
 // Rebuilds any stretch of a night from its patches and its levels.
 
 import ./grid { Batch, Lane, bands, batch_samples, cell_size, hop, lanes }
+import ./layout
 import ./levels { Levels }
 import ./mdct { Inverse }
 import ./patch { Patch, Reader }
+import ./timeline { max_length }
 
 // What's played in the cells that no kept patch has.
 pub type Fill = noise | silence
 
 // A patch that's being played, and the frame of its next row.
 type Voice { reader: Reader, frame: Size, end_frame: Size }
+  claim @reader.has_rows(@end_frame - @frame)
 
 // Returns the samples from `first` up to `end`. The patches are in the order that they start.
 pub fn render(patches: [Patch], levels: Levels, first: Size, end: Size, fill: Fill) -> List<i16> {
+  proved require first <= end <= max_length, every each in patches { each.is_well_formed() }
+  proved require end == 0 or levels.cover(end.ceil_div(hop) + 1)
+  claim never panics
+  claim terminates
+  claim result.size == end - first
+
   var sound = List<i16>()
   if first == end { return sound }
   sound.reserve(end - first)
@@ -21,7 +30,11 @@ pub fn render(patches: [Patch], levels: Levels, first: Size, end: Size, fill: Fi
   var waiting = patches, voices = List<Voice>()
   end_frame = end.ceil_div(hop) + 1
   for frame in first / hop..end_frame by lanes {
-    started = waiting.find_where(each => each.first_frame >= frame + lanes) else waiting.size
+    invariant every each in waiting { each.is_well_formed() }
+    invariant sound.size == max((frame - 1) * hop - first, 0)
+
+    next_batch = frame + lanes
+    started = waiting.find_where(each => each.first_frame >= next_batch) else waiting.size
     for each in waiting[..started] {
       if each.end_frame() > frame { voices.push(Voice.new(each)) }
     }
@@ -44,12 +57,19 @@ pub fn render(patches: [Patch], levels: Levels, first: Size, end: Size, fill: Fi
 }
 
 fn Voice.new(patch: Patch) -> Voice {
+  proved require patch.is_well_formed()
+
   Voice { reader: Reader.new(patch.body), frame: patch.first_frame, end_frame: patch.end_frame() }
 }
 
 // Writes the rows that fall in a batch. Any before it still have to be read, to get past them.
 fn Voice.write_to(edit self, edit batch: Batch, batch_frame: Size) {
+  claim never panics
+
   for frame in @frame..min(@end_frame, batch_frame + lanes) {
+    invariant @reader.has_rows(@end_frame - @frame) and @frame == frame
+
+    prove layout.after_row(@reader.body, @reader.progress()) is not none
     @reader.next_row((band, cell) => {
       lane = Lane.of(frame - batch_frame) else return
       for i, x in cell { batch[band * cell_size + i][lane] = x }
@@ -64,11 +84,14 @@ fn Voice.write_to(edit self, edit batch: Batch, batch_frame: Size) {
 // The noise depends only on the frame and the pitch, so stretches that are played apart still join.
 simd fn fill_with_noise(edit batch: Batch, levels: Levels, first_frame: Size, frames: Size) {
   require frames <= lanes
+  proved require first_frame <= max_length, levels.cover(first_frame + frames)
+  claim never panics
 
   var seeds = [u32(0); lanes], scales = [F32(0); lanes]
   for k in 0..lanes { seeds[k] = scrambled(u32.wrap(first_frame + k)) }
   for band in 0..bands {
     for k in 0..frames {
+      prove ((first_frame + k) / levels.period + 1) * bands <= levels.codes.size
       scales[k] = levels.amplitude(first_frame + k, band) * unit_scale
     }
 

@@ -116,7 +116,7 @@ pub fn Recorder.finish(take self) -> Night {
   spec all = recorder.all_patches()
   claim result.saved_size() <= old @store_bytes
   claim result.timeline == recorder.heard()
-  claim patch.are_inside(all, result.timeline.frames())
+  claim patch.are_valid(all, result.timeline.frames())
   claim every cell: Place {
     if recorder.finds_loud(cell) {
       any each in all { each.spans(cell) }

@@ -63,7 +63,7 @@ spec fn patch_bytes(kept: Patch) -> List<u8> {
 pub fn Night.to_bytes(self) -> List<u8> {
   claim result.size == @saved_size()
   claim result == @saved_form()
-  claim every each in @kept { each.body.size < 1 << 32 }
+  claim sizes_fit(@kept)
 
   var out = copy magic.bytes
   write_timeline(edit out, @timeline)
@@ -96,7 +96,7 @@ fn write_counts(edit out: List<u8>, counts: [Size]) {
 
 fn write_patches(edit out: List<u8>, kept: [Patch]) {
   claim out == old out + kept.flat_map(patch_bytes) and out.size == old out.size + size_of(kept)
-  claim every each in kept { each.body.size < 1 << 32 }
+  claim sizes_fit(kept)
 
   for at, each in kept {
     invariant out == old out + kept[..at].flat_map(patch_bytes)
@@ -136,10 +136,10 @@ pub fn Night.from_bytes(saved: [u8]) -> Night fails Damaged {
   claim never panics
   claim terminates
 
-  // It accepts only what a night of whole patches is saved as, and it accepts all of those.
-  claim if succeeds { result.saved_form() == saved and are_loadable(result.kept) }
+  // It accepts only what some night is saved as, and it accepts all of those.
+  claim if succeeds { result.saved_form() == saved and sizes_fit(result.kept) }
   claim every night: Night {
-    if saved == night.saved_form() and are_loadable(night.kept) { succeeds and result == night }
+    if saved == night.saved_form() and sizes_fit(night.kept) { succeeds and result == night }
   }
 
   if not saved.starts_with(magic) { fail :not_a_night }
@@ -148,22 +148,22 @@ pub fn Night.from_bytes(saved: [u8]) -> Night fails Damaged {
   read_night(contents) catch _ { fail :malformed }
 }
 
-spec fn are_loadable(kept: [Patch]) -> Bool {
-  every each in kept { each.body.size < 1 << 32 and each.is_whole() }
+// Whether each body's size fits in the 32 bits that are saved of it.
+spec fn sizes_fit(kept: [Patch]) -> Bool {
+  every each in kept { each.body.size < 1 << 32 }
 }
 
 pub proof fn reads_back(night: Night) {
-  require every each in night.kept { each.is_whole() }
   claim if night.to_bytes() returns saved { Night.from_bytes(saved) == night }
 }
 
 fn read_night(contents: [u8]) -> Night {
   claim if succeeds and contents.starts_with(magic) {
-    result.contents() == contents and are_loadable(result.kept)
+    result.contents() == contents and sizes_fit(result.kept)
   }
 
   claim every night: Night {
-    if contents == night.contents() and are_loadable(night.kept) { succeeds and result == night }
+    if contents == night.contents() and sizes_fit(night.kept) { succeeds and result == night }
   }
 
   var input = cursor.new(contents)
@@ -233,7 +233,7 @@ fn read_patches(edit input: Cursor, frames: Size) -> List<Patch> {
 
   var found = List<Patch>()
   while not input.is_at_end() {
-    invariant patch.are_inside(found, frames) and patch.are_in_order(found) and are_loadable(found)
+    invariant patch.are_valid(found, frames) and patch.are_in_order(found) and sizes_fit(found)
     invariant old input.rest == found.flat_map(patch_bytes) + input.rest
     invariant every kept: List<Patch> {
       if are_saved_as(kept, old input.rest, frames) {
@@ -254,9 +254,9 @@ fn read_patches(edit input: Cursor, frames: Size) -> List<Patch> {
 
 spec fn are_saved_as(kept: [Patch], bytes: [u8], frames: Int) -> Bool {
   bytes == kept.flat_map(patch_bytes)
-    and patch.are_inside(kept, frames)
+    and patch.are_valid(kept, frames)
     and patch.are_in_order(kept)
-    and are_loadable(kept)
+    and sizes_fit(kept)
 }
 
 fn read_patch(edit input: Cursor) -> Patch? {
