@@ -1,6 +1,8 @@
+import random
 import ./night { BadStretch, Night }
+import ./score { Pitches }
 import ./settings { Settings }
-import ./sounds { add_call, hiss, rate, record, roomy }
+import ./sounds { add_call, add_hum, bursts, hiss, odd_settings, rate, record, roomy }
 
 fn loudness(sound: [i16]) -> F64 {
   (F64(sound.sum(x => Int(x) * Int(x))) / F64(sound.size)).sqrt()
@@ -52,6 +54,15 @@ test "the background plays at the level of its own period, and a gap stays silen
   expect 28.5 < loudness(night.play(9 * rate, 11 * rate)) < 31.5
 }
 
+test "the background plays at its own pitch" {
+  hz = each(650, 4550)
+  var sound = hiss(4 * rate, 0.0)
+  add_hum(edit sound, F64(hz), 2000.0)
+  second = record(sound, Settings { ..roomy, level_every: 1s }).play(2 * rate, 3 * rate)
+  cycles = List.filled_by(rate - 1, i => Int(second[i] < 0 and second[i + 1] >= 0)).sum()
+  expect (cycles - hz).abs() < 50
+}
+
 test "a dropped call leaves only the background" {
   var sound = hiss(3 * rate, 50.0)
   add_call(edit sound[20_000..30_000], 1250.0, 9000.0)
@@ -83,6 +94,48 @@ test "a stretch may start in any frame of a patch" {
   for first in 0..19_000 by hop {
     expect night.play(first, first + hop) == whole[first..first + hop]
   }
+}
+
+// The plain version unpacks every patch into a grid of the whole night.
+fn plain_calls(recorded: Night) -> List<i16> {
+  var batches = List.filled(recorded.samples() / batch_samples + 2, grid.silent_batch)
+  for each in recorded.kept {
+    var reader = Reader.new(each.body)
+    for frame in Int(each.first_frame)..each.end_frame() {
+      reader.next_row((band, cell) => {
+        for i, x in cell {
+          batches[frame / lanes][band * cell_size + i][frame % lanes] = x
+        }
+      })
+    }
+  }
+
+  var inverse = Inverse.new(), samples = [i16(0); batch_samples], sound = List<i16>()
+  for edit batch in batches {
+    inverse.run(edit batch, edit samples)
+    sound.extend(samples)
+  }
+
+  sound[hop..hop + recorded.samples()]
+}
+
+test "any stretch of an odd night has every kept patch in it" (seed: u64) {
+  var rng = random.new(seed)
+  sound = bursts(edit rng)
+  night = record(sound, odd_settings(edit rng, sound.size))
+  expected = plain_calls(night)
+  expect night.play(0, sound.size, :silence) == expected
+
+  first = rng.between(0, sound.size)
+  end = rng.between(first, sound.size)
+  expect night.play(first, end, :silence) == expected[first..end]
+}
+
+test "a huge patch plays to its end, whatever it scores" {
+  sound = hiss(rate, 1.0) + hiss(9 * rate, 5000.0)
+  favored: List<Pitches> = [Pitches { low_hz: 0, high_hz: 6400, weight: each(0, 65_535) }]
+  night = Night.from_bytes(record(sound, Settings { ..roomy, favored }).to_bytes())
+  expect error(night.play(9 * rate, 10 * rate), sound[9 * rate..]) < 1.0
 }
 
 test "a stretch outside the night is refused" {
