@@ -95,6 +95,13 @@ test "a gap in the recording leaves the background alone" {
   expect marsh.background.powers == before
 }
 
+test "a frame with sound in just one band isn't a gap" {
+  band = each(0, 31, 63)
+  var marsh = Marsh.new(0.0), frame = [F32(0); bands]
+  frame[band] = 100.0
+  expect marsh.background.hear(frame) == u64(1) << band
+}
+
 test "rounding noise isn't loud against silence" {
   var marsh = Marsh.new(0.0)
   expect marsh.listen(10 * second, 0.001) == 0.0 and marsh.listen(second, 0.3) == 0.0

@@ -24,6 +24,7 @@ test "patches and hours are listed by the clock" {
     == [(0, 512), (12_288, 13_824), (12_800, 13_824), (25_088, 25_500)]
 
   second = night.patches()[1]
+  expect night.sample_at(second.start) == second.first_sample and night.sample_rate() == 12_800
   expect second.start == Moment.from_ms(-40) and second.end == Moment.from_ms(80)
   expect second.low_hz == 100.0 and second.high_hz == 400.0
   expect night.hours() == [

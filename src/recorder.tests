@@ -43,6 +43,41 @@ test "a call becomes one patch, close around its time and its pitch" {
   expect 330 <= found.score <= 370
 }
 
+test "calls in every band are found, and listed from the lowest up" {
+  lowest = each(0..8)
+  var sound = hiss(2 * rate, 0.0)
+  for band in lowest..64 by 8 {
+    add_call(edit sound[15_000..19_000], F64(100 * band + 50), 8.0)
+  }
+
+  found = record(sound).patches()
+  expect found.size == 8 and found == found.sorted_by(each => (each.first_sample, each.low_hz))
+  for band in lowest..64 by 8 {
+    expect found.any(each => each.low_hz < F64(100 * band + 50) < each.high_hz)
+  }
+}
+
+test "the threshold and the padding are the ones that were chosen" {
+  var sound = hiss(3 * rate, 50.0)
+  add_call(edit sound[20_000..24_000], 1250.0, 500.0)  // This rises by about 35 dB.
+  expect record(sound, Settings { ..roomy, threshold_db: 32.0 }).patches().size == 1
+  expect record(sound, Settings { ..roomy, threshold_db: 38.0 }).patches() == []
+
+  wide = record(sound, Settings { ..roomy, pad_time: 400ms, pad_hz: 500 }).patches()
+  bare = record(sound, Settings { ..roomy, pad_time: 0s, pad_hz: 0 }).patches()
+  expect wide.map(each => (each.low_hz, each.high_hz)) == [(700.0, 1800.0)]
+  expect wide[0].start == bare[0].start - 400ms and wide[0].end == bare[0].end + 400ms
+}
+
+test "a sound that goes on becomes the background soon after steady_after" {
+  steady_after = each(2s, 10s)
+  var sound = hiss(15 * rate, 50.0)
+  add_hum(edit sound[rate..], 1250.0, 100.0)
+  [found] = record(sound, Settings { ..roomy, steady_after, longest_patch: 15s }).patches()
+    else panic("there should be just one patch")
+  expect steady_after < found.end - found.start < steady_after + 1s
+}
+
 test "a full store keeps the favored pitch, or else the loudest call" {
   // There's just room for the last cricket, which is the loudest.
   room = record(crickets_and_frog()).patches()[4].saved_size
