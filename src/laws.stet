@@ -63,8 +63,6 @@ pub fn final_hours(listener: Recorder, chosen: ProofOnly<Settings>) -> List<Hour
   spec times = finished.timeline
   prove every cut in all {
     hours.get(clock_hour(cut, times)) is some(hour) and is_during(start_of(cut, chosen), hour)
-  } by {
-    store.has_an_hour(cut, times)
   }
 
   prove every i, hour in hours {

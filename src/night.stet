@@ -121,10 +121,6 @@ pub fn Night.hours(self) -> List<Hour> {
   })
 
   for at, each in @kept {
-    invariant every i, hour in hours {
-      hour.is_number(i, @timeline) and hour.dropped == @dropped[i]
-    }
-
     invariant every i, hour in hours { hour.kept == in_hour(@kept[..at], @timeline, i) }
 
     proof store.has_an_hour(each, @timeline)
@@ -153,6 +149,5 @@ pub fn Night.play(self, first: Int, end: Int, fill: Fill = :noise) -> List<i16> 
 
   if not (0 <= first <= end <= @samples()) { fail BadStretch { samples: @samples() } }
   past = @kept.partition_point(each => Int(each.first_frame) + @longest_patch <= first / hop)
-  prove @levels.cover(@timeline.frames())
   playback.render(@kept[past..], @levels, first, end, fill)
 }

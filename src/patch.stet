@@ -104,8 +104,6 @@ pub fn encode(
           and after_row(body, done)
             == Progress { position: bits.position(), row, seen: seen | row, widths }
       }
-    } by {
-      unfold after_row(body, done)
     }
 
     previous = row
@@ -209,9 +207,6 @@ inline fn write_steps(
 
   for band in bands_in(new) {
     invariant end == bits.position() + 6 * band_count(_rest.left)
-    invariant every body: List<u8> {
-      if begins(bits, body) { begins(old bits, body) }
-    }
 
     code = step_code(background_at(band))
     put(edit bits, code, step_bits)
@@ -403,15 +398,11 @@ inline fn read_cell(
   proof fields.peek_has_unary(bits.peek(), body, bits.position)
   change = bits.peek().trailing_zeros()
   prove from_zigzag(u64(change)) == layout.signed(change)
-  proof unfold after_cell(body, old bits.position, old width)
   width = Width.of(width + from_zigzag(u64(change))) else fail Garbled {}
-  prove change == unary_at(body, old bits.position)
-  prove expected == after_codes(body, bits.position + change + 1, width, 8)
   bits.skip(change + 1)
 
   var cell = [F32(0); cell_size]
   for i in 0..cell_size {
-    invariant is_reading(bits, body)
     invariant expected == after_codes(body, bits.position, width, 8 - i)
 
     word = bits.peek()
@@ -448,7 +439,6 @@ pub fn Patch.is_whole(self) -> Bool {
 
   var reader = Reader.new(@body)
   for row in 0..@frames {
-    invariant reader.body == @body
     invariant after_rows(@body, layout.start(), @frames)
       == after_rows(@body, reader.progress(), @frames - row)
 

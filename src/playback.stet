@@ -91,7 +91,6 @@ simd fn fill_with_noise(edit batch: Batch, levels: Levels, first_frame: Size, fr
   for k in 0..lanes { seeds[k] = scrambled(u32.wrap(first_frame + k)) }
   for band in 0..bands {
     for k in 0..frames {
-      prove ((first_frame + k) / levels.period + 1) * bands <= levels.codes.size
       scales[k] = levels.amplitude(first_frame + k, band) * unit_scale
     }
 

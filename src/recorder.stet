@@ -92,12 +92,6 @@ pub fn Recorder.feed(edit self, samples: [i16]) fails NightOver {
   var rest = samples
   while not rest.is_empty() {
     invariant @stages.follows(old @stages)
-    invariant @sound + rest == old @sound + samples and @sound.size == @samples_heard
-    invariant lines_up(
-      @buffer[..hop + @samples_heard % batch_samples],
-      @sound,
-      @stages.cutter.frames(),
-    )
     decreases rest.size
 
     at = hop + @samples_heard % batch_samples
@@ -152,14 +146,8 @@ fn Recorder.drained(take self) -> Stages {
   var buffer = copy @buffer, stages = take @stages
   buffer[filled..].fill(0)
   while stages.cutter.frames() < end {
-    invariant stages.follows(old @stages)
-      and stages.meter.frames == stages.cutter.frames()
-      and stages.cutter.frames() <= end
-    invariant stages.cutter.frames() >= (old @stages).cutter.frames()
-    invariant if stages.cutter.frames() < end {
-      lines_up(buffer, old @sound, stages.cutter.frames())
-    }
-
+    // Past the last sample, the buffer has zeros.
+    invariant stages.cutter.frames() == end or lines_up(buffer, old @sound, stages.cutter.frames())
     decreases end - stages.cutter.frames()
 
     stages.hear(edit buffer, min(end - stages.cutter.frames(), lanes), @sound)

@@ -71,7 +71,6 @@ pub fn Night.to_bytes(self) -> List<u8> {
   write_counts(edit out, @dropped)
   out.extend(@levels.codes)
   write_patches(edit out, @kept)
-  prove out == @contents()
   out.put_le32(crc.crc32(0, out))
   out
 }
@@ -98,12 +97,7 @@ fn write_patches(edit out: List<u8>, kept: [Patch]) {
   claim out == old out + kept.flat_map(patch_bytes) and out.size == old out.size + size_of(kept)
   claim sizes_fit(kept)
 
-  for at, each in kept {
-    invariant out == old out + kept[..at].flat_map(patch_bytes)
-    invariant out.size == old out.size + size_of(kept[..at])
-
-    write_patch(edit out, each)
-  }
+  for each in kept { write_patch(edit out, each) }
 }
 
 fn write_patch(edit out: List<u8>, kept: Patch) {

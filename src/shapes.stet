@@ -34,12 +34,7 @@ fn union(rows: [u64]) -> u64 {
   claim every row in rows { row & result == row }
 
   var all = u64(0)
-  for at, row in rows {
-    invariant every i in 0..at { rows[i] & all == rows[i] }
-
-    all |= row
-  }
-
+  for row in rows { all |= row }
   all
 }
 
@@ -152,7 +147,6 @@ pub fn Joiner.finish(edit self, edit done: List<Shape>) {
 
   for i in 0..@sizes.pad_frames {
     invariant @frames == old @frames + i and @sizes == old @sizes
-    invariant every cell: Place { has_cell(@loud, 0, cell) == has_cell(old @loud, 0, cell) }
     invariant (old done).is_prefix_of(done) and @completed == old @completed + done[old done.size..]
 
     @push(0, edit done)
@@ -179,10 +173,6 @@ fn close_before(edit growing: List<Growing>, row: u64, max_frames: Size, edit do
     // The prover can find these by itself, but slowly.
     invariant (old done).is_prefix_of(done)
     invariant is_permutation(done[old done.size..] + shapes_of(growing), shapes_of(old growing))
-    invariant if all_gapless(old growing) {
-      all_gapless(growing) and are_gapless(done[old done.size..])
-    }
-
     invariant if row == 0 { growing.size == i }
 
     if growing[i].edge & row == 0 or growing[i].shape.rows.size == max_frames {
@@ -204,7 +194,6 @@ fn add_row(edit growing: List<Growing>, frame: u32, row: u64) {
 
   var left = row
   while left != 0 {
-    invariant all_gapless(growing)
     invariant every cell: Place {
       if is_growing(old growing, cell)
           or (cell.frame == frame and has_band(row & ~left, cell.band)) {
@@ -296,10 +285,6 @@ spec fn shapes_of(growing: [Growing]) -> [Shape] { growing.map(each => each.shap
 proof fn ring_takes_row(recent: [u64], all: [u64], row: u64) {
   require is_ring_of(recent, all)
   claim is_ring_of(recent.with_item_at(all.size % recent.size, row), all + [row])
-
-  prove every i in max(all.size + 1 - recent.size, 0)..all.size {
-    i % recent.size != all.size % recent.size
-  }
 }
 
 proof fn adding_to_a_row(rows: [u64], at: Int, more: u64) {
@@ -310,7 +295,5 @@ proof fn adding_to_a_row(rows: [u64], at: Int, more: u64) {
   if 0 <= at < rows.size - 1 {
     earlier = rows[..rows.size - 1]
     adding_to_a_row(earlier, at, more)
-    prove rows.with_item_at(at, rows[at] | more)[..earlier.size]
-      == earlier.with_item_at(at, earlier[at] | more)
   }
 }

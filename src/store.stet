@@ -159,11 +159,7 @@ pub fn Store.offer(edit self, take offered: Patch) {
 pub fn Store.offer_all(edit self, take patches: List<Patch>) {
   claim @offers == old @offers + old patches and @follows(old self)
 
-  for at, patch in take patches {
-    invariant @offers == old @offers + (old patches)[..at] and @follows(old self)
-
-    @offer(patch)
-  }
+  for patch in take patches { @offer(patch) }
 }
 
 // Returns the kept patches in the order that they start, and then from the lowest pitch up.
@@ -201,25 +197,12 @@ fn take_weaker(edit kept: Heap<Patch>, score: u32, edit excess: Int) -> List<Pat
 
   var taken = List<Patch>()
   while excess > 0 and kept.peek() is some(least) and least.score < score {
-    invariant is_heap(kept.items(), goes_before)
-    invariant is_permutation(kept.items() + taken, old kept.items())
-    invariant excess == old excess - size_of(taken)
-    invariant every patch in taken { patch.score < score }
-    invariant every lost in taken {
-      every patch in kept.items() { lost.score <= patch.score }
-    }
-
-    invariant every lost in taken {
-      size_of(old kept.items()) - size_from(old kept.items(), lost.score) < old excess
-    }
-
-    invariant if old excess <= 0 { taken.is_empty() }
     decreases kept.size
 
+    // Every weaker patch has been taken already, and together they weren't enough.
     proof sizes_add_up(old kept.items(), kept.items(), taken)
-    prove every patch in kept.items() { least.score <= patch.score }
-    prove size_from(kept.items(), least.score) == size_of(kept.items())
     prove size_of(old kept.items()) - size_from(old kept.items(), least.score) < old excess
+
     patch = kept.pop(goes_before) else panic("the heap has the patch that peek saw")
     excess -= patch.saved_size()
     taken.push(patch)
