@@ -1,4 +1,4 @@
-// Writes and reads the bit fields of a patch's body. The claims say what any finished body holds
+// Writes the bit fields of a patch's body. The claims say what any finished body holds
 // where a field was written.
 
 import cursor/low_bits { Reader, Writer, bit_at, number_at, word_at, written_bit }
@@ -31,6 +31,7 @@ pub spec fn unary_at(body: [u8], at: Int) -> Int {
   min(word_at(body, at).trailing_zeros(), 48)
 }
 
+// Writes a value's low `width` bits.
 pub inline fn put(edit bits: Writer, value: Size, width: Int) {
   require 0 <= width <= 32
   spec at = (old bits).position()
@@ -49,6 +50,7 @@ pub inline fn put(edit bits: Writer, value: Size, width: Int) {
   }
 }
 
+// Writes this many zeros, and then a one.
 pub inline fn put_unary(edit bits: Writer, zeros: Int) {
   require 0 <= zeros < 48
   spec at = (old bits).position()
