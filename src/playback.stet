@@ -15,7 +15,14 @@ type Voice { reader: Reader, frame: Size, end_frame: Size }
   claim @reader.has_rows(@end_frame - @frame)
 
 // Returns the samples from `first` up to `end`. The patches are in the order that they start.
-pub fn render(patches: [Patch], levels: Levels, first: Size, end: Size, fill: Fill) -> List<i16> {
+// If this were `pub`, each program that imports the package would have to redo its callers' proofs.
+internal fn render(
+  patches: [Patch],
+  levels: Levels,
+  first: Size,
+  end: Size,
+  fill: Fill,
+) -> List<i16> {
   proved require first <= end <= max_length, every each in patches { each.is_well_formed() }
   proved require end == 0 or levels.cover(end.ceil_div(hop) + 1)
   claim never panics

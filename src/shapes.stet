@@ -292,8 +292,23 @@ proof fn adding_to_a_row(rows: [u64], at: Int, more: u64) {
     bands_of(rows.with_item_at(at, rows[at] | more)) == bands_of(rows) | more
   }
 
-  if 0 <= at < rows.size - 1 {
-    earlier = rows[..rows.size - 1]
-    adding_to_a_row(earlier, at, more)
+  // Without these steps, the search is slow.
+  if 0 <= at < rows.size {
+    last = rows.size - 1
+    added = rows.with_item_at(at, rows[at] | more)
+    prove bands_of(rows) == bands_of(rows[..last]) | rows[last]
+    prove bands_of(added) == bands_of(added[..last]) | added[last]
+    if at < last {
+      prove added[..last] == rows[..last].with_item_at(at, rows[at] | more)
+      adding_to_a_row(rows[..last], at, more)
+    } else {
+      prove added[..last] == rows[..last]
+    }
+
+    unions_commute(bands_of(rows[..last]), rows[last], more)
   }
+}
+
+proof fn unions_commute(a: u64, b: u64, c: u64) {
+  claim (a | c) | b == (a | b) | c and a | (b | c) == (a | b) | c by bits
 }
