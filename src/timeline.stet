@@ -37,6 +37,8 @@ pub fn samples_in(span: Duration, sample_rate: SampleRate) -> Sample? {
 
 // Returns the frames that it takes to put every sample in two of them.
 pub fn Timeline.frames(self) -> Size {
+  claim if @samples > 0 { 512 * (result - 2) < @samples <= 512 * (result - 1) }
+
   if @samples == 0 { 0 } else { @samples.ceil_div(hop) + 1 }
 }
 
