@@ -21,3 +21,5 @@ Bits fill each byte from its lowest, and the last byte is padded with zeros. *Un
 1. A bit that's 1 if its bands differ from the last frame's. If so, its runs of bands follow. Each is the lowest band (6 bits), the highest (6 bits), and a bit that's 1 if there's another run.
 2. For each band that's new to the patch, from the lowest, a step code s (6 bits). That band's coefficients are multiples of 2^(s/2).
 3. For each band, from the lowest, a cell. It starts with the change in the band's width, which is 0 at first, as a unary zigzag. Then come the zigzags of its 8 multiples, each as `zigzag >> width` in unary and then its low `width` bits.
+
+A frame has at most 32 runs, a width is from 0 to 21, and `zigzag >> width` is at most 15. Between them, a patch's frames have just the bands from its lowest to its highest. src/layout.stet has this layout in the form that the proofs use.

@@ -17,6 +17,7 @@
 
 ## Other rules
 - A new patch doesn't displace one with the same score. Among equal scores, the one that starts latest is evicted first.
+- Patches that start in the same frame are listed from the lowest pitch up.
 - An evicted patch is gone for good, even if room opens up later.
 - Sounds whose padding touches are one patch, so the counts are of patches and not of animals.
 - The pieces of a sound that's longer than `longest_patch` are scored, kept and counted separately. A piece that's all padding scores 0.
@@ -27,4 +28,4 @@
 - The levels leave out all loud cells, so a dropped call plays back as plain background.
 - The store sets aside levels and counts for the whole `length`, even if the night is finished early.
 - Playback clips at full scale.
-- A night can last about 12 days, at up to 1,000,000 samples a second.
+- A night can last about 12 days, at up to 1,000,000 samples a second. All its hours have to be within the clock's range, which is about 18,000 years either side of 1970.

@@ -63,17 +63,30 @@ bench/main.stet gave these for 12 hours at 48 kHz (4.1 GB) and a 16 MB store, on
 | A storm, with every cell in a patch | 16 s | 2.8 s | 16 MB | 42 MB |
 
 ## What's proved
-These hold for every call that returns.
-- A saved night is never larger than `store_bytes`, whatever the settings and the sound (proved.stet).
-- The store holds each patch just as it was offered, with its time, or not at all.
-- A new patch only displaces patches with lower scores, and the lowest go first. It's kept exactly when it fits beside those that it may not displace, and otherwise nothing is evicted. Nothing is dropped while there's room.
-- Each patch that's offered to the store is either kept, or counted once in the hour when it starts.
-- A sample's time is right to the microsecond, and leads back to that sample.
+**Recording.** These hold whatever the settings and the sound are, and however it's cut into pieces. They're about calls that return, since `Recorder.new`, `feed`, `finish` and `to_bytes` aren't proved free of panics. The claims are in proved.stet, src/laws.stet and src/recorder.stet.
+- A saved night is never larger than `store_bytes`. The patches may use all that the header, the checksum and a full night's levels and counts leave.
+- Each cell that's marked as loud is within the times and pitches of a patch that's cut. Marking the right cells is only tested.
+- Each patch that's cut is either listed by `patches()`, or counted once as dropped by `hours()`, in the UTC hour when it starts.
+- A kept patch is just as it was cut, and is kept once.
+- A patch is only displaced by a newer one with a higher score, and the lowest scores go first. It's kept if there's room for all the night's patches that score as much as it does, so nothing is dropped while there's room. Scoring is only tested.
+- Each batch of frames is given its own samples, and `patches()` gives each patch the exact samples of its frames, and their times to the microsecond. What its cells hold is only tested.
+
+**Saving and playing.** The claims are in src/saving.stet and src/night.stet.
+- A saved night always loads, and is equal to the night that was saved.
+- `from_bytes` never panics or hangs, whatever it's given. If it succeeds, the bytes are exactly that night's saved form, checksum included.
+- On any night, recorded or loaded, `patches()`, `hours()` and `play` never panic. `play` refuses just the stretches that run backward or outside the night, and otherwise returns as many samples as were asked for. What they sound like is only tested.
+
+None of this covers running out of memory.
 
 ## What's only tested
-- Finding and scoring the calls. The transform is compared with the textbook's formula, and the joining with a flood fill.
-- That a patch holds its own cells to within half a rounding step, and plays back at the very sample where it was heard, even 13 hours in.
-- That each patch reaches the store, and that the store's patches and counts reach the saved night.
-- That a saved night reads back as it was, and a damaged one is refused.
+- Finding, padding and scoring the calls. The transform is compared with the textbook's formula, the joining with a flood fill, and a whole recorder with a plain cutter that holds all the sound at once.
+- That fair settings are accepted and take effect, and that recording doesn't panic on odd ones.
+- That a patch holds its own cells to within half a rounding step, and that its pitches are listed rightly in hertz.
+- That every kept patch plays back, at the very sample where it was heard, even 13 hours in. Playback is compared with a plain player that unpacks the whole night.
+- That the background plays at its own level and pitch.
+- That the checksum notices a flipped bit, or a night that's cut short.
 
-All the test sounds are made up, so try the defaults on a recording of your own pond. Indexes and sums that aren't proved safe are checked at run time.
+All the test sounds are made up, so try the defaults on a recording of your own pond.
+
+## What's checked at run time
+While a night is recorded or saved, any index, sum or conversion that isn't proved safe is checked, and would panic if it failed. That includes that each score and level is finite, that each coefficient is under 2^20, and that a patch's size fits in 32 bits.
