@@ -3,6 +3,7 @@ import ./night { BadStretch, Night }
 import ./score { Pitches }
 import ./settings { Settings }
 import ./sounds { add_call, add_hum, bursts, hiss, odd_settings, rate, record, roomy }
+import ./timeline { Timeline }
 
 fn loudness(sound: [i16]) -> F64 {
   (F64(sound.sum(x => Int(x) * Int(x))) / F64(sound.size)).sqrt()
@@ -21,6 +22,23 @@ test "a click plays back at the very sample where it was heard" {
   played = Night.from_bytes(record(sound).to_bytes()).play(0, sound.size)
   expect (played[at] - 20_000).abs() < 20
   expect played.count(x => x.abs() > 60) == 1
+}
+
+test "a click plays back at its very sample, however late in the night" {
+  var sound = hiss(20_000, 0.0)
+  sound[15_000] = 20_000
+  [click] = record(sound).kept else panic("there should be just one patch")
+
+  later = each(1 << 31, 1 << 32, max_length - 40 * hop)
+  night = Night.of(
+    Timeline { start: Moment.epoch(), sample_rate: 1_000_000, samples: max_length },
+    List.filled(306, 0),
+    Levels { period: u32.max_value(), codes: List.filled(bands, u8(0)) },
+    [Patch { ..click, first_frame: click.first_frame + u32(later / hop) }],
+  )
+
+  played = Night.from_bytes(night.to_bytes()).play(later, later + sound.size)
+  expect played.find_where(x => x.abs() > 10) == 15_000
 }
 
 test "a call comes back with less error than the noise that it was heard in" {
