@@ -1,9 +1,34 @@
 // What a whole recorder takes for the marsh's noise, and what it takes for a call.
 
-import ./sounds { hiss, rate, record }
+import random { Rng }
+import ./sounds { add_call, hiss, rate, record }
 
 test "steady noise isn't kept when samples keep getting lost" {
   var sound = hiss(15 * rate, 50.0)
   for at in rate..14 * rate by 4000 { sound[at..at + 1000].fill(0) }
   expect record(sound).patches().size == 0
+}
+
+// Puts zeros in place of anything from a few of the samples to nearly all of them.
+fn lose_samples(edit sound: [i16], edit rng: Rng) {
+  (most_lost, most_heard) = (100 << rng.below(7), 100 << rng.below(7))
+  var at = 0
+  while at < sound.size {
+    end = min(at + rng.between(1, most_lost), sound.size)
+    sound[at..end].fill(0)
+    at = end + rng.between(1, most_heard)
+  }
+}
+
+test "whichever samples are lost, just the call is kept, at its own score" (seed: u64) {
+  var rng = random.new(seed)
+  amplitude = F64(4 << rng.below(8))
+  var sound = hiss(12 * rate, F32(amplitude), seed)
+  add_call(edit sound[11 * rate..11 * rate + 4000], 1250.0, 10.0 * amplitude)
+  lose_samples(edit sound[rate..11 * rate], edit rng)
+
+  // The call rises by 35 dB.
+  found = record(sound).patches()
+  expect found.size == 1
+  expect found[0].first_sample > 10 * rate and 320 <= found[0].score <= 380
 }
