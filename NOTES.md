@@ -23,7 +23,7 @@
 - The pieces of a sound that's longer than `longest_patch` are scored, kept and counted separately. A piece that's all padding scores 0.
 - A band is 1/128 of the sample rate wide, and takes the highest weight of the favored ranges that overlap it. A weight of 0 marks pitches to lose first.
 - The background starts from the night's first 8,192 samples, so a call that fills most of those is missed. If they're zeros, the noise that follows counts as a call until `steady_after`.
-- Later runs of zeros leave the background as it was.
+- Later runs of zeros leave the background as it was, and so do the frames that they reach into. A run of 63 always counts, and one of under 32 never does.
 - A steady hum, or a microphone's DC offset, hides fainter calls in its bands, and may leave a short patch at each end of the night.
 - The levels leave out all loud cells, so a dropped call plays back as plain background.
 - The store sets aside levels and counts for the whole `length`, even if the night is finished early.

@@ -22,6 +22,14 @@ const hushed_speed = 8.0
 // never count as steady.
 const pause_worth: F32 = 4.0
 
+// Noise that's above the floor never has this many zeros in a row.
+const gap_samples = 32
+
+// Whether a frame's samples have a run of zeros, such as a caller feeds in place of lost ones.
+pub fn has_gap(samples: [i16]) -> Bool {
+  samples.chunks(gap_samples).any(block => block.all(sample => sample == 0))
+}
+
 pub data Tuning {
   loud_ratio: F32,     // A cell is loud if it has more than this many times the background's power.
   mean_frames: F64,    // The time constant of the running mean.
@@ -57,11 +65,12 @@ pub fn Background.start_from(edit self, frames: [Powers]) {
 }
 
 // Returns the bands in which a frame is loud, and then learns from that frame.
-pub simd fn Background.hear(edit self, frame: Powers) -> u64 {
-  // A frame of zeros is a gap in the recording, and says nothing about the marsh.
-  if masks.bitmask_x64(band => frame[band] > 0.0) == 0 { return 0 }
-
+pub simd fn Background.hear(edit self, frame: Powers, has_gap: Bool) -> u64 {
   loud = masks.bitmask_x64(band => frame[band] > @tuning.loud_ratio * @powers[band])
+
+  // A frame that's even partly a gap is quieter than the marsh was.
+  if has_gap { return loud }
+
   for band in 0..bands {
     (power, mean) = (frame[band], @powers[band])
     is_raised = power > raised_ratio * mean

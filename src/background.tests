@@ -29,7 +29,7 @@ fn Marsh.listen(edit self, frames: Int, power: F64) -> F64 {
   var loud = 0
   for _ in 0..frames {
     frame = @noise(power)
-    loud += @background.hear(frame).count_ones()
+    loud += @background.hear(frame, has_gap: power == 0.0).count_ones()
   }
 
   F64(loud) / F64(frames * bands)
@@ -52,7 +52,7 @@ test "each band has a background of its own" {
   marsh.background.start_from([frame])
   frame[40] = 801.0
   frame[41] = 800.0
-  expect marsh.background.hear(frame) == u64(1) << 40
+  expect marsh.background.hear(frame, has_gap: false) == u64(1) << 40
 }
 
 test "a slow swell of 20 dB is followed" {
@@ -95,11 +95,21 @@ test "a gap in the recording leaves the background alone" {
   expect marsh.background.powers == before
 }
 
-test "a frame with sound in just one band isn't a gap" {
+test "a gap is found wherever it is in a frame, and a few zeros aren't one" {
+  for at in 0..=1024 - 63 {
+    var samples = List.filled(1024, i16(-1))
+    samples[at..at + 31].fill(0)
+    expect not has_gap(samples)
+    samples[at..at + 63].fill(0)
+    expect has_gap(samples)
+  }
+}
+
+test "a frame with sound in just one band is heard" {
   band = each(0, 31, 63)
   var marsh = Marsh.new(0.0), frame = [F32(0); bands]
   frame[band] = 100.0
-  expect marsh.background.hear(frame) == u64(1) << band
+  expect marsh.background.hear(frame, has_gap: false) == u64(1) << band
 }
 
 test "rounding noise isn't loud against silence" {

@@ -89,7 +89,8 @@ pub fn Cutter.hear(
     invariant @joiner.completed == old @joiner.completed + complete
 
     heard.backgrounds[lane] = @background.powers
-    heard.loud[lane] = @background.hear(heard.powers[lane])
+    has_gap = background.has_gap(samples[lane * hop..(lane + 2) * hop])
+    heard.loud[lane] = @background.hear(heard.powers[lane], has_gap)
     meter.add(heard.powers[lane], heard.backgrounds[lane], heard.loud[lane])
     @joiner.push(heard.loud[lane], edit complete)
   }

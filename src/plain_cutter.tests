@@ -12,6 +12,7 @@ import ./shapes { Joiner, Shape }
 data Frame {
   cells: [Cell; bands],
   powers: Powers,
+  has_gap: Bool,
   background: Powers = [0.0; bands],
   loud: u64 = 0,
 }
@@ -22,7 +23,7 @@ pub fn patches_in(sound: [i16], plan: Plan) -> List<Patch> {
   tracker.start_from(frames.first_items(16).map(frame => frame.powers))
   for edit frame in frames {
     frame.background = tracker.powers
-    frame.loud = tracker.hear(frame.powers)
+    frame.loud = tracker.hear(frame.powers, frame.has_gap)
     joiner.push(frame.loud, edit found)
   }
 
@@ -50,7 +51,7 @@ fn frame_at(sound: [i16], index: Size) -> Frame {
     cells[pitch / cell_size][pitch % cell_size] = batch[pitch][0]
   }
 
-  Frame { cells, powers: powers[0] }
+  Frame { cells, powers: powers[0], has_gap: background.has_gap(samples[..2 * hop]) }
 }
 
 fn Frame.rise(self, band: Int) -> F32? {
