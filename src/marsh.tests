@@ -1,7 +1,8 @@
 // What a whole recorder takes for the marsh's noise, and what it takes for a call.
 
 import random { Rng }
-import ./sounds { add_call, hiss, rate, record }
+import ./settings { Settings }
+import ./sounds { add_call, hiss, rate, record, roomy }
 
 test "steady noise isn't kept when samples keep getting lost" {
   var sound = hiss(15 * rate, 50.0)
@@ -31,4 +32,11 @@ test "whichever samples are lost, just the call is kept, at its own score" (seed
   found = record(sound).patches()
   expect found.size == 1
   expect found[0].first_sample > 10 * rate and 320 <= found[0].score <= 380
+}
+
+test "a microphone that starts with zeros doesn't cost a call its place" {
+  var sound = List.filled(5000, i16(0)) + hiss(20 * rate, 50.0)
+  add_call(edit sound[18 * rate..18 * rate + 4000], 1250.0, 200.0)
+  night = record(sound, Settings { ..roomy, store_bytes: 20_000 })
+  expect night.patches().any(each => each.first_sample < 18 * rate < each.end_sample)
 }
