@@ -1,6 +1,7 @@
 // What a whole recorder takes for the marsh's noise, and what it takes for a call.
 
 import random { Rng }
+import ./grid { batch_samples }
 import ./settings { Settings }
 import ./sounds { add_call, hiss, rate, record, roomy }
 
@@ -39,4 +40,17 @@ test "a microphone that starts with zeros doesn't cost a call its place" {
   add_call(edit sound[18 * rate..18 * rate + 4000], 1250.0, 200.0)
   night = record(sound, Settings { ..roomy, store_bytes: 20_000 })
   expect night.patches().any(each => each.first_sample < 18 * rate < each.end_sample)
+}
+
+test "however late the noise begins, only its first three seconds pass for a call" (seed: u64) {
+  var rng = random.new(seed)
+  (zeros, amplitude) = (rng.below(4 * batch_samples), F64(4 << rng.below(8)))
+  var noise = hiss(6 * rate, F32(amplitude), seed)
+  add_call(edit noise[5 * rate..5 * rate + 4000], 1250.0, 10.0 * amplitude)
+
+  found = record(List.filled(zeros, i16(0)) + noise)
+    .patches()
+    .filter(each => each.end_sample > zeros + 3 * rate)
+  expect found.size == 1
+  expect found[0].first_sample > zeros + 4 * rate and 320 <= found[0].score <= 380
 }
