@@ -38,6 +38,8 @@ pub data Tuning {
 
 pub type Background {
   pub readonly powers: Powers,
+  has_started: Bool = false,
+  noisy_frames: Size = 0,  // Until it has started, how long the latest broad sound has lasted.
   raised_frames: [F32; bands],
   tuning: Tuning,
   usual_gain: F32,
@@ -54,14 +56,40 @@ pub fn Background.new(tuning: Tuning) -> Background {
   }
 }
 
-// Starts each band at its median over the night's first frames.
-pub fn Background.start_from(edit self, frames: [Powers]) {
-  require not frames.is_empty()
-
-  for band in 0..bands {
-    powers = frames.map(frame => frame[band]).sorted_by(power => power)
-    @powers[band] = max(powers[powers.size / 2], floor)
+// Starts each band at its median over a batch, once the marsh's noise can be heard. `gaps` says
+// which of the frames have a gap.
+pub fn Background.start_from(edit self, frames: [Powers], gaps: [Bool], is_first_batch: Bool) {
+  if @has_started { return }
+  medians = medians_of(frames, gaps) else {
+    @noisy_frames = 0
+    return
   }
+
+  // What follows zeros may be a call in silence. It's the marsh if it's broad, and goes on.
+  is_narrow = 0 < medians.count(power => power > floor) < bands / 2
+  @noisy_frames = if is_narrow { 0 } else { @noisy_frames + frames.size }
+  if is_first_batch or F64(@noisy_frames) >= @tuning.mean_frames {
+    @powers = medians
+    @has_started = true
+  }
+}
+
+// Leaves out the frames that have a gap, and returns none unless most are left.
+fn medians_of(frames: [Powers], gaps: [Bool]) -> Powers? {
+  var whole = List<Powers>()
+  for i, frame in frames {
+    if not gaps[i] { whole.push(frame) }
+  }
+
+  if 2 * whole.size <= frames.size { return none }
+
+  var medians = [floor; bands]
+  for band in 0..bands {
+    powers = whole.map(frame => frame[band]).sorted_by(power => power)
+    medians[band] = max(powers[powers.size / 2], floor)
+  }
+
+  medians
 }
 
 // Returns the bands in which a frame is loud, and then learns from that frame.

@@ -9,8 +9,13 @@ fn Marsh.new(power: F64) -> Marsh {
   tuning = Tuning { loud_ratio: 8.0, mean_frames: 60.0, steady_frames: 900.0 }
   var marsh = Marsh { rng: random.new(1), background: Background.new(tuning) }
   first = List.filled_by(16, _ => marsh.noise(power))
-  marsh.background.start_from(first)
+  marsh.start_from(first)
   marsh
+}
+
+fn Marsh.start_from(edit self, frames: [Powers]) {
+  @background = Background.new(@background.tuning)
+  @background.start_from(frames, List.filled(frames.size, false), is_first_batch: true)
 }
 
 fn Marsh.noise(edit self, power: F64) -> Powers {
@@ -49,7 +54,7 @@ test "steady noise is measured, and is never loud" {
 test "each band has a background of its own" {
   var marsh = Marsh.new(1.0), frame = [F32(100); bands]
   frame[3] = 1.0e6
-  marsh.background.start_from([frame])
+  marsh.start_from([frame])
   frame[40] = 801.0
   frame[41] = 800.0
   expect marsh.background.hear(frame, has_gap: false) == u64(1) << 40

@@ -80,7 +80,16 @@ pub fn Cutter.hear(
   slot = @history.slot_of(@frames())
   edit heard = @history.batches[slot]
   mdct.forward(samples, edit heard.coefficients, edit heard.powers)
-  if @joiner.frames == 0 { @background.start_from(heard.powers[..frames]) }
+  var gaps = [false; lanes]
+  for lane in 0..lanes {
+    gaps[lane] = background.has_gap(samples[lane * hop..(lane + 2) * hop])
+  }
+
+  @background.start_from(
+    heard.powers[..frames],
+    gaps[..frames],
+    is_first_batch: @joiner.frames == 0,
+  )
 
   var complete = List<Shape>()
   for lane in 0..frames {
@@ -89,8 +98,7 @@ pub fn Cutter.hear(
     invariant @joiner.completed == old @joiner.completed + complete
 
     heard.backgrounds[lane] = @background.powers
-    has_gap = background.has_gap(samples[lane * hop..(lane + 2) * hop])
-    heard.loud[lane] = @background.hear(heard.powers[lane], has_gap)
+    heard.loud[lane] = @background.hear(heard.powers[lane], gaps[lane])
     meter.add(heard.powers[lane], heard.backgrounds[lane], heard.loud[lane])
     @joiner.push(heard.loud[lane], edit complete)
   }

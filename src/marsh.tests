@@ -54,3 +54,12 @@ test "however late the noise begins, only its first three seconds pass for a cal
   expect found.size == 1
   expect found[0].first_sample > zeros + 4 * rate and 320 <= found[0].score <= 380
 }
+
+test "a call in silence is kept whole if it's narrow, or short" {
+  (broad, seconds) = each((false, 8), (true, 1))
+  var call = hiss(seconds * rate, if broad { 500.0 } else { 0.0 })
+  add_call(edit call, 1250.0, 500.0)
+  [found] = record(hiss(rate, 0.0) + call + hiss(rate, 0.0)).patches()
+    else panic("there should be just one patch")
+  expect found.first_sample < rate and found.end_sample > rate + call.size
+}

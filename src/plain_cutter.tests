@@ -20,8 +20,12 @@ data Frame {
 pub fn patches_in(sound: [i16], plan: Plan) -> List<Patch> {
   var frames = List.filled_by(sound.size.ceil_div(hop) + 1, index => frame_at(sound, index))
   var tracker = Background.new(plan.tuning), joiner = Joiner.new(plan.sizes), found = List<Shape>()
-  tracker.start_from(frames.first_items(16).map(frame => frame.powers))
-  for edit frame in frames {
+  (powers, gaps) = (frames.map(frame => frame.powers), frames.map(frame => frame.has_gap))
+  for i, edit frame in frames {
+    if i % 16 == 0 {
+      tracker.start_from(powers[i..].first_items(16), gaps[i..].first_items(16), i == 0)
+    }
+
     frame.background = tracker.powers
     frame.loud = tracker.hear(frame.powers, frame.has_gap)
     joiner.push(frame.loud, edit found)
