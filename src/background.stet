@@ -25,9 +25,15 @@ const pause_worth: F32 = 4.0
 // Noise that's above the floor never has this many zeros in a row.
 const gap_samples = 32
 
-// Whether a frame's samples have a run of zeros, such as a caller feeds in place of lost ones.
+// Whether an eighth of a frame is runs of zeros, such as a caller feeds in place of lost samples.
+// Less does little harm, and a recorder that's always losing a few still has to follow the marsh.
 pub fn has_gap(samples: [i16]) -> Bool {
-  samples.chunks(gap_samples).any(block => block.all(sample => sample == 0))
+  var zeros = 0
+  for block in samples.chunks(gap_samples) {
+    if block.all(sample => sample == 0) { zeros += block.size }
+  }
+
+  8 * zeros >= samples.size
 }
 
 pub data Tuning {

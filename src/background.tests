@@ -101,11 +101,11 @@ test "a gap in the recording leaves the background alone" {
 }
 
 test "a gap is found wherever it is in a frame, and a few zeros aren't one" {
-  for at in 0..=1024 - 63 {
+  for at in 0..=1024 - 159 {
     var samples = List.filled(1024, i16(-1))
-    samples[at..at + 31].fill(0)
+    samples[at..at + 127].fill(0)
     expect not has_gap(samples)
-    samples[at..at + 63].fill(0)
+    samples[at..at + 159].fill(0)
     expect has_gap(samples)
   }
 }

@@ -63,3 +63,10 @@ test "a call in silence is kept whole if it's narrow, or short" {
     else panic("there should be just one patch")
   expect found.first_sample < rate and found.end_sample > rate + call.size
 }
+
+test "rain becomes the background, even if every frame has lost a few samples" {
+  var sound = hiss(rate, 50.0) + hiss(12 * rate, 500.0)
+  for at in 0..sound.size - 64 by 1024 { sound[at..at + 64].fill(0) }
+  found = record(sound, Settings { ..roomy, steady_after: 2s }).patches()
+  expect found.size > 0 and found.all(each => each.end_sample < 8 * rate)
+}
