@@ -70,3 +70,11 @@ test "rain becomes the background, even if every frame has lost a few samples" {
   found = record(sound, Settings { ..roomy, steady_after: 2s }).patches()
   expect found.size > 0 and found.all(each => each.end_sample < 8 * rate)
 }
+
+test "the last of many beeps in silence is kept as well as the first" {
+  beep = List.filled_by(4096, i => if i % 16 < 8 { i16(900) } else { i16(-900) })
+  sound = List.filled(120, hiss(16_384, 0.0) + beep).flat_map(piece => piece) + hiss(rate, 0.0)
+  played = record(sound, Settings { ..roomy, length: 5m }).play(0, sound.size, :silence)
+  last = sound.size - rate - beep.size
+  expect every i in 0..beep.size { (played[last + i] - beep[i]).abs() < 10 }
+}
