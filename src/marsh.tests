@@ -1,7 +1,7 @@
 // What a whole recorder takes for the marsh's noise, and what it takes for a call.
 
 import random { Rng }
-import ./grid { batch_samples }
+import ./grid { batch_samples, hop }
 import ./settings { Settings }
 import ./sounds { add_call, hiss, rate, record, roomy }
 
@@ -77,4 +77,18 @@ test "the last of many beeps in silence is kept as well as the first" {
   played = record(sound, Settings { ..roomy, length: 5m }).play(0, sound.size, :silence)
   last = sound.size - rate - beep.size
   expect every i in 0..beep.size { (played[last + i] - beep[i]).abs() < 10 }
+}
+
+test "calls with pauses between them never become the background" (seed: u64) {
+  var rng = random.new(seed)
+  (size, amplitude) = (rng.between(2, 25) * hop, [F32(0), 0.4, 50.0][rng.below(3)])
+  period = size + rng.between(12, 40) * hop
+  hz = 100.0 + 6200.0 * rng.float()
+  var sound = hiss(rate + 20 * period, amplitude, seed)
+  for at in rate..sound.size by period { add_call(edit sound[at..at + size], hz, 3000.0) }
+
+  scores = record(sound, Settings { ..roomy, length: 1m, steady_after: 2s })
+    .patches()
+    .map(each => Int(each.score))
+  expect scores.size == 20 and scores.all(score => (score - scores[0]).abs() <= 40)
 }
