@@ -24,7 +24,7 @@
 - A band is 1/128 of the sample rate wide, and takes the highest weight of the favored ranges that overlap it. A weight of 0 marks pitches to lose first.
 - The background starts from the night's first 8,192 samples, so a call that fills most of those is missed.
 - If half of those are zeros, the background is silence until some sound fills half the bands for 2 s, and then starts from that. So the noise after a microphone's first zeros leaves one patch of about that length.
-- Later runs of zeros leave the background as it was, and so does any frame that they fill an eighth of.
+- Once the background has started, runs of zeros leave the background as it was, and so does any frame that they fill an eighth of.
 - A steady hum, or a microphone's DC offset, hides fainter calls in its bands, and may leave a short patch at each end of the night.
 - The levels leave out all loud cells, so a dropped call plays back as plain background.
 - The store sets aside levels and counts for the whole `length`, even if the night is finished early.

@@ -102,8 +102,9 @@ fn medians_of(frames: [Powers], gaps: [Bool]) -> Powers? {
 pub simd fn Background.hear(edit self, frame: Powers, has_gap: Bool) -> u64 {
   loud = masks.bitmask_x64(band => frame[band] > @tuning.loud_ratio * @powers[band])
 
-  // A frame that's even partly a gap is quieter than the marsh was.
-  if has_gap { return loud }
+  // A frame that's even partly a gap is quieter than the marsh was. But if no marsh has been heard,
+  // zeros are the pauses between calls.
+  if has_gap and @has_started { return loud }
 
   for band in 0..bands {
     (power, mean) = (frame[band], @powers[band])
