@@ -2,8 +2,9 @@
 
 import random { Rng }
 import ./grid { batch_samples, hop }
+import ./night { Night, PatchInfo }
 import ./settings { Settings }
-import ./sounds { add_call, hiss, rate, record, roomy }
+import ./sounds { add_call, add_hum, add_rumble, hiss, rate, record, roomy }
 
 test "steady noise isn't kept when samples keep getting lost" {
   var sound = hiss(15 * rate, 50.0)
@@ -91,4 +92,28 @@ test "calls with pauses between them never become the background" (seed: u64) {
     .patches()
     .map(each => Int(each.score))
   expect scores.size == 20 and scores.all(score => (score - scores[0]).abs() <= 40)
+}
+
+// Leaves out the clicks where the night cuts off a steady sound.
+fn inner_patches(night: Night) -> List<PatchInfo> {
+  night.patches()
+    .filter(each => each.end_sample > 3 * hop and each.first_sample < night.samples() - 4 * hop)
+}
+
+test "a steady wind isn't kept" {
+  var sound = hiss(50 * rate, 30.0)
+  add_rumble(edit sound, 2.0, 1000.0)
+  expect inner_patches(record(sound)).size == 0
+}
+
+test "a microphone's DC offset doesn't hide a low call" {
+  var sound = hiss(4 * rate, 30.0).map(sample => sample + 200)
+  add_call(edit sound[2 * rate..3 * rate], 70.0, 300.0)
+  night = record(sound)
+  expect inner_patches(night).map(each => each.low_hz) == [0.0]
+
+  // All that's missing is the hiss in the other bands.
+  played = night.play(0, sound.size, :silence)
+  errors = List.filled_by(rate, i => Int(played[2 * rate + i] - sound[2 * rate + i]))
+  expect errors.sum(error => error * error) < rate * 31 * 31
 }

@@ -15,6 +15,16 @@ pub fn hiss(samples: Size, amplitude: F32, seed: u64 = 1) -> List<i16> {
   List.filled_by(samples, _ => to_sample(F64(amplitude * rng.normal32_pair().0)))
 }
 
+// Adds a steady noise like the wind's, which falls by 6 dB in each octave above `corner_hz`.
+pub fn add_rumble(edit sound: [i16], corner_hz: F64, amplitude: F64, seed: u64 = 2) {
+  var rng = random.new(seed), level = 0.0
+  kept = (-tau * corner_hz / F64(rate)).exp()
+  for edit sample in sound {
+    level = kept * level + (1.0 - kept * kept).sqrt() * amplitude * rng.normal()
+    sample += to_sample(level)
+  }
+}
+
 // Adds a tone that swells and fades over all of `sound`.
 pub fn add_call(edit sound: [i16], hz: F64, amplitude: F64) {
   for i in 0..sound.size {
