@@ -117,3 +117,18 @@ test "a microphone's DC offset doesn't hide a low call" {
   errors = List.filled_by(rate, i => Int(played[2 * rate + i] - sound[2 * rate + i]))
   expect errors.sum(error => error * error) < rate * 31 * 31
 }
+
+test "in any mix of steady sounds, just the call is kept, even beside a louder hum" (seed: u64) {
+  var rng = random.new(seed)
+  (offset, band_hz) = (i16(rng.between(-300, 300)), 100.0 * F64(rng.between(30, 63)))
+  var sound = hiss(12 * rate, 30.0, seed).map(sample => sample + offset)
+  add_rumble(edit sound, F64(4 << rng.below(4)), 1000.0 * rng.float(), rng.next())
+  add_hum(edit sound, band_hz + 5.0 + 10.0 * rng.float(), 1000.0)
+  call_hz = band_hz + 60.0 + 10.0 * rng.float()
+  add_call(edit sound[10 * rate..11 * rate], call_hz, 300.0)
+
+  found = inner_patches(record(sound))
+  expect found.size == 1
+  expect found[0].low_hz < call_hz < found[0].high_hz
+  expect found[0].first_sample < 10 * rate + 2000 and found[0].end_sample > 11 * rate - 2000
+}
