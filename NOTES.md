@@ -25,7 +25,8 @@
 - The background starts from the night's first 8,192 samples, so a call that fills most of those is missed.
 - If half of those are zeros, the background is silence until some sound fills half the bands for 2 s, and then starts from that. So the noise after a microphone's first zeros leaves one patch of about that length.
 - Once the background has started, runs of zeros leave the background as it was, and so does any frame that they fill an eighth of.
-- A steady hum, or a microphone's DC offset, hides fainter calls in its bands, and may leave a short patch at each end of the night.
+- A cell's rise is the mean of its 8 pitches' rises, so a steady hum or a DC offset only hides fainter calls that are close to its own pitch. It may leave a short patch at each end of the night and of a gap.
+- A steady noise that's much narrower than a band, or a rumble that's nearly all below 1/10,000 of the sample rate, can still leave faint patches.
 - The levels leave out all loud cells, so a dropped call plays back as plain background.
 - The store sets aside levels and counts for the whole `length`, even if the night is finished early.
 - Playback clips at full scale.

@@ -2,9 +2,13 @@
 //
 // A band's background is a running mean that leaves out raised cells, so calls don't lift it. If a
 // band stays raised, as it does when rain sets in, its cells start to count again.
+//
+// Each of a band's pitches has a mean of its own, and has an equal say in a cell's rise. Otherwise
+// the loudest would decide alone: a hum would hide the calls beside it, and the wind's lowest pitch
+// would flicker enough to pass for calls.
 
 import masks
-import ./grid { Powers, bands }
+import ./grid { Powers, Spectrum, band_powers, bands, cell_size }
 
 // The background is never taken to be quieter than one step of a 16-bit sample.
 pub const floor: F32 = 1.0
@@ -37,13 +41,24 @@ pub fn has_gap(samples: [i16]) -> Bool {
 }
 
 pub data Tuning {
-  loud_ratio: F32,     // A cell is loud if it has more than this many times the background's power.
+  loud_ratio: F32,     // A cell is loud if its rise is more than this.
   mean_frames: F64,    // The time constant of the running mean.
   steady_frames: F32,  // How long a band has to stay raised to become the background.
 }
 
+// How one frame compares with the background.
+pub data Reading {
+  loud: u64 = 0,
+
+  // The mean, over a cell's pitches, of each one's power as a multiple of its background's.
+  rises: Powers = [0.0; bands],
+
+  // The harmonic mean of those backgrounds, which a hum or a rumble hardly lifts.
+  quiet: Powers = [0.0; bands],
+}
+
 pub type Background {
-  pub readonly powers: Powers,
+  means: Spectrum,
   has_started: Bool = false,
   noisy_frames: Size = 0,  // Until it has started, how long the latest broad sound has lasted.
   raised_frames: [F32; bands],
@@ -54,7 +69,7 @@ pub type Background {
 
 pub fn Background.new(tuning: Tuning) -> Background {
   Background {
-    powers: [floor; bands],
+    means: [[floor; bands]; cell_size],
     raised_frames: [0.0; bands],
     tuning,
     usual_gain: F32(1.0 - (-1.0 / tuning.mean_frames).exp()),
@@ -62,60 +77,98 @@ pub fn Background.new(tuning: Tuning) -> Background {
   }
 }
 
-// Starts each band at its median over a batch, once the marsh's noise can be heard. `gaps` says
-// which of the frames have a gap.
-pub fn Background.start_from(edit self, frames: [Powers], gaps: [Bool], is_first_batch: Bool) {
+// Starts each pitch at its usual power over a batch, once the marsh's noise can be heard. `gaps`
+// says which of the frames have a gap.
+pub fn Background.start_from(edit self, frames: [Spectrum], gaps: [Bool], is_first_batch: Bool) {
   if @has_started { return }
-  medians = medians_of(frames, gaps) else {
+  usual = usual_spectrum(frames, gaps) else {
     @noisy_frames = 0
     return
   }
 
   // What follows zeros may be a call in silence. It's the marsh if it's broad, and goes on.
-  is_narrow = 0 < medians.count(power => power > floor) < bands / 2
+  is_narrow = 0 < band_powers(usual).count(power => power > floor) < bands / 2
   @noisy_frames = if is_narrow { 0 } else { @noisy_frames + frames.size }
   if is_first_batch or F64(@noisy_frames) >= @tuning.mean_frames {
-    @powers = medians
+    @means = usual
     @has_started = true
   }
 }
 
 // Leaves out the frames that have a gap, and returns none unless most are left.
-fn medians_of(frames: [Powers], gaps: [Bool]) -> Powers? {
-  var whole = List<Powers>()
+fn usual_spectrum(frames: [Spectrum], gaps: [Bool]) -> Spectrum? {
+  var whole = List<Spectrum>()
   for i, frame in frames {
     if not gaps[i] { whole.push(frame) }
   }
 
   if 2 * whole.size <= frames.size { return none }
 
-  var medians = [floor; bands]
+  var usual = grid.silent_spectrum
   for band in 0..bands {
-    powers = whole.map(frame => frame[band]).sorted_by(power => power)
-    medians[band] = max(powers[powers.size / 2], floor)
+    // These are rough, and too low a start would make noise loud, so the lower half are lifted.
+    rough = List.filled_by(cell_size, i => usual_power(whole.map(frame => frame[i][band])))
+    least = max(median(rough), floor)
+    for i, power in rough { usual[i][band] = max(power, least) }
   }
 
-  medians
+  usual
 }
 
-// Returns the bands in which a frame is loud, and then learns from that frame.
-pub simd fn Background.hear(edit self, frame: Powers, has_gap: Bool) -> u64 {
-  loud = masks.bitmask_x64(band => frame[band] > @tuning.loud_ratio * @powers[band])
+// Returns the mean of the powers that aren't far above the median, as a call's would be.
+fn usual_power(powers: [F32]) -> F32 {
+  limit = 8.0 * median(powers)
+  noise = powers.filter(power => power <= limit)
+  noise.sum() / F32(noise.size)
+}
+
+fn median(powers: [F32]) -> F32 { powers.sorted_by(power => power)[powers.size / 2] }
+
+// Returns how a frame compares with the background, and then learns from that frame.
+pub simd fn Background.hear(edit self, frame: Spectrum, has_gap: Bool) -> Reading {
+  var rises = [F32(0); bands], quiet = [F32(0); bands]
+  for i in 0..cell_size {
+    for band in 0..bands {
+      weight = 1.0 / (F32(cell_size) * @means[i][band])
+      rises[band] += weight * frame[i][band]
+      quiet[band] += weight
+    }
+  }
+
+  for band in 0..bands { quiet[band] = 1.0 / quiet[band] }
+  loud = masks.bitmask_x64(band => rises[band] > @tuning.loud_ratio)
 
   // A frame that's even partly a gap is quieter than the marsh was. But if no marsh has been heard,
   // zeros are the pauses between calls.
-  if has_gap and @has_started { return loud }
+  if not (has_gap and @has_started) { @learn(frame, rises) }
+  Reading { loud, rises, quiet }
+}
 
+inline fn Background.learn(edit self, frame: Spectrum, rises: Powers) {
+  (powers, usual) = (band_powers(frame), @powers())
+  var gains = [F32(0); bands], limits = [F32(0); bands]
   for band in 0..bands {
-    (power, mean) = (frame[band], @powers[band])
-    is_raised = power > raised_ratio * mean
+    is_raised = rises[band] > raised_ratio
     raised_frames = @raised_frames[band] + (if is_raised { 1.0 } else { -pause_worth })
     @raised_frames[band] = min(max(raised_frames, 0.0), @tuning.steady_frames)
 
     is_call = is_raised & (raised_frames < @tuning.steady_frames)
-    gain = if power < hushed_ratio * mean { @hushed_gain } else { @usual_gain }
-    @powers[band] = if is_call { mean } else { max(mean + gain * (power - mean), floor) }
+    is_hushed = powers[band] < hushed_ratio * usual[band]
+    gain = if is_hushed { @hushed_gain } else { @usual_gain }
+    gains[band] = if is_call { 0.0 } else { gain }
+
+    // A pitch can be far up before its cell is raised, and mustn't keep pace with a swelling call.
+    limits[band] = if is_raised { F32.infinity() } else { raised_ratio }
   }
 
-  loud
+  for i in 0..cell_size {
+    for band in 0..bands {
+      mean = @means[i][band]
+      power = min(frame[i][band], limits[band] * mean)
+      @means[i][band] = max(mean + gains[band] * (power - mean), floor)
+    }
+  }
 }
+
+// Returns the whole of each band's background, hums included.
+pub inline fn Background.powers(self) -> Powers { band_powers(@means) }

@@ -5,6 +5,9 @@ const second = 30
 
 type Marsh { rng: Rng, background: Background }
 
+// Gives all of a cell's pitches the same power.
+fn flat(powers: Powers) -> Spectrum { [powers; cell_size] }
+
 fn Marsh.new(power: F64) -> Marsh {
   tuning = Tuning { loud_ratio: 8.0, mean_frames: 60.0, steady_frames: 900.0 }
   var marsh = Marsh { rng: random.new(1), background: Background.new(tuning) }
@@ -15,7 +18,7 @@ fn Marsh.new(power: F64) -> Marsh {
 
 fn Marsh.start_from(edit self, frames: [Powers]) {
   @background = Background.new(@background.tuning)
-  @background.start_from(frames, List.filled(frames.size, false), is_first_batch: true)
+  @background.start_from(frames.map(flat), List.filled(frames.size, false), is_first_batch: true)
 }
 
 fn Marsh.noise(edit self, power: F64) -> Powers {
@@ -34,14 +37,14 @@ fn Marsh.listen(edit self, frames: Int, power: F64) -> F64 {
   var loud = 0
   for _ in 0..frames {
     frame = @noise(power)
-    loud += @background.hear(frame, has_gap: power == 0.0).count_ones()
+    loud += @background.hear(flat(frame), has_gap: power == 0.0).loud.count_ones()
   }
 
   F64(loud) / F64(frames * bands)
 }
 
 fn Marsh.is_near(self, power: F32) -> Bool {
-  @background.powers.all(found => 0.75 * power < found < 1.25 * power)
+  @background.powers().all(found => 0.75 * power < found < 1.25 * power)
 }
 
 test "steady noise is measured, and is never loud" {
@@ -57,7 +60,7 @@ test "each band has a background of its own" {
   marsh.start_from([frame])
   frame[40] = 801.0
   frame[41] = 800.0
-  expect marsh.background.hear(frame, has_gap: false) == u64(1) << 40
+  expect marsh.background.hear(flat(frame), has_gap: false).loud == u64(1) << 40
 }
 
 test "a slow swell of 20 dB is followed" {
@@ -95,9 +98,9 @@ test "a night that starts in a call soon hears the calls that follow" {
 
 test "a gap in the recording leaves the background alone" {
   var marsh = Marsh.new(1.0e4)
-  before = marsh.background.powers
+  before = marsh.background.powers()
   expect marsh.listen(10 * second, 0.0) == 0.0
-  expect marsh.background.powers == before
+  expect marsh.background.powers() == before
 }
 
 test "a gap is found wherever it is in a frame, and a few zeros aren't one" {
@@ -114,7 +117,7 @@ test "a frame with sound in just one band is heard" {
   band = each(0, 31, 63)
   var marsh = Marsh.new(0.0), frame = [F32(0); bands]
   frame[band] = 100.0
-  expect marsh.background.hear(frame, has_gap: false) == u64(1) << band
+  expect marsh.background.hear(flat(frame), has_gap: false).loud == u64(1) << band
 }
 
 test "rounding noise isn't loud against silence" {

@@ -1,8 +1,8 @@
 // Cuts patches out of batches of sound. It remembers enough frames to pack a shape once it's
 // complete.
 
-import ./background { Background }
-import ./grid { Band, Batch, Cell, Powers, bands, batch_samples, cell_size, hop, lanes }
+import ./background { Background, Reading }
+import ./grid { Band, Batch, Cell, bands, batch_samples, cell_size, hop, lanes }
 import ./levels { Meter }
 import ./mdct
 import ./patch { Patch }
@@ -10,12 +10,10 @@ import ./score { Weights }
 import ./settings { Plan }
 import ./shapes { Joiner, Place, Shape, has_cell }
 
-// What's remembered of a batch. The last three have an item for each frame.
+// What's remembered of a batch.
 type Heard {
   coefficients: Batch = grid.silent_batch,
-  powers: [Powers; lanes] = [[0.0; bands]; lanes],
-  backgrounds: [Powers; lanes] = [[0.0; bands]; lanes],
-  loud: [u64; lanes] = [0; lanes],
+  readings: [Reading; lanes] = [Reading {}; lanes],
 }
 
 // A ring of the latest batches.
@@ -79,17 +77,14 @@ pub fn Cutter.hear(
 
   slot = @history.slot_of(@frames())
   edit heard = @history.batches[slot]
-  mdct.forward(samples, edit heard.coefficients, edit heard.powers)
+  var spectra = [[[F32(0); bands]; cell_size]; lanes]
+  mdct.forward(samples, edit heard.coefficients, edit spectra)
   var gaps = [false; lanes]
   for lane in 0..lanes {
     gaps[lane] = background.has_gap(samples[lane * hop..(lane + 2) * hop])
   }
 
-  @background.start_from(
-    heard.powers[..frames],
-    gaps[..frames],
-    is_first_batch: @joiner.frames == 0,
-  )
+  @background.start_from(spectra[..frames], gaps[..frames], is_first_batch: @joiner.frames == 0)
 
   var complete = List<Shape>()
   for lane in 0..frames {
@@ -97,10 +92,11 @@ pub fn Cutter.hear(
       and meter.frames == old meter.frames + lane
     invariant @joiner.completed == old @joiner.completed + complete
 
-    heard.backgrounds[lane] = @background.powers
-    heard.loud[lane] = @background.hear(heard.powers[lane], gaps[lane])
-    meter.add(heard.powers[lane], heard.backgrounds[lane], heard.loud[lane])
-    @joiner.push(heard.loud[lane], edit complete)
+    usual = @background.powers()
+    reading = @background.hear(spectra[lane], gaps[lane])
+    meter.add(grid.band_powers(spectra[lane]), usual, reading.loud)
+    @joiner.push(reading.loud, edit complete)
+    heard.readings[lane] = reading
   }
 
   patches = complete.map(shape => @history.pack(shape, @weights))
@@ -126,17 +122,16 @@ fn History.pack(self, shape: Shape, weights: Weights) -> Patch {
     shape,
     score.of_shape(shape, weights, (frame, band) => @rise_at(frame, band)),
     (frame, band) => @cell_at(frame, band),
-    (frame, band) => @batches[@slot_of(frame)].backgrounds[frame % lanes][band],
+    (frame, band) => @batches[@slot_of(frame)].readings[frame % lanes].quiet[band],
   )
 }
 
 fn History.slot_of(self, frame: Size) -> Size { frame / lanes % @batches.size }
 
 fn History.rise_at(self, frame: Size, band: Band) -> F32? {
-  heard = @batches[@slot_of(frame)]
-  lane = frame % lanes
-  if (heard.loud[lane] >> band) & 1 == 0 { return none }
-  heard.powers[lane][band] / heard.backgrounds[lane][band]
+  reading = @batches[@slot_of(frame)].readings[frame % lanes]
+  if (reading.loud >> band) & 1 == 0 { return none }
+  reading.rises[band]
 }
 
 fn History.cell_at(self, frame: Size, band: Band) -> Cell {

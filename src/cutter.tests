@@ -22,10 +22,11 @@ test "every patch holds the coefficients of its own frames" {
   var cutter = Cutter.new(plan), meter = Meter.new(6 * lanes, 1)
   var all_batches = List<Batch>(), patches = List<Patch>()
   var samples = [i16(0); batch_samples + hop], heard = Heard {}
+  var spectra = [grid.silent_spectrum; lanes]
   for at in 0..6 * batch_samples by batch_samples {
     samples.copy_from(sound[at..at + samples.size])
     patches.append(cutter.hear(samples, lanes, edit meter))
-    mdct.forward(samples, edit heard.coefficients, edit heard.powers)
+    mdct.forward(samples, edit heard.coefficients, edit spectra)
     all_batches.push(heard.coefficients)
   }
 

@@ -25,6 +25,19 @@ pub type Batch = [Lanes; hop]
 // The power of each band, for one coefficient. White noise has its samples' variance in each band.
 pub type Powers = [F32; bands]
 
+// The power of each coefficient, indexed by its place in a cell and then by band.
+pub type Spectrum = [Powers; cell_size]
+
+pub inline fn band_powers(spectrum: Spectrum) -> Powers {
+  var powers = [F32(0); bands]
+  for row in spectrum {
+    for band in 0..bands { powers[band] += row[band] / F32(cell_size) }
+  }
+
+  powers
+}
+
+pub const silent_spectrum: Spectrum = [[0.0; bands]; cell_size]
 pub const silent_batch: Batch = [[0.0; lanes]; hop]
 
 pub spec fn has_band(set: u64, band: Band) -> Bool { (set >> band) & 1 == 1 }

@@ -4,7 +4,7 @@
 // in the sound. Every step works on a whole batch, with a frame in each lane.
 
 import math { pi, tau }
-import ./grid { Batch, Lanes, Powers, bands, batch_samples, cell_size, hop, lanes }
+import ./grid { Batch, Lanes, Spectrum, bands, batch_samples, cell_size, hop, lanes }
 
 const half = hop / 2
 
@@ -37,15 +37,15 @@ const roots: List<Turn> = List.filled_by(half, n => clockwise(tau * F64(n) / F64
 const reversed: List<u8> =
   List.filled_by(half, n => u8(n % 4 * 64 + n / 4 % 4 * 16 + n / 16 % 4 * 4 + n / 64))
 
-// Transforms a batch, and measures its cells. The samples start with the first frame's earlier
+// Transforms a batch, and measures its frames. The samples start with the first frame's earlier
 // half.
 //
-// A cell's power is a mean over the sine transform too. By the cosines alone it would flicker with
-// the phase of a steady tone, and a pump's hum would pass for a chorus.
+// A coefficient's power is a mean over the sine transform too. By the cosines alone it would
+// flicker with the phase of a steady tone, and a pump's hum would pass for a chorus.
 pub simd fn forward(
   samples: [i16; batch_samples + hop],
   edit batch: Batch,
-  edit powers: [Powers; lanes],
+  edit spectra: [Spectrum; lanes],
 ) {
   // Each row has the same sample of every hop, so that a frame's halves are in neighboring lanes.
   var rows = [[i16(0); lanes + 1]; hop]
@@ -53,17 +53,22 @@ pub simd fn forward(
     for k in 0..lanes + 1 { rows[n][k] = samples[k * hop + n] }
   }
 
-  var sums = [[F32(0); lanes]; bands]
+  var sums = [[F32(0); lanes]; hop]
   fold_for_sines(rows, edit batch)
   cosine_transform(edit batch)
-  add_squares(batch, edit sums)
+  add_half_squares(batch, edit sums)
 
   fold_for_cosines(rows, edit batch)
   cosine_transform(edit batch)
-  add_squares(batch, edit sums)
+  add_half_squares(batch, edit sums)
+  split_frames(sums, edit spectra)
+}
 
-  for band in 0..bands {
-    for k in 0..lanes { powers[k][band] = sums[band][k] / F32(2 * cell_size) }
+fn split_frames(powers: Batch, edit spectra: [Spectrum; lanes]) {
+  for k, edit spectrum in spectra {
+    for i in 0..cell_size {
+      for band in 0..bands { spectrum[i][band] = powers[band * cell_size + i][k] }
+    }
   }
 }
 
@@ -100,11 +105,9 @@ inline fn fold_for_sines(rows: Rows, edit batch: Batch) {
   }
 }
 
-inline fn add_squares(batch: Batch, edit sums: [Lanes; bands]) {
-  for band in 0..bands {
-    for pitch in band * cell_size..(band + 1) * cell_size {
-      for k in 0..lanes { sums[band][k] += batch[pitch][k] * batch[pitch][k] }
-    }
+inline fn add_half_squares(batch: Batch, edit sums: Batch) {
+  for pitch in 0..hop {
+    for k in 0..lanes { sums[pitch][k] += batch[pitch][k] * batch[pitch][k] / 2.0 }
   }
 }
 

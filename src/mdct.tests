@@ -5,12 +5,12 @@ fn loud_noise(seed: u64, size: Size) -> List<i16> {
   List.filled_by(size, _ => i16(rng.between(-32768, 32767)))
 }
 
-fn batch_at(sound: [i16], at: Size) -> (Batch, [Powers; lanes]) {
+fn batch_at(sound: [i16], at: Size) -> (Batch, [Spectrum; lanes]) {
   var samples = [i16(0); batch_samples + hop]
-  var batch = grid.silent_batch, powers = [[F32(0); bands]; lanes]
+  var batch = grid.silent_batch, spectra = [grid.silent_spectrum; lanes]
   samples.copy_from(sound[at..at + batch_samples + hop])
-  forward(samples, edit batch, edit powers)
-  (batch, powers)
+  forward(samples, edit batch, edit spectra)
+  (batch, spectra)
 }
 
 // One coefficient of a frame's cosine transform and of its sine transform, by the textbook's
@@ -30,17 +30,19 @@ fn plain_coefficients(frame: [i16], pitch: Int) -> (F64, F64) {
 
 test "every coefficient and power of a batch matches the textbook's formula" {
   sound = loud_noise(1, batch_samples + hop)
-  (batch, powers) = batch_at(sound, 0)
+  (batch, spectra) = batch_at(sound, 0)
   for lane in 0..lanes {
     for band in 0..bands {
       var power = 0.0
       for pitch in 8 * band..8 * band + 8 {
         (cosine, sine) = plain_coefficients(sound[lane * hop..(lane + 2) * hop], pitch)
         expect (F64(batch[pitch][lane]) - cosine).abs() < 0.05
+        size = F64(spectra[lane][pitch % 8][band]).sqrt()
+        expect (size - ((cosine * cosine + sine * sine) / 2.0).sqrt()).abs() < 0.05
         power += (cosine * cosine + sine * sine) / 16.0
       }
 
-      expect (F64(powers[lane][band]) / power - 1.0).abs() < 1.0e-5
+      expect (F64(grid.band_powers(spectra[lane])[band]) / power - 1.0).abs() < 1.0e-5
     }
   }
 }

@@ -39,7 +39,7 @@ pub fn add_hum(edit sound: [i16], hz: F64, amplitude: F64) {
   }
 }
 
-fn to_sample(x: F64) -> i16 {
+pub fn to_sample(x: F64) -> i16 {
   i16(x.round().to_int() else panic("a test's sound is finite"))
 }
 
