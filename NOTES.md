@@ -23,7 +23,7 @@
 - The pieces of a sound that's longer than `longest_patch` are scored, kept and counted separately. A piece that's all padding scores 0.
 - A band is 1/128 of the sample rate wide, and takes the highest weight of the favored ranges that overlap it. A weight of 0 marks pitches to lose first.
 - The background starts from the night's first 8,192 samples, so a call that fills most of those is missed.
-- If half of those are zeros, the background is silence until some sound fills half the bands for 2 s, and then starts from that. So the noise after a microphone's first zeros leaves one patch of about that length.
+- If half of those are zeros, the background is silence until some sound fills half the bands for 2 s with few gaps, or goes on for `steady_after`. Then it starts from that. So the noise after a microphone's first zeros leaves one patch of about that length.
 - Once the background has started, runs of zeros leave the background as it was, and so does any frame that they fill an eighth of.
 - A cell's rise is the mean of its 8 pitches' rises, so a steady hum or a DC offset only hides fainter calls that are close to its own pitch. It may leave a short patch at each end of the night and of a gap.
 - A steady noise that's much narrower than a band, or a rumble that's nearly all below 1/10,000 of the sample rate, can still leave faint patches.

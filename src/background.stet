@@ -141,6 +141,9 @@ pub simd fn Background.hear(edit self, frame: Spectrum, has_gap: Bool) -> Readin
   // A frame that's even partly a gap is quieter than the marsh was. But if no marsh has been heard,
   // zeros are the pauses between calls.
   if not (has_gap and @has_started) { @learn(frame, rises) }
+
+  // A steady sound is the marsh, however narrow it is.
+  if not @has_started { @has_started = @raised_frames.has(@tuning.steady_frames) }
   Reading { loud, rises, quiet }
 }
 

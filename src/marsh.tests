@@ -150,3 +150,13 @@ test "a call that swells by only 6 dB a second is kept" {
 test "a rough start doesn't make hiss loud" {
   expect record(hiss(rate, 256.0, 5_921_360_908_466_836_554)).patches().size == 0
 }
+
+test "a narrow sound after zeros is the marsh too, once it's steady" {
+  var sound = hiss(20 * rate, 0.0)
+  add_hum(edit sound[rate..], 1250.0, 100.0)
+  sound[10 * rate..12 * rate].fill(0)
+
+  // If those zeros were a pause, the hum would be a call again after them.
+  found = inner_patches(record(sound, Settings { ..roomy, steady_after: 3s }))
+  expect found.all(each => each.end_sample < 13 * rate)
+}
