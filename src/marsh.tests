@@ -160,3 +160,8 @@ test "a narrow sound after zeros is the marsh too, once it's steady" {
   found = inner_patches(record(sound, Settings { ..roomy, steady_after: 3s }))
   expect found.all(each => each.end_sample < 13 * rate)
 }
+
+test "steady noise isn't kept at 1,000 samples a second" {
+  slow = Settings { ..roomy, sample_rate: 1000, length: 10m }
+  expect record(hiss(600_000, 50.0), slow).patches().size == 0
+}
