@@ -6,6 +6,7 @@ import ./grid { batch_samples, hop }
 import ./night { Night, PatchInfo }
 import ./settings { Settings }
 import ./sounds { add_call, add_hum, add_rumble, hiss, rate, record, roomy, to_sample }
+import ./timeline { SampleRate }
 
 test "steady noise isn't kept when samples keep getting lost" {
   var sound = hiss(15 * rate, 50.0)
@@ -164,4 +165,9 @@ test "a narrow sound after zeros is the marsh too, once it's steady" {
 test "steady noise isn't kept at 1,000 samples a second" {
   slow = Settings { ..roomy, sample_rate: 1000, length: 10m }
   expect record(hiss(600_000, 50.0), slow).patches().size == 0
+}
+
+test "steady noise isn't kept at any sample rate" (sample_rate: SampleRate, seed: u64) {
+  chosen = Settings { ..roomy, sample_rate, length: 200_000s / sample_rate + 1s, pad_hz: 0 }
+  expect record(hiss(200_000, 50.0, seed), chosen).patches().size == 0
 }
