@@ -22,6 +22,7 @@
 - Sounds whose padding touches are one patch, so the counts are of patches and not of animals.
 - The pieces of a sound that's longer than `longest_patch` are scored, kept and counted separately. A piece that's all padding scores 0.
 - A band is 1/128 of the sample rate wide, and takes the highest weight of the favored ranges that overlap it. A weight of 0 marks pitches to lose first.
+- The background follows the noise over about 2 s, or 30 frames if that's longer.
 - The background starts from the night's first 8,192 samples, so a call that fills most of those is missed.
 - If half of those are zeros, the background is silence until some sound fills half the bands for 2 s with few gaps, or goes on for `steady_after`. Then it starts from that. So the noise after a microphone's first zeros leaves one patch of about that length.
 - Once the background has started, runs of zeros leave the background as it was, and so does any frame that they fill an eighth of.

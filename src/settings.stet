@@ -94,8 +94,10 @@ internal fn Settings.plan(self) -> Plan fails BadSettings {
   }
 }
 
-// The time constant of the background's running mean.
+// The time constant of the background's running mean. At a low sample rate it has to be longer,
+// since a mean of only a few frames would jump about with the noise.
 const mean_seconds = 2.0
+const least_mean_frames = 30.0
 
 fn Settings.tuning(self, rate: SampleRate) -> Tuning fails BadSettings {
   if not (@threshold_db.is_finite() and @threshold_db > 0.0) { fail :threshold_db }
@@ -103,7 +105,7 @@ fn Settings.tuning(self, rate: SampleRate) -> Tuning fails BadSettings {
   if steady_frames == 0 { fail :steady_after }
   Tuning {
     loud_ratio: F32(10.0.pow(@threshold_db / 10.0)),
-    mean_frames: mean_seconds * F64(rate) / F64(hop),
+    mean_frames: max(mean_seconds * F64(rate) / F64(hop), least_mean_frames),
     steady_frames: F32(steady_frames),
   }
 }
