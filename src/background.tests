@@ -124,3 +124,12 @@ test "rounding noise isn't loud against silence" {
   var marsh = Marsh.new(0.0)
   expect marsh.listen(10 * second, 0.001) == 0.0 and marsh.listen(second, 0.3) == 0.0
 }
+
+test "rain becomes the background even if steady_after is over 2^24 frames" {
+  var marsh = Marsh.new(100.0)
+  marsh.background.tuning.steady_frames = 16_777_300
+  marsh.background.raised_frames = [16_777_200; bands]
+  expect marsh.listen(3 * second, 1.0e5) == 1.0
+  _ = marsh.listen(10 * second, 1.0e5)
+  expect marsh.listen(second, 1.0e5) == 0.0
+}
