@@ -24,7 +24,7 @@ const hushed_speed = 8.0
 
 // A pause makes up for this many raised frames, so calls that fill under four fifths of the time
 // never count as steady.
-const pause_worth: F32 = 4.0
+const pause_worth: u32 = 4
 
 // Noise that's above the floor never has this many zeros in a row.
 const gap_samples = 32
@@ -43,7 +43,7 @@ pub fn has_gap(samples: [i16]) -> Bool {
 pub data Tuning {
   loud_ratio: F32,     // A cell is loud if its rise is more than this.
   mean_frames: F64,    // The time constant of the running mean.
-  steady_frames: F32,  // How long a band has to stay raised to become the background.
+  steady_frames: u32,  // How long a band has to stay raised to become the background.
 }
 
 // How one frame compares with the background.
@@ -61,7 +61,7 @@ pub type Background {
   means: Spectrum,
   has_started: Bool = false,
   noisy_frames: Size = 0,  // Until it has started, how long the latest broad sound has lasted.
-  raised_frames: [F32; bands],
+  raised_frames: [u32; bands],
   tuning: Tuning,
   usual_gain: F32,
   hushed_gain: F32,
@@ -70,7 +70,7 @@ pub type Background {
 pub fn Background.new(tuning: Tuning) -> Background {
   Background {
     means: [[floor; bands]; cell_size],
-    raised_frames: [0.0; bands],
+    raised_frames: [0; bands],
     tuning,
     usual_gain: F32(1.0 - (-1.0 / tuning.mean_frames).exp()),
     hushed_gain: F32(1.0 - (-hushed_speed / tuning.mean_frames).exp()),
@@ -152,10 +152,11 @@ inline fn Background.learn(edit self, frame: Spectrum, rises: Powers) {
   var gains = [F32(0); bands], limits = [F32(0); bands]
   for band in 0..bands {
     is_raised = rises[band] > raised_ratio
-    raised_frames = @raised_frames[band] + (if is_raised { 1.0 } else { -pause_worth })
-    @raised_frames[band] = min(max(raised_frames, 0.0), @tuning.steady_frames)
+    before = @raised_frames[band]
+    longer = if before < @tuning.steady_frames { before + 1 } else { before }
+    @raised_frames[band] = if is_raised { longer } else { before - min(before, pause_worth) }
 
-    is_call = is_raised & (raised_frames < @tuning.steady_frames)
+    is_call = is_raised & (longer < @tuning.steady_frames)
     is_hushed = powers[band] < hushed_ratio * usual[band]
     gain = if is_hushed { @hushed_gain } else { @usual_gain }
     gains[band] = if is_call { 0.0 } else { gain }

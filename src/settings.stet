@@ -106,7 +106,7 @@ fn Settings.tuning(self, rate: SampleRate) -> Tuning fails BadSettings {
   Tuning {
     loud_ratio: F32(10.0.pow(@threshold_db / 10.0)),
     mean_frames: max(mean_seconds * F64(rate) / F64(hop), least_mean_frames),
-    steady_frames: F32(steady_frames),
+    steady_frames: u32(steady_frames),
   }
 }
 

@@ -5,7 +5,7 @@ test "spans and pitches are rounded up to whole frames and bands" {
   expect plan.timeline.samples == 12 * 3600 * 48_000 and plan.period == 5625
   expect plan.sizes == Sizes { pad_frames: 5, pad_bands: 1, max_frames: 938 }
   expect 7.94 < plan.tuning.loud_ratio < 7.95
-  expect plan.tuning.mean_frames == 187.5 and plan.tuning.steady_frames == 2813.0
+  expect plan.tuning.mean_frames == 187.5 and plan.tuning.steady_frames == 2813
 }
 
 test "a setting that's out of range is named" {
