@@ -171,3 +171,10 @@ test "steady noise isn't kept at any sample rate" (sample_rate: SampleRate, seed
   chosen = Settings { ..roomy, sample_rate, length: 200_000s / sample_rate + 1s, pad_hz: 0 }
   expect record(hiss(200_000, 50.0, seed), chosen).patches().size == 0
 }
+
+test "a short call in the night's first moments is kept, and so is a fainter one after it" {
+  var sound = hiss(2 * rate, 50.0)
+  add_call(edit sound[3000..5000], 1250.0, 10_000.0)
+  add_call(edit sound[12_000..14_000], 1250.0, 200.0)
+  expect record(sound).patches().map(each => each.first_sample / 8192) == [0, 1]
+}
