@@ -1,7 +1,7 @@
 // The brief's rules, in terms of a user's settings and of what `patches()` and `hours()` report.
 // Each holds for any recorder, whatever it has been fed. This file is only here for its proofs.
 
-import ./night { Hour, PatchInfo }
+import ./night { Hour, Night, PatchInfo }
 import ./patch { Patch }
 import ./recorder { Recorder }
 import ./settings { Settings }
@@ -78,6 +78,22 @@ pub fn final_hours(listener: Recorder, chosen: ProofOnly<Settings>) -> List<Hour
   }
 
   hours
+}
+
+// The night has the clock that was chosen, and as many samples as were fed.
+pub fn final_night(listener: Recorder, chosen: ProofOnly<Settings>) -> Night {
+  proved require listener.has_clock(chosen.start, chosen.sample_rate)
+  claim result.start() == chosen.start and result.sample_rate() == chosen.sample_rate
+  claim result.samples() == listener.sound.size
+
+  (copy listener).finish()
+}
+
+// A sample's time leads back to that sample, so a call can be found by the clock.
+pub proof fn finds_sample_by_clock(finished: Night, sample: Size, time: Moment) {
+  require sample <= finished.samples()
+  require time.micros() == finished.start().micros() + sample * 1_000_000 / finished.sample_rate()
+  claim finished.sample_at(time) == sample
 }
 
 spec fn is_listing_of(listed: PatchInfo, cut: Patch, chosen: Settings, samples: Int) -> Bool {

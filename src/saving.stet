@@ -9,6 +9,8 @@ const checksum_size = 4
 
 // Returns the bytes that a night takes apart from its patches.
 internal fn overhead(hours: Size, level_bytes: Size) -> Int {
+  claim result == 32 + 8 * hours + level_bytes
+
   header_size + count_size * hours + level_bytes + checksum_size
 }
 
