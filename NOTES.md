@@ -1,10 +1,14 @@
 # Notes
 
 ## Open questions
+- **Should a favored call keep its favor beside a louder animal?** Sounds whose padding touches are one patch, whose weight is a mean by loudness. At 48 kHz, a frog at 1,300 Hz that scores 2,119 alone scores 472 under a louder call at 2,400 Hz. Scoring each run of loud bands apart would keep its favor, but the faint tail of a splash would then often be favored too.
+- **Should the start of rain be kept?** Noise that suddenly rises is a call until `steady_after`. At 48 kHz, a rise of 20 dB takes 1 MB, and a frog that calls in that time is kept or dropped along with 10 s of it. A rise in most bands at once could become the background within seconds, at the cost of long, broad calls.
+- **Are zeros silence, or lost samples?** We guess, by the rules below. A call such as `recorder.skip(samples)` would let the caller say.
+- **Should a DC offset be taken out?** It's now part of the lowest band's level, so it plays back as a rumble that's just as strong. Filtering it out would change the samples that are kept.
 - **Which hour is a patch's hour?** We take the hour of the UTC clock in which its first sample falls, padding included. Where local time is half an hour off UTC, the hours run from half past to half past.
 - **What does the store's size cover?** We take it to be every byte of the saved night: patches, levels, counts, header and checksum. The recorder's working memory is extra.
 - **What makes a patch valuable?** We take how far it rises above the background, times the weight of its pitches, in its best frame. Length earns nothing, or a downpour would beat a frog.
-- **Is an unbroken chorus a call, or the background?** It can't be told from a pump or from rain, so after `steady_after` it's the background, and only shows in the levels.
+- **Is an unbroken chorus a call, or the background?** It can't be told from a pump or from rain, so after `steady_after` it's the background, and only shows in the levels. So is one that's under way when the night starts, or that swells by under about 4 dB a second, whatever `steady_after` is.
 
 ## Rules that must always hold
 1. A night never takes more bytes than I gave it.
@@ -20,12 +24,13 @@
 - Patches that start in the same frame are listed from the lowest pitch up.
 - An evicted patch is gone for good, even if room opens up later.
 - Sounds whose padding touches are one patch, so the counts are of patches and not of animals.
+- `longest_patch` is rounded up to whole frames, and a patch's times take in one frame more.
 - The pieces of a sound that's longer than `longest_patch` are scored, kept and counted separately. A piece that's all padding scores 0.
 - A band is 1/128 of the sample rate wide, and takes the highest weight of the favored ranges that overlap it. A weight of 0 marks pitches to lose first.
 - The background follows the noise over about 2 s, or 30 frames if that's longer.
 - The background starts from the night's first 8,192 samples, so a call that fills most of those is missed.
 - If half of those are zeros, the background is silence until some sound fills half the bands for 2 s with few gaps, or goes on for `steady_after`. Then it starts from that. So the noise after a microphone's first zeros leaves one patch of about that length.
-- Once the background has started, runs of zeros leave the background as it was, and so does any frame that they fill an eighth of.
+- Once the background has started, runs of zeros leave it as it was, and so does any frame that they fill an eighth of.
 - A cell's rise is the mean of its 8 pitches' rises, so a steady hum or a DC offset only hides fainter calls that are close to its own pitch. It may leave a short patch at each end of the night and of a gap.
 - A steady noise that's much narrower than a band, or a rumble that's nearly all below 1/10,000 of the sample rate, can still leave faint patches.
 - The levels leave out all loud cells, so a dropped call plays back as plain background.

@@ -46,7 +46,7 @@ fn main() {
 
 A frame's score is its greatest rise over the background, in tenths of a decibel, times the mean weight of its loud pitches. A patch has the score of its best frame. Pitches that aren't favored weigh 1.
 
-By default, a cell is loud at 9 dB over the background, and is padded by 50 ms and 100 Hz. A sound is cut into patches of at most 10 s, and becomes the background if it goes on for 30 s with hardly a pause. So raise `steady_after` if your frogs hold an unbroken chorus. src/settings.stet describes each setting.
+By default, a cell is loud at 9 dB over the background, and is padded by 50 ms and 100 Hz. A sound is cut into patches of about 10 s at most, and becomes the background if it goes on for 30 s with hardly a pause. So raise `steady_after` if your frogs hold an unbroken chorus, though one that builds up slowly is the background from the start. src/settings.stet describes each setting.
 
 ## The demo
     stet build demo/main.stet -o tmp/demo && tmp/demo tmp/pond
@@ -58,9 +58,9 @@ bench/main.stet gave these for 12 hours at 48 kHz (4.1 GB) and a 16 MB store, on
 
 | Night | Recording | Playing it all | Saved | Memory |
 |-|-|-|-|-|
-| Calm | 3.5 s | 2.6 s | 46 KB | 13 MB |
-| Busy, with 44,000 patches | 3.8 s | 2.8 s | 16 MB | 54 MB |
-| A storm, with every cell in a patch | 16 s | 2.8 s | 16 MB | 42 MB |
+| Calm | 8.0 s | 4.1 s | 46 KB | 13 MB |
+| Busy, with 44,000 patches | 9.7 s | 4.5 s | 16 MB | 54 MB |
+| A storm, with every cell in a patch | 20 s | 3.4 s | 16 MB | 43 MB |
 
 ## What's proved
 **Recording.** These hold whatever the settings and the sound are, and however it's cut into pieces. They're about calls that return, since `Recorder.new`, `feed`, `finish` and `to_bytes` aren't proved free of panics. The claims are in proved.stet, src/laws.stet and src/recorder.stet.
@@ -70,6 +70,7 @@ bench/main.stet gave these for 12 hours at 48 kHz (4.1 GB) and a 16 MB store, on
 - A kept patch is just as it was cut, and is kept once.
 - A patch is only displaced by a newer one with a higher score, and the lowest scores go first. It's kept if there's room for all the night's patches that score as much as it does, so nothing is dropped while there's room. Scoring is only tested.
 - Each batch of frames is given its own samples, and `patches()` gives each patch the exact samples of its frames, and their times to the microsecond. What its cells hold is only tested.
+- The night has the start and the sample rate that were chosen, and as many samples as were fed. `sample_at` leads from a sample's time back to that sample.
 
 **Saving and playing.** The claims are in src/saving.stet and src/night.stet.
 - A saved night always loads, and is equal to the night that was saved.
@@ -80,10 +81,12 @@ None of this covers running out of memory.
 
 ## What's only tested
 - Finding, padding and scoring the calls. The transform is compared with the textbook's formula, the joining with a flood fill, and a whole recorder with a plain cutter that holds all the sound at once.
+- That hiss, wind and hum aren't kept and don't hide a call, even where samples are lost or the night begins with zeros. NOTES.md gives the limits of that.
 - That fair settings are accepted and take effect, and that recording doesn't panic on odd ones.
 - That a patch holds its own cells to within half a rounding step, and that its pitches are listed rightly in hertz.
 - That every kept patch plays back, at the very sample where it was heard, even 13 hours in. Playback is compared with a plain player that unpacks the whole night.
 - That the background plays at its own level and pitch.
+- That a night which an earlier version saved still sounds the same.
 - That the checksum notices a flipped bit, or a night that's cut short.
 
 All the test sounds are made up, so try the defaults on a recording of your own pond.
