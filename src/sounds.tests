@@ -26,16 +26,16 @@ pub fn add_rumble(edit sound: [i16], corner_hz: F64, amplitude: F64, seed: u64 =
 }
 
 // Adds a tone that swells and fades over all of `sound`.
-pub fn add_call(edit sound: [i16], hz: F64, amplitude: F64) {
+pub fn add_call(edit sound: [i16], hz: F64, amplitude: F64, sample_rate: Int = rate) {
   for i in 0..sound.size {
     swell = (pi * F64(i) / F64(sound.size)).sin()
-    sound[i] += to_sample(amplitude * swell * (tau * hz * F64(i) / F64(rate)).sin())
+    sound[i] += to_sample(amplitude * swell * (tau * hz * F64(i) / F64(sample_rate)).sin())
   }
 }
 
-pub fn add_hum(edit sound: [i16], hz: F64, amplitude: F64) {
+pub fn add_hum(edit sound: [i16], hz: F64, amplitude: F64, sample_rate: Int = rate) {
   for i in 0..sound.size {
-    sound[i] += to_sample(amplitude * (tau * hz * F64(i) / F64(rate)).sin())
+    sound[i] += to_sample(amplitude * (tau * hz * F64(i) / F64(sample_rate)).sin())
   }
 }
 

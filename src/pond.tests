@@ -1,0 +1,50 @@
+// A pond like the unit's, for tests at real sample rates. It has a hiss of 30, and its recorder
+// favors a frog at 1,300 Hz.
+
+import ./night { Night, PatchInfo }
+import ./score { Pitches }
+import ./settings { Settings }
+import ./sounds { hiss, to_sample }
+
+pub const frog_hz = 1300.0
+
+pub data Pond { sample_rate: Int, sound: List<i16> }
+
+pub fn Pond.new(sample_rate: Int, length: Duration, seed: u64 = 1) -> Pond {
+  Pond { sample_rate, sound: hiss(length.ms() * sample_rate / 1000, 30.0, seed) }
+}
+
+// Returns the sample that's this far into the night.
+pub fn Pond.at(self, time: Duration) -> Int { time.ms() * @sample_rate / 1000 }
+
+pub fn Pond.add_call(edit self, start: Duration, hz: F64, peak: F64) {
+  (first, end) = (@at(start), @at(start + 500ms))
+  sounds.add_call(edit @sound[first..end], hz, peak, @sample_rate)
+}
+
+// Adds 3 s of loud noise that falls by a factor of e in each `fade`.
+pub fn Pond.add_splash(edit self, start: Duration, fade: Duration, seed: u64) {
+  (first, fade_samples) = (@at(start), F64(@at(fade)))
+  for i, sample in hiss(@at(3s), 3000.0, seed) {
+    @sound[first + i] += to_sample(F64(sample) * (-F64(i) / fade_samples).exp())
+  }
+}
+
+pub fn Pond.settings(self) -> Settings {
+  Settings {
+    start: Moment.epoch(),
+    sample_rate: @sample_rate,
+    store_bytes: 100_000_000,
+    length: (@sound.size * 1_000_000).ceil_div(@sample_rate) * 1us,
+    favored: [Pitches { low_hz: 1200, high_hz: 1400 }],
+  }
+}
+
+pub fn Pond.patches(self) -> List<PatchInfo> { sounds.record(@sound, @settings()).patches() }
+
+// Records into a store that has `room` bytes for patches.
+pub fn Pond.record(self, room: Int) -> Night {
+  full = sounds.record(@sound, @settings())
+  reserved = full.to_bytes().size - full.patches().sum(each => each.saved_size)
+  sounds.record(@sound, Settings { ..@settings(), store_bytes: reserved + room })
+}
