@@ -1,6 +1,10 @@
 // What a whole recorder makes of a favored frog among louder sounds.
 
+import random
 import ./pond { Pond, frog_hz }
+import ./score { Pitches }
+import ./settings { Settings }
+import ./sounds { add_call, hiss, rate, record, roomy }
 
 test "a frog keeps its score beside a louder neighbor" {
   (sample_rate, neighbor_hz) = each((48_000, 2400.0), (48_000, 500.0), (16_000, 1700.0))
@@ -24,6 +28,30 @@ test "a full store keeps the frog and its neighbor, and drops the neighbor's lou
   for start in [5s, 7s, 9s] { marsh.add_call(start, neighbor_hz, 6000.0) }
   night = marsh.record(room: both.saved_size)
   expect night.patches() == [both] and night.hours().map(hour => hour.dropped) == [3]
+}
+
+test "no louder calls, at any other pitches, mark down a call that stands clear" (seed: u64) {
+  var rng = random.new(seed)
+  (hz, threshold_db) = (rng.between(200, 6200), 9.0 + 9.0 * rng.float())
+  favored = Pitches { low_hz: hz - 100, high_hz: hz + 100, weight: u16(rng.between(2, 1000)) }
+
+  // This much padding joins all the calls into one patch.
+  chosen = Settings { ..roomy, favored: [favored], threshold_db, pad_hz: 3200 }
+
+  // A peak of 5.3 is as strong as the hiss in its band, so this is 13 to 23 dB past the threshold.
+  peak = 5.3 * 10.0.pow((threshold_db + 13.0 + 10.0 * rng.float()) / 20.0)
+  var sound = hiss(3 * rate, 30.0, seed)
+  add_call(edit sound[rate..2 * rate], F64(hz), peak)
+  [alone] = record(sound, chosen).patches() else panic("there should be just one patch")
+
+  for _ in 0..4 {
+    other_hz = rng.between(50, 6350)
+    if (other_hz - hz).abs() < 400 { continue }
+    add_call(edit sound[rate..2 * rate], F64(other_hz), 1000.0 + 6000.0 * rng.float())
+  }
+
+  [joined] = record(sound, chosen).patches() else panic("there should be just one patch")
+  expect 100 * Int(joined.score) >= 99 * Int(alone.score)
 }
 
 test "a loud neighbor isn't favored for what leaks into the frog's band" {
