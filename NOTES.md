@@ -1,7 +1,6 @@
 # Notes
 
 ## Open questions
-- **Should a favored call keep its favor beside a louder animal?** Sounds whose padding touches are one patch, whose weight is a mean by loudness. At 48 kHz, a frog at 1,300 Hz that scores 2,119 alone scores 472 under a louder call at 2,400 Hz. Scoring each run of loud bands apart would keep its favor, but the faint tail of a splash would then often be favored too.
 - **Should the start of rain be kept?** Noise that suddenly rises is a call until `steady_after`. At 48 kHz, a rise of 20 dB takes 1 MB, and a frog that calls in that time is kept or dropped along with 10 s of it. A rise in most bands at once could become the background within seconds, at the cost of long, broad calls.
 - **Are zeros silence, or lost samples?** We guess, by the rules below. A call such as `recorder.skip(samples)` would let the caller say.
 - **Should a DC offset be taken out?** It's now part of the lowest band's level, so it plays back as a rumble that's just as strong. Filtering it out would change the samples that are kept.
@@ -18,12 +17,14 @@
 5. Every dropped patch is counted once, in its hour.
 6. A call that rises above the background is kept if there's room for it, and steady noise isn't.
 7. A saved night reads back as it was, and a damaged one is refused.
+8. A favored call that stands clear is never marked down because something louder sounded at the same time.
 
 ## Other rules
 - A new patch doesn't displace one with the same score. Among equal scores, the one that starts latest is evicted first.
 - Patches that start in the same frame are listed from the lowest pitch up.
 - An evicted patch is gone for good, even if room opens up later.
 - Sounds whose padding touches are one patch, so the counts are of patches and not of animals.
+- In a frame, each run of loud bands counts as one sound. So each of a call's separate overtones has to stand clear by itself.
 - `longest_patch` is rounded up to whole frames, and a patch's times take in one frame more.
 - The pieces of a sound that's longer than `longest_patch` are scored, kept and counted separately. A piece that's all padding scores 0.
 - A band is 1/128 of the sample rate wide, and takes the highest weight of the favored ranges that overlap it. A weight of 0 marks pitches to lose first.

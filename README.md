@@ -46,6 +46,8 @@ fn main() {
 
 A frame's score is its greatest rise over the background, in tenths of a decibel, times the mean weight of its loud pitches. A patch has the score of its best frame. Pitches that aren't favored weigh 1.
 
+A call that *stands clear* is also scored by itself, and its frame takes the highest score, so a frog keeps its favor beside a louder animal. It stands clear if it rises at least 9 dB past the threshold, and a band that isn't loud lies between it and each other sound. A fainter or closer call still shares its neighbor's weight, and another animal's overtone in a favored range is favored.
+
 By default, a cell is loud at 9 dB over the background, and is padded by 50 ms and 100 Hz. A sound is cut into patches of about 10 s at most, and becomes the background if it goes on for 30 s with hardly a pause. So raise `steady_after` if your frogs hold an unbroken chorus, though one that builds up slowly is the background from the start. src/settings.stet describes each setting.
 
 ## The demo

@@ -6,7 +6,7 @@ import ./grid { Band, Batch, Cell, bands, batch_samples, cell_size, hop, lanes }
 import ./levels { Meter }
 import ./mdct
 import ./patch { Patch }
-import ./score { Weights }
+import ./score { Scoring }
 import ./settings { Plan }
 import ./shapes { Joiner, Place, Shape, has_cell }
 
@@ -23,7 +23,7 @@ pub type Cutter {
   history: History,
   background: Background,
   joiner: Joiner,
-  weights: Weights,
+  scoring: Scoring,
   pub readonly cut: ProofOnly<List<Patch>> = proof_only([]),
 }
   // Each shape has become one patch.
@@ -55,7 +55,7 @@ pub fn Cutter.new(plan: Plan) -> Cutter {
     history: History { batches: List.filled(reach.ceil_div(lanes) + 1, Heard {}) },
     background: Background.new(plan.tuning),
     joiner: Joiner.new(plan.sizes),
-    weights: plan.weights,
+    scoring: plan.scoring,
   }
 }
 
@@ -99,7 +99,7 @@ pub fn Cutter.hear(
     heard.readings[lane] = reading
   }
 
-  patches = complete.map(shape => @history.pack(shape, @weights))
+  patches = complete.map(shape => @history.pack(shape, @scoring))
   @cut = proof_only(@cut + patches)
   patches
 }
@@ -110,17 +110,17 @@ pub fn Cutter.finish(edit self) -> List<Patch> {
 
   var complete = List<Shape>()
   @joiner.finish(edit complete)
-  patches = complete.map(shape => @history.pack(shape, @weights))
+  patches = complete.map(shape => @history.pack(shape, @scoring))
   @cut = proof_only(@cut + patches)
   patches
 }
 
-fn History.pack(self, shape: Shape, weights: Weights) -> Patch {
+fn History.pack(self, shape: Shape, scoring: Scoring) -> Patch {
   claim result.is_cut_from(shape)
 
   patch.encode(
     shape,
-    score.of_shape(shape, weights, (frame, band) => @rise_at(frame, band)),
+    score.of_shape(shape, scoring, (frame, band) => @rise_at(frame, band)),
     (frame, band) => @cell_at(frame, band),
     (frame, band) => @batches[@slot_of(frame)].readings[frame % lanes].quiet[band],
   )

@@ -11,7 +11,7 @@ test "a frog keeps its score beside a louder neighbor" {
   var marsh = Pond.new(sample_rate, 5s)
   marsh.add_call(3s, frog_hz, 100.0)
   [alone] = marsh.patches() else panic("there should be just one patch")
-  expect 2400 < alone.score < 2600
+  expect 2400 < alone.score < 2700
 
   marsh.add_call(3s, neighbor_hz, 3000.0)
   [both] = marsh.patches() else panic("there should be just one patch")
@@ -52,6 +52,15 @@ test "no louder calls, at any other pitches, mark down a call that stands clear"
 
   [joined] = record(sound, chosen).patches() else panic("there should be just one patch")
   expect 100 * Int(joined.score) >= 99 * Int(alone.score)
+}
+
+test "the frog has to rise 9 dB past the threshold that was chosen" {
+  var marsh = Pond.new(48_000, 5s)
+  marsh.add_call(3s, frog_hz, 100.0)  // This rises by 25.6 dB.
+  marsh.add_call(3s, 2400.0, 3000.0)
+  (threshold_db, is_favored) = each((16.0, true), (17.0, false))
+  found = record(marsh.sound, Settings { ..marsh.settings(), threshold_db }).patches()
+  expect found.map(each => each.score > 700) == [is_favored]
 }
 
 test "a loud neighbor isn't favored for what leaks into the frog's band" {

@@ -33,7 +33,7 @@ pub fn patches_in(sound: [i16], plan: Plan) -> List<Patch> {
   found.map(
     shape => patch.encode(
       shape,
-      score.of_shape(shape, plan.weights, (frame, band) => frames[frame].rise(band)),
+      score.of_shape(shape, plan.scoring, (frame, band) => frames[frame].rise(band)),
       (frame, band) => frames[frame].cells[band],
       (frame, band) => frames[frame].reading.quiet[band],
     )

@@ -1,6 +1,6 @@
 // Decides what a patch is worth.
 
-import ./grid { Band, bands, bands_in }
+import ./grid { Band, Powers, bands, bands_in }
 import ./shapes { Shape }
 import ./timeline { SampleRate, band_edge_hz }
 
@@ -21,30 +21,63 @@ pub fn weights_for(favored: [Pitches], sample_rate: SampleRate) -> Weights {
   weights
 }
 
+pub data Scoring {
+  weights: Weights,
+  clear_ratio: F32,  // A sound has to rise at least this far to stand clear.
+}
+
 // Returns the score of a shape's best frame, so that a call loses nothing when a splash joins onto
 // its end. `rise_at` gives a loud cell's power as a multiple of its background's, and none for
 // padding.
-pub fn of_shape(shape: Shape, weights: Weights, rise_at: fn(Size, Band) -> F32?) -> u32 {
-  var best = 0.0
+pub fn of_shape(shape: Shape, scoring: Scoring, rise_at: fn(Size, Band) -> F32?) -> u32 {
+  var best = u32(0)
   for i, row in shape.rows {
-    best = max(best, of_row(row, weights, band => rise_at(Int(shape.first_frame) + i, band)))
+    var loud = u64(0), rises = [F32(0); bands]
+    for band in bands_in(row) {
+      rises[band] = rise_at(Int(shape.first_frame) + i, band) else continue
+      loud |= u64(1) << band
+    }
+
+    best = max(best, of_frame(loud, rises, scoring))
   }
 
-  u32(best.round().to_int() else panic("a rise is finite, since a background is never 0"))
+  best
 }
 
-// Returns a frame's greatest rise, in tenths of a decibel, times the weight of its pitches.
+// Returns the score of all a frame's loud cells, or of a run of them that stands clear, if that's
+// higher. Fainter runs aren't scored apart, since a fading splash breaks up into those.
+fn of_frame(loud: u64, rises: Powers, scoring: Scoring) -> u32 {
+  var best = measure(loud, rises, scoring.weights).score
+  if grid.lowest_run(loud) == loud { return best }
+
+  var left = loud
+  while left != 0 {
+    run = grid.lowest_run(left)
+    left ^= run
+    sound = measure(run, rises, scoring.weights)
+    if sound.peak >= scoring.clear_ratio { best = max(best, sound.score) }
+  }
+
+  best
+}
+
+// The greatest rise of some loud cells, and what they'd earn if they were alone in their frame.
+data Sound { peak: F32, score: u32 }
+
+// A score is the peak, in tenths of a decibel, times the weight of the cells' pitches.
 //
 // The weight is a mean in which each cell counts by its rise. So a call isn't marked down for what
 // leaks into the next band, and a splash isn't favored just because it crosses a favored band.
-fn of_row(row: u64, weights: Weights, rise_at: fn(Band) -> F32?) -> F64 {
-  var peak = 0.0, total = 0.0, weighted = 0.0
-  for band in bands_in(row) {
-    rise = F64(rise_at(band) else continue)
+fn measure(cells: u64, rises: Powers, weights: Weights) -> Sound {
+  var peak = F32(0), total = 0.0, weighted = 0.0
+  for band in bands_in(cells) {
+    rise = rises[band]
     peak = max(peak, rise)
-    total += rise
-    weighted += rise * F64(weights[band])
+    total += F64(rise)
+    weighted += F64(rise) * F64(weights[band])
   }
 
-  if total == 0.0 { 0.0 } else { 100.0 * peak.log10() * weighted / total }
+  exact = if total == 0.0 { 0.0 } else { 100.0 * F64(peak).log10() * weighted / total }
+  score = exact.round().to_int() else panic("a rise is finite, since a background is never 0")
+  Sound { peak, score: u32(score) }
 }

@@ -2,11 +2,15 @@
 const rate = 12_800
 const frog = Pitches { low_hz: 200, high_hz: 400 }
 
+fn scoring_for(favored: [Pitches]) -> Scoring {
+  Scoring { weights: weights_for(favored, rate), clear_ratio: 64.0 }
+}
+
 // Scores one frame, whose loud cells are given as (band, rise).
 fn score_of(cells: [(Int, F32)], favored: [Pitches] = [frog]) -> u32 {
   shape = Shape { first_frame: 0, rows: [u64.max_value()] }
   rises = Map.of(cells, cell => cell)
-  of_shape(shape, weights_for(favored, rate), (_, band) => rises.get(band))
+  of_shape(shape, scoring_for(favored), (_, band) => rises.get(band))
 }
 
 test "a range weighs just the bands that it overlaps, and the highest weight wins" {
@@ -27,12 +31,24 @@ test "a faint frog beats a loud cricket, and a loud splash across its pitch" {
   expect faint_frog > score_of(List.filled_by(bands, band => (Int(band), F32(1.0e6))))
 }
 
+test "a call is scored apart only if it rises far enough, and a quiet band is beside it" {
+  expect score_of([(0, 1.0e6), (2, 64.0), (4, 1.0e6)]) == 1806
+  expect score_of([(0, 1.0e6), (2, 63.9), (4, 1.0e6)]) == 600
+  expect score_of([(0, 1.0e6), (3, 64.0), (4, 1.0e6)]) == 600
+  expect score_of([(1, 1.0e6), (2, 64.0), (4, 1.0e6)]) == 600
+  expect score_of([(3, 100.0), (4, 25.0), (63, 1.0e6)]) == 1640
+}
+
+test "a frame keeps the score of all its cells when that's the higher one" {
+  expect score_of([(2, 50.0), (9, 100.0)]) == 800
+}
+
 test "full scale over silence, at the highest weight, still has a score" {
   expect score_of([(2, 1.0e11)], [Pitches { ..frog, weight: 65_535 }]) == 1100 * 65_535
 }
 
 test "a call keeps its score when a louder splash joins it" {
   shape = Shape { first_frame: 7, rows: [0b100, u64.max_value()] }
-  weights = weights_for([frog], rate)
-  expect of_shape(shape, weights, (frame, _) => if frame == 7 { 100.0 } else { 1.0e6 }) == 2000
+  scoring = scoring_for([frog])
+  expect of_shape(shape, scoring, (frame, _) => if frame == 7 { 100.0 } else { 1.0e6 }) == 2000
 }

@@ -3,7 +3,7 @@
 import ./background { Tuning }
 import ./grid { Band, bands, hop }
 import ./levels { Period }
-import ./score { Pitches, Weights }
+import ./score { Pitches, Scoring }
 import ./shapes { Sizes }
 import ./timeline { SampleRate, Timeline, samples_in }
 
@@ -72,7 +72,10 @@ BadSettings is Shown {
 // A frame never takes 4 KB, so the size of a patch this long still fits the format's 32 bits.
 const max_patch_frames = 1 << 20
 
-pub data Plan { timeline: Timeline, weights: Weights, tuning: Tuning, sizes: Sizes, period: Period }
+// How far past the threshold a call has to rise to be scored apart from the sounds beside it.
+const clear_db = 9.0
+
+pub data Plan { timeline: Timeline, scoring: Scoring, tuning: Tuning, sizes: Sizes, period: Period }
 
 internal fn Settings.plan(self) -> Plan fails BadSettings {
   rate = SampleRate.of(@sample_rate) else fail :sample_rate
@@ -87,7 +90,10 @@ internal fn Settings.plan(self) -> Plan fails BadSettings {
   period = frames_in(@level_every, rate) else fail :level_every
   Plan {
     timeline: times,
-    weights: score.weights_for(@favored, rate),
+    scoring: Scoring {
+      weights: score.weights_for(@favored, rate),
+      clear_ratio: ratio_of(@threshold_db + clear_db),
+    },
     tuning: @tuning(rate),
     sizes: @sizes(rate),
     period: Period.of(period) else fail :level_every,
@@ -104,7 +110,7 @@ fn Settings.tuning(self, rate: SampleRate) -> Tuning fails BadSettings {
   steady_frames = frames_in(@steady_after, rate) else fail :steady_after
   if steady_frames == 0 { fail :steady_after }
   Tuning {
-    loud_ratio: F32(10.0.pow(@threshold_db / 10.0)),
+    loud_ratio: ratio_of(@threshold_db),
     mean_frames: max(mean_seconds * F64(rate) / F64(hop), least_mean_frames),
     steady_frames: u32(steady_frames),
   }
@@ -119,6 +125,8 @@ fn Settings.sizes(self, rate: SampleRate) -> Sizes fails BadSettings {
   pad_bands = Band.of((2 * bands * @pad_hz).ceil_div(rate)) else fail :pad_hz
   Sizes { pad_frames, pad_bands, max_frames }
 }
+
+fn ratio_of(decibels: F64) -> F32 { F32(10.0.pow(decibels / 10.0)) }
 
 // Rounds a span up to whole frames. Returns none if it's negative, or longer than any night.
 fn frames_in(span: Duration, rate: SampleRate) -> Size? {

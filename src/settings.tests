@@ -5,6 +5,7 @@ test "spans and pitches are rounded up to whole frames and bands" {
   expect plan.timeline.samples == 12 * 3600 * 48_000 and plan.period == 5625
   expect plan.sizes == Sizes { pad_frames: 5, pad_bands: 1, max_frames: 938 }
   expect 7.94 < plan.tuning.loud_ratio < 7.95
+  expect 63.09 < plan.scoring.clear_ratio < 63.1
   expect plan.tuning.mean_frames == 187.5 and plan.tuning.steady_frames == 2813
 }
 
@@ -35,7 +36,7 @@ test "a favored range has to have some pitch that the recorder can hear" {
   expect Settings { ..usual, favored: [Pitches { low_hz, high_hz }] }.plan() fails :favored(_)
 
   partly = Pitches { low_hz: 23_999, high_hz: 30_000 }
-  expect Settings { ..usual, favored: [partly] }.plan().weights[62..] == [1, 10]
+  expect Settings { ..usual, favored: [partly] }.plan().scoring.weights[62..] == [1, 10]
 }
 
 test "no settings make planning panic" (settings: Settings, sample_rate: SampleRate) {
