@@ -22,6 +22,17 @@ pub fn Pond.add_call(edit self, start: Duration, hz: F64, peak: F64) {
   sounds.add_call(edit @sound[first..end], hz, peak, @sample_rate)
 }
 
+pub fn Pond.add_hum(edit self, start: Duration, stop: Duration, hz: F64, amplitude: F64) {
+  (first, end) = (@at(start), @at(stop))
+  sounds.add_hum(edit @sound[first..end], hz, amplitude, @sample_rate)
+}
+
+// Puts another hiss in place of all that was there.
+pub fn Pond.set_hiss(edit self, start: Duration, stop: Duration, deviation: F32) {
+  (first, end) = (@at(start), @at(stop))
+  @sound[first..end].copy_from(hiss(end - first, deviation, seed: u64(first)))
+}
+
 // Adds 3 s of loud noise that falls by a factor of e in each `fade`.
 pub fn Pond.add_splash(edit self, start: Duration, fade: Duration, seed: u64) {
   (first, fade_samples) = (@at(start), F64(@at(fade)))
@@ -47,4 +58,16 @@ pub fn Pond.record(self, room: Int) -> Night {
   full = sounds.record(@sound, @settings())
   reserved = full.to_bytes().size - full.patches().sum(each => each.saved_size)
   sounds.record(@sound, Settings { ..@settings(), store_bytes: reserved + room })
+}
+
+// Whether one of the patches has this pitch for all of this time.
+pub fn covers(patches: [PatchInfo], start: Duration, stop: Duration, hz: F64) -> Bool {
+  patches
+    .filter(each => each.low_hz <= hz <= each.high_hz)
+    .any(each => each.start <= Moment.epoch() + start and Moment.epoch() + stop <= each.end)
+}
+
+// Returns how far into the night the patches reach.
+pub fn last_end(patches: [PatchInfo]) -> Duration {
+  patches.map(each => each.end - Moment.epoch()).max() else 0s
 }
