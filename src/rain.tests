@@ -1,8 +1,9 @@
 // What a whole recorder keeps when a broad noise sets in.
 
+import random { Rng }
 import ./pond { Pond, covers, frog_hz, last_end }
 import ./settings { Settings }
-import ./sounds { record }
+import ./sounds { add_call, add_rumble, hiss, rate, record, roomy, to_sample }
 
 test "hiss that jumps and stays up is only kept for its first three seconds" {
   var marsh = Pond.new(each(48_000, 16_000), 60s)
@@ -65,4 +66,83 @@ test "a level tone is kept for all of its twenty seconds" {
   var marsh = Pond.new(each(48_000, 16_000), 32s)
   marsh.add_hum(10s, 30s, frog_hz, 300.0)
   expect marsh.keeps(10s, 30s, frog_hz)
+}
+
+test "a level tone is still kept when rain sets in before, with or after it" {
+  var marsh = Pond.new(each(48_000, 16_000), 32s)
+  marsh.set_hiss(each(9s, 10s, 15s), 32s, 300.0)
+  marsh.add_hum(10s, 30s, frog_hz, 1000.0)
+  expect marsh.keeps(10s, 30s, frog_hz)
+}
+
+// Hiss that's 7 to 26 dB over the marsh's, and in half of the cases has a strong wind in it.
+fn any_rain(samples: Size, edit rng: Rng) -> List<i16> {
+  deviation = 60.0 * 10.0.pow(rng.float())
+  var rain = hiss(samples, F32(deviation), rng.next())
+  if rng.chance(0.5) {
+    add_rumble(edit rain, F64(50 << rng.below(4)), 2.0 * deviation, rng.next())
+  }
+
+  rain
+}
+
+type Onset = jump | swell | two_steps | thunder | after_lull | after_gap
+
+// How strong the rain is, against its final strength, when this share of its onset has gone by.
+fn Onset.gain(self, share: F64) -> F64 {
+  match self {
+    :jump | :after_lull | :after_gap => 0.0
+    :swell => 0.02.pow(1.0 - share)
+    :two_steps => 0.4
+    :thunder => 3.0.pow(1.0 - share)
+  }
+}
+
+fn expect_only_the_call(onset: Onset, seed: u64) {
+  var rng = random.new(seed)
+  (first, steady) = (rng.between(2 * rate, 5 * rate - 1), 5 * rate)
+  rain = any_rain(12 * rate, edit rng)
+  var calm = hiss(12 * rate, 30.0, seed)
+  add_call(edit calm[9 * rate..10 * rate], F64(rng.between(100, 6300)), 6000.0)
+
+  var sound = copy calm, wet_all_night = copy calm
+  for i, sample in rain {
+    wet_all_night[i] += sample
+    if first <= i < steady {
+      sound[i] += to_sample(F64(sample) * onset.gain(F64(i - first) / F64(steady - first)))
+    } else if i >= steady or onset is :after_lull {
+      sound[i] += sample
+    }
+  }
+
+  if onset is :after_gap { sound[first..steady].fill(0) }
+  found = record(sound).patches().filter(each => each.end_sample > steady + 3 * rate)
+  expect found.size == 1
+  expect found[0].start > roomy.start + 8.8s and found[0].end < roomy.start + 10.2s
+
+  // The call scores as it would in rain that was always there, to within 3 dB.
+  [usual] = record(wet_all_night).patches() else panic("there should be just one patch")
+  expect (Int(found[0].score) - Int(usual.score)).abs() <= 30
+}
+
+test "however rain begins, only a call is kept 3 s later" (onset: Onset, seed: u64) {
+  expect_only_the_call(onset, seed)
+}
+
+test "wind isn't kept after a lull that only pulled down its strongest bands' background" {
+  expect_only_the_call(:after_lull, 1000)
+}
+
+test "a call of any length is kept whole, whenever rain sets in around it" (seed: u64) {
+  var rng = random.new(seed)
+  var marsh = Pond.new(rate, 12s, seed)
+  for i, sample in any_rain(8 * rate, edit rng) { marsh.sound[4 * rate + i] += sample }
+
+  // The call fills up to five bands.
+  start = rng.between(2000, 7000) * 1ms
+  stop = start + rng.between(200, 5000) * 1ms
+  low_hz = rng.between(300, 5800)
+  pitches = List.filled_by(rng.between(1, 5), i => F64(low_hz + 80 * i))
+  for hz in pitches { marsh.add_hum(start, stop, hz, 4000.0) }
+  expect pitches.all(hz => marsh.keeps(start, stop, hz))
 }
