@@ -1,7 +1,7 @@
 # Notes
 
 ## Open questions
-- **Should the start of rain be kept?** Noise that suddenly rises is a call until `steady_after`. At 48 kHz, a rise of 20 dB takes 1 MB, and a frog that calls in that time is kept or dropped along with 10 s of it. A rise in most bands at once could become the background within seconds, at the cost of long, broad calls.
+- **Is a hum that starts along with a broad noise, such as a pump's, part of that noise?** It can't be told from a long call that starts with the rain. We'd sooner keep a hum than lose a frog, so it's a call until `steady_after`.
 - **Are zeros silence, or lost samples?** We guess, by the rules below. A call such as `recorder.skip(samples)` would let the caller say.
 - **Should a DC offset be taken out?** It's now part of the lowest band's level, so it plays back as a rumble that's just as strong. Filtering it out would change the samples that are kept.
 - **Which hour is a patch's hour?** We take the hour of the UTC clock in which its first sample falls, padding included. Where local time is half an hour off UTC, the hours run from half past to half past.
@@ -18,6 +18,7 @@
 6. A call that rises above the background is kept if there's room for it, and steady noise isn't.
 7. A saved night reads back as it was, and a damaged one is refused.
 8. A favored call that stands clear is never marked down because something louder sounded at the same time.
+9. Broad, steady noise stops being kept within a few seconds, however it began, and a call that rises above it is kept if there's room.
 
 ## Other rules
 - A new patch doesn't displace one with the same score. Among equal scores, the one that starts latest is evicted first.
@@ -29,6 +30,10 @@
 - The pieces of a sound that's longer than `longest_patch` are scored, kept and counted separately. A piece that's all padding scores 0.
 - A band is 1/128 of the sample rate wide, and takes the highest weight of the favored ranges that overlap it. A weight of 0 marks pitches to lose first.
 - The background follows the noise over about 2 s, or 30 frames if that's longer.
+- Broad noise has to stay up for that long too, rounded up to a multiple of 8 frames. A pause of one frame starts the wait again. Frames that are an eighth zeros don't count, so lost samples make it longer.
+- For that rule, a band has risen if it's about 3 dB over its recent background, or over a lull. So a wind that's fainter than that in over a quarter of the bands waits for `steady_after`.
+- The new background is what lasted through the whole wait, less any peak that rises steeply from the bands on both sides. So an unbroken call that fills the wait goes into it too, if it's wide or has gentle sides.
+- When a loud noise that became the background stops, faint calls are missed for a few seconds while the background falls.
 - The background starts from the night's first 8,192 samples, so a call that fills most of those is missed.
 - If half of those are zeros, the background is silence until some sound fills half the bands for 2 s with few gaps, or goes on for `steady_after`. Then it starts from that. So the noise after a microphone's first zeros leaves one patch of about that length.
 - Once the background has started, runs of zeros leave it as it was, and so does any frame that they fill an eighth of.

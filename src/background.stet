@@ -1,14 +1,17 @@
 // Tracks the background noise in each band, and says which cells are loud against it.
 //
 // A band's background is a running mean that leaves out raised cells, so calls don't lift it. If a
-// band stays raised, as it does when rain sets in, its cells start to count again.
+// band stays raised, its cells start to count again. If most of them do, as when rain sets in, the
+// background goes straight to the new noise (surge.stet).
 //
 // Each of a band's pitches has a mean of its own, and has an equal say in a cell's rise. Otherwise
 // the loudest would decide alone: a hum would hide the calls beside it, and the wind's lowest pitch
 // would flicker enough to pass for calls.
 
+import hint
 import masks
-import ./grid { Powers, Spectrum, band_powers, bands, cell_size }
+import ./grid { Band, Powers, Spectrum, band_powers, bands, cell_size }
+import ./surge { Surge }
 
 // The background is never taken to be quieter than one step of a 16-bit sample.
 pub const floor: F32 = 1.0
@@ -42,7 +45,7 @@ pub fn has_gap(samples: [i16]) -> Bool {
 
 pub data Tuning {
   loud_ratio: F32,     // A cell is loud if its rise is more than this.
-  mean_frames: F64,    // The time constant of the running mean.
+  mean_frames: F64,    // The running mean's time constant, and how long broad noise has to last.
   steady_frames: u32,  // How long a band has to stay raised to become the background.
 }
 
@@ -62,6 +65,7 @@ pub type Background {
   has_started: Bool = false,
   noisy_frames: Size = 0,  // Until it has started, how long the latest broad sound has lasted.
   raised_frames: [u32; bands],
+  surge: Surge,
   tuning: Tuning,
   usual_gain: F32,
   hushed_gain: F32,
@@ -71,6 +75,7 @@ pub fn Background.new(tuning: Tuning) -> Background {
   Background {
     means: [[floor; bands]; cell_size],
     raised_frames: [0; bands],
+    surge: Surge.new(tuning.mean_frames),
     tuning,
     usual_gain: F32(1.0 - (-1.0 / tuning.mean_frames).exp()),
     hushed_gain: F32(1.0 - (-hushed_speed / tuning.mean_frames).exp()),
@@ -104,15 +109,20 @@ fn usual_spectrum(frames: [Spectrum], gaps: [Bool]) -> Spectrum? {
 
   if 2 * whole.size <= frames.size { return none }
 
-  var usual = grid.silent_spectrum
+  evened((i, band) => usual_power(whole.map(frame => frame[i][band])))
+}
+
+// Makes a background from rough powers. Too low a one would make noise loud, so the lower half of
+// each band's are lifted.
+fn evened(power_at: fn(Size, Band) -> F32) -> Spectrum {
+  var means = grid.silent_spectrum
   for band in 0..bands {
-    // These are rough, and too low a start would make noise loud, so the lower half are lifted.
-    rough = List.filled_by(cell_size, i => usual_power(whole.map(frame => frame[i][band])))
+    rough = List.filled_by(cell_size, i => power_at(i, band))
     least = max(median(rough), floor)
-    for i, power in rough { usual[i][band] = max(power, least) }
+    for i, power in rough { means[i][band] = max(power, least) }
   }
 
-  usual
+  means
 }
 
 // Returns the mean of the powers that aren't far above the median, as a call's would be.
@@ -141,6 +151,9 @@ pub simd fn Background.hear(edit self, frame: Spectrum, has_gap: Bool) -> Readin
   // A frame that's even partly a gap is quieter than the marsh was. But if no marsh has been heard,
   // zeros are the pauses between calls.
   if not (has_gap and @has_started) { @learn(frame, rises) }
+  if @has_started and not has_gap {
+    if @surge.hear(frame, rises, quiet) { @lift_to_surge() }
+  }
 
   // A steady sound is the marsh, however narrow it is.
   if not @has_started { @has_started = @raised_frames.has(@tuning.steady_frames) }
@@ -172,6 +185,14 @@ inline fn Background.learn(edit self, frame: Spectrum, rises: Powers) {
       @means[i][band] = max(mean + gains[band] * (power - mean), floor)
     }
   }
+}
+
+fn Background.lift_to_surge(edit self) {
+  // This is rare, and would cost `hear` its AVX-512 version if it were part of that.
+  hint.no_inline()
+
+  noise = @surge.noise()
+  @means = evened((i, band) => max(@means[i][band], noise[i][band]))
 }
 
 // Returns the whole of each band's background, hums included.

@@ -32,15 +32,20 @@ fn Marsh.noise(edit self, power: F64) -> Powers {
   frame
 }
 
-// Hears some frames of noise, and returns the share of their cells that were loud.
-fn Marsh.listen(edit self, frames: Int, power: F64) -> F64 {
+// The most bands that a sound can fill without being broad.
+const narrow = 47
+
+// Hears some frames of noise, and returns the share of their cells that were loud. The noise is in
+// the lowest `width` bands, and the others have a power of 100.
+fn Marsh.listen(edit self, frames: Int, power: F64, width: Size = bands) -> F64 {
   var loud = 0
   for _ in 0..frames {
-    frame = @noise(power)
+    var frame = @noise(power)
+    if width < bands { frame[width..].copy_from(@noise(100.0)[width..]) }
     loud += @background.hear(flat(frame), has_gap: power == 0.0).loud.count_ones()
   }
 
-  F64(loud) / F64(frames * bands)
+  F64(loud) / F64(frames * width)
 }
 
 fn Marsh.is_near(self, power: F32) -> Bool {
@@ -73,21 +78,61 @@ test "a slow swell of 20 dB is followed" {
 test "a long chorus doesn't become the background" {
   var marsh = Marsh.new(100.0)
   for _ in 0..40 {
-    expect marsh.listen(3 * second, 1.0e5) == 1.0
+    expect marsh.listen(3 * second, 1.0e5, narrow) == 1.0
     expect marsh.listen(second, 100.0) == 0.0
   }
 
   expect marsh.is_near(100.0)
 }
 
-test "rain becomes the background, and is forgotten when it stops" {
-  rain = each(2.0e3, 1.0e4, 1.0e7)
+test "a drone becomes the background, and is forgotten when it stops" {
+  drone = each(2.0e3, 1.0e4, 1.0e7)
   var marsh = Marsh.new(100.0)
-  expect marsh.listen(29 * second, rain) > 0.85
-  _ = marsh.listen(16 * second, rain)
-  expect marsh.listen(15 * second, rain) == 0.0
+  expect marsh.listen(29 * second, drone, narrow) > 0.85
+  _ = marsh.listen(16 * second, drone, narrow)
+  expect marsh.listen(15 * second, drone, narrow) == 0.0
   _ = marsh.listen(15 * second, 100.0)
   expect marsh.is_near(100.0)
+}
+
+test "rain in three quarters of the bands is the background after 2 s, until it stops" {
+  (rain, width) = (each(2.0e3, 1.0e4, 1.0e7), each(48, 64))
+  var marsh = Marsh.new(100.0)
+  _ = marsh.listen(15 * second, 100.0)
+  expect marsh.listen(2 * second, rain, width) > 0.85
+  _ = marsh.listen(4, rain, width)
+  expect marsh.listen(15 * second, rain, width) == 0.0
+  _ = marsh.listen(15 * second, 100.0)
+  expect marsh.is_near(100.0)
+}
+
+test "a broad sound stays a call if it pauses within 2 s, even for one frame" {
+  var marsh = Marsh.new(100.0)
+  _ = marsh.listen(15 * second, 100.0)
+  frames = each(1, 2 * second - 1)
+  for _ in 0..10 * second / frames {
+    expect marsh.listen(frames, 1.0e5) == 1.0
+    expect marsh.listen(1, 100.0) == 0.0
+  }
+
+  expect marsh.is_near(100.0)
+}
+
+test "a gap neither counts toward rain's 2 s nor starts them again" {
+  var marsh = Marsh.new(100.0)
+  _ = marsh.listen(15 * second, 100.0)
+  _ = marsh.listen(second, 1.0e5)
+  _ = marsh.listen(5 * second, 0.0)
+  expect marsh.listen(second, 1.0e5) == 1.0
+  _ = marsh.listen(4, 1.0e5)
+  expect marsh.listen(second, 1.0e5) == 0.0
+}
+
+test "a splash doesn't make a narrower sound the background" {
+  var marsh = Marsh.new(100.0)
+  _ = marsh.listen(3 * second, 1.0e5, narrow)
+  _ = marsh.listen(second, 1.0e5)
+  expect marsh.listen(5 * second, 1.0e5, narrow) == 1.0
 }
 
 test "a night that starts in a call soon hears the calls that follow" {
@@ -125,11 +170,11 @@ test "rounding noise isn't loud against silence" {
   expect marsh.listen(10 * second, 0.001) == 0.0 and marsh.listen(second, 0.3) == 0.0
 }
 
-test "rain becomes the background even if steady_after is over 2^24 frames" {
+test "a drone becomes the background even if steady_after is over 2^24 frames" {
   var marsh = Marsh.new(100.0)
   marsh.background.tuning.steady_frames = 16_777_300
   marsh.background.raised_frames = [16_777_200; bands]
-  expect marsh.listen(3 * second, 1.0e5) == 1.0
-  _ = marsh.listen(10 * second, 1.0e5)
-  expect marsh.listen(second, 1.0e5) == 0.0
+  expect marsh.listen(3 * second, 1.0e5, narrow) == 1.0
+  _ = marsh.listen(10 * second, 1.0e5, narrow)
+  expect marsh.listen(second, 1.0e5, narrow) == 0.0
 }

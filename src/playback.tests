@@ -3,7 +3,7 @@ import random
 import ./night { BadStretch, Night }
 import ./score { Pitches }
 import ./settings { Settings }
-import ./sounds { add_call, add_hum, bursts, hiss, odd_settings, rate, record, roomy }
+import ./sounds { add_call, add_hum, bursts, hiss, long_roar, odd_settings, rate, record, roomy }
 import ./timeline { Timeline }
 
 fn loudness(sound: [i16]) -> F64 {
@@ -151,7 +151,7 @@ test "any stretch of an odd night has every kept patch in it" (seed: u64) {
 }
 
 test "a huge patch plays to its end, whatever it scores" {
-  sound = hiss(rate, 1.0) + hiss(9 * rate, 5000.0)
+  sound = hiss(rate, 1.0) + long_roar()
   favored: List<Pitches> = [Pitches { low_hz: 0, high_hz: 6400, weight: each(0, 65_535) }]
   night = Night.from_bytes(record(sound, Settings { ..roomy, favored }).to_bytes())
   expect error(night.play(9 * rate, 10 * rate), sound[9 * rate..]) < 1.0

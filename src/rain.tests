@@ -56,6 +56,15 @@ test "short bursts of hiss are each kept whole" {
   expect starts.all(start => covers(found, start, start + 1s, frog_hz))
 }
 
+test "a broad sound is kept whole up to 2 s or 30 frames, and is cut short soon after" {
+  (sample_rate, wait) = each((1000, 15.36s), (16_000, 2s), (48_000, 2s), (192_000, 2s))
+  var marsh = Pond.new(sample_rate, 3 * wait)
+  marsh.set_hiss(wait, 3 * wait, 300.0)
+  found =
+    record(marsh.sound, Settings { ..marsh.settings(), favored: [], longest_patch: 1m }).patches()
+  expect covers(found, wait, 2 * wait, 400.0) and last_end(found) < 2 * wait + wait / 8
+}
+
 // Whether the patches, between them, have this pitch for all of this time.
 fn Pond.keeps(self, start: Duration, stop: Duration, hz: F64) -> Bool {
   found = @patches()

@@ -1,7 +1,7 @@
 import random
 import ./plain_cutter
 import ./score { Pitches }
-import ./sounds { add_call, add_hum, bursts, hiss, odd_settings, rate, record, roomy }
+import ./sounds { add_call, add_hum, bursts, hiss, long_roar, odd_settings, rate, record, roomy }
 
 // The tests' night needs the header, two counts, one period's levels and the checksum.
 const reserved = 28 + 16 + 64 + 4
@@ -107,13 +107,13 @@ test "a store of any size keeps whole patches at their times, and counts the res
 }
 
 test "a huge patch is kept if it fits, and counted if it doesn't" {
-  sound = hiss(rate, 1.0) + hiss(9 * rate, 5000.0) + hiss(rate, 1.0)
+  sound = hiss(rate, 1.0) + long_roar() + hiss(rate, 1.0)
   full = record(sound)
-  [downpour] = full.patches() else panic("there should be just one patch")
-  expect downpour.saved_size > 200_000
+  [roar] = full.patches() else panic("there should be just one patch")
+  expect roar.saved_size > 200_000
   expect Night.from_bytes(full.to_bytes()) == full
 
-  store_bytes = reserved + downpour.saved_size
+  store_bytes = reserved + roar.saved_size
   expect record(sound, Settings { ..roomy, store_bytes }) == full
   tight = record(sound, Settings { ..roomy, store_bytes: store_bytes - 1 })
   expect tight.hours().map(hour => (hour.kept, hour.dropped)) == [(0, 1), (0, 0)]

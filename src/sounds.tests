@@ -2,6 +2,7 @@
 
 import math { pi, tau }
 import random { Rng }
+import ./grid { hop }
 import ./night { Night }
 import ./recorder { Recorder }
 import ./score { Pitches }
@@ -13,6 +14,14 @@ pub const rate = 12_800
 pub fn hiss(samples: Size, amplitude: F32, seed: u64 = 1) -> List<i16> {
   var rng = random.new(seed)
   List.filled_by(samples, _ => to_sample(F64(amplitude * rng.normal32_pair().0)))
+}
+
+// Nine seconds of loud noise in every band. It keeps pausing, so it never becomes the background,
+// but too briefly to end its patch.
+pub fn long_roar() -> List<i16> {
+  var sound = hiss(9 * rate, 5000.0)
+  for at in rate..sound.size by rate { sound[at..at + 3 * hop].copy_from(hiss(3 * hop, 1.0)) }
+  sound
 }
 
 // Adds a steady noise like the wind's, which falls by 6 dB in each octave above `corner_hz`.
