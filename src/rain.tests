@@ -155,3 +155,10 @@ test "a call of any length is kept whole, whenever rain sets in around it" (seed
   for hz in pitches { marsh.add_hum(start, stop, hz, 4000.0) }
   expect pitches.all(hz => marsh.keeps(start, stop, hz))
 }
+
+test "a frog is kept as the noise after a microphone's first zeros becomes the background" {
+  var marsh = Pond.new(each(48_000, 16_000), 14s)
+  marsh.set_hiss(0s, 10s, 0.0)
+  marsh.add_call(11.85s, frog_hz, 100.0)
+  expect marsh.keeps(11.95s, 12.25s, frog_hz)
+}
