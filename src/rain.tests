@@ -162,3 +162,24 @@ test "a frog is kept as the noise after a microphone's first zeros becomes the b
   marsh.add_call(11.85s, frog_hz, 100.0)
   expect marsh.keeps(11.95s, 12.25s, frog_hz)
 }
+
+test "a call is kept whole, if the noise after the first zeros was heard without it" (seed: u64) {
+  var rng = random.new(seed)
+  var marsh = Pond.new(rate, 12s, seed)
+  zeros = rng.between(500, 3000) * 1ms
+  marsh.set_hiss(0s, zeros, 0.0)
+
+  start = zeros + rng.between(1000, 4000) * 1ms
+  (stop, hz) = (start + rng.between(200, 4000) * 1ms, F64(rng.between(300, 6100)))
+  marsh.add_hum(start, stop, hz, 100.0 + 3000.0 * rng.float())
+  expect marsh.keeps(start, stop, hz)
+}
+
+test "a hum that comes with the noise after the first zeros is the background too" {
+  var marsh = Pond.new(each(48_000, 16_000), 10s)
+  marsh.add_hum(0s, 10s, frog_hz, 1000.0)
+  marsh.set_hiss(0s, 1s, 0.0)
+
+  // This leaves out the click where the night cuts off the hum.
+  expect last_end(marsh.patches().filter(each => each.first_sample < marsh.at(9.8s))) <= 4s
+}
