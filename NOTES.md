@@ -35,7 +35,7 @@
 - The new background is what lasted through the whole wait, less any peak that rises steeply from the bands on both sides. So an unbroken call that fills the wait goes into it too, if it's wide or has gentle sides.
 - When a loud noise that became the background stops, faint calls are missed for a few seconds while the background falls.
 - The background starts from the night's first 8,192 samples, so a call that fills most of those is missed.
-- If half of those are zeros, the background is silence until some sound fills half the bands for 2 s with few gaps, or goes on for `steady_after`. Then it starts from that. So the noise after a microphone's first zeros leaves one patch of about that length.
+- If half of those are zeros, the background is silence until some sound fills half the bands for 2 s with few gaps, or goes on for `steady_after`. Then it starts from that, less any narrow call that began in the meantime. So the noise after a microphone's first zeros leaves one patch of about that length. A faint or slowly swelling call that's just beginning at that moment can be missed.
 - Once the background has started, runs of zeros leave it as it was, and so does any frame that they fill an eighth of.
 - A cell's rise is the mean of its 8 pitches' rises, so a steady hum or a DC offset only hides fainter calls that are close to its own pitch. It may leave a short patch at each end of the night and of a gap.
 - A steady noise that's much narrower than a band, or a rumble that's nearly all below 1/10,000 of the sample rate, can still leave faint patches.

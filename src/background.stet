@@ -64,6 +64,7 @@ pub type Background {
   means: Spectrum,
   has_started: Bool = false,
   noisy_frames: Size = 0,  // Until it has started, how long the latest broad sound has lasted.
+  quietest: Powers = [0.0; bands],  // The least that each band has had in a batch of that sound.
   raised_frames: [u32; bands],
   surge: Surge,
   tuning: Tuning,
@@ -91,13 +92,29 @@ pub fn Background.start_from(edit self, frames: [Spectrum], gaps: [Bool], is_fir
     return
   }
 
+  powers = band_powers(usual)
+  for band, power in powers {
+    @quietest[band] = if @noisy_frames == 0 { power } else { min(@quietest[band], power) }
+  }
+
   // What follows zeros may be a call in silence. It's the marsh if it's broad, and goes on.
-  is_narrow = 0 < band_powers(usual).count(power => power > floor) < bands / 2
+  is_narrow = 0 < powers.count(power => power > floor) < bands / 2
   @noisy_frames = if is_narrow { 0 } else { @noisy_frames + frames.size }
   if is_first_batch or F64(@noisy_frames) >= @tuning.mean_frames {
-    @means = usual
+    @means = without_calls(usual, @quietest)
     @has_started = true
   }
+}
+
+// Leaves out the peaks that weren't there all along. One that was is a hum.
+fn without_calls(take sound: Spectrum, quietest: Powers) -> Spectrum {
+  (powers, noise) = (band_powers(sound), surge.without_peaks(sound))
+  for band in 0..bands {
+    if powers[band] <= raised_ratio * quietest[band] { continue }
+    for i in 0..cell_size { sound[i][band] = noise[i][band] }
+  }
+
+  sound
 }
 
 // Leaves out the frames that have a gap, and returns none unless most are left.

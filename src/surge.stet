@@ -131,7 +131,7 @@ fn lasting_sound(spans: [Span]) -> Spectrum {
 
 // Lowers the bands that rise steeply from both sides to the level beside them. Noise may be steep
 // on one side, as the wind is toward the lowest pitch.
-fn without_peaks(take sound: Spectrum) -> Spectrum {
+pub fn without_peaks(take sound: Spectrum) -> Spectrum {
   powers = band_powers(sound)
   from_below = without_steep_rises(sound[0][0], powers)
   from_above = without_steep_rises(sound[cell_size - 1][bands - 1], powers.reversed()).reversed()
