@@ -67,12 +67,13 @@ bench/main.stet gave these for 12 hours at 48 kHz (4.1 GB) and a 16 MB store, on
 | A storm, with every cell in a patch | 20 s | 3.4 s | 16 MB | 43 MB |
 
 ## What's proved
-**Recording.** These hold whatever the settings and the sound are, and however it's cut into pieces. They're about calls that return, since `Recorder.new`, `feed`, `finish` and `to_bytes` aren't proved free of panics. The claims are in proved.stet, src/laws.stet and src/recorder.stet.
+**Recording.** These hold whatever the settings and the sound are, and however it's cut into pieces. They're about calls that return, since `Recorder.new`, `feed`, `finish` and `to_bytes` aren't proved free of panics. The claims are in proved.stet, src/laws.stet, src/recorder.stet and src/score.stet.
 - A saved night is never larger than `store_bytes`. The patches may use all that the header, the checksum and a full night's levels and counts leave.
 - Each cell that's marked as loud is within the times and pitches of a patch that's cut. Marking the right cells is only tested.
 - Each patch that's cut is either listed by `patches()`, or counted once as dropped by `hours()`, in the UTC hour when it starts.
 - A kept patch is just as it was cut, and is kept once.
-- A patch is only displaced by a newer one with a higher score, and the lowest scores go first. It's kept if there's room for all the night's patches that score as much as it does, so nothing is dropped while there's room. Scoring is only tested.
+- A patch is only displaced by a newer one with a higher score, and the lowest scores go first. It's kept if there's room for all the night's patches that score as much as it does, so nothing is dropped while there's room.
+- A frame scores at least what its loud cells earn together, and at least what any call that stands clear in it earns alone. What cells earn, and that a patch gets the score of its best frame, are only tested.
 - Each batch of frames is given its own samples, and `patches()` gives each patch the exact samples of its frames, and their times to the microsecond. What its cells hold is only tested.
 - The night has the start and the sample rate that were chosen, and as many samples as were fed. `sample_at` leads from a sample's time back to that sample.
 

@@ -47,11 +47,31 @@ pub fn of_shape(shape: Shape, scoring: Scoring, rise_at: fn(Size, Band) -> F32?)
 // Returns the score of all a frame's loud cells, or of a run of them that stands clear, if that's
 // higher. Fainter runs aren't scored apart, since a fading splash breaks up into those.
 fn of_frame(loud: u64, rises: Powers, scoring: Scoring) -> u32 {
+  claim result >= measure(loud, rises, scoring.weights).score
+
+  // Whatever else is in the frame, it never marks down a call that stands clear.
+  claim every call: u64 {
+    if stands_apart(call, loud)
+        and measure(call, rises, scoring.weights).peak >= scoring.clear_ratio {
+      result >= measure(call, rises, scoring.weights).score
+    }
+  }
+
   var best = measure(loud, rises, scoring.weights).score
+  proof lowest_run_or_rest(loud)
   if grid.lowest_run(loud) == loud { return best }
 
   var left = loud
   while left != 0 {
+    invariant best >= measure(loud, rises, scoring.weights).score
+    invariant every call: u64 {
+      if stands_apart(call, loud)
+          and measure(call, rises, scoring.weights).peak >= scoring.clear_ratio {
+        stands_apart(call, left) or best >= measure(call, rises, scoring.weights).score
+      }
+    }
+
+    proof lowest_run_or_rest(left)
     run = grid.lowest_run(left)
     left ^= run
     sound = measure(run, rises, scoring.weights)
@@ -59,6 +79,25 @@ fn of_frame(loud: u64, rises: Powers, scoring: Scoring) -> u32 {
   }
 
   best
+}
+
+// Whether a call is a run of loud bands, and those on each side of it aren't loud.
+spec fn stands_apart(call: u64, loud: u64) -> Bool {
+  grid.is_run(call) and loud & (call | (call <<% 1) | (call >> 1)) == call
+}
+
+proof fn lowest_run_or_rest(loud: u64) {
+  spec run = grid.lowest_run(loud)
+  claim every call: u64 {
+    if stands_apart(call, loud) { call == run or stands_apart(call, loud ^ run) }
+  } by {
+    one_call(call, loud)
+  }
+}
+
+proof fn one_call(call: u64, loud: u64) {
+  spec run = grid.lowest_run(loud)
+  claim if stands_apart(call, loud) { call == run or stands_apart(call, loud ^ run) } by bits
 }
 
 // The greatest rise of some loud cells, and what they'd earn if they were alone in their frame.
