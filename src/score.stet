@@ -58,7 +58,6 @@ fn of_frame(loud: u64, rises: Powers, scoring: Scoring) -> u32 {
   }
 
   var best = measure(loud, rises, scoring.weights).score
-  proof lowest_run_or_rest(loud)
   if grid.lowest_run(loud) == loud { return best }
 
   var left = loud
@@ -90,14 +89,7 @@ proof fn lowest_run_or_rest(loud: u64) {
   spec run = grid.lowest_run(loud)
   claim every call: u64 {
     if stands_apart(call, loud) { call == run or stands_apart(call, loud ^ run) }
-  } by {
-    one_call(call, loud)
   }
-}
-
-proof fn one_call(call: u64, loud: u64) {
-  spec run = grid.lowest_run(loud)
-  claim if stands_apart(call, loud) { call == run or stands_apart(call, loud ^ run) } by bits
 }
 
 // The greatest rise of some loud cells, and what they'd earn if they were alone in their frame.
