@@ -2,12 +2,6 @@
 
 ## Open questions
 - **Is a hum that starts along with a broad noise, such as a pump's, part of that noise?** It can't be told from a long call that starts with the rain. We'd sooner keep a hum than lose a frog, so it's a call until `steady_after`.
-- **Are zeros silence, or lost samples?** We guess, by the rules below. A call such as `recorder.skip(samples)` would let the caller say.
-- **Should a DC offset be taken out?** It's now part of the lowest band's level, so it plays back as a rumble that's just as strong. Filtering it out would change the samples that are kept.
-- **Which hour is a patch's hour?** We take the hour of the UTC clock in which its first sample falls, padding included. Where local time is half an hour off UTC, the hours run from half past to half past.
-- **What does the store's size cover?** We take it to be every byte of the saved night: patches, levels, counts, header and checksum. The recorder's working memory is extra.
-- **What makes a patch valuable?** We take how far it rises above the background, times the weight of its pitches, in its best frame. Length earns nothing, or a downpour would beat a frog.
-- **Is an unbroken chorus a call, or the background?** It can't be told from a pump or from rain, so after `steady_after` it's the background, and only shows in the levels. So is one that's under way when the night starts, or that swells by under about 4 dB a second, whatever `steady_after` is.
 
 ## Rules that must always hold
 1. A night never takes more bytes than I gave it.
@@ -21,6 +15,9 @@
 9. Broad, steady noise stops being kept within a few seconds, however it began, and a call that rises above it is kept if there's room.
 
 ## Other rules
+- The store's size covers every byte of the saved night: patches, levels, counts, header and checksum. The recorder's working memory is extra.
+- A patch's hour is the UTC hour of its first sample, padding included. Where local time is half an hour off UTC, the hours run from half past to half past.
+- A patch has the score of its best frame, so length earns nothing.
 - A new patch doesn't displace one with the same score. Among equal scores, the one that starts latest is evicted first.
 - Patches that start in the same frame are listed from the lowest pitch up.
 - An evicted patch is gone for good, even if room opens up later.
@@ -30,14 +27,17 @@
 - The pieces of a sound that's longer than `longest_patch` are scored, kept and counted separately. A piece that's all padding scores 0.
 - A band is 1/128 of the sample rate wide, and takes the highest weight of the favored ranges that overlap it. A weight of 0 marks pitches to lose first.
 - The background follows the noise over about 2 s, or 30 frames if that's longer.
-- Broad noise has to stay up for that long too, rounded up to a multiple of 8 frames. A pause of one frame starts the wait again. Frames that are an eighth zeros don't count, so lost samples make it longer.
+- An unbroken chorus is the background after `steady_after`, and then only shows in the levels. So is one that's under way when the night starts, or that swells by under about 4 dB a second, whatever `steady_after` is.
+- Broad noise has to stay up for 2 s or 30 frames, rounded up to a multiple of 8 frames. A pause of one frame starts the wait again. Frames that are an eighth zeros don't count, so lost samples make it longer.
 - For that rule, a band has risen if it's about 3 dB over its recent background, or over a lull. So a wind that's fainter than that in over a quarter of the bands waits for `steady_after`.
 - The new background is what lasted through the whole wait, less any peak that rises steeply from the bands on both sides. So an unbroken call that fills the wait goes into it too, if it's wide or has gentle sides.
 - When a loud noise that became the background stops, faint calls are missed for a few seconds while the background falls.
+- A caller can't say whether zeros are silence or lost samples, so the next three rules decide.
 - The background starts from the night's first 8,192 samples, so a call that fills most of those is missed.
 - If half of those are zeros, the background is silence until some sound fills half the bands for 2 s with few gaps, or goes on for `steady_after`. Then it starts from that, less any narrow call that began in the meantime. So the noise after a microphone's first zeros leaves one patch of about that length. A faint or slowly swelling call that's just beginning at that moment can be missed.
 - Once the background has started, runs of zeros leave it as it was, and so does any frame that they fill an eighth of.
 - A cell's rise is the mean of its 8 pitches' rises, so a steady hum or a DC offset only hides fainter calls that are close to its own pitch. It may leave a short patch at each end of the night and of a gap.
+- A DC offset isn't taken out. It's part of the lowest band's level, so it plays back as a rumble that's just as strong.
 - A steady noise that's much narrower than a band, or a rumble that's nearly all below 1/10,000 of the sample rate, can still leave faint patches.
 - The levels leave out all loud cells, so a dropped call plays back as plain background.
 - The store sets aside levels and counts for the whole `length`, even if the night is finished early.

@@ -52,6 +52,8 @@ By default, a cell is loud at 9 dB over the background, and is padded by 50 ms a
 
 Rain doesn't wait that long. Noise that rises in at least three quarters of the bands, and stays up for 2 s (or 30 frames, if that's longer), is the background from then on, whatever `steady_after` is. Its start may still be a patch, which takes in any call at that time. Later calls get their own patches, and are scored against the new noise. A real call that's so broad and so long is cut short too.
 
+Steady noise that's much narrower than a band, or a very deep rumble, may still leave faint patches. NOTES.md has the finer rules.
+
 ## The demo
     stet build demo/main.stet -o tmp/demo && tmp/demo tmp/pond
 
@@ -86,6 +88,7 @@ None of this covers running out of memory.
 
 ## What's only tested
 - Finding, padding and scoring the calls. The transform is compared with the textbook's formula, the joining with a flood fill, and a whole recorder with a plain cutter that holds all the sound at once.
+- That a favored frog keeps its score beside louder calls, and that splashes and a neighbor's leaks rank below it.
 - That hiss, wind and hum aren't kept and don't hide a call, even where samples are lost or the night begins with zeros. NOTES.md gives the limits of that.
 - That broad noise stops being kept within 3 s of becoming steady, whether it began with a jump, a swell, thunder or a lull, and that calls in its first seconds are still kept.
 - That fair settings are accepted and take effect, and that recording doesn't panic on odd ones.
