@@ -8,7 +8,6 @@
 // the loudest would decide alone: a hum would hide the calls beside it, and the wind's lowest pitch
 // would flicker enough to pass for calls.
 
-import hint
 import masks
 import ./grid { Band, Powers, Spectrum, band_powers, bands, cell_size }
 import ./surge { Surge }
@@ -152,7 +151,18 @@ fn usual_power(powers: [F32]) -> F32 {
 fn median(powers: [F32]) -> F32 { powers.sorted_by(power => power)[powers.size / 2] }
 
 // Returns how a frame compares with the background, and then learns from that frame.
-pub simd fn Background.hear(edit self, frame: Spectrum, has_gap: Bool) -> Reading {
+pub fn Background.hear(edit self, frame: Spectrum, has_gap: Bool) -> Reading {
+  reading = @hear_each_band(frame, has_gap)
+
+  // The lifting is scalar, and would cost `hear_each_band` its AVX-512 version if it were in there.
+  if @has_started and not has_gap {
+    if @surge.hear(frame, reading.rises, reading.quiet) { @lift_to(@surge.noise()) }
+  }
+
+  reading
+}
+
+simd fn Background.hear_each_band(edit self, frame: Spectrum, has_gap: Bool) -> Reading {
   var rises = [F32(0); bands], quiet = [F32(0); bands]
   for i in 0..cell_size {
     for band in 0..bands {
@@ -168,9 +178,6 @@ pub simd fn Background.hear(edit self, frame: Spectrum, has_gap: Bool) -> Readin
   // A frame that's even partly a gap is quieter than the marsh was. But if no marsh has been heard,
   // zeros are the pauses between calls.
   if not (has_gap and @has_started) { @learn(frame, rises) }
-  if @has_started and not has_gap {
-    if @surge.hear(frame, rises, quiet) { @lift_to_surge() }
-  }
 
   // A steady sound is the marsh, however narrow it is.
   if not @has_started { @has_started = @raised_frames.has(@tuning.steady_frames) }
@@ -204,11 +211,7 @@ inline fn Background.learn(edit self, frame: Spectrum, rises: Powers) {
   }
 }
 
-fn Background.lift_to_surge(edit self) {
-  // This is rare, and would cost `hear` its AVX-512 version if it were part of that.
-  hint.no_inline()
-
-  noise = @surge.noise()
+fn Background.lift_to(edit self, noise: Spectrum) {
   @means = evened((i, band) => max(@means[i][band], noise[i][band]))
 }
 

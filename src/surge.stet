@@ -51,7 +51,7 @@ fn Surge.wait_frames(self) -> Size { @spans.size * span_frames }
 
 // Takes the next frame, with the `rises` and `quiet` of its Reading. Returns whether it's time to
 // lift the background to `noise()`.
-pub inline fn Surge.hear(edit self, frame: Spectrum, rises: Powers, quiet: Powers) -> Bool {
+pub simd fn Surge.hear(edit self, frame: Spectrum, rises: Powers, quiet: Powers) -> Bool {
   // A cell's strength is its power, but with the background's hums counting for little.
   var strengths = [F32(0); bands]
   for band in 0..bands { strengths[band] = rises[band] * quiet[band] }
