@@ -1,7 +1,7 @@
 # Notes
 
 ## Open questions
-- **Is a hum that starts along with a broad noise, such as a pump's, part of that noise?** It can't be told from a long call that starts with the rain. We'd sooner keep a hum than lose a frog, so it's a call until `steady_after`.
+- **Should a favored call keep its whole score when the edge of a match cuts through it?** The cells on each side are in different patches, and each patch is scored by its own. So the part that's left outside can score less than the whole call would, as a piece of a long sound can. Scoring it by the match's cells too would let a truck share the frog's favor.
 
 ## Rules that must always hold
 1. A night never takes more bytes than I gave it.
@@ -13,15 +13,17 @@
 7. A saved night reads back as it was, and a damaged one is refused.
 8. A favored call that stands clear is never marked down because something louder sounded at the same time.
 9. Broad, steady noise stops being kept within a few seconds, however it began, and a call that rises above it is kept if there's room.
+10. Every match is counted once, for its target and in its hour, however small the store.
+11. A match's patch holds only matches' cells, however big the sound around it.
 
 ## Other rules
-- The store's size covers every byte of the saved night: patches, levels, counts, header and checksum. The recorder's working memory is extra.
+- The store's size covers every byte of the saved night: patches, levels, counts, names, header and checksum. The recorder's working memory is extra.
 - A patch's hour is the UTC hour of its first sample, padding included. Where local time is half an hour off UTC, the hours run from half past to half past.
 - A patch has the score of its best frame, so length earns nothing.
 - A new patch doesn't displace one with the same score. Among equal scores, the one that starts latest is evicted first.
 - Patches that start in the same frame are listed from the lowest pitch up.
 - An evicted patch is gone for good, even if room opens up later.
-- Sounds whose padding touches are one patch, so the counts are of patches and not of animals.
+- Sounds whose padding touches are one patch, unless one is a match and the other isn't. So an hour's kept and dropped counts are of patches and not of animals.
 - In a frame, each run of loud bands counts as one sound. So each of a call's separate overtones has to stand clear by itself.
 - `longest_patch` is rounded up to whole frames, and a patch's times take in one frame more.
 - The pieces of a sound that's longer than `longest_patch` are scored, kept and counted separately. A piece that's all padding scores 0.
@@ -31,6 +33,7 @@
 - Broad noise has to stay up for 2 s or 30 frames, rounded up to a multiple of 8 frames. A pause of one frame starts the wait again. Frames that are an eighth zeros don't count, so lost samples make it longer.
 - For that rule, a band has risen if it's about 3 dB over its recent background, or over a lull. So a wind that's fainter than that in over a quarter of the bands waits for `steady_after`.
 - The new background is what lasted through the whole wait, less any peak that rises steeply from the bands on both sides. So an unbroken call that fills the wait goes into it too, if it's wide or has gentle sides.
+- A hum that starts along with broad noise, such as a pump's, is a call until it counts as steady.
 - When a loud noise that became the background stops, faint calls are missed for a few seconds while the background falls.
 - A caller can't say whether zeros are silence or lost samples, so the next three rules decide.
 - The background starts from the night's first 8,192 samples, so a call that fills most of those is missed.
@@ -40,6 +43,17 @@
 - A DC offset isn't taken out. It's part of the lowest band's level, so it plays back as a rumble that's just as strong.
 - A steady noise that's much narrower than a band, or a rumble that's nearly all below 1/10,000 of the sample rate, can still leave faint patches.
 - The levels leave out all loud cells, so a dropped call plays back as plain background.
-- The store sets aside levels and counts for the whole `length`, even if the night is finished early.
+- The store sets aside levels and counts, those of matches included, for the whole `length`, even if the night is finished early.
 - Playback clips at full scale.
 - A night can last about 12 days, at up to 1,000,000 samples a second. All its hours have to be within the clock's range, which is about 18,000 years either side of 1970.
+
+## Other rules for targets
+- Names are compared byte for byte. Of two targets with the same name, the later is the bad one. Only the first bad target is reported.
+- A target's longest call and pause are checked against `longest_patch` as it was given, before it's rounded up.
+- A target is accepted even if no whole number of frames lies between its shortest and longest call. It never matches.
+- A match's hour is that of its own first frame. Its patch starts earlier by the padding, so it can be in the hour before.
+- A match's cells include its padding. A loud cell there belongs to the match's patch, and has no padding of its own.
+- Other sounds are joined after the matches' cells are taken out. So a match can part a sound into several patches, and two matches can leave a scrap of its padding, which scores 0.
+- Where matches are cut at `longest_patch`, each piece lists and earns only what it holds. One that's all padding lists no target.
+- What a target earns is rounded once, after its weight is applied. A target with a weight of 0 is still counted, cut out and listed.
+- A patch that lists a target takes 2 bytes more.
