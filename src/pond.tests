@@ -17,8 +17,8 @@ pub fn Pond.new(sample_rate: Int, length: Duration, seed: u64 = 1) -> Pond {
 // Returns the sample that's this far into the night.
 pub fn Pond.at(self, time: Duration) -> Int { time.ms() * @sample_rate / 1000 }
 
-pub fn Pond.add_call(edit self, start: Duration, hz: F64, peak: F64) {
-  (first, end) = (@at(start), @at(start + 500ms))
+pub fn Pond.add_call(edit self, start: Duration, hz: F64, peak: F64, length: Duration = 500ms) {
+  (first, end) = (@at(start), @at(start + length))
   sounds.add_call(edit @sound[first..end], hz, peak, @sample_rate)
 }
 
