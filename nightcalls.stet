@@ -11,10 +11,14 @@ import ./src/playback
 import ./src/recorder
 import ./src/score
 import ./src/settings
+import ./src/targets
 
 pub type Settings = settings.Settings
 pub type Pitches = score.Pitches
+pub type Target = targets.Target
 pub type BadSettings = settings.BadSettings
+pub type BadTarget = targets.BadTarget
+pub type TargetFault = targets.TargetFault
 
 pub type Recorder = recorder.Recorder
 pub type NightOver = recorder.NightOver

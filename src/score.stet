@@ -9,12 +9,31 @@ pub data Pitches { low_hz: Int, high_hz: Int, weight: u16 = 10 }
 
 pub type Weights = [u16; bands]
 
+// Whether a range has some pitch that's under half the sample rate.
+pub fn can_be_heard(low_hz: Int, high_hz: Int, sample_rate: SampleRate) -> Bool {
+  0 <= low_hz < min(high_hz, sample_rate.ceil_div(2))
+}
+
+// Returns the bands that a range overlaps.
+pub fn bands_between(low_hz: Int, high_hz: Int, sample_rate: SampleRate) -> u64 {
+  var set = u64(0)
+  for band in 0..bands {
+    if overlaps(low_hz, high_hz, band, sample_rate) { set |= u64(1) << band }
+  }
+
+  set
+}
+
+fn overlaps(low_hz: Int, high_hz: Int, band: Band, sample_rate: SampleRate) -> Bool {
+  F64(low_hz) < band_edge_hz(band + 1, sample_rate)
+    and band_edge_hz(band, sample_rate) < F64(high_hz)
+}
+
 // Gives each band the highest weight of the ranges that overlap it.
 pub fn weights_for(favored: [Pitches], sample_rate: SampleRate) -> Weights {
   var weights = [u16(1); bands]
   for band in 0..bands {
-    (low, high) = (band_edge_hz(band, sample_rate), band_edge_hz(band + 1, sample_rate))
-    overlapping = favored.filter(range => F64(range.low_hz) < high and low < F64(range.high_hz))
+    overlapping = favored.filter(range => overlaps(range.low_hz, range.high_hz, band, sample_rate))
     if overlapping.max_by(range => range.weight) is some(range) { weights[band] = range.weight }
   }
 

@@ -5,6 +5,7 @@ import ./grid { Band, bands, hop }
 import ./levels { Period }
 import ./score { Pitches, Scoring }
 import ./shapes { Sizes }
+import ./targets { BadTarget, Pattern, Target, max_targets }
 import ./timeline { SampleRate, Timeline, samples_in }
 
 pub data Settings {
@@ -18,6 +19,9 @@ pub data Settings {
   // The most sound that will be fed. The store sets aside levels and counts for all of it.
   length: Duration = 12h,
   favored: List<Pitches> = [],
+
+  // The calls to listen for by name, of which there may be 16.
+  targets: List<Target> = [],
 
   // How far a cell has to rise above its band's background to be loud.
   threshold_db: F64 = 9.0,
@@ -42,6 +46,8 @@ pub type BadSettings =
   | sample_rate
   | length
   | favored(Pitches)
+  | too_many_targets
+  | target(BadTarget)
   | threshold_db
   | pad_time
   | pad_hz
@@ -57,6 +63,8 @@ BadSettings is Shown {
       :sample_rate => "sample_rate has to be from 1 to 1,000,000"
       :length => "length has to be from one sample to 12 days, all within the clock's range"
       :favored(range) => "{range.low_hz} to {range.high_hz} Hz isn't a range that can be heard"
+      :too_many_targets => "there may be at most {max_targets} targets"
+      :target(bad) => "in targets[{bad.index}], \"{bad.name}\", {bad.fault.rule}"
       :threshold_db => "threshold_db has to be a finite number above 0"
       :pad_time => "pad_time has to be at least 0, and under half of longest_patch"
       :pad_hz => "pad_hz has to be at least 0, and at most 63 of the 64 bands"
@@ -75,7 +83,14 @@ const max_patch_frames = 1 << 20
 // How far past the threshold a call has to rise to be scored apart from the sounds beside it.
 const clear_db = 9.0
 
-pub data Plan { timeline: Timeline, scoring: Scoring, tuning: Tuning, sizes: Sizes, period: Period }
+pub data Plan {
+  timeline: Timeline,
+  scoring: Scoring,
+  tuning: Tuning,
+  sizes: Sizes,
+  period: Period,
+  patterns: List<Pattern>,
+}
 
 internal fn Settings.plan(self) -> Plan fails BadSettings {
   rate = SampleRate.of(@sample_rate) else fail :sample_rate
@@ -84,7 +99,7 @@ internal fn Settings.plan(self) -> Plan fails BadSettings {
   if samples == 0 { fail :length }
 
   for range in @favored {
-    if not (0 <= range.low_hz < min(range.high_hz, rate.ceil_div(2))) { fail :favored(range) }
+    if not score.can_be_heard(range.low_hz, range.high_hz, rate) { fail :favored(range) }
   }
 
   period = frames_in(@level_every, rate) else fail :level_every
@@ -97,7 +112,23 @@ internal fn Settings.plan(self) -> Plan fails BadSettings {
     tuning: @tuning(rate),
     sizes: @sizes(rate),
     period: Period.of(period) else fail :level_every,
+    patterns: @patterns(rate),
   }
+}
+
+fn Settings.patterns(self, rate: SampleRate) -> List<Pattern> fails BadSettings {
+  if @targets.size > max_targets { fail :too_many_targets }
+
+  var patterns = List<Pattern>()
+  for index, target in @targets {
+    pattern = target.plan(patterns, rate, @longest_patch) catch fault {
+      fail :target(BadTarget { index, name: target.name, fault })
+    }
+
+    patterns.push(pattern)
+  }
+
+  patterns
 }
 
 // The time constant of the background's running mean. At a low sample rate it has to be longer,
