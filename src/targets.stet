@@ -7,6 +7,7 @@ import ./timeline { SampleRate }
 
 pub const max_targets = 16
 
+pub type TargetIndex = Int where 0 <= it < max_targets
 pub type Name = Text where 1 <= it.size <= 32
 
 // A call to count, and to cut out of whatever sounds around it.
