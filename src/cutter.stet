@@ -4,6 +4,7 @@
 import ./background { Background, Reading }
 import ./grid { Band, Batch, Cell, bands, batch_samples, cell_size, hop, lanes }
 import ./levels { Meter }
+import ./matches { Match, Matcher }
 import ./mdct
 import ./patch { Patch }
 import ./score { Scoring }
@@ -22,6 +23,7 @@ type History { batches: List<Heard> }
 pub type Cutter {
   history: History,
   background: Background,
+  matcher: Matcher,
   joiner: Joiner,
   scoring: Scoring,
   pub readonly cut: ProofOnly<List<Patch>> = proof_only([]),
@@ -54,6 +56,7 @@ pub fn Cutter.new(plan: Plan) -> Cutter {
   Cutter {
     history: History { batches: List.filled(reach.ceil_div(lanes) + 1, Heard {}) },
     background: Background.new(plan.tuning),
+    matcher: Matcher.new(plan.patterns),
     joiner: Joiner.new(plan.sizes),
     scoring: plan.scoring,
   }
@@ -62,13 +65,14 @@ pub fn Cutter.new(plan: Plan) -> Cutter {
 // Returns how many frames have been heard.
 pub fn Cutter.frames(self) -> Size { @joiner.frames }
 
-// Hears a batch's first `frames` frames, and returns the patches that they complete. Only a night's
-// last batch may be short.
+// Hears a batch's first `frames` frames, and returns the patches that they complete. It adds the
+// matches that they end to `found`. Only a night's last batch may be short.
 pub fn Cutter.hear(
   edit self,
   samples: [i16; batch_samples + hop],
   frames: Size,
   edit meter: Meter,
+  edit found: List<Match>,
 ) -> List<Patch> {
   require 1 <= frames <= lanes, @frames() % lanes == 0
   claim @frames() == (old self).frames() + frames and @cut == old @cut + result
@@ -95,6 +99,7 @@ pub fn Cutter.hear(
     usual = @background.powers()
     reading = @background.hear(spectra[lane], gaps[lane])
     meter.add(grid.band_powers(spectra[lane]), usual, reading.loud)
+    @matcher.hear(reading.loud, edit found)
     @joiner.push(reading.loud, edit complete)
     heard.readings[lane] = reading
   }
@@ -104,10 +109,12 @@ pub fn Cutter.hear(
   patches
 }
 
-// Returns the patches that were still growing when the night ended.
-pub fn Cutter.finish(edit self) -> List<Patch> {
+// Returns the patches that were still growing when the night ended, and adds the last matches to
+// `found`.
+pub fn Cutter.finish(edit self, edit found: List<Match>) -> List<Patch> {
   claim @cut == old @cut + result and @is_done((old self).frames())
 
+  found.append(@matcher.finish())
   var complete = List<Shape>()
   @joiner.finish(edit complete)
   patches = complete.map(shape => @history.pack(shape, @scoring))

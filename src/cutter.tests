@@ -20,17 +20,17 @@ test "every patch holds the coefficients of its own frames" {
   }
 
   var cutter = Cutter.new(plan), meter = Meter.new(6 * lanes, 1)
-  var all_batches = List<Batch>(), patches = List<Patch>()
+  var all_batches = List<Batch>(), patches = List<Patch>(), found = List<Match>()
   var samples = [i16(0); batch_samples + hop], heard = Heard {}
   var spectra = [grid.silent_spectrum; lanes]
   for at in 0..6 * batch_samples by batch_samples {
     samples.copy_from(sound[at..at + samples.size])
-    patches.append(cutter.hear(samples, lanes, edit meter))
+    patches.append(cutter.hear(samples, lanes, edit meter, edit found))
     mdct.forward(samples, edit heard.coefficients, edit spectra)
     all_batches.push(heard.coefficients)
   }
 
-  patches.append(cutter.finish())
+  patches.append(cutter.finish(edit found))
   expect patches.count(each => each.frames == max_frames) >= lanes
   for each in patches {
     var reader = patch.Reader.new(each.body)

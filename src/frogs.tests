@@ -4,11 +4,49 @@ import codec
 import sha256
 import ./night { Night }
 import ./pond { Pond, frog_hz }
+import ./recorder { Recorder }
 import ./settings { Settings }
 import ./sounds
+import ./targets { Target }
 
-fn Pond.listen(self) -> Night {
-  sounds.record(@sound, Settings { ..@settings(), favored: [] })
+const frog = Target { name: "frog", low_hz: 1200, high_hz: 1400, shortest: 300ms, longest: 1s }
+
+const toad = Target {
+  name: "toad",
+  low_hz: 1000,
+  high_hz: 1400,
+  shortest: 200ms,
+  longest: 2s,
+  weight: 50,
+}
+
+fn Pond.listening_for(self, targets: [Target]) -> Settings {
+  Settings { ..@settings(), favored: [], targets }
+}
+
+// Returns the night as it's loaded, after it has been saved.
+fn Pond.saved_night(self, chosen: Settings) -> Night {
+  saved = sounds.record(@sound, chosen).to_bytes()
+  expect saved.size <= chosen.store_bytes
+  Night.from_bytes(saved)
+}
+
+fn Pond.listen(self, targets: [Target] = [frog]) -> Night { @saved_night(@listening_for(targets)) }
+
+fn frog_calls_at(starts: [Duration], sample_rate: Int, length: Duration) -> Pond {
+  var marsh = Pond.new(sample_rate, length)
+  for start in starts { marsh.add_call(start, frog_hz, 100.0) }
+  marsh
+}
+
+fn counts_in(recorded: Night) -> List<List<Size>> { recorded.hours().map(hour => hour.matches) }
+
+fn smallest_store(chosen: Settings) -> Int {
+  _ = Recorder.new(Settings { ..chosen, store_bytes: 0 }) catch e {
+    if e is :store_too_small(least) { return least }
+  }
+
+  panic("an empty store should be too small")
 }
 
 // The long call's padding touches the frog's.
@@ -26,7 +64,75 @@ test "with no targets, a night saves the bytes that it always did" {
     (16_000, "a83f5c5879c9666c37f025a18b4798d3f612f62ce4572dbe60feacb011913f4d"),
   )
 
-  saved = frog_beside_a_long_call(sample_rate).listen().to_bytes()
+  marsh = frog_beside_a_long_call(sample_rate)
+  saved = sounds.record(marsh.sound, marsh.listening_for([])).to_bytes()
   expect codec.hex(sha256.sha256(saved)) == digest
-  expect Night.from_bytes(saved).patches().size == 1
+
+  loaded = Night.from_bytes(saved)
+  expect loaded.patches().size == 1 and loaded.targets() == [] and counts_in(loaded) == [[]]
+}
+
+test "a frog's call is a match, even if the night ends before it does" {
+  (sample_rate, length) = (each(48_000, 16_000), each(5s, 3.45s))
+  var marsh = frog_calls_at([3s], sample_rate, 5s)
+  marsh.sound.truncate(marsh.at(length))
+  expect counts_in(marsh.listen()) == [[1]]
+}
+
+type Impostor = chirp | long_call | level_tone | splash
+
+test "a sound that's too short, too long or too wide isn't a match" {
+  (sample_rate, impostor) = (each(48_000, 16_000), each(Impostor.all))
+  var marsh = Pond.new(sample_rate, if impostor is :level_tone { 15s } else { 7s })
+  match impostor {
+    :chirp => marsh.add_call(3s, frog_hz, 100.0, length: 100ms)
+    :long_call => marsh.add_call(3s, frog_hz, 100.0, length: 3s)
+    :level_tone => marsh.add_hum(3s, 13.5s, frog_hz, 300.0)
+    :splash => marsh.set_hiss(3s, 3.5s, 300.0)
+  }
+
+  heard = marsh.listen()
+  expect counts_in(heard) == [[0]] and heard.patches() == marsh.listen([]).patches()
+  expect heard.patches().size == if impostor is :level_tone { 2 } else { 1 }
+}
+
+test "matches are counted in their hours, however small the store" {
+  marsh = frog_calls_at([3s, 7s, 9s], each(48_000, 16_000), 11s)
+  roomy = Settings { ..marsh.listening_for([frog]), start: Moment.from_seconds(86_395) }
+  tight = marsh.saved_night(Settings { ..roomy, store_bytes: smallest_store(roomy) })
+  expect tight.patches() == [] and tight.hours().map(hour => hour.dropped) == [1, 2]
+  expect tight.targets() == ["frog"] and counts_in(tight) == [[1], [2]]
+  expect tight.to_bytes().size == smallest_store(roomy)
+  expect counts_in(marsh.saved_night(roomy)) == [[1], [2]]
+}
+
+test "each target listens by itself" {
+  var marsh = frog_calls_at([3s], each(48_000, 16_000), 10s)
+  marsh.add_call(7s, frog_hz, 100.0, length: 1.5s)
+  expect counts_in(marsh.listen([frog, toad])) == [[1, 2]]
+}
+
+test "two calls are one stretch if the pause is short enough" {
+  marsh = frog_calls_at([3s, 4s], each(48_000, 16_000), 6s)
+  expect counts_in(marsh.listen()) == [[2]]
+
+  patient = Target { ..frog, longest_pause: 700ms, longest: 2s }
+  expect counts_in(marsh.listen([patient])) == [[0]]
+
+  joined = marsh.listen([Target { ..patient, share: 50 }])
+  expect counts_in(joined) == [[1]]
+}
+
+test "the names read back from a saved night, however soon it ends" {
+  marsh = Pond.new(each(48_000, 16_000), each(0s, 100ms))
+  targets: List<Target> = match each(0..4) {
+    0 => List.filled_by(16, i => Target { ..frog, name: "frog {i}" })
+    1 => [Target { ..frog, name: "a".repeat(32) }]
+    2 => [Target { ..frog, name: "coquí" }]
+    else => [Target { ..frog, longest: 9.9s }]
+  }
+
+  loaded = marsh.saved_night(Settings { ..marsh.listening_for(targets), length: 12h })
+  expect loaded.targets() == targets.map(target => target.name)
+  expect counts_in(loaded) == List.filled(marsh.sound.size.sign(), List.filled(targets.size, 0))
 }

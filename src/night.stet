@@ -4,11 +4,13 @@ part saving
 
 import crc
 import cursor { Cursor }
+import ./census { Tally }
 import ./grid { Band, hop }
 import ./levels { Levels, Period }
 import ./patch { Patch }
 import ./playback { Fill }
 import ./store { in_hour, size_of }
+import ./targets { Name, max_targets }
 import ./timeline { SampleRate, Timeline, band_edge_hz, first_sample }
 
 // What a recorder kept of one night.
@@ -16,16 +18,24 @@ pub type Night {
   internal readonly timeline: Timeline,
   internal readonly dropped: List<Size>,  // This has a count for each hour.
   internal readonly levels: Levels,
+  internal readonly tallies: List<Tally>,  // This has one for each target.
   internal readonly kept: List<Patch>,  // These are in the order that they start.
   longest_patch: u32,  // This is in frames, and says how far back playback has to look.
 }
-  claim fit_together(@timeline, @dropped, @levels, @kept)
+  claim fit_together(@timeline, @dropped, @levels, @tallies, @kept)
   claim every each in @kept { each.frames <= @longest_patch }
   claim @longest_patch == 0 or any each in @kept { each.frames == @longest_patch }
 
-spec fn fit_together(times: Timeline, dropped: [Size], rough: Levels, kept: [Patch]) -> Bool {
+spec fn fit_together(
+  times: Timeline,
+  dropped: [Size],
+  rough: Levels,
+  tallies: [Tally],
+  kept: [Patch],
+) -> Bool {
   dropped.size == times.hours()
     and rough.codes.size == levels.size_for(times.frames(), rough.period)
+    and census.are_valid(tallies, times.hours())
     and patch.are_valid(kept, times.frames())
     and patch.are_in_order(kept)
 }
@@ -36,12 +46,13 @@ internal fn Night.of(
   times: Timeline,
   take dropped: List<Size>,
   take rough: Levels,
+  take tallies: List<Tally>,
   take kept: List<Patch>,
 ) -> Night {
-  proved require fit_together(times, dropped, rough, kept)
+  proved require fit_together(times, dropped, rough, tallies, kept)
 
   longest_patch = kept.max_by(each => each.frames)?.frames else 0
-  Night { timeline: times, dropped, levels: rough, kept, longest_patch }
+  Night { timeline: times, dropped, levels: rough, tallies, kept, longest_patch }
 }
 
 // Where a kept patch is, padding included, and what it's worth. It ends just before `end_sample`.
@@ -57,7 +68,14 @@ pub data PatchInfo {
 }
 
 // How many of the patches that started in one hour of the UTC clock were kept and dropped.
-pub data Hour { start: Moment, kept: Size, dropped: Size }
+pub data Hour {
+  start: Moment,
+  kept: Size,
+  dropped: Size,
+
+  // How many matches each of the night's `targets()` had, whether they were kept or dropped.
+  matches: List<Size> = [],
+}
 
 // The hour in which the night starts is number 0.
 internal spec fn Hour.is_number(self, index: Int, times: Timeline) -> Bool {
@@ -66,6 +84,9 @@ internal spec fn Hour.is_number(self, index: Int, times: Timeline) -> Bool {
 
 pub fn Night.start(self) -> Moment { @timeline.start }
 pub fn Night.sample_rate(self) -> Int { @timeline.sample_rate }
+
+// Returns the names of the targets, in the order that the settings listed them.
+pub fn Night.targets(self) -> List<Text> { @tallies.map(tally => tally.name) }
 
 // Returns how many samples the recorder was fed.
 pub fn Night.samples(self) -> Size { @timeline.samples }
@@ -117,7 +138,8 @@ pub fn Night.hours(self) -> List<Hour> {
   claim every i, hour in result { hour.kept == in_hour(@kept, @timeline, i) }
 
   var hours = List.filled_by(@dropped.size, i => {
-    Hour { start: @timeline.hour_start(i), kept: 0, dropped: @dropped[i] }
+    matches = @tallies.map(tally => tally.counts[i])
+    Hour { start: @timeline.hour_start(i), kept: 0, dropped: @dropped[i], matches }
   })
 
   for at, each in @kept {

@@ -5,13 +5,18 @@ fn patch_at(first_frame: u32, rows: [u64]) -> Patch {
 }
 
 // Two seconds that span the turn of an hour, in 51 frames. Each band is 100 Hz wide.
-fn sample_night() -> Night {
+fn sample_night(take tallies: List<Tally> = []) -> Night {
   Night.of(
     Timeline { start: Moment.from_seconds(-1), sample_rate: 12_800, samples: 25_500 },
     [3, 4],
     Levels { period: 50, codes: List.filled_by(128, code => u8(code)) },
+    tallies,
     [patch_at(0, [1]), patch_at(25, [0b110, 0b1100]), patch_at(26, [1]), patch_at(50, [1])],
   )
+}
+
+fn named_night() -> Night {
+  sample_night([Tally { name: "frog", counts: [5, 6] }, Tally { name: "coquí", counts: [0, 7] }])
 }
 
 fn with_checksum(contents: [u8]) -> List<u8> {
@@ -41,12 +46,43 @@ test "the layout is as FORMAT.md says" {
   expect saved[172..190] == [0, 0, 0, 0, 1, 0, 0, 0, 5, 0, 0, 0, 0, 0, 9, 0, 0, 0]
 }
 
+test "names and counts are laid out as FORMAT.md says" {
+  (saved, plain) = (named_night().to_bytes(), sample_night().to_bytes())
+  expect saved[..4] == "NCS2".bytes and saved[4..172] == plain[4..172] and saved[172] == 2
+  expect saved[173] == 4 and saved[174..178] == "frog".bytes
+  expect saved.le64(178) == 5 and saved.le64(186) == 6
+  expect saved[194] == 6 and saved[195..201] == "coquí".bytes
+  expect saved.le64(201) == 0 and saved.le64(209) == 7 and saved[217..235] == plain[172..190]
+}
+
+test "each hour lists its matches in the order of the targets" {
+  expect named_night().targets() == ["frog", "coquí"]
+  expect named_night().hours().map(hour => hour.matches) == [[5, 0], [6, 7]]
+}
+
+test "names that no settings could have are refused" {
+  names: List<List<u8>> = match each(0..6) {
+    0 => []
+    1 => List.filled_by(17, i => copy "frog {i}".bytes)
+    2 => [[]]
+    3 => [List.filled(33, u8('a'))]
+    4 => [['a'], ['b'], ['a']]
+    else => [[0xff]]
+  }
+
+  var contents = copy named_night().to_bytes()[..172]
+  contents.push(u8(names.size))
+  for name in names { contents.append(concat([[u8(name.size)], name, [0; 16]])) }
+  expect Night.from_bytes(with_checksum(contents)) fails :malformed
+}
+
 test "a night reads back as it was" {
-  expect Night.from_bytes(sample_night().to_bytes()) == sample_night()
+  night = each(sample_night(), named_night())
+  expect Night.from_bytes(night.to_bytes()) == night
 }
 
 test "a night that's cut short, or has any bit flipped, is refused" {
-  saved = sample_night().to_bytes()
+  saved = each(sample_night(), named_night()).to_bytes()
   for at in 0..saved.size {
     expect Night.from_bytes(saved[..at]) fails :not_a_night | :bad_checksum
     for bit in 0..8 {
@@ -70,7 +106,7 @@ test "a patch that's past the end, out of order or incomplete is refused" {
 }
 
 test "a forged night with a right checksum is either refused or usable" {
-  saved = sample_night().to_bytes()
+  saved = each(sample_night(), named_night()).to_bytes()
   flip = u8(each(1, 2, 4, 8, 16, 32, 64, 128, 255))
   for at in 4..saved.size - 4 {
     var contents = copy saved[..saved.size - 4]

@@ -35,6 +35,7 @@ test "a click plays back at its very sample, however late in the night" {
     Timeline { start: Moment.epoch(), sample_rate: 1_000_000, samples: max_length },
     List.filled(306, 0),
     Levels { period: u32.max_value(), codes: List.filled(bands, u8(0)) },
+    [],
     [Patch { ..click, first_frame: click.first_frame + u32(later / hop) }],
   )
 

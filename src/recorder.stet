@@ -1,8 +1,10 @@
 // Records a night: gathers samples into batches, and offers the store each patch that's cut.
 
+import ./census { Census }
 import ./cutter { Cutter }
 import ./grid { batch_samples, hop, lanes }
 import ./levels { Meter }
+import ./matches { Match }
 import ./night { Night, overhead }
 import ./patch { Patch }
 import ./settings { BadSettings, Settings }
@@ -21,8 +23,10 @@ pub type Recorder {
   stages: Stages,
   pub readonly sound: ProofOnly<List<i16>> = proof_only([]),  // This is all that has been fed.
 }
-  // The patches get just what the counts and levels of a full night would leave.
-  claim overhead(@stages.store.dropped.size, @stages.meter.levels.codes.size) + @stages.store.room
+  // The patches get just what the names, counts and levels of a full night would leave.
+  claim overhead(@stages.store.dropped.size, @stages.meter.levels.codes.size)
+      + census.size_of(@stages.census.tallies)
+      + @stages.store.room
     == @store_bytes
   claim @samples_heard <= @stages.store.timeline.samples
   claim @stages.cutter.frames() == @samples_heard / batch_samples * lanes
@@ -54,7 +58,9 @@ pub fn Recorder.new(settings: Settings) -> Recorder fails BadSettings {
 
   plan = settings.plan()
   frames = plan.timeline.frames()
+  counter = Census.new(plan.timeline, plan.patterns)
   reserved = overhead(plan.timeline.hours(), levels.size_for(frames, plan.period))
+    + census.saved_size(counter.tallies)
   if settings.store_bytes < reserved { fail :store_too_small(reserved) }
   room = Size.of(settings.store_bytes - reserved) else fail :store_too_large
   Recorder {
@@ -64,6 +70,7 @@ pub fn Recorder.new(settings: Settings) -> Recorder fails BadSettings {
     stages: Stages {
       cutter: Cutter.new(plan),
       meter: Meter.new(frames, plan.period),
+      census: counter,
       store: Store.new(plan.timeline, room),
     },
   }
@@ -124,9 +131,9 @@ pub fn Recorder.finish(take self) -> Night {
   }
 
   times = @heard()
-  Stages { meter, store, .. } = @drained()
+  Stages { meter, census: counter, store, .. } = @drained()
   dropped = copy store.dropped[..times.hours()]
-  Night.of(times, dropped, meter.finish(), store.into_patches())
+  Night.of(times, dropped, meter.finish(), counter.finish(times.hours()), store.into_patches())
 }
 
 // Returns the part of the night that has been heard.
@@ -154,12 +161,14 @@ fn Recorder.drained(take self) -> Stages {
     buffer[hop..].fill(0)
   }
 
-  stages.store.offer_all(stages.cutter.finish())
+  var found = List<Match>()
+  stages.store.offer_all(stages.cutter.finish(edit found))
+  stages.census.count(found)
   stages
 }
 
 // What a batch goes through.
-type Stages { cutter: Cutter, meter: Meter, store: Store }
+type Stages { cutter: Cutter, meter: Meter, census: Census, store: Store }
   // Every patch that's cut reaches the store, just as it was cut.
   claim @store.offers == @cutter.cut
   claim @meter.levels.codes.size == levels.size_for(@store.timeline.frames(), @meter.levels.period)
@@ -177,7 +186,9 @@ fn Stages.hear(edit self, edit buffer: Buffer, frames: Size, sound: ProofOnly<Li
   claim @cutter.frames() == (old @cutter).frames() + frames
     and @meter.frames == old @meter.frames + frames
 
-  @store.offer_all(@cutter.hear(buffer, frames, edit @meter))
+  var found = List<Match>()
+  @store.offer_all(@cutter.hear(buffer, frames, edit @meter, edit found))
+  @census.count(found)
   buffer.copy_items(batch_samples, 0, hop)
 }
 

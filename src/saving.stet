@@ -2,12 +2,16 @@
 
 part of night
 
-const magic = "NCS1"
+// A night without targets is saved as it was before there were any.
+const plain_magic = "NCS1"
+const targets_magic = "NCS2"
+
+const magic_size = 4
 const header_size = 28
 const count_size = 8
 const checksum_size = 4
 
-// Returns the bytes that a night takes apart from its patches.
+// Returns the bytes that a night takes apart from its tallies and its patches.
 internal fn overhead(hours: Size, level_bytes: Size) -> Int {
   claim result == 32 + 8 * hours + level_bytes
 
@@ -16,19 +20,24 @@ internal fn overhead(hours: Size, level_bytes: Size) -> Int {
 
 // The size of what `to_bytes` returns.
 pub spec fn Night.saved_size(self) -> Int {
-  32 + 8 * @dropped.size + @levels.codes.size + size_of(@kept)
+  32 + 8 * @dropped.size + @levels.codes.size + census.size_of(@tallies) + size_of(@kept)
 }
 
 // What `to_bytes` returns, as FORMAT.md lays it out.
 pub spec fn Night.saved_form(self) -> [u8] { @contents() + crc.crc32_of(0, @contents()).le_bytes() }
 
 spec fn Night.contents(self) -> [u8] {
-  "NCS1".bytes
+  magic_bytes(@tallies.size > 0)
     + timeline_bytes(@timeline)
     + @levels.period.le_bytes()
     + @dropped.flat_map(count_bytes)
     + @levels.codes
+    + tallies_bytes(@tallies)
     + @kept.flat_map(patch_bytes)
+}
+
+spec fn magic_bytes(has_targets: Bool) -> [u8] {
+  if has_targets { "NCS2".bytes } else { "NCS1".bytes }
 }
 
 spec fn timeline_bytes(times: Timeline) -> List<u8> {
@@ -49,6 +58,17 @@ spec fn count_bytes(count: Size) -> List<u8> {
   u64(count).le_bytes()
 }
 
+spec fn tallies_bytes(tallies: [Tally]) -> [u8] {
+  if tallies.is_empty() { return [] }
+  [u8.wrap(tallies.size)] + tallies.flat_map(tally_bytes)
+}
+
+spec fn tally_bytes(tally: Tally) -> List<u8> {
+  opaque
+
+  [u8(tally.name.size)] + tally.name.bytes + tally.counts.flat_map(count_bytes)
+}
+
 spec fn patch_bytes(kept: Patch) -> List<u8> {
   opaque
 
@@ -67,11 +87,13 @@ pub fn Night.to_bytes(self) -> List<u8> {
   claim result == @saved_form()
   claim sizes_fit(@kept)
 
+  magic = if @tallies.is_empty() { plain_magic } else { targets_magic }
   var out = copy magic.bytes
   write_timeline(edit out, @timeline)
   out.put_le32(@levels.period)
   write_counts(edit out, @dropped)
   out.extend(@levels.codes)
+  write_tallies(edit out, @tallies)
   write_patches(edit out, @kept)
   out.put_le32(crc.crc32(0, out))
   out
@@ -93,6 +115,24 @@ fn write_counts(edit out: List<u8>, counts: [Size]) {
 
     out.put_le64(u64(count))
   }
+}
+
+fn write_tallies(edit out: List<u8>, tallies: [Tally]) {
+  claim out == old out + tallies_bytes(tallies)
+    and out.size == old out.size + census.size_of(tallies)
+
+  if tallies.is_empty() { return }
+  out.push(u8(tallies.size))
+  for tally in tallies { write_tally(edit out, tally) }
+}
+
+fn write_tally(edit out: List<u8>, tally: Tally) {
+  claim out == old out + tally_bytes(tally)
+  claim out.size == old out.size + 1 + tally.name.size + 8 * tally.counts.size
+
+  out.push(u8(tally.name.size))
+  out.extend(tally.name)
+  write_counts(edit out, tally.counts)
 }
 
 fn write_patches(edit out: List<u8>, kept: [Patch]) {
@@ -138,10 +178,14 @@ pub fn Night.from_bytes(saved: [u8]) -> Night fails Damaged {
     if saved == night.saved_form() and sizes_fit(night.kept) { succeeds and result == night }
   }
 
-  if not saved.starts_with(magic) { fail :not_a_night }
+  if not has_magic(saved) { fail :not_a_night }
   contents = saved[..saved.size - checksum_size]
   if saved.le32(contents.size) != crc.crc32(0, contents) { fail :bad_checksum }
   read_night(contents) catch _ { fail :malformed }
+}
+
+fn has_magic(saved: [u8]) -> Bool {
+  saved.starts_with(plain_magic) or saved.starts_with(targets_magic)
 }
 
 // Whether each body's size fits in the 32 bits that are saved of it.
@@ -154,7 +198,7 @@ pub proof fn reads_back(night: Night) {
 }
 
 fn read_night(contents: [u8]) -> Night {
-  claim if succeeds and contents.starts_with(magic) {
+  claim if succeeds and has_magic(contents) {
     result.contents() == contents and sizes_fit(result.kept)
   }
 
@@ -163,12 +207,14 @@ fn read_night(contents: [u8]) -> Night {
   }
 
   var input = cursor.new(contents)
-  _ = input.bytes(magic.size)
+  has_targets = input.bytes(magic_size) == targets_magic.bytes
   times = read_timeline(edit input) else fail Damaged.malformed
   period = Period.of(input.le32()) else fail Damaged.malformed
   dropped = read_counts(edit input, times.hours())
   codes = input.bytes(levels.size_for(times.frames(), period))
-  Night.of(times, dropped, Levels { period, codes }, read_patches(edit input, times.frames()))
+  tallies = if has_targets { read_tallies(edit input, times.hours()) } else { [] }
+  kept = read_patches(edit input, times.frames())
+  Night.of(times, dropped, Levels { period, codes }, tallies, kept)
 }
 
 fn read_timeline(edit input: Cursor) -> Timeline? {
@@ -218,6 +264,26 @@ fn read_count(edit input: Cursor) -> Size {
   }
 
   Size.of(input.le64()) else fail Damaged.malformed
+}
+
+fn read_tallies(edit input: Cursor, hours: Size) -> List<Tally> {
+  count = input.u8()
+  if not (1 <= count <= max_targets) { fail Damaged.malformed }
+
+  var found = List<Tally>()
+  for _ in 0..count {
+    next = read_tally(edit input, hours) else fail Damaged.malformed
+    if found.any(tally => tally.name == next.name) { fail Damaged.malformed }
+    found.push(next)
+  }
+
+  found
+}
+
+fn read_tally(edit input: Cursor, hours: Size) -> Tally? {
+  size = input.u8()
+  name = try Name.of(try input.bytes(size).utf8())
+  Tally { name, counts: read_counts(edit input, hours) }
 }
 
 // Reads patches up to the end of the input.
