@@ -24,6 +24,8 @@ pub type Cutter {
   history: History,
   background: Background,
   matcher: Matcher,
+  waiting: Deque<u64>,  // The loud bands of the latest frames, which the joiner hasn't had yet.
+  lag: Size,            // How many frames it can take to learn that a cell is a match's.
   joiner: Joiner,
   scoring: Scoring,
   pub readonly cut: ProofOnly<List<Patch>> = proof_only([]),
@@ -50,20 +52,25 @@ pub spec fn Cutter.is_done(self, frames: Int) -> Bool {
 pub fn Cutter.new(plan: Plan) -> Cutter {
   claim result.frames() == 0 and result.cut.is_empty()
 
+  sizes = plan.sizes
+  lag = plan.patterns.map(each => sizes.pad_frames + each.longest + each.longest_pause).max() else 0
+
   // A shape is complete at most this many frames after its first. The ring has one more batch than
   // those need, since a new batch overwrites an old one all at once.
-  reach = min(plan.sizes.max_frames + plan.sizes.pad_frames, plan.timeline.frames())
+  reach = min(sizes.max_frames + sizes.pad_frames + lag, plan.timeline.frames())
   Cutter {
     history: History { batches: List.filled(reach.ceil_div(lanes) + 1, Heard {}) },
     background: Background.new(plan.tuning),
     matcher: Matcher.new(plan.patterns),
-    joiner: Joiner.new(plan.sizes),
+    waiting: Deque(),
+    lag,
+    joiner: Joiner.new(sizes),
     scoring: plan.scoring,
   }
 }
 
 // Returns how many frames have been heard.
-pub fn Cutter.frames(self) -> Size { @joiner.frames }
+pub fn Cutter.frames(self) -> Size { @joiner.frames + @waiting.size }
 
 // Hears a batch's first `frames` frames, and returns the patches that they complete. It adds the
 // matches that they end to `found`. Only a night's last batch may be short.
@@ -79,7 +86,8 @@ pub fn Cutter.hear(
   claim meter.levels.codes.size == (old meter).levels.codes.size
   claim meter.frames == old meter.frames + frames and meter.levels.period == old meter.levels.period
 
-  slot = @history.slot_of(@frames())
+  first_frame = @frames()
+  slot = @history.slot_of(first_frame)
   edit heard = @history.batches[slot]
   var spectra = [[[F32(0); bands]; cell_size]; lanes]
   mdct.forward(samples, edit heard.coefficients, edit spectra)
@@ -88,22 +96,22 @@ pub fn Cutter.hear(
     gaps[lane] = background.has_gap(samples[lane * hop..(lane + 2) * hop])
   }
 
-  @background.start_from(spectra[..frames], gaps[..frames], is_first_batch: @joiner.frames == 0)
+  @background.start_from(spectra[..frames], gaps[..frames], is_first_batch: first_frame == 0)
 
-  var complete = List<Shape>()
+  var ended = List<Match>()
   for lane in 0..frames {
-    invariant @joiner.frames == old @joiner.frames + lane
-      and meter.frames == old meter.frames + lane
-    invariant @joiner.completed == old @joiner.completed + complete
+    invariant @waiting.size == old @waiting.size + lane and meter.frames == old meter.frames + lane
 
     usual = @background.powers()
     reading = @background.hear(spectra[lane], gaps[lane])
     meter.add(grid.band_powers(spectra[lane]), usual, reading.loud)
-    @matcher.hear(reading.loud, edit found)
-    @joiner.push(reading.loud, edit complete)
+    @matcher.hear(reading.loud, edit ended)
+    @waiting.push_back(reading.loud)
     heard.readings[lane] = reading
   }
 
+  @cut_out(ended, edit found)
+  complete = join_waiting(edit @joiner, edit @waiting, @lag)
   patches = complete.map(shape => @history.pack(shape, @scoring))
   @cut = proof_only(@cut + patches)
   patches
@@ -114,12 +122,30 @@ pub fn Cutter.hear(
 pub fn Cutter.finish(edit self, edit found: List<Match>) -> List<Patch> {
   claim @cut == old @cut + result and @is_done((old self).frames())
 
-  found.append(@matcher.finish())
-  var complete = List<Shape>()
+  @cut_out(@matcher.finish(), edit found)
+  var complete = join_waiting(edit @joiner, edit @waiting, 0)
   @joiner.finish(edit complete)
   patches = complete.map(shape => @history.pack(shape, @scoring))
   @cut = proof_only(@cut + patches)
   patches
+}
+
+fn Cutter.cut_out(edit self, ended: [Match], edit found: List<Match>) {
+  for each in ended { @joiner.cut_out(each) }
+  found.extend(ended)
+}
+
+// Gives the joiner all but the last `lag` of the waiting frames, and returns the shapes that they
+// complete.
+fn join_waiting(edit joiner: Joiner, edit waiting: Deque<u64>, lag: Size) -> List<Shape> {
+  var complete = List<Shape>()
+  while waiting.size > lag and waiting.pop_front() is some(loud) {
+    decreases waiting.size
+
+    joiner.push(loud, edit complete)
+  }
+
+  complete
 }
 
 fn History.pack(self, shape: Shape, scoring: Scoring) -> Patch {

@@ -1,9 +1,10 @@
 // Listens for named frogs at real sample rates.
 
 import codec
+import math { tau }
 import sha256
-import ./night { Night }
-import ./pond { Pond, frog_hz }
+import ./night { Night, PatchInfo }
+import ./pond { Pond, covers, frog_hz }
 import ./recorder { Recorder }
 import ./settings { Settings }
 import ./sounds
@@ -49,10 +50,31 @@ fn smallest_store(chosen: Settings) -> Int {
   panic("an empty store should be too small")
 }
 
+fn is_the_frogs(found: PatchInfo, sample_rate: Int) -> Bool {
+  (found.low_hz, found.high_hz)
+    == if sample_rate == 48_000 { (750.0, 1875.0) } else { (1000.0, 1625.0) }
+}
+
+// Returns the amplitude, at one pitch, of how another sound differs from this one over 100 ms.
+fn Pond.difference_at(self, hz: F64, other: [i16], first: Int) -> F64 {
+  var x = 0.0, y = 0.0
+  for i in first..first + @at(100ms) {
+    (difference, angle) = (F64(other[i] - @sound[i]), tau * hz * F64(i) / F64(@sample_rate))
+    x += difference * angle.cos()
+    y += difference * angle.sin()
+  }
+
+  2.0 * (x * x + y * y).sqrt() / F64(@at(100ms))
+}
+
+fn neighbor_hz(sample_rate: Int) -> F64 {
+  if sample_rate == 48_000 { 2400.0 } else { 1700.0 }
+}
+
 // The long call's padding touches the frog's.
 fn frog_beside_a_long_call(sample_rate: Int) -> Pond {
   var marsh = Pond.new(sample_rate, 12s)
-  marsh.add_call(3s, if sample_rate == 48_000 { 2400.0 } else { 1700.0 }, 3000.0, length: 8s)
+  marsh.add_call(3s, neighbor_hz(sample_rate), 3000.0, length: 8s)
   marsh.add_call(7s, frog_hz, 100.0)
   marsh
 }
@@ -72,11 +94,30 @@ test "with no targets, a night saves the bytes that it always did" {
   expect loaded.patches().size == 1 and loaded.targets() == [] and counts_in(loaded) == [[]]
 }
 
-test "a frog's call is a match, even if the night ends before it does" {
+test "a frog's call is a match and a patch, even if the night ends before it does" {
   (sample_rate, length) = (each(48_000, 16_000), each(5s, 3.45s))
   var marsh = frog_calls_at([3s], sample_rate, 5s)
   marsh.sound.truncate(marsh.at(length))
-  expect counts_in(marsh.listen()) == [[1]]
+  heard = marsh.listen()
+  [found] = heard.patches() else panic("there should be just one patch")
+  expect counts_in(heard) == [[1]] and is_the_frogs(found, sample_rate)
+}
+
+test "a frog is cut out of a longer call beside it" {
+  sample_rate = each(48_000, 16_000)
+  marsh = frog_beside_a_long_call(sample_rate)
+  heard = marsh.listen()
+  [long, found] = heard.patches() else panic("there should be two patches")
+  expect is_the_frogs(found, sample_rate) and found.saved_size < 1000
+  expect long.end - long.start > 7.5s
+
+  // Each sound plays back to well within the hiss, which has a deviation of 30.
+  played = heard.play(0, marsh.sound.size, :silence)
+  for at in marsh.at(2s)..marsh.sound.size by marsh.at(100ms) {
+    for hz in [frog_hz, neighbor_hz(sample_rate)] {
+      expect marsh.difference_at(hz, played, at) < 6.0
+    }
+  }
 }
 
 type Impostor = chirp | long_call | level_tone | splash
@@ -120,7 +161,8 @@ test "two calls are one stretch if the pause is short enough" {
   expect counts_in(marsh.listen([patient])) == [[0]]
 
   joined = marsh.listen([Target { ..patient, share: 50 }])
-  expect counts_in(joined) == [[1]]
+  expect counts_in(joined) == [[1]] and joined.patches().size == 1
+  expect covers(joined.patches(), 3.1s, 4.4s, frog_hz)
 }
 
 test "the names read back from a saved night, however soon it ends" {

@@ -54,6 +54,20 @@ pub fn band_range(low: Band, high: Band) -> u64 {
   (u64.max_value() <<% low) & (u64.max_value() >> (bands - 1 - high))
 }
 
+// Returns a set with this many more bands on each side of each of its own.
+pub fn widened(set: u64, more: Band) -> u64 {
+  claim set & result == set
+
+  var wider = set
+  for _ in 0..more {
+    invariant set & wider == set
+
+    wider |= (wider <<% 1) | (wider >> 1)
+  }
+
+  wider
+}
+
 // Returns a set's lowest run of neighboring bands.
 pub fn lowest_run(set: u64) -> u64 {
   // Adding the lowest bit carries through the run, and clears it.

@@ -3,11 +3,13 @@
 
 import ./background { Background, Reading }
 import ./grid { Cell, Spectrum, bands, batch_samples, cell_size, hop, lanes }
+import ./matches { Match }
 import ./mdct
 import ./patch { Patch }
+import ./plain_matcher
 import ./score
 import ./settings { Plan }
-import ./shapes { Joiner, Shape }
+import ./shapes { Joiner, Shape, Sizes }
 
 data Frame {
   cells: [Cell; bands],
@@ -16,9 +18,11 @@ data Frame {
   reading: Reading = Reading {},
 }
 
-pub fn patches_in(sound: [i16], plan: Plan) -> List<Patch> {
+pub data Findings { patches: List<Patch>, matches: List<Match> }
+
+pub fn findings_in(sound: [i16], plan: Plan) -> Findings {
   var frames = List.filled_by(sound.size.ceil_div(hop) + 1, index => frame_at(sound, index))
-  var tracker = Background.new(plan.tuning), joiner = Joiner.new(plan.sizes), found = List<Shape>()
+  var tracker = Background.new(plan.tuning)
   (spectra, gaps) = (frames.map(frame => frame.spectrum), frames.map(frame => frame.has_gap))
   for i, edit frame in frames {
     if i % 16 == 0 {
@@ -26,11 +30,11 @@ pub fn patches_in(sound: [i16], plan: Plan) -> List<Patch> {
     }
 
     frame.reading = tracker.hear(frame.spectrum, frame.has_gap)
-    joiner.push(frame.reading.loud, edit found)
   }
 
-  joiner.finish(edit found)
-  found.map(
+  loud = frames.map(frame => frame.reading.loud)
+  found = plain_matcher.matches_in(loud, plan.patterns)
+  patches = shapes_in(loud, found, plan.sizes).map(
     shape => patch.encode(
       shape,
       score.of_shape(shape, plan.scoring, (frame, band) => frames[frame].rise(band)),
@@ -38,6 +42,41 @@ pub fn patches_in(sound: [i16], plan: Plan) -> List<Patch> {
       (frame, band) => frames[frame].reading.quiet[band],
     )
   )
+
+  Findings { patches, matches: found }
+}
+
+fn shapes_in(loud: [u64], found: [Match], sizes: Sizes) -> List<Shape> {
+  var calls = List.filled(loud.size, u64(0))
+  for each in found {
+    for frame in each.first_frame..each.end_frame { calls[frame] |= each.bands }
+  }
+
+  matched = padded(calls, sizes)
+  others = padded(without(loud, matched), sizes)
+  joined(matched, sizes) + joined(without(others, matched), sizes)
+}
+
+fn without(rows: [u64], other: [u64]) -> List<u64> {
+  List.filled_by(rows.size, i => rows[i] & ~other[i])
+}
+
+fn padded(rows: [u64], sizes: Sizes) -> List<u64> {
+  var all = List.filled(rows.size, u64(0))
+  for frame, row in rows {
+    for near in max(frame - sizes.pad_frames, 0)..min(frame + sizes.pad_frames + 1, rows.size) {
+      for shift in 0..=sizes.pad_bands { all[near] |= (row <<% shift) | (row >> shift) }
+    }
+  }
+
+  all
+}
+
+fn joined(rows: [u64], sizes: Sizes) -> List<Shape> {
+  var joiner = Joiner.new(Sizes { ..sizes, pad_frames: 0, pad_bands: 0 }), done = List<Shape>()
+  for row in rows { joiner.push(row, edit done) }
+  joiner.finish(edit done)
+  done
 }
 
 // Transforms one frame by itself, in the first lane of a batch.

@@ -1,7 +1,9 @@
 import random
 import ./plain_cutter
 import ./score { Pitches }
-import ./sounds { add_call, add_hum, bursts, hiss, long_roar, odd_settings, rate, record, roomy }
+import ./sounds {
+  add_call, add_hum, bursts, hiss, long_roar, odd_settings, odd_targets, rate, record, roomy,
+}
 
 // The tests' night needs the header, two counts, one period's levels and the checksum.
 const reserved = 28 + 16 + 64 + 4
@@ -134,8 +136,33 @@ test "a roomy night has just the patches that a plain cutter finds" (seed: u64) 
   for piece in sound.chunks(rng.between(1, 20_000)) { recorder.feed(piece) }
 
   kept = recorder.finish().kept
-  expected = plain_cutter.patches_in(sound, chosen.plan())
+  expected = plain_cutter.findings_in(sound, chosen.plan()).patches
   expect kept.size == expected.size and expected.all(each => kept.has(each))
+}
+
+test "a night with targets has the patches and the counts that a plain cutter finds" (seed: u64) {
+  var rng = random.new(seed)
+  sound = bursts(edit rng)
+  plain = odd_settings(edit rng, sound.size)
+  chosen = Settings { ..plain, targets: odd_targets(edit rng, plain) }
+  var recorder = Recorder.new(chosen)
+  for piece in sound.chunks(rng.between(1, 20_000)) { recorder.feed(piece) }
+
+  night = recorder.finish()
+  expected = plain_cutter.findings_in(sound, chosen.plan())
+  expect night.kept.size == expected.patches.size
+    and expected.patches.all(each => night.kept.has(each))
+  for hour in night.hours() {
+    in_hour = expected.matches.filter(each => {
+      micros = max(512 * Int(each.first_frame) - 512, 0) * 1_000_000 / chosen.sample_rate
+      hour.start <= chosen.start + micros * 1us < hour.start + 1h
+    })
+
+    expect hour.matches
+      == List.filled_by(chosen.targets.size, i => in_hour.count(each => each.target == i))
+  }
+
+  expect night.hours().sum(hour => hour.matches.sum()) == expected.matches.size
 }
 
 test "the size of the pieces makes no difference" {

@@ -30,7 +30,8 @@ pub data Settings {
   pad_time: Duration = 50ms,
   pad_hz: Int = 100,
 
-  // A longer sound is cut into several patches. The recorder holds this much sound in memory.
+  // A longer sound is cut into several patches. The recorder holds this much sound in memory, and
+  // with targets, as much again as their longest call and pause.
   longest_patch: Duration = 10s,
 
   // A sound that goes on for this long, with hardly a pause, becomes the background.

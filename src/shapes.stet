@@ -2,8 +2,12 @@
 //
 // A shape follows its cells and isn't a box around them, so a rising whistle costs no more than a
 // level one, and no cell is ever in two shapes.
+//
+// The matches' cells are cut out first, and only join each other.
 
 import ./grid { Band, has_band, is_run }
+import ./matches { Match }
+import ./stencil { Stencil }
 
 // Each row is the set of bands that the shape has in one frame.
 pub data Shape { first_frame: u32, rows: List<u64> }
@@ -60,8 +64,10 @@ spec fn all_gapless(growing: [Growing]) -> Bool {
 pub type Joiner {
   sizes: Sizes,
   pub readonly frames: Size,
-  recent: List<u64>,
+  stencil: Stencil,
+  recent: List<u64>,  // These rows have the loud cells that are outside the matches.
   growing: List<Growing>,
+  matched: List<Growing>,  // These have the matches' cells, and `growing` has the others.
   pub readonly loud: ProofOnly<List<u64>> = proof_only([]),
   pub readonly completed: ProofOnly<List<Shape>> = proof_only([]),
 }
@@ -104,7 +110,21 @@ pub spec fn all_end_by(shapes: [Shape], frame: Int) -> Bool {
 pub fn Joiner.new(sizes: Sizes) -> Joiner {
   claim result.frames == 0 and result.completed.is_empty()
 
-  Joiner { sizes, frames: 0, recent: List.filled(2 * sizes.pad_frames + 1, u64(0)), growing: [] }
+  Joiner {
+    sizes,
+    frames: 0,
+    stencil: Stencil.new(sizes.pad_frames, sizes.pad_bands),
+    recent: List.filled(2 * sizes.pad_frames + 1, u64(0)),
+    growing: [],
+    matched: [],
+  }
+}
+
+// Keeps a match's cells apart. This has to come before any of their frames is pushed.
+pub fn Joiner.cut_out(edit self, found: Match) {
+  require @frames <= max(found.first_frame - @sizes.pad_frames, 0)
+
+  @stencil.add(found)
 }
 
 // Takes the next frame's loud bands, and adds any shapes that are now complete to `done`.
@@ -113,27 +133,25 @@ pub fn Joiner.push(edit self, loud: u64, edit done: List<Shape>) {
   claim (old done).is_prefix_of(done) and @completed == old @completed + done[old done.size..]
 
   proof ring_takes_row(@recent, @loud, loud)
-  @recent[@frames % @recent.size] = loud
+  @recent[@frames % @recent.size] = loud & ~@stencil.row_at(@frames)
   @loud = proof_only(@loud + [loud])
   @frames += 1
   if @frames <= @sizes.pad_frames { return }
 
-  var row = union(@recent)
+  matched_row = @stencil.take_row()
+  row = grid.widened(union(@recent), @sizes.pad_bands) & ~matched_row
   spec due = @loud[@frames - 1 - @sizes.pad_frames]
   prove due == @recent[(@frames - 1 - @sizes.pad_frames) % @recent.size]
-  for _ in 0..@sizes.pad_bands {
-    invariant due & row == due
-
-    row |= (row <<% 1) | (row >> 1)
-  }
-
   prove every band: Band {
     if has_band(due, band) { has_band(row, band) }
   }
 
   close_before(edit @growing, row, @sizes.max_frames, edit done)
+  close_before(edit @matched, matched_row, @sizes.max_frames, edit done)
   @completed = proof_only(@completed + done[old done.size..])
-  add_row(edit @growing, u32(@frames - 1 - @sizes.pad_frames), row)
+  frame = u32(@frames - 1 - @sizes.pad_frames)
+  add_row(edit @growing, frame, row)
+  add_row(edit @matched, frame, matched_row)
 }
 
 // Adds the shapes that are left to `done`. Their padding stops at the last frame that was pushed.
@@ -154,6 +172,7 @@ pub fn Joiner.finish(edit self, edit done: List<Shape>) {
 
   spec count = done.size
   close_before(edit @growing, 0, @sizes.max_frames, edit done)
+  close_before(edit @matched, 0, @sizes.max_frames, edit done)
   @completed = proof_only(@completed + done[count..])
 }
 

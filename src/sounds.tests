@@ -7,6 +7,7 @@ import ./night { Night }
 import ./recorder { Recorder }
 import ./score { Pitches }
 import ./settings { Settings }
+import ./targets { Target }
 
 // At this rate a frame is 40 ms, and a band is 100 Hz wide.
 pub const rate = 12_800
@@ -83,6 +84,25 @@ pub fn odd_settings(edit rng: Rng, samples: Size) -> Settings {
     steady_after: rng.between(1, 60) * frame,
     level_every: rng.between(1, 60) * frame,
   }
+}
+
+// Most of these are loose enough to match some of the bursts.
+pub fn odd_targets(edit rng: Rng, chosen: Settings) -> List<Target> {
+  List.filled_by([1, 2, 4, 16][rng.below(4)], i => {
+    low_hz = rng.below(chosen.sample_rate.ceil_div(2))
+    longest = chosen.longest_patch * rng.between(1, 4) / 4
+    Target {
+      name: "frog {i}",
+      low_hz,
+      high_hz: low_hz + 1 + rng.below(1 + chosen.sample_rate / 16),
+      shortest: max(longest * rng.below(3) / 8, 1us),
+      longest,
+      longest_pause: (chosen.longest_patch - longest) * rng.below(3) / 2,
+      widest_hz: 1 + rng.below(chosen.sample_rate),
+      share: rng.between(1, 100),
+      weight: u16.wrap(rng.next() >> rng.below(64)),
+    }
+  })
 }
 
 // The hour turns two seconds into this night.
