@@ -17,6 +17,8 @@ Numbers are little-endian. A night of n samples has `ceil(n / 512) + 1` frames, 
 
 A patch is its first frame (4 bytes), its count of frames (4), its score (4), its lowest band (1), its highest band (1), the size of its body (4), and then the body.
 
+If it lists any targets, 128 is added to its lowest band, and 2 more bytes follow its highest. They have a bit for each target that it lists, from the lowest bit for the night's first target.
+
 ## A patch's body
 Bits fill each byte from its lowest, and the last byte is padded with zeros. *Unary* n is n zeros and then a one. *Zigzag* numbers 0, -1, 1, -2… as 0, 1, 2, 3… Each frame of the patch has:
 

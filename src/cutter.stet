@@ -10,11 +10,13 @@ import ./patch { Patch }
 import ./score { Scoring }
 import ./settings { Plan }
 import ./shapes { Joiner, Place, Shape, has_cell }
+import ./targets { Pattern, TargetSet }
 
 // What's remembered of a batch.
 type Heard {
   coefficients: Batch = grid.silent_batch,
   readings: [Reading; lanes] = [Reading {}; lanes],
+  matching: [TargetSet; lanes] = [0; lanes],  // The targets that each frame is in a match of.
 }
 
 // A ring of the latest batches.
@@ -28,6 +30,7 @@ pub type Cutter {
   lag: Size,            // How many frames it can take to learn that a cell is a match's.
   joiner: Joiner,
   scoring: Scoring,
+  pub readonly patterns: List<Pattern>,
   pub readonly cut: ProofOnly<List<Patch>> = proof_only([]),
 }
   // Each shape has become one patch.
@@ -66,6 +69,7 @@ pub fn Cutter.new(plan: Plan) -> Cutter {
     lag,
     joiner: Joiner.new(sizes),
     scoring: plan.scoring,
+    patterns: plan.patterns,
   }
 }
 
@@ -108,11 +112,12 @@ pub fn Cutter.hear(
     @matcher.hear(reading.loud, edit ended)
     @waiting.push_back(reading.loud)
     heard.readings[lane] = reading
+    heard.matching[lane] = 0
   }
 
   @cut_out(ended, edit found)
   complete = join_waiting(edit @joiner, edit @waiting, @lag)
-  patches = complete.map(shape => @history.pack(shape, @scoring))
+  patches = complete.map(shape => @history.pack(shape, @scoring, @patterns))
   @cut = proof_only(@cut + patches)
   patches
 }
@@ -125,13 +130,17 @@ pub fn Cutter.finish(edit self, edit found: List<Match>) -> List<Patch> {
   @cut_out(@matcher.finish(), edit found)
   var complete = join_waiting(edit @joiner, edit @waiting, 0)
   @joiner.finish(edit complete)
-  patches = complete.map(shape => @history.pack(shape, @scoring))
+  patches = complete.map(shape => @history.pack(shape, @scoring, @patterns))
   @cut = proof_only(@cut + patches)
   patches
 }
 
 fn Cutter.cut_out(edit self, ended: [Match], edit found: List<Match>) {
-  for each in ended { @joiner.cut_out(each) }
+  for each in ended {
+    @joiner.cut_out(each)
+    @history.mark(each)
+  }
+
   found.extend(ended)
 }
 
@@ -148,14 +157,29 @@ fn join_waiting(edit joiner: Joiner, edit waiting: Deque<u64>, lag: Size) -> Lis
   complete
 }
 
-fn History.pack(self, shape: Shape, scoring: Scoring) -> Patch {
-  claim result.is_cut_from(shape)
+fn History.mark(edit self, found: Match) {
+  for frame in Int(found.first_frame)..Int(found.end_frame) {
+    slot = @slot_of(frame)
+    @batches[slot].matching[frame % lanes] |= u16(1) << found.target
+  }
+}
+
+fn History.pack(self, shape: Shape, scoring: Scoring, patterns: [Pattern]) -> Patch {
+  claim result.is_cut_from(shape) and result.targets.bit_width() <= patterns.size
+
+  listing = score.of_matches(
+    shape,
+    patterns,
+    frame => @batches[@slot_of(frame)].matching[frame % lanes],
+    frame => @batches[@slot_of(frame)].readings[frame % lanes],
+  )
 
   patch.encode(
     shape,
-    score.of_shape(shape, scoring, (frame, band) => @rise_at(frame, band)),
+    max(listing.score, score.of_shape(shape, scoring, (frame, band) => @rise_at(frame, band))),
     (frame, band) => @cell_at(frame, band),
     (frame, band) => @batches[@slot_of(frame)].readings[frame % lanes].quiet[band],
+    listing.targets,
   )
 }
 

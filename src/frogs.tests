@@ -51,8 +51,10 @@ fn smallest_store(chosen: Settings) -> Int {
 }
 
 fn is_the_frogs(found: PatchInfo, sample_rate: Int) -> Bool {
-  (found.low_hz, found.high_hz)
-    == if sample_rate == 48_000 { (750.0, 1875.0) } else { (1000.0, 1625.0) }
+  pitches = if sample_rate == 48_000 { (750.0, 1875.0) } else { (1000.0, 1625.0) }
+  (found.low_hz, found.high_hz) == pitches
+    and 24_000 <= found.score <= 27_000
+    and found.targets == ["frog"]
 }
 
 // Returns the amplitude, at one pitch, of how another sound differs from this one over 100 ms.
@@ -91,7 +93,8 @@ test "with no targets, a night saves the bytes that it always did" {
   expect codec.hex(sha256.sha256(saved)) == digest
 
   loaded = Night.from_bytes(saved)
-  expect loaded.patches().size == 1 and loaded.targets() == [] and counts_in(loaded) == [[]]
+  expect loaded.targets() == [] and counts_in(loaded) == [[]]
+  expect loaded.patches().map(each => each.targets) == [[]]
 }
 
 test "a frog's call is a match and a patch, even if the night ends before it does" {
@@ -109,7 +112,7 @@ test "a frog is cut out of a longer call beside it" {
   heard = marsh.listen()
   [long, found] = heard.patches() else panic("there should be two patches")
   expect is_the_frogs(found, sample_rate) and found.saved_size < 1000
-  expect long.end - long.start > 7.5s
+  expect long.end - long.start > 7.5s and long.targets == []
 
   // Each sound plays back to well within the hiss, which has a deviation of 30.
   played = heard.play(0, marsh.sound.size, :silence)
@@ -118,6 +121,42 @@ test "a frog is cut out of a longer call beside it" {
       expect marsh.difference_at(hz, played, at) < 6.0
     }
   }
+}
+
+test "a store with just the room for the frog keeps it, and drops the louder call" {
+  marsh = frog_beside_a_long_call(each(48_000, 16_000))
+  (chosen, found) = (marsh.listening_for([frog]), marsh.listen().patches()[1])
+  tight =
+    marsh.saved_night(Settings { ..chosen, store_bytes: smallest_store(chosen) + found.saved_size })
+  expect tight.patches() == [found] and tight.hours().map(hour => hour.dropped) == [1]
+}
+
+test "a match's patch scores what its loud cells earn, if that's more" {
+  marsh = frog_calls_at([3s], each(48_000, 16_000), 5s)
+  [favored] = marsh.patches() else panic("there should be just one patch")
+  targets: List<Target> = [Target { ..frog, weight: each(0, 5) }]
+  [found] = marsh.saved_night(Settings { ..marsh.settings(), targets }).patches()
+    else panic("there should be just one patch")
+  expect found.score == favored.score and found.targets == ["frog"]
+}
+
+test "a splash across a match neither raises its score nor grows its patch" {
+  sample_rate = each(48_000, 16_000)
+  var marsh = frog_calls_at([3s], sample_rate, 5s)
+  marsh.set_hiss(3.35s, 3.36s, 5000.0)
+  [found] = marsh.listen().patches().filter(each => each.targets != [])
+    else panic("there should be just one match")
+  expect is_the_frogs(found, sample_rate)
+}
+
+// Its first frame starts at the turn of the hour or just before, and its padding starts earlier.
+test "a match is counted in the hour of its first frame, wherever its patch starts" {
+  marsh = frog_calls_at([3s], each(48_000, 16_000), 5s)
+  chosen = marsh.listening_for([frog])
+  lead = marsh.saved_night(Settings { ..chosen, pad_time: 0s }).patches()[0].start - chosen.start
+  (early, counts) = each((0us, [0, 1]), (1us, [1, 0]))
+  hours = marsh.saved_night(Settings { ..chosen, start: Moment.epoch() - lead - early }).hours()
+  expect hours.map(hour => (hour.kept, Int(hour.matches[0]))) == [(1, counts[0]), (0, counts[1])]
 }
 
 type Impostor = chirp | long_call | level_tone | splash
@@ -150,7 +189,12 @@ test "matches are counted in their hours, however small the store" {
 test "each target listens by itself" {
   var marsh = frog_calls_at([3s], each(48_000, 16_000), 10s)
   marsh.add_call(7s, frog_hz, 100.0, length: 1.5s)
-  expect counts_in(marsh.listen([frog, toad])) == [[1, 2]]
+  heard = marsh.listen([frog, toad])
+  [both, long] = heard.patches() else panic("there should be two patches")
+  expect both.targets == ["frog", "toad"] and 24_000 <= both.score <= 27_000
+  expect long.targets == ["toad"] and 12_000 <= long.score <= 13_500
+  expect counts_in(heard) == [[1, 2]]
+  expect marsh.listen([toad, frog]).patches()[0].targets == ["toad", "frog"]
 }
 
 test "two calls are one stretch if the pause is short enough" {

@@ -100,7 +100,7 @@ spec fn is_listing_of(listed: PatchInfo, cut: Patch, chosen: Settings, samples: 
   listed.start.micros() == start_of(cut, chosen)
     and listed.end.micros() == micros_at(min(512 * (cut.first_frame + cut.frames), samples), chosen)
     and listed.score == cut.score
-    and listed.saved_size == 18 + cut.body.size
+    and listed.saved_size == cut.size()
 }
 
 spec fn start_of(cut: Patch, chosen: Settings) -> Int {

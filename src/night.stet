@@ -10,7 +10,7 @@ import ./levels { Levels, Period }
 import ./patch { Patch }
 import ./playback { Fill }
 import ./store { in_hour, size_of }
-import ./targets { Name, max_targets }
+import ./targets { Name, has_target, max_targets }
 import ./timeline { SampleRate, Timeline, band_edge_hz, first_sample }
 
 // What a recorder kept of one night.
@@ -37,6 +37,7 @@ spec fn fit_together(
     and rough.codes.size == levels.size_for(times.frames(), rough.period)
     and census.are_valid(tallies, times.hours())
     and patch.are_valid(kept, times.frames())
+    and patch.list_only(kept, tallies.size)
     and patch.are_in_order(kept)
 }
 
@@ -65,6 +66,9 @@ pub data PatchInfo {
   high_hz: F64,
   score: u32,
   saved_size: Size,
+
+  // The targets that have a match's loud cell in it, in the order that the settings listed them.
+  targets: List<Text> = [],
 }
 
 // How many of the patches that started in one hour of the UTC clock were kept and dropped.
@@ -100,7 +104,7 @@ pub fn Night.patches(self) -> List<PatchInfo> {
   claim result.size == @kept.size
   claim every i, info in result { info.describes(@kept[i], @timeline) }
 
-  @kept.map(each => describe(each, @timeline))
+  @kept.map(each => describe(each, @timeline, @tallies))
 }
 
 // Whether this has a patch's score and size, and the exact times of its frames' samples.
@@ -110,11 +114,17 @@ internal spec fn PatchInfo.describes(self, kept: Patch, times: Timeline) -> Bool
     and @start.micros() == times.start.micros() + @first_sample * 1_000_000 / times.sample_rate
     and @end.micros() == times.start.micros() + @end_sample * 1_000_000 / times.sample_rate
     and @score == kept.score
-    and @saved_size == 18 + kept.body.size
+    and @saved_size == kept.size()
 }
 
-fn describe(kept: Patch, times: Timeline) -> PatchInfo {
+fn describe(kept: Patch, times: Timeline, tallies: [Tally]) -> PatchInfo {
+  proved require tallies.size <= max_targets
   claim result.describes(kept, times)
+
+  var names = List<Text>()
+  for target, tally in tallies {
+    if has_target(kept.targets, target) { names.push(tally.name) }
+  }
 
   first = first_sample(kept.first_frame)
   end = min(kept.end_frame() * hop, times.samples)
@@ -127,6 +137,7 @@ fn describe(kept: Patch, times: Timeline) -> PatchInfo {
     high_hz: band_edge_hz(kept.high_band + 1, times.sample_rate),
     score: kept.score,
     saved_size: kept.saved_size(),
+    targets: names,
   }
 }
 

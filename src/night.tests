@@ -1,22 +1,25 @@
 import ./shapes { Shape }
 
-fn patch_at(first_frame: u32, rows: [u64]) -> Patch {
-  patch.encode(Shape { first_frame, rows }, 5, (_, _) => [40.0; 8], (_, _) => 100.0)
+fn patch_at(first_frame: u32, rows: [u64], targets: u16 = 0) -> Patch {
+  patch.encode(Shape { first_frame, rows }, 5, (_, _) => [40.0; 8], (_, _) => 100.0, targets)
 }
 
 // Two seconds that span the turn of an hour, in 51 frames. Each band is 100 Hz wide.
-fn sample_night(take tallies: List<Tally> = []) -> Night {
+fn sample_night(take tallies: List<Tally> = [], listed: u16 = 0) -> Night {
   Night.of(
     Timeline { start: Moment.from_seconds(-1), sample_rate: 12_800, samples: 25_500 },
     [3, 4],
     Levels { period: 50, codes: List.filled_by(128, code => u8(code)) },
     tallies,
-    [patch_at(0, [1]), patch_at(25, [0b110, 0b1100]), patch_at(26, [1]), patch_at(50, [1])],
+    [patch_at(0, [1]), patch_at(25, [0b110, 0b1100]), patch_at(26, [1], listed), patch_at(50, [1])],
   )
 }
 
 fn named_night() -> Night {
-  sample_night([Tally { name: "frog", counts: [5, 6] }, Tally { name: "coquí", counts: [0, 7] }])
+  sample_night(
+    [Tally { name: "frog", counts: [5, 6] }, Tally { name: "coquí", counts: [0, 7] }],
+    0b10,
+  )
 }
 
 fn with_checksum(contents: [u8]) -> List<u8> {
@@ -58,6 +61,24 @@ test "names and counts are laid out as FORMAT.md says" {
 test "each hour lists its matches in the order of the targets" {
   expect named_night().targets() == ["frog", "coquí"]
   expect named_night().hours().map(hour => hour.matches) == [[5, 0], [6, 7]]
+}
+
+test "a patch's targets are laid out as FORMAT.md says, and listed by name" {
+  var label = List<u8>()
+  write_patch(edit label, patch_at(3, [0b110], targets: 0x8001))
+  expect label[12..16] == [129, 2, 1, 0x80] and label.le32(16) == u32(label.size - 20)
+  expect named_night().patches().map(each => each.targets) == [[], [], ["coquí"], []]
+}
+
+test "a patch that lists a target that the night doesn't have is refused" {
+  (night, size, listed) = each((sample_night(), 172, 0b1), (named_night(), 217, 0b100))
+  var contents = copy night.to_bytes()[..size]
+  write_patch(edit contents, patch_at(0, [1], u16(listed)))
+  expect Night.from_bytes(with_checksum(contents)) fails :malformed
+
+  // It may not say that it lists some, and then list none.
+  contents[size + 14] = 0
+  expect Night.from_bytes(with_checksum(contents)) fails :malformed
 }
 
 test "names that no settings could have are refused" {

@@ -9,9 +9,10 @@ pub fn encode(
   score: u32,
   cell_at: fn(Size, Band) -> Cell,
   background_at: fn(Size, Band) -> F32,
+  targets: TargetSet = 0,
 ) -> Patch {
   require not shape.rows.is_empty(), not shape.rows.has(0)
-  claim result.is_cut_from(shape) and result.score == score
+  claim result.is_cut_from(shape) and result.score == score and result.targets == targets
 
   var bits = low_bits.Writer.new(), previous = u64(0), seen = u64(0)
   var scales = [F32(0); bands], widths: [Width; bands] = [0; bands]
@@ -71,6 +72,7 @@ pub fn encode(
     low_band: seen.trailing_zeros(),
     high_band: seen.bit_width() - 1,
     body,
+    targets,
   }
 }
 

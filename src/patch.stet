@@ -12,6 +12,7 @@ import ./layout {
   band_count,
 }
 import ./shapes { Place, Shape, bands_of }
+import ./targets { TargetSet }
 
 pub data Patch {
   first_frame: u32,
@@ -20,6 +21,7 @@ pub data Patch {
   low_band: Band,
   high_band: Band,
   body: List<u8>,
+  targets: TargetSet = 0,  // Those that have a match's loud cell in it.
 }
 
 pub fn Patch.end_frame(self) -> Size { Int(@first_frame) + Int(@frames) }
@@ -45,14 +47,29 @@ pub spec fn are_valid(patches: [Patch], frames: Int) -> Bool {
   }
 }
 
+// Whether they list no targets but the first `count`.
+pub spec fn list_only(patches: [Patch], count: Int) -> Bool {
+  every patch in patches { patch.targets.bit_width() <= count }
+}
+
 pub spec fn are_in_order(patches: [Patch]) -> Bool {
   every i in 1..patches.size { patches[i - 1].first_frame <= patches[i].first_frame }
 }
 
-// The bytes that a patch takes in a saved night, apart from its body.
+// The bytes that a patch takes in a saved night, apart from its body and any targets.
 pub const label_size = 18
+const targets_size = 2
 
-pub fn Patch.saved_size(self) -> Size { label_size + @body.size }
+pub fn Patch.saved_size(self) -> Size {
+  claim result == @size()
+
+  label_size + @body.size + if @targets == 0 { 0 } else { targets_size }
+}
+
+// The bytes that FORMAT.md gives it.
+pub spec fn Patch.size(self) -> Int {
+  18 + @body.size + if @targets == 0 { 0 } else { 2 }
+}
 
 const band_bits = 6
 const step_bits = 6

@@ -34,16 +34,34 @@ pub fn findings_in(sound: [i16], plan: Plan) -> Findings {
 
   loud = frames.map(frame => frame.reading.loud)
   found = plain_matcher.matches_in(loud, plan.patterns)
-  patches = shapes_in(loud, found, plan.sizes).map(
-    shape => patch.encode(
-      shape,
-      score.of_shape(shape, plan.scoring, (frame, band) => frames[frame].rise(band)),
-      (frame, band) => frames[frame].cells[band],
-      (frame, band) => frames[frame].reading.quiet[band],
-    )
-  )
-
+  patches = shapes_in(loud, found, plan.sizes).map(shape => cut(shape, frames, found, plan))
   Findings { patches, matches: found }
+}
+
+fn cut(shape: Shape, frames: [Frame], found: [Match], plan: Plan) -> Patch {
+  var best = score.of_shape(shape, plan.scoring, (frame, band) => frames[frame].rise(band))
+  var listed = u16(0)
+  for each in found {
+    pattern = plan.patterns[each.target]
+    for frame in Int(each.first_frame)..Int(each.end_frame) {
+      row = shape.rows.get(frame - shape.first_frame) else continue
+      for band in grid.bands_in(row & pattern.bands) {
+        rise = frames[frame].rise(band) else continue
+        listed |= u16(1) << each.target
+        if not plain_matcher.is_narrow(frames[frame].reading.loud, pattern) { continue }
+        earned = (100.0 * F64(rise).log10() * F64(pattern.weight)).round().to_int()
+        best = max(best, u32(earned else panic("a rise is finite")))
+      }
+    }
+  }
+
+  patch.encode(
+    shape,
+    best,
+    (frame, band) => frames[frame].cells[band],
+    (frame, band) => frames[frame].reading.quiet[band],
+    listed,
+  )
 }
 
 fn shapes_in(loud: [u64], found: [Match], sizes: Sizes) -> List<Shape> {

@@ -11,6 +11,9 @@ const header_size = 28
 const count_size = 8
 const checksum_size = 4
 
+// This is added to a patch's lowest band if it lists any targets.
+const targets_flag = 128
+
 // Returns the bytes that a night takes apart from its tallies and its patches.
 internal fn overhead(hours: Size, level_bytes: Size) -> Int {
   claim result == 32 + 8 * hours + level_bytes
@@ -72,12 +75,13 @@ spec fn tally_bytes(tally: Tally) -> List<u8> {
 spec fn patch_bytes(kept: Patch) -> List<u8> {
   opaque
 
-  claim result.size == 18 + kept.body.size
+  claim result.size == kept.size()
 
   kept.first_frame.le_bytes()
     + kept.frames.le_bytes()
     + kept.score.le_bytes()
-    + [u8(kept.low_band), u8(kept.high_band)]
+    + [u8(kept.low_band + if kept.targets == 0 { 0 } else { 128 }), u8(kept.high_band)]
+    + (if kept.targets == 0 { [] } else { kept.targets.le_bytes()[..] })
     + u32.wrap(kept.body.size).le_bytes()
     + kept.body
 }
@@ -148,8 +152,9 @@ fn write_patch(edit out: List<u8>, kept: Patch) {
   out.put_le32(kept.first_frame)
   out.put_le32(kept.frames)
   out.put_le32(kept.score)
-  out.push(u8(kept.low_band))
+  out.push(u8(kept.low_band + if kept.targets == 0 { 0 } else { targets_flag }))
   out.push(u8(kept.high_band))
+  if kept.targets != 0 { out.put_le16(kept.targets) }
   out.put_le32(u32(kept.body.size))
   out.extend(kept.body)
 }
@@ -213,7 +218,7 @@ fn read_night(contents: [u8]) -> Night {
   dropped = read_counts(edit input, times.hours())
   codes = input.bytes(levels.size_for(times.frames(), period))
   tallies = if has_targets { read_tallies(edit input, times.hours()) } else { [] }
-  kept = read_patches(edit input, times.frames())
+  kept = read_patches(edit input, times.frames(), tallies.size)
   Night.of(times, dropped, Levels { period, codes }, tallies, kept)
 }
 
@@ -287,18 +292,19 @@ fn read_tally(edit input: Cursor, hours: Size) -> Tally? {
 }
 
 // Reads patches up to the end of the input.
-fn read_patches(edit input: Cursor, frames: Size) -> List<Patch> {
-  claim if succeeds { are_saved_as(result, old input.rest, frames) }
+fn read_patches(edit input: Cursor, frames: Size, target_count: Size) -> List<Patch> {
+  claim if succeeds { are_saved_as(result, old input.rest, frames, target_count) }
   claim every kept: List<Patch> {
-    if are_saved_as(kept, old input.rest, frames) { succeeds and result == kept }
+    if are_saved_as(kept, old input.rest, frames, target_count) { succeeds and result == kept }
   }
 
   var found = List<Patch>()
   while not input.is_at_end() {
     invariant patch.are_valid(found, frames) and patch.are_in_order(found) and sizes_fit(found)
+    invariant patch.list_only(found, target_count)
     invariant old input.rest == found.flat_map(patch_bytes) + input.rest
     invariant every kept: List<Patch> {
-      if are_saved_as(kept, old input.rest, frames) {
+      if are_saved_as(kept, old input.rest, frames, target_count) {
         found.is_prefix_of(kept) and input.rest == kept[found.size..].flat_map(patch_bytes)
       }
     }
@@ -307,6 +313,7 @@ fn read_patches(edit input: Cursor, frames: Size) -> List<Patch> {
 
     next = read_patch(edit input) else fail Damaged.malformed
     if next.end_frame() > frames or not next.is_whole() { fail Damaged.malformed }
+    if next.targets.bit_width() > target_count { fail Damaged.malformed }
     if found.last() is some(last) and last.first_frame > next.first_frame { fail Damaged.malformed }
     found.push(next)
   }
@@ -314,9 +321,10 @@ fn read_patches(edit input: Cursor, frames: Size) -> List<Patch> {
   found
 }
 
-spec fn are_saved_as(kept: [Patch], bytes: [u8], frames: Int) -> Bool {
+spec fn are_saved_as(kept: [Patch], bytes: [u8], frames: Int, target_count: Int) -> Bool {
   bytes == kept.flat_map(patch_bytes)
     and patch.are_valid(kept, frames)
+    and patch.list_only(kept, target_count)
     and patch.are_in_order(kept)
     and sizes_fit(kept)
 }
@@ -335,8 +343,11 @@ fn read_patch(edit input: Cursor) -> Patch? {
   first_frame = input.le32()
   frames = input.le32()
   score = input.le32()
-  low_band = try Band.of(input.u8())
+  flagged = input.u8()
+  low_band = try Band.of(flagged % targets_flag)
   high_band = try Band.of(input.u8())
+  targets = if flagged < targets_flag { u16(0) } else { input.le16() }
+  if flagged >= targets_flag and targets == 0 { return none }
   size = input.le32()
-  Patch { first_frame, frames, score, low_band, high_band, body: input.bytes(size) }
+  Patch { first_frame, frames, score, low_band, high_band, body: input.bytes(size), targets }
 }

@@ -1,7 +1,10 @@
 // Decides what a patch is worth.
 
+import ./background { Reading }
 import ./grid { Band, Powers, bands, bands_in }
+import ./matches
 import ./shapes { Shape }
+import ./targets { Pattern, TargetSet, has_target }
 import ./timeline { SampleRate, band_edge_hz }
 
 // A range of pitches, and what a sound there is worth. All other pitches have a weight of 1.
@@ -61,6 +64,45 @@ pub fn of_shape(shape: Shape, scoring: Scoring, rise_at: fn(Size, Band) -> F32?)
   }
 
   best
+}
+
+// The targets that a patch lists, and the most that any of them earns it.
+pub data Listing { targets: TargetSet, score: u32 }
+
+// `matching_at` gives the targets that a frame is in a match of, leaving out their padding.
+pub fn of_matches(
+  shape: Shape,
+  patterns: [Pattern],
+  matching_at: fn(Size) -> TargetSet,
+  reading_at: fn(Size) -> Reading,
+) -> Listing {
+  claim result.targets.bit_width() <= patterns.size
+
+  var listing = Listing { targets: 0, score: 0 }
+  for i, row in shape.rows {
+    frame = Int(shape.first_frame) + i
+    matching = matching_at(frame)
+    if matching == 0 { continue }
+
+    reading = reading_at(frame)
+    for target, pattern in patterns {
+      held = row & pattern.bands & reading.loud
+      if held == 0 or not has_target(matching, target) { continue }
+      listing.targets |= u16(1) << target
+      if matches.is_narrow(reading.loud, pattern) {
+        listing.score = max(listing.score, earned(held, reading.rises, pattern.weight))
+      }
+    }
+  }
+
+  listing
+}
+
+// Returns the greatest rise of some loud cells, in tenths of a decibel, times a weight.
+fn earned(cells: u64, rises: Powers, weight: u16) -> u32 {
+  var peak = F32(0)
+  for band in bands_in(cells) { peak = max(peak, rises[band]) }
+  rounded(100.0 * F64(peak).log10() * F64(weight))
 }
 
 // Returns the score of all a frame's loud cells, or of a run of them that stands clear, if that's
@@ -128,6 +170,9 @@ fn measure(cells: u64, rises: Powers, weights: Weights) -> Sound {
   }
 
   exact = if total == 0.0 { 0.0 } else { 100.0 * F64(peak).log10() * weighted / total }
-  score = exact.round().to_int() else panic("a rise is finite, since a background is never 0")
-  Sound { peak, score: u32(score) }
+  Sound { peak, score: rounded(exact) }
+}
+
+fn rounded(exact: F64) -> u32 {
+  u32(exact.round().to_int() else panic("a rise is finite, since a background is never 0"))
 }

@@ -52,3 +52,36 @@ test "a call keeps its score when a louder splash joins it" {
   scoring = scoring_for([frog])
   expect of_shape(shape, scoring, (frame, _) => if frame == 7 { 100.0 } else { 1.0e6 }) == 2000
 }
+
+const peeper = Pattern {
+  name: "peeper",
+  bands: 0b1100,
+  shortest: 1,
+  longest: 9,
+  longest_pause: 0,
+  widest: 3,
+  share: 1,
+  weight: 7,
+}
+
+// Lists a shape of one frame, in which band n rises by 10n decibels if it's loud.
+fn listing_of(row: u64, loud: u64, matching: TargetSet) -> (Int, Int) {
+  var reading = Reading { loud }
+  for band in 0..8 { reading.rises[band] = F32(10.pow(band)) }
+  patterns: List<Pattern> = [peeper, Pattern { ..peeper, bands: 0b110, weight: 9 }]
+  listing = of_matches(Shape { first_frame: 0, rows: [row] }, patterns, _ => matching, _ => reading)
+  (listing.targets, listing.score)
+}
+
+test "a target earns its greatest rise in its own bands, and the highest earning wins" {
+  expect listing_of(0xff, 0b1_1100, 0b01) == (0b01, 2100)
+  expect listing_of(0xff, 0b1_1100, 0b10) == (0b10, 1800)
+  expect listing_of(0xff, 0b1_1100, 0b11) == (0b11, 2100)
+  expect listing_of(0xff, 0b100, 0b11) == (0b11, 1800)
+}
+
+test "a target is listed for any loud cell of a match, but earns only in narrow frames" {
+  expect listing_of(0b1_1111, 0b111_1000, 0b11) == (0b01, 0)
+  expect listing_of(0xff, 0b1_0000, 0b11) == (0, 0) and listing_of(0xf0, 0b1100, 0b11) == (0, 0)
+  expect listing_of(0xff, 0b1100, 0) == (0, 0)
+}

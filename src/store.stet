@@ -239,10 +239,10 @@ fn count_dropped(edit dropped: [Size], timeline: Timeline, patches: [Patch]) {
 
 // The size of the patches that have at least this score.
 pub spec fn size_from(patches: [Patch], score: u32) -> Int {
-  patches.sum(patch => if patch.score >= score { 18 + patch.body.size } else { 0 })
+  patches.sum(patch => if patch.score >= score { patch.size() } else { 0 })
 }
 
-pub spec fn size_of(patches: [Patch]) -> Int { patches.sum(patch => 18 + patch.body.size) }
+pub spec fn size_of(patches: [Patch]) -> Int { patches.sum(patch => patch.size()) }
 
 pub spec fn copies(patches: [Patch], patch: Patch) -> Int { patches.count(each => each == patch) }
 

@@ -8,7 +8,13 @@ import ./timeline { SampleRate }
 pub const max_targets = 16
 
 pub type TargetIndex = Int where 0 <= it < max_targets
+
+// The lowest bit stands for the first target.
+pub type TargetSet = u16
+
 pub type Name = Text where 1 <= it.size <= 32
+
+pub fn has_target(set: TargetSet, target: TargetIndex) -> Bool { (set >> target) & 1 == 1 }
 
 // A call to count, and to cut out of whatever sounds around it.
 pub data Target {
@@ -29,6 +35,8 @@ pub data Target {
 
   // The least percentage of a call's frames that are narrow.
   share: Int = 75,
+
+  // What a match's patch earns for each tenth of a decibel that it rises.
   weight: u16 = 100,
 }
 
