@@ -1,14 +1,33 @@
 import ./settings { Settings }
 import ./sounds { add_call, hiss, rate }
+import ./targets { Target }
 
 // If the ring were too short, or a frame were looked up in the wrong place, a patch would hold the
 // sound of some other time.
 test "every patch holds the coefficients of its own frames" {
   (max_frames, pad_frames) = each((1, 0), (14, 2), (15, 2), (16, 0), (17, 0), (25, 7), (26, 7))
+
+  // A target holds frames back, whether or not it matches.
+  slow = Target {
+    name: "frog",
+    low_hz: 0,
+    high_hz: 1,
+    shortest: 1us,
+    longest: 1us,
+    longest_pause: 0s,
+  }
+
+  targets: List<Target> = match each(0..3) {
+    0 => []
+    1 => [slow]
+    else => [Target { ..slow, longest: min(max_frames, 16 - pad_frames) * 40ms }]
+  }
+
   plan = Settings {
     start: Moment.epoch(),
     sample_rate: rate,
     store_bytes: 0,
+    targets,
     longest_patch: max_frames * 40ms,
     pad_time: pad_frames * 40ms,
   }.plan()
