@@ -14,22 +14,35 @@ pub spec fn are_valid(tallies: [Tally], hours: Int) -> Bool {
   }
 }
 
-pub type Census { timeline: Timeline, pub readonly tallies: List<Tally> }
+pub type Census { pub readonly timeline: Timeline, pub readonly tallies: List<Tally> }
+  claim are_valid(@tallies, @timeline.hours())
 
 pub fn Census.new(timeline: Timeline, patterns: [Pattern]) -> Census {
+  proved require targets.can_be_listed(patterns)
+  claim result.timeline == timeline and result.tallies.size == patterns.size
+
   tallies =
     patterns.map(each => Tally { name: each.name, counts: List.filled(timeline.hours(), 0) })
   Census { timeline, tallies }
 }
 
 pub fn Census.count(edit self, found: [Match]) {
+  claim @timeline == old @timeline and @tallies.size == old @tallies.size
+  claim size_of(@tallies) == size_of(old @tallies)
+
   for each in found {
+    invariant are_valid(@tallies, @timeline.hours()) and @tallies.size == old @tallies.size
+    invariant size_of(@tallies) == size_of(old @tallies)
+
     @tallies[each.target].counts[@timeline.hour_of(first_sample(each.first_frame))] += 1
   }
 }
 
 // Returns the tallies of a night that ended after this many of its hours.
 pub fn Census.finish(self, hours: Size) -> List<Tally> {
+  claim are_valid(result, hours) and result.size == @tallies.size
+  claim size_of(result) <= size_of(@tallies)
+
   @tallies.map(tally => Tally { name: tally.name, counts: tally.counts[..hours] })
 }
 

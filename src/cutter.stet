@@ -35,13 +35,16 @@ pub type Cutter {
 }
   // Each shape has become one patch.
   claim are_cut_from(@cut, @joiner.completed)
+  claim patch.list_only(@cut, @patterns.size)
 
 spec fn are_cut_from(patches: [Patch], complete: [Shape]) -> Bool {
   patches.size == complete.size and every i, shape in complete { patches[i].is_cut_from(shape) }
 }
 
-// Whether a cell was found to rise above its background.
-pub spec fn Cutter.is_loud(self, cell: Place) -> Bool { has_cell(@joiner.loud, 0, cell) }
+// The bands of each frame that were found to rise above their background.
+pub spec fn Cutter.loud(self) -> [u64] { @joiner.loud + @waiting.items() }
+
+pub spec fn Cutter.is_loud(self, cell: Place) -> Bool { has_cell(@loud(), 0, cell) }
 
 // Whether the patches have every loud cell, and are all inside a night of this many frames.
 pub spec fn Cutter.is_done(self, frames: Int) -> Bool {
@@ -53,7 +56,7 @@ pub spec fn Cutter.is_done(self, frames: Int) -> Bool {
 }
 
 pub fn Cutter.new(plan: Plan) -> Cutter {
-  claim result.frames() == 0 and result.cut.is_empty()
+  claim result.frames() == 0 and result.cut.is_empty() and result.patterns == plan.patterns
 
   sizes = plan.sizes
   lag = plan.patterns.map(each => sizes.pad_frames + each.longest + each.longest_pause).max() else 0
@@ -87,6 +90,7 @@ pub fn Cutter.hear(
 ) -> List<Patch> {
   require 1 <= frames <= lanes, @frames() % lanes == 0
   claim @frames() == (old self).frames() + frames and @cut == old @cut + result
+  claim (old self).loud().is_prefix_of(@loud()) and @patterns == old @patterns
   claim meter.levels.codes.size == (old meter).levels.codes.size
   claim meter.frames == old meter.frames + frames and meter.levels.period == old meter.levels.period
 
@@ -105,6 +109,7 @@ pub fn Cutter.hear(
   var ended = List<Match>()
   for lane in 0..frames {
     invariant @waiting.size == old @waiting.size + lane and meter.frames == old meter.frames + lane
+    invariant (old @waiting).items().is_prefix_of(@waiting.items())
 
     usual = @background.powers()
     reading = @background.hear(spectra[lane], gaps[lane])
@@ -125,7 +130,8 @@ pub fn Cutter.hear(
 // Returns the patches that were still growing when the night ended, and adds the last matches to
 // `found`.
 pub fn Cutter.finish(edit self, edit found: List<Match>) -> List<Patch> {
-  claim @cut == old @cut + result and @is_done((old self).frames())
+  claim @cut == old @cut + result and @is_done((old self).frames()) and @patterns == old @patterns
+  claim every cell: Place { @is_loud(cell) == (old self).is_loud(cell) }
 
   @cut_out(@matcher.finish(), edit found)
   var complete = join_waiting(edit @joiner, edit @waiting, 0)
@@ -136,7 +142,12 @@ pub fn Cutter.finish(edit self, edit found: List<Match>) -> List<Patch> {
 }
 
 fn Cutter.cut_out(edit self, ended: [Match], edit found: List<Match>) {
+  claim @joiner.loud == old @joiner.loud and @waiting == old @waiting
+  claim @cut == old @cut and @patterns == old @patterns
+
   for each in ended {
+    invariant @joiner.loud == old @joiner.loud and @joiner.completed == old @joiner.completed
+
     @joiner.cut_out(each)
     @history.mark(each)
   }
@@ -147,8 +158,14 @@ fn Cutter.cut_out(edit self, ended: [Match], edit found: List<Match>) {
 // Gives the joiner all but the last `lag` of the waiting frames, and returns the shapes that they
 // complete.
 fn join_waiting(edit joiner: Joiner, edit waiting: Deque<u64>, lag: Size) -> List<Shape> {
+  claim joiner.loud + waiting.items() == old joiner.loud + (old waiting).items()
+    and waiting.size <= lag
+  claim joiner.completed == old joiner.completed + result
+
   var complete = List<Shape>()
   while waiting.size > lag and waiting.pop_front() is some(loud) {
+    invariant joiner.loud + waiting.items() == old joiner.loud + (old waiting).items()
+    invariant joiner.completed == old joiner.completed + complete
     decreases waiting.size
 
     joiner.push(loud, edit complete)

@@ -9,7 +9,7 @@ import ./night { Night, overhead }
 import ./patch { Patch }
 import ./settings { BadSettings, Settings }
 import ./shapes { Place }
-import ./store { Store, counts_rest, keeps_best, keeps_whole }
+import ./store { Store, copies, counts_rest, keeps_best, keeps_whole }
 import ./timeline { Timeline }
 
 // This has the last hop of the batch before, and then what has arrived of the next.
@@ -132,8 +132,18 @@ pub fn Recorder.finish(take self) -> Night {
 
   times = @heard()
   Stages { meter, census: counter, store, .. } = @drained()
+  prove store.offers == all and store.follows(recorder.stages.store)
+  prove recorder.cut().size == recorder.stages.store.offers.size
+  prove every patch in recorder.held() {
+    copies(store.kept.items(), patch) > 0
+      or any i in recorder.cut().size..all.size { all[i].score > patch.score }
+  }
+
   dropped = copy store.dropped[..times.hours()]
-  Night.of(times, dropped, meter.finish(), counter.finish(times.hours()), store.into_patches())
+  prove patch.list_only(all, counter.tallies.size)
+  kept = store.into_patches()
+  prove patch.list_only(kept, counter.tallies.size)
+  Night.of(times, dropped, meter.finish(), counter.finish(times.hours()), kept)
 }
 
 // Returns the part of the night that has been heard.
@@ -171,10 +181,13 @@ fn Recorder.drained(take self) -> Stages {
 type Stages { cutter: Cutter, meter: Meter, census: Census, store: Store }
   // Every patch that's cut reaches the store, just as it was cut.
   claim @store.offers == @cutter.cut
+  claim @cutter.patterns.size == @census.tallies.size and @census.timeline == @store.timeline
   claim @meter.levels.codes.size == levels.size_for(@store.timeline.frames(), @meter.levels.period)
 
 spec fn Stages.follows(self, earlier: Stages) -> Bool {
-  @store.follows(earlier.store) and @meter.levels.period == earlier.meter.levels.period
+  @store.follows(earlier.store)
+    and @meter.levels.period == earlier.meter.levels.period
+    and census.size_of(@census.tallies) == census.size_of(earlier.census.tallies)
 }
 
 // Hears the buffer's first `frames` frames, and moves its last hop to the front.

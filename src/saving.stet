@@ -272,11 +272,35 @@ fn read_count(edit input: Cursor) -> Size {
 }
 
 fn read_tallies(edit input: Cursor, hours: Size) -> List<Tally> {
+  claim if succeeds {
+    result.size > 0
+      and census.are_valid(result, hours)
+      and old input.rest == tallies_bytes(result) + input.rest
+  }
+
+  claim every tallies: List<Tally> {
+    if tallies.size > 0
+        and census.are_valid(tallies, hours)
+        and (old input.rest).starts_with(tallies_bytes(tallies)) {
+      succeeds and result == tallies
+    }
+  }
+
   count = input.u8()
   if not (1 <= count <= max_targets) { fail Damaged.malformed }
 
   var found = List<Tally>()
-  for _ in 0..count {
+  for at in 0..count {
+    invariant found.size == at and census.are_valid(found, hours)
+    invariant old input.rest == [count] + found.flat_map(tally_bytes) + input.rest
+    invariant every tallies: List<Tally> {
+      if tallies.size > 0
+          and census.are_valid(tallies, hours)
+          and (old input.rest).starts_with(tallies_bytes(tallies)) {
+        found == tallies[..at]
+      }
+    }
+
     next = read_tally(edit input, hours) else fail Damaged.malformed
     if found.any(tally => tally.name == next.name) { fail Damaged.malformed }
     found.push(next)
@@ -286,6 +310,16 @@ fn read_tallies(edit input: Cursor, hours: Size) -> List<Tally> {
 }
 
 fn read_tally(edit input: Cursor, hours: Size) -> Tally? {
+  claim if succeeds and result is some(tally) {
+    tally.counts.size == hours and old input.rest == tally_bytes(tally) + input.rest
+  }
+
+  claim every tally: Tally {
+    if tally.counts.size == hours and (old input.rest).starts_with(tally_bytes(tally)) {
+      succeeds and result == tally
+    }
+  }
+
   size = input.u8()
   name = try Name.of(try input.bytes(size).utf8())
   Tally { name, counts: read_counts(edit input, hours) }
@@ -312,6 +346,10 @@ fn read_patches(edit input: Cursor, frames: Size, target_count: Size) -> List<Pa
     decreases input.remaining()
 
     next = read_patch(edit input) else fail Damaged.malformed
+    prove every kept: List<Patch> {
+      if are_saved_as(kept, old input.rest, frames, target_count) { kept.get(found.size) == next }
+    }
+
     if next.end_frame() > frames or not next.is_whole() { fail Damaged.malformed }
     if next.targets.bit_width() > target_count { fail Damaged.malformed }
     if found.last() is some(last) and last.first_frame > next.first_frame { fail Damaged.malformed }

@@ -80,12 +80,16 @@ pub fn of_matches(
 
   var listing = Listing { targets: 0, score: 0 }
   for i, row in shape.rows {
+    invariant listing.targets.bit_width() <= patterns.size
+
     frame = Int(shape.first_frame) + i
     matching = matching_at(frame)
     if matching == 0 { continue }
 
     reading = reading_at(frame)
     for target, pattern in patterns {
+      invariant listing.targets.bit_width() <= patterns.size
+
       held = row & pattern.bands & reading.loud
       if held == 0 or not has_target(matching, target) { continue }
       listing.targets |= u16(1) << target

@@ -118,10 +118,16 @@ internal fn Settings.plan(self) -> Plan fails BadSettings {
 }
 
 fn Settings.patterns(self, rate: SampleRate) -> List<Pattern> fails BadSettings {
+  claim if succeeds {
+    targets.can_be_listed(result) and result.size == @targets.size
+  }
+
   if @targets.size > max_targets { fail :too_many_targets }
 
   var patterns = List<Pattern>()
   for index, target in @targets {
+    invariant targets.can_be_listed(patterns) and patterns.size == index
+
     pattern = target.plan(patterns, rate, @longest_patch) catch fault {
       fail :target(BadTarget { index, name: target.name, fault })
     }

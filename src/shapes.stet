@@ -64,23 +64,32 @@ spec fn all_gapless(growing: [Growing]) -> Bool {
 pub type Joiner {
   sizes: Sizes,
   pub readonly frames: Size,
-  stencil: Stencil,
+  pub readonly stencil: Stencil,
   recent: List<u64>,  // These rows have the loud cells that are outside the matches.
   growing: List<Growing>,
   matched: List<Growing>,  // These have the matches' cells, and `growing` has the others.
   pub readonly loud: ProofOnly<List<u64>> = proof_only([]),
+  outside: ProofOnly<List<u64>> = proof_only([]),
   pub readonly completed: ProofOnly<List<Shape>> = proof_only([]),
 }
   claim all_end_at(@growing, max(@frames - @sizes.pad_frames, 0))
+  claim all_end_at(@matched, max(@frames - @sizes.pad_frames, 0))
   claim all_end_by(@completed, max(@frames - @sizes.pad_frames, 0))
   claim @loud.size == @frames and @recent.size > @sizes.pad_frames
-  claim is_ring_of(@recent, @loud)
-  claim all_gapless(@growing) and are_gapless(@completed)
+  claim @stencil.first_frame == max(@frames - @sizes.pad_frames, 0)
+  claim @stencil.pad_frames == @sizes.pad_frames
+  claim @outside.size == @frames and is_ring_of(@recent, @outside)
+  claim all_gapless(@growing) and all_gapless(@matched) and are_gapless(@completed)
 
-  // No loud cell is lost.
+  // No loud cell is lost, and nor is any of a match's.
   claim every cell: Place {
-    if has_cell(@loud, 0, cell) and cell.frame < @frames - @sizes.pad_frames {
-      is_in(@completed, cell) or is_growing(@growing, cell)
+    if has_cell(@loud, 0, cell) { has_cell(@outside, 0, cell) or @stencil.has(cell) }
+  }
+
+  claim every cell: Place {
+    if (has_cell(@outside, 0, cell) or @stencil.has(cell))
+        and 0 <= cell.frame < @frames - @sizes.pad_frames {
+      is_in(@completed, cell) or is_growing(@growing, cell) or is_growing(@matched, cell)
     }
   }
 
@@ -123,6 +132,7 @@ pub fn Joiner.new(sizes: Sizes) -> Joiner {
 // Keeps a match's cells apart. This has to come before any of their frames is pushed.
 pub fn Joiner.cut_out(edit self, found: Match) {
   require @frames <= max(found.first_frame - @sizes.pad_frames, 0)
+  claim @frames == old @frames and @loud == old @loud and @completed == old @completed
 
   @stencil.add(found)
 }
@@ -132,26 +142,33 @@ pub fn Joiner.push(edit self, loud: u64, edit done: List<Shape>) {
   claim @frames == old @frames + 1 and @loud == old @loud + [loud]
   claim (old done).is_prefix_of(done) and @completed == old @completed + done[old done.size..]
 
-  proof ring_takes_row(@recent, @loud, loud)
-  @recent[@frames % @recent.size] = loud & ~@stencil.row_at(@frames)
+  outside = loud & ~@stencil.row_at(@frames)
+  proof ring_takes_row(@recent, @outside, outside)
+  @recent[@frames % @recent.size] = outside
   @loud = proof_only(@loud + [loud])
+  @outside = proof_only(@outside + [outside])
   @frames += 1
   if @frames <= @sizes.pad_frames { return }
 
+  frame = u32(@frames - 1 - @sizes.pad_frames)
+  padded = grid.widened(union(@recent), @sizes.pad_bands)
+  spec due = @outside[frame]
+  prove due == @recent[frame % @recent.size]
+  prove due & padded == due
+
   matched_row = @stencil.take_row()
-  row = grid.widened(union(@recent), @sizes.pad_bands) & ~matched_row
-  spec due = @loud[@frames - 1 - @sizes.pad_frames]
-  prove due == @recent[(@frames - 1 - @sizes.pad_frames) % @recent.size]
+  row = padded & ~matched_row
   prove every band: Band {
-    if has_band(due, band) { has_band(row, band) }
+    if has_band(due, band) { has_band(row, band) or has_band(matched_row, band) }
   }
 
-  close_before(edit @growing, row, @sizes.max_frames, edit done)
-  close_before(edit @matched, matched_row, @sizes.max_frames, edit done)
-  @completed = proof_only(@completed + done[old done.size..])
-  frame = u32(@frames - 1 - @sizes.pad_frames)
-  add_row(edit @growing, frame, row)
-  add_row(edit @matched, frame, matched_row)
+  spec count = done.size
+  advance(edit @growing, frame, row, @sizes.max_frames, edit done)
+  @completed = proof_only(@completed + done[count..])
+
+  spec more = done.size
+  advance(edit @matched, frame, matched_row, @sizes.max_frames, edit done)
+  @completed = proof_only(@completed + done[more..])
 }
 
 // Adds the shapes that are left to `done`. Their padding stops at the last frame that was pushed.
@@ -172,8 +189,33 @@ pub fn Joiner.finish(edit self, edit done: List<Shape>) {
 
   spec count = done.size
   close_before(edit @growing, 0, @sizes.max_frames, edit done)
-  close_before(edit @matched, 0, @sizes.max_frames, edit done)
   @completed = proof_only(@completed + done[count..])
+
+  spec more = done.size
+  close_before(edit @matched, 0, @sizes.max_frames, edit done)
+  @completed = proof_only(@completed + done[more..])
+}
+
+// Gives some shapes their next row, and adds those that end before it to `done`.
+fn advance(
+  edit growing: List<Growing>,
+  frame: u32,
+  row: u64,
+  max_frames: Size,
+  edit done: List<Shape>,
+) {
+  proved require all_end_at(growing, frame), all_gapless(growing)
+  claim (old done).is_prefix_of(done)
+  claim all_end_at(growing, frame + 1) and all_gapless(growing)
+  claim all_end_by(done[old done.size..], frame) and are_gapless(done[old done.size..])
+  claim every cell: Place {
+    if is_growing(old growing, cell) or (cell.frame == frame and has_band(row, cell.band)) {
+      is_in(done[old done.size..], cell) or is_growing(growing, cell)
+    }
+  }
+
+  close_before(edit growing, row, max_frames, edit done)
+  add_row(edit growing, frame, row)
 }
 
 // Completes the shapes that are full, or that the next row doesn't touch.

@@ -168,6 +168,7 @@ pub fn Store.into_patches(take self) -> List<Patch> {
   claim size_of(result) <= old @room and patch.are_in_order(result)
   claim keeps_whole(result, old @offers) and keeps_best(result, old @offers, old @room)
   claim counts_rest(result, old @offers, old @dropped, old @timeline)
+  claim every patch in result { (old @offers).has(patch) }
 
   var patches = @kept.into_list()
   patches.sort_by(patch => (patch.first_frame, patch.low_band))

@@ -67,6 +67,13 @@ pub data Pattern {
   weight: u16,
 }
 
+// Whether there aren't too many of these, and each has a name of its own.
+pub spec fn can_be_listed(patterns: [Pattern]) -> Bool {
+  patterns.size <= 16 and every i, pattern in patterns {
+    every j in 0..i { patterns[j].name != pattern.name }
+  }
+}
+
 // Checks a target that's listed after the `earlier` ones.
 internal fn Target.plan(
   self,
@@ -74,6 +81,10 @@ internal fn Target.plan(
   rate: SampleRate,
   longest_patch: Duration,
 ) -> Pattern fails TargetFault {
+  claim if succeeds {
+    result.name == @name and every other in earlier { other.name != @name }
+  }
+
   name = Name.of(@name) else fail :name_size
   if earlier.any(other => other.name == name) { fail :name_taken }
   if not score.can_be_heard(@low_hz, @high_hz, rate) { fail :pitches }
