@@ -2,9 +2,11 @@
 
 import ./nightcalls { Recorder, Settings }
 
-// A recorder keeps its settings' clock and takes all its sound, so src/laws.stet applies to it.
+// A recorder keeps its settings' clock and targets, and takes all its sound, so src/laws.stet
+// applies to it.
 pub fn record(settings: Settings, pieces: [List<i16>]) -> Recorder {
   claim if succeeds { result.has_clock(settings.start, settings.sample_rate) }
+  claim if succeeds { result.has_targets(settings.targets) }
   claim if succeeds { result.sound == pieces.flat_map(piece => piece) }
 
   var recorder = Recorder.new(settings)

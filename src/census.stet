@@ -2,7 +2,7 @@
 
 import ./matches { Match }
 import ./targets { Name, Pattern, max_targets }
-import ./timeline { Timeline, first_sample }
+import ./timeline { Timeline, first_sample, hour_of_frame }
 
 // A target's name, and its matches in each hour.
 pub data Tally { name: Name, counts: List<Size> }
@@ -14,34 +14,63 @@ pub spec fn are_valid(tallies: [Tally], hours: Int) -> Bool {
   }
 }
 
-pub type Census { pub readonly timeline: Timeline, pub readonly tallies: List<Tally> }
+pub type Census {
+  pub readonly timeline: Timeline,
+  pub readonly tallies: List<Tally>,
+  pub readonly counted: ProofOnly<List<Match>> = proof_only([]),
+}
   claim are_valid(@tallies, @timeline.hours())
+  claim are_counts_of(@tallies, @counted, @timeline)
+  claim every each in @counted { each.target < @tallies.size }
+
+// Each count is of just its own target's matches that start in its own hour.
+pub spec fn are_counts_of(tallies: [Tally], found: [Match], timeline: Timeline) -> Bool {
+  every target, tally in tallies {
+    every hour, count in tally.counts {
+      count == found.count(
+        each => each.target == target and hour_of_frame(each.first_frame, timeline) == hour
+      )
+    }
+  }
+}
+
+pub spec fn names_of(tallies: [Tally]) -> [Text] { tallies.map(tally => tally.name) }
 
 pub fn Census.new(timeline: Timeline, patterns: [Pattern]) -> Census {
   proved require targets.can_be_listed(patterns)
   claim result.timeline == timeline and result.tallies.size == patterns.size
+  claim result.counted.is_empty()
+    and every i, tally in result.tallies { tally.name == patterns[i].name }
 
   tallies =
     patterns.map(each => Tally { name: each.name, counts: List.filled(timeline.hours(), 0) })
   Census { timeline, tallies }
 }
 
-pub fn Census.count(edit self, found: [Match]) {
-  claim @timeline == old @timeline and @tallies.size == old @tallies.size
-  claim size_of(@tallies) == size_of(old @tallies)
+pub fn Census.count_all(edit self, found: [Match]) {
+  claim @counted == old @counted + found and @follows(old self)
 
-  for each in found {
-    invariant are_valid(@tallies, @timeline.hours()) and @tallies.size == old @tallies.size
-    invariant size_of(@tallies) == size_of(old @tallies)
+  for each in found { @count(each) }
+}
 
-    @tallies[each.target].counts[@timeline.hour_of(first_sample(each.first_frame))] += 1
-  }
+fn Census.count(edit self, found: Match) {
+  claim @counted == old @counted + [found] and @follows(old self)
+
+  @tallies[found.target].counts[@timeline.hour_of(first_sample(found.first_frame))] += 1
+  @counted = proof_only(@counted + [found])
+}
+
+pub spec fn Census.follows(self, earlier: Census) -> Bool {
+  @timeline == earlier.timeline
+    and names_of(@tallies) == names_of(earlier.tallies)
+    and size_of(@tallies) == size_of(earlier.tallies)
 }
 
 // Returns the tallies of a night that ended after this many of its hours.
 pub fn Census.finish(self, hours: Size) -> List<Tally> {
   claim are_valid(result, hours) and result.size == @tallies.size
   claim size_of(result) <= size_of(@tallies)
+  claim names_of(result) == names_of(@tallies) and are_counts_of(result, @counted, @timeline)
 
   @tallies.map(tally => Tally { name: tally.name, counts: tally.counts[..hours] })
 }

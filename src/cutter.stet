@@ -4,7 +4,7 @@
 import ./background { Background, Reading }
 import ./grid { Band, Batch, Cell, bands, batch_samples, cell_size, hop, lanes }
 import ./levels { Meter }
-import ./matches { Match, Matcher }
+import ./matches { Match, Matcher, all_start_before }
 import ./mdct
 import ./patch { Patch }
 import ./score { Scoring }
@@ -25,7 +25,7 @@ type History { batches: List<Heard> }
 pub type Cutter {
   history: History,
   background: Background,
-  matcher: Matcher,
+  pub readonly matcher: Matcher,
   waiting: Deque<u64>,  // The loud bands of the latest frames, which the joiner hasn't had yet.
   lag: Size,            // How many frames it can take to learn that a cell is a match's.
   joiner: Joiner,
@@ -36,6 +36,7 @@ pub type Cutter {
   // Each shape has become one patch.
   claim are_cut_from(@cut, @joiner.completed)
   claim patch.list_only(@cut, @patterns.size)
+  claim all_start_before(@joiner.stencil.added, @matcher.frames)
 
 spec fn are_cut_from(patches: [Patch], complete: [Shape]) -> Bool {
   patches.size == complete.size and every i, shape in complete { patches[i].is_cut_from(shape) }
@@ -43,6 +44,9 @@ spec fn are_cut_from(patches: [Patch], complete: [Shape]) -> Bool {
 
 // The bands of each frame that were found to rise above their background.
 pub spec fn Cutter.loud(self) -> [u64] { @joiner.loud + @waiting.items() }
+
+// The matches that have been found so far.
+pub spec fn Cutter.matches(self) -> [Match] { @joiner.stencil.added }
 
 pub spec fn Cutter.is_loud(self, cell: Place) -> Bool { has_cell(@loud(), 0, cell) }
 
@@ -57,6 +61,7 @@ pub spec fn Cutter.is_done(self, frames: Int) -> Bool {
 
 pub fn Cutter.new(plan: Plan) -> Cutter {
   claim result.frames() == 0 and result.cut.is_empty() and result.patterns == plan.patterns
+  claim result.matches().is_empty() and result.matcher.frames == 0
 
   sizes = plan.sizes
   lag = plan.patterns.map(each => sizes.pad_frames + each.longest + each.longest_pause).max() else 0
@@ -91,6 +96,9 @@ pub fn Cutter.hear(
   require 1 <= frames <= lanes, @frames() % lanes == 0
   claim @frames() == (old self).frames() + frames and @cut == old @cut + result
   claim (old self).loud().is_prefix_of(@loud()) and @patterns == old @patterns
+  claim (old found).is_prefix_of(found)
+    and @matches() == (old self).matches() + found[old found.size..]
+  claim @matcher.frames == old @matcher.frames + frames
   claim meter.levels.codes.size == (old meter).levels.codes.size
   claim meter.frames == old meter.frames + frames and meter.levels.period == old meter.levels.period
 
@@ -110,6 +118,8 @@ pub fn Cutter.hear(
   for lane in 0..frames {
     invariant @waiting.size == old @waiting.size + lane and meter.frames == old meter.frames + lane
     invariant (old @waiting).items().is_prefix_of(@waiting.items())
+    invariant @matcher.frames == old @matcher.frames + lane
+      and all_start_before(ended, @matcher.frames)
 
     usual = @background.powers()
     reading = @background.hear(spectra[lane], gaps[lane])
@@ -131,6 +141,9 @@ pub fn Cutter.hear(
 // `found`.
 pub fn Cutter.finish(edit self, edit found: List<Match>) -> List<Patch> {
   claim @cut == old @cut + result and @is_done((old self).frames()) and @patterns == old @patterns
+  claim (old found).is_prefix_of(found)
+    and @matches() == (old self).matches() + found[old found.size..]
+  claim @matcher.frames == old @matcher.frames
   claim every cell: Place { @is_loud(cell) == (old self).is_loud(cell) }
 
   @cut_out(@matcher.finish(), edit found)
@@ -142,10 +155,13 @@ pub fn Cutter.finish(edit self, edit found: List<Match>) -> List<Patch> {
 }
 
 fn Cutter.cut_out(edit self, ended: [Match], edit found: List<Match>) {
+  proved require all_start_before(ended, @matcher.frames)
   claim @joiner.loud == old @joiner.loud and @waiting == old @waiting
-  claim @cut == old @cut and @patterns == old @patterns
+  claim @cut == old @cut and @patterns == old @patterns and @matcher == old @matcher
+  claim @matches() == (old self).matches() + ended and found == old found + ended
 
-  for each in ended {
+  for at, each in ended {
+    invariant @joiner.stencil.added == old @joiner.stencil.added + ended[..at]
     invariant @joiner.loud == old @joiner.loud and @joiner.completed == old @joiner.completed
 
     @joiner.cut_out(each)
@@ -161,11 +177,13 @@ fn join_waiting(edit joiner: Joiner, edit waiting: Deque<u64>, lag: Size) -> Lis
   claim joiner.loud + waiting.items() == old joiner.loud + (old waiting).items()
     and waiting.size <= lag
   claim joiner.completed == old joiner.completed + result
+    and joiner.stencil.added == old joiner.stencil.added
 
   var complete = List<Shape>()
   while waiting.size > lag and waiting.pop_front() is some(loud) {
     invariant joiner.loud + waiting.items() == old joiner.loud + (old waiting).items()
     invariant joiner.completed == old joiner.completed + complete
+    invariant joiner.stencil.added == old joiner.stencil.added
     decreases waiting.size
 
     joiner.push(loud, edit complete)

@@ -1,12 +1,13 @@
 // The brief's rules, in terms of a user's settings and of what `patches()` and `hours()` report.
 // Each holds for any recorder, whatever it has been fed. This file is only here for its proofs.
 
+import ./matches { Match }
 import ./night { Hour, Night, PatchInfo }
 import ./patch { Patch }
 import ./recorder { Recorder }
 import ./settings { Settings }
 import ./store { clock_hour, in_hour, size_from }
-import ./timeline { Timeline }
+import ./timeline { Timeline, hour_of_frame }
 
 pub fn final_patches(listener: Recorder, chosen: ProofOnly<Settings>) -> List<PatchInfo> {
   spec all = listener.all_patches()
@@ -80,6 +81,47 @@ pub fn final_hours(listener: Recorder, chosen: ProofOnly<Settings>) -> List<Hour
   hours
 }
 
+// Every match is counted once, for its target and in its hour. The store plays no part in that.
+pub fn final_counts(listener: Recorder, chosen: ProofOnly<Settings>) -> (List<Text>, List<Hour>) {
+  spec all = listener.all_matches()
+  proved require listener.has_clock(chosen.start, chosen.sample_rate)
+  proved require listener.has_targets(chosen.targets)
+
+  claim result.0 == chosen.targets.map(target => target.name)
+  claim every found in all {
+    found.target < chosen.targets.size
+      and any hour in result.1 { starts_during(found, hour, chosen) }
+  }
+
+  claim every hour in result.1 {
+    hour.matches.size == chosen.targets.size and every target, count in hour.matches {
+      count == all.count(found => found.target == target and starts_during(found, hour, chosen))
+    }
+  }
+
+  finished = (copy listener).finish()
+  hours = finished.hours()
+  spec times = finished.timeline
+  prove every found in all {
+    hours.get(hour_of_frame(found.first_frame, times)) is some(hour)
+      and starts_during(found, hour, chosen)
+  }
+
+  prove every i, hour in hours {
+    every target, count in hour.matches {
+      count == all.count(found => found.target == target and starts_during(found, hour, chosen))
+    }
+  } by {
+    count_same(
+      all,
+      found => found.target == target and hour_of_frame(found.first_frame, times) == i,
+      found => found.target == target and starts_during(found, hour, chosen),
+    )
+  }
+
+  (finished.targets(), hours)
+}
+
 // The night has the clock that was chosen, and as many samples as were fed.
 pub fn final_night(listener: Recorder, chosen: ProofOnly<Settings>) -> Night {
   proved require listener.has_clock(chosen.start, chosen.sample_rate)
@@ -105,6 +147,10 @@ spec fn is_listing_of(listed: PatchInfo, cut: Patch, chosen: Settings, samples: 
 
 spec fn start_of(cut: Patch, chosen: Settings) -> Int {
   micros_at(max(512 * cut.first_frame - 512, 0), chosen)
+}
+
+spec fn starts_during(found: Match, hour: Hour, chosen: Settings) -> Bool {
+  is_during(micros_at(max(512 * found.first_frame - 512, 0), chosen), hour)
 }
 
 spec fn micros_at(sample: Int, chosen: Settings) -> Int {

@@ -12,7 +12,16 @@ data Stretch { first_frame: Size, end_frame: Size, narrow_frames: Size }
 // Listens for one target.
 type Listener { target: TargetIndex, pattern: Pattern, stretch: Stretch? = none }
 
-pub type Matcher { listeners: List<Listener>, frames: Size = 0 }
+pub type Matcher { listeners: List<Listener>, pub readonly frames: Size = 0 }
+  claim every listener in @listeners { listener.is_within(@frames) }
+
+spec fn Listener.is_within(self, frames: Int) -> Bool {
+  if @stretch is some(stretch) { stretch.first_frame < frames } else { true }
+}
+
+pub spec fn all_start_before(found: [Match], frame: Int) -> Bool {
+  every each in found { each.first_frame < frame }
+}
 
 pub fn Matcher.new(patterns: [Pattern]) -> Matcher {
   Matcher {
@@ -22,6 +31,9 @@ pub fn Matcher.new(patterns: [Pattern]) -> Matcher {
 
 // Takes the next frame's loud bands, and adds any matches that have now ended to `found`.
 pub fn Matcher.hear(edit self, loud: u64, edit found: List<Match>) {
+  claim @frames == old @frames + 1
+  claim if all_start_before(old found, @frames) { all_start_before(found, @frames) }
+
   for edit listener in @listeners {
     if listener.hear(@frames, loud) is some(each) { found.push(each) }
   }
@@ -31,6 +43,8 @@ pub fn Matcher.hear(edit self, loud: u64, edit found: List<Match>) {
 
 // Returns the matches that the night's end ends.
 pub fn Matcher.finish(edit self) -> List<Match> {
+  claim all_start_before(result, @frames) and @frames == old @frames
+
   var found = List<Match>()
   for edit listener in @listeners {
     if listener.end_stretch() is some(each) { found.push(each) }

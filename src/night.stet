@@ -90,7 +90,12 @@ pub fn Night.start(self) -> Moment { @timeline.start }
 pub fn Night.sample_rate(self) -> Int { @timeline.sample_rate }
 
 // Returns the names of the targets, in the order that the settings listed them.
-pub fn Night.targets(self) -> List<Text> { @tallies.map(tally => tally.name) }
+pub fn Night.targets(self) -> List<Text> {
+  claim never panics
+  claim result == census.names_of(@tallies)
+
+  @tallies.map(tally => tally.name)
+}
 
 // Returns how many samples the recorder was fed.
 pub fn Night.samples(self) -> Size { @timeline.samples }
@@ -147,6 +152,7 @@ pub fn Night.hours(self) -> List<Hour> {
   claim result.size == @dropped.size
   claim every i, hour in result { hour.is_number(i, @timeline) and hour.dropped == @dropped[i] }
   claim every i, hour in result { hour.kept == in_hour(@kept, @timeline, i) }
+  claim every i, hour in result { hour.matches == @tallies.map(tally => tally.counts[i]) }
 
   var hours = List.filled_by(@dropped.size, i => {
     matches = @tallies.map(tally => tally.counts[i])

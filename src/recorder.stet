@@ -1,6 +1,6 @@
 // Records a night: gathers samples into batches, and offers the store each patch that's cut.
 
-import ./census { Census }
+import ./census { Census, are_counts_of, names_of }
 import ./cutter { Cutter }
 import ./grid { batch_samples, hop, lanes }
 import ./levels { Meter }
@@ -10,6 +10,7 @@ import ./patch { Patch }
 import ./settings { BadSettings, Settings }
 import ./shapes { Place }
 import ./store { Store, copies, counts_rest, keeps_best, keeps_whole }
+import ./targets { Target }
 import ./timeline { Timeline }
 
 // This has the last hop of the batch before, and then what has arrived of the next.
@@ -52,6 +53,7 @@ pub fn Recorder.new(settings: Settings) -> Recorder fails BadSettings {
   }
 
   claim if succeeds { result.has_clock(settings.start, settings.sample_rate) }
+  claim if succeeds { result.has_targets(settings.targets) }
   claim if succeeds {
     result.samples_left() == settings.length.micros() * settings.sample_rate / 1_000_000
   }
@@ -85,7 +87,7 @@ pub fn Recorder.feed(edit self, samples: [i16]) fails NightOver {
   claim fails == (samples.size > (old self).samples_left())
   claim if fails { identical(self, old self) }
   claim if succeeds { @sound == old @sound + samples }
-  claim @stages.store.timeline == old @stages.store.timeline
+  claim @stages.store.timeline == old @stages.store.timeline and @names() == (old self).names()
   claim (old self).cut().is_prefix_of(@cut())
 
   // A patch is only displaced by a new one with a higher score.
@@ -126,6 +128,12 @@ pub fn Recorder.finish(take self) -> Night {
 
   claim keeps_whole(result.kept, all) and keeps_best(result.kept, all, recorder.room())
   claim counts_rest(result.kept, all, result.dropped, result.timeline)
+  claim names_of(result.tallies) == recorder.names()
+  claim are_counts_of(result.tallies, recorder.all_matches(), result.timeline)
+  claim every each in recorder.all_matches() {
+    each.target < result.tallies.size and each.first_frame < result.timeline.frames()
+  }
+
   claim every patch in recorder.held() {
     result.kept.has(patch) or any i in recorder.cut().size..all.size { all[i].score > patch.score }
   }
@@ -173,7 +181,7 @@ fn Recorder.drained(take self) -> Stages {
 
   var found = List<Match>()
   stages.store.offer_all(stages.cutter.finish(edit found))
-  stages.census.count(found)
+  stages.census.count_all(found)
   stages
 }
 
@@ -181,13 +189,16 @@ fn Recorder.drained(take self) -> Stages {
 type Stages { cutter: Cutter, meter: Meter, census: Census, store: Store }
   // Every patch that's cut reaches the store, just as it was cut.
   claim @store.offers == @cutter.cut
+
+  // Every match reaches the census, once.
+  claim @census.counted == @cutter.matches() and @cutter.matcher.frames == @meter.frames
   claim @cutter.patterns.size == @census.tallies.size and @census.timeline == @store.timeline
   claim @meter.levels.codes.size == levels.size_for(@store.timeline.frames(), @meter.levels.period)
 
 spec fn Stages.follows(self, earlier: Stages) -> Bool {
   @store.follows(earlier.store)
     and @meter.levels.period == earlier.meter.levels.period
-    and census.size_of(@census.tallies) == census.size_of(earlier.census.tallies)
+    and @census.follows(earlier.census)
 }
 
 // Hears the buffer's first `frames` frames, and moves its last hop to the front.
@@ -201,7 +212,7 @@ fn Stages.hear(edit self, edit buffer: Buffer, frames: Size, sound: ProofOnly<Li
 
   var found = List<Match>()
   @store.offer_all(@cutter.hear(buffer, frames, edit @meter, edit found))
-  @census.count(found)
+  @census.count_all(found)
   buffer.copy_items(batch_samples, 0, hop)
 }
 
@@ -213,6 +224,15 @@ internal spec fn Recorder.held(self) -> [Patch] { @stages.store.kept.items() }
 
 // All that will have been cut, if the night ends now.
 internal spec fn Recorder.all_patches(self) -> [Patch] { @drained().cutter.cut }
+
+// All the matches that will have been found, if the night ends now.
+internal spec fn Recorder.all_matches(self) -> [Match] { @drained().cutter.matches() }
+
+pub spec fn Recorder.names(self) -> [Text] { names_of(@stages.census.tallies) }
+
+pub spec fn Recorder.has_targets(self, targets: [Target]) -> Bool {
+  @names() == targets.map(target => target.name)
+}
 
 pub spec fn Recorder.has_clock(self, start: Moment, sample_rate: Int) -> Bool {
   @stages.store.timeline.start == start and @stages.store.timeline.sample_rate == sample_rate

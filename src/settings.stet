@@ -119,7 +119,9 @@ internal fn Settings.plan(self) -> Plan fails BadSettings {
 
 fn Settings.patterns(self, rate: SampleRate) -> List<Pattern> fails BadSettings {
   claim if succeeds {
-    targets.can_be_listed(result) and result.size == @targets.size
+    targets.can_be_listed(result)
+      and result.size == @targets.size
+      and every i, pattern in result { pattern.name == @targets[i].name }
   }
 
   if @targets.size > max_targets { fail :too_many_targets }
@@ -127,6 +129,7 @@ fn Settings.patterns(self, rate: SampleRate) -> List<Pattern> fails BadSettings 
   var patterns = List<Pattern>()
   for index, target in @targets {
     invariant targets.can_be_listed(patterns) and patterns.size == index
+    invariant every i, pattern in patterns { pattern.name == @targets[i].name }
 
     pattern = target.plan(patterns, rate, @longest_patch) catch fault {
       fail :target(BadTarget { index, name: target.name, fault })

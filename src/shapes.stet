@@ -117,7 +117,7 @@ pub spec fn all_end_by(shapes: [Shape], frame: Int) -> Bool {
 }
 
 pub fn Joiner.new(sizes: Sizes) -> Joiner {
-  claim result.frames == 0 and result.completed.is_empty()
+  claim result.frames == 0 and result.completed.is_empty() and result.stencil.added.is_empty()
 
   Joiner {
     sizes,
@@ -132,6 +132,7 @@ pub fn Joiner.new(sizes: Sizes) -> Joiner {
 // Keeps a match's cells apart. This has to come before any of their frames is pushed.
 pub fn Joiner.cut_out(edit self, found: Match) {
   require @frames <= max(found.first_frame - @sizes.pad_frames, 0)
+  claim @stencil.added == old @stencil.added + [found]
   claim @frames == old @frames and @loud == old @loud and @completed == old @completed
 
   @stencil.add(found)
@@ -140,6 +141,7 @@ pub fn Joiner.cut_out(edit self, found: Match) {
 // Takes the next frame's loud bands, and adds any shapes that are now complete to `done`.
 pub fn Joiner.push(edit self, loud: u64, edit done: List<Shape>) {
   claim @frames == old @frames + 1 and @loud == old @loud + [loud]
+  claim @stencil.added == old @stencil.added
   claim (old done).is_prefix_of(done) and @completed == old @completed + done[old done.size..]
 
   outside = loud & ~@stencil.row_at(@frames)
@@ -174,14 +176,16 @@ pub fn Joiner.push(edit self, loud: u64, edit done: List<Shape>) {
 // Adds the shapes that are left to `done`. Their padding stops at the last frame that was pushed.
 pub fn Joiner.finish(edit self, edit done: List<Shape>) {
   claim (old done).is_prefix_of(done) and @completed == old @completed + done[old done.size..]
-  claim all_end_by(@completed, old @frames)
+  claim all_end_by(@completed, old @frames) and @stencil.added == old @stencil.added
   claim every cell: Place { has_cell(@loud, 0, cell) == has_cell(old @loud, 0, cell) }
   claim every cell: Place {
     if has_cell(@loud, 0, cell) { is_in(@completed, cell) }
   }
 
   for i in 0..@sizes.pad_frames {
-    invariant @frames == old @frames + i and @sizes == old @sizes
+    invariant @frames == old @frames + i
+      and @sizes == old @sizes
+      and @stencil.added == old @stencil.added
     invariant (old done).is_prefix_of(done) and @completed == old @completed + done[old done.size..]
 
     @push(0, edit done)

@@ -1,7 +1,7 @@
 // Keeps the most valuable patches that fit in a fixed number of bytes, and counts the rest.
 
 import ./patch { Patch }
-import ./timeline { Timeline, first_sample }
+import ./timeline { Timeline, first_sample, hour_of_frame }
 
 pub type Store {
   pub readonly timeline: Timeline,
@@ -251,11 +251,8 @@ pub spec fn in_hour(patches: [Patch], timeline: Timeline, hour: Int) -> Int {
   patches.count(patch => clock_hour(patch, timeline) == hour)
 }
 
-// How many times the clock has struck the hour between the night's start and the patch's.
 pub spec fn clock_hour(patch: Patch, timeline: Timeline) -> Int {
-  start = timeline.start.micros()
-  elapsed = max(512 * Int(patch.first_frame) - 512, 0) * 1_000_000 / timeline.sample_rate
-  (start + elapsed).floor_div(3_600_000_000) - start.floor_div(3_600_000_000)
+  hour_of_frame(patch.first_frame, timeline)
 }
 
 // A patch that's inside the night starts in one of its hours.

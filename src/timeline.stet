@@ -75,6 +75,13 @@ pub fn Timeline.hour_of(self, sample: Sample) -> Size {
   @time_of(sample).micros().floor_div(hour) - @start.micros().floor_div(hour)
 }
 
+// How many times the clock has struck the hour between the night's start and a frame's.
+pub spec fn hour_of_frame(frame: Int, timeline: Timeline) -> Int {
+  start = timeline.start.micros()
+  elapsed = max(512 * frame - 512, 0) * 1_000_000 / timeline.sample_rate
+  (start + elapsed).floor_div(3_600_000_000) - start.floor_div(3_600_000_000)
+}
+
 // Returns how many of the clock's hours have some of the night in them.
 pub fn Timeline.hours(self) -> Size {
   if @samples == 0 { 0 } else { @hour_of(@samples - 1) + 1 }
