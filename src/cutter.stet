@@ -50,10 +50,19 @@ pub spec fn Cutter.matches(self) -> [Match] { @joiner.stencil.added }
 
 pub spec fn Cutter.is_loud(self, cell: Place) -> Bool { has_cell(@loud(), 0, cell) }
 
-// Whether the patches have every loud cell, and are all inside a night of this many frames.
+pub spec fn Cutter.is_matched(self, cell: Place) -> Bool { @joiner.stencil.has(cell) }
+
+// Whether each patch was cut from a shape that has only matches' cells, or none of them.
+pub spec fn Cutter.keeps_matches_apart(self) -> Bool {
+  are_cut_from(@cut, @joiner.completed)
+    and every shape in @joiner.completed { shape.is_on_one_side_of(@joiner.stencil) }
+}
+
+// Whether the patches have every loud cell and every match's, and are all inside a night of this
+// many frames.
 pub spec fn Cutter.is_done(self, frames: Int) -> Bool {
   patch.are_valid(@cut, frames) and every cell: Place {
-    if @is_loud(cell) {
+    if @is_loud(cell) or (@is_matched(cell) and cell.frame < frames) {
       any each in @cut { each.spans(cell) }
     }
   }

@@ -54,18 +54,43 @@ pub fn band_range(low: Band, high: Band) -> u64 {
   (u64.max_value() <<% low) & (u64.max_value() >> (bands - 1 - high))
 }
 
+// Whether a set has a band that's at most `reach` from this one.
+pub spec fn is_near(set: u64, band: Band, reach: Band) -> Bool {
+  set & band_range(max(band - reach, 0), min(band + reach, 63)) != 0
+}
+
 // Returns a set with this many more bands on each side of each of its own.
 pub fn widened(set: u64, more: Band) -> u64 {
   claim set & result == set
+  claim every band: Band { has_band(result, band) == is_near(set, band, more) }
 
   var wider = set
-  for _ in 0..more {
+  for done in 0..more {
     invariant set & wider == set
+    invariant every band: Band { has_band(wider, band) == is_near(set, band, done) }
 
+    proof widens_by_one(set, wider, done)
     wider |= (wider <<% 1) | (wider >> 1)
   }
 
   wider
+}
+
+proof fn widens_by_one(set: u64, wider: u64, done: Band) {
+  require done < 63, every band: Band { has_band(wider, band) == is_near(set, band, done) }
+  claim every band: Band {
+    has_band(wider | (wider <<% 1) | (wider >> 1), band) == is_near(set, band, done + 1)
+  } by {
+    band_widens(set, wider, done, band, max(band - 1, 0), min(band + 1, 63))
+  }
+}
+
+proof fn band_widens(set: u64, wider: u64, done: Band, band: Band, below: Band, above: Band) {
+  require done < 63, below == max(band - 1, 0), above == min(band + 1, 63)
+  claim has_band(wider | (wider <<% 1) | (wider >> 1), band)
+    == (has_band(wider, below) or has_band(wider, band) or has_band(wider, above)) by bits
+  claim is_near(set, band, done + 1)
+    == (is_near(set, below, done) or is_near(set, band, done) or is_near(set, above, done)) by bits
 }
 
 // Returns a set's lowest run of neighboring bands.

@@ -34,6 +34,8 @@ pub spec fn Patch.spans(self, cell: Place) -> Bool {
 pub spec fn Patch.is_cut_from(self, shape: Shape) -> Bool {
   @first_frame == shape.first_frame
     and @frames == shape.rows.size
+    and @low_band == bands_of(shape.rows).trailing_zeros()
+    and @high_band == bands_of(shape.rows).bit_width() - 1
     and (@is_well_formed() or not grid.is_run(bands_of(shape.rows)))
     and every cell: Place {
       if shape.has(cell) { @spans(cell) }

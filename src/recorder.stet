@@ -121,11 +121,13 @@ pub fn Recorder.finish(take self) -> Night {
   claim result.timeline == recorder.heard()
   claim patch.are_valid(all, result.timeline.frames())
   claim every cell: Place {
-    if recorder.finds_loud(cell) {
+    if recorder.finds_loud(cell)
+        or (recorder.finds_matched(cell) and cell.frame < result.timeline.frames()) {
       any each in all { each.spans(cell) }
     }
   }
 
+  claim recorder.drained().cutter.keeps_matches_apart()
   claim keeps_whole(result.kept, all) and keeps_best(result.kept, all, recorder.room())
   claim counts_rest(result.kept, all, result.dropped, result.timeline)
   claim names_of(result.tallies) == recorder.names()
@@ -240,6 +242,11 @@ pub spec fn Recorder.has_clock(self, start: Moment, sample_rate: Int) -> Bool {
 
 // Whether a cell will have been found to rise above its background, if the night ends now.
 internal spec fn Recorder.finds_loud(self, cell: Place) -> Bool { @drained().cutter.is_loud(cell) }
+
+// The same, for whether it's a match's.
+internal spec fn Recorder.finds_matched(self, cell: Place) -> Bool {
+  @drained().cutter.is_matched(cell)
+}
 
 // The bytes that the patches may take.
 internal spec fn Recorder.room(self) -> Int { @stages.store.room }

@@ -77,7 +77,7 @@ pub type Joiner {
   claim all_end_by(@completed, max(@frames - @sizes.pad_frames, 0))
   claim @loud.size == @frames and @recent.size > @sizes.pad_frames
   claim @stencil.first_frame == max(@frames - @sizes.pad_frames, 0)
-  claim @stencil.pad_frames == @sizes.pad_frames
+  claim @stencil.pad_frames == @sizes.pad_frames and @stencil.pad_bands == @sizes.pad_bands
   claim @outside.size == @frames and is_ring_of(@recent, @outside)
   claim all_gapless(@growing) and all_gapless(@matched) and are_gapless(@completed)
 
@@ -92,6 +92,25 @@ pub type Joiner {
       is_in(@completed, cell) or is_growing(@growing, cell) or is_growing(@matched, cell)
     }
   }
+
+  // A shape that has any of a match's cells has only matches' cells.
+  claim every cell: Place {
+    if is_growing(@matched, cell) { @stencil.has(cell) }
+  }
+  claim every cell: Place {
+    if is_growing(@growing, cell) { not @stencil.has(cell) }
+  }
+  claim every shape in @completed { shape.is_on_one_side_of(@stencil) }
+
+// Whether all of a shape's cells are matches', or none of them are.
+pub spec fn Shape.is_on_one_side_of(self, stencil: Stencil) -> Bool {
+  (every cell: Place {
+    if @has(cell) { stencil.has(cell) }
+  })
+    or every cell: Place {
+      if @has(cell) { not stencil.has(cell) }
+    }
+}
 
 spec fn is_ring_of(recent: [u64], all: [u64]) -> Bool {
   recent.size > 0
@@ -179,7 +198,9 @@ pub fn Joiner.finish(edit self, edit done: List<Shape>) {
   claim all_end_by(@completed, old @frames) and @stencil.added == old @stencil.added
   claim every cell: Place { has_cell(@loud, 0, cell) == has_cell(old @loud, 0, cell) }
   claim every cell: Place {
-    if has_cell(@loud, 0, cell) { is_in(@completed, cell) }
+    if has_cell(@loud, 0, cell) or (@stencil.has(cell) and cell.frame < old @frames) {
+      is_in(@completed, cell)
+    }
   }
 
   for i in 0..@sizes.pad_frames {
@@ -213,8 +234,13 @@ fn advance(
   claim all_end_at(growing, frame + 1) and all_gapless(growing)
   claim all_end_by(done[old done.size..], frame) and are_gapless(done[old done.size..])
   claim every cell: Place {
-    if is_growing(old growing, cell) or (cell.frame == frame and has_band(row, cell.band)) {
-      is_in(done[old done.size..], cell) or is_growing(growing, cell)
+    (is_growing(old growing, cell) or (cell.frame == frame and has_band(row, cell.band)))
+      == (is_in(done[old done.size..], cell) or is_growing(growing, cell))
+  }
+
+  claim every shape in done[old done.size..] {
+    every cell: Place {
+      if shape.has(cell) { is_growing(old growing, cell) }
     }
   }
 
@@ -229,8 +255,13 @@ fn close_before(edit growing: List<Growing>, row: u64, max_frames: Size, edit do
   claim if all_gapless(old growing) { all_gapless(growing) and are_gapless(done[old done.size..]) }
   claim if row == 0 { growing.is_empty() }
   claim every cell: Place {
-    if is_growing(old growing, cell) {
-      is_in(done[old done.size..], cell) or is_growing(growing, cell)
+    is_growing(old growing, cell)
+      == (is_in(done[old done.size..], cell) or is_growing(growing, cell))
+  }
+
+  claim every shape in done[old done.size..] {
+    every cell: Place {
+      if shape.has(cell) { is_growing(old growing, cell) }
     }
   }
 
@@ -250,23 +281,26 @@ fn add_row(edit growing: List<Growing>, frame: u32, row: u64) {
   proved require all_end_at(growing, frame), all_gapless(growing)
   claim all_end_at(growing, frame + 1) and all_gapless(growing)
   claim every cell: Place {
-    if is_growing(old growing, cell) or (cell.frame == frame and has_band(row, cell.band)) {
-      is_growing(growing, cell)
-    }
+    is_growing(growing, cell)
+      == (is_growing(old growing, cell) or (cell.frame == frame and has_band(row, cell.band)))
   }
 
   for edit each in growing { each.shape.rows.push(0) }
 
   var left = row
   while left != 0 {
+    invariant left & row == left
     invariant every cell: Place {
-      if is_growing(old growing, cell)
-          or (cell.frame == frame and has_band(row & ~left, cell.band)) {
-        is_growing(growing, cell)
-      }
+      is_growing(growing, cell)
+        == (is_growing(old growing, cell)
+          or (cell.frame == frame and has_band(row & ~left, cell.band)))
     }
 
     run = grid.lowest_run(left)
+    prove every band: Band {
+      has_band(row & ~(left ^ run), band) == (has_band(row & ~left, band) or has_band(run, band))
+    }
+
     left ^= run
     add_run(edit growing, frame, run)
   }
@@ -279,9 +313,8 @@ fn add_run(edit growing: List<Growing>, frame: u32, run: u64) {
   proved require all_end_at(growing, frame + 1), all_gapless(growing), is_run(run)
   claim all_end_at(growing, frame + 1) and all_gapless(growing)
   claim every cell: Place {
-    if is_growing(old growing, cell) or (cell.frame == frame and has_band(run, cell.band)) {
-      is_growing(growing, cell)
-    }
+    is_growing(growing, cell)
+      == (is_growing(old growing, cell) or (cell.frame == frame and has_band(run, cell.band)))
   }
 
   first = growing.find_where(each => each.edge & run != 0) else {
@@ -296,9 +329,7 @@ fn add_run(edit growing: List<Growing>, frame: u32, run: u64) {
       if at == first { each.is_gapless_with(run) } else { each.is_gapless() }
     }
 
-    invariant every cell: Place {
-      if is_growing(old growing, cell) { is_growing(growing, cell) }
-    }
+    invariant every cell: Place { is_growing(growing, cell) == is_growing(old growing, cell) }
 
     if growing[i].edge & run != 0 {
       other = growing.swap_remove(i)

@@ -24,7 +24,7 @@ pub spec fn Stencil.has(self, cell: Place) -> Bool {
 // A match's cells are its target's bands, from its first frame to its last, and their padding.
 pub spec fn is_cell_of(cell: Place, found: Match, pad_frames: Int, pad_bands: Band) -> Bool {
   max(found.first_frame - pad_frames, 0) <= cell.frame < found.end_frame + pad_frames
-    and has_band(grid.widened(found.bands, pad_bands), cell.band)
+    and grid.is_near(found.bands, cell.band, pad_bands)
 }
 
 pub fn Stencil.new(pad_frames: Size, pad_bands: Band) -> Stencil {
