@@ -4,6 +4,7 @@
 import ./background { Background, Reading }
 import ./grid { Band, Batch, Cell, bands, batch_samples, cell_size, hop, lanes }
 import ./levels { Meter }
+import ./likeness { are_all_matches, are_matches_by }
 import ./matches { Match, Matcher, all_start_before }
 import ./mdct
 import ./patch { Patch }
@@ -37,6 +38,7 @@ pub type Cutter {
   claim are_cut_from(@cut, @joiner.completed)
   claim patch.list_only(@cut, @patterns.size)
   claim all_start_before(@joiner.stencil.added, @matcher.frames)
+  claim @matcher.patterns() == @patterns
 
 spec fn are_cut_from(patches: [Patch], complete: [Shape]) -> Bool {
   patches.size == complete.size and every i, shape in complete { patches[i].is_cut_from(shape) }
@@ -49,6 +51,20 @@ pub spec fn Cutter.loud(self) -> [u64] { @joiner.loud + @waiting.items() }
 pub spec fn Cutter.matches(self) -> [Match] { @joiner.stencil.added }
 
 pub spec fn Cutter.is_loud(self, cell: Place) -> Bool { has_cell(@loud(), 0, cell) }
+
+// Whether it has found just the matches that have ended, however the night goes on.
+pub spec fn Cutter.is_listening(self) -> Bool {
+  @matcher.frames == @loud().size and every night: List<u64> {
+    if @loud().is_prefix_of(night) {
+      @matcher.has_heard(night) and are_matches_by(@matcher.frames, @matches(), night, @patterns)
+    }
+  }
+}
+
+// Whether it has found just the matches of a night of this many frames, each once.
+pub spec fn Cutter.has_all_matches(self, frames: Size) -> Bool {
+  frames <= @loud().size and are_all_matches(@matches(), @loud()[..frames], @patterns)
+}
 
 pub spec fn Cutter.is_matched(self, cell: Place) -> Bool { @joiner.stencil.has(cell) }
 
@@ -70,7 +86,7 @@ pub spec fn Cutter.is_done(self, frames: Int) -> Bool {
 
 pub fn Cutter.new(plan: Plan) -> Cutter {
   claim result.frames() == 0 and result.cut.is_empty() and result.patterns == plan.patterns
-  claim result.matches().is_empty() and result.matcher.frames == 0
+  claim result.matches().is_empty() and result.matcher.frames == 0 and result.is_listening()
 
   sizes = plan.sizes
   lag = plan.patterns.map(each => sizes.pad_frames + each.longest + each.longest_pause).max() else 0
@@ -108,6 +124,7 @@ pub fn Cutter.hear(
   claim (old found).is_prefix_of(found)
     and @matches() == (old self).matches() + found[old found.size..]
   claim @matcher.frames == old @matcher.frames + frames
+  claim if (old self).is_listening() { @is_listening() }
   claim meter.levels.codes.size == (old meter).levels.codes.size
   claim meter.frames == old meter.frames + frames and meter.levels.period == old meter.levels.period
 
@@ -127,6 +144,14 @@ pub fn Cutter.hear(
   for lane in 0..frames {
     invariant @waiting.size == old @waiting.size + lane and meter.frames == old meter.frames + lane
     invariant (old @waiting).items().is_prefix_of(@waiting.items())
+    invariant @matcher.patterns() == @patterns
+    invariant every night: List<u64> {
+      if (old self).is_listening() and (@joiner.loud + @waiting.items()).is_prefix_of(night) {
+        @matcher.has_heard(night)
+          and are_matches_by(@matcher.frames, (old self).matches() + ended, night, @patterns)
+      }
+    }
+
     invariant @matcher.frames == old @matcher.frames + lane
       and all_start_before(ended, @matcher.frames)
 
@@ -153,11 +178,26 @@ pub fn Cutter.finish(edit self, edit found: List<Match>) -> List<Patch> {
   claim (old found).is_prefix_of(found)
     and @matches() == (old self).matches() + found[old found.size..]
   claim @matcher.frames == old @matcher.frames
+  claim (old self).loud().is_prefix_of(@loud())
+
+  // No night has as many frames as this.
+  claim if (old self).is_listening() and (old self).frames() <= 1 << 32 {
+    @has_all_matches((old self).frames())
+  }
+
   claim every cell: Place { @is_loud(cell) == (old self).is_loud(cell) }
 
-  @cut_out(@matcher.finish(), edit found)
+  ended = @matcher.finish()
+  spec night = @loud()
+  spec all = @matches() + ended
+  prove if @is_listening() and night.size <= 1 << 32 { are_all_matches(all, night, @patterns) } by {
+    prove @matcher.has_heard(night) and are_matches_by(night.size, @matches(), night, @patterns)
+  }
+
+  @cut_out(ended, edit found)
   var complete = join_waiting(edit @joiner, edit @waiting, 0)
   @joiner.finish(edit complete)
+  prove @matches() == all and @loud()[..(old self).frames()] == night
   patches = complete.map(shape => @history.pack(shape, @scoring, @patterns))
   @cut = proof_only(@cut + patches)
   patches

@@ -113,6 +113,18 @@ pub proof fn lowest_run_comes_off(left: u64, whole: u64) {
   claim rest == 0 or rest.trailing_zeros() >= left.trailing_zeros() + 2 by bits
 }
 
+// Whether a call is a run of loud bands, and those on each side of it aren't loud.
+pub spec fn stands_apart(call: u64, loud: u64) -> Bool {
+  is_run(call) and loud & (call | (call <<% 1) | (call >> 1)) == call
+}
+
+pub proof fn lowest_run_or_rest(loud: u64) {
+  spec run = lowest_run(loud)
+  claim every call: u64 {
+    if stands_apart(call, loud) { call == run or stands_apart(call, loud ^ run) }
+  }
+}
+
 pub proof fn runs_join(a: u64, b: u64, run: u64) {
   require is_run(a | run), is_run(b), b & run != 0
   claim is_run(a | b | run) by bits

@@ -32,6 +32,7 @@ pub type Recorder {
   claim @samples_heard <= @stages.store.timeline.samples
   claim @stages.cutter.frames() == @samples_heard / batch_samples * lanes
   claim @stages.meter.frames == @stages.cutter.frames()
+  claim @stages.cutter.is_listening()
   claim @sound.size == @samples_heard
   claim lines_up(@buffer[..hop + @samples_heard % batch_samples], @sound, @stages.cutter.frames())
 
@@ -130,6 +131,7 @@ pub fn Recorder.finish(take self) -> Night {
   claim recorder.drained().cutter.keeps_matches_apart()
   claim keeps_whole(result.kept, all) and keeps_best(result.kept, all, recorder.room())
   claim counts_rest(result.kept, all, result.dropped, result.timeline)
+  claim recorder.drained().cutter.has_all_matches(result.timeline.frames())
   claim names_of(result.tallies) == recorder.names()
   claim are_counts_of(result.tallies, recorder.all_matches(), result.timeline)
   claim every each in recorder.all_matches() {
@@ -167,6 +169,7 @@ fn Recorder.drained(take self) -> Stages {
   claim result.follows(old @stages)
     and result.meter.frames == frames
     and result.cutter.is_done(frames)
+  claim result.cutter.has_all_matches(frames)
 
   end = @heard().frames()
   filled = hop + @samples_heard % batch_samples
@@ -175,6 +178,7 @@ fn Recorder.drained(take self) -> Stages {
   while stages.cutter.frames() < end {
     // Past the last sample, the buffer has zeros.
     invariant stages.cutter.frames() == end or lines_up(buffer, old @sound, stages.cutter.frames())
+    invariant stages.cutter.is_listening()
     decreases end - stages.cutter.frames()
 
     stages.hear(edit buffer, min(end - stages.cutter.frames(), lanes), @sound)
@@ -209,6 +213,7 @@ fn Stages.hear(edit self, edit buffer: Buffer, frames: Size, sound: ProofOnly<Li
   proved require lines_up(buffer, sound, @cutter.frames())
   claim buffer[..hop] == (old buffer)[batch_samples..]
   claim @follows(old self)
+  claim if (old @cutter).is_listening() { @cutter.is_listening() }
   claim @cutter.frames() == (old @cutter).frames() + frames
     and @meter.frames == old @meter.frames + frames
 

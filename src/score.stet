@@ -1,7 +1,7 @@
 // Decides what a patch is worth.
 
 import ./background { Reading }
-import ./grid { Band, Powers, bands, bands_in }
+import ./grid { Band, Powers, bands, bands_in, stands_apart }
 import ./matches
 import ./shapes { Shape }
 import ./targets { Pattern, TargetSet, has_target }
@@ -135,7 +135,7 @@ fn of_frame(loud: u64, rises: Powers, scoring: Scoring) -> u32 {
       }
     }
 
-    proof lowest_run_or_rest(left)
+    proof grid.lowest_run_or_rest(left)
     run = grid.lowest_run(left)
     left ^= run
     sound = measure(run, rises, scoring.weights)
@@ -143,18 +143,6 @@ fn of_frame(loud: u64, rises: Powers, scoring: Scoring) -> u32 {
   }
 
   best
-}
-
-// Whether a call is a run of loud bands, and those on each side of it aren't loud.
-spec fn stands_apart(call: u64, loud: u64) -> Bool {
-  grid.is_run(call) and loud & (call | (call <<% 1) | (call >> 1)) == call
-}
-
-proof fn lowest_run_or_rest(loud: u64) {
-  spec run = grid.lowest_run(loud)
-  claim every call: u64 {
-    if stands_apart(call, loud) { call == run or stands_apart(call, loud ^ run) }
-  }
 }
 
 // The greatest rise of some loud cells, and what they'd earn if they were alone in their frame.

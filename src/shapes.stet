@@ -196,6 +196,7 @@ pub fn Joiner.push(edit self, loud: u64, edit done: List<Shape>) {
 pub fn Joiner.finish(edit self, edit done: List<Shape>) {
   claim (old done).is_prefix_of(done) and @completed == old @completed + done[old done.size..]
   claim all_end_by(@completed, old @frames) and @stencil.added == old @stencil.added
+  claim (old @loud).is_prefix_of(@loud)
   claim every cell: Place { has_cell(@loud, 0, cell) == has_cell(old @loud, 0, cell) }
   claim every cell: Place {
     if has_cell(@loud, 0, cell) or (@stencil.has(cell) and cell.frame < old @frames) {
