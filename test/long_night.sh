@@ -1,5 +1,7 @@
 #!/bin/sh
-# Checks a 13-hour night. Built this way, it runs several times as fast as a .stet script does.
+# Checks a 13-hour night, without targets and with them.
+# Built this way, it runs several times as fast as a .stet script does.
 set -e
 stet build bench/long_night.stet -o tmp/long_night
 tmp/long_night
+tmp/long_night targets
