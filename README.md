@@ -2,13 +2,13 @@
 
 A Stet package that keeps only the patches of time and pitch that rise above a marsh's background noise, so that a field recorder lasts the season.
 
-It turns sound into a grid of time and pitch, tracks the background in each of 64 bands, and joins the louder cells into padded patches. It stores rounded coefficients for those, and a rough level for everything else. When the night's store is full, the patches with the lowest scores are evicted. Playback puts each kept call back at its true time.
+It turns sound into a grid of time and pitch, tracks the background in each of 64 bands, and joins the louder cells into padded patches. It stores rounded coefficients for those, and a rough level for everything else. When the night's store is full, the patches with the lowest scores are evicted. Playback puts each kept call back at its true time. It can also listen for named frogs, count their calls, and cut them out of the noise around them.
 
 ## Using it
 Add this folder to your program with `stet add DIR marsh/nightcalls`.
 
 ```stet
-import marsh/nightcalls { Night, Pitches, Recorder, Settings }
+import marsh/nightcalls { Night, Pitches, Recorder, Settings, Target }
 
 fn main() {
   var recorder = Recorder.new(Settings {
@@ -17,6 +17,7 @@ fn main() {
     length: 12h,
     store_bytes: 4_000_000,
     favored: [Pitches { low_hz: 900, high_hz: 1500, weight: 10 }],
+    targets: [Target { name: "frog", low_hz: 900, high_hz: 1100, shortest: 200ms, longest: 1s }],
   })
 
   // Feed mono, 16-bit samples as they arrive. These are a beep between two silent seconds.
@@ -28,10 +29,13 @@ fn main() {
   night = Night.from_bytes(saved)
   for patch in night.patches() {
     sound = night.play(patch.first_sample, patch.end_sample)
-    Console.print("{patch.start}: {sound.size} samples, score {patch.score}")
+    Console.print("{patch.start}: {sound.size} samples, score {patch.score}, {patch.targets}")
   }
 
-  for hour in night.hours() { Console.print("{hour.start}: {hour.dropped} dropped") }
+  for hour in night.hours() {
+    Console.print("{hour.start}: {hour.dropped} dropped")
+    for i, name in night.targets() { Console.print("  likely calls of {name}: {hour.matches[i]}") }
+  }
 }
 ```
 
@@ -42,6 +46,7 @@ fn main() {
 | `recorder.finish()` | Ends the night. To save what you have and go on, use `(copy recorder).finish()`. |
 | `night.to_bytes()`, `Night.from_bytes(saved)` | Save and load, as FORMAT.md describes. The package reads and writes no files itself. |
 | `night.patches()`, `night.hours()` | List the kept patches, and how many were kept and dropped in each UTC hour. |
+| `night.targets()` | Names the targets. Each hour's `matches` has a count for each of those, and each patch's `targets` names the ones that are in it. |
 | `night.play(first, end)` | Rebuilds those samples, with noise at the stored levels around the calls. Add `:silence` for the calls alone. `night.sample_at(time)` finds a sample by the clock. |
 
 A frame's score is its greatest rise over the background, in tenths of a decibel, times the mean weight of its loud pitches. A patch has the score of its best frame. Pitches that aren't favored weigh 1.
@@ -53,6 +58,17 @@ By default, a cell is loud at 9 dB over the background, and is padded by 50 ms a
 Rain doesn't wait that long. Noise that rises in at least three quarters of the bands, and stays up for 2 s (or 30 frames, if that's longer), is the background from then on, whatever `steady_after` is. Its start may still be a patch, which takes in any call at that time. Later calls get their own patches, and are scored against the new noise. A real call that's so broad and so long is cut short too.
 
 Steady noise that's much narrower than a band, or a very deep rumble, may still leave faint patches. NOTES.md has the finer rules.
+
+## Targets
+The settings may list up to 16 targets, each with a name, a range of pitches, and a shortest and a longest call. src/targets.stet describes the rest. `Recorder.new` refuses a bad one, and says which it is and why.
+
+Each target listens by itself. A *stretch* runs from one frame with a loud cell in its bands to the last such frame, across pauses no longer than `longest_pause` (100 ms). A frame counts as 512 samples, and it's *narrow* if it has such a cell, and no run of loud bands that overlaps the target's is wider than `widest_hz` (2,000). A stretch is a *match* if it lasts from `shortest` to `longest`, and at least `share` (75) percent of its frames are narrow.
+
+- **A match is counted** in the UTC hour of its first frame, whether it's kept or dropped. The store sets aside 8 bytes for each target in each hour, and room for the names.
+- **A match is cut out.** Its cells are the target's bands from its first frame to its last, with the usual padding. They're a patch of their own, even inside a truck's roar, and only join other matches.
+- **Its patch lists the target,** and earns its greatest rise in the target's bands, in the match's narrow frames, in tenths of a decibel, times the target's `weight` (100). It scores the most that any of its targets earns, or its usual score if that's more.
+
+A match is only a likely call, since any narrow sound of the right pitch and length is one. So listen to some of the patches before you trust a count. Calls that overlap each other, or a longer sound in their bands, can be missed, so a count of 0 doesn't show that a pond is clear. Only the loud part of a call is timed, so a faint one seems shorter than it is.
 
 ## The demo
     stet build demo/main.stet -o tmp/demo && tmp/demo tmp/pond
@@ -68,37 +84,42 @@ bench/main.stet gave these for 12 hours at 48 kHz (4.1 GB) and a 16 MB store, on
 | Busy, with 44,000 patches | 9.7 s | 4.5 s | 16 MB | 54 MB |
 | A storm, with every cell in a patch | 20 s | 3.4 s | 16 MB | 43 MB |
 
+Those nights have no targets. With 16, recording takes up to about 15% longer.
+
 ## What's proved
-**Recording.** These hold whatever the settings and the sound are, and however it's cut into pieces. They're about calls that return, since `Recorder.new`, `feed`, `finish` and `to_bytes` aren't proved free of panics. The claims are in proved.stet, src/laws.stet, src/recorder.stet and src/score.stet.
-- A saved night is never larger than `store_bytes`. The patches may use all that the header, the checksum and a full night's levels and counts leave.
+**Recording.** These hold whatever the settings and the sound are, and however it's cut into pieces. They're about calls that return, since `Recorder.new`, `feed`, `finish` and `to_bytes` aren't proved free of panics. The claims are in proved.stet, src/laws.stet, src/recorder.stet, src/matches.stet and src/score.stet.
+- A saved night is never larger than `store_bytes`. The patches may use all that the header, the checksum, the names, and a full night's levels and counts leave.
 - Each cell that's marked as loud is within the times and pitches of a patch that's cut. Marking the right cells is only tested.
 - Each patch that's cut is either listed by `patches()`, or counted once as dropped by `hours()`, in the UTC hour when it starts.
 - A kept patch is just as it was cut, and is kept once.
 - A patch is only displaced by a newer one with a higher score, and the lowest scores go first. It's kept if there's room for all the night's patches that score as much as it does, so nothing is dropped while there's room.
 - A frame scores at least what its loud cells earn together, and at least what any call that stands clear in it earns alone. What cells earn, and that a patch gets the score of its best frame, are only tested.
+- The matches are just the stretches of loud cells that fit their targets, as src/likeness.stet defines them. `hours()` counts each of them once, for its target and in its hour, whatever the store's size. `targets()` gives the names that were chosen. Putting a target's times and pitches into frames and bands is only tested.
+- Each of a match's cells in the night is within the times and pitches of a patch that's cut. A patch that's cut from any match's cell is cut from matches' cells alone, and has just their times and pitches. Which targets it lists, and what they earn it, are only tested.
 - Each batch of frames is given its own samples, and `patches()` gives each patch the exact samples of its frames, and their times to the microsecond. What its cells hold is only tested.
 - The night has the start and the sample rate that were chosen, and as many samples as were fed. `sample_at` leads from a sample's time back to that sample.
 
 **Saving and playing.** The claims are in src/saving.stet and src/night.stet.
 - A saved night always loads, and is equal to the night that was saved.
 - `from_bytes` never panics or hangs, whatever it's given. If it succeeds, the bytes are exactly that night's saved form, checksum included.
-- On any night, recorded or loaded, `patches()`, `hours()` and `play` never panic. `play` refuses just the stretches that run backward or outside the night, and otherwise returns as many samples as were asked for. What they sound like is only tested.
+- On any night, recorded or loaded, `patches()`, `hours()`, `targets()` and `play` never panic. `play` refuses just the stretches that run backward or outside the night, and otherwise returns as many samples as were asked for. What they sound like is only tested.
 
 None of this covers running out of memory.
 
 ## What's only tested
 - Finding, padding and scoring the calls. The transform is compared with the textbook's formula, the joining with a flood fill, and a whole recorder with a plain cutter that holds all the sound at once.
+- That a frog's call is a match, and that a chirp, a long tone or a splash isn't. That no cell is in two patches.
 - That a favored frog keeps its score beside louder calls, and that splashes and a neighbor's leaks rank below it.
 - That hiss, wind and hum aren't kept and don't hide a call, even where samples are lost or the night begins with zeros. NOTES.md gives the limits of that.
 - That broad noise stops being kept within 3 s of becoming steady, whether it began with a jump, a swell, thunder or a lull, and that calls in its first seconds are still kept.
-- That fair settings are accepted and take effect, and that recording doesn't panic on odd ones.
+- That fair settings are accepted and take effect, that bad targets are refused, and that recording doesn't panic on odd ones.
 - That a patch holds its own cells to within half a rounding step, and that its pitches are listed rightly in hertz.
 - That every kept patch plays back, at the very sample where it was heard, even 13 hours in. Playback is compared with a plain player that unpacks the whole night.
 - That the background plays at its own level and pitch.
-- That a night which an earlier version saved still sounds the same.
+- That a night which an earlier version saved still sounds the same, and that a night without targets saves the same bytes as it did.
 - That the checksum notices a flipped bit, or a night that's cut short.
 
 All the test sounds are made up, so try the defaults on a recording of your own pond.
 
 ## What's checked at run time
-While a night is recorded or saved, any index, sum or conversion that isn't proved safe is checked, and would panic if it failed. That includes that each score and level is finite, that each coefficient is under 2^20, and that a patch's size fits in 32 bits.
+While a night is recorded or saved, any index, sum or conversion that isn't proved safe is checked, and would panic if it failed. That includes that each score and level is finite, that each coefficient is under 2^20, that a patch's size fits in 32 bits, and that a match is found before any of its cells has been joined to a patch.
