@@ -11,7 +11,7 @@ import ./patch { Patch }
 import ./score { Scoring }
 import ./settings { Plan }
 import ./shapes { Joiner, Place, Shape, has_cell }
-import ./targets { Pattern, TargetSet }
+import ./targets { Pattern, TargetSet, with_target }
 
 // What's remembered of a batch.
 type Heard {
@@ -89,6 +89,8 @@ pub fn Cutter.new(plan: Plan) -> Cutter {
   claim result.matches().is_empty() and result.matcher.frames == 0 and result.is_listening()
 
   sizes = plan.sizes
+
+  // A match is found at most a call and a pause after its first frame, and its padding is earlier.
   lag = plan.patterns.map(each => sizes.pad_frames + each.longest + each.longest_pause).max() else 0
 
   // A shape is complete at most this many frames after its first. The ring has one more batch than
@@ -209,10 +211,7 @@ fn Cutter.cut_out(edit self, ended: [Match], edit found: List<Match>) {
   claim @cut == old @cut and @patterns == old @patterns and @matcher == old @matcher
   claim @matches() == (old self).matches() + ended and found == old found + ended
 
-  for at, each in ended {
-    invariant @joiner.stencil.added == old @joiner.stencil.added + ended[..at]
-    invariant @joiner.loud == old @joiner.loud and @joiner.completed == old @joiner.completed
-
+  for each in ended {
     @joiner.cut_out(each)
     @history.mark(each)
   }
@@ -230,9 +229,6 @@ fn join_waiting(edit joiner: Joiner, edit waiting: Deque<u64>, lag: Size) -> Lis
 
   var complete = List<Shape>()
   while waiting.size > lag and waiting.pop_front() is some(loud) {
-    invariant joiner.loud + waiting.items() == old joiner.loud + (old waiting).items()
-    invariant joiner.completed == old joiner.completed + complete
-    invariant joiner.stencil.added == old joiner.stencil.added
     decreases waiting.size
 
     joiner.push(loud, edit complete)
@@ -244,7 +240,8 @@ fn join_waiting(edit joiner: Joiner, edit waiting: Deque<u64>, lag: Size) -> Lis
 fn History.mark(edit self, found: Match) {
   for frame in Int(found.first_frame)..Int(found.end_frame) {
     slot = @slot_of(frame)
-    @batches[slot].matching[frame % lanes] |= u16(1) << found.target
+    edit matching = @batches[slot].matching[frame % lanes]
+    matching = with_target(matching, found.target)
   }
 }
 

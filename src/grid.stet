@@ -66,7 +66,7 @@ pub fn widened(set: u64, more: Band) -> u64 {
 
   var wider = set
   for done in 0..more {
-    invariant set & wider == set
+    // Each pass reaches one band further.
     invariant every band: Band { has_band(wider, band) == is_near(set, band, done) }
 
     proof widens_by_one(set, wider, done)

@@ -73,8 +73,6 @@ pub fn Matcher.hear(edit self, loud: u64, edit found: List<Match>) {
   }
 
   for at, edit listener in @listeners {
-    invariant every i, other in @listeners { other.target == i and other.pattern == patterns[i] }
-    invariant every i in at..@listeners.size { @listeners[i] == (old @listeners)[i] }
     invariant every night: List<u64> {
       if (old self).has_heard(night) and night.get(@frames) == loud {
         (every i in 0..at { @listeners[i].has_heard(night, @frames + 1) }) and every each: Match {

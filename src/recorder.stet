@@ -178,7 +178,6 @@ fn Recorder.drained(take self) -> Stages {
   while stages.cutter.frames() < end {
     // Past the last sample, the buffer has zeros.
     invariant stages.cutter.frames() == end or lines_up(buffer, old @sound, stages.cutter.frames())
-    invariant stages.cutter.is_listening()
     decreases end - stages.cutter.frames()
 
     stages.hear(edit buffer, min(end - stages.cutter.frames(), lanes), @sound)

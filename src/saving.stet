@@ -335,7 +335,6 @@ fn read_patches(edit input: Cursor, frames: Size, target_count: Size) -> List<Pa
   var found = List<Patch>()
   while not input.is_at_end() {
     invariant patch.are_valid(found, frames) and patch.are_in_order(found) and sizes_fit(found)
-    invariant patch.list_only(found, target_count)
     invariant old input.rest == found.flat_map(patch_bytes) + input.rest
     invariant every kept: List<Patch> {
       if are_saved_as(kept, old input.rest, frames, target_count) {

@@ -4,7 +4,7 @@ import ./background { Reading }
 import ./grid { Band, Powers, bands, bands_in, stands_apart }
 import ./matches
 import ./shapes { Shape }
-import ./targets { Pattern, TargetSet, has_target }
+import ./targets { Pattern, TargetSet, has_target, with_target }
 import ./timeline { SampleRate, band_edge_hz }
 
 // A range of pitches, and what a sound there is worth. All other pitches have a weight of 1.
@@ -92,7 +92,7 @@ pub fn of_matches(
 
       held = row & pattern.bands & reading.loud
       if held == 0 or not has_target(matching, target) { continue }
-      listing.targets |= u16(1) << target
+      listing.targets = with_target(listing.targets, target)
       if matches.is_narrow(reading.loud, pattern) {
         listing.score = max(listing.score, earned(held, reading.rises, pattern.weight))
       }

@@ -128,9 +128,6 @@ fn Settings.patterns(self, rate: SampleRate) -> List<Pattern> fails BadSettings 
 
   var patterns = List<Pattern>()
   for index, target in @targets {
-    invariant targets.can_be_listed(patterns) and patterns.size == index
-    invariant every i, pattern in patterns { pattern.name == @targets[i].name }
-
     pattern = target.plan(patterns, rate, @longest_patch) catch fault {
       fail :target(BadTarget { index, name: target.name, fault })
     }

@@ -97,19 +97,18 @@ pub type Joiner {
   claim every cell: Place {
     if is_growing(@matched, cell) { @stencil.has(cell) }
   }
+
   claim every cell: Place {
     if is_growing(@growing, cell) { not @stencil.has(cell) }
   }
+
   claim every shape in @completed { shape.is_on_one_side_of(@stencil) }
 
 // Whether all of a shape's cells are matches', or none of them are.
 pub spec fn Shape.is_on_one_side_of(self, stencil: Stencil) -> Bool {
-  (every cell: Place {
-    if @has(cell) { stencil.has(cell) }
-  })
-    or every cell: Place {
-      if @has(cell) { not stencil.has(cell) }
-    }
+  is_inside = every cell: Place { not @has(cell) or stencil.has(cell) }
+  is_outside = every cell: Place { not @has(cell) or not stencil.has(cell) }
+  is_inside or is_outside
 }
 
 spec fn is_ring_of(recent: [u64], all: [u64]) -> Bool {

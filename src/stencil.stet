@@ -51,7 +51,6 @@ fn paint(edit rows: Deque<u64>, first: Size, end: Int, row: u64) {
   }
 
   while rows.size < end {
-    invariant every i: Size { (rows.get(i) else 0) == ((old rows).get(i) else 0) }
     decreases end - rows.size
 
     rows.push_back(0)

@@ -16,6 +16,12 @@ pub type Name = Text where 1 <= it.size <= 32
 
 pub fn has_target(set: TargetSet, target: TargetIndex) -> Bool { (set >> target) & 1 == 1 }
 
+pub fn with_target(set: TargetSet, target: TargetIndex) -> TargetSet {
+  claim result.bit_width() == max(set.bit_width(), target + 1) by bits
+
+  set | (u16(1) << target)
+}
+
 // A call to count, and to cut out of whatever sounds around it.
 pub data Target {
   // This has 1 to 32 bytes, and is unlike the other targets' names.
