@@ -1,7 +1,7 @@
 # Notes
 
 ## Open questions
-- **Should a favored call keep its whole score when the edge of a match cuts through it?** The cells on each side are in different patches, and each patch is scored by its own. So the part that's left outside can score less than the whole call would, as a piece of a long sound can. Scoring it by the match's cells too would let a truck share the frog's favor.
+- **Does rule 8 cover each part of a favored call that a match's edge cuts through?** The parts are in different patches, and each patch is scored by its own cells, like the pieces of a long sound. A call whose bands all weigh the same keeps its score in the patch that has its peak, but the other part can score less, and be dropped first. If it straddles two weights, the parts can score more or less than the whole would. Scoring both by the whole run would let a truck share a matched frog's favor.
 
 ## Rules that must always hold
 1. A night never takes more bytes than I gave it.

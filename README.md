@@ -55,7 +55,7 @@ A call that *stands clear* is also scored by itself, and its frame takes the hig
 
 By default, a cell is loud at 9 dB over the background, and is padded by 50 ms and 100 Hz. A sound is cut into patches of about 10 s at most, and becomes the background if it goes on for 30 s with hardly a pause. So raise `steady_after` if your frogs hold an unbroken chorus, though one that builds up slowly is the background from the start. src/settings.stet describes each setting.
 
-Rain doesn't wait that long. Noise that rises in at least three quarters of the bands, and stays up for 2 s (or 30 frames, if that's longer), is the background from then on, whatever `steady_after` is. Its start may still be a patch, which takes in any call at that time. Later calls get their own patches, and are scored against the new noise. A real call that's so broad and so long is cut short too.
+Rain doesn't wait that long. Noise that rises in at least three quarters of the bands, and stays up for 2 s (or 30 frames, if that's longer), is the background from then on, whatever `steady_after` is. Its start may still be a patch, which takes in any call at that time that isn't a target's match. Later calls get their own patches, and are scored against the new noise. A real call that's so broad and so long is cut short too.
 
 Steady noise that's much narrower than a band, or a very deep rumble, may still leave faint patches. NOTES.md has the finer rules.
 

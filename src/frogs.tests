@@ -140,6 +140,34 @@ test "a match's patch scores what its loud cells earn, if that's more" {
   expect found.score == favored.score and found.targets == ["frog"]
 }
 
+// The neighbor's padding takes in none of the frog, some of its bands or all of them.
+test "a favored frog keeps its score beside a louder match that's worth nothing" {
+  (sample_rate, hz, low_hz) = each(
+    (48_000, 2400.0, 2300),
+    (48_000, 2400.0, 1600),
+    (16_000, 1950.0, 1900),
+    (16_000, 1950.0, 1510),
+  )
+
+  var marsh = Pond.new(sample_rate, 5s)
+  marsh.add_call(3s, each(frog_hz, 1375.0), 100.0)
+  marsh.add_call(3.1s, hz, 3000.0, length: 300ms)
+  usual = marsh.patches().map(each => each.score).max()
+  expect usual is some(score) and score > 2000
+
+  neighbor = Target {
+    name: "peeper",
+    low_hz,
+    high_hz: 2500,
+    shortest: 100ms,
+    longest: 1s,
+    weight: 0,
+  }
+
+  heard = marsh.saved_night(Settings { ..marsh.settings(), targets: [neighbor] })
+  expect counts_in(heard) == [[1]] and heard.patches().map(each => each.score).max() == usual
+}
+
 test "a splash across a match neither raises its score nor grows its patch" {
   sample_rate = each(48_000, 16_000)
   var marsh = frog_calls_at([3s], sample_rate, 5s)
