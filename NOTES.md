@@ -1,7 +1,7 @@
 # Notes
 
 ## Open questions
-- **Does rule 8 cover each part of a favored call that a match's edge cuts through?** The parts are in different patches, and each patch is scored by its own cells, like the pieces of a long sound. A call whose bands all weigh the same keeps its score in the patch that has its peak, but the other part can score less, and be dropped first. If it straddles two weights, the parts can score more or less than the whole would. Scoring both by the whole run would let a truck share a matched frog's favor.
+- **Should a note push out calls when the store is full?** The ticket doesn't say where a note's bytes come from, and by rule 1 they have to come out of the store. For now a note outranks every patch, so the last note of a busy night isn't lost, but it can cost a call, even a match. It's refused only if it wouldn't fit with no patches at all. The other choices are to refuse notes once the store is full, or to set aside room for them in the settings.
 
 ## Rules that must always hold
 1. A night never takes more bytes than I gave it.
@@ -15,9 +15,11 @@
 9. Broad, steady noise stops being kept within a few seconds, however it began, and a call that rises above it is kept if there's room.
 10. Every match is counted once, for its target and in its hour, however small the store.
 11. A match's patch holds only matches' cells, however big the sound around it.
+12. Every note that's accepted is in the saved night, unchanged, at the sample where it was added.
+13. A refused note leaves the night as it was.
 
 ## Other rules
-- The store's size covers every byte of the saved night: patches, levels, counts, names, header and checksum. The recorder's working memory is extra.
+- The store's size covers every byte of the saved night: patches, levels, counts, names, notes, header and checksum. The recorder's working memory is extra.
 - A patch's hour is the UTC hour of its first sample, padding included. Where local time is half an hour off UTC, the hours run from half past to half past.
 - A patch has the score of its best frame, so length earns nothing.
 - A new patch doesn't displace one with the same score. Among equal scores, the one that starts latest is evicted first.
@@ -54,6 +56,13 @@
 - A match's hour is that of its own first frame. Its patch starts earlier by the padding, so it can be in the hour before.
 - A match's cells include its padding. A loud cell there belongs to the match's patch, and has no padding of its own.
 - Other sounds are joined after the matches' cells are taken out. So a match can part a sound into several patches, and two matches can leave a scrap of its padding, which scores 0.
+- Where a match's edge cuts through a favored call, each part is scored by its own cells. Rule 8 asks no more than that, so one part can be dropped before the other.
 - Where matches are cut at `longest_patch`, each piece lists and earns only what it holds. One that's all padding lists no target.
 - What a target earns is rounded once, after its weight is applied. A target with a weight of 0 is still counted, cut out and listed.
 - A patch that lists a target takes 2 bytes more.
+
+## Other rules for notes
+- A note evicts patches in the usual order, and stops as soon as it fits. So a few bytes can cost a large patch, and later patches may use what's left over.
+- A note can't use what's set aside for levels and counts, even if the night is then finished early.
+- A note that's refused for lack of room doesn't stop a shorter one that fits.
+- A note's text isn't trimmed or normalized, and may hold any character, even a zero byte.
