@@ -3,15 +3,17 @@ Numbers are little-endian. A night of n samples has `ceil(n / 512) + 1` frames, 
 
 | Bytes | What they hold |
 |-|-|
-| 4 | `NCS2` if the night has targets, and otherwise `NCS1` |
+| 4 | `NCS2` if the night has targets, `NCS3` if it has notes, `NCS4` if it has both, and otherwise `NCS1` |
 | 8 | The time of the first sample, in microseconds from 1970 (UTC, signed) |
 | 4 | Samples in a second |
 | 8 | Samples in the night |
 | 4 | Frames in a period |
 | 8 for each UTC hour that has a sample | The patches that were dropped |
 | 64 for each period | A level c for each band. 0 is silence, and otherwise the mean square of a coefficient is 10^((c - 30) / 10) |
-| 1, only in `NCS2` | The count of targets, from 1 to 16 |
+| 1, only in `NCS2` and `NCS4` | The count of targets, from 1 to 16 |
 | For each target | The size of its name (1 byte, from 1 to 32), that name in UTF-8, and its matches in each hour (8 bytes each). No two names are the same |
+| 8, only in `NCS3` and `NCS4` | The count of notes, which is at least 1 |
+| For each note | Its sample (8 bytes), the size of its text (1 byte, from 1 to 200), and that text in UTF-8. A sample is never less than the one before, or more than the samples in the night |
 | The rest | Patches, in the order of their first frames |
 | 4 | The CRC-32 of all that comes before |
 

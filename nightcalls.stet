@@ -25,6 +25,7 @@ pub type NightOver = recorder.NightOver
 
 pub type Night = night.Night
 pub type PatchInfo = night.PatchInfo
+pub type NoteInfo = night.NoteInfo
 pub type Hour = night.Hour
 pub type Damaged = night.Damaged
 pub type Fill = playback.Fill

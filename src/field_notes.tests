@@ -33,4 +33,5 @@ test "with no notes, a night saves the bytes that it always did" {
   targets: List<Target> = if has_target { [frog] } else { [] }
   saved = sounds.record(one_call(), Settings { ..evening, length: 6s, targets }).to_bytes()
   expect codec.hex(sha256.sha256(saved)) == digest
+  expect Night.from_bytes(saved).notes() == []
 }

@@ -7,11 +7,12 @@ import cursor { Cursor }
 import ./census { Tally }
 import ./grid { Band, hop }
 import ./levels { Levels, Period }
+import ./note { Note, NoteText }
 import ./patch { Patch }
 import ./playback { Fill }
 import ./store { in_hour, size_of }
 import ./targets { Name, has_target, max_targets }
-import ./timeline { SampleRate, Timeline, band_edge_hz, first_sample }
+import ./timeline { Sample, SampleRate, Timeline, band_edge_hz, first_sample }
 
 // What a recorder kept of one night.
 pub type Night {
@@ -20,9 +21,11 @@ pub type Night {
   internal readonly levels: Levels,
   internal readonly tallies: List<Tally>,  // This has one for each target.
   internal readonly kept: List<Patch>,  // These are in the order that they start.
+  internal readonly noted: List<Note>,  // These are in the order that they were added.
   longest_patch: u32,  // This is in frames, and says how far back playback has to look.
 }
   claim fit_together(@timeline, @dropped, @levels, @tallies, @kept)
+  claim note.are_valid(@noted, @timeline.samples)
   claim every each in @kept { each.frames <= @longest_patch }
   claim @longest_patch == 0 or any each in @kept { each.frames == @longest_patch }
 
@@ -49,11 +52,13 @@ internal fn Night.of(
   take rough: Levels,
   take tallies: List<Tally>,
   take kept: List<Patch>,
+  take noted: List<Note> = [],
 ) -> Night {
   proved require fit_together(times, dropped, rough, tallies, kept)
+  proved require note.are_valid(noted, times.samples)
 
   longest_patch = kept.max_by(each => each.frames)?.frames else 0
-  Night { timeline: times, dropped, levels: rough, tallies, kept, longest_patch }
+  Night { timeline: times, dropped, levels: rough, tallies, kept, noted, longest_patch }
 }
 
 // Where a kept patch is, padding included, and what it's worth. It ends just before `end_sample`.
@@ -81,6 +86,9 @@ pub data Hour {
   matches: List<Size> = [],
 }
 
+// A note's text, the count of samples that had been fed when it was added, and that sample's time.
+pub data NoteInfo { text: Text, sample: Size, time: Moment }
+
 // The hour in which the night starts is number 0.
 internal spec fn Hour.is_number(self, index: Int, times: Timeline) -> Bool {
   @start.micros() == (times.start.micros().floor_div(3_600_000_000) + index) * 3_600_000_000
@@ -95,6 +103,26 @@ pub fn Night.targets(self) -> List<Text> {
   claim result == census.names_of(@tallies)
 
   @tallies.map(tally => tally.name)
+}
+
+// Lists the notes, in the order that they were added.
+pub fn Night.notes(self) -> List<NoteInfo> {
+  claim never panics
+  claim result.size == @noted.size
+  claim every i, info in result { info.describes(@noted[i], @timeline) }
+
+  @noted.map(each => NoteInfo {
+    text: each.text,
+    sample: each.sample,
+    time: @timeline.time_of(each.sample),
+  })
+}
+
+// Whether this has a note's text and sample, and that sample's exact time.
+internal spec fn NoteInfo.describes(self, added: Note, times: Timeline) -> Bool {
+  @text == added.text
+    and @sample == added.sample
+    and @time.micros() == times.start.micros() + @sample * 1_000_000 / times.sample_rate
 }
 
 // Returns how many samples the recorder was fed.

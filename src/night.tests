@@ -5,21 +5,37 @@ fn patch_at(first_frame: u32, rows: [u64], targets: u16 = 0) -> Patch {
 }
 
 // Two seconds that span the turn of an hour, in 51 frames. Each band is 100 Hz wide.
-fn sample_night(take tallies: List<Tally> = [], listed: u16 = 0) -> Night {
+fn sample_night(
+  take tallies: List<Tally> = [],
+  listed: u16 = 0,
+  take noted: List<Note> = [],
+) -> Night {
   Night.of(
     Timeline { start: Moment.from_seconds(-1), sample_rate: 12_800, samples: 25_500 },
     [3, 4],
     Levels { period: 50, codes: List.filled_by(128, code => u8(code)) },
     tallies,
     [patch_at(0, [1]), patch_at(25, [0b110, 0b1100]), patch_at(26, [1], listed), patch_at(50, [1])],
+    noted,
   )
 }
 
-fn named_night() -> Night {
+fn named_night(take noted: List<Note> = []) -> Night {
   sample_night(
     [Tally { name: "frog", counts: [5, 6] }, Tally { name: "coquí", counts: [0, 7] }],
     0b10,
+    noted,
   )
+}
+
+// The second is after the last sample.
+const two_notes: List<Note> = [
+  Note { text: "pond", sample: 1 },
+  Note { text: "9 °C", sample: 25_500 },
+]
+
+fn night_of_each_kind() -> Night {
+  each(sample_night(), named_night(), sample_night(noted: two_notes), named_night(two_notes))
 }
 
 fn with_checksum(contents: [u8]) -> List<u8> {
@@ -97,13 +113,69 @@ test "names that no settings could have are refused" {
   expect Night.from_bytes(with_checksum(contents)) fails :malformed
 }
 
+test "notes are listed by the clock" {
+  expect sample_night().notes() == []
+  expect sample_night(noted: two_notes).notes() == [
+    NoteInfo { text: "pond", sample: 1, time: Moment.epoch() - 999_922us },
+    NoteInfo { text: "9 °C", sample: 25_500, time: Moment.epoch() + 992_187us },
+  ]
+}
+
+test "notes are laid out as FORMAT.md says" {
+  (night, without, magic, at) = each(
+    (sample_night(noted: two_notes), sample_night(), "NCS3", 172),
+    (named_night(two_notes), named_night(), "NCS4", 217),
+  )
+
+  (saved, plain) = (night.to_bytes(), without.to_bytes())
+  expect saved[..4] == magic.bytes and saved[4..at] == plain[4..at] and saved.le64(at) == 2
+  expect saved.le64(at + 8) == 1 and saved[at + 16] == 4 and saved[at + 17..at + 21] == "pond".bytes
+  expect saved.le64(at + 21) == 25_500 and saved[at + 29] == 5
+  expect saved[at + 30..at + 35] == "9 °C".bytes
+  expect saved[at + 35..saved.size - 4] == plain[at..plain.size - 4]
+}
+
+// Returns a night with no patches, whose notes' bytes are made from these samples and texts.
+fn forged_notes(count: u64, notes: [(u64, List<u8>)]) -> List<u8> {
+  var contents = copy sample_night(noted: two_notes).to_bytes()[..172]
+  contents.put_le64(count)
+  for (sample, text) in notes {
+    contents.append(concat([sample.le_bytes(), [u8(text.size)], text]))
+  }
+
+  with_checksum(contents)
+}
+
+test "notes that no recorder could have written are refused" {
+  expect Night.from_bytes(forged_notes(2, [(7, ['a']), (7, ['b'])])).notes().size == 2
+
+  forged = each(
+    forged_notes(0, []),
+    forged_notes(2, [(7, ['a'])]),
+    forged_notes(1 << 50, [(7, ['a'])]),
+    forged_notes(1, [(7, [])]),
+    forged_notes(1, [(7, List.filled(201, u8('a')))]),
+    forged_notes(1, [(7, [0xff])]),
+    forged_notes(1, [(25_501, ['a'])]),
+    forged_notes(2, [(7, ['a']), (6, ['b'])]),
+  )
+
+  expect Night.from_bytes(forged) fails :malformed
+}
+
+test "a version that doesn't exist isn't taken for a night" {
+  saved = sample_night().to_bytes()
+  contents = concat([each("NCS0", "NCS5"), saved[4..saved.size - 4]])
+  expect Night.from_bytes(with_checksum(contents)) fails :not_a_night
+}
+
 test "a night reads back as it was" {
-  night = each(sample_night(), named_night())
+  night = night_of_each_kind()
   expect Night.from_bytes(night.to_bytes()) == night
 }
 
 test "a night that's cut short, or has any bit flipped, is refused" {
-  saved = each(sample_night(), named_night()).to_bytes()
+  saved = night_of_each_kind().to_bytes()
   for at in 0..saved.size {
     expect Night.from_bytes(saved[..at]) fails :not_a_night | :bad_checksum
     for bit in 0..8 {
@@ -127,7 +199,7 @@ test "a patch that's past the end, out of order or incomplete is refused" {
 }
 
 test "a forged night with a right checksum is either refused or usable" {
-  saved = each(sample_night(), named_night()).to_bytes()
+  saved = night_of_each_kind().to_bytes()
   flip = u8(each(1, 2, 4, 8, 16, 32, 64, 128, 255))
   for at in 4..saved.size - 4 {
     var contents = copy saved[..saved.size - 4]
@@ -135,6 +207,7 @@ test "a forged night with a right checksum is either refused or usable" {
     night = Night.from_bytes(with_checksum(contents)) catch :malformed { continue }
     expect night.to_bytes() == with_checksum(contents)
     expect night.hours().sum(hour => hour.kept) == night.patches().size
+    expect night.notes().all(each => each.sample <= night.samples())
     expect night.play(night.samples() - 600, night.samples()).size == 600
   }
 }

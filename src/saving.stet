@@ -2,9 +2,13 @@
 
 part of night
 
-// A night without targets is saved as it was before there were any.
-const plain_magic = "NCS1"
-const targets_magic = "NCS2"
+// A night without targets, or without notes, is saved as it was before there were any.
+table magic_for(has_targets: Bool, has_notes: Bool) -> Str {
+  false | false => "NCS1"
+  true  | false => "NCS2"
+  false | true  => "NCS3"
+  true  | true  => "NCS4"
+}
 
 const magic_size = 4
 const header_size = 28
@@ -14,7 +18,7 @@ const checksum_size = 4
 // This is added to a patch's lowest band if it lists any targets.
 const targets_flag = 128
 
-// Returns the bytes that a night takes apart from its tallies and its patches.
+// Returns the bytes that a night takes apart from its tallies, its notes and its patches.
 internal fn overhead(hours: Size, level_bytes: Size) -> Int {
   claim result == 32 + 8 * hours + level_bytes
 
@@ -23,23 +27,33 @@ internal fn overhead(hours: Size, level_bytes: Size) -> Int {
 
 // The size of what `to_bytes` returns.
 pub spec fn Night.saved_size(self) -> Int {
-  32 + 8 * @dropped.size + @levels.codes.size + census.size_of(@tallies) + size_of(@kept)
+  32
+    + 8 * @dropped.size
+    + @levels.codes.size
+    + census.size_of(@tallies)
+    + note.size_of(@noted)
+    + size_of(@kept)
 }
 
 // What `to_bytes` returns, as FORMAT.md lays it out.
 pub spec fn Night.saved_form(self) -> [u8] { @contents() + crc.crc32_of(0, @contents()).le_bytes() }
 
 spec fn Night.contents(self) -> [u8] {
-  magic_bytes(@tallies.size > 0)
+  magic_bytes(@tallies.size > 0, @noted.size > 0)
     + timeline_bytes(@timeline)
     + @levels.period.le_bytes()
     + @dropped.flat_map(count_bytes)
     + @levels.codes
     + tallies_bytes(@tallies)
+    + notes_bytes(@noted)
     + @kept.flat_map(patch_bytes)
 }
 
-spec fn magic_bytes(has_targets: Bool) -> [u8] {
+spec fn magic_bytes(has_targets: Bool, has_notes: Bool) -> [u8] {
+  if has_notes {
+    return if has_targets { "NCS4".bytes } else { "NCS3".bytes }
+  }
+
   if has_targets { "NCS2".bytes } else { "NCS1".bytes }
 }
 
@@ -72,6 +86,17 @@ spec fn tally_bytes(tally: Tally) -> List<u8> {
   [u8(tally.name.size)] + tally.name.bytes + tally.counts.flat_map(count_bytes)
 }
 
+spec fn notes_bytes(notes: [Note]) -> [u8] {
+  if notes.is_empty() { return [] }
+  u64.wrap(notes.size).le_bytes() + notes.flat_map(note_bytes)
+}
+
+spec fn note_bytes(added: Note) -> List<u8> {
+  opaque
+
+  u64(added.sample).le_bytes() + [u8(added.text.size)] + added.text.bytes
+}
+
 spec fn patch_bytes(kept: Patch) -> List<u8> {
   opaque
 
@@ -91,13 +116,13 @@ pub fn Night.to_bytes(self) -> List<u8> {
   claim result == @saved_form()
   claim sizes_fit(@kept)
 
-  magic = if @tallies.is_empty() { plain_magic } else { targets_magic }
-  var out = copy magic.bytes
+  var out = copy magic_for(@tallies.size > 0, @noted.size > 0).bytes
   write_timeline(edit out, @timeline)
   out.put_le32(@levels.period)
   write_counts(edit out, @dropped)
   out.extend(@levels.codes)
   write_tallies(edit out, @tallies)
+  write_notes(edit out, @noted)
   write_patches(edit out, @kept)
   out.put_le32(crc.crc32(0, out))
   out
@@ -137,6 +162,22 @@ fn write_tally(edit out: List<u8>, tally: Tally) {
   out.push(u8(tally.name.size))
   out.extend(tally.name)
   write_counts(edit out, tally.counts)
+}
+
+fn write_notes(edit out: List<u8>, notes: [Note]) {
+  claim out == old out + notes_bytes(notes) and out.size == old out.size + note.size_of(notes)
+
+  if notes.is_empty() { return }
+  out.put_le64(u64(notes.size))
+  for each in notes { write_note(edit out, each) }
+}
+
+fn write_note(edit out: List<u8>, added: Note) {
+  claim out == old out + note_bytes(added) and out.size == old out.size + 9 + added.text.size
+
+  out.put_le64(u64(added.sample))
+  out.push(u8(added.text.size))
+  out.extend(added.text)
 }
 
 fn write_patches(edit out: List<u8>, kept: [Patch]) {
@@ -189,9 +230,7 @@ pub fn Night.from_bytes(saved: [u8]) -> Night fails Damaged {
   read_night(contents) catch _ { fail :malformed }
 }
 
-fn has_magic(saved: [u8]) -> Bool {
-  saved.starts_with(plain_magic) or saved.starts_with(targets_magic)
-}
+fn has_magic(saved: [u8]) -> Bool { saved.starts_with("NCS") and saved.get(3) is some('1'..='4') }
 
 // Whether each body's size fits in the 32 bits that are saved of it.
 spec fn sizes_fit(kept: [Patch]) -> Bool {
@@ -212,14 +251,16 @@ fn read_night(contents: [u8]) -> Night {
   }
 
   var input = cursor.new(contents)
-  has_targets = input.bytes(magic_size) == targets_magic.bytes
+  version = input.bytes(magic_size)[3]
+  (has_targets, has_notes) = (version is '2' | '4', version is '3' | '4')
   times = read_timeline(edit input) else fail Damaged.malformed
   period = Period.of(input.le32()) else fail Damaged.malformed
   dropped = read_counts(edit input, times.hours())
   codes = input.bytes(levels.size_for(times.frames(), period))
   tallies = if has_targets { read_tallies(edit input, times.hours()) } else { [] }
+  noted = if has_notes { read_notes(edit input, times.samples) } else { [] }
   kept = read_patches(edit input, times.frames(), tallies.size)
-  Night.of(times, dropped, Levels { period, codes }, tallies, kept)
+  Night.of(times, dropped, Levels { period, codes }, tallies, kept, noted)
 }
 
 fn read_timeline(edit input: Cursor) -> Timeline? {
@@ -323,6 +364,46 @@ fn read_tally(edit input: Cursor, hours: Size) -> Tally? {
   size = input.u8()
   name = try Name.of(try input.bytes(size).utf8())
   Tally { name, counts: read_counts(edit input, hours) }
+}
+
+fn read_notes(edit input: Cursor, samples: Sample) -> List<Note> {
+  claim if succeeds {
+    result.size > 0
+      and note.are_valid(result, samples)
+      and old input.rest == notes_bytes(result) + input.rest
+  }
+
+  claim every notes: List<Note> {
+    if notes.size > 0
+        and note.are_valid(notes, samples)
+        and (old input.rest).starts_with(notes_bytes(notes)) {
+      succeeds and result == notes
+    }
+  }
+
+  count = Size.of(input.le64()) else fail Damaged.malformed
+  if count == 0 { fail Damaged.malformed }
+
+  var found = List<Note>()
+  for _ in 0..count {
+    next = read_note(edit input) else fail Damaged.malformed
+    if next.sample > samples { fail Damaged.malformed }
+    if found.last() is some(last) and last.sample > next.sample { fail Damaged.malformed }
+    found.push(next)
+  }
+
+  found
+}
+
+fn read_note(edit input: Cursor) -> Note? {
+  claim if succeeds and result is some(added) { old input.rest == note_bytes(added) + input.rest }
+  claim every added: Note {
+    if (old input.rest).starts_with(note_bytes(added)) { succeeds and result == added }
+  }
+
+  sample = try Sample.of(input.le64())
+  size = input.u8()
+  Note { text: try NoteText.of(try input.bytes(size).utf8()), sample }
 }
 
 // Reads patches up to the end of the input.

@@ -1,0 +1,21 @@
+// A note is a short text that the caller writes into a night, at one of its samples.
+
+import ./timeline { Sample }
+
+pub const max_text_size = 200
+
+pub type NoteText = Text where 1 <= it.size <= max_text_size
+
+// `sample` is the count of samples that had been fed when it was added.
+pub data Note { text: NoteText, sample: Sample }
+
+// Whether these could have been added, in this order, to a night of this many samples.
+pub spec fn are_valid(notes: [Note], samples: Int) -> Bool {
+  (every note in notes { note.sample <= samples })
+    and every i in 1..notes.size { notes[i - 1].sample <= notes[i].sample }
+}
+
+// The bytes that notes take in a saved night.
+pub spec fn size_of(notes: [Note]) -> Int {
+  8 * Int(notes.size > 0) + notes.sum(note => 9 + note.text.size)
+}
