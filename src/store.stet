@@ -162,6 +162,33 @@ pub fn Store.offer_all(edit self, take patches: List<Patch>) {
   for patch in take patches { @offer(patch) }
 }
 
+// Gives up some of its room for good, and evicts patches until the rest fit.
+pub fn Store.shrink(edit self, bytes: Size) {
+  spec before = old @kept.items()
+  proved require bytes <= @room
+
+  claim @room == old @room - bytes and @timeline == old @timeline and @offers == old @offers
+  claim keeps_whole(@kept.items(), before)
+
+  // A patch only goes if evicting all the weaker ones wouldn't make room.
+  claim keeps_best(@kept.items(), before, @room)
+
+  // Those with the lowest scores go first.
+  claim every lost: Patch {
+    if copies(@kept.items(), lost) < copies(before, lost) {
+      every patch in @kept.items() { lost.score <= patch.score }
+    }
+  }
+
+  @room -= bytes
+  var excess = @used - @room
+  evicted = take_weaker(edit @kept, above_any_score, edit excess)
+  count_dropped(edit @dropped, @timeline, evicted)
+  @used = @room + excess
+}
+
+const above_any_score = 1 << 32
+
 // Returns the kept patches in the order that they start, and then from the lowest pitch up.
 pub fn Store.into_patches(take self) -> List<Patch> {
   claim is_permutation(result, old @kept.items())
@@ -177,7 +204,7 @@ pub fn Store.into_patches(take self) -> List<Patch> {
 
 // Takes out the patches that score below `score`, from the lowest up, until their bytes have made
 // up for the excess or there are no more of them.
-fn take_weaker(edit kept: Heap<Patch>, score: u32, edit excess: Int) -> List<Patch> {
+fn take_weaker(edit kept: Heap<Patch>, score: Int, edit excess: Int) -> List<Patch> {
   proved require is_heap(kept.items(), goes_before)
   claim is_heap(kept.items(), goes_before)
   claim is_permutation(kept.items() + result, old kept.items())

@@ -40,6 +40,27 @@ test "an evicted patch is counted in the hour when it was heard" {
   expect store.dropped == [1, 1, 0]
 }
 
+test "a store that shrinks evicts the lowest scores, and no more of them than it takes" {
+  (bytes, left) = each((10, 3), (11, 2), (40, 2), (41, 1), (70, 1), (71, 0), (100, 0))
+  var store = after(100, [sized(30, 2), sized(30, u32.max_value()), sized(30, 0)])
+  store.shrink(bytes)
+  expect store.scores() == [0, 2, u32.max_value()].last_items(left)
+  expect store.room == 100 - bytes and store.used == 30 * left and store.dropped == [3 - left, 0, 0]
+}
+
+test "among equal scores, shrinking evicts the latest, and counts it in its hour" {
+  var store = after(50, [sized(25, 1, second: 1800), sized(25, 1, second: 1799)])
+  store.shrink(1)
+  expect store.kept.unordered() == [sized(25, 1, second: 1799)] and store.dropped == [0, 1, 0]
+}
+
+test "later patches get only the room that shrinking leaves" {
+  var store = after(100, [sized(100, 9)])
+  store.shrink(40)
+  store.offer_all([sized(61, 5), sized(60, 1)])
+  expect store.scores() == [1] and store.dropped == [2, 0, 0]
+}
+
 type Score = u32 where it <= 5
 type PatchSize = Int where 18 <= it <= 120
 type Minute = Int where 0 <= it < 110
