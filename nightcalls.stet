@@ -22,6 +22,7 @@ pub type TargetFault = targets.TargetFault
 
 pub type Recorder = recorder.Recorder
 pub type NightOver = recorder.NightOver
+pub type BadNote = recorder.BadNote
 
 pub type Night = night.Night
 pub type PatchInfo = night.PatchInfo

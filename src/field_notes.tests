@@ -2,10 +2,12 @@
 
 import codec
 import sha256
+import time
 import ./night { Night }
 import ./pond { Pond, frog_hz }
+import ./recorder { BadNote, Recorder }
 import ./settings { Settings }
-import ./sounds
+import ./sounds { hiss }
 import ./targets { Target }
 
 // This starts at 21:00 UTC on 1 May 2027.
@@ -21,6 +23,118 @@ fn one_call() -> List<i16> {
   var marsh = Pond.new(16_000, 6s)
   marsh.add_call(3s, frog_hz, 100.0)
   marsh.sound
+}
+
+// Finishes a copy of the recorder, and checks that the night fits its store and reads back.
+fn night_of(listener: Recorder) -> Night {
+  finished = (copy listener).finish()
+  saved = finished.to_bytes()
+  loaded = Night.from_bytes(saved)
+  expect saved.size <= listener.store_bytes
+  expect loaded == finished and loaded.notes() == finished.notes()
+  loaded
+}
+
+fn notes_of(listener: Recorder) -> List<(Text, Size)> {
+  night_of(listener).notes().map(each => (each.text, each.sample))
+}
+
+fn are_at(recorded: Night, times: [Str]) -> Bool {
+  recorded.notes().map(each => some(each.time)) == times.map(text => time.parse(text))
+}
+
+fn mill_pond(piece_size: Int) -> Recorder {
+  sound = hiss(32_001, 30.0)
+  var listener = Recorder.new(evening)
+  listener.add_note("Mill Pond, north bank")
+  for piece in sound[..24_000].chunks(piece_size) { listener.feed(piece) }
+  listener.add_note("water 14.5 °C")
+  for piece in sound[24_000..].chunks(piece_size) { listener.feed(piece) }
+  listener.add_note("battery 3.6 V")
+  listener
+}
+
+test "notes are listed at their samples and times, whatever the size of the pieces" {
+  listener = mill_pond(24_000)
+  expect notes_of(listener)
+    == [("Mill Pond, north bank", 0), ("water 14.5 °C", 24_000), ("battery 3.6 V", 32_001)]
+  expect are_at(night_of(listener), [
+    "2027-05-01T21:00:00Z", "2027-05-01T21:00:01.5Z", "2027-05-01T21:00:02.000062Z",
+  ])
+  expect mill_pond(1).finish().to_bytes() == listener.finish().to_bytes()
+}
+
+test "notes may share a sample and repeat a text, and stay in order" {
+  var listener = Recorder.new(evening)
+  listener.feed(hiss(100, 30.0))
+  for text in ["b", "a", "b"] { listener.add_note(text) }
+  expect notes_of(listener) == [("b", 100), ("a", 100), ("b", 100)]
+}
+
+test "a text of 1 to 200 bytes reads back exactly, and any other leaves no trace" {
+  texts: List<Text> = ["x", "x".repeat(200), "é".repeat(100), " ", "rain\nwind", "e\u{301}\0\r\n"]
+  var listener = Recorder.new(evening), untried = Recorder.new(evening)
+  for text in texts {
+    expect listener.add_note("") fails :empty
+    expect listener.add_note("x".repeat(201)) fails :too_long
+    expect listener.add_note("é".repeat(101)) fails :too_long
+    listener.add_note(text)
+    untried.add_note(text)
+    listener.feed(hiss(100, 30.0))
+    untried.feed(hiss(100, 30.0))
+  }
+
+  expect night_of(listener).notes().map(each => each.text) == texts
+  expect listener.finish().to_bytes() == untried.finish().to_bytes()
+}
+
+test "a refusal says why" {
+  expect BadNote.all.map(why => "{why}") == [
+    "a note can't be empty",
+    "a note may have at most 200 bytes",
+    "the store has no room for this note, even with no patches",
+  ]
+}
+
+test "a note after the last sample may be in an hour that the night doesn't list" {
+  var listener = Recorder.new(Settings { ..evening, start: evening.start + 3h - 2s, length: 2s })
+  listener.feed(hiss(32_000, 30.0))
+  listener.add_note("collected")
+  expect notes_of(listener) == [("collected", 32_000)]
+  expect are_at(night_of(listener), ["2027-05-02T00:00:00Z"])
+    and night_of(listener).hours().size == 1
+}
+
+test "a night with no samples may have a note" {
+  var listener = Recorder.new(evening)
+  listener.add_note("microphone unplugged")
+  expect notes_of(listener) == [("microphone unplugged", 0)]
+  expect night_of(listener).patches() == [] and night_of(listener).hours() == []
+}
+
+test "a note in the middle of a call changes nothing that's heard" {
+  (sound, chosen) = (one_call(), Settings { ..evening, length: 6s, targets: [frog] })
+  var listener = Recorder.new(chosen)
+  listener.feed(sound[..51_200])
+  listener.add_note("heard by ear")
+  listener.feed(sound[51_200..])
+
+  (noted, plain) = (night_of(listener), sounds.record(sound, chosen))
+  expect are_at(noted, ["2027-05-01T21:00:03.2Z"])
+  expect noted.patches().size == 1 and noted.patches() == plain.patches()
+  expect noted.hours().map(hour => hour.matches) == [[1]] and noted.hours() == plain.hours()
+  expect noted.play(0, sound.size) == plain.play(0, sound.size)
+}
+
+test "a copy has only the notes from before it was made" {
+  var listener = Recorder.new(evening)
+  listener.add_note("first")
+  listener.feed(hiss(1000, 30.0))
+  early = (copy listener).finish()
+  listener.add_note("second")
+  expect notes_of(listener) == [("first", 0), ("second", 1000)]
+  expect early.notes().map(each => each.text) == ["first"]
+    and Night.from_bytes(early.to_bytes()) == early
 }
 
 // The version before notes saved these bytes, so don't take them again to make the test pass.

@@ -19,3 +19,13 @@ pub spec fn are_valid(notes: [Note], samples: Int) -> Bool {
 pub spec fn size_of(notes: [Note]) -> Int {
   8 * Int(notes.size > 0) + notes.sum(note => 9 + note.text.size)
 }
+
+const label_size = 9  // This is a note's sample, and the size of its text.
+const count_size = 8  // The count of notes is only saved if there are some.
+
+// Returns the bytes that a saved night grows by when a note follows the `earlier` ones.
+pub fn Note.size_after(self, earlier: [Note]) -> Size {
+  claim result == size_of(earlier + [self]) - size_of(earlier)
+
+  label_size + @text.size + if earlier.is_empty() { count_size } else { 0 }
+}

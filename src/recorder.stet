@@ -6,6 +6,7 @@ import ./grid { batch_samples, hop, lanes }
 import ./levels { Meter }
 import ./matches { Match }
 import ./night { Night, overhead }
+import ./note { Note, NoteText }
 import ./patch { Patch }
 import ./settings { BadSettings, Settings }
 import ./shapes { Place }
@@ -22,11 +23,13 @@ pub type Recorder {
   pub readonly samples_heard: Size,
   buffer: Buffer,
   stages: Stages,
+  internal readonly noted: List<Note> = [],
   pub readonly sound: ProofOnly<List<i16>> = proof_only([]),  // This is all that has been fed.
 }
-  // The patches get just what the names, counts and levels of a full night would leave.
+  // The patches get just what the names, counts and levels of a full night, and the notes, leave.
   claim overhead(@stages.store.dropped.size, @stages.meter.levels.codes.size)
       + census.size_of(@stages.census.tallies)
+      + note.size_of(@noted)
       + @stages.store.room
     == @store_bytes
   claim @samples_heard <= @stages.store.timeline.samples
@@ -34,6 +37,7 @@ pub type Recorder {
   claim @stages.meter.frames == @stages.cutter.frames()
   claim @stages.cutter.is_listening()
   claim @sound.size == @samples_heard
+  claim note.are_valid(@noted, @samples_heard)
   claim lines_up(@buffer[..hop + @samples_heard % batch_samples], @sound, @stages.cutter.frames())
 
 // Whether these are the samples from the start of a frame on, with zeros outside the night.
@@ -48,9 +52,24 @@ NightOver is Shown {
   fn text(self) -> Text { "the night only has room for {@samples_left} more samples" }
 }
 
+// `no_room` means that the note wouldn't fit in the store even if every patch were evicted.
+pub type BadNote = empty | too_long | no_room
+
+BadNote is Shown {
+  fn text(self) -> Text {
+    match self {
+      :empty => "a note can't be empty"
+      :too_long => "a note may have at most {note.max_text_size} bytes"
+      :no_room => "the store has no room for this note, even with no patches"
+    }
+  }
+}
+
 pub fn Recorder.new(settings: Settings) -> Recorder fails BadSettings {
   claim if succeeds {
-    result.store_bytes == settings.store_bytes and result.sound.is_empty()
+    result.store_bytes == settings.store_bytes
+      and result.sound.is_empty()
+      and result.noted.is_empty()
   }
 
   claim if succeeds { result.has_clock(settings.start, settings.sample_rate) }
@@ -84,7 +103,7 @@ pub fn Recorder.samples_left(self) -> Size { @stages.store.timeline.samples - @s
 // Takes the next samples, in pieces of any size. If they'd run past the night's length, it takes
 // none of them. Times are counted in samples, so feed zeros in place of any that were lost.
 pub fn Recorder.feed(edit self, samples: [i16]) fails NightOver {
-  claim @store_bytes == old @store_bytes
+  claim @store_bytes == old @store_bytes and @noted == old @noted
   claim fails == (samples.size > (old self).samples_left())
   claim if fails { identical(self, old self) }
   claim if succeeds { @sound == old @sound + samples }
@@ -114,12 +133,25 @@ pub fn Recorder.feed(edit self, samples: [i16]) fails NightOver {
   }
 }
 
+// Writes a text of 1 to 200 bytes into the night, at the count of samples fed so far. Its bytes
+// come out of the store, so in a full one it evicts the patches with the lowest scores.
+pub fn Recorder.add_note(edit self, text: Str) fails BadNote {
+  claim if fails { identical(self, old self) }
+
+  if text.is_empty() { fail :empty }
+  added = Note { text: NoteText.of(text) else fail :too_long, sample: @samples_heard }
+  size = added.size_after(@noted)
+  if size > @stages.store.room { fail :no_room }
+  @stages.store.shrink(size)
+  @noted.push(added)
+}
+
 // Ends the night, which may be early. A call that's still going is kept as far as it was heard.
 pub fn Recorder.finish(take self) -> Night {
   spec recorder = old self
   spec all = recorder.all_patches()
   claim result.saved_size() <= old @store_bytes
-  claim result.timeline == recorder.heard()
+  claim result.timeline == recorder.heard() and result.noted == recorder.noted
   claim patch.are_valid(all, result.timeline.frames())
   claim every cell: Place {
     if recorder.finds_loud(cell)
@@ -142,7 +174,7 @@ pub fn Recorder.finish(take self) -> Night {
     result.kept.has(patch) or any i in recorder.cut().size..all.size { all[i].score > patch.score }
   }
 
-  times = @heard()
+  (times, noted) = (@heard(), @noted)
   Stages { meter, census: counter, store, .. } = @drained()
   prove store.offers == all and store.follows(recorder.stages.store)
   prove recorder.cut().size == recorder.stages.store.offers.size
@@ -155,7 +187,7 @@ pub fn Recorder.finish(take self) -> Night {
   prove patch.list_only(all, counter.tallies.size)
   kept = store.into_patches()
   prove patch.list_only(kept, counter.tallies.size)
-  Night.of(times, dropped, meter.finish(), counter.finish(times.hours()), kept)
+  Night.of(times, dropped, meter.finish(), counter.finish(times.hours()), kept, noted)
 }
 
 // Returns the part of the night that has been heard.
