@@ -26,6 +26,54 @@ test "the store's rules hold for odd sounds and settings" (seed: u64) {
   expect tight.play(0, sound.size).size == sound.size
 }
 
+test "notes are all kept, and only cost patches their room" (seed: u64) {
+  var rng = random.new(seed)
+  sound = bursts(edit rng)
+  plain = odd_settings(edit rng, sound.size)
+  roomy = Settings {
+    ..plain,
+    targets: if rng.below(2) == 0 { [] } else { odd_targets(edit rng, plain) },
+  }
+
+  full_bytes = saved_night(sound, roomy)
+  full = Night.from_bytes(full_bytes)
+
+  patch_bytes = full.patches().sum(each => each.saved_size)
+  room = rng.between(0, patch_bytes + 1000) >> rng.below(4)
+  var listener =
+    Recorder.new(Settings { ..roomy, store_bytes: full_bytes.size - patch_bytes + room })
+  var expected = List<NoteInfo>(), note_bytes = 8, sample = 0
+  for piece in sound.chunks(rng.between(200, 5000)) {
+    text = rng.below(10).to_radix(10, rng.between(1, 200))
+    if note_bytes + 9 + text.size <= room {
+      listener.add_note(text)
+      note_bytes += 9 + text.size
+      time = roomy.start + sample * 1_000_000 / roomy.sample_rate * 1us
+      expected.push(NoteInfo { text, sample, time })
+    } else {
+      expect listener.add_note(text) fails :no_room
+    }
+
+    listener.feed(piece)
+    sample += piece.size
+  }
+
+  saved = (copy listener).finish().to_bytes()
+  noted = Night.from_bytes(saved)
+  expect saved.size <= listener.store_bytes and noted.notes() == expected
+  expect noted.patches().all(each => full.patches().has(each))
+  expect noted.hours().map(hour => (hour.kept + hour.dropped, hour.matches))
+    == full.hours().map(hour => (Int(hour.kept), hour.matches))
+
+  // A patch is kept if the notes leave room for all those that score as much as it does.
+  left = if expected.is_empty() { room } else { room - note_bytes }
+  for each in full.patches() {
+    needed =
+      full.patches().filter(other => other.score >= each.score).sum(other => other.saved_size)
+    if needed <= left { expect noted.patches().has(each) }
+  }
+}
+
 test "the smallest store counts as many matches as a roomy one" (seed: u64) {
   var rng = random.new(seed)
   sound = bursts(edit rng)

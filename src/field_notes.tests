@@ -137,6 +137,72 @@ test "a copy has only the notes from before it was made" {
     and Night.from_bytes(early.to_bytes()) == early
 }
 
+// Three calls in the night's first hour, of which the second is the faintest.
+fn three_calls() -> List<i16> {
+  var marsh = Pond.new(16_000, 9s)
+  for (start, peak) in [(2s, 300.0), (4s, 100.0), (6s, 900.0)] {
+    marsh.add_call(start, frog_hz, peak)
+  }
+
+  marsh.sound
+}
+
+test "a note in a full store evicts the weakest call, whenever it's added" {
+  (sound, roomy) = (three_calls(), Settings { ..evening, length: 9s, targets: [frog] })
+  full = sounds.record(sound, roomy)
+  [first, _, last] = full.patches() else panic("there should be three patches")
+
+  // The note takes 26 bytes, with its label and the count of notes.
+  (at, spare) = (each(0, 80_000, sound.size), each(0, 25, 26))
+  var listener = Recorder.new(Settings { ..roomy, store_bytes: full.to_bytes().size + spare })
+  listener.feed(sound[..at])
+  listener.add_note("collected")
+  listener.feed(sound[at..])
+
+  noted = night_of(listener)
+  expect notes_of(listener) == [("collected", at)]
+  expect noted.patches() == if spare == 26 { full.patches() } else { [first, last] }
+  expect noted.hours().map(hour => (hour.kept + hour.dropped, hour.matches)) == [(3, [3])]
+}
+
+test "notes may fill the store to its last byte" {
+  (sound, roomy) = (one_call(), Settings { ..evening, length: 6s })
+  full = sounds.record(sound, roomy)
+  reserved = full.to_bytes().size - full.patches()[0].saved_size
+  var listener = Recorder.new(Settings { ..roomy, store_bytes: reserved + 8 + 10 * 209 + 208 })
+  listener.feed(sound)
+  for _ in 0..10 { listener.add_note("x".repeat(200)) }
+
+  before = night_of(listener)
+  expect listener.add_note("x".repeat(200)) fails :no_room
+  expect night_of(listener) == before
+
+  listener.add_note("x".repeat(199))
+  expect listener.add_note("x") fails :no_room
+  after = night_of(listener)
+  expect after.to_bytes().size == listener.store_bytes and after.notes().size == 11
+  expect after.hours().map(hour => (hour.kept, hour.dropped)) == [(0, 1)]
+}
+
+test "a note that can't fit evicts nothing" {
+  var marsh = Pond.new(16_000, 6s)
+  marsh.add_call(3s, frog_hz, 100.0, length: 100ms)
+  roomy = Settings { ..evening, length: 6s }
+  full = sounds.record(marsh.sound, roomy)
+  expect full.patches().size == 1 and full.patches()[0].saved_size < 217
+
+  var listener = Recorder.new(Settings { ..roomy, store_bytes: full.to_bytes().size })
+  listener.feed(marsh.sound)
+  expect listener.add_note("x".repeat(200)) fails :no_room
+  expect listener.finish().to_bytes() == full.to_bytes()
+}
+
+test "there's no set number of notes" {
+  var listener = Recorder.new(evening)
+  for i in 0..70_000 { listener.add_note("{i}") }
+  expect notes_of(listener) == List.filled_by(70_000, i => ("{i}", Size(0)))
+}
+
 // The version before notes saved these bytes, so don't take them again to make the test pass.
 test "with no notes, a night saves the bytes that it always did" {
   (has_target, digest) = each(

@@ -66,9 +66,16 @@ type PatchSize = Int where 18 <= it <= 120
 type Minute = Int where 0 <= it < 110
 type Room = Int where 0 <= it <= 500
 
-test "it agrees with a sorted list" (room: Room, offers: List<(PatchSize, Score, Minute)>) {
-  var store = Store.new(night, room), best_first = List<Patch>(), dropped = [0, 0, 0]
-  for i, (size, score, minute) in offers.first_items(60) {
+type Shrinkage = Int where 0 <= it <= 40
+
+test "it agrees with a sorted list" (
+  first_room: Room,
+  offers: List<(PatchSize, Score, Minute, Shrinkage)>,
+) {
+  may_shrink = each(false, true)
+  var store = Store.new(night, first_room), room = Int(first_room)
+  var best_first = List<Patch>(), dropped = [0, 0, 0]
+  for i, (size, score, minute, shrinkage) in offers.first_items(60) {
     offered = sized(size, score, 60 * minute + i)
     store.offer(offered)
 
@@ -78,9 +85,15 @@ test "it agrees with a sorted list" (room: Room, offers: List<(PatchSize, Score,
       losers.clear()
       best_first.push(offered)
       best_first.sort_by(each => (-Int(each.score), each.first_frame))
-      while best_first.sum(each => 18 + each.body.size) > room {
-        losers.push(best_first.remove(best_first.size - 1))
-      }
+    }
+
+    if may_shrink and shrinkage <= store.room {
+      store.shrink(shrinkage)
+      room -= shrinkage
+    }
+
+    while best_first.sum(each => 18 + each.body.size) > room {
+      losers.push(best_first.remove(best_first.size - 1))
     }
 
     for loser in losers { dropped[(Int(loser.first_frame) - 1 + 1800) / 3600] += 1 }
