@@ -1,8 +1,9 @@
 // Records 13 hours at 48 kHz, which is over 2^31 samples, with a click in each minute. The store is
 // too small for them all, so the last hour's louder clicks have to evict earlier ones. With the
 // argument `targets`, it also listens for as many targets as it may, and each matches every click.
+// That night has a note after each minute too.
 
-import nightcalls { Night, Recorder, Settings, Target }
+import nightcalls { Night, NoteInfo, Recorder, Settings, Target }
 
 const sample_rate = 48_000
 const minute = 60 * sample_rate
@@ -26,7 +27,10 @@ fn record(targets: [Target]) -> List<u8> {
   var sound = List.filled(minute, i16(0))
   for hour in 0..13 {
     sound[click_at] = if hour == 12 { 20_000 } else { 2000 }
-    for _ in 0..60 { recorder.feed(sound) }
+    for i in 0..60 {
+      recorder.feed(sound)
+      if not targets.is_empty() { recorder.add_note("minute {60 * hour + i + 1}") }
+    }
   }
 
   recorder.finish().to_bytes()
@@ -46,6 +50,14 @@ fn main() {
   if hours.any(hour => hour.matches != List.filled(targets.size, 60)) {
     panic("an hour doesn't have 60 matches of each target")
   }
+
+  notes = List.filled_by(if targets.is_empty() { 0 } else { 13 * 60 }, i => NoteInfo {
+    text: "minute {i + 1}",
+    sample: (i + 1) * minute,
+    time: Moment.epoch() + (i + 1) * 1m,
+  })
+
+  if night.notes() != notes { panic("a note has changed or moved") }
 
   names = targets.map(target => target.name)
   if night.patches().any(patch => patch.targets != names) { panic("a patch has the wrong targets") }

@@ -1,5 +1,5 @@
 #!/bin/sh
-# Checks a 13-hour night, without targets and with them.
+# Checks a 13-hour night, without targets or notes, and with both.
 # Built this way, it runs several times as fast as a .stet script does.
 set -e
 stet build bench/long_night.stet -o tmp/long_night
