@@ -136,7 +136,23 @@ pub fn Recorder.feed(edit self, samples: [i16]) fails NightOver {
 // Writes a text of 1 to 200 bytes into the night, at the count of samples fed so far. Its bytes
 // come out of the store, so in a full one it evicts the patches with the lowest scores.
 pub fn Recorder.add_note(edit self, text: Str) fails BadNote {
+  claim (fails :empty) == (text.size == 0) and (fails :too_long) == (text.size > 200)
+  claim succeeds
+    == (1 <= text.size <= 200
+      and text.size + (if (old @noted).is_empty() { 17 } else { 9 }) <= (old self).room())
   claim if fails { identical(self, old self) }
+  claim if succeeds { @noted == old @noted + [Note { text, sample: @sound.size }] }
+
+  // All that hears the sound is left as it was.
+  claim identical(self, Recorder { ..old self, noted: @noted, stages: @stages })
+  claim identical(@stages, Stages { ..old @stages, store: @stages.store })
+  claim @stages.store.timeline == old @stages.store.timeline
+
+  // A patch only goes if evicting all the weaker ones wouldn't make room.
+  claim keeps_whole(@held(), (old self).held()) and keeps_best(@held(), (old self).held(), @room())
+  claim every lost in (old self).held() {
+    @held().has(lost) or every patch in @held() { lost.score <= patch.score }
+  }
 
   if text.is_empty() { fail :empty }
   added = Note { text: NoteText.of(text) else fail :too_long, sample: @samples_heard }
@@ -270,6 +286,12 @@ pub spec fn Recorder.names(self) -> [Text] { names_of(@stages.census.tallies) }
 
 pub spec fn Recorder.has_targets(self, targets: [Target]) -> Bool {
   @names() == targets.map(target => target.name)
+}
+
+// Whether its notes have just these texts and samples.
+pub spec fn Recorder.has_notes(self, notes: [(Text, Int)]) -> Bool {
+  @noted.size == notes.size
+    and every i, added in @noted { added.text == notes[i].0 and added.sample == notes[i].1 }
 }
 
 pub spec fn Recorder.has_clock(self, start: Moment, sample_rate: Int) -> Bool {

@@ -44,12 +44,18 @@ spec fn Night.contents(self) -> [u8] {
     + @levels.period.le_bytes()
     + @dropped.flat_map(count_bytes)
     + @levels.codes
-    + tallies_bytes(@tallies)
-    + notes_bytes(@noted)
-    + @kept.flat_map(patch_bytes)
+    + @after_levels()
+}
+
+spec fn Night.after_levels(self) -> [u8] {
+  tallies_bytes(@tallies) + notes_bytes(@noted) + @kept.flat_map(patch_bytes)
 }
 
 spec fn magic_bytes(has_targets: Bool, has_notes: Bool) -> [u8] {
+  opaque
+
+  claim result.size == 4
+
   if has_notes {
     return if has_targets { "NCS4".bytes } else { "NCS3".bytes }
   }
@@ -76,6 +82,8 @@ spec fn count_bytes(count: Size) -> List<u8> {
 }
 
 spec fn tallies_bytes(tallies: [Tally]) -> [u8] {
+  opaque
+
   if tallies.is_empty() { return [] }
   [u8.wrap(tallies.size)] + tallies.flat_map(tally_bytes)
 }
@@ -87,6 +95,8 @@ spec fn tally_bytes(tally: Tally) -> List<u8> {
 }
 
 spec fn notes_bytes(notes: [Note]) -> [u8] {
+  opaque
+
   if notes.is_empty() { return [] }
   u64.wrap(notes.size).le_bytes() + notes.flat_map(note_bytes)
 }
@@ -251,16 +261,68 @@ fn read_night(contents: [u8]) -> Night {
   }
 
   var input = cursor.new(contents)
-  version = input.bytes(magic_size)[3]
-  (has_targets, has_notes) = (version is '2' | '4', version is '3' | '4')
+  (has_targets, has_notes) = read_magic(edit input)
   times = read_timeline(edit input) else fail Damaged.malformed
   period = Period.of(input.le32()) else fail Damaged.malformed
+  prove every night: Night {
+    if contents == night.contents() {
+      (has_targets, has_notes) == (night.tallies.size > 0, night.noted.size > 0)
+        and times == night.timeline
+        and period == night.levels.period
+        and input.rest
+          == night.dropped.flat_map(count_bytes) + night.levels.codes + night.after_levels()
+    }
+  }
+
   dropped = read_counts(edit input, times.hours())
+  prove every night: Night {
+    if contents == night.contents() {
+      dropped == night.dropped and input.rest == night.levels.codes + night.after_levels()
+    }
+  }
+
   codes = input.bytes(levels.size_for(times.frames(), period))
-  tallies = if has_targets { read_tallies(edit input, times.hours()) } else { [] }
-  noted = if has_notes { read_notes(edit input, times.samples) } else { [] }
+  prove every night: Night {
+    if contents == night.contents() {
+      codes == night.levels.codes and input.rest == night.after_levels()
+    }
+  }
+
+  tallies = read_tallies(edit input, has_targets, times.hours())
+  prove every night: Night {
+    if contents == night.contents() {
+      tallies == night.tallies
+        and input.rest == notes_bytes(night.noted) + night.kept.flat_map(patch_bytes)
+    }
+  }
+
+  noted = read_notes(edit input, has_notes, times.samples)
+  prove every night: Night {
+    if contents == night.contents() {
+      noted == night.noted and input.rest == night.kept.flat_map(patch_bytes)
+    }
+  }
+
   kept = read_patches(edit input, times.frames(), tallies.size)
   Night.of(times, dropped, Levels { period, codes }, tallies, kept, noted)
+}
+
+// Returns whether the night has targets, and whether it has notes.
+fn read_magic(edit input: Cursor) -> (Bool, Bool) {
+  claim if succeeds and has_magic(old input.rest) {
+    old input.rest == magic_bytes(result.0, result.1) + input.rest
+  }
+
+  claim every has_targets: Bool {
+    every has_notes: Bool {
+      if (old input.rest).starts_with(magic_bytes(has_targets, has_notes)) {
+        succeeds and result == (has_targets, has_notes) and input.rest == (old input.rest)[4..]
+      }
+    }
+  }
+
+  version = input.bytes(magic_size)[3]
+  (version is '2' | '4', version is '3' | '4')
 }
 
 fn read_timeline(edit input: Cursor) -> Timeline? {
@@ -312,21 +374,22 @@ fn read_count(edit input: Cursor) -> Size {
   Size.of(input.le64()) else fail Damaged.malformed
 }
 
-fn read_tallies(edit input: Cursor, hours: Size) -> List<Tally> {
+fn read_tallies(edit input: Cursor, has_any: Bool, hours: Size) -> List<Tally> {
   claim if succeeds {
-    result.size > 0
+    (result.size > 0) == has_any
       and census.are_valid(result, hours)
       and old input.rest == tallies_bytes(result) + input.rest
   }
 
   claim every tallies: List<Tally> {
-    if tallies.size > 0
+    if (tallies.size > 0) == has_any
         and census.are_valid(tallies, hours)
         and (old input.rest).starts_with(tallies_bytes(tallies)) {
       succeeds and result == tallies
     }
   }
 
+  if not has_any { return [] }
   count = input.u8()
   if not (1 <= count <= max_targets) { fail Damaged.malformed }
 
@@ -366,27 +429,44 @@ fn read_tally(edit input: Cursor, hours: Size) -> Tally? {
   Tally { name, counts: read_counts(edit input, hours) }
 }
 
-fn read_notes(edit input: Cursor, samples: Sample) -> List<Note> {
+fn read_notes(edit input: Cursor, has_any: Bool, samples: Sample) -> List<Note> {
   claim if succeeds {
-    result.size > 0
+    (result.size > 0) == has_any
       and note.are_valid(result, samples)
       and old input.rest == notes_bytes(result) + input.rest
   }
 
   claim every notes: List<Note> {
-    if notes.size > 0
+    if (notes.size > 0) == has_any
         and note.are_valid(notes, samples)
         and (old input.rest).starts_with(notes_bytes(notes)) {
       succeeds and result == notes
     }
   }
 
+  if not has_any { return [] }
   count = Size.of(input.le64()) else fail Damaged.malformed
   if count == 0 { fail Damaged.malformed }
 
   var found = List<Note>()
-  for _ in 0..count {
+  for at in 0..count {
+    invariant found.size == at and note.are_valid(found, samples)
+    invariant old input.rest == u64(count).le_bytes() + found.flat_map(note_bytes) + input.rest
+    invariant every notes: List<Note> {
+      if (old input.rest).starts_with(notes_bytes(notes)) and notes.size > 0 {
+        notes.size == count
+          and found == notes[..at]
+          and input.rest.starts_with(notes[at..].flat_map(note_bytes))
+      }
+    }
+
     next = read_note(edit input) else fail Damaged.malformed
+    prove every notes: List<Note> {
+      if (old input.rest).starts_with(notes_bytes(notes)) and notes.size > 0 {
+        notes.get(at) == next
+      }
+    }
+
     if next.sample > samples { fail Damaged.malformed }
     if found.last() is some(last) and last.sample > next.sample { fail Damaged.malformed }
     found.push(next)
