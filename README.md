@@ -2,7 +2,7 @@
 
 A Stet package that keeps only the patches of time and pitch that rise above a marsh's background noise, so that a field recorder lasts the season.
 
-It turns sound into a grid of time and pitch, tracks the background in each of 64 bands, and joins the louder cells into padded patches. It stores rounded coefficients for those, and a rough level for everything else. When the night's store is full, the patches with the lowest scores are evicted. Playback puts each kept call back at its true time. It can also listen for named frogs, count their calls, and cut them out of the noise around them.
+It turns sound into a grid of time and pitch, tracks the background in each of 64 bands, and joins the louder cells into padded patches. It stores rounded coefficients for those, and a rough level for everything else. When the night's store is full, the patches with the lowest scores are evicted. Playback puts each kept call back at its true time. It can also listen for named frogs, count their calls, and cut them out of the noise around them. Field notes, such as the pond's name, are saved with the night.
 
 ## Using it
 Add this folder to your program with `stet add DIR marsh/nightcalls`.
@@ -20,13 +20,18 @@ fn main() {
     targets: [Target { name: "frog", low_hz: 900, high_hz: 1100, shortest: 200ms, longest: 1s }],
   })
 
+  recorder.add_note("Mill Pond, north bank")
+
   // Feed mono, 16-bit samples as they arrive. These are a beep between two silent seconds.
   silence = List.filled(16_000, i16(0))
   beep = List.filled_by(4000, i => if i % 16 < 8 { i16(900) } else { i16(-900) })
   for piece in [silence, beep, silence] { recorder.feed(piece) }
+  recorder.add_note("water 14.5 °C")
   saved = recorder.finish().to_bytes()  // This is never over store_bytes.
 
   night = Night.from_bytes(saved)
+  for note in night.notes() { Console.print("{note.time}, sample {note.sample}: {note.text}") }
+
   for patch in night.patches() {
     sound = night.play(patch.first_sample, patch.end_sample)
     Console.print("{patch.start}: {sound.size} samples, score {patch.score}, {patch.targets}")
@@ -43,10 +48,12 @@ fn main() {
 |-|-|
 | `Recorder.new(settings)` | Starts a night, or fails and names the setting that's out of range. |
 | `recorder.feed(samples)` | Takes a piece of any size. It refuses one that's longer than `samples_left()`. Feed zeros in place of any samples that were lost, or later times will be early. |
+| `recorder.add_note(text)` | Writes a text of 1 to 200 bytes into the night, at the count of samples fed so far. A refusal says why, and changes nothing. |
 | `recorder.finish()` | Ends the night. To save what you have and go on, use `(copy recorder).finish()`. |
 | `night.to_bytes()`, `Night.from_bytes(saved)` | Save and load, as FORMAT.md describes. The package reads and writes no files itself. |
 | `night.patches()`, `night.hours()` | List the kept patches, and how many were kept and dropped in each UTC hour. |
 | `night.targets()` | Names the targets. Each hour's `matches` has a count for each of those, and each patch's `targets` names the ones that are in it. |
+| `night.notes()` | Lists the notes in the order they were added, each with its `text`, `sample` and `time`. |
 | `night.play(first, end)` | Rebuilds those samples, with noise at the stored levels around the calls. Add `:silence` for the calls alone. `night.sample_at(time)` finds a sample by the clock. |
 
 A frame's score is its greatest rise over the background, in tenths of a decibel, times the mean weight of its loud pitches. A patch has the score of its best frame. Pitches that aren't favored weigh 1.
@@ -70,6 +77,13 @@ Each target listens by itself. A *stretch* runs from one frame with a loud cell 
 
 A match is only a likely call, since any narrow sound of the right pitch and length is one. So listen to some of the patches before you trust a count. Calls that overlap each other, or a longer sound in their bands, can be missed, so a count of 0 doesn't show that a pond is clear. Only the loud part of a call is timed, so a faint one seems shorter than it is.
 
+## Field notes
+A note can be added at any point until the night is finished, and doesn't change how the sound is heard. There's no set number of them, but they come out of `store_bytes`. Each takes its text's bytes and 9 more, and the first takes another 8.
+
+So in a full store, **a note evicts the patches with the lowest scores** until it fits, and they're counted as dropped. It's refused with `:no_room` only if it wouldn't fit even with no patches. The other refusals are `:empty` and `:too_long`.
+
+Versions from before notes can't load a night that has any.
+
 ## The demo
     stet build demo/main.stet -o tmp/demo && tmp/demo tmp/pond
 
@@ -87,22 +101,24 @@ bench/main.stet gave these for 12 hours at 48 kHz (4.1 GB) and a 16 MB store, on
 Those nights have no targets. With 16, recording takes up to about 15% longer.
 
 ## What's proved
-**Recording.** These hold whatever the settings and the sound are, and however it's cut into pieces. They're about calls that return, since `Recorder.new`, `feed`, `finish` and `to_bytes` aren't proved free of panics. The claims are in proved.stet, src/laws.stet, src/recorder.stet, src/matches.stet and src/score.stet.
-- A saved night is never larger than `store_bytes`. The patches may use all that the header, the checksum, the names, and a full night's levels and counts leave.
+**Recording.** These hold whatever the settings, the sound and the notes are, and however the sound is cut into pieces. They're about calls that return, since `Recorder.new`, `feed`, `add_note`, `finish` and `to_bytes` aren't proved free of panics. The claims are in proved.stet, src/laws.stet, src/recorder.stet, src/store.stet, src/matches.stet and src/score.stet.
+- A saved night is never larger than `store_bytes`. The patches may use all that the header, the checksum, the names, the notes, and a full night's levels and counts leave.
 - Each cell that's marked as loud is within the times and pitches of a patch that's cut. Marking the right cells is only tested.
 - Each patch that's cut is either listed by `patches()`, or counted once as dropped by `hours()`, in the UTC hour when it starts.
 - A kept patch is just as it was cut, and is kept once.
-- A patch is only displaced by a newer one with a higher score, and the lowest scores go first. It's kept if there's room for all the night's patches that score as much as it does, so nothing is dropped while there's room.
+- A patch is only displaced by a note, or by a newer patch with a higher score, and the lowest scores go first. It's kept if the notes leave room for all the night's patches that score as much as it does, so nothing is dropped while there's room.
 - A frame scores at least what its loud cells earn together, and at least what any call that stands clear in it earns alone. What cells earn, and that a patch gets the score of its best frame, are only tested.
 - The matches are just the stretches of loud cells that fit their targets, as src/likeness.stet defines them. `hours()` counts each of them once, for its target and in its hour, whatever the store's size. `targets()` gives the names that were chosen. Putting a target's times and pitches into frames and bands is only tested.
 - Each of a match's cells in the night is within the times and pitches of a patch that's cut. A patch that's cut from any match's cell is cut from matches' cells alone, and has just their times and pitches. Which targets it lists, and what they earn it, are only tested.
 - Each batch of frames is given its own samples, and `patches()` gives each patch the exact samples of its frames, and their times to the microsecond. What its cells hold is only tested.
+- The saved night lists just the notes that were accepted, in order, each with its text, the count of samples fed before it, and that sample's time to the microsecond.
+- A note is refused just when it's empty, is over 200 bytes, or wouldn't fit with no patches, and then the recorder is as it was. One that's accepted changes nothing but the notes and the store. That the rest of the night is then heard the same is only tested.
 - The night has the start and the sample rate that were chosen, and as many samples as were fed. `sample_at` leads from a sample's time back to that sample.
 
 **Saving and playing.** The claims are in src/saving.stet and src/night.stet.
 - A saved night always loads, and is equal to the night that was saved.
 - `from_bytes` never panics or hangs, whatever it's given. If it succeeds, the bytes are exactly that night's saved form, checksum included.
-- On any night, recorded or loaded, `patches()`, `hours()`, `targets()` and `play` never panic. `play` refuses just the stretches that run backward or outside the night, and otherwise returns as many samples as were asked for. What they sound like is only tested.
+- On any night, recorded or loaded, `patches()`, `hours()`, `targets()`, `notes()` and `play` never panic. `play` refuses just the stretches that run backward or outside the night, and otherwise returns as many samples as were asked for. What they sound like is only tested.
 
 None of this covers running out of memory.
 
@@ -116,7 +132,7 @@ None of this covers running out of memory.
 - That a patch holds its own cells to within half a rounding step, and that its pitches are listed rightly in hertz.
 - That every kept patch plays back, at the very sample where it was heard, even 13 hours in. Playback is compared with a plain player that unpacks the whole night.
 - That the background plays at its own level and pitch.
-- That a night which an earlier version saved still sounds the same, and that a night without targets saves the same bytes as it did.
+- That a night which an earlier version saved still sounds the same, and that a night without notes, with or without targets, saves the same bytes as it did.
 - That the checksum notices a flipped bit, or a night that's cut short.
 
 All the test sounds are made up, so try the defaults on a recording of your own pond.
