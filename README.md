@@ -101,19 +101,34 @@ bench/main.stet gave these for 12 hours at 48 kHz (4.1 GB) and a 16 MB store, on
 Those nights have no targets. With 16, recording takes up to about 15% longer.
 
 ## What's proved
-**Recording.** These hold whatever the settings, the sound and the notes are, and however the sound is cut into pieces. They're about calls that return, since `Recorder.new`, `feed`, `add_note`, `finish` and `to_bytes` aren't proved free of panics. The claims are in proved.stet, src/laws.stet, src/recorder.stet, src/store.stet, src/matches.stet and src/score.stet.
-- A saved night is never larger than `store_bytes`. The patches may use all that the header, the checksum, the names, the notes, and a full night's levels and counts leave.
-- Each cell that's marked as loud is within the times and pitches of a patch that's cut. Marking the right cells is only tested.
-- Each patch that's cut is either listed by `patches()`, or counted once as dropped by `hours()`, in the UTC hour when it starts.
-- A kept patch is just as it was cut, and is kept once.
-- A patch is only displaced by a note, or by a newer patch with a higher score, and the lowest scores go first. It's kept if the notes leave room for all the night's patches that score as much as it does, so nothing is dropped while there's room.
-- A frame scores at least what its loud cells earn together, and at least what any call that stands clear in it earns alone. What cells earn, and that a patch gets the score of its best frame, are only tested.
-- The matches are just the stretches of loud cells that fit their targets, as src/likeness.stet defines them. `hours()` counts each of them once, for its target and in its hour, whatever the store's size. `targets()` gives the names that were chosen. Putting a target's times and pitches into frames and bands is only tested.
-- Each of a match's cells in the night is within the times and pitches of a patch that's cut. A patch that's cut from any match's cell is cut from matches' cells alone, and has just their times and pitches. Which targets it lists, and what they earn it, are only tested.
-- Each batch of frames is given its own samples, and `patches()` gives each patch the exact samples of its frames, and their times to the microsecond. What its cells hold is only tested.
-- The saved night lists just the notes that were accepted, in order, each with its text, the count of samples fed before it, and that sample's time to the microsecond.
-- A note is refused just when it's empty, is over 200 bytes, or wouldn't fit with no patches, and then the recorder is as it was. One that's accepted changes nothing but the notes and the store. That the rest of the night is then heard the same is only tested.
+A *cell* is one band of one frame, and frames are 512 samples apart. The recorder first *cuts* patches out of the sound, and the store then keeps or drops each one.
+
+The rules for recording hold for any settings, sound and notes, fed in pieces of any size. They share these gaps:
+- **It isn't proved that a call is heard.** The rules start from the cells that the recorder marks as loud. Marking the right ones is only tested, and so is the sound that a patch holds.
+- Turning the threshold, the padding, the weights and the targets' limits into frames, bands and scores is only tested.
+- `Recorder.new`, `feed`, `add_note`, `finish` and `to_bytes` aren't proved free of panics, so the rules are about calls that return.
+
+**The store.** The claims are in proved.stet, src/laws.stet, src/recorder.stet and src/store.stet.
+- A saved night is never larger than `store_bytes`. Patches may use all that's left after the header, the checksum, the names, the notes, and the levels and counts for the whole `length`.
+- Each patch that's cut is either kept whole and listed once by `patches()`, or counted once as dropped by `hours()`, in the UTC hour when it starts.
+- A patch is only evicted by a note, or by a new patch with a higher score. The lowest scores go first.
+- A patch is kept if there's room for it and all the night's other patches that score at least as much. So nothing is dropped if the whole night fits. Otherwise a large patch may be dropped while weaker ones stay, and some room may go unused.
+
+**Patches and times.** The claims are in src/laws.stet, src/recorder.stet and src/score.stet.
+- Each loud cell is within the times and pitches of a patch that's cut.
+- Each frame is made from the right samples, and `patches()` gives just the samples that a patch's frames cover, and their times to the microsecond.
 - The night has the start and the sample rate that were chosen, and as many samples as were fed. `sample_at` leads from a sample's time back to that sample.
+- A call that stands clear isn't marked down by a louder sound. That's proved for scoring one frame of one patch: it scores at least what the call earns alone, and at least what all its loud cells earn together. Picking out those cells, what they earn, and giving a patch the score of its best frame are only tested.
+
+**Targets.** The claims are in src/laws.stet, src/recorder.stet and src/matches.stet.
+- The matches are just the stretches of loud cells that fit their targets, as src/likeness.stet defines them.
+- `hours()` counts each match once, for its target and in its hour, however small the store. `targets()` gives the names that were chosen.
+- Each of a match's cells is within the times and pitches of a patch that's cut. A match's patch is cut from matches' cells alone, and is no longer or wider than they are. Which targets it lists, and what they earn it, are only tested.
+
+**Notes.** The claims are in proved.stet and src/recorder.stet.
+- The saved night lists just the notes that were accepted, in order. Each has its text, the count of samples fed before it, and that sample's time to the microsecond.
+- A note is refused just when it's empty, is over 200 bytes, or wouldn't fit even with no patches. A refusal changes nothing.
+- Adding a note takes room from the patches, and may evict some, but changes nothing else in the recorder. That the rest of the night is then heard the same is only tested.
 
 **Saving and playing.** The claims are in src/saving.stet and src/night.stet.
 - A saved night always loads, and is equal to the night that was saved.
@@ -126,7 +141,7 @@ None of this covers running out of memory.
 - Finding, padding and scoring the calls. The transform is compared with the textbook's formula, the joining with a flood fill, and a whole recorder with a plain cutter that holds all the sound at once.
 - That a frog's call is a match, and that a chirp, a long tone or a splash isn't. That no cell is in two patches.
 - That a favored frog keeps its score beside louder calls, and that splashes and a neighbor's leaks rank below it.
-- That hiss, wind and hum aren't kept and don't hide a call, even where samples are lost or the night begins with zeros. NOTES.md gives the limits of that.
+- That hiss, wind and hum aren't kept and don't hide a call, even where samples are lost or the night begins with zeros. NOTES.md gives the limits of that. It's known to fail for a mains buzz with many overtones, at 44.1 kHz and up (REVIEWS.md).
 - That broad noise stops being kept within 3 s of becoming steady, whether it began with a jump, a swell, thunder or a lull, and that calls in its first seconds are still kept.
 - That fair settings are accepted and take effect, that bad targets are refused, and that recording doesn't panic on odd ones.
 - That a patch holds its own cells to within half a rounding step, and that its pitches are listed rightly in hertz.
