@@ -3,12 +3,8 @@ import random
 import ./night { BadStretch, Night }
 import ./score { Pitches }
 import ./settings { Settings }
-import ./sounds { add_call, add_hum, bursts, hiss, long_roar, odd_settings, rate, record, roomy }
+import ./sounds { add_call, add_hum, bursts, hiss, long_roar, loudness, odd_settings, rate, record, roomy }
 import ./timeline { Timeline }
-
-fn loudness(sound: [i16]) -> F64 {
-  (F64(sound.sum(x => Int(x) * Int(x))) / F64(sound.size)).sqrt()
-}
 
 fn error(a: [i16], b: [i16]) -> F64 {
   require a.size == b.size

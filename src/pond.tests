@@ -1,10 +1,12 @@
 // A pond like the unit's, for tests at real sample rates. It has a hiss of 30, and its recorder
 // favors a frog at 1,300 Hz.
 
+import math { tau }
 import ./night { Night, PatchInfo }
 import ./score { Pitches }
 import ./settings { Settings }
 import ./sounds { hiss, to_sample }
+import ./targets { Target }
 
 pub const frog_hz = 1300.0
 
@@ -22,9 +24,30 @@ pub fn Pond.add_call(edit self, start: Duration, hz: F64, peak: F64, length: Dur
   sounds.add_call(edit @sound[first..end], hz, peak, @sample_rate)
 }
 
+// Adds a call every 5 s from 15 s on.
+pub fn Pond.add_twenty_calls(edit self, hz: F64, peak: F64) {
+  for i in 0..20 { @add_call(15s + i * 5s, hz, peak) }
+}
+
 pub fn Pond.add_hum(edit self, start: Duration, stop: Duration, hz: F64, amplitude: F64) {
   (first, end) = (@at(start), @at(stop))
   sounds.add_hum(edit @sound[first..end], hz, amplitude, @sample_rate)
+}
+
+// Adds the mains' buzz to the rest of the night. Its overtones are in step, so it comes in pulses.
+pub fn Pond.add_buzz(edit self, start: Duration, hz: F64, strength: F64, overtones: Size = 20) {
+  cycle = List.filled_by(4096, i => {
+    List.filled_by(overtones, k => {
+      strength / F64(k + 1) * (tau * F64((k + 1) * i) / 4096.0).sin()
+    }).sum()
+  })
+
+  for i in @at(start)..@sound.size {
+    place = F64(i) * hz / F64(@sample_rate) * 4096.0
+    at = place.floor().to_int() else panic("a pitch is finite")
+    (before, after) = (cycle[at % 4096], cycle[(at + 1) % 4096])
+    @sound[i] += to_sample(before + (place - F64(at)) * (after - before))
+  }
 }
 
 // Puts another hiss in place of all that was there.
@@ -53,6 +76,15 @@ pub fn Pond.settings(self) -> Settings {
 
 pub fn Pond.patches(self) -> List<PatchInfo> { sounds.record(@sound, @settings()).patches() }
 
+// Returns the settings for a night of an hour that favors nothing.
+pub fn Pond.plain_settings(self) -> Settings { Settings { ..@settings(), length: 1h, favored: [] } }
+
+// Counts the matches of a target that's 0.3 to 1 s long, and 100 Hz to either side of this pitch.
+pub fn Pond.matches_at(self, hz: Int, chosen: Settings) -> Int {
+  target = Target { name: "frog", low_hz: hz - 100, high_hz: hz + 100, shortest: 300ms, longest: 1s }
+  sounds.record(@sound, Settings { ..chosen, targets: [target] }).hours().sum(hour => hour.matches[0])
+}
+
 // Records into a store that has `room` bytes for patches.
 pub fn Pond.record(self, room: Int) -> Night {
   full = sounds.record(@sound, @settings())
@@ -70,4 +102,9 @@ pub fn covers(patches: [PatchInfo], start: Duration, stop: Duration, hz: F64) ->
 // Returns how far into the night the patches reach.
 pub fn last_end(patches: [PatchInfo]) -> Duration {
   patches.map(each => each.end - Moment.epoch()).max() else 0s
+}
+
+// Returns the patches that have a sample between these times.
+pub fn between(patches: [PatchInfo], start: Duration, stop: Duration) -> List<PatchInfo> {
+  patches.filter(each => each.end > Moment.epoch() + start and each.start < Moment.epoch() + stop)
 }

@@ -53,6 +53,11 @@ pub fn to_sample(x: F64) -> i16 {
   i16(x.round().to_int() else panic("a test's sound is finite"))
 }
 
+// Returns the root mean square.
+pub fn loudness(sound: [i16]) -> F64 {
+  (F64(sound.sum(x => Int(x) * Int(x))) / F64(sound.size)).sqrt()
+}
+
 // Bursts of noise, of any loudness and length, with gaps of zeros between some.
 pub fn bursts(edit rng: Rng) -> List<i16> {
   var sound = List<i16>()
