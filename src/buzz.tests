@@ -1,5 +1,6 @@
 // What a whole recorder makes of the mains' buzz, which is louder in some frames than in others.
 
+import random
 import ./night { PatchInfo }
 import ./pond { Pond, between, covers, frog_hz }
 import ./score { Pitches }
@@ -48,4 +49,51 @@ test "a frog that pulses as fast as a buzz is still a call" {
     second = at + marsh.sample_rate
     expect 0.9 < loudness(played[at..second]) / loudness(marsh.sound[at..second]) < 1.1
   }
+}
+
+type Beginning = with_the_night | after_zeros | later
+
+// The buzz has any number of overtones, and repeats at the pitch of the mains or at up to twice it.
+fn expect_only_the_call(beginning: Beginning, seed: u64) {
+  var rng = random.new(seed)
+  sample_rate =
+    [16_000, 32_000, 44_100, 48_000, 88_200, 96_000, rng.between(8000, 96_000)][rng.below(7)]
+  hz = [50.0, 60.0, 50.0 + 70.0 * rng.float()][rng.below(3)] + 0.4 * (rng.float() - 0.5)
+  strength = 50.0 * 40.0.pow(rng.float())
+  start = if beginning is :with_the_night { 0s } else { rng.between(1000, 2000) * 1ms }
+
+  var marsh = Pond.new(sample_rate, if beginning is :later { 12s } else { 7s }, seed)
+  marsh.add_buzz(start, hz, strength, overtones: rng.between(1, sample_rate / 500))
+  if beginning is :after_zeros { marsh.set_hiss(0s, start, 0.0) }
+
+  (settled, call) = match beginning {
+    :with_the_night => (100ms, 5.5s)
+    :after_zeros => (5s, 5.5s)
+    :later => (10s, 10.5s)
+  }
+
+  call_hz = F64(rng.between(600, 3500))
+  marsh.add_call(call, call_hz, 4.0 * strength)
+  chosen = Settings { ..marsh.settings(), steady_after: if beginning is :later { 2s } else { 30s } }
+  found = between(record(marsh.sound, chosen).patches(), settled + 200ms, call + 1.2s)
+  expect found.size == 1 and covers(found, call + 100ms, call + 400ms, call_hz)
+  expect found[0].end - found[0].start < 800ms
+}
+
+test "in any steady buzz, up to 96 kHz, just the call is kept" (beginning: Beginning, seed: u64) {
+  expect_only_the_call(beginning, seed)
+}
+
+test "a trill whose pauses are longer than a buzz's never becomes the background" (seed: u64) {
+  var rng = random.new(seed)
+  var marsh = Pond.new([32_000, 44_100, 48_000, 96_000][rng.below(4)], 8s, seed)
+  pause = rng.between(45, 100) * 1ms
+  pulse = pause * rng.between(20, 100) / 100
+  for i in 0..6000 / (pulse + pause).ms() {
+    marsh.add_call(1s + i * (pulse + pause), frog_hz, 1000.0, length: pulse)
+  }
+
+  chosen = Settings { ..marsh.settings(), steady_after: 1s, longest_patch: 1s }
+  scores = between(record(marsh.sound, chosen).patches(), 1s, 6.5s).map(each => Int(each.score))
+  expect scores.size == 6 and scores.all(score => 10 * (score - scores[0]).abs() < scores[0])
 }
