@@ -64,6 +64,8 @@ By default, a cell is loud at 9 dB over the background, and is padded by 50 ms a
 
 Rain doesn't wait that long. Noise that rises in at least three quarters of the bands, and stays up for 2 s (or 30 frames, if that's longer), is the background from then on, whatever `steady_after` is. Its start may still be a patch, which takes in any call at that time that isn't a target's match. Later calls get their own patches, and are scored against the new noise. A real call that's so broad and so long is cut short too.
 
+A steady mains buzz is background like any hum, at up to 96,000 samples a second. Above that, a harsh one's pulses can each be loud, so it may be kept all night and hide calls.
+
 Steady noise that's much narrower than a band, or a very deep rumble, may still leave faint patches. NOTES.md has the finer rules.
 
 ## Targets
@@ -141,7 +143,7 @@ None of this covers running out of memory.
 - Finding, padding and scoring the calls. The transform is compared with the textbook's formula, the joining with a flood fill, and a whole recorder with a plain cutter that holds all the sound at once.
 - That a frog's call is a match, and that a chirp, a long tone or a splash isn't. That no cell is in two patches.
 - That a favored frog keeps its score beside louder calls, and that splashes and a neighbor's leaks rank below it.
-- That hiss, wind and hum aren't kept and don't hide a call, even where samples are lost or the night begins with zeros. NOTES.md gives the limits of that. It's known to fail for a mains buzz with many overtones, at 44.1 kHz and up (REVIEWS.md).
+- That hiss, wind, hum and buzz aren't kept and don't hide a call, even where samples are lost or the night begins with zeros. NOTES.md gives the limits of that.
 - That broad noise stops being kept within 3 s of becoming steady, whether it began with a jump, a swell, thunder or a lull, and that calls in its first seconds are still kept.
 - That fair settings are accepted and take effect, that bad targets are refused, and that recording doesn't panic on odd ones.
 - That a patch holds its own cells to within half a rounding step, and that its pitches are listed rightly in hertz.

@@ -7,6 +7,10 @@
 // Each of a band's pitches has a mean of its own, and has an equal say in a cell's rise. Otherwise
 // the loudest would decide alone: a hum would hide the calls beside it, and the wind's lowest pitch
 // would flicker enough to pass for calls.
+//
+// A mains buzz comes in pulses, and at a high rate some frames fall between them. So the background
+// learns from means over a cycle of the mains. Frame by frame, it would take the pulses for calls,
+// and sink to what's between them.
 
 import masks
 import ./grid { Band, Powers, Spectrum, band_powers, bands, cell_size }
@@ -46,6 +50,7 @@ pub data Tuning {
   loud_ratio: F32,     // A cell is loud if its rise is more than this.
   mean_frames: F64,    // The running mean's time constant, and how long broad noise has to last.
   steady_frames: u32,  // How long a band has to stay raised to become the background.
+  cycle_frames: u32,   // How long a cycle of the mains is.
 }
 
 // How one frame compares with the background.
@@ -64,7 +69,10 @@ pub type Background {
   has_started: Bool = false,
   noisy_frames: Size = 0,  // Until it has started, how long the latest broad sound has lasted.
   quietest: Powers = [0.0; bands],  // The least that each band has had in a batch of that sound.
+  latest: List<Spectrum>,  // A ring of the last cycle's frames.
+  oldest: Size = 0,  // Where the next one goes.
   raised_frames: [u32; bands],
+  dip_frames: [u32; bands],  // How long ago each band was raised, up to a cycle.
   surge: Surge,
   tuning: Tuning,
   usual_gain: F32,
@@ -74,7 +82,9 @@ pub type Background {
 pub fn Background.new(tuning: Tuning) -> Background {
   Background {
     means: [[floor; bands]; cell_size],
+    latest: List.filled(tuning.cycle_frames, grid.silent_spectrum),
     raised_frames: [0; bands],
+    dip_frames: [tuning.cycle_frames; bands],
     surge: Surge.new(tuning.mean_frames),
     tuning,
     usual_gain: F32(1.0 - (-1.0 / tuning.mean_frames).exp()),
@@ -86,7 +96,7 @@ pub fn Background.new(tuning: Tuning) -> Background {
 // says which of the frames have a gap.
 pub fn Background.start_from(edit self, frames: [Spectrum], gaps: [Bool], is_first_batch: Bool) {
   if @has_started { return }
-  usual = usual_spectrum(frames, gaps) else {
+  usual = usual_spectrum(frames, gaps, @latest.size) else {
     @noisy_frames = 0
     return
   }
@@ -117,7 +127,7 @@ fn without_calls(take sound: Spectrum, quietest: Powers) -> Spectrum {
 }
 
 // Leaves out the frames that have a gap, and returns none unless most are left.
-fn usual_spectrum(frames: [Spectrum], gaps: [Bool]) -> Spectrum? {
+fn usual_spectrum(frames: [Spectrum], gaps: [Bool], cycle_frames: Size) -> Spectrum? {
   var whole = List<Spectrum>()
   for i, frame in frames {
     if not gaps[i] { whole.push(frame) }
@@ -125,7 +135,21 @@ fn usual_spectrum(frames: [Spectrum], gaps: [Bool]) -> Spectrum? {
 
   if 2 * whole.size <= frames.size { return none }
 
-  evened((i, band) => usual_power(whole.map(frame => frame[i][band])))
+  size = min(cycle_frames, whole.size)
+  cycles = List.filled_by(whole.size - size + 1, at => mean_of(whole[at..at + size]))
+  evened((i, band) => usual_power(cycles.map(cycle => cycle[i][band])))
+}
+
+inline fn mean_of(frames: [Spectrum]) -> Spectrum {
+  var mean = grid.silent_spectrum
+  share = 1.0 / F32(frames.size)
+  for frame in frames {
+    for i in 0..cell_size {
+      for band in 0..bands { mean[i][band] += share * frame[i][band] }
+    }
+  }
+
+  mean
 }
 
 // Makes a background from rough powers. Too low a one would make noise loud, so the lower half of
@@ -184,16 +208,24 @@ simd fn Background.hear_each_band(edit self, frame: Spectrum, has_gap: Bool) -> 
   Reading { loud, rises, quiet }
 }
 
-inline fn Background.learn(edit self, frame: Spectrum, rises: Powers) {
-  (powers, usual) = (band_powers(frame), @powers())
+inline fn Background.learn(edit self, frame: Spectrum, frame_rises: Powers) {
+  @count_raised(frame_rises)
+  @latest[@oldest] = frame
+  @oldest = (@oldest + 1) % @latest.size
+  cycle = mean_of(@latest)
+
+  var rises = [F32(0); bands]
+  for i in 0..cell_size {
+    for band in 0..bands {
+      rises[band] += cycle[i][band] / (F32(cell_size) * @means[i][band])
+    }
+  }
+
+  (powers, usual) = (band_powers(cycle), @powers())
   var gains = [F32(0); bands], limits = [F32(0); bands]
   for band in 0..bands {
     is_raised = rises[band] > raised_ratio
-    before = @raised_frames[band]
-    longer = if before < @tuning.steady_frames { before + 1 } else { before }
-    @raised_frames[band] = if is_raised { longer } else { before - min(before, pause_worth) }
-
-    is_call = is_raised & (longer < @tuning.steady_frames)
+    is_call = is_raised & (@raised_frames[band] < @tuning.steady_frames)
     is_hushed = powers[band] < hushed_ratio * usual[band]
     gain = if is_hushed { @hushed_gain } else { @usual_gain }
     gains[band] = if is_call { 0.0 } else { gain }
@@ -205,9 +237,23 @@ inline fn Background.learn(edit self, frame: Spectrum, rises: Powers) {
   for i in 0..cell_size {
     for band in 0..bands {
       mean = @means[i][band]
-      power = min(frame[i][band], limits[band] * mean)
+      power = min(cycle[i][band], limits[band] * mean)
       @means[i][band] = max(mean + gains[band] * (power - mean), floor)
     }
+  }
+}
+
+// A dip counts as raised until it has lasted a whole cycle. Then it was a pause from its start.
+inline fn Background.count_raised(edit self, rises: Powers) {
+  cycle = @tuning.cycle_frames
+  whole_dip = cycle * pause_worth + (cycle - 1)
+  for band in 0..bands {
+    (before, dip_before) = (@raised_frames[band], @dip_frames[band])
+    dip = if rises[band] > raised_ratio { 0 } else { min(dip_before + 1, cycle) }
+    longer = min(before + 1, @tuning.steady_frames)
+    shorter = before - min(before, if dip_before < cycle { whole_dip } else { pause_worth })
+    @raised_frames[band] = if dip < cycle { longer } else { shorter }
+    @dip_frames[band] = dip
   }
 }
 

@@ -84,7 +84,7 @@ test "in any steady buzz, up to 96 kHz, just the call is kept" (beginning: Begin
   expect_only_the_call(beginning, seed)
 }
 
-test "a trill whose pauses are longer than a buzz's never becomes the background" (seed: u64) {
+fn expect_a_lasting_trill(seed: u64) {
   var rng = random.new(seed)
   var marsh = Pond.new([32_000, 44_100, 48_000, 96_000][rng.below(4)], 8s, seed)
   pause = rng.between(45, 100) * 1ms
@@ -96,4 +96,12 @@ test "a trill whose pauses are longer than a buzz's never becomes the background
   chosen = Settings { ..marsh.settings(), steady_after: 1s, longest_patch: 1s }
   scores = between(record(marsh.sound, chosen).patches(), 1s, 6.5s).map(each => Int(each.score))
   expect scores.size == 6 and scores.all(score => 10 * (score - scores[0]).abs() < scores[0])
+}
+
+test "a trill whose pauses are longer than a buzz's never becomes the background" (seed: u64) {
+  expect_a_lasting_trill(seed)
+}
+
+test "a trill at 32 kHz lasts, though some of its pauses are only one frame" {
+  expect_a_lasting_trill(4_051_200_889_556_264)
 }

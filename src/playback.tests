@@ -3,7 +3,9 @@ import random
 import ./night { BadStretch, Night }
 import ./score { Pitches }
 import ./settings { Settings }
-import ./sounds { add_call, add_hum, bursts, hiss, long_roar, loudness, odd_settings, rate, record, roomy }
+import ./sounds {
+  add_call, add_hum, bursts, hiss, long_roar, loudness, odd_settings, rate, record, roomy,
+}
 import ./timeline { Timeline }
 
 fn error(a: [i16], b: [i16]) -> F64 {

@@ -37,9 +37,11 @@ pub fn Pond.add_hum(edit self, start: Duration, stop: Duration, hz: F64, amplitu
 // Adds the mains' buzz to the rest of the night. Its overtones are in step, so it comes in pulses.
 pub fn Pond.add_buzz(edit self, start: Duration, hz: F64, strength: F64, overtones: Size = 20) {
   cycle = List.filled_by(4096, i => {
-    List.filled_by(overtones, k => {
-      strength / F64(k + 1) * (tau * F64((k + 1) * i) / 4096.0).sin()
-    }).sum()
+    List
+      .filled_by(overtones, k => {
+        strength / F64(k + 1) * (tau * F64((k + 1) * i) / 4096.0).sin()
+      })
+      .sum()
   })
 
   for i in @at(start)..@sound.size {
@@ -81,8 +83,17 @@ pub fn Pond.plain_settings(self) -> Settings { Settings { ..@settings(), length:
 
 // Counts the matches of a target that's 0.3 to 1 s long, and 100 Hz to either side of this pitch.
 pub fn Pond.matches_at(self, hz: Int, chosen: Settings) -> Int {
-  target = Target { name: "frog", low_hz: hz - 100, high_hz: hz + 100, shortest: 300ms, longest: 1s }
-  sounds.record(@sound, Settings { ..chosen, targets: [target] }).hours().sum(hour => hour.matches[0])
+  target = Target {
+    name: "frog",
+    low_hz: hz - 100,
+    high_hz: hz + 100,
+    shortest: 300ms,
+    longest: 1s,
+  }
+
+  sounds.record(@sound, Settings { ..chosen, targets: [target] })
+    .hours()
+    .sum(hour => hour.matches[0])
 }
 
 // Records into a store that has `room` bytes for patches.

@@ -143,14 +143,21 @@ fn Settings.patterns(self, rate: SampleRate) -> List<Pattern> fails BadSettings 
 const mean_seconds = 2.0
 const least_mean_frames = 30.0
 
+// The slower of the world's two mains.
+const mains_hz = 50
+
 fn Settings.tuning(self, rate: SampleRate) -> Tuning fails BadSettings {
   if not (@threshold_db.is_finite() and @threshold_db > 0.0) { fail :threshold_db }
   steady_frames = frames_in(@steady_after, rate) else fail :steady_after
   if steady_frames == 0 { fail :steady_after }
+
+  // This is the nearest count. Rounding up would take more trills for a buzz, and gain nothing.
+  cycle_frames = max((rate / mains_hz + hop / 2) / hop, 1)
   Tuning {
     loud_ratio: ratio_of(@threshold_db),
     mean_frames: max(mean_seconds * F64(rate) / F64(hop), least_mean_frames),
     steady_frames: u32(steady_frames),
+    cycle_frames: u32(cycle_frames),
   }
 }
 

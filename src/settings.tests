@@ -9,6 +9,11 @@ test "spans and pitches are rounded up to whole frames and bands" {
   expect plan.tuning.mean_frames == 187.5 and plan.tuning.steady_frames == 2813
 }
 
+test "a cycle of the mains is the nearest count of frames, and at least one" {
+  (sample_rate, frames) = each((1, 1), (32_000, 1), (44_100, 2), (96_000, 4), (1_000_000, 39))
+  expect Settings { ..usual, sample_rate, pad_hz: 0 }.plan().tuning.cycle_frames == frames
+}
+
 test "a setting that's out of range is named" {
   expect Settings { ..usual, sample_rate: 0 }.plan() fails :sample_rate
   expect Settings { ..usual, sample_rate: 1_000_001 }.plan() fails :sample_rate
