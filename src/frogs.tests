@@ -1,7 +1,6 @@
 // Listens for named frogs at real sample rates.
 
 import codec
-import math { tau }
 import sha256
 import ./night { Night, PatchInfo }
 import ./pond { Pond, covers, frog_hz }
@@ -59,14 +58,8 @@ fn is_the_frogs(found: PatchInfo, sample_rate: Int) -> Bool {
 
 // Returns the amplitude, at one pitch, of how another sound differs from this one over 100 ms.
 fn Pond.difference_at(self, hz: F64, other: [i16], first: Int) -> F64 {
-  var x = 0.0, y = 0.0
-  for i in first..first + @at(100ms) {
-    (difference, angle) = (F64(other[i] - @sound[i]), tau * hz * F64(i) / F64(@sample_rate))
-    x += difference * angle.cos()
-    y += difference * angle.sin()
-  }
-
-  2.0 * (x * x + y * y).sqrt() / F64(@at(100ms))
+  difference = List.filled_by(@at(100ms), i => other[first + i] - @sound[first + i])
+  sounds.amplitude_at(hz, difference, @sample_rate)
 }
 
 fn neighbor_hz(sample_rate: Int) -> F64 {

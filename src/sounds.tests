@@ -58,6 +58,18 @@ pub fn loudness(sound: [i16]) -> F64 {
   (F64(sound.sum(x => Int(x) * Int(x))) / F64(sound.size)).sqrt()
 }
 
+// Returns a sound's amplitude at one pitch.
+pub fn amplitude_at(hz: F64, sound: [i16], sample_rate: Int) -> F64 {
+  var x = 0.0, y = 0.0
+  for i, sample in sound {
+    angle = tau * hz * F64(i) / F64(sample_rate)
+    x += F64(sample) * angle.cos()
+    y += F64(sample) * angle.sin()
+  }
+
+  2.0 * (x * x + y * y).sqrt() / F64(sound.size)
+}
+
 // Bursts of noise, of any loudness and length, with gaps of zeros between some.
 pub fn bursts(edit rng: Rng) -> List<i16> {
   var sound = List<i16>()
