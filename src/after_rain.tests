@@ -1,9 +1,10 @@
 // How kept calls play back once a loud noise has stopped.
 
+import random
 import ./night { Night }
 import ./pond { Pond, frog_hz }
 import ./settings { Settings }
-import ./sounds { amplitude_at, record }
+import ./sounds { amplitude_at, hiss, record, to_sample }
 
 fn rain_for_ten_seconds(sample_rate: Int) -> Pond {
   var marsh = Pond.new(sample_rate, 25s)
@@ -37,4 +38,43 @@ test "a faint frog plays at its own strength, between loud calls that began in t
   for start in [14.2s, 16.2s] {
     expect 45.0 <= marsh.played_call(heard, start, frog_hz) <= 58.0
   }
+}
+
+// The rain stops at once or fades slowly. The frog may be in the toad's own band, beside a pump's
+// hum, or in a later piece of the toad's patch. It may call before the background has fallen.
+fn expect_the_frog_as_it_was_fed(seed: u64) {
+  var rng = random.new(seed)
+  sample_rate = [8000, 16_000, 48_000][rng.below(3)]
+  band_hz = F64(sample_rate) / 128.0
+  dry = 5s + [0, 3, 15][rng.below(3)] * 1s
+  call = dry + rng.below(1 << rng.between(7, 13)) * 1ms
+  var marsh = Pond.new(sample_rate, call + 2s, seed)
+
+  deviation = 200.0 * 15.0.pow(rng.float())
+  (wet, fading, end) = (marsh.at(rng.below(2) * 1s), marsh.at(5s), marsh.at(dry))
+  for i, sample in hiss(end - wet, F32(deviation), rng.next()) {
+    faded = if wet + i <= fading { 0.0 } else { F64(wet + i - fading) / F64(end - fading) }
+    marsh.sound[wet + i] += to_sample(F64(sample) * (10.0 / deviation).pow(faded))
+  }
+
+  toad_hz = band_hz * 62.0.pow(rng.float())
+  marsh.add_hum(4.5s, call + 600ms, toad_hz, deviation * (1.5 + rng.float()))
+  if rng.chance(0.3) { marsh.add_hum(0s, call + 2s, toad_hz + band_hz, deviation) }
+  hz = toad_hz + band_hz * (2.0 * rng.float() - 0.8)
+  marsh.add_call(call, hz, 60.0)
+
+  chosen = Settings {
+    ..marsh.settings(),
+    pad_hz: 3 * sample_rate / 128,
+    longest_patch: [1s, 10s, 30s][rng.below(3)],
+  }
+
+  (first, last) = (marsh.at(call + 100ms), marsh.at(call + 400ms))
+  played = record(marsh.sound, chosen).play(first, last, :silence)
+  errors = List.filled_by(played.size, i => played[i] - marsh.sound[first + i])
+  expect amplitude_at(hz, errors, sample_rate) < 6.0
+}
+
+test "a call in a kept patch plays as it was fed, however loud the rain was before" (seed: u64) {
+  expect_the_frog_as_it_was_fed(seed)
 }
