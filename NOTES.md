@@ -18,6 +18,7 @@
 12. Every note that's accepted is in the saved night, unchanged, at the sample where it was added.
 13. A refused note leaves the night as it was.
 14. Steady noise isn't kept and doesn't hide a call above it, even if it buzzes.
+15. A kept call plays back at its own strength, however loud the noise was earlier in its patch.
 
 ## Other rules
 - The store's size covers every byte of the saved night: patches, levels, counts, names, notes, header and checksum. The recorder's working memory is extra.
@@ -39,6 +40,7 @@
 - The new background is what lasted through the whole wait, less any peak that rises steeply from the bands on both sides. So an unbroken call that fills the wait goes into it too, if it's wide or has gentle sides.
 - A hum that starts along with broad noise, such as a pump's, is a call until it counts as steady.
 - When a loud noise that became the background stops, faint calls are missed for a few seconds while the background falls.
+- Each band of a patch is rounded to suit the least noise that it has in that patch. Where a noise has lately fallen by 6 dB, it's taken to have fallen in the bands nearby too, and under any call beside them. So a patch can take more bytes as rain ends, and for a few minutes after.
 - A caller can't say whether zeros are silence or lost samples, so the next three rules decide.
 - The background starts from the night's first 8,192 samples, so a call that fills most of those is missed.
 - If half of those are zeros, the background is silence until some sound fills half the bands for 2 s with few gaps, or goes on for `steady_after`. Then it starts from that, less any narrow call that began in the meantime. So the noise after a microphone's first zeros leaves one patch of about that length. A faint or slowly swelling call that's just beginning at that moment can be missed.

@@ -148,6 +148,7 @@ None of this covers running out of memory.
 - That fair settings are accepted and take effect, that bad targets are refused, and that recording doesn't panic on odd ones.
 - That a patch holds its own cells to within half a rounding step, and that its pitches are listed rightly in hertz.
 - That every kept patch plays back, at the very sample where it was heard, even 13 hours in. Playback is compared with a plain player that unpacks the whole night.
+- That a call in a kept patch plays at its own strength after loud rain, even in the band of a call that began in the rain.
 - That the background plays at its own level and pitch.
 - That a night which an earlier version saved still sounds the same, and that a night without notes, with or without targets, saves the same bytes as it did.
 - That the checksum notices a flipped bit, or a night that's cut short.

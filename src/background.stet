@@ -13,6 +13,7 @@
 // and sink to what's between them.
 
 import masks
+import ./ebb { Ebb }
 import ./grid { Band, Powers, Spectrum, band_powers, bands, cell_size }
 import ./surge { Surge }
 
@@ -62,6 +63,9 @@ pub data Reading {
 
   // The harmonic mean of those backgrounds, which a hum or a rumble hardly lifts.
   quiet: Powers = [0.0; bands],
+
+  // The same, or less where the noise has ebbed and the background hasn't followed yet.
+  noise: Powers = [0.0; bands],
 }
 
 pub type Background {
@@ -74,6 +78,7 @@ pub type Background {
   raised_frames: [u32; bands],
   dip_frames: [u32; bands],  // How long ago each band was raised, up to a cycle.
   surge: Surge,
+  ebb: Ebb,
   tuning: Tuning,
   usual_gain: F32,
   hushed_gain: F32,
@@ -86,6 +91,9 @@ pub fn Background.new(tuning: Tuning) -> Background {
     raised_frames: [0; bands],
     dip_frames: [tuning.cycle_frames; bands],
     surge: Surge.new(tuning.mean_frames),
+
+    // This is how long a call can hold a band's background up, and how slowly that then falls.
+    ebb: Ebb.new(F64(tuning.steady_frames) + 8.0 * tuning.mean_frames),
     tuning,
     usual_gain: F32(1.0 - (-1.0 / tuning.mean_frames).exp()),
     hushed_gain: F32(1.0 - (-hushed_speed / tuning.mean_frames).exp()),
@@ -201,14 +209,20 @@ simd fn Background.hear_each_band(edit self, frame: Spectrum, has_gap: Bool) -> 
 
   // A frame that's even partly a gap is quieter than the marsh was. But if no marsh has been heard,
   // zeros are the pauses between calls.
-  if not (has_gap and @has_started) { @learn(frame, rises) }
+  noise = if has_gap and @has_started { quiet } else { @learn(frame, rises, quiet) }
 
   // A steady sound is the marsh, however narrow it is.
   if not @has_started { @has_started = @raised_frames.has(@tuning.steady_frames) }
-  Reading { loud, rises, quiet }
+  Reading { loud, rises, quiet, noise }
 }
 
-inline fn Background.learn(edit self, frame: Spectrum, frame_rises: Powers) {
+// Returns the frame's `noise`.
+inline fn Background.learn(
+  edit self,
+  frame: Spectrum,
+  frame_rises: Powers,
+  quiet: Powers,
+) -> Powers {
   @count_raised(frame_rises)
   @latest[@oldest] = frame
   @oldest = (@oldest + 1) % @latest.size
@@ -241,6 +255,8 @@ inline fn Background.learn(edit self, frame: Spectrum, frame_rises: Powers) {
       @means[i][band] = max(mean + gains[band] * (power - mean), floor)
     }
   }
+
+  @ebb.hear(rises, quiet, hidden: masks.bitmask_x64(band => rises[band] > raised_ratio))
 }
 
 // A dip counts as raised until it has lasted a whole cycle. Then it was a pause from its start.

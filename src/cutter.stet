@@ -2,7 +2,7 @@
 // complete.
 
 import ./background { Background, Reading }
-import ./grid { Band, Batch, Cell, bands, batch_samples, cell_size, hop, lanes }
+import ./grid { Band, Batch, Cell, Powers, bands, batch_samples, cell_size, hop, lanes }
 import ./levels { Meter }
 import ./likeness { are_all_matches, are_matches_by }
 import ./matches { Match, Matcher, all_start_before }
@@ -255,13 +255,25 @@ fn History.pack(self, shape: Shape, scoring: Scoring, patterns: [Pattern]) -> Pa
     frame => @batches[@slot_of(frame)].readings[frame % lanes],
   )
 
+  noise = @least_noise(shape)
   patch.encode(
     shape,
     max(listing.score, score.of_shape(shape, scoring, (frame, band) => @rise_at(frame, band))),
     (frame, band) => @cell_at(frame, band),
-    (frame, band) => @batches[@slot_of(frame)].readings[frame % lanes].quiet[band],
+    noise,
     listing.targets,
   )
+}
+
+// A band has one step for its whole patch, so that has to suit the patch's quietest moment.
+simd fn History.least_noise(self, shape: Shape) -> Powers {
+  var least = [F32.infinity(); bands]
+  for frame in Int(shape.first_frame)..Int(shape.first_frame) + shape.rows.size {
+    noise = @batches[@slot_of(frame)].readings[frame % lanes].noise
+    for band in 0..bands { least[band] = min(least[band], noise[band]) }
+  }
+
+  least
 }
 
 fn History.slot_of(self, frame: Size) -> Size { frame / lanes % @batches.size }

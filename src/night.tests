@@ -1,7 +1,7 @@
 import ./shapes { Shape }
 
 fn patch_at(first_frame: u32, rows: [u64], targets: u16 = 0) -> Patch {
-  patch.encode(Shape { first_frame, rows }, 5, (_, _) => [40.0; 8], (_, _) => 100.0, targets)
+  patch.encode(Shape { first_frame, rows }, 5, (_, _) => [40.0; 8], [100.0; 64], targets)
 }
 
 // Two seconds that span the turn of an hour, in 51 frames. Each band is 100 Hz wide.

@@ -2,13 +2,13 @@
 
 part of patch
 
-// Rounds and packs a shape's cells. Each band's step is about the amplitude of its background, so
-// that the rounding is some 11 dB quieter than the noise that was there anyway.
+// Rounds and packs a shape's cells. Each band's step is about the amplitude of its `noise`, so that
+// the rounding is some 11 dB quieter than the noise that was there anyway.
 pub fn encode(
   shape: Shape,
   score: u32,
   cell_at: fn(Size, Band) -> Cell,
-  background_at: fn(Size, Band) -> F32,
+  noise: Powers,
   targets: TargetSet = 0,
 ) -> Patch {
   require not shape.rows.is_empty(), not shape.rows.has(0)
@@ -33,7 +33,7 @@ pub fn encode(
     spec before = bits
     spec done = Progress { position: bits.position(), row: previous, seen, widths }
     write_bands(edit bits, row, previous)
-    write_steps(edit bits, row & ~seen, edit scales, band => background_at(frame, band))
+    write_steps(edit bits, row & ~seen, edit scales, noise)
     write_cells(edit bits, row, scales, edit widths, band => cell_at(frame, band))
     prove every body: List<u8> {
       if begins(bits, body) {
@@ -135,7 +135,7 @@ inline fn write_steps(
   edit bits: low_bits.Writer,
   new: u64,
   edit scales: [F32; bands],
-  background_at: fn(Band) -> F32,
+  noise: Powers,
 ) {
   spec end = (old bits).position() + 6 * band_count(new)
   claim bits.position() == end
@@ -146,7 +146,7 @@ inline fn write_steps(
   for band in bands_in(new) {
     invariant end == bits.position() + 6 * band_count(_rest.left)
 
-    code = step_code(background_at(band))
+    code = step_code(noise[band])
     put(edit bits, code, step_bits)
     scales[band] = 1.0 / steps[code]
   }

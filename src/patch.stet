@@ -6,7 +6,7 @@ part packing, unpacking
 import leb128 { from_zigzag, zigzag }
 import cursor/low_bits
 import ./fields { begins, is_reading, put, put_unary, unary_at }
-import ./grid { Band, Cell, bands, bands_in, cell_size, has_band }
+import ./grid { Band, Cell, Powers, bands, bands_in, cell_size, has_band }
 import ./layout {
   Progress, after_bands, after_cell, after_cells, after_codes, after_row, after_rows, after_runs,
   band_count,

@@ -10,7 +10,7 @@ fn decoded(patch: Patch) -> List<(Int, Band, Cell)> {
 }
 
 fn one_cell(cell: Cell, background: F32) -> Patch {
-  encode(Shape { first_frame: 7, rows: [0b100] }, 99, (_, _) => cell, (_, _) => background)
+  encode(Shape { first_frame: 7, rows: [0b100] }, 99, (_, _) => cell, [background; bands])
 }
 
 test "the format, worked by hand" {
@@ -42,7 +42,8 @@ test "each cell comes back in its place, to within half a step" (rows: List<u64>
   }
 
   var rng = random.new(seed), cells = Map<(Int, Int), Cell>()
-  backgrounds = List.filled_by(bands, _ => F32(2.0.pow(30.0 * rng.float())))
+  var backgrounds = [F32(0); bands]
+  for edit power in backgrounds { power = F32(2.0.pow(30.0 * rng.float())) }
   for i, row in shape.rows {
     for band in bands_in(row) {
       var cell = [F32(1 << rng.below(20)); cell_size]
@@ -51,7 +52,7 @@ test "each cell comes back in its place, to within half a step" (rows: List<u64>
     }
   }
 
-  patch = encode(shape, 0, (frame, band) => cells[(frame, band)], (_, band) => backgrounds[band])
+  patch = encode(shape, 0, (frame, band) => cells[(frame, band)], backgrounds)
   expect patch.is_whole()
   found = decoded(patch)
   expect found.map(each => (each.0, Int(each.1))) == cells.keys()
@@ -81,6 +82,6 @@ test "no body can make the reader panic" (body: List<u8>, frames: u32) {
 test "a band can go from silence to the largest coefficients, and back" {
   cells: List<Cell> = [[0.0; 8], [F32(each(16_384, 32_768, 741_456)); 8], [0.0; 8]]
   shape = Shape { first_frame: 0, rows: [1, 1, 1] }
-  patch = encode(shape, 0, (frame, _) => cells[frame], (_, _) => 1.0)
+  patch = encode(shape, 0, (frame, _) => cells[frame], [1.0; bands])
   expect patch.is_whole() and decoded(patch).map(each => each.2) == cells
 }

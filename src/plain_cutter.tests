@@ -55,13 +55,12 @@ fn cut(shape: Shape, frames: [Frame], found: [Match], plan: Plan) -> Patch {
     }
   }
 
-  patch.encode(
-    shape,
-    best,
-    (frame, band) => frames[frame].cells[band],
-    (frame, band) => frames[frame].reading.quiet[band],
-    listed,
-  )
+  var noise = [F32.infinity(); bands]
+  for frame in frames[shape.first_frame..][..shape.rows.size] {
+    for band, power in frame.reading.noise { noise[band] = min(noise[band], power) }
+  }
+
+  patch.encode(shape, best, (frame, band) => frames[frame].cells[band], noise, listed)
 }
 
 fn shapes_in(loud: [u64], found: [Match], sizes: Sizes) -> List<Shape> {
