@@ -52,6 +52,12 @@ pub fn Pond.add_buzz(edit self, start: Duration, hz: F64, strength: F64, overton
   }
 }
 
+// Adds a noise, scaled to this deviation.
+pub fn Pond.add_noise(edit self, start: Duration, noise: [F64], deviation: F64) {
+  (first, gain) = (@at(start), deviation / (noise.sum(x => x * x) / F64(noise.size)).sqrt())
+  for i, sample in noise { @sound[first + i] += to_sample(gain * sample) }
+}
+
 // Puts another hiss in place of all that was there.
 pub fn Pond.set_hiss(edit self, start: Duration, stop: Duration, deviation: F32) {
   (first, end) = (@at(start), @at(stop))

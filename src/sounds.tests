@@ -35,6 +35,28 @@ pub fn add_rumble(edit sound: [i16], corner_hz: F64, amplitude: F64, seed: u64 =
   }
 }
 
+pub fn white_noise(samples: Size, seed: u64) -> List<F64> {
+  var rng = random.new(seed)
+  List.filled_by(samples, _ => rng.normal())
+}
+
+pub type Pass = low | high
+
+// A second-order Butterworth filter.
+pub fn filter(edit sound: [F64], pass: Pass, corner_hz: F64, sample_rate: Int) {
+  k = (pi * corner_hz / F64(sample_rate)).tan()
+  scale = 1.0 / (1.0 + 2.0.sqrt() * k + k * k)
+  (outer, middle) = if pass is :low { (k * k, 2.0 * k * k) } else { (1.0, -2.0) }
+  (back, further_back) = (2.0 * (k * k - 1.0), 1.0 - 2.0.sqrt() * k + k * k)
+  var next = 0.0, later = 0.0
+  for edit sample in sound {
+    filtered = scale * (outer * sample + next)
+    next = middle * sample - back * filtered + later
+    later = outer * sample - further_back * filtered
+    sample = filtered
+  }
+}
+
 // Adds a tone that swells and fades over all of `sound`.
 pub fn add_call(edit sound: [i16], hz: F64, amplitude: F64, sample_rate: Int = rate) {
   for i in 0..sound.size {
