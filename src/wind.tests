@@ -1,6 +1,7 @@
 // What a whole recorder keeps when wind sets in, and the microphone has a low-cut filter.
 
-import ./pond { Pond, last_end }
+import random { Rng }
+import ./pond { Pond, between, covers, last_end }
 import ./settings { Settings }
 import ./sounds { filter, record, white_noise }
 
@@ -17,4 +18,37 @@ test "filtered wind is the background within three seconds, and low calls in it 
 
   marsh.add_twenty_calls(250.0, 8000.0)
   expect marsh.matches_at(250, chosen) == 20
+}
+
+// Wind and hiss set in 2 s into a night of 9 s. The low-cut filter is at up to 300 Hz, and falls by
+// 12 or 24 dB in each octave.
+fn any_filtered_wind(edit rng: Rng) -> Pond {
+  sample_rate = [8000, 16_000, 22_050, 32_000, 48_000][rng.below(5)]
+  var marsh = Pond.new(sample_rate, 9s, rng.next()), wind = white_noise(7 * sample_rate, rng.next())
+  filter(edit wind, :low, 100.0 * 8.0.pow(rng.float()), sample_rate)
+  cut_hz = 20.0 * 15.0.pow(rng.float())
+  for _ in 0..rng.between(1, 2) { filter(edit wind, :high, cut_hz, sample_rate) }
+  marsh.add_noise(2s, wind, 100.0 * 20.0.pow(rng.float()))
+  marsh.add_noise(2s, white_noise(wind.size, rng.next()), 100.0)
+  marsh
+}
+
+test "whatever the low-cut filter, only a call is kept 3 s after wind sets in" (seed: u64) {
+  var rng = random.new(seed), marsh = any_filtered_wind(edit rng)
+  if rng.chance(0.25) { marsh.set_hiss(0s, 2s, 0.0) }
+  hz = F64(rng.between(100, 500))
+  marsh.add_call(7s, hz, 15_000.0)
+
+  found = between(marsh.patches(), 5.5s, 8.8s)
+  expect found.size == 1 and covers(found, 7.1s, 7.4s, hz)
+  expect found[0].end - found[0].start < 1s
+}
+
+test "an unbroken call just above the lowest band is kept, though it starts with the wind" (
+  seed: u64,
+) {
+  var rng = random.new(seed), marsh = any_filtered_wind(edit rng)
+  hz = F64(marsh.sample_rate) / 128.0 * (1.0 + 3.0 * rng.float())
+  marsh.add_hum(2s, 9s, hz, 10_000.0)
+  expect covers(marsh.patches(), 2s, 9s, hz)
 }
