@@ -17,7 +17,7 @@
 11. A match's patch holds only matches' cells, however big the sound around it.
 12. Every note that's accepted is in the saved night, unchanged, at the sample where it was added.
 13. A refused note leaves the night as it was.
-14. Steady noise isn't kept and doesn't hide a call above it, even if it buzzes.
+14. Steady noise isn't kept and doesn't hide a call above it, even if it buzzes or is filtered.
 15. A kept call plays back at its own strength, however loud the noise was earlier in its patch.
 
 ## Other rules
@@ -38,6 +38,7 @@
 - Broad noise has to stay up for 2 s or 30 frames, rounded up to a multiple of 8 frames. A pause of one frame starts the wait again. Frames that are an eighth zeros don't count, so lost samples make it longer.
 - For that rule, a band has risen if it's about 3 dB over its recent background, or over a lull. So a wind that's fainter than that in over a quarter of the bands waits for `steady_after`.
 - The new background is what lasted through the whole wait, less any peak that rises steeply from the bands on both sides. So an unbroken call that fills the wait goes into it too, if it's wide or has gentle sides.
+- The slope of a low-cut filter, at up to 300 Hz, isn't such a side. So an unbroken call in the lowest band that starts with the wind may become the background with it. Elsewhere under 300 Hz, a call stays a call if it has a sharp lower edge, as a tone does.
 - A hum that starts along with broad noise, such as a pump's, is a call until it counts as steady.
 - When a loud noise that became the background stops, faint calls are missed for a few seconds while the background falls.
 - Each band of a patch is rounded to suit the least noise that it has in that patch. Where a noise has lately fallen by 6 dB, it's taken to have fallen in the bands nearby too, and under any call beside them. So a patch can take more bytes as rain ends, and for a few minutes after.

@@ -62,7 +62,7 @@ A call that *stands clear* is also scored by itself, and its frame takes the hig
 
 By default, a cell is loud at 9 dB over the background, and is padded by 50 ms and 100 Hz. A sound is cut into patches of about 10 s at most, and becomes the background if it goes on for 30 s with hardly a pause. So raise `steady_after` if your frogs hold an unbroken chorus, though one that builds up slowly is the background from the start. src/settings.stet describes each setting.
 
-Rain doesn't wait that long. Noise that rises in at least three quarters of the bands, and stays up for 2 s (or 30 frames, if that's longer), is the background from then on, whatever `steady_after` is. Its start may still be a patch, which takes in any call at that time that isn't a target's match. Later calls get their own patches, and are scored against the new noise. A real call that's so broad and so long is cut short too.
+Rain doesn't wait that long. Noise that rises in at least three quarters of the bands, and stays up for 2 s (or 30 frames, if that's longer), is the background from then on, whatever `steady_after` is. Its start may still be a patch, which takes in any call at that time that isn't a target's match. Later calls get their own patches, and are scored against the new noise. A real call that's so broad and so long is cut short too. The same goes for wind, with or without a low-cut filter of up to 300 Hz, and an unbroken call in the lowest band that starts with it may be cut short.
 
 A steady mains buzz is background like any hum, at up to 96,000 samples a second. Above that, a harsh one's pulses can each be loud, so it may be kept all night and hide calls.
 
@@ -144,7 +144,7 @@ None of this covers running out of memory.
 - That a frog's call is a match, and that a chirp, a long tone or a splash isn't. That no cell is in two patches.
 - That a favored frog keeps its score beside louder calls, and that splashes and a neighbor's leaks rank below it.
 - That hiss, wind, hum and buzz aren't kept and don't hide a call, even where samples are lost or the night begins with zeros. NOTES.md gives the limits of that.
-- That broad noise stops being kept within 3 s of becoming steady, whether it began with a jump, a swell, thunder or a lull, and that calls in its first seconds are still kept.
+- That broad noise stops being kept within 3 s of becoming steady, whether it began with a jump, a swell, thunder or a lull, and that calls in its first seconds are still kept. That a low-cut filter doesn't stop that.
 - That fair settings are accepted and take effect, that bad targets are refused, and that recording doesn't panic on odd ones.
 - That a patch holds its own cells to within half a rounding step, and that its pitches are listed rightly in hertz.
 - That every kept patch plays back, at the very sample where it was heard, even 13 hours in. Playback is compared with a plain player that unpacks the whole night.

@@ -48,10 +48,11 @@ pub fn has_gap(samples: [i16]) -> Bool {
 }
 
 pub data Tuning {
-  loud_ratio: F32,     // A cell is loud if its rise is more than this.
-  mean_frames: F64,    // The running mean's time constant, and how long broad noise has to last.
-  steady_frames: u32,  // How long a band has to stay raised to become the background.
-  cycle_frames: u32,   // How long a cycle of the mains is.
+  loud_ratio: F32,      // A cell is loud if its rise is more than this.
+  mean_frames: F64,     // The running mean's time constant, and how long broad noise has to last.
+  steady_frames: u32,   // How long a band has to stay raised to become the background.
+  cycle_frames: u32,    // How long a cycle of the mains is.
+  low_cut_bands: Size,  // How many bands a microphone's low-cut filter may reach into.
 }
 
 // How one frame compares with the background.
@@ -118,14 +119,14 @@ pub fn Background.start_from(edit self, frames: [Spectrum], gaps: [Bool], is_fir
   is_narrow = 0 < powers.count(power => power > floor) < bands / 2
   @noisy_frames = if is_narrow { 0 } else { @noisy_frames + frames.size }
   if is_first_batch or F64(@noisy_frames) >= @tuning.mean_frames {
-    @means = without_calls(usual, @quietest)
+    @means = without_calls(usual, @quietest, @tuning.low_cut_bands)
     @has_started = true
   }
 }
 
 // Leaves out the peaks that weren't there all along. One that was is a hum.
-fn without_calls(take sound: Spectrum, quietest: Powers) -> Spectrum {
-  (powers, noise) = (band_powers(sound), surge.without_peaks(sound))
+fn without_calls(take sound: Spectrum, quietest: Powers, low_cut_bands: Size) -> Spectrum {
+  (powers, noise) = (band_powers(sound), surge.without_peaks(sound, low_cut_bands))
   for band in 0..bands {
     if powers[band] <= raised_ratio * quietest[band] { continue }
     for i in 0..cell_size { sound[i][band] = noise[i][band] }
@@ -188,7 +189,9 @@ pub fn Background.hear(edit self, frame: Spectrum, has_gap: Bool) -> Reading {
 
   // The lifting is scalar, and would cost `hear_each_band` its AVX-512 version if it were in there.
   if @has_started and not has_gap {
-    if @surge.hear(frame, reading.rises, reading.quiet) { @lift_to(@surge.noise()) }
+    if @surge.hear(frame, reading.rises, reading.quiet) {
+      @lift_to(@surge.noise(@tuning.low_cut_bands))
+    }
   }
 
   reading

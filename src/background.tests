@@ -9,7 +9,14 @@ type Marsh { rng: Rng, background: Background }
 fn flat(powers: Powers) -> Spectrum { [powers; cell_size] }
 
 fn Marsh.new(power: F64) -> Marsh {
-  tuning = Tuning { loud_ratio: 8.0, mean_frames: 60.0, steady_frames: 900, cycle_frames: 1 }
+  tuning = Tuning {
+    loud_ratio: 8.0,
+    mean_frames: 60.0,
+    steady_frames: 900,
+    cycle_frames: 1,
+    low_cut_bands: 3,
+  }
+
   var marsh = Marsh { rng: random.new(1), background: Background.new(tuning) }
   first = List.filled_by(16, _ => marsh.noise(power))
   marsh.start_from(first)

@@ -146,6 +146,9 @@ const least_mean_frames = 30.0
 // The slower of the world's two mains.
 const mains_hz = 50
 
+// The highest that a microphone's low-cut filter is taken to be.
+const low_cut_hz = 300
+
 fn Settings.tuning(self, rate: SampleRate) -> Tuning fails BadSettings {
   if not (@threshold_db.is_finite() and @threshold_db > 0.0) { fail :threshold_db }
   steady_frames = frames_in(@steady_after, rate) else fail :steady_after
@@ -158,6 +161,7 @@ fn Settings.tuning(self, rate: SampleRate) -> Tuning fails BadSettings {
     mean_frames: max(mean_seconds * F64(rate) / F64(hop), least_mean_frames),
     steady_frames: u32(steady_frames),
     cycle_frames: u32(cycle_frames),
+    low_cut_bands: score.bands_between(0, low_cut_hz, rate).count_ones(),
   }
 }
 

@@ -19,6 +19,10 @@ const memory_waits = 4
 // What's this many times as strong as the noise before, after or beside it is taken for a call.
 const call_ratio: F32 = 3.0
 
+// From the top of the lowest band on, a low-cut filter never makes a pitch this many times as
+// strong as the one below it. A loud call's edge does.
+const edge_ratio: F32 = 4.0
+
 // One frame's cells vary too much to say just which bands are up, so frames are taken in spans.
 const span_frames = 8
 
@@ -109,7 +113,9 @@ simd fn Surge.add(edit self, frame: Spectrum, strengths: Powers) -> Bool {
 }
 
 // Returns the noise that was heard in the wait, without the calls.
-pub fn Surge.noise(self) -> Spectrum { without_peaks(lasting_sound(@spans)) }
+pub fn Surge.noise(self, low_cut_bands: Size) -> Spectrum {
+  without_peaks(lasting_sound(@spans), low_cut_bands)
+}
 
 // Returns each band's mean over the spans in which it isn't far above its quietest.
 fn lasting_sound(spans: [Span]) -> Spectrum {
@@ -130,10 +136,11 @@ fn lasting_sound(spans: [Span]) -> Spectrum {
 }
 
 // Lowers the bands that rise steeply from both sides to the level beside them. Noise may be steep
-// on one side, as the wind is toward the lowest pitch.
-pub fn without_peaks(take sound: Spectrum) -> Spectrum {
+// on one side, as the wind is toward the lowest pitch. A low-cut filter's slope isn't a side.
+pub fn without_peaks(take sound: Spectrum, low_cut_bands: Size) -> Spectrum {
   powers = band_powers(sound)
-  from_below = without_steep_rises(sound[0][0], powers)
+  (sloping, level) = filter_slope(sound, low_cut_bands)
+  from_below = powers[..sloping] + without_steep_rises(level, powers[sloping..])
   from_above = without_steep_rises(sound[cell_size - 1][bands - 1], powers.reversed()).reversed()
   for band in 0..bands {
     beside = max(from_below[band], from_above[band])
@@ -143,6 +150,18 @@ pub fn without_peaks(take sound: Spectrum) -> Spectrum {
   }
 
   sound
+}
+
+// Returns how many of the lowest bands come before any call's edge, and the level that they reach.
+fn filter_slope(sound: Spectrum, low_cut_bands: Size) -> (Size, F32) {
+  pitches = List.filled_by(low_cut_bands * cell_size, at => sound[at % cell_size][at / cell_size])
+  var edge = cell_size - 1
+  while edge < pitches.size and pitches[edge] <= edge_ratio * pitches[edge - 1] { edge += 1 }
+
+  // The lowest band's top two pitches may belong to a call in the next.
+  sloping = edge / cell_size
+  if sloping > 0 { return (sloping, band_powers(sound)[sloping - 1]) }
+  (0, pitches[..cell_size - 2].max() else panic("a cell has pitches"))
 }
 
 // Follows the powers from `start`, and holds its level across any that rise too steeply from it.

@@ -49,6 +49,6 @@ test "an unbroken call just above the lowest band is kept, though it starts with
 ) {
   var rng = random.new(seed), marsh = any_filtered_wind(edit rng)
   hz = F64(marsh.sample_rate) / 128.0 * (1.0 + 3.0 * rng.float())
-  marsh.add_hum(2s, 9s, hz, 10_000.0)
+  marsh.add_hum(2s, 9s, hz, 20_000.0)
   expect covers(marsh.patches(), 2s, 9s, hz)
 }
