@@ -1,8 +1,10 @@
 // How the background plays back around a passing noise.
 
+import random
 import ./night { Night }
 import ./pond { Pond }
-import ./sounds { loudness, record }
+import ./settings { Settings }
+import ./sounds { filter, loudness, record, white_noise }
 
 fn Pond.played_second(self, heard: Night, start: Duration) -> F64 {
   loudness(heard.play(@at(start), @at(start + 1s), :noise))
@@ -22,4 +24,66 @@ test "hiss that jumps and stays up plays at its own level, before and after" {
   heard = record(marsh.sound, marsh.plain_settings())
   expect 25.0 <= marsh.played_second(heard, 30s) <= 36.0
   for start in [90s, 150s] { expect 250.0 <= marsh.played_second(heard, start) <= 360.0 }
+}
+
+// The noise comes in up to three claps, of any strength and pitch, and a toad may start in the
+// first and outlast it. The night is one period long, or is finished long before its period ends.
+fn expect_a_calm_background(seed: u64) {
+  var rng = random.new(seed)
+  length = rng.between(5, 60) * 1s
+  var marsh = Pond.new([8000, 16_000, 48_000][rng.below(3)], length, seed)
+  (claps, deviation) = (rng.between(1, 3), 30.0 * 100.0.pow(rng.float()))
+  clap = length * [249, rng.between(10, 249)][rng.below(2)] / 1000 / claps
+  first = length / 10 + length * rng.below(100) / 1000
+  for i in 0..claps {
+    var noise = white_noise(marsh.at(clap), rng.next())
+    if rng.chance(0.5) {
+      filter(edit noise, :low, F64(100 << rng.below(5)), marsh.sample_rate)
+    }
+
+    marsh.add_noise(first + length * i / 4, noise, deviation)
+  }
+
+  if rng.chance(0.5) {
+    toad = first + clap * 9 / 10
+    marsh.add_hum(toad, toad + length * 2 / 5, F64(rng.between(300, 3000)), 300.0 + 3.0 * deviation)
+  }
+
+  chosen = Settings {
+    ..marsh.plain_settings(),
+    level_every: [length, 1h][rng.below(2)],
+    threshold_db: [9.0, 9.0, 18.0][rng.below(3)],
+  }
+
+  played = record(marsh.sound, chosen).play(0, marsh.at(400ms))
+  expect 25.0 <= loudness(played) <= 30.0 * 2.0.sqrt()
+}
+
+test "no noise that fills under a quarter of a period raises the rest by 3 dB" (seed: u64) {
+  expect_a_calm_background(seed)
+}
+
+type Steady = hiss | wind | buzz | beating_pumps | half_a_period_of_rain
+
+test "a noise that doesn't pass plays at its own level" (steady: Steady, seed: u64) {
+  var rng = random.new(seed)
+  var marsh = Pond.new([16_000, 48_000, 96_000][rng.below(3)], 12s, seed)
+  var noise = white_noise(marsh.sound.size, rng.next())
+  match steady {
+    :hiss => marsh.add_noise(0s, noise, 500.0)
+    :wind => {
+      filter(edit noise, :low, F64(50 << rng.below(4)), marsh.sample_rate)
+      marsh.add_noise(0s, noise, 500.0)
+    }
+    :buzz => marsh.add_buzz(0s, 50.0, 500.0, overtones: rng.between(1, 100))
+    :beating_pumps => {
+      for hz in [1300.0, 1310.0 + 20.0 * rng.float()] { marsh.add_hum(0s, 12s, hz, 500.0) }
+    }
+    :half_a_period_of_rain => marsh.add_noise(0s, noise[..noise.size / 2], 500.0)
+  }
+
+  level_every = if steady is :half_a_period_of_rain { 1m } else { [200ms, 1s, 1m][rng.below(3)] }
+  played = record(marsh.sound, Settings { ..marsh.plain_settings(), level_every })
+    .play(0, marsh.sound.size)
+  expect 0.85 < loudness(played) / loudness(marsh.sound) < 1.15
 }
