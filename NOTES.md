@@ -19,6 +19,7 @@
 13. A refused note leaves the night as it was.
 14. Steady noise isn't kept and doesn't hide a call above it, even if it buzzes or is filtered.
 15. A kept call plays back at its own strength, however loud the noise was earlier in its patch.
+16. A passing noise doesn't drown the playback around it.
 
 ## Other rules
 - The store's size covers every byte of the saved night: patches, levels, counts, names, notes, header and checksum. The recorder's working memory is extra.
@@ -50,6 +51,8 @@
 - A DC offset isn't taken out. It's part of the lowest band's level, so it plays back as a rumble that's just as strong.
 - A steady noise that's much narrower than a band, or a rumble that's nearly all below 1/10,000 of the sample rate, can still leave faint patches.
 - The levels leave out all loud cells, so a dropped call plays back as plain background.
+- A band's level also leaves out any noise that's about 5 dB over the rest of its period, and fills under a third of it. A night's last period is only as long as what was heard. So rain that sets in late in a period plays as plain background until the next.
+- A longer noise counts toward the level of its whole period. So does whatever part of a long call isn't loud, as when it begins under thunder and becomes the background.
 - The store sets aside levels and counts, those of matches included, for the whole `length`, even if the night is finished early.
 - Playback clips at full scale.
 - A night can last about 12 days, at up to 1,000,000 samples a second. All its hours have to be within the clock's range, which is about 18,000 years either side of 1970.

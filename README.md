@@ -64,6 +64,8 @@ By default, a cell is loud at 9 dB over the background, and is padded by 50 ms a
 
 Rain doesn't wait that long. Noise that rises in at least three quarters of the bands, and stays up for 2 s (or 30 frames, if that's longer), is the background from then on, whatever `steady_after` is. Its start may still be a patch, which takes in any call at that time that isn't a target's match. Later calls get their own patches, and are scored against the new noise. A real call that's so broad and so long is cut short too. The same goes for wind, with or without a low-cut filter of up to 300 Hz, and an unbroken call in the lowest band that starts with it may be cut short.
 
+Around the calls, playback has one level for each minute (`level_every`). A noise that fills under a quarter of that, such as thunder, raises the rest by 3 dB at most. Any of it that's in no patch plays as plain background.
+
 A steady mains buzz is background like any hum, at up to 96,000 samples a second. Above that, a harsh one's pulses can each be loud, so it may be kept all night and hide calls.
 
 Steady noise that's much narrower than a band, or a very deep rumble, may still leave faint patches. NOTES.md has the finer rules.
@@ -149,8 +151,8 @@ None of this covers running out of memory.
 - That a patch holds its own cells to within half a rounding step, and that its pitches are listed rightly in hertz.
 - That every kept patch plays back, at the very sample where it was heard, even 13 hours in. Playback is compared with a plain player that unpacks the whole night.
 - That a call in a kept patch plays at its own strength after loud rain, even in the band of a call that began in the rain.
-- That the background plays at its own level and pitch.
-- That a night which an earlier version saved still sounds the same, and that a night without notes, with or without targets, saves the same bytes as it did.
+- That the background plays at its own level and pitch, and that a passing noise doesn't raise it.
+- That nights which earlier versions saved still list and sound the same.
 - That the checksum notices a flipped bit, or a night that's cut short.
 
 All the test sounds are made up, so try the defaults on a recording of your own pond.

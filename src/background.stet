@@ -69,6 +69,12 @@ pub data Reading {
   noise: Powers = [0.0; bands],
 }
 
+// Lowers each band's power as far as its noise has ebbed.
+pub simd fn Reading.ebbed(self, take powers: Powers) -> Powers {
+  for band in 0..bands { powers[band] *= @noise[band] / @quiet[band] }
+  powers
+}
+
 pub type Background {
   means: Spectrum,
   has_started: Bool = false,

@@ -159,7 +159,7 @@ pub fn Cutter.hear(
 
     usual = @background.powers()
     reading = @background.hear(spectra[lane], gaps[lane])
-    meter.add(grid.band_powers(spectra[lane]), usual, reading.loud)
+    meter.add(grid.band_powers(spectra[lane]), reading.ebbed(usual), reading.loud)
     @matcher.hear(reading.loud, edit ended)
     @waiting.push_back(reading.loud)
     heard.readings[lane] = reading

@@ -20,3 +20,15 @@ test "every power that can be heard is kept to half a decibel" {
     expect (20.0 * amplitude.log10() - decibels).abs() < 0.501
   }
 }
+
+test "a noise in under a quarter of a period is left out, and one in over a third isn't" {
+  (period, at) = (each(100, 256, 257, 5625), each(0, 37, 60))
+  (percent, amplitude) = each((24, F32(10)), (40, F32(100)))
+  var meter = Meter.new(period, u32(period))
+  for frame in 0..period {
+    is_noisy = at <= 100 * frame / period < at + percent
+    meter.add([if is_noisy { 24_850.0 } else { 100.0 }; bands], [1.0; bands], 0)
+  }
+
+  expect meter.finish().amplitude(0, 0) == amplitude
+}

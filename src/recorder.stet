@@ -91,7 +91,7 @@ pub fn Recorder.new(settings: Settings) -> Recorder fails BadSettings {
     buffer: [0; batch_samples + hop],
     stages: Stages {
       cutter: Cutter.new(plan),
-      meter: Meter.new(frames, plan.period),
+      meter: Meter.new(frames, plan.period, plan.tuning.cycle_frames),
       census: counter,
       store: Store.new(plan.timeline, room),
     },

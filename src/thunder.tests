@@ -35,18 +35,25 @@ fn expect_a_calm_background(seed: u64) {
   (claps, deviation) = (rng.between(1, 3), 30.0 * 100.0.pow(rng.float()))
   clap = length * [249, rng.between(10, 249)][rng.below(2)] / 1000 / claps
   first = length / 10 + length * rng.below(100) / 1000
+  is_low = rng.chance(0.5)
   for i in 0..claps {
     var noise = white_noise(marsh.at(clap), rng.next())
-    if rng.chance(0.5) {
+    if is_low {
       filter(edit noise, :low, F64(100 << rng.below(5)), marsh.sample_rate)
     }
 
     marsh.add_noise(first + length * i / 4, noise, deviation)
   }
 
-  if rng.chance(0.5) {
+  // The toad is loud in all that it fills. If not, it would be a second noise, and a longer one.
+  if not is_low and rng.chance(0.5) {
     toad = first + clap * 9 / 10
-    marsh.add_hum(toad, toad + length * 2 / 5, F64(rng.between(300, 3000)), 300.0 + 3.0 * deviation)
+    marsh.add_hum(
+      toad,
+      toad + length * 2 / 5,
+      (F64(rng.between(0, 20)) + 0.5) * F64(marsh.sample_rate) / 128.0,
+      300.0 + 3.0 * deviation,
+    )
   }
 
   chosen = Settings {
