@@ -204,46 +204,39 @@ pub fn Background.hear(edit self, frame: Spectrum, has_gap: Bool) -> Reading {
 }
 
 simd fn Background.hear_each_band(edit self, frame: Spectrum, has_gap: Bool) -> Reading {
-  var rises = [F32(0); bands], quiet = [F32(0); bands]
+  // A frame that's even partly a gap is quieter than the marsh was. But if no marsh has been heard,
+  // zeros are the pauses between calls.
+  is_lost = has_gap and @has_started
+  if not is_lost {
+    @latest[@oldest] = frame
+    @oldest = (@oldest + 1) % @latest.size
+  }
+
+  cycle = mean_of(@latest)
+  var rises = [F32(0); bands], cycle_rises = [F32(0); bands], quiet = [F32(0); bands]
   for i in 0..cell_size {
     for band in 0..bands {
       weight = 1.0 / (F32(cell_size) * @means[i][band])
       rises[band] += weight * frame[i][band]
+      cycle_rises[band] += weight * cycle[i][band]
       quiet[band] += weight
     }
   }
 
   for band in 0..bands { quiet[band] = 1.0 / quiet[band] }
   loud = masks.bitmask_x64(band => rises[band] > @tuning.loud_ratio)
+  if is_lost { return Reading { loud, rises, quiet, noise: quiet } }
 
-  // A frame that's even partly a gap is quieter than the marsh was. But if no marsh has been heard,
-  // zeros are the pauses between calls.
-  noise = if has_gap and @has_started { quiet } else { @learn(frame, rises, quiet) }
+  @count_raised(rises)
+  @learn(cycle, cycle_rises)
 
   // A steady sound is the marsh, however narrow it is.
   if not @has_started { @has_started = @raised_frames.has(@tuning.steady_frames) }
-  Reading { loud, rises, quiet, noise }
+  raised = masks.bitmask_x64(band => cycle_rises[band] > raised_ratio)
+  Reading { loud, rises, quiet, noise: @ebb.hear(cycle_rises, quiet, hidden: raised) }
 }
 
-// Returns the frame's `noise`.
-inline fn Background.learn(
-  edit self,
-  frame: Spectrum,
-  frame_rises: Powers,
-  quiet: Powers,
-) -> Powers {
-  @count_raised(frame_rises)
-  @latest[@oldest] = frame
-  @oldest = (@oldest + 1) % @latest.size
-  cycle = mean_of(@latest)
-
-  var rises = [F32(0); bands]
-  for i in 0..cell_size {
-    for band in 0..bands {
-      rises[band] += cycle[i][band] / (F32(cell_size) * @means[i][band])
-    }
-  }
-
+inline fn Background.learn(edit self, cycle: Spectrum, rises: Powers) {
   (powers, usual) = (band_powers(cycle), @powers())
   var gains = [F32(0); bands], limits = [F32(0); bands]
   for band in 0..bands {
@@ -264,8 +257,6 @@ inline fn Background.learn(
       @means[i][band] = max(mean + gains[band] * (power - mean), floor)
     }
   }
-
-  @ebb.hear(rises, quiet, hidden: masks.bitmask_x64(band => rises[band] > raised_ratio))
 }
 
 // A dip counts as raised until it has lasted a whole cycle. Then it was a pause from its start.
