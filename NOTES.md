@@ -1,8 +1,5 @@
 # Notes
 
-## Open questions
-- **Should a note push out calls when the store is full?** The ticket doesn't say where a note's bytes come from, and by rule 1 they have to come out of the store. For now a note outranks every patch, so the last note of a busy night isn't lost, but it can cost a call, even a match. It's refused only if it wouldn't fit with no patches at all. The other choices are to refuse notes once the store is full, or to set aside room for them in the settings.
-
 ## Rules that must always hold
 1. A night never takes more bytes than I gave it.
 2. A patch is kept whole or dropped whole.
@@ -44,7 +41,7 @@
 - When a loud noise that became the background stops, faint calls are missed for a few seconds while the background falls.
 - Each band of a patch is rounded to suit the least noise that it has in that patch. Where a noise has lately fallen by 6 dB, it's taken to have fallen in the bands nearby too, and under any call beside them. So a patch can take more bytes as rain ends, and for a few minutes after.
 - A caller can't say whether zeros are silence or lost samples, so the next three rules decide.
-- The background starts from the night's first 8,192 samples, so a call that fills most of those is missed.
+- The background starts from the night's first 8,192 samples, so a call that fills most of those is missed. From 38.4 kHz up, it counts as up to a cycle of the mains longer than it is.
 - If half of those are zeros, the background is silence until some sound fills half the bands for 2 s with few gaps, or goes on for `steady_after`. Then it starts from that, less any narrow call that began in the meantime. So the noise after a microphone's first zeros leaves one patch of about that length. A faint or slowly swelling call that's just beginning at that moment can be missed.
 - Once the background has started, runs of zeros leave it as it was, and so does any frame that they fill an eighth of.
 - A cell's rise is the mean of its 8 pitches' rises, so a steady hum or a DC offset only hides fainter calls that are close to its own pitch. It may leave a short patch at each end of the night and of a gap.
@@ -70,7 +67,8 @@
 - A patch that lists a target takes 2 bytes more.
 
 ## Other rules for notes
-- A note evicts patches in the usual order, and stops as soon as it fits. So a few bytes can cost a large patch, and later patches may use what's left over.
+- A note evicts the lowest-scoring patches, even a match's, and is refused only if it wouldn't fit with no patches.
+- It evicts them in the usual order, and stops as soon as it fits. So a few bytes can cost a large patch, and later patches may use what's left over.
 - A note can't use what's set aside for levels and counts, even if the night is then finished early.
 - A note that's refused for lack of room doesn't stop a shorter one that fits.
 - A note's text isn't trimmed or normalized, and may hold any character, even a zero byte.

@@ -81,6 +81,13 @@ Each target listens by itself. A *stretch* runs from one frame with a loud cell 
 
 A match is only a likely call, since any narrow sound of the right pitch and length is one. So listen to some of the patches before you trust a count. Calls that overlap each other, or a longer sound in their bands, can be missed, so a count of 0 doesn't show that a pond is clear. Only the loud part of a call is timed, so a faint one seems shorter than it is.
 
+These fool the count too:
+- A trill's pauses count against `share`, most of all at higher rates. Seven-pulse trills at 48 kHz gave no matches at 75, and all 20 at 40.
+- Raindrops on the housing never become background, and hide calls from the count. A lower `share` helps with that too, but lets drizzle pass for frogs.
+- A very near or clipped call can be too wide to match.
+- Gusts, beating pumps, and a tone that's chopped by lost samples can be counted as frogs.
+- A coarse microphone whose samples are mostly zeros can have its noise kept for a minute or so.
+
 ## Field notes
 A note can be added at any point until the night is finished, and doesn't change how the sound is heard. There's no set number of them, but they come out of `store_bytes`. Each takes its text's bytes and 9 more, and the first takes another 8.
 
@@ -145,7 +152,8 @@ None of this covers running out of memory.
 - Finding, padding and scoring the calls. The transform is compared with the textbook's formula, the joining with a flood fill, and a whole recorder with a plain cutter that holds all the sound at once.
 - That a frog's call is a match, and that a chirp, a long tone or a splash isn't. That no cell is in two patches.
 - That a favored frog keeps its score beside louder calls, and that splashes and a neighbor's leaks rank below it.
-- That hiss, wind, hum and buzz aren't kept and don't hide a call, even where samples are lost or the night begins with zeros. NOTES.md gives the limits of that.
+- That hiss, wind and hum aren't kept and don't hide a call, even where samples are lost or the night begins with zeros. NOTES.md gives the limits of that.
+- That a mains buzz isn't kept and doesn't hide a call, at up to 96 kHz, and that a frog that pulses as fast is still a call.
 - That broad noise stops being kept within 3 s of becoming steady, whether it began with a jump, a swell, thunder or a lull, and that calls in its first seconds are still kept. That a low-cut filter doesn't stop that.
 - That fair settings are accepted and take effect, that bad targets are refused, and that recording doesn't panic on odd ones.
 - That a patch holds its own cells to within half a rounding step, and that its pitches are listed rightly in hertz.

@@ -230,6 +230,18 @@ test "two calls are one stretch if the pause is short enough" {
   expect covers(joined.patches(), 3.1s, 4.4s, frog_hz)
 }
 
+test "a trill's pauses count against the share, as README.md warns" {
+  var marsh = Pond.new(48_000, 45s)
+  for trill in 0..20 {
+    for pulse in 0..7 {
+      marsh.add_call(3s + trill * 2s + pulse * 100ms, frog_hz, 1000.0, 50ms)
+    }
+  }
+
+  expect counts_in(marsh.listen()) == [[0]]
+  expect counts_in(marsh.listen([Target { ..frog, share: 40 }])) == [[20]]
+}
+
 test "the names read back from a saved night, however soon it ends" {
   marsh = Pond.new(each(48_000, 16_000), each(0s, 100ms))
   targets: List<Target> = match each(0..4) {
