@@ -39,7 +39,7 @@
 - The slope of a low-cut filter, at up to 300 Hz, isn't such a side. So an unbroken call in the lowest band that starts with the wind may become the background with it. Elsewhere under 300 Hz, a call stays a call if it has a sharp lower edge, as a tone does.
 - A hum that starts along with broad noise, such as a pump's, is a call until it counts as steady.
 - When a loud noise that became the background stops, faint calls are missed for a few seconds while the background falls.
-- Each band of a patch is rounded to suit the least noise that it has in that patch. Where a noise has lately fallen by 6 dB, it's taken to have fallen in the bands nearby too, and under any call beside them. So a patch can take more bytes as rain ends, and for a few minutes after.
+- Each band of a patch is rounded to suit the least noise that it has in that patch. Where a noise has lately fallen by 6 dB, it's taken to have fallen in the bands nearby too, and under any call beside them. So a patch can take more bytes as rain ends, and for a few times `steady_after` after that.
 - A caller can't say whether zeros are silence or lost samples, so the next three rules decide.
 - The background starts from the night's first 8,192 samples, so a call that fills most of those is missed. From 38.4 kHz up, it counts as up to a cycle of the mains longer than it is.
 - If half of those are zeros, the background is silence until some sound fills half the bands for 2 s with few gaps, or goes on for `steady_after`. Then it starts from that, less any narrow call that began in the meantime. So the noise after a microphone's first zeros leaves one patch of about that length. A faint or slowly swelling call that's just beginning at that moment can be missed.
@@ -49,7 +49,7 @@
 - A steady noise that's much narrower than a band, or a rumble that's nearly all below 1/10,000 of the sample rate, can still leave faint patches.
 - The levels leave out all loud cells, so a dropped call plays back as plain background.
 - A band's level also leaves out any noise that's about 5 dB over the rest of its period, and fills under a third of it. A night's last period is only as long as what was heard. So rain that sets in late in a period plays as plain background until the next.
-- A longer noise counts toward the level of its whole period. So does whatever part of a long call isn't loud, as when it begins under thunder and becomes the background.
+- A longer noise counts toward the level of its whole period. So can dozens of short bursts that aren't loud, since a period is only measured in 256 slices at most. So does whatever part of a long call isn't loud, as when it begins under thunder and becomes the background.
 - The store sets aside levels and counts, those of matches included, for the whole `length`, even if the night is finished early.
 - Playback clips at full scale.
 - A night can last about 12 days, at up to 1,000,000 samples a second. All its hours have to be within the clock's range, which is about 18,000 years either side of 1970.
