@@ -32,7 +32,7 @@
 - A band is 1/128 of the sample rate wide, and takes the highest weight of the favored ranges that overlap it. A weight of 0 marks pitches to lose first.
 - The background follows the noise over about 2 s, or 30 frames if that's longer.
 - An unbroken chorus is the background after `steady_after`, and then only shows in the levels. So is one that's under way when the night starts, or that swells by under about 4 dB a second (nearer 5 from 38.4 kHz up), whatever `steady_after` is.
-- A dip that's shorter than a cycle of the mains (20 ms, to the nearest frame) isn't a pause. So a call that pulses as fast as a buzz is an unbroken one, and a buzz that begins later waits for `steady_after`, however broad it is.
+- A dip that's shorter than a cycle of the mains (20 ms, to the nearest frame, and 16 frames at most) isn't a pause. So a call that pulses as fast as a buzz is an unbroken one, and a buzz that begins later waits for `steady_after`, however broad it is.
 - Broad noise has to stay up for 2 s or 30 frames, rounded up to a multiple of 8 frames. A pause of one frame starts the wait again. Frames that are an eighth zeros don't count, so lost samples make it longer.
 - For that rule, a band has risen if it's about 3 dB over its recent background, or over a lull. So a wind that's fainter than that in over a quarter of the bands waits for `steady_after`.
 - The new background is what lasted through the whole wait, less any peak that rises steeply from the bands on both sides. So an unbroken call that fills the wait goes into it too, if it's wide or has gentle sides.

@@ -155,7 +155,9 @@ fn Settings.tuning(self, rate: SampleRate) -> Tuning fails BadSettings {
   if steady_frames == 0 { fail :steady_after }
 
   // This is the nearest count. Rounding up would take more trills for a buzz, and gain nothing.
-  cycle_frames = max((rate / mains_hz + hop / 2) / hop, 1)
+  // Past a batch, which is at about 400 kHz, it would only be slow, since each pulse is loud
+  // anyway.
+  cycle_frames = ((rate / mains_hz + hop / 2) / hop).clamp(1, grid.lanes)
   Tuning {
     loud_ratio: ratio_of(@threshold_db),
     mean_frames: max(mean_seconds * F64(rate) / F64(hop), least_mean_frames),

@@ -9,8 +9,8 @@ test "spans and pitches are rounded up to whole frames and bands" {
   expect plan.tuning.mean_frames == 187.5 and plan.tuning.steady_frames == 2813
 }
 
-test "a cycle of the mains is the nearest count of frames, and at least one" {
-  (sample_rate, frames) = each((1, 1), (32_000, 1), (44_100, 2), (96_000, 4), (1_000_000, 39))
+test "a cycle of the mains is the nearest count of frames, from one to a batch" {
+  (sample_rate, frames) = each((1, 1), (32_000, 1), (44_100, 2), (96_000, 4), (1_000_000, 16))
   expect Settings { ..usual, sample_rate, pad_hz: 0 }.plan().tuning.cycle_frames == frames
 }
 
