@@ -1,5 +1,5 @@
 import random
-import ./src/sounds { bursts, odd_settings, odd_targets }
+import ./src/sounds { bursts, hiss, odd_settings, odd_targets }
 
 fn saved_night(sound: [i16], chosen: Settings) -> List<u8> {
   var listener = Recorder.new(chosen)
@@ -87,4 +87,32 @@ test "the smallest store counts as many matches as a roomy one" (seed: u64) {
   expect tight_bytes.size == store_bytes
   expect Night.from_bytes(tight_bytes).hours()
     == full.hours().map(hour => Hour { ..hour, kept: 0, dropped: hour.kept })
+}
+
+// Returns the words that a call's failure is shown in.
+fn refusal_of<T, E: Shown>(call: fn() -> T fails E) -> Text {
+  _ = call() catch e { return "{e}" }
+  panic("the call should be refused")
+}
+
+test "each kind of refusal is shown in plain words" {
+  chosen = Settings { start: Moment.epoch(), sample_rate: 16_000, store_bytes: 1_000_000 }
+  expect refusal_of(() => Recorder.new(Settings { ..chosen, sample_rate: 0 }))
+    == "sample_rate has to be from 1 to 1,000,000"
+  expect refusal_of(() => Recorder.new(Settings { ..chosen, store_bytes: 1000 }))
+    == "store_bytes has to be at least 46272 for a night of this length"
+
+  var listener = Recorder.new(Settings { ..chosen, length: 1s })
+  expect refusal_of(() => listener.feed(hiss(32_000, 30.0)))
+    == "the night only has room for 16000 more samples"
+
+  listener.feed(hiss(16_000, 30.0))
+  finished = listener.finish()
+  expect refusal_of(() => finished.play(0, 16_001))
+    == "a stretch has to run forward, between samples 0 and 16000"
+
+  saved = finished.to_bytes()
+  expect refusal_of(() => Night.from_bytes(saved[..saved.size - 1]))
+    == "the saved night has been changed or cut short"
+  expect refusal_of(() => Night.from_bytes([])) == "this isn't a saved night"
 }

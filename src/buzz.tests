@@ -51,6 +51,13 @@ test "a frog that pulses as fast as a buzz is still a call" {
   }
 }
 
+test "a frog that pulses as fast as a buzz is the background after steady_after" {
+  var pond = Pond.new(48_000, 80s)
+  for i in 0..3500 { pond.add_call(10s + i * 20ms, frog_hz, 1000.0, length: 10ms) }
+  found = pond.plain_patches()
+  expect covers(found, 38s, 39s, frog_hz) and between(found, 60s, 79s) == []
+}
+
 type Beginning = with_the_night | after_zeros | later
 
 // The buzz has any number of overtones, and repeats at the pitch of the mains or at up to twice it.

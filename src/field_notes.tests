@@ -197,6 +197,14 @@ test "a note that can't fit evicts nothing" {
   expect listener.finish().to_bytes() == full.to_bytes()
 }
 
+test "a note can't use what's set aside for the rest of a night that ends early" {
+  (store_bytes, fits, saved_size) = each((46_289, false, 104), (46_290, true, 122))
+  var listener = Recorder.new(Settings { ..evening, store_bytes })
+  listener.feed(hiss(16_000, 30.0))
+  if fits { listener.add_note("x") } else { expect listener.add_note("x") fails :no_room }
+  expect night_of(listener).to_bytes().size == saved_size
+}
+
 test "there's no set number of notes" {
   var listener = Recorder.new(evening)
   for i in 0..70_000 { listener.add_note("{i}") }

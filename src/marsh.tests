@@ -4,6 +4,7 @@ import math { tau }
 import random { Rng }
 import ./grid { batch_samples, hop }
 import ./night { Night, PatchInfo }
+import ./pond { Pond, covers, frog_hz }
 import ./settings { Settings }
 import ./sounds { add_call, add_hum, add_rumble, hiss, rate, record, roomy, to_sample }
 import ./timeline { SampleRate }
@@ -146,6 +147,29 @@ test "a call that swells by only 6 dB a second is kept" {
 
   // It's 9 dB over the hiss 5 s into the night, and ends 33 dB over it.
   expect record(sound).patches().any(each => each.first_sample < 7 * rate and each.score > 250)
+}
+
+test "a call that swells by 6 dB a second is kept at the higher rates too" {
+  var pond = Pond.new(each(48_000, 96_000), 25s)
+  for i in 0..pond.at(10s) {
+    seconds = F64(i) / F64(pond.sample_rate)
+    pond.sound[pond.at(10s) + i] += to_sample(2.0.pow(seconds) * (tau * frog_hz * seconds).sin())
+  }
+
+  expect covers(record(pond.sound, pond.plain_settings()).patches(), 17s, 20s, frog_hz)
+}
+
+test "very faint calls are kept at the higher rates, and faint ones are counted" {
+  sample_rate = each(48_000, 96_000)
+  var very_faint = Pond.new(sample_rate, 120s), faint = copy very_faint
+  very_faint.add_twenty_calls(frog_hz, 20.0)
+  found = record(very_faint.sound, very_faint.plain_settings()).patches()
+  for i in 0..20 {
+    expect covers(found, 15.25s + i * 5s, 15.25s + i * 5s, frog_hz)
+  }
+
+  faint.add_twenty_calls(frog_hz, 36.0)
+  expect faint.matches_at(1300, faint.plain_settings()) == 20
 }
 
 test "a rough start doesn't make hiss loud" {

@@ -26,6 +26,22 @@ test "hiss that jumps and stays up plays at its own level, before and after" {
   for start in [90s, 150s] { expect 250.0 <= marsh.played_second(heard, start) <= 360.0 }
 }
 
+test "hiss that jumps late in a minute plays as plain background until the next" {
+  var pond = Pond.new(each(48_000, 16_000), 120s)
+  pond.set_hiss(50s, 120s, 300.0)
+  heard = record(pond.sound, pond.plain_settings())
+  for start in [30s, 56s] { expect 25.0 <= pond.played_second(heard, start) <= 43.0 }
+  expect 250.0 <= pond.played_second(heard, 70s) <= 360.0
+}
+
+test "a DC offset plays back as a rumble that's just as strong" {
+  var pond = Pond.new(each(48_000, 16_000), 20s)
+  for edit sample in pond.sound { sample += 200 }
+  played = record(pond.sound, pond.plain_settings()).play(pond.at(5s), pond.at(15s), :noise)
+  expect 170.0 <= loudness(played) <= 235.0
+  expect played.sum(sample => Int(sample)).abs() <= 20 * played.size
+}
+
 // The noise comes in up to three claps, of any strength and pitch, and a toad may start in the
 // first and outlast it. The night is one period long, or is finished long before its period ends.
 fn expect_a_calm_background(seed: u64) {
