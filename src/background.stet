@@ -14,11 +14,8 @@
 
 import masks
 import ./ebb { Ebb }
-import ./grid { Band, Powers, Spectrum, band_powers, bands, cell_size }
+import ./grid { Band, Powers, Spectrum, band_powers, bands, cell_size, noise_floor }
 import ./surge { Surge }
-
-// The background is never taken to be quieter than one step of a 16-bit sample.
-pub const floor: F32 = 1.0
 
 // A cell of steady noise is seldom above the first of these ratios to its mean, or below the
 // second.
@@ -49,7 +46,8 @@ pub fn has_gap(samples: [i16]) -> Bool {
 
 pub data Tuning {
   loud_ratio: F32,      // A cell is loud if its rise is more than this.
-  mean_frames: F64,     // The running mean's time constant, and how long broad noise has to last.
+  mean_frames: F64,     // The running mean's time constant.
+  broad_frames: Size,   // How long a broad noise has to last to become the background.
   steady_frames: u32,   // How long a band has to stay raised to become the background.
   cycle_frames: u32,    // How long a cycle of the mains is.
   low_cut_bands: Size,  // How many bands a microphone's low-cut filter may reach into.
@@ -63,7 +61,7 @@ pub data Reading {
   rises: Powers = [0.0; bands],
 
   // The harmonic mean of those backgrounds, which a hum or a rumble hardly lifts.
-  quiet: Powers = [0.0; bands],
+  background: Powers = [0.0; bands],
 
   // The same, or less where the noise has ebbed and the background hasn't followed yet.
   noise: Powers = [0.0; bands],
@@ -71,7 +69,7 @@ pub data Reading {
 
 // Lowers each band's power as far as its noise has ebbed.
 pub simd fn Reading.ebbed(self, take powers: Powers) -> Powers {
-  for band in 0..bands { powers[band] *= @noise[band] / @quiet[band] }
+  for band in 0..bands { powers[band] *= @noise[band] / @background[band] }
   powers
 }
 
@@ -93,11 +91,11 @@ pub type Background {
 
 pub fn Background.new(tuning: Tuning) -> Background {
   Background {
-    means: [[floor; bands]; cell_size],
+    means: [[noise_floor; bands]; cell_size],
     latest: List.filled(tuning.cycle_frames, grid.silent_spectrum),
     raised_frames: [0; bands],
     dip_frames: [tuning.cycle_frames; bands],
-    surge: Surge.new(tuning.mean_frames),
+    surge: Surge.new(tuning.broad_frames),
 
     // This is how long a call can hold a band's background up, and how slowly that then falls.
     ebb: Ebb.new(F64(tuning.steady_frames) + 8.0 * tuning.mean_frames),
@@ -122,9 +120,9 @@ pub fn Background.start_from(edit self, frames: [Spectrum], gaps: [Bool], is_fir
   }
 
   // What follows zeros may be a call in silence. It's the marsh if it's broad, and goes on.
-  is_narrow = 0 < powers.count(power => power > floor) < bands / 2
+  is_narrow = 0 < powers.count(power => power > noise_floor) < bands / 2
   @noisy_frames = if is_narrow { 0 } else { @noisy_frames + frames.size }
-  if is_first_batch or F64(@noisy_frames) >= @tuning.mean_frames {
+  if is_first_batch or @noisy_frames >= @tuning.broad_frames {
     @means = without_calls(usual, @quietest, @tuning.low_cut_bands)
     @has_started = true
   }
@@ -173,7 +171,7 @@ fn evened(power_at: fn(Size, Band) -> F32) -> Spectrum {
   var means = grid.silent_spectrum
   for band in 0..bands {
     rough = List.filled_by(cell_size, i => power_at(i, band))
-    least = max(median(rough), floor)
+    least = max(median(rough), noise_floor)
     for i, power in rough { means[i][band] = max(power, least) }
   }
 
@@ -195,7 +193,7 @@ pub fn Background.hear(edit self, frame: Spectrum, has_gap: Bool) -> Reading {
 
   // The lifting is scalar, and would cost `hear_each_band` its AVX-512 version if it were in there.
   if @has_started and not has_gap {
-    if @surge.hear(frame, reading.rises, reading.quiet) {
+    if @surge.hear(frame, reading.rises, reading.background) {
       @lift_to(@surge.noise(@tuning.low_cut_bands))
     }
   }
@@ -213,19 +211,21 @@ simd fn Background.hear_each_band(edit self, frame: Spectrum, has_gap: Bool) -> 
   }
 
   cycle = mean_of(@latest)
-  var rises = [F32(0); bands], cycle_rises = [F32(0); bands], quiet = [F32(0); bands]
+  var rises = [F32(0); bands], cycle_rises = [F32(0); bands], background = [F32(0); bands]
   for i in 0..cell_size {
     for band in 0..bands {
       weight = 1.0 / (F32(cell_size) * @means[i][band])
       rises[band] += weight * frame[i][band]
       cycle_rises[band] += weight * cycle[i][band]
-      quiet[band] += weight
+      background[band] += weight
     }
   }
 
-  for band in 0..bands { quiet[band] = 1.0 / quiet[band] }
+  for band in 0..bands { background[band] = 1.0 / background[band] }
   loud = masks.bitmask_x64(band => rises[band] > @tuning.loud_ratio)
-  if is_lost { return Reading { loud, rises, quiet, noise: quiet } }
+  if is_lost {
+    return Reading { loud, rises, background, noise: background }
+  }
 
   @count_raised(rises)
   @learn(cycle, cycle_rises)
@@ -233,7 +233,7 @@ simd fn Background.hear_each_band(edit self, frame: Spectrum, has_gap: Bool) -> 
   // A steady sound is the marsh, however narrow it is.
   if not @has_started { @has_started = @raised_frames.has(@tuning.steady_frames) }
   raised = masks.bitmask_x64(band => cycle_rises[band] > raised_ratio)
-  Reading { loud, rises, quiet, noise: @ebb.hear(cycle_rises, quiet, hidden: raised) }
+  Reading { loud, rises, background, noise: @ebb.hear(cycle_rises, background, hidden: raised) }
 }
 
 inline fn Background.learn(edit self, cycle: Spectrum, rises: Powers) {
@@ -254,7 +254,7 @@ inline fn Background.learn(edit self, cycle: Spectrum, rises: Powers) {
     for band in 0..bands {
       mean = @means[i][band]
       power = min(cycle[i][band], limits[band] * mean)
-      @means[i][band] = max(mean + gains[band] * (power - mean), floor)
+      @means[i][band] = max(mean + gains[band] * (power - mean), noise_floor)
     }
   }
 }

@@ -12,6 +12,7 @@ fn Marsh.new(power: F64) -> Marsh {
   tuning = Tuning {
     loud_ratio: 8.0,
     mean_frames: 60.0,
+    broad_frames: 60,
     steady_frames: 900,
     cycle_frames: 1,
     low_cut_bands: 3,

@@ -4,8 +4,7 @@
 // stays at the rain's level for as long as the call lasts. So where the noise has ebbed in one
 // band, it's taken to have ebbed in those beside it too.
 
-import ./background
-import ./grid { Band, Powers, bands }
+import ./grid { Band, Powers, bands, noise_floor }
 
 // Steady noise is hardly ever under this share of its background, so a cell that is shows the noise
 // better than its background does.
@@ -22,19 +21,19 @@ pub type Ebb { loudest: Powers = [0.0; bands], fade: F32 }
 // A loud background is remembered for about this long.
 pub fn Ebb.new(memory_frames: F64) -> Ebb { Ebb { fade: F32((-1.0 / memory_frames).exp()) } }
 
-// Takes the next frame's `rises` over its `quiet`, and the bands that a call hides. Returns each
-// band's noise, which is just its `quiet` unless some has ebbed.
-pub inline fn Ebb.hear(edit self, rises: Powers, quiet: Powers, hidden: u64) -> Powers {
+// Takes the next frame's `rises` over its `background`, and the bands that a call hides. Returns
+// each band's noise, which is just its `background` unless some has ebbed.
+pub inline fn Ebb.hear(edit self, rises: Powers, background: Powers, hidden: u64) -> Powers {
   var ebbed = [F32(0); bands], count = u32(0)
   for band in 0..bands {
-    @loudest[band] = max(@fade * @loudest[band], quiet[band])
-    level = if rises[band] < drop_ratio { rises[band] * quiet[band] } else { quiet[band] }
+    @loudest[band] = max(@fade * @loudest[band], background[band])
+    level = if rises[band] < drop_ratio { rises[band] * background[band] } else { background[band] }
     has_ebbed = level < ebb_ratio * @loudest[band]
-    ebbed[band] = if has_ebbed { max(level, background.floor) } else { F32.infinity() }
+    ebbed[band] = if has_ebbed { max(level, noise_floor) } else { F32.infinity() }
     count += u32(has_ebbed)
   }
 
-  if count == 0 { quiet } else { spread(ebbed, quiet, hidden) }
+  if count == 0 { background } else { spread(ebbed, background, hidden) }
 }
 
 // Carries the ebbed levels up and down through the bands. They cross a call unchanged, however wide

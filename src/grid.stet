@@ -25,6 +25,9 @@ pub type Batch = [Lanes; hop]
 // The power of each band, for one coefficient. White noise has its samples' variance in each band.
 pub type Powers = [F32; bands]
 
+// Noise is never taken to be quieter than one step of a 16-bit sample.
+pub const noise_floor: F32 = 1.0
+
 // The power of each coefficient, indexed by its place in a cell and then by band.
 pub type Spectrum = [Powers; cell_size]
 

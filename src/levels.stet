@@ -113,14 +113,15 @@ pub fn Meter.new(max_frames: Size, period: Period, cycle_frames: Size = 1) -> Me
   Meter { levels: Levels { period, codes }, frames: 0, slices, cycle_frames }
 }
 
-// Adds a frame. A loud cell counts as its background, or a call would be smeared over its period.
-pub fn Meter.add(edit self, powers: Powers, background: Powers, loud: u64) {
+// Adds a frame. A loud cell counts as the `noise` under it, or a call would be smeared over its
+// period.
+pub fn Meter.add(edit self, powers: Powers, noise: Powers, loud: u64) {
   claim @levels.codes.size == old @levels.codes.size and @frames == old @frames + 1
   claim @levels.period == old @levels.period
 
-  var quiet = powers
-  for band in grid.bands_in(loud) { quiet[band] = background[band] }
-  @slices.add(quiet)
+  var without_calls = powers
+  for band in grid.bands_in(loud) { without_calls[band] = noise[band] }
+  @slices.add(without_calls)
   @frames += 1
   if @frames % @levels.period == 0 { @end_period() }
 }

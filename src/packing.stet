@@ -76,9 +76,9 @@ pub fn encode(
   }
 }
 
-fn step_code(background: F32) -> Int {
-  background.log2().round().to_int(0, steps.size - 1)
-    else panic("a background is between the floor and full scale")
+fn step_code(noise: F32) -> Int {
+  noise.log2().round().to_int(0, steps.size - 1)
+    else panic("noise is between the floor and full scale")
 }
 
 fn write_bands(edit bits: low_bits.Writer, row: u64, previous: u64) {

@@ -9,8 +9,8 @@ fn decoded(patch: Patch) -> List<(Int, Band, Cell)> {
   cells
 }
 
-fn one_cell(cell: Cell, background: F32) -> Patch {
-  encode(Shape { first_frame: 7, rows: [0b100] }, 99, (_, _) => cell, [background; bands])
+fn one_cell(cell: Cell, noise: F32) -> Patch {
+  encode(Shape { first_frame: 7, rows: [0b100] }, 99, (_, _) => cell, [noise; bands])
 }
 
 test "the format, worked by hand" {
@@ -42,8 +42,8 @@ test "each cell comes back in its place, to within half a step" (rows: List<u64>
   }
 
   var rng = random.new(seed), cells = Map<(Int, Int), Cell>()
-  var backgrounds = [F32(0); bands]
-  for edit power in backgrounds { power = F32(2.0.pow(30.0 * rng.float())) }
+  var noise = [F32(0); bands]
+  for edit power in noise { power = F32(2.0.pow(30.0 * rng.float())) }
   for i, row in shape.rows {
     for band in bands_in(row) {
       var cell = [F32(1 << rng.below(20)); cell_size]
@@ -52,13 +52,13 @@ test "each cell comes back in its place, to within half a step" (rows: List<u64>
     }
   }
 
-  patch = encode(shape, 0, (frame, band) => cells[(frame, band)], backgrounds)
+  patch = encode(shape, 0, (frame, band) => cells[(frame, band)], noise)
   expect patch.is_whole()
   found = decoded(patch)
   expect found.map(each => (each.0, Int(each.1))) == cells.keys()
   for (frame, band, cell) in found {
-    // A step is at most 1.5 dB over the background's amplitude. The rest is an F32's precision.
-    limit = 0.595 * backgrounds[band].sqrt()
+    // A step is at most 1.5 dB over the noise's amplitude. The rest is an F32's precision.
+    limit = 0.595 * noise[band].sqrt()
     for i, x in cells[(frame, band)] { expect (cell[i] - x).abs() <= limit + x.abs() / 4.0e6 }
   }
 }

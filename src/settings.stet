@@ -143,6 +143,11 @@ fn Settings.patterns(self, rate: SampleRate) -> List<Pattern> fails BadSettings 
 const mean_seconds = 2.0
 const least_mean_frames = 30.0
 
+// How long a broad noise, such as rain, has to last to become the background. That too is longer at
+// a low rate, since the new background is measured over the wait.
+const broad_seconds = 2
+const least_broad_frames = 30
+
 // The slower of the world's two mains.
 const mains_hz = 50
 
@@ -161,6 +166,7 @@ fn Settings.tuning(self, rate: SampleRate) -> Tuning fails BadSettings {
   Tuning {
     loud_ratio: ratio_of(@threshold_db),
     mean_frames: max(mean_seconds * F64(rate) / F64(hop), least_mean_frames),
+    broad_frames: max((broad_seconds * rate).ceil_div(hop), least_broad_frames),
     steady_frames: u32(steady_frames),
     cycle_frames: u32(cycle_frames),
     low_cut_bands: score.bands_between(0, low_cut_hz, rate).count_ones(),

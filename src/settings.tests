@@ -7,6 +7,7 @@ test "spans and pitches are rounded up to whole frames and bands" {
   expect 7.94 < plan.tuning.loud_ratio < 7.95
   expect 63.09 < plan.scoring.clear_ratio < 63.1
   expect plan.tuning.mean_frames == 187.5 and plan.tuning.steady_frames == 2813
+  expect plan.tuning.broad_frames == 188
 }
 
 test "a cycle of the mains is the nearest count of frames, from one to a batch" {

@@ -46,32 +46,31 @@ pub type Surge {
 }
 
 // A noise has to stay up for `wait_frames`, which is rounded up to whole spans.
-pub fn Surge.new(wait_frames: F64) -> Surge {
-  spans = (wait_frames / F64(span_frames)).ceil().to_int() else panic("a wait is finite")
-  Surge { spans: List.filled(spans, Span {}) }
+pub fn Surge.new(wait_frames: Size) -> Surge {
+  Surge { spans: List.filled(wait_frames.ceil_div(span_frames), Span {}) }
 }
 
 fn Surge.wait_frames(self) -> Size { @spans.size * span_frames }
 
-// Takes the next frame, with the `rises` and `quiet` of its Reading. Returns whether it's time to
-// lift the background to `noise()`.
-pub simd fn Surge.hear(edit self, frame: Spectrum, rises: Powers, quiet: Powers) -> Bool {
+// Takes the next frame, with the `rises` and `background` of its Reading. Returns whether it's time
+// to lift the background to `noise()`.
+pub simd fn Surge.hear(edit self, frame: Spectrum, rises: Powers, background: Powers) -> Bool {
   // A cell's strength is its power, but with the background's hums counting for little.
   var strengths = [F32(0); bands]
-  for band in 0..bands { strengths[band] = rises[band] * quiet[band] }
+  for band in 0..bands { strengths[band] = rises[band] * background[band] }
 
   is_settled = @frames >= @wait_frames() and not in_half(band => rises[band] > frame_up_ratio)
   @settled_frames = if is_settled { @settled_frames + 1 } else { 0 }
 
   // The lifting goes on for a little, since the noise's onset makes the first measures too low.
   if @settled_frames > @wait_frames() / 4 {
-    @before = quiet
+    @before = background
   } else if in_half(band => strengths[band] > frame_up_ratio * @before[band]) {
     return @add(frame, strengths)
   }
 
   @frames = 0
-  @follow(strengths, quiet)
+  @follow(strengths, background)
   false
 }
 
@@ -85,12 +84,12 @@ inline fn count_bands(is_so: fn(Band) -> Bool) -> Size {
 
 // `before` falls faster than the background in a lull, and rises more slowly. The background alone
 // would hide that a wind is broad, since it stays close to the wind's fainter bands.
-inline fn Surge.follow(edit self, strengths: Powers, quiet: Powers) {
-  is_lull = in_half(band => strengths[band] < lull_ratio * quiet[band])
+inline fn Surge.follow(edit self, strengths: Powers, background: Powers) {
+  is_lull = in_half(band => strengths[band] < lull_ratio * background[band])
   gain = if is_lull { lull_gain } else { 1.0 / F32(memory_waits * @wait_frames()) }
   for band in 0..bands {
-    target = if is_lull { strengths[band] } else { quiet[band] }
-    @before[band] = min(@before[band] + gain * (target - @before[band]), quiet[band])
+    target = if is_lull { strengths[band] } else { background[band] }
+    @before[band] = min(@before[band] + gain * (target - @before[band]), background[band])
   }
 }
 
