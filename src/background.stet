@@ -15,6 +15,7 @@
 import masks
 import ./ebb { Ebb }
 import ./grid { Band, Powers, Spectrum, band_powers, bands, cell_size, noise_floor }
+import ./peaks { PeakRemover }
 import ./surge { Surge }
 
 // A cell of steady noise is seldom above the first of these ratios to its mean, or below the
@@ -83,6 +84,7 @@ pub type Background {
   raised_frames: [u32; bands],
   dip_frames: [u32; bands],  // How long ago each band was raised, up to a cycle.
   surge: Surge,
+  peak_remover: PeakRemover,
   ebb: Ebb,
   tuning: Tuning,
   usual_gain: F32,
@@ -96,6 +98,7 @@ pub fn Background.new(tuning: Tuning) -> Background {
     raised_frames: [0; bands],
     dip_frames: [tuning.cycle_frames; bands],
     surge: Surge.new(tuning.broad_frames),
+    peak_remover: PeakRemover.new(tuning.low_cut_bands),
 
     // This is how long a call can hold a band's background up, and how slowly that then falls.
     ebb: Ebb.new(F64(tuning.steady_frames) + 8.0 * tuning.mean_frames),
@@ -123,20 +126,11 @@ pub fn Background.start_from(edit self, frames: [Spectrum], gaps: [Bool], is_fir
   is_narrow = 0 < powers.count(power => power > noise_floor) < bands / 2
   @noisy_frames = if is_narrow { 0 } else { @noisy_frames + frames.size }
   if is_first_batch or @noisy_frames >= @tuning.broad_frames {
-    @means = without_calls(usual, @quietest, @tuning.low_cut_bands)
+    // A peak that was there all along is a hum, and not a call.
+    hums = masks.bitmask_x64(band => powers[band] <= raised_ratio * @quietest[band])
+    @means = @peak_remover.without_peaks(usual, hums)
     @has_started = true
   }
-}
-
-// Leaves out the peaks that weren't there all along. One that was is a hum.
-fn without_calls(take sound: Spectrum, quietest: Powers, low_cut_bands: Size) -> Spectrum {
-  (powers, noise) = (band_powers(sound), surge.without_peaks(sound, low_cut_bands))
-  for band in 0..bands {
-    if powers[band] <= raised_ratio * quietest[band] { continue }
-    for i in 0..cell_size { sound[i][band] = noise[i][band] }
-  }
-
-  sound
 }
 
 // Leaves out the frames that have a gap, and returns none unless most are left.
@@ -194,7 +188,7 @@ pub fn Background.hear(edit self, frame: Spectrum, has_gap: Bool) -> Reading {
   // The lifting is scalar, and would cost `hear_each_band` its AVX-512 version if it were in there.
   if @has_started and not has_gap {
     if @surge.hear(frame, reading.rises, reading.background) {
-      @lift_to(@surge.noise(@tuning.low_cut_bands))
+      @lift_to(@peak_remover.without_peaks(@surge.lasting_sound(), hums: 0))
     }
   }
 

@@ -1,7 +1,7 @@
 // Notices a broad noise that rises and stays up, such as rain, and measures it.
 //
-// The measure is of what lasted through the whole wait, less any narrow peaks. So a call that's
-// heard while the rain sets in doesn't become the background with it, whether it's short or long.
+// The measure is of what lasted through the whole wait. So a short call that's heard while the rain
+// sets in doesn't become the background with it. A long one is left in, for peaks.stet to take out.
 
 import ./grid { Band, Powers, Spectrum, band_powers, bands, cell_size }
 
@@ -16,12 +16,8 @@ const lull_ratio: F32 = 0.6
 const lull_gain: F32 = 0.25
 const memory_waits = 4
 
-// What's this many times as strong as the noise before, after or beside it is taken for a call.
+// What's this many times as strong as the noise before or after it is taken for a call.
 const call_ratio: F32 = 3.0
-
-// From the top of the lowest band on, a low-cut filter never makes a pitch this many times as
-// strong as the one below it. A loud call's edge does.
-const edge_ratio: F32 = 4.0
 
 // One frame's cells vary too much to say just which bands are up, so frames are taken in spans.
 const span_frames = 8
@@ -53,7 +49,7 @@ pub fn Surge.new(wait_frames: Size) -> Surge {
 fn Surge.wait_frames(self) -> Size { @spans.size * span_frames }
 
 // Takes the next frame, with the `rises` and `background` of its Reading. Returns whether it's time
-// to lift the background to `noise()`.
+// to lift the background to `lasting_sound()`.
 pub simd fn Surge.hear(edit self, frame: Spectrum, rises: Powers, background: Powers) -> Bool {
   // A cell's strength is its power, but with the background's hums counting for little.
   var strengths = [F32(0); bands]
@@ -111,18 +107,13 @@ simd fn Surge.add(edit self, frame: Spectrum, strengths: Powers) -> Bool {
   @frames >= @wait_frames()
 }
 
-// Returns the noise that was heard in the wait, without the calls.
-pub fn Surge.noise(self, low_cut_bands: Size) -> Spectrum {
-  without_peaks(lasting_sound(@spans), low_cut_bands)
-}
-
 // Returns each band's mean over the spans in which it isn't far above its quietest.
-fn lasting_sound(spans: [Span]) -> Spectrum {
+pub fn Surge.lasting_sound(self) -> Spectrum {
   var sound = grid.silent_spectrum
   for band in 0..bands {
-    quietest = spans.min_by(span => span.powers[band]) else panic("a wait has at least one span")
+    quietest = @spans.min_by(span => span.powers[band]) else panic("a wait has at least one span")
     var count = F32(0)
-    for span in spans {
+    for span in @spans {
       if span.powers[band] > call_ratio * quietest.powers[band] { continue }
       count += 1.0
       for i in 0..cell_size { sound[i][band] += span.spectrum[i][band] }
@@ -132,51 +123,4 @@ fn lasting_sound(spans: [Span]) -> Spectrum {
   }
 
   sound
-}
-
-// Lowers the bands that rise steeply from both sides to the level beside them. Noise may be steep
-// on one side, as the wind is toward the lowest pitch. A low-cut filter's slope isn't a side.
-pub fn without_peaks(take sound: Spectrum, low_cut_bands: Size) -> Spectrum {
-  powers = band_powers(sound)
-  (sloping, level) = filter_slope(sound, low_cut_bands)
-  from_below = powers[..sloping] + without_steep_rises(level, powers[sloping..])
-  from_above = without_steep_rises(sound[cell_size - 1][bands - 1], powers.reversed()).reversed()
-  for band in 0..bands {
-    beside = max(from_below[band], from_above[band])
-    if beside < powers[band] {
-      for edit row in sound { row[band] = beside }
-    }
-  }
-
-  sound
-}
-
-// Returns how many of the lowest bands come before any call's edge, and the level that they reach.
-fn filter_slope(sound: Spectrum, low_cut_bands: Size) -> (Size, F32) {
-  pitches = List.filled_by(low_cut_bands * cell_size, at => sound[at % cell_size][at / cell_size])
-  var edge = cell_size - 1
-  while edge < pitches.size and pitches[edge] <= edge_ratio * pitches[edge - 1] { edge += 1 }
-
-  // The lowest band's top two pitches may belong to a call in the next.
-  sloping = edge / cell_size
-  if sloping > 0 { return (sloping, band_powers(sound)[sloping - 1]) }
-  (0, pitches[..cell_size - 2].max() else panic("a cell has pitches"))
-}
-
-// Follows the powers from `start`, and holds its level across any that rise too steeply from it.
-// Each of those doubles the rise that's allowed, so a step up to a wide plateau is soon followed.
-fn without_steep_rises(start: F32, powers: [F32]) -> List<F32> {
-  var level = start, allowed = call_ratio, levels = List<F32>()
-  for power in powers {
-    if power <= allowed * level {
-      level = power
-      allowed = call_ratio
-    } else {
-      allowed *= 2.0
-    }
-
-    levels.push(level)
-  }
-
-  levels
 }
