@@ -8,14 +8,15 @@
 // the loudest would decide alone: a hum would hide the calls beside it, and the wind's lowest pitch
 // would flicker enough to pass for calls.
 //
-// A mains buzz comes in pulses, and at a high rate some frames fall between them. So the background
-// learns from means over a cycle of the mains. Frame by frame, it would take the pulses for calls,
-// and sink to what's between them.
+// It learns from means over a cycle of the mains (mains.stet), so that a buzz is as steady as a
+// hum.
 
 import masks
 import ./ebb { Ebb }
 import ./grid { Band, Powers, Spectrum, band_powers, bands, cell_size, noise_floor }
+import ./mains { Cycle }
 import ./peaks { PeakRemover }
+import ./steadiness { Steadiness }
 import ./surge { Surge }
 
 // A cell of steady noise is seldom above the first of these ratios to its mean, or below the
@@ -26,10 +27,6 @@ const hushed_ratio: F32 = 0.125
 // A hushed cell pulls the background down this many times as fast. Without that, a night that began
 // in the middle of a chorus would take the chorus for its background, and stay there.
 const hushed_speed = 8.0
-
-// A pause makes up for this many raised frames, so calls that fill under four fifths of the time
-// never count as steady.
-const pause_worth: u32 = 4
 
 // Noise that's above the floor never has this many zeros in a row.
 const gap_samples = 32
@@ -79,10 +76,8 @@ pub type Background {
   has_started: Bool = false,
   noisy_frames: Size = 0,  // Until it has started, how long the latest broad sound has lasted.
   quietest: Powers = [0.0; bands],  // The least that each band has had in a batch of that sound.
-  latest: List<Spectrum>,  // A ring of the last cycle's frames.
-  oldest: Size = 0,  // Where the next one goes.
-  raised_frames: [u32; bands],
-  dip_frames: [u32; bands],  // How long ago each band was raised, up to a cycle.
+  cycle: Cycle,
+  steadiness: Steadiness,
   surge: Surge,
   peak_remover: PeakRemover,
   ebb: Ebb,
@@ -94,9 +89,8 @@ pub type Background {
 pub fn Background.new(tuning: Tuning) -> Background {
   Background {
     means: [[noise_floor; bands]; cell_size],
-    latest: List.filled(tuning.cycle_frames, grid.silent_spectrum),
-    raised_frames: [0; bands],
-    dip_frames: [tuning.cycle_frames; bands],
+    cycle: Cycle.new(tuning.cycle_frames),
+    steadiness: Steadiness.new(tuning.steady_frames, tuning.cycle_frames),
     surge: Surge.new(tuning.broad_frames),
     peak_remover: PeakRemover.new(tuning.low_cut_bands),
 
@@ -112,7 +106,7 @@ pub fn Background.new(tuning: Tuning) -> Background {
 // says which of the frames have a gap.
 pub fn Background.start_from(edit self, frames: [Spectrum], gaps: [Bool], is_first_batch: Bool) {
   if @has_started { return }
-  usual = usual_spectrum(frames, gaps, @latest.size) else {
+  usual = usual_spectrum(frames, gaps, @tuning.cycle_frames) else {
     @noisy_frames = 0
     return
   }
@@ -142,21 +136,8 @@ fn usual_spectrum(frames: [Spectrum], gaps: [Bool], cycle_frames: Size) -> Spect
 
   if 2 * whole.size <= frames.size { return none }
 
-  size = min(cycle_frames, whole.size)
-  cycles = List.filled_by(whole.size - size + 1, at => mean_of(whole[at..at + size]))
+  cycles = mains.cycle_means(whole, cycle_frames)
   evened((i, band) => usual_power(cycles.map(cycle => cycle[i][band])))
-}
-
-inline fn mean_of(frames: [Spectrum]) -> Spectrum {
-  var mean = grid.silent_spectrum
-  share = 1.0 / F32(frames.size)
-  for frame in frames {
-    for i in 0..cell_size {
-      for band in 0..bands { mean[i][band] += share * frame[i][band] }
-    }
-  }
-
-  mean
 }
 
 // Makes a background from rough powers. Too low a one would make noise loud, so the lower half of
@@ -199,12 +180,9 @@ simd fn Background.hear_each_band(edit self, frame: Spectrum, has_gap: Bool) -> 
   // A frame that's even partly a gap is quieter than the marsh was. But if no marsh has been heard,
   // zeros are the pauses between calls.
   is_lost = has_gap and @has_started
-  if not is_lost {
-    @latest[@oldest] = frame
-    @oldest = (@oldest + 1) % @latest.size
-  }
+  if not is_lost { @cycle.add(frame) }
 
-  cycle = mean_of(@latest)
+  cycle = @cycle.mean()
   var rises = [F32(0); bands], cycle_rises = [F32(0); bands], background = [F32(0); bands]
   for i in 0..cell_size {
     for band in 0..bands {
@@ -221,11 +199,11 @@ simd fn Background.hear_each_band(edit self, frame: Spectrum, has_gap: Bool) -> 
     return Reading { loud, rises, background, noise: background }
   }
 
-  @count_raised(rises)
+  @steadiness.count(band => rises[band] > raised_ratio)
   @learn(cycle, cycle_rises)
 
   // A steady sound is the marsh, however narrow it is.
-  if not @has_started { @has_started = @raised_frames.has(@tuning.steady_frames) }
+  if not @has_started { @has_started = @steadiness.has_steady_band() }
   raised = masks.bitmask_x64(band => cycle_rises[band] > raised_ratio)
   Reading { loud, rises, background, noise: @ebb.hear(cycle_rises, background, hidden: raised) }
 }
@@ -235,7 +213,7 @@ inline fn Background.learn(edit self, cycle: Spectrum, rises: Powers) {
   var gains = [F32(0); bands], limits = [F32(0); bands]
   for band in 0..bands {
     is_raised = rises[band] > raised_ratio
-    is_call = is_raised & (@raised_frames[band] < @tuning.steady_frames)
+    is_call = is_raised & (not @steadiness.is_steady(band))
     is_hushed = powers[band] < hushed_ratio * usual[band]
     gain = if is_hushed { @hushed_gain } else { @usual_gain }
     gains[band] = if is_call { 0.0 } else { gain }
@@ -250,20 +228,6 @@ inline fn Background.learn(edit self, cycle: Spectrum, rises: Powers) {
       power = min(cycle[i][band], limits[band] * mean)
       @means[i][band] = max(mean + gains[band] * (power - mean), noise_floor)
     }
-  }
-}
-
-// A dip counts as raised until it has lasted a whole cycle. Then it was a pause from its start.
-inline fn Background.count_raised(edit self, rises: Powers) {
-  cycle = @tuning.cycle_frames
-  whole_dip = cycle * pause_worth + (cycle - 1)
-  for band in 0..bands {
-    (before, dip_before) = (@raised_frames[band], @dip_frames[band])
-    dip = if rises[band] > raised_ratio { 0 } else { min(dip_before + 1, cycle) }
-    longer = min(before + 1, @tuning.steady_frames)
-    shorter = before - min(before, if dip_before < cycle { whole_dip } else { pause_worth })
-    @raised_frames[band] = if dip < cycle { longer } else { shorter }
-    @dip_frames[band] = dip
   }
 }
 

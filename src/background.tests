@@ -1,4 +1,5 @@
 import random { Rng }
+import ./steadiness { raised_for }
 
 // These tests have 30 frames to the second, and the recorder's usual tuning.
 const second = 30
@@ -180,8 +181,7 @@ test "rounding noise isn't loud against silence" {
 
 test "a drone becomes the background even if steady_after is over 2^24 frames" {
   var marsh = Marsh.new(100.0)
-  marsh.background.tuning.steady_frames = 16_777_300
-  marsh.background.raised_frames = [16_777_200; bands]
+  marsh.background.steadiness = raised_for(16_777_200, steady_frames: 16_777_300)
   expect marsh.listen(3 * second, 1.0e5, narrow) == 1.0
   _ = marsh.listen(10 * second, 1.0e5, narrow)
   expect marsh.listen(second, 1.0e5, narrow) == 0.0
