@@ -1,4 +1,5 @@
 import random { Rng }
+import ./grid { cell_size }
 import ./steadiness { raised_for }
 
 // These tests have 30 frames to the second, and the recorder's usual tuning.
@@ -9,16 +10,16 @@ type Marsh { rng: Rng, background: Background }
 // Gives all of a cell's pitches the same power.
 fn flat(powers: Powers) -> Spectrum { [powers; cell_size] }
 
-fn Marsh.new(power: F64) -> Marsh {
-  tuning = Tuning {
-    loud_ratio: 8.0,
-    mean_frames: 60.0,
-    broad_frames: 60,
-    steady_frames: 900,
-    cycle_frames: 1,
-    low_cut_bands: 3,
-  }
+const tuning = Tuning {
+  loud_ratio: 8.0,
+  mean_frames: 60.0,
+  broad_frames: 60,
+  steady_frames: 900,
+  cycle_frames: 1,
+  low_cut_bands: 3,
+}
 
+fn Marsh.new(power: F64) -> Marsh {
   var marsh = Marsh { rng: random.new(1), background: Background.new(tuning) }
   first = List.filled_by(16, _ => marsh.noise(power))
   marsh.start_from(first)
@@ -26,7 +27,7 @@ fn Marsh.new(power: F64) -> Marsh {
 }
 
 fn Marsh.start_from(edit self, frames: [Powers]) {
-  @background = Background.new(@background.tuning)
+  @background = Background.new(tuning)
   @background.start_from(frames.map(flat), List.filled(frames.size, false), is_first_batch: true)
 }
 
