@@ -6,13 +6,14 @@ import crc
 import cursor { Cursor }
 import ./census { Tally }
 import ./grid { Band, hop }
+import ./hertz { band_edge_hz }
 import ./levels { Levels, Period }
 import ./note { Note, NoteText }
 import ./patch { Patch }
 import ./playback { Fill }
 import ./store { in_hour, size_of }
 import ./targets { Name, has_target, max_targets }
-import ./timeline { Sample, SampleRate, Timeline, band_edge_hz, first_sample }
+import ./timeline { Sample, SampleRate, Timeline, first_sample }
 
 // What a recorder kept of one night.
 pub type Night {

@@ -2,35 +2,16 @@
 
 import ./background { Reading }
 import ./grid { Band, Powers, bands, bands_in, stands_apart }
+import ./hertz { overlaps }
 import ./matches
 import ./shapes { Shape }
 import ./targets { Pattern, TargetSet, has_target, with_target }
-import ./timeline { SampleRate, band_edge_hz }
+import ./timeline { SampleRate }
 
 // A range of pitches, and what a sound there is worth. All other pitches have a weight of 1.
 pub data Pitches { low_hz: Int, high_hz: Int, weight: u16 = 10 }
 
 pub type Weights = [u16; bands]
-
-// Whether a range has some pitch that's under half the sample rate.
-pub fn can_be_heard(low_hz: Int, high_hz: Int, sample_rate: SampleRate) -> Bool {
-  0 <= low_hz < min(high_hz, sample_rate.ceil_div(2))
-}
-
-// Returns the bands that a range overlaps.
-pub fn bands_between(low_hz: Int, high_hz: Int, sample_rate: SampleRate) -> u64 {
-  var set = u64(0)
-  for band in 0..bands {
-    if overlaps(low_hz, high_hz, band, sample_rate) { set |= u64(1) << band }
-  }
-
-  set
-}
-
-fn overlaps(low_hz: Int, high_hz: Int, band: Band, sample_rate: SampleRate) -> Bool {
-  F64(low_hz) < band_edge_hz(band + 1, sample_rate)
-    and band_edge_hz(band, sample_rate) < F64(high_hz)
-}
 
 // Gives each band the highest weight of the ranges that overlap it.
 pub fn weights_for(favored: [Pitches], sample_rate: SampleRate) -> Weights {

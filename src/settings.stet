@@ -2,6 +2,7 @@
 
 import ./background { Tuning }
 import ./grid { Band, bands, hop }
+import ./hertz
 import ./levels { Period }
 import ./score { Pitches, Scoring }
 import ./shapes { Sizes }
@@ -100,7 +101,7 @@ internal fn Settings.plan(self) -> Plan fails BadSettings {
   if samples == 0 { fail :length }
 
   for range in @favored {
-    if not score.can_be_heard(range.low_hz, range.high_hz, rate) { fail :favored(range) }
+    if not hertz.can_be_heard(range.low_hz, range.high_hz, rate) { fail :favored(range) }
   }
 
   period = frames_in(@level_every, rate) else fail :level_every
@@ -169,7 +170,7 @@ fn Settings.tuning(self, rate: SampleRate) -> Tuning fails BadSettings {
     broad_frames: max((broad_seconds * rate).ceil_div(hop), least_broad_frames),
     steady_frames: u32(steady_frames),
     cycle_frames: u32(cycle_frames),
-    low_cut_bands: score.bands_between(0, low_cut_hz, rate).count_ones(),
+    low_cut_bands: hertz.bands_between(0, low_cut_hz, rate).count_ones(),
   }
 }
 

@@ -2,7 +2,7 @@
 // units.
 
 import ./grid { bands, hop }
-import ./score
+import ./hertz
 import ./timeline { SampleRate }
 
 pub const max_targets = 16
@@ -93,7 +93,7 @@ internal fn Target.plan(
 
   name = Name.of(@name) else fail :name_size
   if earlier.any(other => other.name == name) { fail :name_taken }
-  if not score.can_be_heard(@low_hz, @high_hz, rate) { fail :pitches }
+  if not hertz.can_be_heard(@low_hz, @high_hz, rate) { fail :pitches }
   if @shortest <= 0s { fail :shortest }
   if @longest < @shortest { fail :longest }
   if @longest_pause < 0s { fail :longest_pause }
@@ -105,7 +105,7 @@ internal fn Target.plan(
   frame = hop * 1s.micros()
   Pattern {
     name,
-    bands: score.bands_between(@low_hz, @high_hz, rate),
+    bands: hertz.bands_between(@low_hz, @high_hz, rate),
     shortest: (@shortest.micros() * rate).ceil_div(frame),
     longest: @longest.micros() * rate / frame,
     longest_pause: @longest_pause.micros() * rate / frame,

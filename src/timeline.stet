@@ -1,7 +1,7 @@
 // Relates a night's samples and frames to the clock. Everything is counted from the night's start
 // in whole numbers, so nothing drifts.
 
-import ./grid { bands, hop }
+import ./grid { hop }
 
 const second = 1_000_000  // Moments and Durations count microseconds.
 const hour = 3600 * second
@@ -88,8 +88,3 @@ pub fn Timeline.hours(self) -> Size {
 }
 
 pub fn Timeline.hour_start(self, index: Size) -> Moment { @start.round_down(1h) + index * 1h }
-
-// Returns the pitch at which a band starts, which is where the one below it ends.
-pub fn band_edge_hz(band: Int, sample_rate: SampleRate) -> F64 {
-  F64(band) * F64(sample_rate) / F64(2 * bands)
-}
