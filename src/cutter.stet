@@ -252,13 +252,13 @@ fn History.pack(self, shape: Shape, scoring: Scoring, patterns: [Pattern]) -> Pa
     shape,
     patterns,
     frame => @batches[@slot_of(frame)].matching[frame % lanes],
-    frame => @batches[@slot_of(frame)].readings[frame % lanes],
+    frame => @reading_at(frame),
   )
 
   noise = @least_noise(shape)
   patch.encode(
     shape,
-    max(listing.score, score.of_shape(shape, scoring, (frame, band) => @rise_at(frame, band))),
+    max(listing.score, score.of_shape(shape, scoring, frame => @reading_at(frame))),
     (frame, band) => @cell_at(frame, band),
     noise,
     listing.targets,
@@ -278,10 +278,8 @@ simd fn History.least_noise(self, shape: Shape) -> Powers {
 
 fn History.slot_of(self, frame: Size) -> Size { frame / lanes % @batches.size }
 
-fn History.rise_at(self, frame: Size, band: Band) -> F32? {
-  reading = @batches[@slot_of(frame)].readings[frame % lanes]
-  if (reading.loud >> band) & 1 == 0 { return none }
-  reading.rises[band]
+fn History.reading_at(self, frame: Size) -> read Reading {
+  @batches[@slot_of(frame)].readings[frame % lanes]
 }
 
 fn History.cell_at(self, frame: Size, band: Band) -> Cell {

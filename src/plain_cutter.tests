@@ -39,7 +39,7 @@ pub fn findings_in(sound: [i16], plan: Plan) -> Findings {
 }
 
 fn cut(shape: Shape, frames: [Frame], found: [Match], plan: Plan) -> Patch {
-  var best = score.of_shape(shape, plan.scoring, (frame, band) => frames[frame].rise(band))
+  var best = score.of_shape(shape, plan.scoring, frame => frames[frame].reading)
   var listed = u16(0)
   for each in found {
     pattern = plan.patterns[each.target]

@@ -30,18 +30,12 @@ pub data Scoring {
 }
 
 // Returns the score of a shape's best frame, so that a call loses nothing when a splash joins onto
-// its end. `rise_at` gives a loud cell's power as a multiple of its background's, and none for
-// padding.
-pub fn of_shape(shape: Shape, scoring: Scoring, rise_at: fn(Size, Band) -> F32?) -> u32 {
+// its end.
+pub fn of_shape(shape: Shape, scoring: Scoring, reading_at: fn(Size) -> read Reading) -> u32 {
   var best = u32(0)
   for i, row in shape.rows {
-    var loud = u64(0), rises = [F32(0); bands]
-    for band in bands_in(row) {
-      rises[band] = rise_at(Int(shape.first_frame) + i, band) else continue
-      loud |= u64(1) << band
-    }
-
-    best = max(best, of_frame(loud, rises, scoring))
+    reading = reading_at(Int(shape.first_frame) + i)
+    best = max(best, of_frame(row & reading.loud, reading.rises, scoring))
   }
 
   best
@@ -55,7 +49,7 @@ pub fn of_matches(
   shape: Shape,
   patterns: [Pattern],
   matching_at: fn(Size) -> TargetSet,
-  reading_at: fn(Size) -> Reading,
+  reading_at: fn(Size) -> read Reading,
 ) -> Listing {
   claim result.targets.bit_width() <= patterns.size
 
@@ -83,11 +77,9 @@ pub fn of_matches(
   listing
 }
 
-// Returns the greatest rise of some loud cells, in tenths of a decibel, times a weight.
+// Returns what some loud cells earn for a target that has this weight.
 fn earned(cells: u64, rises: Powers, weight: u16) -> u32 {
-  var peak = F32(0)
-  for band in bands_in(cells) { peak = max(peak, rises[band]) }
-  rounded(100.0 * F64(peak).log10() * F64(weight))
+  rounded(decibel_tenths(peak_of(cells, rises)) * F64(weight))
 }
 
 // Returns the score of all a frame's loud cells, or of a run of them that stands clear, if that's
@@ -134,17 +126,25 @@ data Sound { peak: F32, score: u32 }
 // The weight is a mean in which each cell counts by its rise. So a call isn't marked down for what
 // leaks into the next band, and a splash isn't favored just because it crosses a favored band.
 fn measure(cells: u64, rises: Powers, weights: Weights) -> Sound {
-  var peak = F32(0), total = 0.0, weighted = 0.0
+  var total = 0.0, weighted = 0.0
   for band in bands_in(cells) {
-    rise = rises[band]
-    peak = max(peak, rise)
-    total += F64(rise)
-    weighted += F64(rise) * F64(weights[band])
+    total += F64(rises[band])
+    weighted += F64(rises[band]) * F64(weights[band])
   }
 
-  exact = if total == 0.0 { 0.0 } else { 100.0 * F64(peak).log10() * weighted / total }
+  peak = peak_of(cells, rises)
+  exact = if total == 0.0 { 0.0 } else { decibel_tenths(peak) * weighted / total }
   Sound { peak, score: rounded(exact) }
 }
+
+// Returns the greatest rise of some cells.
+fn peak_of(cells: u64, rises: Powers) -> F32 {
+  var peak = F32(0)
+  for band in bands_in(cells) { peak = max(peak, rises[band]) }
+  peak
+}
+
+fn decibel_tenths(rise: F32) -> F64 { 100.0 * F64(rise).log10() }
 
 fn rounded(exact: F64) -> u32 {
   u32(exact.round().to_int() else panic("a rise is finite, since a background is never 0"))

@@ -6,11 +6,21 @@ fn scoring_for(favored: [Pitches]) -> Scoring {
   Scoring { weights: weights_for(favored, rate), clear_ratio: 64.0 }
 }
 
-// Scores one frame, whose loud cells are given as (band, rise).
+// The loud cells are given as (band, rise). The others rise too, but mustn't count.
+fn reading_of(cells: [(Int, F32)]) -> Reading {
+  var reading = Reading { rises: [7.0; bands] }
+  for (band, rise) in cells {
+    reading.loud |= u64(1) << band
+    reading.rises[band] = rise
+  }
+
+  reading
+}
+
+// Scores one frame that has these loud cells.
 fn score_of(cells: [(Int, F32)], favored: [Pitches] = [frog]) -> u32 {
-  shape = Shape { first_frame: 0, rows: [u64.max_value()] }
-  rises = Map.of(cells, cell => cell)
-  of_shape(shape, scoring_for(favored), (_, band) => rises.get(band))
+  (shape, reading) = (Shape { first_frame: 0, rows: [u64.max_value()] }, reading_of(cells))
+  of_shape(shape, scoring_for(favored), _ => reading)
 }
 
 test "a range weighs just the bands that it overlaps, and the highest weight wins" {
@@ -49,8 +59,8 @@ test "full scale over silence, at the highest weight, still has a score" {
 
 test "a call keeps its score when a louder splash joins it" {
   shape = Shape { first_frame: 7, rows: [0b100, u64.max_value()] }
-  scoring = scoring_for([frog])
-  expect of_shape(shape, scoring, (frame, _) => if frame == 7 { 100.0 } else { 1.0e6 }) == 2000
+  readings = [F32(100), 1.0e6].map(rise => Reading { loud: u64.max_value(), rises: [rise; bands] })
+  expect of_shape(shape, scoring_for([frog]), frame => readings[frame - 7]) == 2000
 }
 
 const peeper = Pattern {
