@@ -1,8 +1,9 @@
-// Cuts patches out of batches of sound. It remembers enough frames to pack a shape once it's
-// complete.
+// Cuts patches out of batches of sound. It reads each frame against the background, finds the
+// matches, joins the loud cells into shapes, and packs each shape once it's complete.
 
-import ./background { Background, Reading }
-import ./grid { Band, Batch, Cell, Powers, bands, batch_samples, cell_size, hop, lanes }
+import ./background { Background }
+import ./grid { batch_samples, hop, lanes }
+import ./history { History }
 import ./levels { Meter }
 import ./likeness { are_all_matches, are_matches_by }
 import ./matches { Match, Matcher, all_start_before }
@@ -11,17 +12,7 @@ import ./patch { Patch }
 import ./score { Scoring }
 import ./settings { Plan }
 import ./shapes { Joiner, Place, Shape, has_cell }
-import ./targets { Pattern, TargetSet, with_target }
-
-// What's remembered of a batch.
-type Heard {
-  coefficients: Batch = grid.silent_batch,
-  readings: [Reading; lanes] = [Reading {}; lanes],
-  matching: [TargetSet; lanes] = [0; lanes],  // The targets that each frame is in a match of.
-}
-
-// A ring of the latest batches.
-type History { batches: List<Heard> }
+import ./targets { Pattern }
 
 pub type Cutter {
   history: History,
@@ -93,11 +84,10 @@ pub fn Cutter.new(plan: Plan) -> Cutter {
   // A match is found at most a call and a pause after its first frame, and its padding is earlier.
   lag = plan.patterns.map(each => sizes.pad_frames + each.longest + each.longest_pause).max() else 0
 
-  // A shape is complete at most this many frames after its first. The ring has one more batch than
-  // those need, since a new batch overwrites an old one all at once.
+  // A shape is complete at most this many frames after its first.
   reach = min(sizes.max_frames + sizes.pad_frames + lag, plan.timeline.frames())
   Cutter {
-    history: History { batches: List.filled(reach.ceil_div(lanes) + 1, Heard {}) },
+    history: History.new(reach),
     background: Background.new(plan.tuning),
     matcher: Matcher.new(plan.patterns),
     waiting: Deque(),
@@ -131,10 +121,8 @@ pub fn Cutter.hear(
   claim meter.frames == old meter.frames + frames and meter.levels.period == old meter.levels.period
 
   first_frame = @frames()
-  slot = @history.slot_of(first_frame)
-  edit heard = @history.batches[slot]
-  var spectra = [[[F32(0); bands]; cell_size]; lanes]
-  mdct.forward(samples, edit heard.coefficients, edit spectra)
+  var spectra = [grid.silent_spectrum; lanes]
+  mdct.forward(samples, edit @history.batch_of(first_frame), edit spectra)
   var gaps = [false; lanes]
   for lane in 0..lanes {
     gaps[lane] = background.has_gap(samples[lane * hop..(lane + 2) * hop])
@@ -162,13 +150,12 @@ pub fn Cutter.hear(
     meter.add(grid.band_powers(spectra[lane]), reading.ebbed(usual), reading.loud)
     @matcher.hear(reading.loud, edit ended)
     @waiting.push_back(reading.loud)
-    heard.readings[lane] = reading
-    heard.matching[lane] = 0
+    @history.remember(first_frame + lane, reading)
   }
 
   @cut_out(ended, edit found)
   complete = join_waiting(edit @joiner, edit @waiting, @lag)
-  patches = complete.map(shape => @history.pack(shape, @scoring, @patterns))
+  patches = complete.map(shape => cut_patch(shape, @history, @scoring, @patterns))
   @cut = proof_only(@cut + patches)
   patches
 }
@@ -200,7 +187,7 @@ pub fn Cutter.finish(edit self, edit found: List<Match>) -> List<Patch> {
   var complete = join_waiting(edit @joiner, edit @waiting, 0)
   @joiner.finish(edit complete)
   prove @matches() == all and @loud()[..(old self).frames()] == night
-  patches = complete.map(shape => @history.pack(shape, @scoring, @patterns))
+  patches = complete.map(shape => cut_patch(shape, @history, @scoring, @patterns))
   @cut = proof_only(@cut + patches)
   patches
 }
@@ -237,57 +224,24 @@ fn join_waiting(edit joiner: Joiner, edit waiting: Deque<u64>, lag: Size) -> Lis
   complete
 }
 
-fn History.mark(edit self, found: Match) {
-  for frame in Int(found.first_frame)..Int(found.end_frame) {
-    slot = @slot_of(frame)
-    edit matching = @batches[slot].matching[frame % lanes]
-    matching = with_target(matching, found.target)
-  }
-}
-
-fn History.pack(self, shape: Shape, scoring: Scoring, patterns: [Pattern]) -> Patch {
+fn cut_patch(shape: Shape, heard: History, scoring: Scoring, patterns: [Pattern]) -> Patch {
   claim result.is_cut_from(shape) and result.targets.bit_width() <= patterns.size
 
-  listing = score.of_matches(
+  worth = score.of_patch(
     shape,
+    scoring,
     patterns,
-    frame => @batches[@slot_of(frame)].matching[frame % lanes],
-    frame => @reading_at(frame),
+    frame => heard.matching_at(frame),
+    frame => heard.reading_at(frame),
   )
 
-  noise = @least_noise(shape)
+  // A band has one step for its whole patch, so that has to suit the patch's quietest moment.
+  noise = heard.least_noise(shape)
   patch.encode(
     shape,
-    max(listing.score, score.of_shape(shape, scoring, frame => @reading_at(frame))),
-    (frame, band) => @cell_at(frame, band),
+    worth.score,
+    (frame, band) => heard.cell_at(frame, band),
     noise,
-    listing.targets,
+    worth.targets,
   )
-}
-
-// A band has one step for its whole patch, so that has to suit the patch's quietest moment.
-simd fn History.least_noise(self, shape: Shape) -> Powers {
-  var least = [F32.infinity(); bands]
-  for frame in Int(shape.first_frame)..Int(shape.first_frame) + shape.rows.size {
-    noise = @batches[@slot_of(frame)].readings[frame % lanes].noise
-    for band in 0..bands { least[band] = min(least[band], noise[band]) }
-  }
-
-  least
-}
-
-fn History.slot_of(self, frame: Size) -> Size { frame / lanes % @batches.size }
-
-fn History.reading_at(self, frame: Size) -> read Reading {
-  @batches[@slot_of(frame)].readings[frame % lanes]
-}
-
-fn History.cell_at(self, frame: Size, band: Band) -> Cell {
-  heard = @batches[@slot_of(frame)]
-  var cell = [F32(0); cell_size]
-  for i in 0..cell_size {
-    cell[i] = heard.coefficients[band * cell_size + i][frame % lanes]
-  }
-
-  cell
 }

@@ -1,3 +1,4 @@
+import ./grid { Batch, cell_size }
 import ./settings { Settings }
 import ./sounds { add_call, hiss, rate }
 import ./targets { Target }
@@ -40,13 +41,13 @@ test "every patch holds the coefficients of its own frames" {
 
   var cutter = Cutter.new(plan), meter = Meter.new(6 * lanes, 1)
   var all_batches = List<Batch>(), patches = List<Patch>(), found = List<Match>()
-  var samples = [i16(0); batch_samples + hop], heard = Heard {}
+  var samples = [i16(0); batch_samples + hop], batch = grid.silent_batch
   var spectra = [grid.silent_spectrum; lanes]
   for at in 0..6 * batch_samples by batch_samples {
     samples.copy_from(sound[at..at + samples.size])
     patches.append(cutter.hear(samples, lanes, edit meter, edit found))
-    mdct.forward(samples, edit heard.coefficients, edit spectra)
-    all_batches.push(heard.coefficients)
+    mdct.forward(samples, edit batch, edit spectra)
+    all_batches.push(batch)
   }
 
   patches.append(cutter.finish(edit found))

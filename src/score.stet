@@ -29,6 +29,24 @@ pub data Scoring {
   clear_ratio: F32,  // A sound has to rise at least this far to stand clear.
 }
 
+// The targets that a patch lists, and a score.
+pub data Listing { targets: TargetSet, score: u32 }
+
+// A patch scores the most that any of its targets earns, or what its shape does if that's more.
+// `matching_at` gives the targets that a frame is in a match of, leaving out their padding.
+pub fn of_patch(
+  shape: Shape,
+  scoring: Scoring,
+  patterns: [Pattern],
+  matching_at: fn(Size) -> TargetSet,
+  reading_at: fn(Size) -> read Reading,
+) -> Listing {
+  claim result.targets.bit_width() <= patterns.size
+
+  matched = of_matches(shape, patterns, matching_at, reading_at)
+  Listing { ..matched, score: max(matched.score, of_shape(shape, scoring, reading_at)) }
+}
+
 // Returns the score of a shape's best frame, so that a call loses nothing when a splash joins onto
 // its end.
 pub fn of_shape(shape: Shape, scoring: Scoring, reading_at: fn(Size) -> read Reading) -> u32 {
@@ -41,11 +59,8 @@ pub fn of_shape(shape: Shape, scoring: Scoring, reading_at: fn(Size) -> read Rea
   best
 }
 
-// The targets that a patch lists, and the most that any of them earns it.
-pub data Listing { targets: TargetSet, score: u32 }
-
-// `matching_at` gives the targets that a frame is in a match of, leaving out their padding.
-pub fn of_matches(
+// Returns the targets that a shape lists, and the most that any of them earns it.
+fn of_matches(
   shape: Shape,
   patterns: [Pattern],
   matching_at: fn(Size) -> TargetSet,
