@@ -10,7 +10,7 @@
 
 import masks
 import ./ebb { Ebb }
-import ./grid { Powers, Spectrum, bands }
+import ./grid { Powers, Spectrum, bands, batch_samples, hop, lanes }
 import ./mains { Cycle }
 import ./means { Comparison, Means, raised_ratio }
 import ./peaks { PeakRemover }
@@ -30,6 +30,13 @@ pub fn has_gap(samples: [i16]) -> Bool {
   }
 
   8 * zeros >= samples.size
+}
+
+// Says which of a batch's frames have a gap.
+pub fn gaps_in(samples: [i16; batch_samples + hop]) -> [Bool; lanes] {
+  var gaps = [false; lanes]
+  for lane in 0..lanes { gaps[lane] = has_gap(samples[lane * hop..(lane + 2) * hop]) }
+  gaps
 }
 
 pub data Tuning {

@@ -2,7 +2,7 @@
 // matches, joins the loud cells into shapes, and packs each shape once it's complete.
 
 import ./background { Background }
-import ./grid { batch_samples, hop, lanes }
+import ./grid { bands, batch_samples, cell_size, hop, lanes }
 import ./history { History }
 import ./levels { Meter }
 import ./likeness { are_all_matches, are_matches_by }
@@ -44,10 +44,12 @@ pub spec fn Cutter.matches(self) -> [Match] { @joiner.stencil.added }
 pub spec fn Cutter.is_loud(self, cell: Place) -> Bool { has_cell(@loud(), 0, cell) }
 
 // Whether it has found just the matches that have ended, however the night goes on.
-pub spec fn Cutter.is_listening(self) -> Bool {
+pub spec fn Cutter.is_listening(self) -> Bool { @has_found(@matches()) }
+
+spec fn Cutter.has_found(self, ended: [Match]) -> Bool {
   @matcher.frames == @loud().size and every night: List<u64> {
     if @loud().is_prefix_of(night) {
-      @matcher.has_heard(night) and are_matches_by(@matcher.frames, @matches(), night, @patterns)
+      @matcher.has_heard(night) and are_matches_by(@matcher.frames, ended, night, @patterns)
     }
   }
 }
@@ -120,44 +122,9 @@ pub fn Cutter.hear(
   claim meter.levels.codes.size == (old meter).levels.codes.size
   claim meter.frames == old meter.frames + frames and meter.levels.period == old meter.levels.period
 
-  first_frame = @frames()
-  var spectra = [grid.silent_spectrum; lanes]
-  mdct.forward(samples, edit @history.batch_of(first_frame), edit spectra)
-  var gaps = [false; lanes]
-  for lane in 0..lanes {
-    gaps[lane] = background.has_gap(samples[lane * hop..(lane + 2) * hop])
-  }
-
-  @background.start_from(spectra[..frames], gaps[..frames], is_first_batch: first_frame == 0)
-
-  var ended = List<Match>()
-  for lane in 0..frames {
-    invariant @waiting.size == old @waiting.size + lane and meter.frames == old meter.frames + lane
-    invariant (old @waiting).items().is_prefix_of(@waiting.items())
-    invariant @matcher.patterns() == @patterns
-    invariant every night: List<u64> {
-      if (old self).is_listening() and (@joiner.loud + @waiting.items()).is_prefix_of(night) {
-        @matcher.has_heard(night)
-          and are_matches_by(@matcher.frames, (old self).matches() + ended, night, @patterns)
-      }
-    }
-
-    invariant @matcher.frames == old @matcher.frames + lane
-      and all_start_before(ended, @matcher.frames)
-
-    usual = @background.powers()
-    reading = @background.hear(spectra[lane], gaps[lane])
-    meter.add(grid.band_powers(spectra[lane]), reading.ebbed(usual), reading.loud)
-    @matcher.hear(reading.loud, edit ended)
-    @waiting.push_back(reading.loud)
-    @history.remember(first_frame + lane, reading)
-  }
-
-  @cut_out(ended, edit found)
-  complete = join_waiting(edit @joiner, edit @waiting, @lag)
-  patches = complete.map(shape => cut_patch(shape, @history, @scoring, @patterns))
-  @cut = proof_only(@cut + patches)
-  patches
+  loud = @read_batch(samples, frames, edit meter)
+  ended = @find_matches(loud[..frames])
+  @cut_patches(ended, edit found, is_night_over: false)
 }
 
 // Returns the patches that were still growing when the night ended, and adds the last matches to
@@ -183,12 +150,98 @@ pub fn Cutter.finish(edit self, edit found: List<Match>) -> List<Patch> {
     prove @matcher.has_heard(night) and are_matches_by(night.size, @matches(), night, @patterns)
   }
 
-  @cut_out(ended, edit found)
-  var complete = join_waiting(edit @joiner, edit @waiting, 0)
-  @joiner.finish(edit complete)
+  patches = @cut_patches(ended, edit found, is_night_over: true)
   prove @matches() == all and @loud()[..(old self).frames()] == night
-  patches = complete.map(shape => cut_patch(shape, @history, @scoring, @patterns))
+  patches
+}
+
+// Reads a batch's frames against the background, and returns the loud bands of each. The history
+// and the meter get the rest.
+fn Cutter.read_batch(
+  edit self,
+  samples: [i16; batch_samples + hop],
+  frames: Size,
+  edit meter: Meter,
+) -> [u64; lanes] {
+  claim identical(self, Cutter { ..old self, history: @history, background: @background })
+  claim meter.levels.codes.size == (old meter).levels.codes.size
+  claim meter.frames == old meter.frames + frames and meter.levels.period == old meter.levels.period
+
+  first_frame = @frames()
+  var spectra = [[[F32(0); bands]; cell_size]; lanes]
+  mdct.forward(samples, edit @history.batch_of(first_frame), edit spectra)
+  gaps = background.gaps_in(samples)
+  @background.start_from(spectra[..frames], gaps[..frames], is_first_batch: first_frame == 0)
+
+  var loud = [u64(0); lanes]
+  for lane in 0..frames {
+    invariant meter.frames == old meter.frames + lane
+
+    usual = @background.powers()
+    reading = @background.hear(spectra[lane], gaps[lane])
+    meter.add(grid.band_powers(spectra[lane]), reading.ebbed(usual), reading.loud)
+    @history.remember(first_frame + lane, reading)
+    loud[lane] = reading.loud
+  }
+
+  loud
+}
+
+// Returns the matches that some frames end, and leaves those frames waiting for the joiner.
+fn Cutter.find_matches(edit self, loud: [u64]) -> List<Match> {
+  claim identical(self, Cutter { ..old self, matcher: @matcher, waiting: @waiting })
+  claim @waiting.items() == (old @waiting).items() + loud
+  claim @matcher.frames == old @matcher.frames + loud.size
+  claim all_start_before(result, @matcher.frames)
+  claim if (old self).is_listening() { @has_found(@matches() + result) }
+
+  var ended = List<Match>()
+  for at, row in loud {
+    invariant @waiting.items() == (old @waiting).items() + loud[..at]
+    invariant @matcher.patterns() == @patterns
+    invariant every night: List<u64> {
+      if (old self).is_listening() and (@joiner.loud + @waiting.items()).is_prefix_of(night) {
+        @matcher.has_heard(night)
+          and are_matches_by(@matcher.frames, (old self).matches() + ended, night, @patterns)
+      }
+    }
+
+    invariant @matcher.frames == old @matcher.frames + at
+      and all_start_before(ended, @matcher.frames)
+
+    @matcher.hear(row, edit ended)
+    @waiting.push_back(row)
+  }
+
+  ended
+}
+
+// Cuts out the matches that have ended, and returns the patches that are then complete.
+fn Cutter.cut_patches(
+  edit self,
+  ended: [Match],
+  edit found: List<Match>,
+  is_night_over: Bool,
+) -> List<Patch> {
+  proved require all_start_before(ended, @matcher.frames)
+  claim @cut == old @cut + result and @patterns == old @patterns and @matcher == old @matcher
+  claim @matches() == (old self).matches() + ended and found == old found + ended
+  claim (old self).loud().is_prefix_of(@loud())
+  claim every cell: Place { @is_loud(cell) == (old self).is_loud(cell) }
+  claim if is_night_over { @is_done((old self).frames()) } else { @loud() == (old self).loud() }
+
+  @cut_out(ended, edit found)
+  var complete = join_waiting(edit @joiner, edit @waiting, if is_night_over { 0 } else { @lag })
+  if is_night_over {
+    prove @joiner.frames == (old self).frames()
+    @joiner.finish(edit complete)
+    prove shapes.all_end_by(@joiner.completed, (old self).frames())
+  }
+
+  patches = complete.map(shape => patch_of(shape, @history, @scoring, @patterns))
   @cut = proof_only(@cut + patches)
+  prove are_cut_from(@cut, @joiner.completed)
+  prove if is_night_over { patch.are_valid(@cut, (old self).frames()) }
   patches
 }
 
@@ -224,7 +277,7 @@ fn join_waiting(edit joiner: Joiner, edit waiting: Deque<u64>, lag: Size) -> Lis
   complete
 }
 
-fn cut_patch(shape: Shape, heard: History, scoring: Scoring, patterns: [Pattern]) -> Patch {
+fn patch_of(shape: Shape, heard: History, scoring: Scoring, patterns: [Pattern]) -> Patch {
   claim result.is_cut_from(shape) and result.targets.bit_width() <= patterns.size
 
   worth = score.of_patch(

@@ -1,4 +1,4 @@
-import ./grid { Batch, cell_size }
+import ./grid { Batch }
 import ./settings { Settings }
 import ./sounds { add_call, hiss, rate }
 import ./targets { Target }
