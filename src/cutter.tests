@@ -39,7 +39,7 @@ test "every patch holds the coefficients of its own frames" {
     add_call(edit sound[(24 + lane) * hop..(70 + lane) * hop], F64(150 + 400 * lane), 1000.0)
   }
 
-  var cutter = Cutter.new(plan), meter = Meter.new(6 * lanes, 1)
+  var cutter = Cutter.new(plan), meter = Meter.new(6 * lanes, 1, cycle_frames: 1)
   var all_batches = List<Batch>(), patches = List<Patch>(), found = List<Match>()
   var samples = [i16(0); batch_samples + hop], batch = grid.silent_batch
   var spectra = [grid.silent_spectrum; lanes]

@@ -107,7 +107,7 @@ pub type Meter {
 }
 
 // A slice is at least a cycle of the mains, or a buzz's pulses would be passing noises.
-pub fn Meter.new(max_frames: Size, period: Period, cycle_frames: Size = 1) -> Meter {
+pub fn Meter.new(max_frames: Size, period: Period, cycle_frames: Size) -> Meter {
   codes = List.filled(size_for(max_frames, period), u8(0))
   slices = Slices { slice_frames: cycle_frames }
   Meter { levels: Levels { period, codes }, frames: 0, slices, cycle_frames }

@@ -23,12 +23,12 @@ pub type Night {
   internal readonly tallies: List<Tally>,  // This has one for each target.
   internal readonly kept: List<Patch>,  // These are in the order that they start.
   internal readonly noted: List<Note>,  // These are in the order that they were added.
-  longest_patch: u32,  // This is in frames, and says how far back playback has to look.
+  most_frames: u32,  // No kept patch has more, so playback needn't look further back.
 }
   claim fit_together(@timeline, @dropped, @levels, @tallies, @kept)
   claim note.are_valid(@noted, @timeline.samples)
-  claim every each in @kept { each.frames <= @longest_patch }
-  claim @longest_patch == 0 or any each in @kept { each.frames == @longest_patch }
+  claim every each in @kept { each.frames <= @most_frames }
+  claim @most_frames == 0 or any each in @kept { each.frames == @most_frames }
 
 spec fn fit_together(
   times: Timeline,
@@ -53,13 +53,13 @@ internal fn Night.of(
   take rough: Levels,
   take tallies: List<Tally>,
   take kept: List<Patch>,
-  take noted: List<Note> = [],
+  take noted: List<Note>,
 ) -> Night {
   proved require fit_together(times, dropped, rough, tallies, kept)
   proved require note.are_valid(noted, times.samples)
 
-  longest_patch = kept.max_by(each => each.frames)?.frames else 0
-  Night { timeline: times, dropped, levels: rough, tallies, kept, noted, longest_patch }
+  most_frames = kept.max_by(each => each.frames)?.frames else 0
+  Night { timeline: times, dropped, levels: rough, tallies, kept, noted, most_frames }
 }
 
 // Where a kept patch is, padding included, and what it's worth. It ends just before `end_sample`.
@@ -216,6 +216,6 @@ pub fn Night.play(self, first: Int, end: Int, fill: Fill = :noise) -> List<i16> 
   claim if succeeds { result.size == end - first }
 
   if not (0 <= first <= end <= @samples()) { fail BadStretch { samples: @samples() } }
-  past = @kept.partition_point(each => Int(each.first_frame) + @longest_patch <= first / hop)
+  past = @kept.partition_point(each => Int(each.first_frame) + @most_frames <= first / hop)
   playback.render(@kept[past..], @levels, first, end, fill)
 }

@@ -9,7 +9,7 @@ pub fn encode(
   score: u32,
   cell_at: fn(Size, Band) -> Cell,
   noise: Powers,
-  targets: TargetSet = 0,
+  targets: TargetSet,
 ) -> Patch {
   require not shape.rows.is_empty(), not shape.rows.has(0)
   claim result.is_cut_from(shape) and result.score == score and result.targets == targets

@@ -10,7 +10,7 @@ fn decoded(patch: Patch) -> List<(Int, Band, Cell)> {
 }
 
 fn one_cell(cell: Cell, noise: F32) -> Patch {
-  encode(Shape { first_frame: 7, rows: [0b100] }, 99, (_, _) => cell, [noise; bands])
+  encode(Shape { first_frame: 7, rows: [0b100] }, 99, (_, _) => cell, [noise; bands], targets: 0)
 }
 
 test "the format, worked by hand" {
@@ -52,7 +52,7 @@ test "each cell comes back in its place, to within half a step" (rows: List<u64>
     }
   }
 
-  patch = encode(shape, 0, (frame, band) => cells[(frame, band)], noise)
+  patch = encode(shape, 0, (frame, band) => cells[(frame, band)], noise, targets: 0)
   expect patch.is_whole()
   found = decoded(patch)
   expect found.map(each => (each.0, Int(each.1))) == cells.keys()
@@ -82,6 +82,6 @@ test "no body can make the reader panic" (body: List<u8>, frames: u32) {
 test "a band can go from silence to the largest coefficients, and back" {
   cells: List<Cell> = [[0.0; 8], [F32(each(16_384, 32_768, 741_456)); 8], [0.0; 8]]
   shape = Shape { first_frame: 0, rows: [1, 1, 1] }
-  patch = encode(shape, 0, (frame, _) => cells[frame], [1.0; bands])
+  patch = encode(shape, 0, (frame, _) => cells[frame], [1.0; bands], targets: 0)
   expect patch.is_whole() and decoded(patch).map(each => each.2) == cells
 }

@@ -35,6 +35,7 @@ test "a click plays back at its very sample, however late in the night" {
     Levels { period: u32.max_value(), codes: List.filled(bands, u8(0)) },
     [],
     [Patch { ..click, first_frame: click.first_frame + u32(later / hop) }],
+    [],
   )
 
   played = Night.from_bytes(night.to_bytes()).play(later, later + sound.size)

@@ -61,11 +61,6 @@ pub fn Timeline.sample_at(self, time: Moment) -> Sample {
   ((time - @start).micros() * @sample_rate).ceil_div(second)
 }
 
-pub proof fn times_name_their_samples(timeline: Timeline, sample: Sample) {
-  require sample <= timeline.samples
-  claim timeline.sample_at(timeline.time_of(sample)) == sample
-}
-
 // Returns a sample's hour of the UTC clock, where 0 is the hour in which the night starts.
 pub fn Timeline.hour_of(self, sample: Sample) -> Size {
   require sample <= @samples
