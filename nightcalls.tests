@@ -1,5 +1,5 @@
 import random
-import ./src/sounds { bursts, hiss, odd_settings, odd_targets }
+import ./src/helpers/sounds { bursts, hiss, odd_settings, odd_targets }
 
 fn saved_night(sound: [i16], chosen: Settings) -> List<u8> {
   var listener = Recorder.new(chosen)

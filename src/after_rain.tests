@@ -1,15 +1,15 @@
 // How kept calls play back once a loud noise has stopped.
 
 import random
+import ./helpers/pond { Pond, frog_hz }
+import ./helpers/sounds { amplitude_at, hiss, record, to_sample }
 import ./night { Night }
-import ./pond { Pond, frog_hz }
 import ./settings { Settings }
-import ./sounds { amplitude_at, hiss, record, to_sample }
 
 fn rain_for_ten_seconds(sample_rate: Int) -> Pond {
-  var marsh = Pond.new(sample_rate, 25s)
-  marsh.set_hiss(0s, 10s, 3000.0)
-  marsh
+  var pond = Pond.new(sample_rate, 25s)
+  pond.set_hiss(0s, 10s, 3000.0)
+  pond
 }
 
 // Returns the amplitude at which the middle of a call plays.
@@ -19,24 +19,24 @@ fn Pond.played_call(self, heard: Night, start: Duration, hz: F64) -> F64 {
 
 test "a faint frog plays at its own strength, in the patch of a toad that began in the rain" {
   (sample_rate, toad_hz) = each((48_000, 1650.0), (16_000, 1440.0))
-  var marsh = rain_for_ten_seconds(sample_rate)
-  marsh.add_hum(9s, 19s, toad_hz, 5000.0)
-  for start in [14s, 16s, 18s] { marsh.add_call(start, frog_hz, 60.0) }
+  var pond = rain_for_ten_seconds(sample_rate)
+  pond.add_hum(9s, 19s, toad_hz, 5000.0)
+  for start in [14s, 16s, 18s] { pond.add_call(start, frog_hz, 60.0) }
 
-  heard = record(marsh.sound, marsh.plain_settings())
+  heard = record(pond.sound, pond.plain_settings())
   for start in [14s, 16s, 18s] {
-    expect 45.0 <= marsh.played_call(heard, start, frog_hz) <= 58.0
+    expect 45.0 <= pond.played_call(heard, start, frog_hz) <= 58.0
   }
 }
 
 test "a faint frog plays at its own strength, between loud calls that began in the rain" {
-  var marsh = rain_for_ten_seconds(each(48_000, 16_000))
-  for i in 0..5 { marsh.add_call(9.2s + i * 2s, frog_hz, 5000.0) }
-  for start in [14.2s, 16.2s] { marsh.add_call(start, frog_hz, 60.0) }
+  var pond = rain_for_ten_seconds(each(48_000, 16_000))
+  for i in 0..5 { pond.add_call(9.2s + i * 2s, frog_hz, 5000.0) }
+  for start in [14.2s, 16.2s] { pond.add_call(start, frog_hz, 60.0) }
 
-  heard = record(marsh.sound, Settings { ..marsh.plain_settings(), pad_time: 1s })
+  heard = record(pond.sound, Settings { ..pond.plain_settings(), pad_time: 1s })
   for start in [14.2s, 16.2s] {
-    expect 45.0 <= marsh.played_call(heard, start, frog_hz) <= 58.0
+    expect 45.0 <= pond.played_call(heard, start, frog_hz) <= 58.0
   }
 }
 
@@ -48,30 +48,30 @@ fn expect_the_frog_as_it_was_fed(seed: u64) {
   band_hz = F64(sample_rate) / 128.0
   dry = 5s + [0, 3, 15][rng.below(3)] * 1s
   call = dry + rng.below(1 << rng.between(7, 13)) * 1ms
-  var marsh = Pond.new(sample_rate, call + 2s, seed)
+  var pond = Pond.new(sample_rate, call + 2s, seed)
 
   deviation = 200.0 * 15.0.pow(rng.float())
-  (wet, fading, end) = (marsh.at(rng.below(2) * 1s), marsh.at(5s), marsh.at(dry))
+  (wet, fading, end) = (pond.at(rng.below(2) * 1s), pond.at(5s), pond.at(dry))
   for i, sample in hiss(end - wet, F32(deviation), rng.next()) {
     faded = if wet + i <= fading { 0.0 } else { F64(wet + i - fading) / F64(end - fading) }
-    marsh.sound[wet + i] += to_sample(F64(sample) * (10.0 / deviation).pow(faded))
+    pond.sound[wet + i] += to_sample(F64(sample) * (10.0 / deviation).pow(faded))
   }
 
   toad_hz = band_hz * 62.0.pow(rng.float())
-  marsh.add_hum(4.5s, call + 600ms, toad_hz, deviation * (1.5 + rng.float()))
-  if rng.chance(0.3) { marsh.add_hum(0s, call + 2s, toad_hz + band_hz, deviation) }
+  pond.add_hum(4.5s, call + 600ms, toad_hz, deviation * (1.5 + rng.float()))
+  if rng.chance(0.3) { pond.add_hum(0s, call + 2s, toad_hz + band_hz, deviation) }
   hz = toad_hz + band_hz * (2.0 * rng.float() - 0.8)
-  marsh.add_call(call, hz, 60.0)
+  pond.add_call(call, hz, 60.0)
 
   chosen = Settings {
-    ..marsh.settings(),
+    ..pond.settings(),
     pad_hz: 3 * sample_rate / 128,
     longest_patch: [1s, 10s, 30s][rng.below(3)],
   }
 
-  (first, last) = (marsh.at(call + 100ms), marsh.at(call + 400ms))
-  played = record(marsh.sound, chosen).play(first, last, :silence)
-  errors = List.filled_by(played.size, i => played[i] - marsh.sound[first + i])
+  (first, last) = (pond.at(call + 100ms), pond.at(call + 400ms))
+  played = record(pond.sound, chosen).play(first, last, :silence)
+  errors = List.filled_by(played.size, i => played[i] - pond.sound[first + i])
   expect amplitude_at(hz, errors, sample_rate) < 6.0
 }
 

@@ -5,7 +5,8 @@ import ./steadiness { raised_for }
 // These tests have 30 frames to the second, and the recorder's usual tuning.
 const second = 30
 
-type Marsh { rng: Rng, background: Background }
+// A Background by itself, which is fed made-up powers in place of sound.
+type Rig { rng: Rng, background: Background }
 
 // Gives all of a cell's pitches the same power.
 fn flat(powers: Powers) -> Spectrum { [powers; cell_size] }
@@ -19,19 +20,19 @@ const tuning = Tuning {
   low_cut_bands: 3,
 }
 
-fn Marsh.new(power: F64) -> Marsh {
-  var marsh = Marsh { rng: random.new(1), background: Background.new(tuning) }
-  first = List.filled_by(16, _ => marsh.noise(power))
-  marsh.start_from(first)
-  marsh
+fn Rig.new(power: F64) -> Rig {
+  var rig = Rig { rng: random.new(1), background: Background.new(tuning) }
+  first = List.filled_by(16, _ => rig.noise(power))
+  rig.start_from(first)
+  rig
 }
 
-fn Marsh.start_from(edit self, frames: [Powers]) {
+fn Rig.start_from(edit self, frames: [Powers]) {
   @background = Background.new(tuning)
   @background.start_from(frames.map(flat), List.filled(frames.size, false), is_first_batch: true)
 }
 
-fn Marsh.noise(edit self, power: F64) -> Powers {
+fn Rig.noise(edit self, power: F64) -> Powers {
   var frame = [F32(0); bands]
   for edit cell in frame {
     // This is distributed as the mean square of eight normal numbers is.
@@ -47,7 +48,7 @@ const narrow = 47
 
 // Hears some frames of noise, and returns the share of their cells that were loud. The noise is in
 // the lowest `width` bands, and the others have a power of 100.
-fn Marsh.listen(edit self, frames: Int, power: F64, width: Size = bands) -> F64 {
+fn Rig.listen(edit self, frames: Int, power: F64, width: Size = bands) -> F64 {
   var loud = 0
   for _ in 0..frames {
     var frame = @noise(power)
@@ -58,104 +59,104 @@ fn Marsh.listen(edit self, frames: Int, power: F64, width: Size = bands) -> F64 
   F64(loud) / F64(frames * width)
 }
 
-fn Marsh.is_near(self, power: F32) -> Bool {
+fn Rig.is_near(self, power: F32) -> Bool {
   @background.powers().all(found => 0.75 * power < found < 1.25 * power)
 }
 
 test "steady noise is measured, and is never loud" {
   power = each(10.0, 1.0e8)
-  var marsh = Marsh.new(power)
-  expect marsh.listen(120 * second, power) == 0.0
-  expect marsh.is_near(F32(power))
+  var rig = Rig.new(power)
+  expect rig.listen(120 * second, power) == 0.0
+  expect rig.is_near(F32(power))
 }
 
 test "each band has a background of its own" {
-  var marsh = Marsh.new(1.0), frame = [F32(100); bands]
+  var rig = Rig.new(1.0), frame = [F32(100); bands]
   frame[3] = 1.0e6
-  marsh.start_from([frame])
+  rig.start_from([frame])
   frame[40] = 801.0
   frame[41] = 800.0
-  expect marsh.background.hear(flat(frame), has_gap: false).loud == u64(1) << 40
+  expect rig.background.hear(flat(frame), has_gap: false).loud == u64(1) << 40
 }
 
 test "a slow swell of 20 dB is followed" {
-  var marsh = Marsh.new(100.0)
+  var rig = Rig.new(100.0)
   for step in 0..=40 {
-    expect marsh.listen(second, 100.0 * 10.0.pow(F64(step) / 20.0)) == 0.0
+    expect rig.listen(second, 100.0 * 10.0.pow(F64(step) / 20.0)) == 0.0
   }
 }
 
 test "a long chorus doesn't become the background" {
-  var marsh = Marsh.new(100.0)
+  var rig = Rig.new(100.0)
   for _ in 0..40 {
-    expect marsh.listen(3 * second, 1.0e5, narrow) == 1.0
-    expect marsh.listen(second, 100.0) == 0.0
+    expect rig.listen(3 * second, 1.0e5, narrow) == 1.0
+    expect rig.listen(second, 100.0) == 0.0
   }
 
-  expect marsh.is_near(100.0)
+  expect rig.is_near(100.0)
 }
 
 test "a drone becomes the background, and is forgotten when it stops" {
   drone = each(2.0e3, 1.0e4, 1.0e7)
-  var marsh = Marsh.new(100.0)
-  expect marsh.listen(29 * second, drone, narrow) > 0.85
-  _ = marsh.listen(16 * second, drone, narrow)
-  expect marsh.listen(15 * second, drone, narrow) == 0.0
-  _ = marsh.listen(15 * second, 100.0)
-  expect marsh.is_near(100.0)
+  var rig = Rig.new(100.0)
+  expect rig.listen(29 * second, drone, narrow) > 0.85
+  _ = rig.listen(16 * second, drone, narrow)
+  expect rig.listen(15 * second, drone, narrow) == 0.0
+  _ = rig.listen(15 * second, 100.0)
+  expect rig.is_near(100.0)
 }
 
 test "rain in three quarters of the bands is the background after 2 s, until it stops" {
   (rain, width) = (each(2.0e3, 1.0e4, 1.0e7), each(48, 64))
-  var marsh = Marsh.new(100.0)
-  _ = marsh.listen(15 * second, 100.0)
-  expect marsh.listen(2 * second, rain, width) > 0.85
-  _ = marsh.listen(4, rain, width)
-  expect marsh.listen(15 * second, rain, width) == 0.0
-  _ = marsh.listen(15 * second, 100.0)
-  expect marsh.is_near(100.0)
+  var rig = Rig.new(100.0)
+  _ = rig.listen(15 * second, 100.0)
+  expect rig.listen(2 * second, rain, width) > 0.85
+  _ = rig.listen(4, rain, width)
+  expect rig.listen(15 * second, rain, width) == 0.0
+  _ = rig.listen(15 * second, 100.0)
+  expect rig.is_near(100.0)
 }
 
 test "a broad sound stays a call if it pauses within 2 s, even for one frame" {
-  var marsh = Marsh.new(100.0)
-  _ = marsh.listen(15 * second, 100.0)
+  var rig = Rig.new(100.0)
+  _ = rig.listen(15 * second, 100.0)
   frames = each(1, 2 * second - 1)
   for _ in 0..10 * second / frames {
-    expect marsh.listen(frames, 1.0e5) == 1.0
-    expect marsh.listen(1, 100.0) == 0.0
+    expect rig.listen(frames, 1.0e5) == 1.0
+    expect rig.listen(1, 100.0) == 0.0
   }
 
-  expect marsh.is_near(100.0)
+  expect rig.is_near(100.0)
 }
 
 test "a gap neither counts toward rain's 2 s nor starts them again" {
-  var marsh = Marsh.new(100.0)
-  _ = marsh.listen(15 * second, 100.0)
-  _ = marsh.listen(second, 1.0e5)
-  _ = marsh.listen(5 * second, 0.0)
-  expect marsh.listen(second, 1.0e5) == 1.0
-  _ = marsh.listen(4, 1.0e5)
-  expect marsh.listen(second, 1.0e5) == 0.0
+  var rig = Rig.new(100.0)
+  _ = rig.listen(15 * second, 100.0)
+  _ = rig.listen(second, 1.0e5)
+  _ = rig.listen(5 * second, 0.0)
+  expect rig.listen(second, 1.0e5) == 1.0
+  _ = rig.listen(4, 1.0e5)
+  expect rig.listen(second, 1.0e5) == 0.0
 }
 
 test "a splash doesn't make a narrower sound the background" {
-  var marsh = Marsh.new(100.0)
-  _ = marsh.listen(3 * second, 1.0e5, narrow)
-  _ = marsh.listen(second, 1.0e5)
-  expect marsh.listen(5 * second, 1.0e5, narrow) == 1.0
+  var rig = Rig.new(100.0)
+  _ = rig.listen(3 * second, 1.0e5, narrow)
+  _ = rig.listen(second, 1.0e5)
+  expect rig.listen(5 * second, 1.0e5, narrow) == 1.0
 }
 
 test "a night that starts in a call soon hears the calls that follow" {
-  var marsh = Marsh.new(1.0e5)
-  _ = marsh.listen(second, 100.0)
-  expect marsh.listen(second, 1.0e5) > 0.99
+  var rig = Rig.new(1.0e5)
+  _ = rig.listen(second, 100.0)
+  expect rig.listen(second, 1.0e5) > 0.99
 }
 
 test "a gap in the recording leaves the background alone" {
-  var marsh = Marsh.new(1.0e4)
-  before = marsh.background.powers()
-  expect marsh.listen(10 * second, 0.0) == 0.0
-  expect marsh.background.powers() == before
+  var rig = Rig.new(1.0e4)
+  before = rig.background.powers()
+  expect rig.listen(10 * second, 0.0) == 0.0
+  expect rig.background.powers() == before
 }
 
 test "a gap is found wherever it is in a frame, and a few zeros aren't one" {
@@ -170,20 +171,20 @@ test "a gap is found wherever it is in a frame, and a few zeros aren't one" {
 
 test "a frame with sound in just one band is heard" {
   band = each(0, 31, 63)
-  var marsh = Marsh.new(0.0), frame = [F32(0); bands]
+  var rig = Rig.new(0.0), frame = [F32(0); bands]
   frame[band] = 100.0
-  expect marsh.background.hear(flat(frame), has_gap: false).loud == u64(1) << band
+  expect rig.background.hear(flat(frame), has_gap: false).loud == u64(1) << band
 }
 
 test "rounding noise isn't loud against silence" {
-  var marsh = Marsh.new(0.0)
-  expect marsh.listen(10 * second, 0.001) == 0.0 and marsh.listen(second, 0.3) == 0.0
+  var rig = Rig.new(0.0)
+  expect rig.listen(10 * second, 0.001) == 0.0 and rig.listen(second, 0.3) == 0.0
 }
 
 test "a drone becomes the background even if steady_after is over 2^24 frames" {
-  var marsh = Marsh.new(100.0)
-  marsh.background.steadiness = raised_for(16_777_200, steady_frames: 16_777_300)
-  expect marsh.listen(3 * second, 1.0e5, narrow) == 1.0
-  _ = marsh.listen(10 * second, 1.0e5, narrow)
-  expect marsh.listen(second, 1.0e5, narrow) == 0.0
+  var rig = Rig.new(100.0)
+  rig.background.steadiness = raised_for(16_777_200, steady_frames: 16_777_300)
+  expect rig.listen(3 * second, 1.0e5, narrow) == 1.0
+  _ = rig.listen(10 * second, 1.0e5, narrow)
+  expect rig.listen(second, 1.0e5, narrow) == 0.0
 }

@@ -1,11 +1,11 @@
 // What a whole recorder makes of the mains' buzz, which is louder in some frames than in others.
 
 import random
+import ./helpers/pond { Pond, between, covers, frog_hz }
+import ./helpers/sounds { loudness, record }
 import ./night { PatchInfo }
-import ./pond { Pond, between, covers, frog_hz }
 import ./score { Pitches }
 import ./settings { Settings }
-import ./sounds { loudness, record }
 
 fn Pond.plain_patches(self) -> List<PatchInfo> { record(@sound, @plain_settings()).patches() }
 
@@ -13,41 +13,39 @@ test "a buzz from the night's start isn't kept, and the calls above it are count
   (sample_rate, hz, strength) =
     each((48_000, 50.0, 300.0), (48_000, 50.0, 100.0), (44_100, 50.0, 300.0), (96_000, 60.0, 300.0))
 
-  var marsh = Pond.new(sample_rate, 120s)
-  marsh.add_buzz(0s, hz, strength)
-  expect between(marsh.plain_patches(), 5s, 119s) == []
+  var pond = Pond.new(sample_rate, 120s)
+  pond.add_buzz(0s, hz, strength)
+  expect between(pond.plain_patches(), 5s, 119s) == []
 
-  marsh.add_twenty_calls(600.0, 1000.0)
-  expect marsh.matches_at(600, marsh.plain_settings()) == 20
+  pond.add_twenty_calls(600.0, 1000.0)
+  expect pond.matches_at(600, pond.plain_settings()) == 20
 }
 
 test "a buzz that starts later is the background after steady_after" {
-  var marsh = Pond.new(48_000, 120s)
-  marsh.add_buzz(10s, 50.0, 300.0)
-  found = marsh.plain_patches()
+  var pond = Pond.new(48_000, 120s)
+  pond.add_buzz(10s, 50.0, 300.0)
+  found = pond.plain_patches()
   expect between(found, 39s, 40s) != [] and between(found, 60s, 119s) == []
 }
 
 test "a buzz at a favored pitch doesn't take a small store's room from faint calls" {
-  var marsh = Pond.new(48_000, 120s)
-  marsh.add_buzz(0s, 50.0, 300.0)
-  marsh.add_twenty_calls(4000.0, 60.0)
+  var pond = Pond.new(48_000, 120s)
+  pond.add_buzz(0s, 50.0, 300.0)
+  pond.add_twenty_calls(4000.0, 60.0)
   favored: List<Pitches> = [Pitches { low_hz: 500, high_hz: 700, weight: 10 }]
-  kept = record(marsh.sound, Settings { ..marsh.plain_settings(), favored, store_bytes: 30_000 })
-    .patches()
+  kept =
+    record(pond.sound, Settings { ..pond.plain_settings(), favored, store_bytes: 30_000 }).patches()
   for i in 0..20 { expect covers(kept, 15.1s + i * 5s, 15.4s + i * 5s, 4000.0) }
 }
 
 test "a frog that pulses as fast as a buzz is still a call" {
-  var marsh = Pond.new(48_000, 22s)
-  for i in 0..500 {
-    marsh.add_call(10s + i * 20ms, frog_hz, 1000.0, length: 10ms)
-  }
+  var pond = Pond.new(48_000, 22s)
+  for i in 0..500 { pond.add_call(10s + i * 20ms, frog_hz, 1000.0, length: 10ms) }
 
-  played = record(marsh.sound, marsh.plain_settings()).play(0, marsh.sound.size, :silence)
-  for at in marsh.at(10.1s)..=marsh.at(18.9s) by marsh.at(100ms) {
-    second = at + marsh.sample_rate
-    expect 0.9 < loudness(played[at..second]) / loudness(marsh.sound[at..second]) < 1.1
+  played = record(pond.sound, pond.plain_settings()).play(0, pond.sound.size, :silence)
+  for at in pond.at(10.1s)..=pond.at(18.9s) by pond.at(100ms) {
+    second = at + pond.sample_rate
+    expect 0.9 < loudness(played[at..second]) / loudness(pond.sound[at..second]) < 1.1
   }
 }
 
@@ -69,9 +67,9 @@ fn expect_only_the_call(beginning: Beginning, seed: u64) {
   strength = 50.0 * 40.0.pow(rng.float())
   start = if beginning is :with_the_night { 0s } else { rng.between(1000, 2000) * 1ms }
 
-  var marsh = Pond.new(sample_rate, if beginning is :later { 12s } else { 7s }, seed)
-  marsh.add_buzz(start, hz, strength, overtones: rng.between(1, sample_rate / 500))
-  if beginning is :after_zeros { marsh.set_hiss(0s, start, 0.0) }
+  var pond = Pond.new(sample_rate, if beginning is :later { 12s } else { 7s }, seed)
+  pond.add_buzz(start, hz, strength, overtones: rng.between(1, sample_rate / 500))
+  if beginning is :after_zeros { pond.set_hiss(0s, start, 0.0) }
 
   (settled, call) = match beginning {
     :with_the_night => (100ms, 5.5s)
@@ -80,9 +78,9 @@ fn expect_only_the_call(beginning: Beginning, seed: u64) {
   }
 
   call_hz = F64(rng.between(600, 3500))
-  marsh.add_call(call, call_hz, 4.0 * strength)
-  chosen = Settings { ..marsh.settings(), steady_after: if beginning is :later { 2s } else { 30s } }
-  found = between(record(marsh.sound, chosen).patches(), settled + 200ms, call + 1.2s)
+  pond.add_call(call, call_hz, 4.0 * strength)
+  chosen = Settings { ..pond.settings(), steady_after: if beginning is :later { 2s } else { 30s } }
+  found = between(record(pond.sound, chosen).patches(), settled + 200ms, call + 1.2s)
   expect found.size == 1 and covers(found, call + 100ms, call + 400ms, call_hz)
   expect found[0].end - found[0].start < 800ms
 }
@@ -93,15 +91,15 @@ test "in any steady buzz, up to 96 kHz, just the call is kept" (beginning: Begin
 
 fn expect_a_lasting_trill(seed: u64) {
   var rng = random.new(seed)
-  var marsh = Pond.new([32_000, 44_100, 48_000, 96_000][rng.below(4)], 8s, seed)
+  var pond = Pond.new([32_000, 44_100, 48_000, 96_000][rng.below(4)], 8s, seed)
   pause = rng.between(45, 100) * 1ms
   pulse = pause * rng.between(20, 100) / 100
   for i in 0..6000 / (pulse + pause).ms() {
-    marsh.add_call(1s + i * (pulse + pause), frog_hz, 1000.0, length: pulse)
+    pond.add_call(1s + i * (pulse + pause), frog_hz, 1000.0, length: pulse)
   }
 
-  chosen = Settings { ..marsh.settings(), steady_after: 1s, longest_patch: 1s }
-  scores = between(record(marsh.sound, chosen).patches(), 1s, 6.5s).map(each => Int(each.score))
+  chosen = Settings { ..pond.settings(), steady_after: 1s, longest_patch: 1s }
+  scores = between(record(pond.sound, chosen).patches(), 1s, 6.5s).map(each => Int(each.score))
   expect scores.size == 6 and scores.all(score => 10 * (score - scores[0]).abs() < scores[0])
 }
 

@@ -3,11 +3,11 @@
 import codec
 import sha256
 import time
+import ./helpers/pond { Pond, frog_hz }
+import ./helpers/sounds { hiss }
 import ./night { Night }
-import ./pond { Pond, frog_hz }
 import ./recorder { BadNote, Recorder }
 import ./settings { Settings }
-import ./sounds { hiss }
 import ./targets { Target }
 
 // This starts at 21:00 UTC on 1 May 2027.
@@ -20,9 +20,9 @@ const evening = Settings {
 const frog = Target { name: "frog", low_hz: 1200, high_hz: 1400, shortest: 300ms, longest: 1s }
 
 fn one_call() -> List<i16> {
-  var marsh = Pond.new(16_000, 6s)
-  marsh.add_call(3s, frog_hz, 100.0)
-  marsh.sound
+  var pond = Pond.new(16_000, 6s)
+  pond.add_call(3s, frog_hz, 100.0)
+  pond.sound
 }
 
 // Finishes a copy of the recorder, and checks that the night fits its store and reads back.
@@ -139,12 +139,12 @@ test "a copy has only the notes from before it was made" {
 
 // Three calls in the night's first hour, of which the second is the faintest.
 fn three_calls() -> List<i16> {
-  var marsh = Pond.new(16_000, 9s)
+  var pond = Pond.new(16_000, 9s)
   for (start, peak) in [(2s, 300.0), (4s, 100.0), (6s, 900.0)] {
-    marsh.add_call(start, frog_hz, peak)
+    pond.add_call(start, frog_hz, peak)
   }
 
-  marsh.sound
+  pond.sound
 }
 
 test "a note in a full store evicts the weakest call, whenever it's added" {
@@ -185,14 +185,14 @@ test "notes may fill the store to its last byte" {
 }
 
 test "a note that can't fit evicts nothing" {
-  var marsh = Pond.new(16_000, 6s)
-  marsh.add_call(3s, frog_hz, 100.0, length: 100ms)
+  var pond = Pond.new(16_000, 6s)
+  pond.add_call(3s, frog_hz, 100.0, length: 100ms)
   roomy = Settings { ..evening, length: 6s }
-  full = sounds.record(marsh.sound, roomy)
+  full = sounds.record(pond.sound, roomy)
   expect full.patches().size == 1 and full.patches()[0].saved_size < 217
 
   var listener = Recorder.new(Settings { ..roomy, store_bytes: full.to_bytes().size })
-  listener.feed(marsh.sound)
+  listener.feed(pond.sound)
   expect listener.add_note("x".repeat(200)) fails :no_room
   expect listener.finish().to_bytes() == full.to_bytes()
 }

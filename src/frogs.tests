@@ -2,11 +2,11 @@
 
 import codec
 import sha256
+import ./helpers/pond { Pond, covers, frog_hz }
+import ./helpers/sounds
 import ./night { Night, PatchInfo }
-import ./pond { Pond, covers, frog_hz }
 import ./recorder { Recorder }
 import ./settings { Settings }
-import ./sounds
 import ./targets { Target }
 
 const frog = Target { name: "frog", low_hz: 1200, high_hz: 1400, shortest: 300ms, longest: 1s }
@@ -34,9 +34,9 @@ fn Pond.saved_night(self, chosen: Settings) -> Night {
 fn Pond.listen(self, targets: [Target] = [frog]) -> Night { @saved_night(@listening_for(targets)) }
 
 fn frog_calls_at(starts: [Duration], sample_rate: Int, length: Duration) -> Pond {
-  var marsh = Pond.new(sample_rate, length)
-  for start in starts { marsh.add_call(start, frog_hz, 100.0) }
-  marsh
+  var pond = Pond.new(sample_rate, length)
+  for start in starts { pond.add_call(start, frog_hz, 100.0) }
+  pond
 }
 
 fn counts_in(recorded: Night) -> List<List<Size>> { recorded.hours().map(hour => hour.matches) }
@@ -68,10 +68,10 @@ fn neighbor_hz(sample_rate: Int) -> F64 {
 
 // The long call's padding touches the frog's.
 fn frog_beside_a_long_call(sample_rate: Int) -> Pond {
-  var marsh = Pond.new(sample_rate, 12s)
-  marsh.add_call(3s, neighbor_hz(sample_rate), 3000.0, length: 8s)
-  marsh.add_call(7s, frog_hz, 100.0)
-  marsh
+  var pond = Pond.new(sample_rate, 12s)
+  pond.add_call(3s, neighbor_hz(sample_rate), 3000.0, length: 8s)
+  pond.add_call(7s, frog_hz, 100.0)
+  pond
 }
 
 // Earlier versions saved these bytes, so only take them again when the hearing is meant to change.
@@ -81,8 +81,8 @@ test "with no targets, a night saves the bytes that it did before" {
     (16_000, "a83f5c5879c9666c37f025a18b4798d3f612f62ce4572dbe60feacb011913f4d"),
   )
 
-  marsh = frog_beside_a_long_call(sample_rate)
-  saved = sounds.record(marsh.sound, marsh.listening_for([])).to_bytes()
+  pond = frog_beside_a_long_call(sample_rate)
+  saved = sounds.record(pond.sound, pond.listening_for([])).to_bytes()
   expect codec.hex(sha256.sha256(saved)) == digest
 
   loaded = Night.from_bytes(saved)
@@ -92,43 +92,43 @@ test "with no targets, a night saves the bytes that it did before" {
 
 test "a frog's call is a match and a patch, even if the night ends before it does" {
   (sample_rate, length) = (each(48_000, 16_000), each(5s, 3.45s))
-  var marsh = frog_calls_at([3s], sample_rate, 5s)
-  marsh.sound.truncate(marsh.at(length))
-  heard = marsh.listen()
+  var pond = frog_calls_at([3s], sample_rate, 5s)
+  pond.sound.truncate(pond.at(length))
+  heard = pond.listen()
   [found] = heard.patches() else panic("there should be just one patch")
   expect counts_in(heard) == [[1]] and is_the_frogs(found, sample_rate)
 }
 
 test "a frog is cut out of a longer call beside it" {
   sample_rate = each(48_000, 16_000)
-  marsh = frog_beside_a_long_call(sample_rate)
-  heard = marsh.listen()
+  pond = frog_beside_a_long_call(sample_rate)
+  heard = pond.listen()
   [long, found] = heard.patches() else panic("there should be two patches")
   expect is_the_frogs(found, sample_rate) and found.saved_size < 1000
   expect long.end - long.start > 7.5s and long.targets == []
 
   // Each sound plays back to well within the hiss, which has a deviation of 30.
-  played = heard.play(0, marsh.sound.size, :silence)
-  for at in marsh.at(2s)..marsh.sound.size by marsh.at(100ms) {
+  played = heard.play(0, pond.sound.size, :silence)
+  for at in pond.at(2s)..pond.sound.size by pond.at(100ms) {
     for hz in [frog_hz, neighbor_hz(sample_rate)] {
-      expect marsh.difference_at(hz, played, at) < 6.0
+      expect pond.difference_at(hz, played, at) < 6.0
     }
   }
 }
 
 test "a store with just the room for the frog keeps it, and drops the louder call" {
-  marsh = frog_beside_a_long_call(each(48_000, 16_000))
-  (chosen, found) = (marsh.listening_for([frog]), marsh.listen().patches()[1])
+  pond = frog_beside_a_long_call(each(48_000, 16_000))
+  (chosen, found) = (pond.listening_for([frog]), pond.listen().patches()[1])
   tight =
-    marsh.saved_night(Settings { ..chosen, store_bytes: smallest_store(chosen) + found.saved_size })
+    pond.saved_night(Settings { ..chosen, store_bytes: smallest_store(chosen) + found.saved_size })
   expect tight.patches() == [found] and tight.hours().map(hour => hour.dropped) == [1]
 }
 
 test "a match's patch scores what its loud cells earn, if that's more" {
-  marsh = frog_calls_at([3s], each(48_000, 16_000), 5s)
-  [favored] = marsh.patches() else panic("there should be just one patch")
+  pond = frog_calls_at([3s], each(48_000, 16_000), 5s)
+  [favored] = pond.patches() else panic("there should be just one patch")
   targets: List<Target> = [Target { ..frog, weight: each(0, 5) }]
-  [found] = marsh.saved_night(Settings { ..marsh.settings(), targets }).patches()
+  [found] = pond.saved_night(Settings { ..pond.settings(), targets }).patches()
     else panic("there should be just one patch")
   expect found.score == favored.score and found.targets == ["frog"]
 }
@@ -142,10 +142,10 @@ test "a favored frog keeps its score beside a louder match that's worth nothing"
     (16_000, 1950.0, 1510),
   )
 
-  var marsh = Pond.new(sample_rate, 5s)
-  marsh.add_call(3s, each(frog_hz, 1375.0), 100.0)
-  marsh.add_call(3.1s, hz, 3000.0, length: 300ms)
-  usual = marsh.patches().map(each => each.score).max()
+  var pond = Pond.new(sample_rate, 5s)
+  pond.add_call(3s, each(frog_hz, 1375.0), 100.0)
+  pond.add_call(3.1s, hz, 3000.0, length: 300ms)
+  usual = pond.patches().map(each => each.score).max()
   expect usual is some(score) and score > 2000
 
   neighbor = Target {
@@ -157,26 +157,26 @@ test "a favored frog keeps its score beside a louder match that's worth nothing"
     weight: 0,
   }
 
-  heard = marsh.saved_night(Settings { ..marsh.settings(), targets: [neighbor] })
+  heard = pond.saved_night(Settings { ..pond.settings(), targets: [neighbor] })
   expect counts_in(heard) == [[1]] and heard.patches().map(each => each.score).max() == usual
 }
 
 test "a splash across a match neither raises its score nor grows its patch" {
   sample_rate = each(48_000, 16_000)
-  var marsh = frog_calls_at([3s], sample_rate, 5s)
-  marsh.set_hiss(3.35s, 3.36s, 5000.0)
-  [found] = marsh.listen().patches().filter(each => each.targets != [])
+  var pond = frog_calls_at([3s], sample_rate, 5s)
+  pond.set_hiss(3.35s, 3.36s, 5000.0)
+  [found] = pond.listen().patches().filter(each => each.targets != [])
     else panic("there should be just one match")
   expect is_the_frogs(found, sample_rate)
 }
 
 // Its first frame starts at the turn of the hour or just before, and its padding starts earlier.
 test "a match is counted in the hour of its first frame, wherever its patch starts" {
-  marsh = frog_calls_at([3s], each(48_000, 16_000), 5s)
-  chosen = marsh.listening_for([frog])
-  lead = marsh.saved_night(Settings { ..chosen, pad_time: 0s }).patches()[0].start - chosen.start
+  pond = frog_calls_at([3s], each(48_000, 16_000), 5s)
+  chosen = pond.listening_for([frog])
+  lead = pond.saved_night(Settings { ..chosen, pad_time: 0s }).patches()[0].start - chosen.start
   (early, counts) = each((0us, [0, 1]), (1us, [1, 0]))
-  hours = marsh.saved_night(Settings { ..chosen, start: Moment.epoch() - lead - early }).hours()
+  hours = pond.saved_night(Settings { ..chosen, start: Moment.epoch() - lead - early }).hours()
   expect hours.map(hour => (hour.kept, Int(hour.matches[0]))) == [(1, counts[0]), (0, counts[1])]
 }
 
@@ -184,66 +184,66 @@ type Impostor = chirp | long_call | level_tone | splash
 
 test "a sound that's too short, too long or too wide isn't a match" {
   (sample_rate, impostor) = (each(48_000, 16_000), each(Impostor.all))
-  var marsh = Pond.new(sample_rate, if impostor is :level_tone { 15s } else { 7s })
+  var pond = Pond.new(sample_rate, if impostor is :level_tone { 15s } else { 7s })
   match impostor {
-    :chirp => marsh.add_call(3s, frog_hz, 100.0, length: 100ms)
-    :long_call => marsh.add_call(3s, frog_hz, 100.0, length: 3s)
-    :level_tone => marsh.add_hum(3s, 13.5s, frog_hz, 300.0)
-    :splash => marsh.set_hiss(3s, 3.5s, 300.0)
+    :chirp => pond.add_call(3s, frog_hz, 100.0, length: 100ms)
+    :long_call => pond.add_call(3s, frog_hz, 100.0, length: 3s)
+    :level_tone => pond.add_hum(3s, 13.5s, frog_hz, 300.0)
+    :splash => pond.set_hiss(3s, 3.5s, 300.0)
   }
 
-  heard = marsh.listen()
-  expect counts_in(heard) == [[0]] and heard.patches() == marsh.listen([]).patches()
+  heard = pond.listen()
+  expect counts_in(heard) == [[0]] and heard.patches() == pond.listen([]).patches()
   expect heard.patches().size == if impostor is :level_tone { 2 } else { 1 }
 }
 
 test "matches are counted in their hours, however small the store" {
-  marsh = frog_calls_at([3s, 7s, 9s], each(48_000, 16_000), 11s)
-  roomy = Settings { ..marsh.listening_for([frog]), start: Moment.from_seconds(86_395) }
-  tight = marsh.saved_night(Settings { ..roomy, store_bytes: smallest_store(roomy) })
+  pond = frog_calls_at([3s, 7s, 9s], each(48_000, 16_000), 11s)
+  roomy = Settings { ..pond.listening_for([frog]), start: Moment.from_seconds(86_395) }
+  tight = pond.saved_night(Settings { ..roomy, store_bytes: smallest_store(roomy) })
   expect tight.patches() == [] and tight.hours().map(hour => hour.dropped) == [1, 2]
   expect tight.targets() == ["frog"] and counts_in(tight) == [[1], [2]]
   expect tight.to_bytes().size == smallest_store(roomy)
-  expect counts_in(marsh.saved_night(roomy)) == [[1], [2]]
+  expect counts_in(pond.saved_night(roomy)) == [[1], [2]]
 }
 
 test "each target listens by itself" {
-  var marsh = frog_calls_at([3s], each(48_000, 16_000), 10s)
-  marsh.add_call(7s, frog_hz, 100.0, length: 1.5s)
-  heard = marsh.listen([frog, toad])
+  var pond = frog_calls_at([3s], each(48_000, 16_000), 10s)
+  pond.add_call(7s, frog_hz, 100.0, length: 1.5s)
+  heard = pond.listen([frog, toad])
   [both, long] = heard.patches() else panic("there should be two patches")
   expect both.targets == ["frog", "toad"] and 24_000 <= both.score <= 27_000
   expect long.targets == ["toad"] and 12_000 <= long.score <= 13_500
   expect counts_in(heard) == [[1, 2]]
-  expect marsh.listen([toad, frog]).patches()[0].targets == ["toad", "frog"]
+  expect pond.listen([toad, frog]).patches()[0].targets == ["toad", "frog"]
 }
 
 test "two calls are one stretch if the pause is short enough" {
-  marsh = frog_calls_at([3s, 4s], each(48_000, 16_000), 6s)
-  expect counts_in(marsh.listen()) == [[2]]
+  pond = frog_calls_at([3s, 4s], each(48_000, 16_000), 6s)
+  expect counts_in(pond.listen()) == [[2]]
 
   patient = Target { ..frog, longest_pause: 700ms, longest: 2s }
-  expect counts_in(marsh.listen([patient])) == [[0]]
+  expect counts_in(pond.listen([patient])) == [[0]]
 
-  joined = marsh.listen([Target { ..patient, share: 50 }])
+  joined = pond.listen([Target { ..patient, share: 50 }])
   expect counts_in(joined) == [[1]] and joined.patches().size == 1
   expect covers(joined.patches(), 3.1s, 4.4s, frog_hz)
 }
 
 test "a trill's pauses count against the share, as README.md warns" {
-  var marsh = Pond.new(48_000, 45s)
+  var pond = Pond.new(48_000, 45s)
   for trill in 0..20 {
     for pulse in 0..7 {
-      marsh.add_call(3s + trill * 2s + pulse * 100ms, frog_hz, 1000.0, 50ms)
+      pond.add_call(3s + trill * 2s + pulse * 100ms, frog_hz, 1000.0, 50ms)
     }
   }
 
-  expect counts_in(marsh.listen()) == [[0]]
-  expect counts_in(marsh.listen([Target { ..frog, share: 40 }])) == [[20]]
+  expect counts_in(pond.listen()) == [[0]]
+  expect counts_in(pond.listen([Target { ..frog, share: 40 }])) == [[20]]
 }
 
 test "the names read back from a saved night, however soon it ends" {
-  marsh = Pond.new(each(48_000, 16_000), each(0s, 100ms))
+  pond = Pond.new(each(48_000, 16_000), each(0s, 100ms))
   targets: List<Target> = match each(0..4) {
     0 => List.filled_by(16, i => Target { ..frog, name: "frog {i}" })
     1 => [Target { ..frog, name: "a".repeat(32) }]
@@ -251,7 +251,7 @@ test "the names read back from a saved night, however soon it ends" {
     else => [Target { ..frog, longest: 9.9s }]
   }
 
-  loaded = marsh.saved_night(Settings { ..marsh.listening_for(targets), length: 12h })
+  loaded = pond.saved_night(Settings { ..pond.listening_for(targets), length: 12h })
   expect loaded.targets() == targets.map(target => target.name)
-  expect counts_in(loaded) == List.filled(marsh.sound.size.sign(), List.filled(targets.size, 0))
+  expect counts_in(loaded) == List.filled(pond.sound.size.sign(), List.filled(targets.size, 0))
 }

@@ -1,11 +1,11 @@
 import codec
 import random
+import ./helpers/sounds {
+  add_call, add_hum, bursts, hiss, long_roar, loudness, odd_settings, rate, record, roomy,
+}
 import ./night { BadStretch, Night }
 import ./score { Pitches }
 import ./settings { Settings }
-import ./sounds {
-  add_call, add_hum, bursts, hiss, long_roar, loudness, odd_settings, rate, record, roomy,
-}
 import ./timeline { Timeline }
 
 fn error(a: [i16], b: [i16]) -> F64 {

@@ -1,22 +1,22 @@
 // What a whole recorder keeps when a broad noise sets in.
 
 import random { Rng }
-import ./pond { Pond, covers, frog_hz, last_end }
+import ./helpers/pond { Pond, covers, frog_hz, last_end }
+import ./helpers/sounds { add_call, add_rumble, hiss, rate, record, roomy, to_sample }
 import ./settings { Settings }
-import ./sounds { add_call, add_rumble, hiss, rate, record, roomy, to_sample }
 
 test "hiss that jumps and stays up is only kept for its first three seconds" {
-  var marsh = Pond.new(each(48_000, 16_000), 60s)
-  marsh.set_hiss(10s, 60s, each(100.0, 300.0, 3000.0))
-  expect last_end(marsh.patches()) <= 13s
+  var pond = Pond.new(each(48_000, 16_000), 60s)
+  pond.set_hiss(10s, 60s, each(100.0, 300.0, 3000.0))
+  expect last_end(pond.patches()) <= 13s
 }
 
 fn frog_in_rain(sample_rate: Int, rain_start: Duration) -> Pond {
-  var marsh = Pond.new(sample_rate, 25s)
-  marsh.set_hiss(rain_start, 10s, 300.0)
-  marsh.set_hiss(10s, 25s, 300.0)
-  marsh.add_call(16s, frog_hz, 1000.0)
-  marsh
+  var pond = Pond.new(sample_rate, 25s)
+  pond.set_hiss(rain_start, 10s, 300.0)
+  pond.set_hiss(10s, 25s, 300.0)
+  pond.add_call(16s, frog_hz, 1000.0)
+  pond
 }
 
 test "a frog six seconds into the rain has a small patch, and is scored against the rain" {
@@ -33,35 +33,35 @@ test "a frog is kept, whenever it calls in the rain's first six seconds" {
   rain.set_hiss(10s, 17s, 300.0)
   for tenths in 100..=160 {
     start = tenths * 100ms
-    var marsh = copy rain
-    marsh.add_call(start, frog_hz, 1000.0)
-    expect covers(marsh.patches(), start + 100ms, start + 400ms, frog_hz)
+    var pond = copy rain
+    pond.add_call(start, frog_hz, 1000.0)
+    expect covers(pond.patches(), start + 100ms, start + 400ms, frog_hz)
   }
 }
 
 test "hiss that comes back after a lull is only kept for three seconds" {
-  var marsh = Pond.new(each(48_000, 16_000), 61s)
-  marsh.set_hiss(0s, 10s, 300.0)
-  marsh.set_hiss(11s, 61s, 300.0)
-  expect last_end(marsh.patches()) <= 14s
+  var pond = Pond.new(each(48_000, 16_000), 61s)
+  pond.set_hiss(0s, 10s, 300.0)
+  pond.set_hiss(11s, 61s, 300.0)
+  expect last_end(pond.patches()) <= 14s
 }
 
 test "short bursts of hiss are each kept whole" {
-  var marsh = Pond.new(each(48_000, 16_000), 40s)
+  var pond = Pond.new(each(48_000, 16_000), 40s)
   starts = List.filled_by(10, i => 10s + i * 3s)
-  for start in starts { marsh.set_hiss(start, start + 1s, 300.0) }
+  for start in starts { pond.set_hiss(start, start + 1s, 300.0) }
 
-  found = record(marsh.sound, Settings { ..marsh.settings(), favored: [] }).patches()
+  found = record(pond.sound, Settings { ..pond.settings(), favored: [] }).patches()
   expect found.size == 10 and found.all(each => 230 <= each.score <= 300)
   expect starts.all(start => covers(found, start, start + 1s, frog_hz))
 }
 
 test "a broad sound is kept whole up to 2 s or 30 frames, and is cut short soon after" {
   (sample_rate, wait) = each((1000, 15.36s), (16_000, 2s), (48_000, 2s), (192_000, 2s))
-  var marsh = Pond.new(sample_rate, 3 * wait)
-  marsh.set_hiss(wait, 3 * wait, 300.0)
+  var pond = Pond.new(sample_rate, 3 * wait)
+  pond.set_hiss(wait, 3 * wait, 300.0)
   found =
-    record(marsh.sound, Settings { ..marsh.settings(), favored: [], longest_patch: 1m }).patches()
+    record(pond.sound, Settings { ..pond.settings(), favored: [], longest_patch: 1m }).patches()
   expect covers(found, wait, 2 * wait, 400.0) and last_end(found) < 2 * wait + wait / 8
 }
 
@@ -72,16 +72,16 @@ fn Pond.keeps(self, start: Duration, stop: Duration, hz: F64) -> Bool {
 }
 
 test "a level tone is kept for all of its twenty seconds" {
-  var marsh = Pond.new(each(48_000, 16_000), 32s)
-  marsh.add_hum(10s, 30s, frog_hz, 300.0)
-  expect marsh.keeps(10s, 30s, frog_hz)
+  var pond = Pond.new(each(48_000, 16_000), 32s)
+  pond.add_hum(10s, 30s, frog_hz, 300.0)
+  expect pond.keeps(10s, 30s, frog_hz)
 }
 
 test "a level tone is still kept when rain sets in before, with or after it" {
-  var marsh = Pond.new(each(48_000, 16_000), 32s)
-  marsh.set_hiss(each(9s, 10s, 15s), 32s, 300.0)
-  marsh.add_hum(10s, 30s, frog_hz, 1000.0)
-  expect marsh.keeps(10s, 30s, frog_hz)
+  var pond = Pond.new(each(48_000, 16_000), 32s)
+  pond.set_hiss(each(9s, 10s, 15s), 32s, 300.0)
+  pond.add_hum(10s, 30s, frog_hz, 1000.0)
+  expect pond.keeps(10s, 30s, frog_hz)
 }
 
 // Hiss that's 7 to 26 dB over the marsh's, and in half of the cases has a strong wind in it.
@@ -144,42 +144,42 @@ test "wind isn't kept after a lull that only pulled down its strongest bands' ba
 
 test "a call of any length is kept whole, whenever rain sets in around it" (seed: u64) {
   var rng = random.new(seed)
-  var marsh = Pond.new(rate, 12s, seed)
-  for i, sample in any_rain(8 * rate, edit rng) { marsh.sound[4 * rate + i] += sample }
+  var pond = Pond.new(rate, 12s, seed)
+  for i, sample in any_rain(8 * rate, edit rng) { pond.sound[4 * rate + i] += sample }
 
   // The call fills up to five bands.
   start = rng.between(2000, 7000) * 1ms
   stop = start + rng.between(200, 5000) * 1ms
   low_hz = rng.between(300, 5800)
   pitches = List.filled_by(rng.between(1, 5), i => F64(low_hz + 80 * i))
-  for hz in pitches { marsh.add_hum(start, stop, hz, 4000.0) }
-  expect pitches.all(hz => marsh.keeps(start, stop, hz))
+  for hz in pitches { pond.add_hum(start, stop, hz, 4000.0) }
+  expect pitches.all(hz => pond.keeps(start, stop, hz))
 }
 
 test "a frog is kept as the noise after a microphone's first zeros becomes the background" {
-  var marsh = Pond.new(each(48_000, 16_000), 14s)
-  marsh.set_hiss(0s, 10s, 0.0)
-  marsh.add_call(11.85s, frog_hz, 100.0)
-  expect marsh.keeps(11.95s, 12.25s, frog_hz)
+  var pond = Pond.new(each(48_000, 16_000), 14s)
+  pond.set_hiss(0s, 10s, 0.0)
+  pond.add_call(11.85s, frog_hz, 100.0)
+  expect pond.keeps(11.95s, 12.25s, frog_hz)
 }
 
 test "a call is kept whole, if the noise after the first zeros was heard without it" (seed: u64) {
   var rng = random.new(seed)
-  var marsh = Pond.new(rate, 12s, seed)
+  var pond = Pond.new(rate, 12s, seed)
   zeros = rng.between(500, 3000) * 1ms
-  marsh.set_hiss(0s, zeros, 0.0)
+  pond.set_hiss(0s, zeros, 0.0)
 
   start = zeros + rng.between(1000, 4000) * 1ms
   (stop, hz) = (start + rng.between(200, 4000) * 1ms, F64(rng.between(300, 6100)))
-  marsh.add_hum(start, stop, hz, 100.0 + 3000.0 * rng.float())
-  expect marsh.keeps(start, stop, hz)
+  pond.add_hum(start, stop, hz, 100.0 + 3000.0 * rng.float())
+  expect pond.keeps(start, stop, hz)
 }
 
 test "a hum that comes with the noise after the first zeros is the background too" {
-  var marsh = Pond.new(each(48_000, 16_000), 10s)
-  marsh.add_hum(0s, 10s, frog_hz, 1000.0)
-  marsh.set_hiss(0s, 1s, 0.0)
+  var pond = Pond.new(each(48_000, 16_000), 10s)
+  pond.add_hum(0s, 10s, frog_hz, 1000.0)
+  pond.set_hiss(0s, 1s, 0.0)
 
   // This leaves out the click where the night cuts off the hum.
-  expect last_end(marsh.patches().filter(each => each.first_sample < marsh.at(9.8s))) <= 4s
+  expect last_end(pond.patches().filter(each => each.first_sample < pond.at(9.8s))) <= 4s
 }

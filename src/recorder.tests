@@ -1,9 +1,9 @@
 import random
-import ./plain_cutter
-import ./score { Pitches }
-import ./sounds {
+import ./helpers/sounds {
   add_call, add_hum, bursts, hiss, long_roar, odd_settings, odd_targets, rate, record, roomy,
 }
+import ./plain_cutter
+import ./score { Pitches }
 
 // The tests' night needs the header, two counts, one period's levels and the checksum.
 const reserved = 28 + 16 + 64 + 4

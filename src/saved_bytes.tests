@@ -2,9 +2,9 @@
 
 import codec
 import sha256
-import ./pond { Pond, frog_hz }
+import ./helpers/pond { Pond, frog_hz }
+import ./helpers/sounds { filter, record, white_noise }
 import ./settings { Settings }
-import ./sounds { filter, record, white_noise }
 import ./targets { Target }
 
 fn digest_of(bytes: [u8]) -> Text { codec.hex(sha256.sha256(bytes)) }

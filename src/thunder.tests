@@ -1,29 +1,29 @@
 // How the background plays back around a passing noise.
 
 import random
+import ./helpers/pond { Pond }
+import ./helpers/sounds { filter, loudness, record, white_noise }
 import ./night { Night }
-import ./pond { Pond }
 import ./settings { Settings }
-import ./sounds { filter, loudness, record, white_noise }
 
 fn Pond.played_second(self, heard: Night, start: Duration) -> F64 {
   loudness(heard.play(@at(start), @at(start + 1s), :noise))
 }
 
 test "thunder doesn't raise the rest of its minute" {
-  var marsh = Pond.new(each(48_000, 16_000), 120s)
+  var pond = Pond.new(each(48_000, 16_000), 120s)
   (deviation, length) = each((F32(5000), 3s), (F32(1000), 10s))
-  marsh.set_hiss(10s, 10s + length, deviation)
-  heard = record(marsh.sound, marsh.plain_settings())
-  for start in [5s, 30s, 50s, 70s] { expect 25.0 <= marsh.played_second(heard, start) <= 43.0 }
+  pond.set_hiss(10s, 10s + length, deviation)
+  heard = record(pond.sound, pond.plain_settings())
+  for start in [5s, 30s, 50s, 70s] { expect 25.0 <= pond.played_second(heard, start) <= 43.0 }
 }
 
 test "hiss that jumps and stays up plays at its own level, before and after" {
-  var marsh = Pond.new(48_000, 180s)
-  marsh.set_hiss(60s, 180s, 300.0)
-  heard = record(marsh.sound, marsh.plain_settings())
-  expect 25.0 <= marsh.played_second(heard, 30s) <= 36.0
-  for start in [90s, 150s] { expect 250.0 <= marsh.played_second(heard, start) <= 360.0 }
+  var pond = Pond.new(48_000, 180s)
+  pond.set_hiss(60s, 180s, 300.0)
+  heard = record(pond.sound, pond.plain_settings())
+  expect 25.0 <= pond.played_second(heard, 30s) <= 36.0
+  for start in [90s, 150s] { expect 250.0 <= pond.played_second(heard, start) <= 360.0 }
 }
 
 test "hiss that jumps late in a minute plays as plain background until the next" {
@@ -47,38 +47,38 @@ test "a DC offset plays back as a rumble that's just as strong" {
 fn expect_a_calm_background(seed: u64) {
   var rng = random.new(seed)
   length = rng.between(5, 60) * 1s
-  var marsh = Pond.new([8000, 16_000, 48_000][rng.below(3)], length, seed)
+  var pond = Pond.new([8000, 16_000, 48_000][rng.below(3)], length, seed)
   (claps, deviation) = (rng.between(1, 3), 30.0 * 100.0.pow(rng.float()))
   clap = length * [249, rng.between(10, 249)][rng.below(2)] / 1000 / claps
   first = length / 10 + length * rng.below(100) / 1000
   is_low = rng.chance(0.5)
   for i in 0..claps {
-    var noise = white_noise(marsh.at(clap), rng.next())
+    var noise = white_noise(pond.at(clap), rng.next())
     if is_low {
-      filter(edit noise, :low, F64(100 << rng.below(5)), marsh.sample_rate)
+      filter(edit noise, :low, F64(100 << rng.below(5)), pond.sample_rate)
     }
 
-    marsh.add_noise(first + length * i / 4, noise, deviation)
+    pond.add_noise(first + length * i / 4, noise, deviation)
   }
 
   // The toad is loud in all that it fills. If not, it would be a second noise, and a longer one.
   if not is_low and rng.chance(0.5) {
     toad = first + clap * 9 / 10
-    marsh.add_hum(
+    pond.add_hum(
       toad,
       toad + length * 2 / 5,
-      (F64(rng.between(0, 20)) + 0.5) * F64(marsh.sample_rate) / 128.0,
+      (F64(rng.between(0, 20)) + 0.5) * F64(pond.sample_rate) / 128.0,
       300.0 + 3.0 * deviation,
     )
   }
 
   chosen = Settings {
-    ..marsh.plain_settings(),
+    ..pond.plain_settings(),
     level_every: [length, 1h][rng.below(2)],
     threshold_db: [9.0, 9.0, 18.0][rng.below(3)],
   }
 
-  played = record(marsh.sound, chosen).play(0, marsh.at(400ms))
+  played = record(pond.sound, chosen).play(0, pond.at(400ms))
   expect 25.0 <= loudness(played) <= 30.0 * 2.0.sqrt()
 }
 
@@ -90,23 +90,23 @@ type Steady = hiss | wind | buzz | beating_pumps | half_a_period_of_rain
 
 test "a noise that doesn't pass plays at its own level" (steady: Steady, seed: u64) {
   var rng = random.new(seed)
-  var marsh = Pond.new([16_000, 48_000, 96_000][rng.below(3)], 12s, seed)
-  var noise = white_noise(marsh.sound.size, rng.next())
+  var pond = Pond.new([16_000, 48_000, 96_000][rng.below(3)], 12s, seed)
+  var noise = white_noise(pond.sound.size, rng.next())
   match steady {
-    :hiss => marsh.add_noise(0s, noise, 500.0)
+    :hiss => pond.add_noise(0s, noise, 500.0)
     :wind => {
-      filter(edit noise, :low, F64(50 << rng.below(4)), marsh.sample_rate)
-      marsh.add_noise(0s, noise, 500.0)
+      filter(edit noise, :low, F64(50 << rng.below(4)), pond.sample_rate)
+      pond.add_noise(0s, noise, 500.0)
     }
-    :buzz => marsh.add_buzz(0s, 50.0, 500.0, overtones: rng.between(1, 100))
+    :buzz => pond.add_buzz(0s, 50.0, 500.0, overtones: rng.between(1, 100))
     :beating_pumps => {
-      for hz in [1300.0, 1310.0 + 20.0 * rng.float()] { marsh.add_hum(0s, 12s, hz, 500.0) }
+      for hz in [1300.0, 1310.0 + 20.0 * rng.float()] { pond.add_hum(0s, 12s, hz, 500.0) }
     }
-    :half_a_period_of_rain => marsh.add_noise(0s, noise[..noise.size / 2], 500.0)
+    :half_a_period_of_rain => pond.add_noise(0s, noise[..noise.size / 2], 500.0)
   }
 
   level_every = if steady is :half_a_period_of_rain { 1m } else { [200ms, 1s, 1m][rng.below(3)] }
-  played = record(marsh.sound, Settings { ..marsh.plain_settings(), level_every })
-    .play(0, marsh.sound.size)
-  expect 0.85 < loudness(played) / loudness(marsh.sound) < 1.15
+  played =
+    record(pond.sound, Settings { ..pond.plain_settings(), level_every }).play(0, pond.sound.size)
+  expect 0.85 < loudness(played) / loudness(pond.sound) < 1.15
 }

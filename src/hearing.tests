@@ -3,10 +3,10 @@
 import math { tau }
 import random { Rng }
 import ./grid { batch_samples, hop }
+import ./helpers/pond { Pond, covers, frog_hz }
+import ./helpers/sounds { add_call, add_hum, add_rumble, hiss, rate, record, roomy, to_sample }
 import ./night { Night, PatchInfo }
-import ./pond { Pond, covers, frog_hz }
 import ./settings { Settings }
-import ./sounds { add_call, add_hum, add_rumble, hiss, rate, record, roomy, to_sample }
 import ./timeline { SampleRate }
 
 test "steady noise isn't kept when samples keep getting lost" {

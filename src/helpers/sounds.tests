@@ -2,12 +2,12 @@
 
 import math { pi, tau }
 import random { Rng }
-import ./grid { hop }
-import ./night { Night }
-import ./recorder { Recorder }
-import ./score { Pitches }
-import ./settings { Settings }
-import ./targets { Target }
+import ../grid { hop }
+import ../night { Night }
+import ../recorder { Recorder }
+import ../score { Pitches }
+import ../settings { Settings }
+import ../targets { Target }
 
 // At this rate a frame is 40 ms, and a band is 100 Hz wide.
 pub const rate = 12_800

@@ -2,11 +2,11 @@
 // favors a frog at 1,300 Hz.
 
 import math { tau }
-import ./night { Night, PatchInfo }
-import ./score { Pitches }
-import ./settings { Settings }
+import ../night { Night, PatchInfo }
+import ../score { Pitches }
+import ../settings { Settings }
 import ./sounds { hiss, to_sample }
-import ./targets { Target }
+import ../targets { Target }
 
 pub const frog_hz = 1300.0
 
