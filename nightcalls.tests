@@ -1,23 +1,18 @@
 import random
-import ./src/helpers/sounds { bursts, hiss, odd_settings, odd_targets }
-
-fn saved_night(sound: [i16], chosen: Settings) -> List<u8> {
-  var listener = Recorder.new(chosen)
-  listener.feed(sound)
-  listener.finish().to_bytes()
-}
+import ./src/helpers/recording { odd_settings, odd_targets, record, reloaded, smallest_store }
+import ./src/helpers/sounds { bursts, hiss }
 
 test "the store's rules hold for odd sounds and settings" (seed: u64) {
   var rng = random.new(seed)
   sound = bursts(edit rng)
   roomy = odd_settings(edit rng, sound.size)
-  full_bytes = saved_night(sound, roomy)
+  full_bytes = record(sound, roomy).to_bytes()
   full = Night.from_bytes(full_bytes)
   expect full.hours().all(hour => hour.dropped == 0)
 
   all_patches = full.patches()
   store_bytes = full_bytes.size - rng.between(0, all_patches.sum(each => each.saved_size))
-  tight_bytes = saved_night(sound, Settings { ..roomy, store_bytes })
+  tight_bytes = record(sound, Settings { ..roomy, store_bytes }).to_bytes()
   tight = Night.from_bytes(tight_bytes)
   expect tight_bytes.size <= store_bytes
   expect tight.patches().all(each => all_patches.has(each))
@@ -35,13 +30,10 @@ test "notes are all kept, and only cost patches their room" (seed: u64) {
     targets: if rng.below(2) == 0 { [] } else { odd_targets(edit rng, plain) },
   }
 
-  full_bytes = saved_night(sound, roomy)
-  full = Night.from_bytes(full_bytes)
-
+  full = reloaded(record(sound, roomy), roomy.store_bytes)
   patch_bytes = full.patches().sum(each => each.saved_size)
   room = rng.between(0, patch_bytes + 1000) >> rng.below(4)
-  var listener =
-    Recorder.new(Settings { ..roomy, store_bytes: full_bytes.size - patch_bytes + room })
+  var listener = Recorder.new(Settings { ..roomy, store_bytes: smallest_store(roomy) + room })
   var expected = List<NoteInfo>(), note_bytes = 8, sample = 0
   for piece in sound.chunks(rng.between(200, 5000)) {
     text = rng.below(10).to_radix(10, rng.between(1, 200))
@@ -79,11 +71,13 @@ test "the smallest store counts as many matches as a roomy one" (seed: u64) {
   sound = bursts(edit rng)
   plain = odd_settings(edit rng, sound.size)
   roomy = Settings { ..plain, targets: odd_targets(edit rng, plain) }
-  full_bytes = saved_night(sound, roomy)
+  full_bytes = record(sound, roomy).to_bytes()
   full = Night.from_bytes(full_bytes)
 
-  store_bytes = full_bytes.size - full.patches().sum(each => each.saved_size)
-  tight_bytes = saved_night(sound, Settings { ..roomy, store_bytes })
+  store_bytes = smallest_store(roomy)
+  expect full_bytes.size == store_bytes + full.patches().sum(each => each.saved_size)
+
+  tight_bytes = record(sound, Settings { ..roomy, store_bytes }).to_bytes()
   expect tight_bytes.size == store_bytes
   expect Night.from_bytes(tight_bytes).hours()
     == full.hours().map(hour => Hour { ..hour, kept: 0, dropped: hour.kept })

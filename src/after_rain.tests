@@ -1,8 +1,9 @@
 // How kept calls play back once a loud noise has stopped.
 
 import random
-import ./helpers/pond { Pond, frog_hz }
-import ./helpers/sounds { amplitude_at, hiss, record, to_sample }
+import ./helpers/pond { Pond }
+import ./helpers/recording { frog_hz, record }
+import ./helpers/sounds { amplitude_at, hiss, to_sample }
 import ./night { Night }
 import ./settings { Settings }
 

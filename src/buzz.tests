@@ -1,8 +1,9 @@
 // What a whole recorder makes of the mains' buzz, which is louder in some frames than in others.
 
 import random
-import ./helpers/pond { Pond, between, covers, frog_hz }
-import ./helpers/sounds { loudness, record }
+import ./helpers/pond { Pond }
+import ./helpers/recording { between, covers, frog_hz, record }
+import ./helpers/sounds { loudness }
 import ./night { PatchInfo }
 import ./score { Pitches }
 import ./settings { Settings }

@@ -1,8 +1,9 @@
 // What a whole recorder makes of a favored frog among louder sounds.
 
 import random
-import ./helpers/pond { Pond, frog_hz }
-import ./helpers/sounds { add_call, hiss, rate, record, roomy }
+import ./helpers/pond { Pond }
+import ./helpers/recording { frog_hz, record, roomy, the_only }
+import ./helpers/sounds { add_call, hiss, rate }
 import ./score { Pitches }
 import ./settings { Settings }
 
@@ -10,11 +11,11 @@ test "a frog keeps its score beside a louder neighbor" {
   (sample_rate, neighbor_hz) = each((48_000, 2400.0), (48_000, 500.0), (16_000, 1700.0))
   var pond = Pond.new(sample_rate, 5s)
   pond.add_call(3s, frog_hz, 100.0)
-  [alone] = pond.patches() else panic("there should be just one patch")
+  alone = the_only(pond.patches())
   expect 2400 < alone.score < 2700
 
   pond.add_call(3s, neighbor_hz, 3000.0)
-  [both] = pond.patches() else panic("there should be just one patch")
+  both = the_only(pond.patches())
   expect 10 * both.score >= 9 * alone.score
 }
 
@@ -23,7 +24,7 @@ test "a full store keeps the frog and its neighbor, and drops the neighbor's lou
   var pond = Pond.new(sample_rate, 11s)
   pond.add_call(3s, frog_hz, 100.0)
   pond.add_call(3s, neighbor_hz, 3000.0)
-  [both] = pond.patches() else panic("there should be just one patch")
+  both = the_only(pond.patches())
 
   for start in [5s, 7s, 9s] { pond.add_call(start, neighbor_hz, 6000.0) }
   night = pond.record(room: both.saved_size)
@@ -42,7 +43,7 @@ test "no louder calls, at any other pitches, mark down a call that stands clear"
   peak = 5.3 * 10.0.pow((threshold_db + 13.0 + 10.0 * rng.float()) / 20.0)
   var sound = hiss(3 * rate, 30.0, seed)
   add_call(edit sound[rate..2 * rate], F64(hz), peak)
-  [alone] = record(sound, chosen).patches() else panic("there should be just one patch")
+  alone = the_only(record(sound, chosen).patches())
 
   for _ in 0..4 {
     other_hz = rng.between(50, 6350)
@@ -50,7 +51,7 @@ test "no louder calls, at any other pitches, mark down a call that stands clear"
     add_call(edit sound[rate..2 * rate], F64(other_hz), 1000.0 + 6000.0 * rng.float())
   }
 
-  [joined] = record(sound, chosen).patches() else panic("there should be just one patch")
+  joined = the_only(record(sound, chosen).patches())
   expect 100 * Int(joined.score) >= 99 * Int(alone.score)
 }
 
@@ -66,7 +67,7 @@ test "the frog has to rise 9 dB past the threshold that was chosen" {
 test "a loud neighbor isn't favored for what leaks into the frog's band" {
   var pond = Pond.new(each(48_000, 16_000), 5s)
   pond.add_call(3s, 1700.0, 3000.0)
-  [neighbor] = pond.patches() else panic("there should be just one patch")
+  neighbor = the_only(pond.patches())
   expect neighbor.score < 700
 }
 

@@ -3,7 +3,8 @@
 import codec
 import sha256
 import time
-import ./helpers/pond { Pond, frog_hz }
+import ./helpers/pond { Pond }
+import ./helpers/recording { frog, frog_hz, record, reloaded, smallest_store, the_only }
 import ./helpers/sounds { hiss }
 import ./night { Night }
 import ./recorder { BadNote, Recorder }
@@ -17,22 +18,15 @@ const evening = Settings {
   store_bytes: 4_000_000,
 }
 
-const frog = Target { name: "frog", low_hz: 1200, high_hz: 1400, shortest: 300ms, longest: 1s }
-
 fn one_call() -> List<i16> {
   var pond = Pond.new(16_000, 6s)
   pond.add_call(3s, frog_hz, 100.0)
   pond.sound
 }
 
-// Finishes a copy of the recorder, and checks that the night fits its store and reads back.
+// Finishes a copy of the recorder, so that its night can go on.
 fn night_of(listener: Recorder) -> Night {
-  finished = (copy listener).finish()
-  saved = finished.to_bytes()
-  loaded = Night.from_bytes(saved)
-  expect saved.size <= listener.store_bytes
-  expect loaded == finished and loaded.notes() == finished.notes()
-  loaded
+  reloaded((copy listener).finish(), listener.store_bytes)
 }
 
 fn notes_of(listener: Recorder) -> List<(Text, Size)> {
@@ -119,7 +113,7 @@ test "a note in the middle of a call changes nothing that's heard" {
   listener.add_note("heard by ear")
   listener.feed(sound[51_200..])
 
-  (noted, plain) = (night_of(listener), sounds.record(sound, chosen))
+  (noted, plain) = (night_of(listener), record(sound, chosen))
   expect are_at(noted, ["2027-05-01T21:00:03.2Z"])
   expect noted.patches().size == 1 and noted.patches() == plain.patches()
   expect noted.hours().map(hour => hour.matches) == [[1]] and noted.hours() == plain.hours()
@@ -149,7 +143,7 @@ fn three_calls() -> List<i16> {
 
 test "a note in a full store evicts the weakest call, whenever it's added" {
   (sound, roomy) = (three_calls(), Settings { ..evening, length: 9s, targets: [frog] })
-  full = sounds.record(sound, roomy)
+  full = record(sound, roomy)
   [first, _, last] = full.patches() else panic("there should be three patches")
 
   // The note takes 26 bytes, with its label and the count of notes.
@@ -167,9 +161,8 @@ test "a note in a full store evicts the weakest call, whenever it's added" {
 
 test "notes may fill the store to its last byte" {
   (sound, roomy) = (one_call(), Settings { ..evening, length: 6s })
-  full = sounds.record(sound, roomy)
-  reserved = full.to_bytes().size - full.patches()[0].saved_size
-  var listener = Recorder.new(Settings { ..roomy, store_bytes: reserved + 8 + 10 * 209 + 208 })
+  store_bytes = smallest_store(roomy) + 8 + 10 * 209 + 208
+  var listener = Recorder.new(Settings { ..roomy, store_bytes })
   listener.feed(sound)
   for _ in 0..10 { listener.add_note("x".repeat(200)) }
 
@@ -188,7 +181,7 @@ test "a note that can't fit evicts nothing" {
   var pond = Pond.new(16_000, 6s)
   pond.add_call(3s, frog_hz, 100.0, length: 100ms)
   roomy = Settings { ..evening, length: 6s }
-  full = sounds.record(pond.sound, roomy)
+  full = record(pond.sound, roomy)
   expect full.patches().size == 1 and full.patches()[0].saved_size < 217
 
   var listener = Recorder.new(Settings { ..roomy, store_bytes: full.to_bytes().size })
@@ -220,7 +213,7 @@ test "with no notes, a night saves the bytes that it did before" {
   )
 
   targets: List<Target> = if has_target { [frog] } else { [] }
-  saved = sounds.record(one_call(), Settings { ..evening, length: 6s, targets }).to_bytes()
+  saved = record(one_call(), Settings { ..evening, length: 6s, targets }).to_bytes()
   expect codec.hex(sha256.sha256(saved)) == digest
   expect Night.from_bytes(saved).notes() == []
 }
@@ -243,7 +236,7 @@ test "a night with a match that an earlier version saved lists and plays just as
   saved = codec.from_hex(old_night.replace("\n", "")) else panic("it's written in hex")
   loaded = Night.from_bytes(saved)
   expect loaded.to_bytes() == saved and loaded.hours().map(hour => hour.matches) == [[1]]
-  [found] = loaded.patches() else panic("there should be just one patch")
+  found = the_only(loaded.patches())
   expect (found.first_sample, found.end_sample, found.score) == (47_104, 56_832, 26_185)
   expect (found.low_hz, found.high_hz) == (1000.0, 1625.0) and found.targets == ["frog"]
 

@@ -2,14 +2,12 @@
 
 import codec
 import sha256
-import ./helpers/pond { Pond, covers, frog_hz }
-import ./helpers/sounds
+import ./helpers/pond { Pond }
+import ./helpers/recording { covers, frog, frog_hz, record, reloaded, smallest_store, the_only }
+import ./helpers/sounds { amplitude_at }
 import ./night { Night, PatchInfo }
-import ./recorder { Recorder }
 import ./settings { Settings }
 import ./targets { Target }
-
-const frog = Target { name: "frog", low_hz: 1200, high_hz: 1400, shortest: 300ms, longest: 1s }
 
 const toad = Target {
   name: "toad",
@@ -26,9 +24,7 @@ fn Pond.listening_for(self, targets: [Target]) -> Settings {
 
 // Returns the night as it's loaded, after it has been saved.
 fn Pond.saved_night(self, chosen: Settings) -> Night {
-  saved = sounds.record(@sound, chosen).to_bytes()
-  expect saved.size <= chosen.store_bytes
-  Night.from_bytes(saved)
+  reloaded(record(@sound, chosen), chosen.store_bytes)
 }
 
 fn Pond.listen(self, targets: [Target] = [frog]) -> Night { @saved_night(@listening_for(targets)) }
@@ -41,14 +37,6 @@ fn frog_calls_at(starts: [Duration], sample_rate: Int, length: Duration) -> Pond
 
 fn counts_in(recorded: Night) -> List<List<Size>> { recorded.hours().map(hour => hour.matches) }
 
-fn smallest_store(chosen: Settings) -> Int {
-  _ = Recorder.new(Settings { ..chosen, store_bytes: 0 }) catch e {
-    if e is :store_too_small(least) { return least }
-  }
-
-  panic("an empty store should be too small")
-}
-
 fn is_the_frogs(found: PatchInfo, sample_rate: Int) -> Bool {
   pitches = if sample_rate == 48_000 { (750.0, 1875.0) } else { (1000.0, 1625.0) }
   (found.low_hz, found.high_hz) == pitches
@@ -59,7 +47,7 @@ fn is_the_frogs(found: PatchInfo, sample_rate: Int) -> Bool {
 // Returns the amplitude, at one pitch, of how another sound differs from this one over 100 ms.
 fn Pond.difference_at(self, hz: F64, other: [i16], first: Int) -> F64 {
   difference = List.filled_by(@at(100ms), i => other[first + i] - @sound[first + i])
-  sounds.amplitude_at(hz, difference, @sample_rate)
+  amplitude_at(hz, difference, @sample_rate)
 }
 
 fn neighbor_hz(sample_rate: Int) -> F64 {
@@ -82,7 +70,7 @@ test "with no targets, a night saves the bytes that it did before" {
   )
 
   pond = frog_beside_a_long_call(sample_rate)
-  saved = sounds.record(pond.sound, pond.listening_for([])).to_bytes()
+  saved = record(pond.sound, pond.listening_for([])).to_bytes()
   expect codec.hex(sha256.sha256(saved)) == digest
 
   loaded = Night.from_bytes(saved)
@@ -95,7 +83,7 @@ test "a frog's call is a match and a patch, even if the night ends before it doe
   var pond = frog_calls_at([3s], sample_rate, 5s)
   pond.sound.truncate(pond.at(length))
   heard = pond.listen()
-  [found] = heard.patches() else panic("there should be just one patch")
+  found = the_only(heard.patches())
   expect counts_in(heard) == [[1]] and is_the_frogs(found, sample_rate)
 }
 
@@ -126,10 +114,9 @@ test "a store with just the room for the frog keeps it, and drops the louder cal
 
 test "a match's patch scores what its loud cells earn, if that's more" {
   pond = frog_calls_at([3s], each(48_000, 16_000), 5s)
-  [favored] = pond.patches() else panic("there should be just one patch")
+  favored = the_only(pond.patches())
   targets: List<Target> = [Target { ..frog, weight: each(0, 5) }]
-  [found] = pond.saved_night(Settings { ..pond.settings(), targets }).patches()
-    else panic("there should be just one patch")
+  found = the_only(pond.saved_night(Settings { ..pond.settings(), targets }).patches())
   expect found.score == favored.score and found.targets == ["frog"]
 }
 
@@ -165,8 +152,7 @@ test "a splash across a match neither raises its score nor grows its patch" {
   sample_rate = each(48_000, 16_000)
   var pond = frog_calls_at([3s], sample_rate, 5s)
   pond.set_hiss(3.35s, 3.36s, 5000.0)
-  [found] = pond.listen().patches().filter(each => each.targets != [])
-    else panic("there should be just one match")
+  found = the_only(pond.listen().patches().filter(each => each.targets != []))
   expect is_the_frogs(found, sample_rate)
 }
 

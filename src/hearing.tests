@@ -3,8 +3,9 @@
 import math { tau }
 import random { Rng }
 import ./grid { batch_samples, hop }
-import ./helpers/pond { Pond, covers, frog_hz }
-import ./helpers/sounds { add_call, add_hum, add_rumble, hiss, rate, record, roomy, to_sample }
+import ./helpers/pond { Pond }
+import ./helpers/recording { covers, frog_hz, record, roomy, the_only }
+import ./helpers/sounds { add_call, add_hum, add_rumble, hiss, rate, to_sample }
 import ./night { Night, PatchInfo }
 import ./settings { Settings }
 import ./timeline { SampleRate }
@@ -63,8 +64,7 @@ test "a call in silence is kept whole if it's narrow, or short" {
   (broad, seconds) = each((false, 8), (true, 1))
   var call = hiss(seconds * rate, if broad { 500.0 } else { 0.0 })
   add_call(edit call, 1250.0, 500.0)
-  [found] = record(hiss(rate, 0.0) + call + hiss(rate, 0.0)).patches()
-    else panic("there should be just one patch")
+  found = the_only(record(hiss(rate, 0.0) + call + hiss(rate, 0.0)).patches())
   expect found.first_sample < rate and found.end_sample > rate + call.size
 }
 

@@ -1,8 +1,7 @@
 import codec
 import random
-import ./helpers/sounds {
-  add_call, add_hum, bursts, hiss, long_roar, loudness, odd_settings, rate, record, roomy,
-}
+import ./helpers/recording { odd_settings, record, roomy, the_only }
+import ./helpers/sounds { add_call, add_hum, bursts, hiss, long_roar, loudness, rate }
 import ./night { BadStretch, Night }
 import ./score { Pitches }
 import ./settings { Settings }
@@ -26,7 +25,7 @@ test "a click plays back at the very sample where it was heard" {
 test "a click plays back at its very sample, however late in the night" {
   var sound = hiss(20_000, 0.0)
   sound[15_000] = 20_000
-  [click] = record(sound).kept else panic("there should be just one patch")
+  click = the_only(record(sound).kept)
 
   later = each(1 << 31, 1 << 32, max_length - 40 * hop)
   night = Night.of(

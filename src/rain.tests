@@ -1,8 +1,9 @@
 // What a whole recorder keeps when a broad noise sets in.
 
 import random { Rng }
-import ./helpers/pond { Pond, covers, frog_hz, last_end }
-import ./helpers/sounds { add_call, add_rumble, hiss, rate, record, roomy, to_sample }
+import ./helpers/pond { Pond }
+import ./helpers/recording { covers, frog_hz, last_end, record, roomy, the_only }
+import ./helpers/sounds { add_call, add_rumble, hiss, rate, to_sample }
 import ./settings { Settings }
 
 test "hiss that jumps and stays up is only kept for its first three seconds" {
@@ -24,7 +25,7 @@ test "a frog six seconds into the rain has a small patch, and is scored against 
   kept = frog_in_rain(sample_rate, 10s).record(room: 20_000).patches()
   expect kept.size == 1 and covers(kept, 16.1s, 16.4s, frog_hz) and kept[0].saved_size < 1000
 
-  [usual] = frog_in_rain(sample_rate, 0s).patches() else panic("there should be just one patch")
+  usual = the_only(frog_in_rain(sample_rate, 0s).patches())
   expect 10 * (Int(kept[0].score) - Int(usual.score)).abs() <= usual.score
 }
 
@@ -130,7 +131,7 @@ fn expect_only_the_call(onset: Onset, seed: u64) {
   expect found[0].start > roomy.start + 8.8s and found[0].end < roomy.start + 10.2s
 
   // The call scores as it would in rain that was always there, to within 3 dB.
-  [usual] = record(wet_all_night).patches() else panic("there should be just one patch")
+  usual = the_only(record(wet_all_night).patches())
   expect (Int(found[0].score) - Int(usual.score)).abs() <= 30
 }
 

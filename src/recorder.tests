@@ -1,12 +1,8 @@
 import random
-import ./helpers/sounds {
-  add_call, add_hum, bursts, hiss, long_roar, odd_settings, odd_targets, rate, record, roomy,
-}
+import ./helpers/recording { odd_settings, odd_targets, record, roomy, smallest_store, the_only }
+import ./helpers/sounds { add_call, add_hum, bursts, hiss, long_roar, rate }
 import ./plain_cutter
 import ./score { Pitches }
-
-// The tests' night needs the header, two counts, one period's levels and the checksum.
-const reserved = 28 + 16 + 64 + 4
 
 // Four loud crickets at 4,550 Hz, with a faint frog at 650 Hz between the last two.
 fn crickets_and_frog() -> List<i16> {
@@ -21,7 +17,7 @@ fn crickets_and_frog() -> List<i16> {
 
 test "steady noise takes only its levels" {
   night = record(hiss(20 * rate, each(0.0, 0.4, 50.0, 5000.0)))
-  expect night.patches() == [] and night.to_bytes().size == reserved
+  expect night.patches() == [] and night.to_bytes().size == smallest_store(roomy)
 }
 
 // These pitches are near the edges of bands, where the cosine transform's power flickers most.
@@ -36,7 +32,7 @@ test "a steady hum is background, apart from the clicks where the night cuts it 
 test "a call becomes one patch, close around its time and its pitch" {
   var sound = hiss(3 * rate, 50.0)
   add_call(edit sound[20_000..24_000], 1250.0, 500.0)
-  [found] = record(sound).patches() else panic("there should be just one patch")
+  found = the_only(record(sound).patches())
   expect 20_000 - 2048 <= found.first_sample <= 20_000 - 640
   expect 24_000 + 640 <= found.end_sample <= 24_000 + 2048
   expect found.low_hz == 1100.0 and found.high_hz == 1400.0
@@ -75,15 +71,14 @@ test "a sound that goes on becomes the background soon after steady_after" {
   steady_after = each(2s, 10s)
   var sound = hiss(15 * rate, 50.0)
   add_hum(edit sound[rate..], 1250.0, 100.0)
-  [found] = record(sound, Settings { ..roomy, steady_after, longest_patch: 15s }).patches()
-    else panic("there should be just one patch")
+  found = the_only(record(sound, Settings { ..roomy, steady_after, longest_patch: 15s }).patches())
   expect steady_after < found.end - found.start < steady_after + 1s
 }
 
 test "a full store keeps the favored pitch, or else the loudest call" {
   // There's just room for the last cricket, which is the loudest.
   room = record(crickets_and_frog()).patches()[4].saved_size
-  tight = Settings { ..roomy, store_bytes: reserved + room }
+  tight = Settings { ..roomy, store_bytes: smallest_store(roomy) + room }
   loudest = record(crickets_and_frog(), tight).patches()
   expect loudest.map(each => (each.low_hz, each.first_sample / rate)) == [(4400.0, 3)]
 
@@ -99,7 +94,7 @@ test "a store of any size keeps whole patches at their times, and counts the res
   full_size = full.to_bytes().size
   expect record(sound, Settings { ..roomy, store_bytes: full_size }) == full
 
-  for store_bytes in [reserved, 300, 500, 700, 900, full_size - 1] {
+  for store_bytes in [smallest_store(roomy), 300, 500, 700, 900, full_size - 1] {
     night = record(sound, Settings { ..roomy, store_bytes })
     expect night.to_bytes().size <= store_bytes and night.kept.size < 5
     expect night.kept.all(each => full.kept.has(each))
@@ -111,11 +106,11 @@ test "a store of any size keeps whole patches at their times, and counts the res
 test "a huge patch is kept if it fits, and counted if it doesn't" {
   sound = hiss(rate, 1.0) + long_roar() + hiss(rate, 1.0)
   full = record(sound)
-  [roar] = full.patches() else panic("there should be just one patch")
+  roar = the_only(full.patches())
   expect roar.saved_size > 200_000
   expect Night.from_bytes(full.to_bytes()) == full
 
-  store_bytes = reserved + roar.saved_size
+  store_bytes = smallest_store(roomy) + roar.saved_size
   expect record(sound, Settings { ..roomy, store_bytes }) == full
   tight = record(sound, Settings { ..roomy, store_bytes: store_bytes - 1 })
   expect tight.hours().map(hour => (hour.kept, hour.dropped)) == [(0, 1), (0, 0)]
@@ -124,7 +119,7 @@ test "a huge patch is kept if it fits, and counted if it doesn't" {
 test "a patch that scores 0 is kept if it fits, and counted if it doesn't" {
   unwanted = Settings { ..roomy, favored: [Pitches { low_hz: 0, high_hz: 6400, weight: 0 }] }
   expect record(crickets_and_frog(), unwanted).patches().map(each => each.score) == [0, 0, 0, 0, 0]
-  tight = record(crickets_and_frog(), Settings { ..unwanted, store_bytes: reserved })
+  tight = record(crickets_and_frog(), Settings { ..unwanted, store_bytes: smallest_store(roomy) })
   expect tight.hours().map(hour => (hour.kept, hour.dropped)) == [(0, 2), (0, 3)]
 }
 
@@ -205,6 +200,7 @@ test "sound past the night's length is refused" {
   expect recorder.finish().samples() == rate
 }
 
+// The night needs 28 bytes of header, two counts of 8, one period's 64 levels and a checksum of 4.
 test "a store that can't hold the levels and counts is refused" {
   expect Recorder.new(Settings { ..roomy, store_bytes: each(-1, 111) }) fails :store_too_small(112)
   expect Recorder.new(Settings { ..roomy, store_bytes: Int.max_value() }) fails :store_too_large

@@ -2,10 +2,10 @@
 
 import codec
 import sha256
-import ./helpers/pond { Pond, frog_hz }
-import ./helpers/sounds { filter, record, white_noise }
+import ./helpers/pond { Pond }
+import ./helpers/recording { frog, frog_hz, record }
+import ./helpers/sounds { filter, white_noise }
 import ./settings { Settings }
-import ./targets { Target }
 
 fn digest_of(bytes: [u8]) -> Text { codec.hex(sha256.sha256(bytes)) }
 
@@ -52,7 +52,6 @@ test "a frog in each kind of noise is saved as the pinned bytes" {
   )
 
   pond = frog_in(noise)
-  frog = Target { name: "frog", low_hz: 1200, high_hz: 1400, shortest: 300ms, longest: 1s }
   night = record(pond.sound, Settings { ..pond.plain_settings(), targets: [frog] })
   expect night.patches().any(each => each.targets == ["frog"])
   expect digest_of(night.to_bytes()) == digest

@@ -1,6 +1,5 @@
+import ./helpers/recording { frog }
 import ./settings { Plan, Settings }
-
-const frog = Target { name: "frog", low_hz: 1200, high_hz: 1400, shortest: 300ms, longest: 1s }
 
 fn plan_for(targets: [Target], sample_rate: Int = 48_000) -> Plan {
   Settings { start: Moment.epoch(), sample_rate, store_bytes: 1_000_000, targets }.plan()

@@ -2,7 +2,8 @@
 
 import random
 import ./helpers/pond { Pond }
-import ./helpers/sounds { filter, loudness, record, white_noise }
+import ./helpers/recording { record }
+import ./helpers/sounds { filter, loudness, white_noise }
 import ./night { Night }
 import ./settings { Settings }
 

@@ -1,8 +1,9 @@
 // What a whole recorder keeps when wind sets in, and the microphone has a low-cut filter.
 
 import random { Rng }
-import ./helpers/pond { Pond, between, covers, last_end }
-import ./helpers/sounds { filter, record, white_noise }
+import ./helpers/pond { Pond }
+import ./helpers/recording { between, covers, last_end, record }
+import ./helpers/sounds { filter, white_noise }
 import ./settings { Settings }
 
 test "filtered wind is the background within three seconds, and low calls in it are counted" {

@@ -5,10 +5,9 @@ import math { tau }
 import ../night { Night, PatchInfo }
 import ../score { Pitches }
 import ../settings { Settings }
+import ./recording { frog, smallest_store }
 import ./sounds { hiss, to_sample }
 import ../targets { Target }
-
-pub const frog_hz = 1300.0
 
 pub data Pond { sample_rate: Int, sound: List<i16> }
 
@@ -82,46 +81,23 @@ pub fn Pond.settings(self) -> Settings {
   }
 }
 
-pub fn Pond.patches(self) -> List<PatchInfo> { sounds.record(@sound, @settings()).patches() }
+pub fn Pond.patches(self) -> List<PatchInfo> { recording.record(@sound, @settings()).patches() }
 
 // Returns the settings for a night of an hour that favors nothing.
 pub fn Pond.plain_settings(self) -> Settings { Settings { ..@settings(), length: 1h, favored: [] } }
 
-// Counts the matches of a target that's 0.3 to 1 s long, and 100 Hz to either side of this pitch.
+// Counts the matches of a target that's like the frog, but at this pitch.
 pub fn Pond.matches_at(self, hz: Int, chosen: Settings) -> Int {
-  target = Target {
-    name: "frog",
-    low_hz: hz - 100,
-    high_hz: hz + 100,
-    shortest: 300ms,
-    longest: 1s,
-  }
-
-  sounds.record(@sound, Settings { ..chosen, targets: [target] })
+  target = Target { ..frog, low_hz: hz - 100, high_hz: hz + 100 }
+  recording.record(@sound, Settings { ..chosen, targets: [target] })
     .hours()
     .sum(hour => hour.matches[0])
 }
 
 // Records into a store that has `room` bytes for patches.
 pub fn Pond.record(self, room: Int) -> Night {
-  full = sounds.record(@sound, @settings())
-  reserved = full.to_bytes().size - full.patches().sum(each => each.saved_size)
-  sounds.record(@sound, Settings { ..@settings(), store_bytes: reserved + room })
-}
-
-// Whether one of the patches has this pitch for all of this time.
-pub fn covers(patches: [PatchInfo], start: Duration, stop: Duration, hz: F64) -> Bool {
-  patches
-    .filter(each => each.low_hz <= hz <= each.high_hz)
-    .any(each => each.start <= Moment.epoch() + start and Moment.epoch() + stop <= each.end)
-}
-
-// Returns how far into the night the patches reach.
-pub fn last_end(patches: [PatchInfo]) -> Duration {
-  patches.map(each => each.end - Moment.epoch()).max() else 0s
-}
-
-// Returns the patches that have a sample between these times.
-pub fn between(patches: [PatchInfo], start: Duration, stop: Duration) -> List<PatchInfo> {
-  patches.filter(each => each.end > Moment.epoch() + start and each.start < Moment.epoch() + stop)
+  recording.record(@sound, Settings {
+    ..@settings(),
+    store_bytes: smallest_store(@settings()) + room,
+  })
 }

@@ -1,13 +1,8 @@
-// Sounds for the other tests, and a way to record them.
+// Sounds for the tests, and ways to measure them.
 
 import math { pi, tau }
 import random { Rng }
 import ../grid { hop }
-import ../night { Night }
-import ../recorder { Recorder }
-import ../score { Pitches }
-import ../settings { Settings }
-import ../targets { Target }
 
 // At this rate a frame is 40 ms, and a band is 100 Hz wide.
 pub const rate = 12_800
@@ -101,59 +96,4 @@ pub fn bursts(edit rng: Rng) -> List<i16> {
   }
 
   sound
-}
-
-// The low rates spread a short sound over several hours.
-pub fn odd_settings(edit rng: Rng, samples: Size) -> Settings {
-  sample_rate = [1, 7, 8000, 44_100, 1_000_000][rng.below(5)]
-  frame = 512s / sample_rate
-  longest_patch = rng.between(1, 40) * frame
-  Settings {
-    start: Moment.from_ms(rng.between(-(1 << 42), 1 << 42)),
-    sample_rate,
-    store_bytes: 1 << 40,
-    length: (samples * 1_000_000).ceil_div(sample_rate) * 1us,
-    favored: [
-      Pitches { low_hz: 0, high_hz: rng.between(1, sample_rate), weight: u16.wrap(rng.next()) },
-    ],
-    threshold_db: 0.01 + 15.0 * rng.float(),
-    pad_time: longest_patch * rng.below(4) / 8,
-    pad_hz: sample_rate * rng.below(4) / 128,
-    longest_patch,
-    steady_after: rng.between(1, 60) * frame,
-    level_every: rng.between(1, 60) * frame,
-  }
-}
-
-// Most of these are loose enough to match some of the bursts.
-pub fn odd_targets(edit rng: Rng, chosen: Settings) -> List<Target> {
-  List.filled_by([1, 2, 4, 16][rng.below(4)], i => {
-    low_hz = rng.below(chosen.sample_rate.ceil_div(2))
-    longest = chosen.longest_patch * rng.between(1, 4) / 4
-    Target {
-      name: "frog {i}",
-      low_hz,
-      high_hz: low_hz + 1 + rng.below(1 + chosen.sample_rate / 16),
-      shortest: max(longest * rng.below(3) / 8, 1us),
-      longest,
-      longest_pause: (chosen.longest_patch - longest) * rng.below(3) / 2,
-      widest_hz: 1 + rng.below(chosen.sample_rate),
-      share: rng.between(1, 100),
-      weight: u16.wrap(rng.next() >> rng.below(64)),
-    }
-  })
-}
-
-// The hour turns two seconds into this night.
-pub const roomy = Settings {
-  start: Moment.from_seconds(3598),
-  sample_rate: rate,
-  store_bytes: 1_000_000,
-  length: 50s,
-}
-
-pub fn record(sound: [i16], settings: Settings = roomy) -> Night {
-  var recorder = Recorder.new(settings)
-  recorder.feed(sound)
-  recorder.finish()
 }
