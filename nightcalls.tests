@@ -1,5 +1,7 @@
 import random
-import ./src/helpers/recording { odd_settings, odd_targets, record, reloaded, smallest_store }
+import ./src/helpers/recording {
+  odd_settings, odd_targets, record, reloaded, smallest_store, with_room,
+}
 import ./src/helpers/sounds { bursts, hiss }
 
 test "the store's rules hold for odd sounds and settings" (seed: u64) {
@@ -33,7 +35,7 @@ test "notes are all kept, and only cost patches their room" (seed: u64) {
   full = reloaded(record(sound, roomy), roomy.store_bytes)
   patch_bytes = full.patches().sum(each => each.saved_size)
   room = rng.between(0, patch_bytes + 1000) >> rng.below(4)
-  var listener = Recorder.new(Settings { ..roomy, store_bytes: smallest_store(roomy) + room })
+  var listener = Recorder.new(with_room(roomy, room))
   var expected = List<NoteInfo>(), note_bytes = 8, sample = 0
   for piece in sound.chunks(rng.between(200, 5000)) {
     text = rng.below(10).to_radix(10, rng.between(1, 200))

@@ -2,7 +2,7 @@
 
 import random
 import ./helpers/pond { Pond }
-import ./helpers/recording { frog_hz, record }
+import ./helpers/recording { frog_hz, frog_pitches }
 import ./helpers/sounds { amplitude_at, hiss, to_sample }
 import ./night { Night }
 import ./settings { Settings }
@@ -24,7 +24,7 @@ test "a faint frog plays at its own strength, in the patch of a toad that began 
   pond.add_hum(9s, 19s, toad_hz, 5000.0)
   for start in [14s, 16s, 18s] { pond.add_call(start, frog_hz, 60.0) }
 
-  heard = record(pond.sound, pond.plain_settings())
+  heard = pond.record(pond.settings(length: 1h))
   for start in [14s, 16s, 18s] {
     expect 45.0 <= pond.played_call(heard, start, frog_hz) <= 58.0
   }
@@ -35,7 +35,7 @@ test "a faint frog plays at its own strength, between loud calls that began in t
   for i in 0..5 { pond.add_call(9.2s + i * 2s, frog_hz, 5000.0) }
   for start in [14.2s, 16.2s] { pond.add_call(start, frog_hz, 60.0) }
 
-  heard = record(pond.sound, Settings { ..pond.plain_settings(), pad_time: 1s })
+  heard = pond.record(Settings { ..pond.settings(length: 1h), pad_time: 1s })
   for start in [14.2s, 16.2s] {
     expect 45.0 <= pond.played_call(heard, start, frog_hz) <= 58.0
   }
@@ -65,13 +65,13 @@ fn expect_the_frog_as_it_was_fed(seed: u64) {
   pond.add_call(call, hz, 60.0)
 
   chosen = Settings {
-    ..pond.settings(),
+    ..pond.settings(favored: [frog_pitches]),
     pad_hz: 3 * sample_rate / 128,
     longest_patch: [1s, 10s, 30s][rng.below(3)],
   }
 
   (first, last) = (pond.at(call + 100ms), pond.at(call + 400ms))
-  played = record(pond.sound, chosen).play(first, last, :silence)
+  played = pond.record(chosen).play(first, last, :silence)
   errors = List.filled_by(played.size, i => played[i] - pond.sound[first + i])
   expect amplitude_at(hz, errors, sample_rate) < 6.0
 }

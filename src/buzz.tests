@@ -2,13 +2,10 @@
 
 import random
 import ./helpers/pond { Pond }
-import ./helpers/recording { between, covers, frog_hz, record }
+import ./helpers/recording { between, covers, frog_hz, frog_pitches }
 import ./helpers/sounds { loudness }
-import ./night { PatchInfo }
 import ./score { Pitches }
 import ./settings { Settings }
-
-fn Pond.plain_patches(self) -> List<PatchInfo> { record(@sound, @plain_settings()).patches() }
 
 test "a buzz from the night's start isn't kept, and the calls above it are counted" {
   (sample_rate, hz, strength) =
@@ -16,16 +13,16 @@ test "a buzz from the night's start isn't kept, and the calls above it are count
 
   var pond = Pond.new(sample_rate, 120s)
   pond.add_buzz(0s, hz, strength)
-  expect between(pond.plain_patches(), 5s, 119s) == []
+  expect between(pond.record(pond.settings(length: 1h)).patches(), 5s, 119s) == []
 
   pond.add_twenty_calls(600.0, 1000.0)
-  expect pond.matches_at(600, pond.plain_settings()) == 20
+  expect pond.count_matches_at(600, pond.settings(length: 1h)) == 20
 }
 
 test "a buzz that starts later is the background after steady_after" {
   var pond = Pond.new(48_000, 120s)
   pond.add_buzz(10s, 50.0, 300.0)
-  found = pond.plain_patches()
+  found = pond.record(pond.settings(length: 1h)).patches()
   expect between(found, 39s, 40s) != [] and between(found, 60s, 119s) == []
 }
 
@@ -35,7 +32,7 @@ test "a buzz at a favored pitch doesn't take a small store's room from faint cal
   pond.add_twenty_calls(4000.0, 60.0)
   favored: List<Pitches> = [Pitches { low_hz: 500, high_hz: 700, weight: 10 }]
   kept =
-    record(pond.sound, Settings { ..pond.plain_settings(), favored, store_bytes: 30_000 }).patches()
+    pond.record(Settings { ..pond.settings(length: 1h), favored, store_bytes: 30_000 }).patches()
   for i in 0..20 { expect covers(kept, 15.1s + i * 5s, 15.4s + i * 5s, 4000.0) }
 }
 
@@ -43,7 +40,7 @@ test "a frog that pulses as fast as a buzz is still a call" {
   var pond = Pond.new(48_000, 22s)
   for i in 0..500 { pond.add_call(10s + i * 20ms, frog_hz, 1000.0, length: 10ms) }
 
-  played = record(pond.sound, pond.plain_settings()).play(0, pond.sound.size, :silence)
+  played = pond.record(pond.settings(length: 1h)).play(0, pond.sound.size, :silence)
   for at in pond.at(10.1s)..=pond.at(18.9s) by pond.at(100ms) {
     second = at + pond.sample_rate
     expect 0.9 < loudness(played[at..second]) / loudness(pond.sound[at..second]) < 1.1
@@ -53,7 +50,7 @@ test "a frog that pulses as fast as a buzz is still a call" {
 test "a frog that pulses as fast as a buzz is the background after steady_after" {
   var pond = Pond.new(48_000, 80s)
   for i in 0..3500 { pond.add_call(10s + i * 20ms, frog_hz, 1000.0, length: 10ms) }
-  found = pond.plain_patches()
+  found = pond.record(pond.settings(length: 1h)).patches()
   expect covers(found, 38s, 39s, frog_hz) and between(found, 60s, 79s) == []
 }
 
@@ -80,8 +77,12 @@ fn expect_only_the_call(beginning: Beginning, seed: u64) {
 
   call_hz = F64(rng.between(600, 3500))
   pond.add_call(call, call_hz, 4.0 * strength)
-  chosen = Settings { ..pond.settings(), steady_after: if beginning is :later { 2s } else { 30s } }
-  found = between(record(pond.sound, chosen).patches(), settled + 200ms, call + 1.2s)
+  chosen = Settings {
+    ..pond.settings(favored: [frog_pitches]),
+    steady_after: if beginning is :later { 2s } else { 30s },
+  }
+
+  found = between(pond.record(chosen).patches(), settled + 200ms, call + 1.2s)
   expect found.size == 1 and covers(found, call + 100ms, call + 400ms, call_hz)
   expect found[0].end - found[0].start < 800ms
 }
@@ -99,8 +100,13 @@ fn expect_a_lasting_trill(seed: u64) {
     pond.add_call(1s + i * (pulse + pause), frog_hz, 1000.0, length: pulse)
   }
 
-  chosen = Settings { ..pond.settings(), steady_after: 1s, longest_patch: 1s }
-  scores = between(record(pond.sound, chosen).patches(), 1s, 6.5s).map(each => Int(each.score))
+  chosen = Settings {
+    ..pond.settings(favored: [frog_pitches]),
+    steady_after: 1s,
+    longest_patch: 1s,
+  }
+
+  scores = between(pond.record(chosen).patches(), 1s, 6.5s).map(each => Int(each.score))
   expect scores.size == 6 and scores.all(score => 10 * (score - scores[0]).abs() < scores[0])
 }
 

@@ -2,7 +2,7 @@
 
 import random
 import ./helpers/pond { Pond }
-import ./helpers/recording { frog_hz, record, roomy, the_only }
+import ./helpers/recording { frog_hz, frog_pitches, record, roomy, the_only, with_room }
 import ./helpers/sounds { add_call, hiss, rate }
 import ./score { Pitches }
 import ./settings { Settings }
@@ -11,11 +11,11 @@ test "a frog keeps its score beside a louder neighbor" {
   (sample_rate, neighbor_hz) = each((48_000, 2400.0), (48_000, 500.0), (16_000, 1700.0))
   var pond = Pond.new(sample_rate, 5s)
   pond.add_call(3s, frog_hz, 100.0)
-  alone = the_only(pond.patches())
+  alone = the_only(pond.patches_favoring_frog())
   expect 2400 < alone.score < 2700
 
   pond.add_call(3s, neighbor_hz, 3000.0)
-  both = the_only(pond.patches())
+  both = the_only(pond.patches_favoring_frog())
   expect 10 * both.score >= 9 * alone.score
 }
 
@@ -24,10 +24,10 @@ test "a full store keeps the frog and its neighbor, and drops the neighbor's lou
   var pond = Pond.new(sample_rate, 11s)
   pond.add_call(3s, frog_hz, 100.0)
   pond.add_call(3s, neighbor_hz, 3000.0)
-  both = the_only(pond.patches())
+  both = the_only(pond.patches_favoring_frog())
 
   for start in [5s, 7s, 9s] { pond.add_call(start, neighbor_hz, 6000.0) }
-  night = pond.record(room: both.saved_size)
+  night = pond.record(with_room(pond.settings(favored: [frog_pitches]), both.saved_size))
   expect night.patches() == [both] and night.hours().map(hour => hour.dropped) == [3]
 }
 
@@ -60,14 +60,14 @@ test "the frog has to rise 9 dB past the threshold that was chosen" {
   pond.add_call(3s, frog_hz, 100.0)  // This rises by 25.6 dB.
   pond.add_call(3s, 2400.0, 3000.0)
   (threshold_db, is_favored) = each((16.0, true), (17.0, false))
-  found = record(pond.sound, Settings { ..pond.settings(), threshold_db }).patches()
+  found = pond.record(Settings { ..pond.settings(favored: [frog_pitches]), threshold_db }).patches()
   expect found.map(each => each.score > 700) == [is_favored]
 }
 
 test "a loud neighbor isn't favored for what leaks into the frog's band" {
   var pond = Pond.new(each(48_000, 16_000), 5s)
   pond.add_call(3s, 1700.0, 3000.0)
-  neighbor = the_only(pond.patches())
+  neighbor = the_only(pond.patches_favoring_frog())
   expect neighbor.score < 700
 }
 
@@ -75,6 +75,6 @@ test "a fading splash ranks below the frog" {
   var pond = Pond.new(each(48_000, 16_000), 63s)
   fade = each(50ms, 300ms)
   for i in 1..=20 { pond.add_splash(i * 3s, fade, seed: u64(1 + i)) }
-  found = pond.patches()
+  found = pond.patches_favoring_frog()
   expect found.size >= 20 and found.all(each => each.score < 2000)
 }

@@ -4,7 +4,7 @@ import codec
 import sha256
 import time
 import ./helpers/pond { Pond }
-import ./helpers/recording { frog, frog_hz, record, reloaded, smallest_store, the_only }
+import ./helpers/recording { frog, frog_hz, record, reloaded, the_only, with_room }
 import ./helpers/sounds { hiss }
 import ./night { Night }
 import ./recorder { BadNote, Recorder }
@@ -161,8 +161,7 @@ test "a note in a full store evicts the weakest call, whenever it's added" {
 
 test "notes may fill the store to its last byte" {
   (sound, roomy) = (one_call(), Settings { ..evening, length: 6s })
-  store_bytes = smallest_store(roomy) + 8 + 10 * 209 + 208
-  var listener = Recorder.new(Settings { ..roomy, store_bytes })
+  var listener = Recorder.new(with_room(roomy, 8 + 10 * 209 + 208))
   listener.feed(sound)
   for _ in 0..10 { listener.add_note("x".repeat(200)) }
 
@@ -181,7 +180,7 @@ test "a note that can't fit evicts nothing" {
   var pond = Pond.new(16_000, 6s)
   pond.add_call(3s, frog_hz, 100.0, length: 100ms)
   roomy = Settings { ..evening, length: 6s }
-  full = record(pond.sound, roomy)
+  full = pond.record(roomy)
   expect full.patches().size == 1 and full.patches()[0].saved_size < 217
 
   var listener = Recorder.new(Settings { ..roomy, store_bytes: full.to_bytes().size })

@@ -3,7 +3,9 @@
 import codec
 import sha256
 import ./helpers/pond { Pond }
-import ./helpers/recording { covers, frog, frog_hz, record, reloaded, smallest_store, the_only }
+import ./helpers/recording {
+  covers, frog, frog_hz, frog_pitches, smallest_store, the_only, with_room,
+}
 import ./helpers/sounds { amplitude_at }
 import ./night { Night, PatchInfo }
 import ./settings { Settings }
@@ -17,17 +19,6 @@ const toad = Target {
   longest: 2s,
   weight: 50,
 }
-
-fn Pond.listening_for(self, targets: [Target]) -> Settings {
-  Settings { ..@settings(), favored: [], targets }
-}
-
-// Returns the night as it's loaded, after it has been saved.
-fn Pond.saved_night(self, chosen: Settings) -> Night {
-  reloaded(record(@sound, chosen), chosen.store_bytes)
-}
-
-fn Pond.listen(self, targets: [Target] = [frog]) -> Night { @saved_night(@listening_for(targets)) }
 
 fn frog_calls_at(starts: [Duration], sample_rate: Int, length: Duration) -> Pond {
   var pond = Pond.new(sample_rate, length)
@@ -70,7 +61,7 @@ test "with no targets, a night saves the bytes that it did before" {
   )
 
   pond = frog_beside_a_long_call(sample_rate)
-  saved = record(pond.sound, pond.listening_for([])).to_bytes()
+  saved = pond.record(pond.settings()).to_bytes()
   expect codec.hex(sha256.sha256(saved)) == digest
 
   loaded = Night.from_bytes(saved)
@@ -82,7 +73,7 @@ test "a frog's call is a match and a patch, even if the night ends before it doe
   (sample_rate, length) = (each(48_000, 16_000), each(5s, 3.45s))
   var pond = frog_calls_at([3s], sample_rate, 5s)
   pond.sound.truncate(pond.at(length))
-  heard = pond.listen()
+  heard = pond.record(pond.settings(targets: [frog]))
   found = the_only(heard.patches())
   expect counts_in(heard) == [[1]] and is_the_frogs(found, sample_rate)
 }
@@ -90,7 +81,7 @@ test "a frog's call is a match and a patch, even if the night ends before it doe
 test "a frog is cut out of a longer call beside it" {
   sample_rate = each(48_000, 16_000)
   pond = frog_beside_a_long_call(sample_rate)
-  heard = pond.listen()
+  heard = pond.record(pond.settings(targets: [frog]))
   [long, found] = heard.patches() else panic("there should be two patches")
   expect is_the_frogs(found, sample_rate) and found.saved_size < 1000
   expect long.end - long.start > 7.5s and long.targets == []
@@ -106,17 +97,17 @@ test "a frog is cut out of a longer call beside it" {
 
 test "a store with just the room for the frog keeps it, and drops the louder call" {
   pond = frog_beside_a_long_call(each(48_000, 16_000))
-  (chosen, found) = (pond.listening_for([frog]), pond.listen().patches()[1])
-  tight =
-    pond.saved_night(Settings { ..chosen, store_bytes: smallest_store(chosen) + found.saved_size })
+  chosen = pond.settings(targets: [frog])
+  found = pond.record(chosen).patches()[1]
+  tight = pond.record(with_room(chosen, found.saved_size))
   expect tight.patches() == [found] and tight.hours().map(hour => hour.dropped) == [1]
 }
 
 test "a match's patch scores what its loud cells earn, if that's more" {
   pond = frog_calls_at([3s], each(48_000, 16_000), 5s)
-  favored = the_only(pond.patches())
+  favored = the_only(pond.patches_favoring_frog())
   targets: List<Target> = [Target { ..frog, weight: each(0, 5) }]
-  found = the_only(pond.saved_night(Settings { ..pond.settings(), targets }).patches())
+  found = the_only(pond.record(pond.settings(favored: [frog_pitches], targets: targets)).patches())
   expect found.score == favored.score and found.targets == ["frog"]
 }
 
@@ -132,7 +123,7 @@ test "a favored frog keeps its score beside a louder match that's worth nothing"
   var pond = Pond.new(sample_rate, 5s)
   pond.add_call(3s, each(frog_hz, 1375.0), 100.0)
   pond.add_call(3.1s, hz, 3000.0, length: 300ms)
-  usual = pond.patches().map(each => each.score).max()
+  usual = pond.patches_favoring_frog().map(each => each.score).max()
   expect usual is some(score) and score > 2000
 
   neighbor = Target {
@@ -144,7 +135,7 @@ test "a favored frog keeps its score beside a louder match that's worth nothing"
     weight: 0,
   }
 
-  heard = pond.saved_night(Settings { ..pond.settings(), targets: [neighbor] })
+  heard = pond.record(pond.settings(favored: [frog_pitches], targets: [neighbor]))
   expect counts_in(heard) == [[1]] and heard.patches().map(each => each.score).max() == usual
 }
 
@@ -152,17 +143,18 @@ test "a splash across a match neither raises its score nor grows its patch" {
   sample_rate = each(48_000, 16_000)
   var pond = frog_calls_at([3s], sample_rate, 5s)
   pond.set_hiss(3.35s, 3.36s, 5000.0)
-  found = the_only(pond.listen().patches().filter(each => each.targets != []))
+  heard = pond.record(pond.settings(targets: [frog]))
+  found = the_only(heard.patches().filter(each => each.targets != []))
   expect is_the_frogs(found, sample_rate)
 }
 
 // Its first frame starts at the turn of the hour or just before, and its padding starts earlier.
 test "a match is counted in the hour of its first frame, wherever its patch starts" {
   pond = frog_calls_at([3s], each(48_000, 16_000), 5s)
-  chosen = pond.listening_for([frog])
-  lead = pond.saved_night(Settings { ..chosen, pad_time: 0s }).patches()[0].start - chosen.start
+  chosen = pond.settings(targets: [frog])
+  lead = pond.record(Settings { ..chosen, pad_time: 0s }).patches()[0].start - chosen.start
   (early, counts) = each((0us, [0, 1]), (1us, [1, 0]))
-  hours = pond.saved_night(Settings { ..chosen, start: Moment.epoch() - lead - early }).hours()
+  hours = pond.record(Settings { ..chosen, start: Moment.epoch() - lead - early }).hours()
   expect hours.map(hour => (hour.kept, Int(hour.matches[0]))) == [(1, counts[0]), (0, counts[1])]
 }
 
@@ -178,40 +170,40 @@ test "a sound that's too short, too long or too wide isn't a match" {
     :splash => pond.set_hiss(3s, 3.5s, 300.0)
   }
 
-  heard = pond.listen()
-  expect counts_in(heard) == [[0]] and heard.patches() == pond.listen([]).patches()
+  heard = pond.record(pond.settings(targets: [frog]))
+  expect counts_in(heard) == [[0]] and heard.patches() == pond.record(pond.settings()).patches()
   expect heard.patches().size == if impostor is :level_tone { 2 } else { 1 }
 }
 
 test "matches are counted in their hours, however small the store" {
   pond = frog_calls_at([3s, 7s, 9s], each(48_000, 16_000), 11s)
-  roomy = Settings { ..pond.listening_for([frog]), start: Moment.from_seconds(86_395) }
-  tight = pond.saved_night(Settings { ..roomy, store_bytes: smallest_store(roomy) })
+  roomy = Settings { ..pond.settings(targets: [frog]), start: Moment.from_seconds(86_395) }
+  tight = pond.record(with_room(roomy, 0))
   expect tight.patches() == [] and tight.hours().map(hour => hour.dropped) == [1, 2]
   expect tight.targets() == ["frog"] and counts_in(tight) == [[1], [2]]
   expect tight.to_bytes().size == smallest_store(roomy)
-  expect counts_in(pond.saved_night(roomy)) == [[1], [2]]
+  expect counts_in(pond.record(roomy)) == [[1], [2]]
 }
 
 test "each target listens by itself" {
   var pond = frog_calls_at([3s], each(48_000, 16_000), 10s)
   pond.add_call(7s, frog_hz, 100.0, length: 1.5s)
-  heard = pond.listen([frog, toad])
+  heard = pond.record(pond.settings(targets: [frog, toad]))
   [both, long] = heard.patches() else panic("there should be two patches")
   expect both.targets == ["frog", "toad"] and 24_000 <= both.score <= 27_000
   expect long.targets == ["toad"] and 12_000 <= long.score <= 13_500
   expect counts_in(heard) == [[1, 2]]
-  expect pond.listen([toad, frog]).patches()[0].targets == ["toad", "frog"]
+  expect pond.record(pond.settings(targets: [toad, frog])).patches()[0].targets == ["toad", "frog"]
 }
 
 test "two calls are one stretch if the pause is short enough" {
   pond = frog_calls_at([3s, 4s], each(48_000, 16_000), 6s)
-  expect counts_in(pond.listen()) == [[2]]
+  expect counts_in(pond.record(pond.settings(targets: [frog]))) == [[2]]
 
   patient = Target { ..frog, longest_pause: 700ms, longest: 2s }
-  expect counts_in(pond.listen([patient])) == [[0]]
+  expect counts_in(pond.record(pond.settings(targets: [patient]))) == [[0]]
 
-  joined = pond.listen([Target { ..patient, share: 50 }])
+  joined = pond.record(pond.settings(targets: [Target { ..patient, share: 50 }]))
   expect counts_in(joined) == [[1]] and joined.patches().size == 1
   expect covers(joined.patches(), 3.1s, 4.4s, frog_hz)
 }
@@ -224,8 +216,8 @@ test "a trill's pauses count against the share, as README.md warns" {
     }
   }
 
-  expect counts_in(pond.listen()) == [[0]]
-  expect counts_in(pond.listen([Target { ..frog, share: 40 }])) == [[20]]
+  expect counts_in(pond.record(pond.settings(targets: [frog]))) == [[0]]
+  expect counts_in(pond.record(pond.settings(targets: [Target { ..frog, share: 40 }]))) == [[20]]
 }
 
 test "the names read back from a saved night, however soon it ends" {
@@ -237,7 +229,7 @@ test "the names read back from a saved night, however soon it ends" {
     else => [Target { ..frog, longest: 9.9s }]
   }
 
-  loaded = pond.saved_night(Settings { ..pond.listening_for(targets), length: 12h })
+  loaded = pond.record(pond.settings(targets: targets, length: 12h))
   expect loaded.targets() == targets.map(target => target.name)
   expect counts_in(loaded) == List.filled(pond.sound.size.sign(), List.filled(targets.size, 0))
 }

@@ -156,20 +156,20 @@ test "a call that swells by 6 dB a second is kept at the higher rates too" {
     pond.sound[pond.at(10s) + i] += to_sample(2.0.pow(seconds) * (tau * frog_hz * seconds).sin())
   }
 
-  expect covers(record(pond.sound, pond.plain_settings()).patches(), 17s, 20s, frog_hz)
+  expect covers(pond.record(pond.settings(length: 1h)).patches(), 17s, 20s, frog_hz)
 }
 
 test "very faint calls are kept at the higher rates, and faint ones are counted" {
   sample_rate = each(48_000, 96_000)
   var very_faint = Pond.new(sample_rate, 120s), faint = copy very_faint
   very_faint.add_twenty_calls(frog_hz, 20.0)
-  found = record(very_faint.sound, very_faint.plain_settings()).patches()
+  found = very_faint.record(very_faint.settings(length: 1h)).patches()
   for i in 0..20 {
     expect covers(found, 15.25s + i * 5s, 15.25s + i * 5s, frog_hz)
   }
 
   faint.add_twenty_calls(frog_hz, 36.0)
-  expect faint.matches_at(1300, faint.plain_settings()) == 20
+  expect faint.count_matches_at(1300, faint.settings(length: 1h)) == 20
 }
 
 test "a rough start doesn't make hiss loud" {

@@ -2,14 +2,16 @@
 
 import random { Rng }
 import ./helpers/pond { Pond }
-import ./helpers/recording { covers, frog_hz, last_end, record, roomy, the_only }
+import ./helpers/recording {
+  covers, frog_hz, frog_pitches, last_end, record, roomy, the_only, with_room,
+}
 import ./helpers/sounds { add_call, add_rumble, hiss, rate, to_sample }
 import ./settings { Settings }
 
 test "hiss that jumps and stays up is only kept for its first three seconds" {
   var pond = Pond.new(each(48_000, 16_000), 60s)
   pond.set_hiss(10s, 60s, each(100.0, 300.0, 3000.0))
-  expect last_end(pond.patches()) <= 13s
+  expect last_end(pond.patches_favoring_frog()) <= 13s
 }
 
 fn frog_in_rain(sample_rate: Int, rain_start: Duration) -> Pond {
@@ -22,10 +24,11 @@ fn frog_in_rain(sample_rate: Int, rain_start: Duration) -> Pond {
 
 test "a frog six seconds into the rain has a small patch, and is scored against the rain" {
   sample_rate = each(48_000, 16_000)
-  kept = frog_in_rain(sample_rate, 10s).record(room: 20_000).patches()
+  pond = frog_in_rain(sample_rate, 10s)
+  kept = pond.record(with_room(pond.settings(favored: [frog_pitches]), 20_000)).patches()
   expect kept.size == 1 and covers(kept, 16.1s, 16.4s, frog_hz) and kept[0].saved_size < 1000
 
-  usual = the_only(frog_in_rain(sample_rate, 0s).patches())
+  usual = the_only(frog_in_rain(sample_rate, 0s).patches_favoring_frog())
   expect 10 * (Int(kept[0].score) - Int(usual.score)).abs() <= usual.score
 }
 
@@ -36,7 +39,7 @@ test "a frog is kept, whenever it calls in the rain's first six seconds" {
     start = tenths * 100ms
     var pond = copy rain
     pond.add_call(start, frog_hz, 1000.0)
-    expect covers(pond.patches(), start + 100ms, start + 400ms, frog_hz)
+    expect covers(pond.patches_favoring_frog(), start + 100ms, start + 400ms, frog_hz)
   }
 }
 
@@ -44,7 +47,7 @@ test "hiss that comes back after a lull is only kept for three seconds" {
   var pond = Pond.new(each(48_000, 16_000), 61s)
   pond.set_hiss(0s, 10s, 300.0)
   pond.set_hiss(11s, 61s, 300.0)
-  expect last_end(pond.patches()) <= 14s
+  expect last_end(pond.patches_favoring_frog()) <= 14s
 }
 
 test "short bursts of hiss are each kept whole" {
@@ -52,7 +55,7 @@ test "short bursts of hiss are each kept whole" {
   starts = List.filled_by(10, i => 10s + i * 3s)
   for start in starts { pond.set_hiss(start, start + 1s, 300.0) }
 
-  found = record(pond.sound, Settings { ..pond.settings(), favored: [] }).patches()
+  found = pond.record(pond.settings()).patches()
   expect found.size == 10 and found.all(each => 230 <= each.score <= 300)
   expect starts.all(start => covers(found, start, start + 1s, frog_hz))
 }
@@ -61,14 +64,13 @@ test "a broad sound is kept whole up to 2 s or 30 frames, and is cut short soon 
   (sample_rate, wait) = each((1000, 15.36s), (16_000, 2s), (48_000, 2s), (192_000, 2s))
   var pond = Pond.new(sample_rate, 3 * wait)
   pond.set_hiss(wait, 3 * wait, 300.0)
-  found =
-    record(pond.sound, Settings { ..pond.settings(), favored: [], longest_patch: 1m }).patches()
+  found = pond.record(Settings { ..pond.settings(), longest_patch: 1m }).patches()
   expect covers(found, wait, 2 * wait, 400.0) and last_end(found) < 2 * wait + wait / 8
 }
 
 // Whether the patches, between them, have this pitch for all of this time.
 fn Pond.keeps(self, start: Duration, stop: Duration, hz: F64) -> Bool {
-  found = @patches()
+  found = @patches_favoring_frog()
   every ms in start.ms()..stop.ms() { covers(found, ms * 1ms, (ms + 1) * 1ms, hz) }
 }
 
@@ -182,5 +184,6 @@ test "a hum that comes with the noise after the first zeros is the background to
   pond.set_hiss(0s, 1s, 0.0)
 
   // This leaves out the click where the night cuts off the hum.
-  expect last_end(pond.patches().filter(each => each.first_sample < pond.at(9.8s))) <= 4s
+  found = pond.patches_favoring_frog().filter(each => each.first_sample < pond.at(9.8s))
+  expect last_end(found) <= 4s
 }

@@ -1,5 +1,7 @@
 import random
-import ./helpers/recording { odd_settings, odd_targets, record, roomy, smallest_store, the_only }
+import ./helpers/recording {
+  odd_settings, odd_targets, record, roomy, smallest_store, the_only, with_room,
+}
 import ./helpers/sounds { add_call, add_hum, bursts, hiss, long_roar, rate }
 import ./plain_cutter
 import ./score { Pitches }
@@ -78,7 +80,7 @@ test "a sound that goes on becomes the background soon after steady_after" {
 test "a full store keeps the favored pitch, or else the loudest call" {
   // There's just room for the last cricket, which is the loudest.
   room = record(crickets_and_frog()).patches()[4].saved_size
-  tight = Settings { ..roomy, store_bytes: smallest_store(roomy) + room }
+  tight = with_room(roomy, room)
   loudest = record(crickets_and_frog(), tight).patches()
   expect loudest.map(each => (each.low_hz, each.first_sample / rate)) == [(4400.0, 3)]
 
@@ -119,7 +121,7 @@ test "a huge patch is kept if it fits, and counted if it doesn't" {
 test "a patch that scores 0 is kept if it fits, and counted if it doesn't" {
   unwanted = Settings { ..roomy, favored: [Pitches { low_hz: 0, high_hz: 6400, weight: 0 }] }
   expect record(crickets_and_frog(), unwanted).patches().map(each => each.score) == [0, 0, 0, 0, 0]
-  tight = record(crickets_and_frog(), Settings { ..unwanted, store_bytes: smallest_store(roomy) })
+  tight = record(crickets_and_frog(), with_room(unwanted, 0))
   expect tight.hours().map(hour => (hour.kept, hour.dropped)) == [(0, 2), (0, 3)]
 }
 

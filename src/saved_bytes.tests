@@ -3,7 +3,7 @@
 import codec
 import sha256
 import ./helpers/pond { Pond }
-import ./helpers/recording { frog, frog_hz, record }
+import ./helpers/recording { frog, frog_hz }
 import ./helpers/sounds { filter, white_noise }
 import ./settings { Settings }
 
@@ -52,7 +52,7 @@ test "a frog in each kind of noise is saved as the pinned bytes" {
   )
 
   pond = frog_in(noise)
-  night = record(pond.sound, Settings { ..pond.plain_settings(), targets: [frog] })
+  night = pond.record(pond.settings(targets: [frog], length: 1h))
   expect night.patches().any(each => each.targets == ["frog"])
   expect digest_of(night.to_bytes()) == digest
 }

@@ -2,7 +2,6 @@
 
 import random
 import ./helpers/pond { Pond }
-import ./helpers/recording { record }
 import ./helpers/sounds { filter, loudness, white_noise }
 import ./night { Night }
 import ./settings { Settings }
@@ -15,14 +14,14 @@ test "thunder doesn't raise the rest of its minute" {
   var pond = Pond.new(each(48_000, 16_000), 120s)
   (deviation, length) = each((F32(5000), 3s), (F32(1000), 10s))
   pond.set_hiss(10s, 10s + length, deviation)
-  heard = record(pond.sound, pond.plain_settings())
+  heard = pond.record(pond.settings(length: 1h))
   for start in [5s, 30s, 50s, 70s] { expect 25.0 <= pond.played_second(heard, start) <= 43.0 }
 }
 
 test "hiss that jumps and stays up plays at its own level, before and after" {
   var pond = Pond.new(48_000, 180s)
   pond.set_hiss(60s, 180s, 300.0)
-  heard = record(pond.sound, pond.plain_settings())
+  heard = pond.record(pond.settings(length: 1h))
   expect 25.0 <= pond.played_second(heard, 30s) <= 36.0
   for start in [90s, 150s] { expect 250.0 <= pond.played_second(heard, start) <= 360.0 }
 }
@@ -30,7 +29,7 @@ test "hiss that jumps and stays up plays at its own level, before and after" {
 test "hiss that jumps late in a minute plays as plain background until the next" {
   var pond = Pond.new(each(48_000, 16_000), 120s)
   pond.set_hiss(50s, 120s, 300.0)
-  heard = record(pond.sound, pond.plain_settings())
+  heard = pond.record(pond.settings(length: 1h))
   for start in [30s, 56s] { expect 25.0 <= pond.played_second(heard, start) <= 43.0 }
   expect 250.0 <= pond.played_second(heard, 70s) <= 360.0
 }
@@ -38,7 +37,7 @@ test "hiss that jumps late in a minute plays as plain background until the next"
 test "a DC offset plays back as a rumble that's just as strong" {
   var pond = Pond.new(each(48_000, 16_000), 20s)
   for edit sample in pond.sound { sample += 200 }
-  played = record(pond.sound, pond.plain_settings()).play(pond.at(5s), pond.at(15s), :noise)
+  played = pond.record(pond.settings(length: 1h)).play(pond.at(5s), pond.at(15s), :noise)
   expect 170.0 <= loudness(played) <= 235.0
   expect played.sum(sample => Int(sample)).abs() <= 20 * played.size
 }
@@ -74,12 +73,12 @@ fn expect_a_calm_background(seed: u64) {
   }
 
   chosen = Settings {
-    ..pond.plain_settings(),
+    ..pond.settings(length: 1h),
     level_every: [length, 1h][rng.below(2)],
     threshold_db: [9.0, 9.0, 18.0][rng.below(3)],
   }
 
-  played = record(pond.sound, chosen).play(0, pond.at(400ms))
+  played = pond.record(chosen).play(0, pond.at(400ms))
   expect 25.0 <= loudness(played) <= 30.0 * 2.0.sqrt()
 }
 
@@ -108,6 +107,6 @@ test "a noise that doesn't pass plays at its own level" (steady: Steady, seed: u
 
   level_every = if steady is :half_a_period_of_rain { 1m } else { [200ms, 1s, 1m][rng.below(3)] }
   played =
-    record(pond.sound, Settings { ..pond.plain_settings(), level_every }).play(0, pond.sound.size)
+    pond.record(Settings { ..pond.settings(length: 1h), level_every }).play(0, pond.sound.size)
   expect 0.85 < loudness(played) / loudness(pond.sound) < 1.15
 }

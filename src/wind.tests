@@ -2,7 +2,7 @@
 
 import random { Rng }
 import ./helpers/pond { Pond }
-import ./helpers/recording { between, covers, last_end, record }
+import ./helpers/recording { between, covers, last_end }
 import ./helpers/sounds { filter, white_noise }
 import ./settings { Settings }
 
@@ -14,11 +14,11 @@ test "filtered wind is the background within three seconds, and low calls in it 
   pond.add_noise(10s, wind, 500.0)
   pond.add_noise(10s, white_noise(wind.size, 3), 100.0)
 
-  chosen = Settings { ..pond.plain_settings(), steady_after: each(30s, 10m) }
-  expect last_end(record(pond.sound, chosen).patches()) <= 13s
+  chosen = Settings { ..pond.settings(length: 1h), steady_after: each(30s, 10m) }
+  expect last_end(pond.record(chosen).patches()) <= 13s
 
   pond.add_twenty_calls(250.0, 8000.0)
-  expect pond.matches_at(250, chosen) == 20
+  expect pond.count_matches_at(250, chosen) == 20
 }
 
 // Wind and hiss set in 2 s into a night of 9 s. The low-cut filter is at up to 300 Hz, and falls by
@@ -40,7 +40,7 @@ test "whatever the low-cut filter, only a call is kept 3 s after wind sets in" (
   hz = F64(rng.between(100, 500))
   pond.add_call(7s, hz, 15_000.0)
 
-  found = between(pond.patches(), 5.5s, 8.8s)
+  found = between(pond.patches_favoring_frog(), 5.5s, 8.8s)
   expect found.size == 1 and covers(found, 7.1s, 7.4s, hz)
   expect found[0].end - found[0].start < 1s
 }
@@ -51,5 +51,5 @@ test "an unbroken call just above the lowest band is kept, though it starts with
   var rng = random.new(seed), pond = any_filtered_wind(edit rng)
   hz = F64(pond.sample_rate) / 128.0 * (1.0 + 3.0 * rng.float())
   pond.add_hum(2s, 9s, hz, 20_000.0)
-  expect covers(pond.patches(), 2s, 9s, hz)
+  expect covers(pond.patches_favoring_frog(), 2s, 9s, hz)
 }

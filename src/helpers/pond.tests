@@ -1,11 +1,10 @@
-// A pond like the unit's, for tests at real sample rates. It has a hiss of 30, and its recorder
-// favors a frog at 1,300 Hz.
+// A pond like the unit's, for tests at real sample rates. It has a hiss of 30.
 
 import math { tau }
 import ../night { Night, PatchInfo }
 import ../score { Pitches }
 import ../settings { Settings }
-import ./recording { frog, smallest_store }
+import ./recording { frog, frog_pitches, reloaded }
 import ./sounds { hiss, to_sample }
 import ../targets { Target }
 
@@ -71,33 +70,34 @@ pub fn Pond.add_splash(edit self, start: Duration, fade: Duration, seed: u64) {
   }
 }
 
-pub fn Pond.settings(self) -> Settings {
+// Returns settings with a roomy store. The night is as long as the sound, unless it has a `length`.
+pub fn Pond.settings(
+  self,
+  favored: [Pitches] = [],
+  targets: [Target] = [],
+  length: Duration? = none,
+) -> Settings {
   Settings {
     start: Moment.epoch(),
     sample_rate: @sample_rate,
     store_bytes: 100_000_000,
-    length: (@sound.size * 1_000_000).ceil_div(@sample_rate) * 1us,
-    favored: [Pitches { low_hz: 1200, high_hz: 1400 }],
+    length: length else ((@sound.size * 1_000_000).ceil_div(@sample_rate) * 1us),
+    favored,
+    targets,
   }
 }
 
-pub fn Pond.patches(self) -> List<PatchInfo> { recording.record(@sound, @settings()).patches() }
-
-// Returns the settings for a night of an hour that favors nothing.
-pub fn Pond.plain_settings(self) -> Settings { Settings { ..@settings(), length: 1h, favored: [] } }
-
-// Counts the matches of a target that's like the frog, but at this pitch.
-pub fn Pond.matches_at(self, hz: Int, chosen: Settings) -> Int {
-  target = Target { ..frog, low_hz: hz - 100, high_hz: hz + 100 }
-  recording.record(@sound, Settings { ..chosen, targets: [target] })
-    .hours()
-    .sum(hour => hour.matches[0])
+// Returns the night as it's loaded, after it has been saved.
+pub fn Pond.record(self, chosen: Settings) -> Night {
+  reloaded(recording.record(@sound, chosen), chosen.store_bytes)
 }
 
-// Records into a store that has `room` bytes for patches.
-pub fn Pond.record(self, room: Int) -> Night {
-  recording.record(@sound, Settings {
-    ..@settings(),
-    store_bytes: smallest_store(@settings()) + room,
-  })
+pub fn Pond.patches_favoring_frog(self) -> List<PatchInfo> {
+  @record(@settings(favored: [frog_pitches])).patches()
+}
+
+// Counts the matches of a target that's like the frog, but at this pitch.
+pub fn Pond.count_matches_at(self, hz: Int, chosen: Settings) -> Int {
+  target = Target { ..frog, low_hz: hz - 100, high_hz: hz + 100 }
+  @record(Settings { ..chosen, targets: [target] }).hours().sum(hour => hour.matches[0])
 }

@@ -10,6 +10,7 @@ import ./sounds { rate }
 
 // The frog that the unit is after.
 pub const frog_hz = 1300.0
+pub const frog_pitches = Pitches { low_hz: 1200, high_hz: 1400 }
 pub const frog = Target { name: "frog", low_hz: 1200, high_hz: 1400, shortest: 300ms, longest: 1s }
 
 // The hour turns two seconds into this night.
@@ -68,6 +69,11 @@ pub fn smallest_store(chosen: Settings) -> Int {
   }
 
   panic("an empty store should be too small")
+}
+
+// Returns the same settings, with a store that has just `room` bytes for patches and notes.
+pub fn with_room(chosen: Settings, room: Int) -> Settings {
+  Settings { ..chosen, store_bytes: smallest_store(chosen) + room }
 }
 
 pub fn record(sound: [i16], settings: Settings = roomy) -> Night {
