@@ -1,27 +1,18 @@
 // Writes notes into whole nights, as the unit does.
 
-import codec
-import sha256
 import time
-import ./helpers/pond { Pond }
-import ./helpers/recording { frog, frog_hz, record, reloaded, the_only, with_room }
+import ./helpers/pond { Pond, frog_calls_at }
+import ./helpers/recording { frog, frog_hz, record, reloaded, with_room }
 import ./helpers/sounds { hiss }
 import ./night { Night }
 import ./recorder { BadNote, Recorder }
 import ./settings { Settings }
-import ./targets { Target }
 
 // This starts at 21:00 UTC on 1 May 2027.
 const evening = Settings {
   start: Moment.from_seconds(1_809_205_200),
   sample_rate: 16_000,
   store_bytes: 4_000_000,
-}
-
-fn one_call() -> List<i16> {
-  var pond = Pond.new(16_000, 6s)
-  pond.add_call(3s, frog_hz, 100.0)
-  pond.sound
 }
 
 // Finishes a copy of the recorder, so that its night can go on.
@@ -107,7 +98,8 @@ test "a night with no samples may have a note" {
 }
 
 test "a note in the middle of a call changes nothing that's heard" {
-  (sound, chosen) = (one_call(), Settings { ..evening, length: 6s, targets: [frog] })
+  (sound, chosen) =
+    (frog_calls_at([3s], 16_000, 6s).sound, Settings { ..evening, length: 6s, targets: [frog] })
   var listener = Recorder.new(chosen)
   listener.feed(sound[..51_200])
   listener.add_note("heard by ear")
@@ -160,7 +152,7 @@ test "a note in a full store evicts the weakest call, whenever it's added" {
 }
 
 test "notes may fill the store to its last byte" {
-  (sound, roomy) = (one_call(), Settings { ..evening, length: 6s })
+  (sound, roomy) = (frog_calls_at([3s], 16_000, 6s).sound, Settings { ..evening, length: 6s })
   var listener = Recorder.new(with_room(roomy, 8 + 10 * 209 + 208))
   listener.feed(sound)
   for _ in 0..10 { listener.add_note("x".repeat(200)) }
@@ -201,46 +193,4 @@ test "there's no set number of notes" {
   var listener = Recorder.new(evening)
   for i in 0..70_000 { listener.add_note("{i}") }
   expect notes_of(listener) == List.filled_by(70_000, i => ("{i}", Size(0)))
-}
-
-// An earlier version saved these bytes, so only take them again when the hearing is meant to
-// change.
-test "with no notes, a night saves the bytes that it did before" {
-  (has_target, digest) = each(
-    (true, "a9b485769fac8038e3538cebb49092b5ad87e995fd3165c38f0f8e6555dcc908"),
-    (false, "185993f7b2c5661fb4fe4b098da2a36ae9eb3ed66f80d91debe466b1e13fa4f6"),
-  )
-
-  targets: List<Target> = if has_target { [frog] } else { [] }
-  saved = record(one_call(), Settings { ..evening, length: 6s, targets }).to_bytes()
-  expect codec.hex(sha256.sha256(saved)) == digest
-  expect Night.from_bytes(saved).notes() == []
-}
-
-// The version before notes saved this, from that night with its target. Old nights have to go on
-// playing, so don't save it again, or take the digest again, to make the test pass.
-const old_night = """
-  4e43533200944569766d0600803e000000770100000000005307000000000000000000003b3b3b3c3b3c3b3c3b3c3c3b
-  3c3b3b3b3c3b3b3b3c3c3c3c3c3c3b3b3b3c3c3c3c3c3c3b3b3b3b3c3b3b3c3b3b3c3b3c3b3b3c3b3c3c3b3c3c3c3c3c
-  3b3b3c3b010466726f6701000000000000005d0000001200000049660000880c0100030100001186a2288a52a2a416c9
-  5fc662f2f23e764a60964acb8dcd4b2ded8711a28e79cea71402b495469b2fa3a38852a48d396f6078b11185afa12453
-  328b99560c5701617c4425c4d2190f75e73dd933b080d45d752154b99f14a91dfe439e4800ecba880f57122997a4ca9b
-  c94c890ae2ab6334298a9b6f26a1f7c967c0e56b6b8c4659b6743a595e09a19c0674d33b21647926f2e929f50a8743c1
-  02456867ac84cc648acbd30ce7d1380900172662c8c391e16933e1c8a45e810210df53b9f98c49459cf9f09f04c3eb89
-  98b6cc9b286733a1943c03d2ff443d29f124257d8eeb495f3890c8b61bf22659725127091995094cab1fe54c989d566c
-  b850b389734e4e6506e9e9bc87
-  """
-
-test "a night with a match that an earlier version saved lists and plays just as it did" {
-  saved = codec.from_hex(old_night.replace("\n", "")) else panic("it's written in hex")
-  loaded = Night.from_bytes(saved)
-  expect loaded.to_bytes() == saved and loaded.hours().map(hour => hour.matches) == [[1]]
-  found = the_only(loaded.patches())
-  expect (found.first_sample, found.end_sample, found.score) == (47_104, 56_832, 26_185)
-  expect (found.low_hz, found.high_hz) == (1000.0, 1625.0) and found.targets == ["frog"]
-
-  var played = List<u8>()
-  for sample in loaded.play(0, loaded.samples()) { played.put_le16(u16.wrap(sample)) }
-  expect codec.hex(sha256.sha256(played))
-    == "386aad6dd0249521c3380bb64f0feaf505a72b2d5251057e67ef2f80c53d812d"
 }

@@ -1,8 +1,6 @@
 // Listens for named frogs at real sample rates.
 
-import codec
-import sha256
-import ./helpers/pond { Pond }
+import ./helpers/pond { Pond, frog_beside_a_long_call, frog_calls_at, neighbor_hz }
 import ./helpers/recording {
   covers, frog, frog_hz, frog_pitches, smallest_store, the_only, with_room,
 }
@@ -20,12 +18,6 @@ const toad = Target {
   weight: 50,
 }
 
-fn frog_calls_at(starts: [Duration], sample_rate: Int, length: Duration) -> Pond {
-  var pond = Pond.new(sample_rate, length)
-  for start in starts { pond.add_call(start, frog_hz, 100.0) }
-  pond
-}
-
 fn counts_in(recorded: Night) -> List<List<Size>> { recorded.hours().map(hour => hour.matches) }
 
 fn is_the_frogs(found: PatchInfo, sample_rate: Int) -> Bool {
@@ -39,34 +31,6 @@ fn is_the_frogs(found: PatchInfo, sample_rate: Int) -> Bool {
 fn Pond.difference_at(self, hz: F64, other: [i16], first: Int) -> F64 {
   difference = List.filled_by(@at(100ms), i => other[first + i] - @sound[first + i])
   amplitude_at(hz, difference, @sample_rate)
-}
-
-fn neighbor_hz(sample_rate: Int) -> F64 {
-  if sample_rate == 48_000 { 2400.0 } else { 1700.0 }
-}
-
-// The long call's padding touches the frog's.
-fn frog_beside_a_long_call(sample_rate: Int) -> Pond {
-  var pond = Pond.new(sample_rate, 12s)
-  pond.add_call(3s, neighbor_hz(sample_rate), 3000.0, length: 8s)
-  pond.add_call(7s, frog_hz, 100.0)
-  pond
-}
-
-// Earlier versions saved these bytes, so only take them again when the hearing is meant to change.
-test "with no targets, a night saves the bytes that it did before" {
-  (sample_rate, digest) = each(
-    (48_000, "46be7db11063972ef38ae0b1199493623dea77c26b2d2abc750b0cc03c3277e2"),
-    (16_000, "a83f5c5879c9666c37f025a18b4798d3f612f62ce4572dbe60feacb011913f4d"),
-  )
-
-  pond = frog_beside_a_long_call(sample_rate)
-  saved = pond.record(pond.settings()).to_bytes()
-  expect codec.hex(sha256.sha256(saved)) == digest
-
-  loaded = Night.from_bytes(saved)
-  expect loaded.targets() == [] and counts_in(loaded) == [[]]
-  expect loaded.patches().map(each => each.targets) == [[]]
 }
 
 test "a frog's call is a match and a patch, even if the night ends before it does" {

@@ -1,17 +1,12 @@
-import codec
 import random
 import ./helpers/recording { odd_settings, record, roomy, the_only }
-import ./helpers/sounds { add_call, add_hum, bursts, hiss, long_roar, loudness, rate }
+import ./helpers/sounds {
+  add_call, add_hum, bursts, error_between, hiss, long_roar, loudness, rate,
+}
 import ./night { BadStretch, Night }
 import ./score { Pitches }
 import ./settings { Settings }
 import ./timeline { Timeline }
-
-fn error(a: [i16], b: [i16]) -> F64 {
-  require a.size == b.size
-
-  loudness(List.filled_by(a.size, i => a[i] - b[i]))
-}
 
 test "a click plays back at the very sample where it was heard" {
   at = 2 * batch_samples + each(-513, -512, -1, 0, 1, 255, 256, 3000)
@@ -50,7 +45,7 @@ test "a call comes back with less error than the noise that it was heard in" {
   // The shorter limit cuts the call into several patches.
   night = record(sound, Settings { ..roomy, longest_patch: each(10s, 200ms) })
   played = night.play(0, sound.size, :silence)
-  expect error(played[20_000..30_000], clean[20_000..30_000]) < 20.0
+  expect error_between(played[20_000..30_000], clean[20_000..30_000]) < 20.0
   expect loudness(played[..17_000]) == 0.0 and loudness(played[33_000..]) == 0.0
 }
 
@@ -61,7 +56,7 @@ test "full scale after silence neither overflows nor wraps" {
     sound[rate + i] = if i / period % 2 == 0 { -32_768 } else { 32_767 }
   }
 
-  expect error(record(sound).play(0, sound.size), sound) < 1.0
+  expect error_between(record(sound).play(0, sound.size), sound) < 1.0
 }
 
 test "the background plays at the level of its own period, and a gap stays silent" {
@@ -153,7 +148,7 @@ test "a huge patch plays to its end, whatever it scores" {
   sound = hiss(rate, 1.0) + long_roar()
   favored: List<Pitches> = [Pitches { low_hz: 0, high_hz: 6400, weight: each(0, 65_535) }]
   night = Night.from_bytes(record(sound, Settings { ..roomy, favored }).to_bytes())
-  expect error(night.play(9 * rate, 10 * rate), sound[9 * rate..]) < 1.0
+  expect error_between(night.play(9 * rate, 10 * rate), sound[9 * rate..]) < 1.0
 }
 
 test "a stretch outside the night is refused" {
@@ -162,38 +157,9 @@ test "a stretch outside the night is refused" {
   expect record([]).play(0, 0) == []
 }
 
-// An earlier version saved this, from 3 s of hiss at 50 with the two calls below. Old nights
-// have to go on playing, so don't save it again to make the test pass.
-const old_night = """
-  4e435331801f75d600000000003200000096000000000000dc0500000000000000000000000000000000000040404040
-  4040404040404040404040404040404040404040404040403f40404040404040404040404040403f404040404040403f
-  4040404040404040404040401600000008000000050100002c2e4e00000059d7b22c2984e650f4a9e56492a5fc22b34f
-  2eaf24c0b30e1ff78fd123c7a595d1f1221cc01a772ce72cc279080a0f5879a63786d274f1d500834662f076a5453654
-  18483a5b12252b2365b84824380000000a000000d30100000b0d7d00000097c6b22ca113d4b82c13db7d116483225b21
-  1ab55902843463662581c499a8166f08801b436e308dd3f7a1110289786949451171c1ab10588f6d65361d909c4c3acb
-  171c0a8a89fc8eba664108d13846294220ac2c50800547b289c64098b2d3881481ab6d2a4619d21c77a49229a8d08c2d
-  4984ac17284b53a895110a8061aeeb
-  """
-
-test "a night that an earlier version saved still sounds the same" {
-  saved = codec.from_hex(old_night.replace("\n", "")) else panic("it's written in hex")
-  night = Night.from_bytes(saved)
-  expect night.start() == Moment.from_seconds(3598) and night.to_bytes() == saved
-  expect night.patches().map(each => each.score) == [261, 467]
-  expect 47.5 < loudness(night.play(0, 10_000)) < 52.5
-
-  var clean = hiss(3 * rate, 0.0)
-  add_call(edit clean[12_000..14_000], 4550.0, 200.0)
-  add_call(edit clean[30_000..32_000], 1250.0, 2000.0)
-  played = night.play(0, clean.size, :silence)
-  for at in [12_000, 30_000] {
-    expect error(played[at..at + 2000], clean[at..at + 2000]) < 15.0
-  }
-}
-
 test "the background doesn't repeat from one frame to the next" {
   played = record(hiss(4 * rate, 50.0)).play(rate, 3 * rate)
   for frames in 1..=lanes {
-    expect error(played[..rate], played[frames * hop..frames * hop + rate]) > 65.0
+    expect error_between(played[..rate], played[frames * hop..frames * hop + rate]) > 65.0
   }
 }

@@ -1,7 +1,7 @@
 // Decides what a patch is worth.
 
 import ./background { Reading }
-import ./grid { Band, Powers, bands, bands_in, stands_apart }
+import ./grid { Powers, bands, bands_in, stands_apart }
 import ./hertz { overlaps }
 import ./matches
 import ./shapes { Shape }

@@ -4,7 +4,7 @@ import math { tau }
 import ../night { Night, PatchInfo }
 import ../score { Pitches }
 import ../settings { Settings }
-import ./recording { frog, frog_pitches, reloaded }
+import ./recording { frog, frog_hz, frog_pitches, reloaded }
 import ./sounds { hiss, to_sample }
 import ../targets { Target }
 
@@ -100,4 +100,22 @@ pub fn Pond.patches_favoring_frog(self) -> List<PatchInfo> {
 pub fn Pond.count_matches_at(self, hz: Int, chosen: Settings) -> Int {
   target = Target { ..frog, low_hz: hz - 100, high_hz: hz + 100 }
   @record(Settings { ..chosen, targets: [target] }).hours().sum(hour => hour.matches[0])
+}
+
+pub fn frog_calls_at(starts: [Duration], sample_rate: Int, length: Duration) -> Pond {
+  var pond = Pond.new(sample_rate, length)
+  for start in starts { pond.add_call(start, frog_hz, 100.0) }
+  pond
+}
+
+pub fn neighbor_hz(sample_rate: Int) -> F64 {
+  if sample_rate == 48_000 { 2400.0 } else { 1700.0 }
+}
+
+// The long call's padding touches the frog's.
+pub fn frog_beside_a_long_call(sample_rate: Int) -> Pond {
+  var pond = Pond.new(sample_rate, 12s)
+  pond.add_call(3s, neighbor_hz(sample_rate), 3000.0, length: 8s)
+  pond.add_call(7s, frog_hz, 100.0)
+  pond
 }

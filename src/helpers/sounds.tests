@@ -75,6 +75,13 @@ pub fn loudness(sound: [i16]) -> F64 {
   (F64(sound.sum(x => Int(x) * Int(x))) / F64(sound.size)).sqrt()
 }
 
+// Returns the root mean square of how two sounds differ.
+pub fn error_between(a: [i16], b: [i16]) -> F64 {
+  require a.size == b.size
+
+  loudness(List.filled_by(a.size, i => a[i] - b[i]))
+}
+
 // Returns a sound's amplitude at one pitch.
 pub fn amplitude_at(hz: F64, sound: [i16], sample_rate: Int) -> F64 {
   var x = 0.0, y = 0.0
