@@ -1,8 +1,8 @@
 import random
-import ./src/helpers/recording {
+import ./src/recording_helpers {
   odd_settings, odd_targets, record, reloaded, smallest_store, with_room,
 }
-import ./src/helpers/sounds { bursts, hiss }
+import ./src/sound_helpers { bursts, hiss }
 
 test "the store's rules hold for odd sounds and settings" (seed: u64) {
   var rng = random.new(seed)

@@ -1,11 +1,11 @@
 // How kept calls play back once a loud noise has stopped.
 
 import random
-import ./helpers/pond { Pond }
-import ./helpers/recording { frog_hz, frog_pitches }
-import ./helpers/sounds { amplitude_at, hiss, to_sample }
 import ./night { Night }
+import ./pond_helpers { Pond }
+import ./recording_helpers { frog_hz, frog_pitches }
 import ./settings { Settings }
+import ./sound_helpers { amplitude_at, hiss, to_sample }
 
 fn rain_for_ten_seconds(sample_rate: Int) -> Pond {
   var pond = Pond.new(sample_rate, 25s)

@@ -1,11 +1,11 @@
 // What a whole recorder makes of the mains' buzz, which is louder in some frames than in others.
 
 import random
-import ./helpers/pond { Pond }
-import ./helpers/recording { between, covers, frog_hz, frog_pitches }
-import ./helpers/sounds { loudness }
+import ./pond_helpers { Pond }
+import ./recording_helpers { between, covers, frog_hz, frog_pitches }
 import ./score { Pitches }
 import ./settings { Settings }
+import ./sound_helpers { loudness }
 
 test "a buzz from the night's start isn't kept, and the calls above it are counted" {
   (sample_rate, hz, strength) =

@@ -1,6 +1,6 @@
 import ./grid { Batch }
-import ./helpers/sounds { add_call, hiss, rate }
 import ./settings { Settings }
+import ./sound_helpers { add_call, hiss, rate }
 import ./targets { Target }
 
 // If the ring were too short, or a frame were looked up in the wrong place, a patch would hold the

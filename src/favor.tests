@@ -1,11 +1,11 @@
 // What a whole recorder makes of a favored frog among louder sounds.
 
 import random
-import ./helpers/pond { Pond }
-import ./helpers/recording { frog_hz, frog_pitches, record, roomy, the_only, with_room }
-import ./helpers/sounds { add_call, hiss, rate }
+import ./pond_helpers { Pond }
+import ./recording_helpers { frog_hz, frog_pitches, record, roomy, the_only, with_room }
 import ./score { Pitches }
 import ./settings { Settings }
+import ./sound_helpers { add_call, hiss, rate }
 
 test "a frog keeps its score beside a louder neighbor" {
   (sample_rate, neighbor_hz) = each((48_000, 2400.0), (48_000, 500.0), (16_000, 1700.0))

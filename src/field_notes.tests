@@ -1,12 +1,12 @@
 // Writes notes into whole nights, as the unit does.
 
 import time
-import ./helpers/pond { Pond, frog_calls_at }
-import ./helpers/recording { frog, frog_hz, record, reloaded, with_room }
-import ./helpers/sounds { hiss }
 import ./night { Night }
+import ./pond_helpers { Pond, frog_calls_at }
 import ./recorder { BadNote, Recorder }
+import ./recording_helpers { frog, frog_hz, record, reloaded, with_room }
 import ./settings { Settings }
+import ./sound_helpers { hiss }
 
 // This starts at 21:00 UTC on 1 May 2027.
 const evening = Settings {

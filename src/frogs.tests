@@ -1,12 +1,12 @@
 // Listens for named frogs at real sample rates.
 
-import ./helpers/pond { Pond, frog_beside_a_long_call, frog_calls_at, neighbor_hz }
-import ./helpers/recording {
+import ./night { Night, PatchInfo }
+import ./pond_helpers { Pond, frog_beside_a_long_call, frog_calls_at, neighbor_hz }
+import ./recording_helpers {
   covers, frog, frog_hz, frog_pitches, smallest_store, the_only, with_room,
 }
-import ./helpers/sounds { amplitude_at }
-import ./night { Night, PatchInfo }
 import ./settings { Settings }
+import ./sound_helpers { amplitude_at }
 import ./targets { Target }
 
 const toad = Target {

@@ -3,11 +3,11 @@
 import math { tau }
 import random { Rng }
 import ./grid { batch_samples, hop }
-import ./helpers/pond { Pond }
-import ./helpers/recording { covers, frog_hz, record, roomy, the_only }
-import ./helpers/sounds { add_call, add_hum, add_rumble, hiss, rate, to_sample }
 import ./night { Night, PatchInfo }
+import ./pond_helpers { Pond }
+import ./recording_helpers { covers, frog_hz, record, roomy, the_only }
 import ./settings { Settings }
+import ./sound_helpers { add_call, add_hum, add_rumble, hiss, rate, to_sample }
 import ./timeline { SampleRate }
 
 test "steady noise isn't kept when samples keep getting lost" {

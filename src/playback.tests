@@ -1,11 +1,9 @@
 import random
-import ./helpers/recording { odd_settings, record, roomy, the_only }
-import ./helpers/sounds {
-  add_call, add_hum, bursts, error_between, hiss, long_roar, loudness, rate,
-}
 import ./night { BadStretch, Night }
+import ./recording_helpers { odd_settings, record, roomy, the_only }
 import ./score { Pitches }
 import ./settings { Settings }
+import ./sound_helpers { add_call, add_hum, bursts, error_between, hiss, long_roar, loudness, rate }
 import ./timeline { Timeline }
 
 test "a click plays back at the very sample where it was heard" {

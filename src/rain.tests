@@ -1,12 +1,12 @@
 // What a whole recorder keeps when a broad noise sets in.
 
 import random { Rng }
-import ./helpers/pond { Pond }
-import ./helpers/recording {
+import ./pond_helpers { Pond }
+import ./recording_helpers {
   covers, frog_hz, frog_pitches, last_end, record, roomy, the_only, with_room,
 }
-import ./helpers/sounds { add_call, add_rumble, hiss, rate, to_sample }
 import ./settings { Settings }
+import ./sound_helpers { add_call, add_rumble, hiss, rate, to_sample }
 
 test "hiss that jumps and stays up is only kept for its first three seconds" {
   var pond = Pond.new(each(48_000, 16_000), 60s)

@@ -1,10 +1,10 @@
 import random
-import ./helpers/recording {
+import ./plain_cutter
+import ./recording_helpers {
   odd_settings, odd_targets, record, roomy, smallest_store, the_only, with_room,
 }
-import ./helpers/sounds { add_call, add_hum, bursts, hiss, long_roar, rate }
-import ./plain_cutter
 import ./score { Pitches }
+import ./sound_helpers { add_call, add_hum, bursts, hiss, long_roar, rate }
 
 // Four loud crickets at 4,550 Hz, with a faint frog at 650 Hz between the last two.
 fn crickets_and_frog() -> List<i16> {

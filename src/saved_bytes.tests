@@ -8,11 +8,11 @@
 
 import codec
 import sha256
-import ./helpers/pond { Pond, frog_beside_a_long_call, frog_calls_at }
-import ./helpers/recording { frog, frog_hz, the_only }
-import ./helpers/sounds { add_call, error_between, filter, hiss, loudness, rate, white_noise }
 import ./night { Night }
+import ./pond_helpers { Pond, frog_beside_a_long_call, frog_calls_at }
+import ./recording_helpers { frog, frog_hz, the_only }
 import ./settings { Settings }
+import ./sound_helpers { add_call, error_between, filter, hiss, loudness, rate, white_noise }
 import ./targets { Target }
 
 fn digest_of(bytes: [u8]) -> Text { codec.hex(sha256.sha256(bytes)) }

@@ -1,4 +1,4 @@
-import ./helpers/recording { frog }
+import ./recording_helpers { frog }
 import ./settings { Plan, Settings }
 
 fn plan_for(targets: [Target], sample_rate: Int = 48_000) -> Plan {

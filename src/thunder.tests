@@ -1,10 +1,10 @@
 // How the background plays back around a passing noise.
 
 import random
-import ./helpers/pond { Pond }
-import ./helpers/sounds { filter, loudness, white_noise }
 import ./night { Night }
+import ./pond_helpers { Pond }
 import ./settings { Settings }
+import ./sound_helpers { filter, loudness, white_noise }
 
 fn Pond.played_second(self, heard: Night, start: Duration) -> F64 {
   loudness(heard.play(@at(start), @at(start + 1s), :noise))

@@ -1,10 +1,10 @@
 // What a whole recorder keeps when wind sets in, and the microphone has a low-cut filter.
 
 import random { Rng }
-import ./helpers/pond { Pond }
-import ./helpers/recording { between, covers, last_end }
-import ./helpers/sounds { filter, white_noise }
+import ./pond_helpers { Pond }
+import ./recording_helpers { between, covers, last_end }
 import ./settings { Settings }
+import ./sound_helpers { filter, white_noise }
 
 test "filtered wind is the background within three seconds, and low calls in it are counted" {
   (sample_rate, top_hz, cut_hz) = each((48_000, 400.0, 100.0), (16_000, 100.0, 50.0))

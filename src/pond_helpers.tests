@@ -1,12 +1,12 @@
 // A pond like the unit's, for tests at real sample rates. It has a hiss of 30.
 
 import math { tau }
-import ../night { Night, PatchInfo }
-import ../score { Pitches }
-import ../settings { Settings }
-import ./recording { frog, frog_hz, frog_pitches, reloaded }
-import ./sounds { hiss, to_sample }
-import ../targets { Target }
+import ./night { Night, PatchInfo }
+import ./recording_helpers { frog, frog_hz, frog_pitches, reloaded }
+import ./score { Pitches }
+import ./settings { Settings }
+import ./sound_helpers { hiss, to_sample }
+import ./targets { Target }
 
 pub data Pond { sample_rate: Int, sound: List<i16> }
 
@@ -19,7 +19,7 @@ pub fn Pond.at(self, time: Duration) -> Int { time.ms() * @sample_rate / 1000 }
 
 pub fn Pond.add_call(edit self, start: Duration, hz: F64, peak: F64, length: Duration = 500ms) {
   (first, end) = (@at(start), @at(start + length))
-  sounds.add_call(edit @sound[first..end], hz, peak, @sample_rate)
+  sound_helpers.add_call(edit @sound[first..end], hz, peak, @sample_rate)
 }
 
 // Adds a call every 5 s from 15 s on.
@@ -29,7 +29,7 @@ pub fn Pond.add_twenty_calls(edit self, hz: F64, peak: F64) {
 
 pub fn Pond.add_hum(edit self, start: Duration, stop: Duration, hz: F64, amplitude: F64) {
   (first, end) = (@at(start), @at(stop))
-  sounds.add_hum(edit @sound[first..end], hz, amplitude, @sample_rate)
+  sound_helpers.add_hum(edit @sound[first..end], hz, amplitude, @sample_rate)
 }
 
 // Adds the mains' buzz to the rest of the night. Its overtones are in step, so it comes in pulses.
@@ -89,7 +89,7 @@ pub fn Pond.settings(
 
 // Returns the night as it's loaded, after it has been saved.
 pub fn Pond.record(self, chosen: Settings) -> Night {
-  reloaded(recording.record(@sound, chosen), chosen.store_bytes)
+  reloaded(recording_helpers.record(@sound, chosen), chosen.store_bytes)
 }
 
 pub fn Pond.patches_favoring_frog(self) -> List<PatchInfo> {

@@ -2,7 +2,7 @@
 
 import math { pi, tau }
 import random { Rng }
-import ../grid { hop }
+import ./grid { hop }
 
 // At this rate a frame is 40 ms, and a band is 100 Hz wide.
 pub const rate = 12_800

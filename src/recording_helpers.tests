@@ -1,12 +1,12 @@
 // Settings for the tests, a way to record with them, and ways to look at what was kept.
 
 import random { Rng }
-import ../night { Night, PatchInfo }
-import ../recorder { Recorder }
-import ../score { Pitches }
-import ../settings { Settings }
-import ../targets { Target }
-import ./sounds { rate }
+import ./night { Night, PatchInfo }
+import ./recorder { Recorder }
+import ./score { Pitches }
+import ./settings { Settings }
+import ./sound_helpers { rate }
+import ./targets { Target }
 
 // The frog that the unit is after.
 pub const frog_hz = 1300.0
