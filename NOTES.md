@@ -30,7 +30,7 @@
 - `longest_patch` is rounded up to whole frames, and a patch's times take in one frame more.
 - The pieces of a sound that's longer than `longest_patch` are scored, kept and counted separately. Each lists and earns only what it holds, so one that's all padding scores 0 and lists no target.
 - In a frame, each run of loud bands counts as one sound. So each of a call's separate overtones has to stand clear by itself.
-- A band is 1/128 of the sample rate wide, and takes the highest weight of the favored ranges that overlap it. A weight of 0 marks pitches to lose first.
+- A band takes the highest weight of the favored ranges that overlap it. A weight of 0 marks pitches to lose first.
 - Each band of a patch is rounded to suit the least noise that it has in that patch. Where a noise has lately fallen by 6 dB, it's taken to have fallen in the bands nearby too, and under any call beside them. So a patch can take more bytes as rain ends, and for a few times `steady_after` after that.
 
 ### The background

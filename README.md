@@ -1,48 +1,87 @@
 # nightcalls
 
-A Stet package that keeps only the patches of time and pitch that rise above a marsh's background noise, so that a field recorder lasts the season.
+This Stet package lets a field recorder beside a pond last the season. It keeps only the patches of time and pitch that rise above the marsh's background noise, and a rough level for everything else. Each night has to fit in a store of a fixed size, so the least valuable patches are dropped and counted. Playback puts each kept call back at its true time.
 
-It turns sound into a grid of time and pitch, tracks the background in each of 64 bands, and joins the louder cells into padded patches. It stores rounded coefficients for those, and a rough level for everything else. When the night's store is full, the patches with the lowest scores are evicted. Playback puts each kept call back at its true time. It can also listen for named frogs, count their calls, and cut them out of the noise around them. Field notes, such as the pond's name, are saved with the night.
+It can also count the calls of frogs that you name, and save field notes with the night. Your program feeds it samples and gets bytes back, since the package reads and writes no files itself.
 
-## Using it
-Add this folder to your program with `stet add DIR marsh/nightcalls`.
+## Recording a night
+These commands start a program that uses the package, where DIR is this folder.
+
+    stet new pond tool empty
+    cd pond
+    stet add DIR marsh/nightcalls
+
+Put this in its src/main.stet.
 
 ```stet
-import marsh/nightcalls { Night, Pitches, Recorder, Settings, Target }
+import math { tau }
+import random
+import time
+import marsh/nightcalls { Night, Recorder, Settings, Target }
+
+const rate = 16_000
+
+// Makes up 6 s of hiss, in which a frog calls after 2 s and a louder cricket after 4 s.
+fn pond_sound() -> List<i16> {
+  var rng = random.new(1)
+  List.filled_by(6 * rate, i => {
+    seconds = F64(i) / F64(rate)
+    calls = 300.0 * call(seconds - 2.0, 1300.0) + 3000.0 * call(seconds - 4.0, 4550.0)
+    i16((30.0 * rng.normal() + calls).round().to_int_clamped(-32_768, 32_767))
+  })
+}
+
+// A tone that swells and fades over half a second.
+fn call(seconds: F64, hz: F64) -> F64 {
+  if 0.0 <= seconds < 0.5 { (tau * seconds).sin() * (tau * hz * seconds).sin() } else { 0.0 }
+}
 
 fn main() {
   var recorder = Recorder.new(Settings {
-    start: Clock.now(),
-    sample_rate: 16_000,
+    start: time.parse("2027-05-14T21:00:00Z") else panic("that time is valid"),
+    sample_rate: rate,
     length: 12h,
     store_bytes: 4_000_000,
-    favored: [Pitches { low_hz: 900, high_hz: 1500, weight: 10 }],
-    targets: [Target { name: "frog", low_hz: 900, high_hz: 1100, shortest: 200ms, longest: 1s }],
+    targets: [Target { name: "frog", low_hz: 1200, high_hz: 1400, shortest: 300ms, longest: 1s }],
   })
 
+  // Feed mono, 16-bit samples as they arrive.
   recorder.add_note("Mill Pond, north bank")
-
-  // Feed mono, 16-bit samples as they arrive. These are a beep between two silent seconds.
-  silence = List.filled(16_000, i16(0))
-  beep = List.filled_by(4000, i => if i % 16 < 8 { i16(900) } else { i16(-900) })
-  for piece in [silence, beep, silence] { recorder.feed(piece) }
-  recorder.add_note("water 14.5 °C")
+  for piece in pond_sound().chunks(1024) { recorder.feed(piece) }
   saved = recorder.finish().to_bytes()  // This is never over store_bytes.
+  Console.print("Saved {saved.size} bytes.")
 
   night = Night.from_bytes(saved)
-  for note in night.notes() { Console.print("{note.time}, sample {note.sample}: {note.text}") }
-
+  for note in night.notes() { Console.print("{note.time}: {note.text}") }
   for patch in night.patches() {
     sound = night.play(patch.first_sample, patch.end_sample)
-    Console.print("{patch.start}: {sound.size} samples, score {patch.score}, {patch.targets}")
+    Console.print("{patch.start}: {sound.size} samples from {patch.low_hz} to {patch.high_hz} Hz")
+    Console.print("  score {patch.score}, targets {patch.targets}")
   }
 
   for hour in night.hours() {
-    Console.print("{hour.start}: {hour.dropped} dropped")
+    Console.print("The hour from {hour.start}: {hour.kept} kept, {hour.dropped} dropped")
     for i, name in night.targets() { Console.print("  likely calls of {name}: {hour.matches[i]}") }
   }
 }
 ```
+
+Then `stet run src/main.stet` prints this.
+
+```text
+Saved 845 bytes.
+2027-05-14T21:00:00.000Z: Mill Pond, north bank
+2027-05-14T21:00:01.920Z: 10752 samples from 1000 to 1625 Hz
+  score 35329, targets ["frog"]
+2027-05-14T21:00:03.904Z: 11264 samples from 4250 to 4750 Hz
+  score 557, targets []
+The hour from 2027-05-14T21:00:00.000Z: 2 kept, 0 dropped
+  likely calls of frog: 1
+```
+
+The hiss isn't kept, so 192,000 bytes of sound became 845. Each call is one patch, which is a little longer and wider than the call because it's padded. The cricket is louder, but the frog is a target and scores far more, so a full store would drop the cricket first.
+
+src/settings.stet describes each setting, and these are the calls that you'll need.
 
 | Call | What it does |
 |-|-|
@@ -50,28 +89,51 @@ fn main() {
 | `recorder.feed(samples)` | Takes a piece of any size. It refuses one that's longer than `samples_left()`. Feed zeros in place of any samples that were lost, or later times will be early. |
 | `recorder.add_note(text)` | Writes a text of 1 to 200 bytes into the night, at the count of samples fed so far. A refusal says why, and changes nothing. |
 | `recorder.finish()` | Ends the night. To save what you have and go on, use `(copy recorder).finish()`. |
-| `night.to_bytes()`, `Night.from_bytes(saved)` | Save and load, as FORMAT.md describes. The package reads and writes no files itself. |
+| `night.to_bytes()`, `Night.from_bytes(saved)` | Save and load a night, as FORMAT.md describes. |
 | `night.patches()`, `night.hours()` | List the kept patches, and how many were kept and dropped in each UTC hour. |
 | `night.targets()` | Names the targets. Each hour's `matches` has a count for each of those, and each patch's `targets` names the ones that are in it. |
 | `night.notes()` | Lists the notes in the order they were added, each with its `text`, `sample` and `time`. |
 | `night.play(first, end)` | Rebuilds those samples, with noise at the stored levels around the calls. Add `:silence` for the calls alone. `night.sample_at(time)` finds a sample by the clock. |
 
-A frame's score is its greatest rise over the background, in tenths of a decibel, times the mean weight of its loud pitches. A patch has the score of its best frame. Pitches that aren't favored weigh 1.
+### The demo
+To hear what's kept, run this in the package's own folder.
+
+    stet build demo/main.stet -o tmp/demo && tmp/demo tmp/pond
+
+This records a minute of a made-up marsh (1.9 MB) into 6,000 bytes. Every faint bullfrog call is kept, and most of the louder crickets and peepers are dropped. Compare heard.wav with rebuilt.wav and calls.wav in tmp/pond.
+
+## How it hears
+The recorder turns the sound into a grid of time and pitch.
+- A *frame* is one step in time. Frames are 512 samples apart, which is 32 ms at 16,000 samples a second.
+- A *band* is one of 64 equal ranges of pitch, up to half the sample rate. So it's 125 Hz wide at 16,000 samples a second, and 375 Hz at 48,000.
+- A *cell* is one band of one frame.
+- The *background* is the usual noise in each band, which the recorder follows all night. A cell's *rise* is how far it's above that, and it's *loud* if that's past the *threshold*, which is 9 dB by default.
+- A *patch* is a group of loud cells and their padding, which is 50 ms and 100 Hz by default. The recorder *cuts* a patch out of the sound, and the store then keeps or drops it whole.
+
+So a patch isn't always one animal. Calls whose padding touches share a patch, and a sound with widely spaced overtones has one for each. A long sound is cut into patches of about 10 s at most.
+
+### Scores
+When the store is full, the patches with the lowest scores are evicted. To favor some pitches, give them a weight, as in `favored: [Pitches { low_hz: 900, high_hz: 1500, weight: 10 }]`. All other pitches weigh 1.
+
+A frame's score is its greatest rise, in tenths of a decibel, times the mean weight of its loud pitches. A patch has the score of its best frame.
 
 A call that *stands clear* is also scored by itself, and its frame takes the highest score, so a frog keeps its favor beside a louder animal. It stands clear if it rises at least 9 dB past the threshold, and a band that isn't loud lies between it and each other sound. A fainter or closer call still shares its neighbor's weight, and another animal's overtone in a favored range is favored.
 
-By default, a cell is loud at 9 dB over the background, and is padded by 50 ms and 100 Hz. A sound is cut into patches of about 10 s at most, and becomes the background if it goes on for 30 s with hardly a pause. So raise `steady_after` if your frogs hold an unbroken chorus, though one that builds up slowly is the background from the start. src/settings.stet describes each setting.
+### Weather and other noise
+A sound becomes the background if it goes on for 30 s (`steady_after`) with hardly a pause. So raise that setting if your frogs hold an unbroken chorus, though one that builds up slowly is the background from the start.
 
-Rain doesn't wait that long. Noise that rises in at least three quarters of the bands, and stays up for 2 s (or 30 frames, if that's longer), is the background from then on, whatever `steady_after` is. Its start may still be a patch, which takes in any call at that time that isn't a target's match. Later calls get their own patches, and are scored against the new noise. A real call that's so broad and so long is cut short too. The same goes for wind, with or without a low-cut filter of up to 300 Hz, and an unbroken call in the lowest band that starts with it may be cut short.
+Rain doesn't wait that long. Noise that rises in at least three quarters of the bands, and stays up for 2 s (or 30 frames, if that's longer), is the background from then on, whatever `steady_after` is. Its start may still be a patch, which takes in any call at that time that isn't a target's match (see below). Later calls get their own patches, and are scored against the new noise. A real call that's so broad and so long is cut short too. The same goes for wind, with or without a low-cut filter of up to 300 Hz, and an unbroken call in the lowest band that starts with it may be cut short.
 
-Around the calls, playback has one level for each minute (`level_every`). A noise that fills under a quarter of that, such as thunder, raises the rest by 3 dB at most. Any of it that's in no patch plays as plain background.
+Around the calls, playback fills in noise from the *levels*, which are one rough strength for each band in each minute (`level_every`). A noise that fills under a quarter of that minute, such as thunder, raises the rest by 3 dB at most. Any of it that's in no patch plays as plain background.
 
 A steady mains buzz is background like any hum, at up to 96,000 samples a second. Above that, a harsh one's pulses can each be loud, so it may be kept all night and hide calls.
 
-Steady noise that's much narrower than a band, or a very deep rumble, may still leave faint patches. NOTES.md has the finer rules.
+**A deep rumble, or a hum with many lost samples, can fill the store with patches.** Steady noise that's much narrower than a band may leave faint patches too.
+
+NOTES.md has the finer rules.
 
 ## Targets
-The settings may list up to 16 targets, each with a name, a range of pitches, and a shortest and a longest call. src/targets.stet describes the rest. `Recorder.new` refuses a bad one, and says which it is and why.
+A *target* is a kind of call to listen for. The settings may list up to 16, each with a name, a range of pitches, and a shortest and a longest call. src/targets.stet describes the rest. `Recorder.new` refuses a bad one, and says which it is and why.
 
 Each target listens by itself. A *stretch* runs from one frame with a loud cell in its bands to the last such frame, across pauses no longer than `longest_pause` (100 ms). A frame counts as 512 samples, and it's *narrow* if it has such a cell, and no run of loud bands that overlaps the target's is wider than `widest_hz` (2,000). A stretch is a *match* if it lasts from `shortest` to `longest`, and at least `share` (75) percent of its frames are narrow.
 
@@ -79,6 +141,7 @@ Each target listens by itself. A *stretch* runs from one frame with a loud cell 
 - **A match is cut out.** Its cells are the target's bands from its first frame to its last, with the usual padding. They're a patch of their own, even inside a truck's roar, and only join other matches.
 - **Its patch lists the target,** and earns its greatest rise in the target's bands, in the match's narrow frames, in tenths of a decibel, times the target's `weight` (100). It scores the most that any of its targets earns, or its usual score if that's more.
 
+### What fools the count
 A match is only a likely call, since any narrow sound of the right pitch and length is one. So listen to some of the patches before you trust a count. Calls that overlap each other, or a longer sound in their bands, can be missed, so a count of 0 doesn't show that a pond is clear. Only the loud part of a call is timed, so a faint one seems shorter than it is.
 
 These fool the count too:
@@ -95,13 +158,13 @@ So in a full store, **a note evicts the patches with the lowest scores** until i
 
 Versions from before notes can't load a night that has any.
 
-## The demo
-    stet build demo/main.stet -o tmp/demo && tmp/demo tmp/pond
-
-This records a minute of a made-up marsh (1.9 MB) into 6,000 bytes. Every faint bullfrog call is kept, and most of the louder crickets and peepers are dropped. Compare heard.wav with rebuilt.wav and calls.wav in tmp/pond.
-
 ## Speed
-bench/main.stet gave these for 12 hours at 48 kHz (4.1 GB) and a 16 MB store, on one core with AVX-512. The memory is the whole benchmark's peak, including its input and the loaded night.
+These commands time 12 hours of sound at 48 kHz (4.1 GB), in a 16 MB store and with 0 targets. For the table's other rows, put `busy` or `storm` in place of `calm`.
+
+    stet build bench/main.stet -o tmp/bench
+    tmp/bench calm 12 0
+
+The times are from one core with AVX-512, and vary with the machine. The memory is the whole benchmark's peak, including its input and the loaded night. It isn't printed, so run the command under `/usr/bin/time -v` to see it.
 
 | Night | Recording | Playing it all | Saved | Memory |
 |-|-|-|-|-|
@@ -109,10 +172,10 @@ bench/main.stet gave these for 12 hours at 48 kHz (4.1 GB) and a 16 MB store, on
 | Busy, with 44,000 patches | 9.7 s | 4.5 s | 16 MB | 54 MB |
 | A storm, with every cell in a patch | 20 s | 3.4 s | 16 MB | 43 MB |
 
-Those nights have no targets. With 16, recording takes up to about 15% longer.
+With 16 targets, recording takes up to about 15% longer.
 
 ## What's proved
-A *cell* is one band of one frame, and frames are 512 samples apart. The recorder first *cuts* patches out of the sound, and the store then keeps or drops each one.
+`stet prove --thorough` checks these proofs, and `stet test --thorough --scripts` runs the tests.
 
 The rules for recording hold for any settings, sound and notes, fed in pieces of any size. They share these gaps:
 - **It isn't proved that a call is heard.** The rules start from the cells that the recorder marks as loud. Marking the right ones is only tested, and so is the sound that a patch holds.
@@ -149,19 +212,20 @@ The rules for recording hold for any settings, sound and notes, fed in pieces of
 None of this covers running out of memory.
 
 ## What's only tested
-- Finding, padding and scoring the calls. The transform is compared with the textbook's formula, the joining with a flood fill, and a whole recorder with a plain cutter that holds all the sound at once.
-- That a frog's call is a match, and that a chirp, a long tone or a splash isn't. That no cell is in two patches.
-- That a favored frog keeps its score beside louder calls, and that splashes and a neighbor's leaks rank below it.
-- That hiss, wind and hum aren't kept and don't hide a call, even where samples are lost or the night begins with zeros. NOTES.md gives the limits of that.
-- That a mains buzz isn't kept and doesn't hide a call, at up to 96 kHz, and that a frog that pulses as fast is still a call.
-- That broad noise stops being kept within 3 s of becoming steady, whether it began with a jump, a swell, thunder or a lull, and that calls in its first seconds are still kept. That a low-cut filter doesn't stop that.
-- That fair settings are accepted and take effect, that bad targets are refused, and that recording doesn't panic on odd ones.
-- That a patch holds its own cells to within half a rounding step, and that its pitches are listed rightly in hertz.
-- That every kept patch plays back, at the very sample where it was heard, even 13 hours in. Playback is compared with a plain player that unpacks the whole night.
-- That a call in a kept patch plays at its own strength after loud rain, even in the band of a call that began in the rain.
-- That the background plays at its own level and pitch, and that a passing noise doesn't raise it.
-- That nights which earlier versions saved still list and sound the same.
-- That the checksum notices a flipped bit, or a night that's cut short.
+Tests check each of these on many sounds, but none is proved.
+- Calls are found, padded and scored rightly. The transform is compared with the textbook's formula, the joining with a flood fill, and a whole recorder with a plain cutter that holds all the sound at once.
+- A frog's call is a match, and a chirp, a long tone or a splash isn't. No cell is in two patches.
+- A favored frog keeps its score beside louder calls, and splashes and a neighbor's leaks rank below it.
+- Hiss, wind and hum aren't kept and don't hide a call, even where samples are lost or the night begins with zeros. NOTES.md and the warnings above give the limits of that.
+- A mains buzz isn't kept and doesn't hide a call, at up to 96 kHz. A frog that pulses as fast is still a call, until `steady_after`.
+- Broad noise stops being kept within 3 s of becoming steady, whether it began with a jump, a swell, thunder or a lull, and even through a low-cut filter. Calls in its first seconds are still kept.
+- Fair settings are accepted and take effect, bad targets are refused, and recording doesn't panic on odd ones.
+- A patch holds its own cells to within half a rounding step, and its pitches are listed rightly in hertz.
+- Every kept patch plays back at the very sample where it was heard, even 13 hours in. Playback is compared with a plain player that unpacks the whole night.
+- A call in a kept patch plays at its own strength after loud rain, even in the band of a call that began in the rain.
+- The background plays at its own level and pitch, and a passing noise doesn't raise it.
+- Nights that earlier versions saved still list and sound the same.
+- The checksum notices a flipped bit, or a night that's cut short.
 
 All the test sounds are made up, so try the defaults on a recording of your own pond.
 
