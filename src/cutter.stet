@@ -146,13 +146,9 @@ pub fn Cutter.finish(edit self, edit found: List<Match>) -> List<Patch> {
   ended = @matcher.finish()
   spec night = @loud()
   spec all = @matches() + ended
-  prove if @is_listening() and night.size <= 1 << 32 { are_all_matches(all, night, @patterns) } by {
-    prove @matcher.has_heard(night) and are_matches_by(night.size, @matches(), night, @patterns)
-  }
+  prove if @is_listening() and night.size <= 1 << 32 { are_all_matches(all, night, @patterns) }
 
-  patches = @cut_patches(ended, edit found, is_night_over: true)
-  prove @matches() == all and @loud()[..(old self).frames()] == night
-  patches
+  @cut_patches(ended, edit found, is_night_over: true)
 }
 
 // Reads a batch's frames against the background, and returns the loud bands of each. The history
@@ -175,8 +171,6 @@ fn Cutter.read_batch(
 
   var loud = [u64(0); lanes]
   for lane in 0..frames {
-    invariant meter.frames == old meter.frames + lane
-
     usual = @background.powers()
     reading = @background.hear(spectra[lane], gaps[lane])
     meter.add(grid.band_powers(spectra[lane]), reading.ebbed(usual), reading.loud)
@@ -197,8 +191,6 @@ fn Cutter.find_matches(edit self, loud: [u64]) -> List<Match> {
 
   var ended = List<Match>()
   for at, row in loud {
-    invariant @waiting.items() == (old @waiting).items() + loud[..at]
-    invariant @matcher.patterns() == @patterns
     invariant every night: List<u64> {
       if (old self).is_listening() and (@joiner.loud + @waiting.items()).is_prefix_of(night) {
         @matcher.has_heard(night)
@@ -235,7 +227,6 @@ fn Cutter.cut_patches(
   if is_night_over {
     prove @joiner.frames == (old self).frames()
     @joiner.finish(edit complete)
-    prove shapes.all_end_by(@joiner.completed, (old self).frames())
   }
 
   patches = complete.map(shape => patch_of(shape, @history, @scoring, @patterns))

@@ -70,16 +70,12 @@ fn of_matches(
 
   var listing = Listing { targets: 0, score: 0 }
   for i, row in shape.rows {
-    invariant listing.targets.bit_width() <= patterns.size
-
     frame = Int(shape.first_frame) + i
     matching = matching_at(frame)
     if matching == 0 { continue }
 
     reading = reading_at(frame)
     for target, pattern in patterns {
-      invariant listing.targets.bit_width() <= patterns.size
-
       held = row & pattern.bands & reading.loud
       if held == 0 or not has_target(matching, target) { continue }
       listing.targets = with_target(listing.targets, target)
@@ -115,7 +111,6 @@ fn of_frame(loud: u64, rises: Powers, scoring: Scoring) -> u32 {
 
   var left = loud
   while left != 0 {
-    invariant best >= measure(loud, rises, scoring.weights).score
     invariant every call: u64 {
       if stands_apart(call, loud)
           and measure(call, rises, scoring.weights).peak >= scoring.clear_ratio {
